@@ -6,7 +6,7 @@ import ./state { State }
 import ./trial { Trial }
 
 fn may_see(user: User, trial: Trial) -> Bool {
-  trial.crew.has(user.id) or user.role >= Role.staff.rank()
+  trial.crew.has(user.id) or user.role >= Role.supervisor.rank()
 }
 
 // The trials that the user may see, with their ids, newest first.

@@ -22,7 +22,7 @@ pub view Layout(children: view()) {
 // Goes around the screens that need an account.
 pub view Shell(children: view()) in Layout {
   live name = await Server.account.my_name()
-  live is_staff = await Server.account.is_staff()
+  live is_supervisor = await Server.account.is_supervisor()
   live section = router.segments().first() else "trials"
 
   task live { await Server.follow_changes() }
@@ -30,7 +30,7 @@ pub view Shell(children: view()) in Layout {
   <div class="shell">
     <header class="dark">
       <a class="brand" href="/"><Icon name={icons.luggage}/>"Try Both Rosters First"</a>
-      if @is_staff {
+      if @is_supervisor {
         <nav aria-label="Main">
           <a href="/" aria-current={if @section == "trials" { "page" }}>
             <Icon name={icons.scale}/>"Trials"
