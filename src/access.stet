@@ -1,15 +1,55 @@
 // Who may see and do what. Queries and mutations get their rows from these functions, and don't
 // test the user themselves.
-import server/backend { User }
+import calls
+import server/backend { Tx, User }
 import ./roles { Role }
 import ./state { State }
 import ./trial { Trial }
 
-fn may_see(user: User, trial: Trial) -> Bool {
-  trial.crew.has(user.id) or user.role >= Role.supervisor.rank()
+// What someone is to one trial.
+pub type Part = handler | supervisor
+
+// A trial that the user may see, and their part in it.
+pub check Visit { pub readonly id: Text, pub readonly trial: Trial, pub readonly part: Part }
+
+// Someone who is promoted during a trial stays one of its handlers.
+fn part_in(trial: Trial, user: User) -> Part? {
+  if trial.crew.has(user.id) { return :handler }
+  if user.role >= Role.supervisor.rank() { :supervisor } else { none }
 }
 
-// The trials that the user may see, with their ids, newest first.
-pub fn trials(db: State, user: User) -> List<(Text, Trial)> {
-  db.trials.all().reversed().to_list().filter(((_, trial)) => may_see(user, trial))
+const no_such_trial = "There's no such trial, or you aren't on its crew."
+
+pub fn visit(db: State, user: User, id: Str) -> Visit {
+  claim succeeds
+    == (db.trials.get(id) is some(saved)
+      and (saved.crew.has(user.id) or user.role >= Role.supervisor.rank()))
+
+  trial = db.trials.get(id) else fail calls.not_found(no_such_trial)
+  Visit { id, trial, part: part_in(trial, user) else fail calls.not_found(no_such_trial) }
+}
+
+// Every trial that the user may see, newest first.
+pub fn visits(db: State, user: User) -> List<Visit> {
+  newest_first = db.trials.all().reversed().to_list()
+  newest_first.filter_map(((id, trial)) => some(Visit {
+    id,
+    trial,
+    part: try part_in(trial, user),
+  }))
+}
+
+pub fn check_supervisor(tx: Tx) {
+  if tx.role < Role.supervisor.rank() { fail calls.forbidden("Only a supervisor can do that.") }
+}
+
+// Returns the trial if the caller may run it.
+pub fn supervised(db: State, tx: Tx, id: Str) -> Trial {
+  check_supervisor(tx)
+  trial = db.trials.get(id) else fail calls.not_found(no_such_trial)
+  if trial.crew.has(tx.user_id) {
+    fail calls.forbidden("You're on this trial's crew, so another supervisor has to run it.")
+  }
+
+  trial
 }

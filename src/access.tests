@@ -32,6 +32,11 @@ test "only supervisors can tell what a handler's email address is" with scenario
 }
 
 // List what a lower role may use after `except`, so that a route that's added later is refused too.
+const only_for_supervisors: List<Text> = [
+  "/_calls/people/*",
+  "/_calls/trials/* except /_calls/trials/list /_calls/trials/one",
+]
+
 const only_for_admins = "/_calls/people/* except /_calls/people/list /_calls/people/invite"
 
 // This is called for each of two users, on one server. If the test can't make an export work, it
@@ -44,7 +49,7 @@ fn set_up_users(name: Str) -> Customer {
   Customer {
     people: [user],
     staff: [copy admin, copy clerk],  // They may see every user's data.
-    staff_only: ["/_calls/people/*"],
+    staff_only: only_for_supervisors,
     refused: [(signed_out, "/_calls/account/my_name"), (clerk, only_for_admins)],
     leavers: [(leaver, admin.new_call(Server.people.set_disabled(leaver_id, true)))],
   }

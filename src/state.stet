@@ -4,6 +4,7 @@ import server/members
 import server/saved_state
 import server/store
 import ./roles { Role }
+import ./rules
 import ./trial { Trial }
 
 // A form shows the message that follows each `where`.
@@ -37,7 +38,7 @@ pub State is saved_state.Stored {
   staff_role = Role.supervisor.rank()  // The lowest rank for an export that takes `Staff`.
 
   // This runs after every change, whichever mutation, job or sign-up made it. If a rule is broken,
-  // nothing is saved. To add a rule, copy one of these, and test it in state.tests.
+  // nothing is saved. Each `proved require` has `stet prove` show that none can break it.
   fn rules(before: State, after: State, edit tx: saved_state.Tx) {
     // A new table won't compile until it's listed here. Give it a rule, or write `name: _`.
     State { names, trials: _ } = after
@@ -47,5 +48,17 @@ pub State is saved_state.Stored {
       "only a supervisor can set someone else's name",
       only_own_name or tx.role >= Role.supervisor.rank(),
     )
+
+    supervised = tx.keeps_rule(
+      "only a supervisor runs a trial",
+      rules.only_supervisors_run_trials(before, after, tx),
+    )
+    proved require supervised
+
+    agreed = tx.keeps_rule("the terms stay as agreed", rules.terms_stay_agreed(before, after))
+    proved require agreed
+
+    forward = tx.keeps_rule("a trial only moves forward", rules.trials_move_forward(before, after))
+    proved require forward
   }
 }

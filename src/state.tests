@@ -1,17 +1,59 @@
 // These tests break each rule in `State.rules` on purpose. The mutations never do, so nothing else
-// would notice if a rule were weakened or removed. The same works for a rule that you add.
+// would notice if a rule were weakened or removed.
+import ./scenes { usual_terms }
+import ./trial { Stage }
 
-// Returns whether the rules let `user_id` make this edit.
-fn is_allowed(user_id: Str, role: Int = 0, make_edit: fn(edit State)) -> Bool {
-  before = State {}
-  var after = copy before, tx = saved_state.fake_tx(user_id, Moment.epoch(), role)
+// Sue runs the trial "t". Ann and Bo are on its crew, and so is Pat, who is now a supervisor.
+fn sample(stage: Stage) -> State {
+  var db = State {}
+  db.trials.insert("t", Trial {
+    terms: usual_terms,
+    crew: Set.of<Text>(["ann", "bo", "pat"]),
+    stage,
+  })
+
+  db
+}
+
+// Returns the name of the first rule that this edit breaks, or "allowed".
+fn verdict(user_id: Str, stage: Stage, make_edit: fn(edit State)) -> Text {
+  role: Role = if user_id is "sue" | "pat" { :supervisor } else { :handler }
+  before = sample(stage)
+  var after = copy before, tx = saved_state.fake_tx(user_id, Moment.epoch(), role.rank())
   make_edit(edit after)
   saved_state.run_rules(before, after, edit tx)
-  tx.broken_rule is none  // It's an Error, whose text() is the rule's message, or else its name.
+  if tx.broken_rule is some(rule) { "{rule.text()}" } else { "allowed" }
+}
+
+fn State.edit_trial(edit self, change: fn(edit Trial)) { expect @trials.update("t", change) }
+
+fn State.move_to(edit self, stage: Stage) {
+  @edit_trial(trial => { trial.stage = stage })
 }
 
 test "only a supervisor can set someone else's name" {
-  expect is_allowed("ann", current => current.names.put("ann", "Ann"))
-  expect not is_allowed("bo", current => current.names.put("ann", "Ann"))
-  expect is_allowed("bo", Role.supervisor.rank(), current => current.names.put("ann", "Ann"))
+  expect verdict(each("ann", "sue"), :running, db => db.names.put("ann", "Ann")) == "allowed"
+  expect verdict("bo", :running, db => db.names.put("ann", "Ann"))
+    == "only a supervisor can set someone else's name"
+}
+
+test "a trial is only run by a supervisor who isn't on its crew" {
+  expect verdict("sue", :planning, db => db.move_to(:running)) == "allowed"
+  expect verdict(each("ann", "pat", "stranger", ""), :planning, db => db.move_to(:running))
+    == "only a supervisor runs a trial"
+}
+
+test "the agreed number of days is fixed once the trial starts" {
+  stage = each(Stage.planning, Stage.running)
+  expect verdict("sue", stage, db => db.edit_trial(trial => { trial.terms.days_needed = 1 }))
+    == if stage is :planning { "allowed" } else { "the terms stay as agreed" }
+}
+
+test "a trial never goes back, skips its planning or disappears" {
+  rule = "a trial only moves forward"
+  expect verdict("sue", :running, db => db.move_to(:planning)) == rule
+  expect verdict("sue", :called_off, db => db.move_to(:running)) == rule
+  expect verdict("sue", :planning, db => db.trials.remove("t")) == rule
+  started = Trial { terms: usual_terms, stage: :running }
+  expect verdict("sue", :planning, db => db.trials.put("u", started)) == rule
 }

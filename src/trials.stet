@@ -1,13 +1,60 @@
 // Setting up a trial, starting it and calling it off.
-import server/backend { User }
+import calls { Edit, Seen }
+import tzdata
+import server/backend { Staff, Tx, User }
 import ../share/terms { Terms }
-import ./access
+import ./access { Part, Visit }
 import ./state { State }
-import ./trial { Stage }
+import ./trial { Stage, Trial }
 
-pub data Summary { key id: Text, terms: Terms, stage: Stage }
+pub data Summary { key id: Text, terms: Terms, stage: Stage, part: Part }
 
-export query list(user: User, db: State) -> List<Summary> {
-  access.trials(db, user)
-    .map(((id, trial)) => Summary { id, terms: trial.terms, stage: trial.stage })
+fn summary(visit: Visit) -> Summary {
+  Summary { id: visit.id, terms: visit.trial.terms, stage: visit.trial.stage, part: visit.part }
+}
+
+export query list(user: User, db: State) -> List<Summary> { access.visits(db, user).map(summary) }
+
+export query one(user: User, db: State, id: Text) -> Summary { summary(access.visit(db, user, id)) }
+
+export query zones(_: Staff) -> List<Text> { tzdata.names() }
+
+fn check_zone(terms: Terms) {
+  if tzdata.load(terms.zone) is none { fail calls.invalid("Choose the airport's time zone.") }
+}
+
+export mutation create(edit db: State, edit tx: Tx, terms: Terms) -> Text {
+  access.check_supervisor(tx)
+  check_zone(terms)
+  id = tx.new_id()
+  db.trials.insert(id, Trial { terms })
+  id
+}
+
+export mutation amend(edit db: State, edit tx: Tx, id: Text, change: Edit<Terms>) -> Terms {
+  trial = access.supervised(db, tx, id)
+  if trial.stage is not :planning {
+    fail calls.invalid("The terms can only be changed while the trial is being planned.")
+  }
+
+  terms = change.over(trial.terms)
+  check_zone(terms)
+  db.trials.put(id, Trial { ..trial, terms })
+  terms
+}
+
+// Starting fixes the terms, so they have to be the ones that the supervisor saw.
+export mutation start(edit db: State, edit tx: Tx, id: Text, agreed: Seen<Terms>) {
+  trial = access.supervised(db, tx, id)
+  if trial.stage is not :planning {
+    fail calls.invalid("This trial has already been started or called off.")
+  }
+
+  agreed.check_unchanged(trial.terms)
+  db.trials.put(id, Trial { ..trial, stage: :running })
+}
+
+export mutation call_off(edit db: State, edit tx: Tx, id: Text) {
+  trial = access.supervised(db, tx, id)
+  db.trials.put(id, Trial { ..trial, stage: :called_off })
 }

@@ -1,7 +1,8 @@
 import test_tabs { open_tab }
 import server/scenarios
-import ./account { join_by_form }
+import ./account { join_by_form, joined }
 import ./main { play }
+import ./scenes { answer, planned_trial, usual_terms }
 
 with scenarios
 
@@ -12,5 +13,47 @@ test "a newcomer has no trials, and a sign-out clears every tab" with test_tabs 
     expect tab.is_visible("You aren't on a crew yet")
     open_tab("/account").click("Sign out")
     expect tab.is_visible("Sign in")
+  })
+}
+
+test "a trial starts on the terms that were seen, which are then fixed" {
+  play(() => {
+    scene = planned_trial()
+    harder = Terms { ..usual_terms, days_needed: 9 }
+    _ = scene.sue.send(Server.trials.amend(scene.id, Edit.of(usual_terms, harder)))
+    expect scene.sue.send(Server.trials.start(scene.id, Seen.of(usual_terms))) fails e
+      and e.code == "changed_elsewhere"
+
+    scene.start()
+    expect scene.sue.send(Server.trials.amend(scene.id, Edit.of(harder, usual_terms))) fails e
+      and e.message == "The terms can only be changed while the trial is being planned."
+  })
+}
+
+test "a trial that's called off can't be started" {
+  play(() => {
+    scene = planned_trial()
+    scene.sue.send(Server.trials.call_off(scene.id))
+    expect answer(scene.sue, Server.trials.start(scene.id, Seen.of(usual_terms)))
+      == "This trial has already been started or called off."
+  })
+}
+
+test "a trial needs a real time zone" {
+  play(() => {
+    (scene, lost) = (planned_trial(), Terms { ..usual_terms, zone: "Mars/Olympus" })
+    expect scene.sue.send(Server.trials.create(lost)) fails e and e.kind is :invalid
+    expect scene.sue.send(Server.trials.amend(scene.id, Edit.of(usual_terms, lost))) fails e
+      and e.message == "Choose the airport's time zone."
+  })
+}
+
+test "a stranger can't see a trial, run it or make one" {
+  play(() => {
+    (scene, stranger) = (planned_trial(), joined("mal"))
+    expect stranger.send(Server.trials.list()).is_empty()
+    expect stranger.send(Server.trials.one(scene.id)) fails e and e.kind is :not_found
+    expect stranger.send(Server.trials.call_off(scene.id)) fails e and e.kind is :forbidden
+    expect stranger.send(Server.trials.create(usual_terms)) fails e and e.kind is :forbidden
   })
 }
