@@ -1,4 +1,5 @@
 // What a crew agrees before its trial starts. A form shows the message that follows each `where`.
+import ./pattern { Pattern }
 
 pub type Name = Text
   where not it.is_blank() and it.char_count() <= 60, "Enter a name of up to 60 characters."
@@ -15,4 +16,8 @@ pub data Terms {
   new_roster: Roster,
   days_needed: DaysNeeded = 4,  // under each pattern
   zone: Text,                   // the airport's, such as "Europe/London"
+}
+
+pub fn Terms.roster(self, pattern: Pattern) -> Roster {
+  if pattern is :old { @old_roster } else { @new_roster }
 }

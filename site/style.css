@@ -17,6 +17,21 @@ h1 { font-weight: 750; letter-spacing: -.02em }
 .account-link { color: inherit; text-decoration: none; flex-wrap: nowrap }
 .person { display: inline-flex; align-items: center; gap: .6rem; font-weight: 550 }
 
+.screen { display: grid; grid-template-columns: minmax(0, 1fr); gap: 1.75rem }
+.pair { display: grid; gap: 1rem; grid-template-columns: repeat(auto-fit, minmax(min(19rem, 100%), 1fr)) }
+.typed { white-space: pre-line; overflow-wrap: anywhere }
+
+/* Each pattern keeps its colors on every screen, and is always named beside them. */
+.pattern-old { --ink: light-dark(#1d56b8, #8fb8ff); --tint: light-dark(#e4edfd, #1a2b4a) }
+.pattern-new { --ink: light-dark(#b4420a, #ffab70); --tint: light-dark(#ffebdc, #43260f) }
+.pattern-tag {
+  display: inline-block; flex: none; min-width: 2.9rem; padding: .15rem .4rem; border-radius: 4px;
+  background: var(--ink); color: var(--card);
+  font-size: .72rem; font-weight: 750; letter-spacing: .06em; text-align: center; text-transform: uppercase;
+}
+.tagged { display: flex; align-items: center; gap: .6rem }
+.edged { --gap: .6rem; border-top: 4px solid var(--ink) }
+
 .sign-in { width: 100%; max-width: 24rem; margin-inline: auto }
 .signed-out { visibility: hidden }
 .sign-in-again { width: 26rem; border: 0; background: none; box-shadow: none }

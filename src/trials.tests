@@ -1,6 +1,6 @@
-import test_tabs { open_tab }
+import test_tabs { css, open_tab }
 import server/scenarios
-import ./account { join_by_form, joined }
+import ./account { join_by_form, joined, signed_in }
 import ./main { play }
 import ./scenes { answer, planned_trial, usual_terms }
 
@@ -55,5 +55,34 @@ test "a stranger can't see a trial, run it or make one" {
     expect stranger.send(Server.trials.one(scene.id)) fails e and e.kind is :not_found
     expect stranger.send(Server.trials.call_off(scene.id)) fails e and e.kind is :forbidden
     expect stranger.send(Server.trials.create(usual_terms)) fails e and e.kind is :forbidden
+  })
+}
+
+test "a supervisor sets up a trial, corrects it, starts it and calls it off" with test_tabs {
+  play(() => {
+    tab = signed_in("admin").open_tab("/")
+    tab.click("Set up a trial")
+    tab.type("Crew or area", "Arrivals")
+    tab.type("Name of the old pattern", "Earlies")
+    tab.type("Name of the new pattern", "Long days")
+    tab.type("Days needed under each pattern", "0")
+    tab.click("Create the trial")
+    expect tab.is_visible("Choose from 1 to 30 days.")
+    tab.type("Days needed under each pattern", "5")
+    tab.click("Create the trial")
+    expect tab.texts(css("article h3")) == ["Earlies", "Long days"]
+
+    tab.click("Change the terms")
+    tab.type("Days needed under each pattern", "3")
+    tab.click("Save")
+    expect tab.is_visible("3 days under each pattern")
+
+    tab.click("Start the trial")
+    tab.click("Start")
+    expect tab.is_visible("Under way") and not tab.is_visible("Change the terms")
+
+    tab.click("Call off the trial")
+    tab.click("Call it off")
+    expect tab.is_visible("This trial was called off")
   })
 }

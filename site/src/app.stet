@@ -5,8 +5,10 @@ import site
 import ./layout { Layout }
 import ./account_screen
 import ./home_screen
+import ./overview_screen
 import ./people_screen
 import ./reset_screens
+import ./terms_screens
 import ./welcome { Welcome }
 
 // The page's settings, which an ordinary app leaves as they are.

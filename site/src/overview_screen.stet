@@ -1,0 +1,51 @@
+// A trial's first screen: what to do next, and what was agreed.
+import widgets/dialog
+import ../../share/pattern { Pattern }
+import ../../share/terms { Terms }
+import ../../src/trials
+import ./next_step { NextStep }
+import ./parts { PatternTag }
+import ./trial_layout { TrialLayout }
+
+view OverviewScreen(id: Text) at "/trials/{id}" in TrialLayout {
+  live trial = await Server.trials.one(id)
+
+  <NextStep trial={@trial}/>
+  <Agreement terms={@trial.terms}/>
+  if @trial.part is :supervisor and @trial.stage is :planning | :running { <CallOff id={id}/> }
+}
+
+view Agreement(terms: Terms) {
+  <section class="stack">
+    <h2>"What's being tried"</h2>
+    <div class="pair">
+      for pattern in Pattern.all {
+        <article class="card stack edged pattern-{pattern.name}">
+          <div class="tagged">
+            <PatternTag pattern={pattern}/><h3>{terms.roster(pattern).name}</h3>
+          </div>
+          <p class="muted typed">{terms.roster(pattern).hours}</p>
+        </article>
+      }
+    </div>
+    <p>
+      "A ballot takes "
+      <b>"{terms.days_needed.with_noun("day", "days")} under each pattern"</b>
+      ". The pattern with more votes wins, and a tie keeps the old one."
+    </p>
+  </section>
+}
+
+view CallOff(id: Str) {
+  fn ask() {
+    is_sure = await dialog.confirm(
+      "Call off this trial?",
+      detail: "There will be no ballot, and it can't be started again. Handlers keep their notes.",
+      accept: "Call it off",
+      is_destructive: true,
+    )
+    if is_sure { await Server.trials.call_off(id) }
+  }
+
+  <p><button class="link danger" on.click={await ask()}>"Call off the trial"</button></p>
+}
