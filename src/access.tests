@@ -1,9 +1,13 @@
 import server/access_test { Customer }
-import server/scenarios { anonymous }
+import server/scenarios { TestClient, anonymous }
 import server/two_worlds
+import ../share/terms { Terms }
 import ./account { joined, signed_in }
 import ./main { play }
-import ./people { invited }
+import ./people { id_of, invited }
+import ./scenes { usual_terms }
+import ./trials
+import ./crew
 
 // This fails if a user can see or change what's another's, or use what's only for staff. It finds
 // each export by itself. What the app is meant to share is listed here.
@@ -35,6 +39,7 @@ test "only supervisors can tell what a handler's email address is" with scenario
 const only_for_supervisors: List<Text> = [
   "/_calls/people/*",
   "/_calls/trials/* except /_calls/trials/list /_calls/trials/one",
+  "/_calls/crew/* except /_calls/crew/list",
 ]
 
 const only_for_admins = "/_calls/people/* except /_calls/people/list /_calls/people/invite"
@@ -46,6 +51,7 @@ fn set_up_users(name: Str) -> Customer {
   expect signed_out.post("/_calls/sign_out", "").status() == 204
   ((clerk, _), (leaver, leaver_id)) =
     (invited("clerk-{name}", :supervisor), invited("left-{name}", :supervisor))
+  give_trials(name, admin)
   Customer {
     people: [user],
     staff: [copy admin, copy clerk],  // They may see every user's data.
@@ -53,4 +59,10 @@ fn set_up_users(name: Str) -> Customer {
     refused: [(signed_out, "/_calls/account/my_name"), (clerk, only_for_admins)],
     leavers: [(leaver, admin.new_call(Server.people.set_disabled(leaver_id, true)))],
   }
+}
+
+// Each of the two users is the whole crew of their own trial.
+fn give_trials(name: Str, admin: TestClient) {
+  id = admin.send(Server.trials.create(Terms { ..usual_terms, title: "{name}'s crew" }))
+  admin.send(Server.crew.add(id, [id_of(admin, name)]))
 }

@@ -7,10 +7,17 @@ import ./access { Part, Visit }
 import ./state { State }
 import ./trial { Stage, Trial }
 
-pub data Summary { key id: Text, terms: Terms, stage: Stage, part: Part }
+pub data Summary { key id: Text, terms: Terms, stage: Stage, part: Part, may_edit: Bool }
 
 fn summary(visit: Visit) -> Summary {
-  Summary { id: visit.id, terms: visit.trial.terms, stage: visit.trial.stage, part: visit.part }
+  trial = visit.trial
+  Summary {
+    id: visit.id,
+    terms: trial.terms,
+    stage: trial.stage,
+    part: visit.part,
+    may_edit: visit.part is :supervisor and trial.is_unlocked(),
+  }
 }
 
 export query list(user: User, db: State) -> List<Summary> { access.visits(db, user).map(summary) }

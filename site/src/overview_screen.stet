@@ -12,7 +12,7 @@ view OverviewScreen(id: Text) at "/trials/{id}" in TrialLayout {
 
   <NextStep trial={@trial}/>
   <Agreement terms={@trial.terms}/>
-  if @trial.part is :supervisor and @trial.stage is :planning | :running { <CallOff id={id}/> }
+  if @trial.may_edit { <CallOff id={id}/> }
 }
 
 view Agreement(terms: Terms) {

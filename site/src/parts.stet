@@ -1,4 +1,5 @@
 // Small views that several screens use.
+import avatar { Avatar }
 import ../../share/pattern { Pattern }
 import ../../src/trial { Stage }
 
@@ -12,4 +13,9 @@ pub view StageBadge(stage: Stage) {
     :running => <span class="badge success">"Under way"</span>
     :called_off => <span class="badge danger">"Called off"</span>
   }
+}
+
+// `children` are any badges that follow the name.
+pub view PersonName(name: Str, children: view()) {
+  <span class="person"><Avatar name={name}/><span class="name">{name}</span>children()</span>
 }

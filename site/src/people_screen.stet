@@ -1,5 +1,4 @@
 // The supervisors' list of accounts. For anyone else the query is refused.
-import avatar { Avatar }
 import icons { Icon }
 import extra/data_table { DataTable }
 import widgets/dialog
@@ -9,6 +8,7 @@ import ../../src/account
 import ../../src/people { Person }
 import ../../src/roles { Role }
 import ./layout { Field, Shell }
+import ./parts { PersonName }
 
 view PeopleScreen() at "/people" in Shell {
   live everyone = await Server.people.list()
@@ -35,7 +35,7 @@ view PeopleScreen() at "/people" in Shell {
       <DataTable table={@table} label="People">
         view cell(person, field) {
           match field {
-            "name" => <PersonName person={person}/>
+            "name" => <AccountName person={person}/>
             "actions" => if person.may_change { <PersonMenu person={person}/> }
             else => "{@table.cell_text(person, field)}"
           }
@@ -48,13 +48,11 @@ view PeopleScreen() at "/people" in Shell {
   }
 }
 
-view PersonName(person: Person) {
-  <span class="person">
-    <Avatar name={person.name}/>
-    <span>{person.name}</span>
+view AccountName(person: Person) {
+  <PersonName name={person.name}>
     if person.is_invited { <span class="badge">"Invited"</span> }
     if person.is_disabled { <span class="badge danger">"Disabled"</span> }
-  </span>
+  </PersonName>
 }
 
 view PersonMenu(person: Person) {

@@ -7,6 +7,7 @@ import ./parts { StageBadge }
 
 table Section | label: Str {
   overview    | "Overview"
+  crew        | "Crew"
 }
 
 pub view TrialLayout(id: Text, children: view()) at "/trials/{id}" in Shell {

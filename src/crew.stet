@@ -1,0 +1,42 @@
+// Who is on a trial's crew.
+import calls
+import fields
+import server/backend { Tx, User }
+import ./access
+import ./account
+import ./roles { Role }
+import ./state { State }
+
+pub data Handler { key id: Text, name: Text, is_me: Bool }
+
+pub Handler is fields.Fields
+
+export query list(user: User, db: State, id: Text) -> List<Handler> {
+  trial = access.visit(db, user, id).trial
+  trial.crew.map(handler_id => Handler {
+    id: handler_id,
+    name: account.name_of(db, handler_id),
+    is_me: handler_id == user.id,
+  })
+}
+
+export mutation add(edit db: State, edit tx: Tx, id: Text, handler_ids: List<Text>) {
+  var trial = access.supervised(db, tx, id)
+  trial.check_unlocked()
+  for handler_id in handler_ids {
+    if tx.members.get(handler_id)?.role != Role.handler.rank() {
+      fail calls.invalid("Only handlers can be put on a crew.")
+    }
+
+    trial.crew.add(handler_id)
+  }
+
+  db.trials.put(id, trial)
+}
+
+export mutation remove(edit db: State, edit tx: Tx, id: Text, handler_id: Text) {
+  var trial = access.supervised(db, tx, id)
+  trial.check_unlocked()
+  trial.crew.swap_remove(handler_id)
+  db.trials.put(id, trial)
+}
