@@ -1,13 +1,17 @@
+import calls { Seen }
 import server/access_test { Customer }
 import server/scenarios { TestClient, anonymous }
 import server/two_worlds
+import ../share/pattern { Pattern }
 import ../share/terms { Terms }
 import ./account { joined, signed_in }
 import ./main { play }
 import ./people { id_of, invited }
-import ./scenes { usual_terms }
+import ./scenes { february, usual_terms }
 import ./trials
 import ./crew
+import ./days
+import ./attendance
 
 // This fails if a user can see or change what's another's, or use what's only for staff. It finds
 // each export by itself. What the app is meant to share is listed here.
@@ -40,6 +44,8 @@ const only_for_supervisors: List<Text> = [
   "/_calls/people/*",
   "/_calls/trials/* except /_calls/trials/list /_calls/trials/one",
   "/_calls/crew/* except /_calls/crew/list",
+  "/_calls/days/* except /_calls/days/list",
+  "/_calls/attendance/record",
 ]
 
 const only_for_admins = "/_calls/people/* except /_calls/people/list /_calls/people/invite"
@@ -63,6 +69,12 @@ fn set_up_users(name: Str) -> Customer {
 
 // Each of the two users is the whole crew of their own trial.
 fn give_trials(name: Str, admin: TestClient) {
-  id = admin.send(Server.trials.create(Terms { ..usual_terms, title: "{name}'s crew" }))
-  admin.send(Server.crew.add(id, [id_of(admin, name)]))
+  terms = Terms { ..usual_terms, title: "{name}'s crew", days_needed: 1 }
+  (id, handler_id) = (admin.send(Server.trials.create(terms)), id_of(admin, name))
+  admin.send(Server.crew.add(id, [handler_id]))
+  admin.send(Server.trials.start(id, Seen.of(terms)))
+  for (pattern, date) in [(Pattern.old, february(22)), (Pattern.new, february(23))] {
+    admin.send(Server.days.plan(id, pattern, date, date))
+    admin.send(Server.attendance.record(id, date, pattern, [handler_id], true))
+  }
 }

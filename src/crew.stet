@@ -37,6 +37,10 @@ export mutation add(edit db: State, edit tx: Tx, id: Text, handler_ids: List<Tex
 export mutation remove(edit db: State, edit tx: Tx, id: Text, handler_id: Text) {
   var trial = access.supervised(db, tx, id)
   trial.check_unlocked()
+  if db.days_of(id).any(((_, day)) => day.workers.has(handler_id)) {
+    fail calls.invalid("They have days on record, so they stay on the crew.")
+  }
+
   trial.crew.swap_remove(handler_id)
   db.trials.put(id, trial)
 }

@@ -3,7 +3,9 @@ import server/backend
 import server/http
 import ./account
 import ./account_mail
+import ./attendance
 import ./crew
+import ./days
 import ./people
 import ./reset
 import ./state { database }
@@ -19,7 +21,9 @@ pub fn config() -> http.Config {
 // A file's add_routes serves its queries and mutations.
 pub fn add(edit router: backend.Router) {
   account.add_routes(edit router)
+  attendance.add_routes(edit router)
   crew.add_routes(edit router)
+  days.add_routes(edit router)
   people.add_routes(edit router)
   reset.add_routes(edit router)
   trials.add_routes(edit router)

@@ -11,6 +11,7 @@ fn is_by_supervisor(state: State, tx: Tx, trial_id: Str) -> Bool {
 
 pub fn only_supervisors_run_trials(before: State, after: State, tx: Tx) -> Bool {
   after.trials.all_changes(before.trials, (id, _, _) => is_by_supervisor(before, tx, id))
+    and after.days.all_changes(before.days, (key, _, _) => is_by_supervisor(before, tx, key.0))
 }
 
 pub fn terms_stay_agreed(before: State, after: State) -> Bool {
@@ -25,5 +26,28 @@ pub fn trials_move_forward(before: State, after: State) -> Bool {
     next = new_trial?.stage else return false
     previous = old_trial?.stage else return next is :planning
     next == previous or previous.may_become(next)
+  })
+}
+
+// The calendar, the attendance and the crew only change while a trial is being planned or run.
+pub fn record_stays_locked(before: State, after: State) -> Bool {
+  keeps_days = after.days.all_changes(before.days, (key, _, _) => {
+    before.trials.get(key.0)?.stage is some(:planning | :running)
+  })
+
+  keeps_crews = after.trials.all_changes(before.trials, (_, old_trial, new_trial) => {
+    previous = old_trial else return true
+    previous.stage is :planning | :running or new_trial?.crew == previous.crew
+  })
+
+  keeps_days and keeps_crews
+}
+
+pub fn no_work_in_advance(before: State, after: State, tx: Tx) -> Bool {
+  after.days.all_changes(before.days, (key, _, new_day) => {
+    (trial_id, date) = key
+    day = new_day else return true
+    trial = before.trials.get(trial_id) else return false
+    day.workers.is_empty() or (trial.stage is :running and date <= trial.today(tx.now))
   })
 }

@@ -1,11 +1,15 @@
 // What the scenes share. Each begins on Monday, March 1, 2027, just after 09:00 UTC.
 import calls { ExportCall, Seen }
 import test_tabs { BrowserTab }
+import time { Date }
 import server/scenarios { TestClient }
+import ../share/pattern { Pattern }
 import ../share/terms { Roster, Terms }
 import ./people { invited }
 import ./trials
 import ./crew
+import ./days
+import ./attendance
 
 pub const usual_terms = Terms {
   title: "Terminal 2 ramp",
@@ -15,6 +19,9 @@ pub const usual_terms = Terms {
   zone: "Europe/London",
 }
 
+pub fn february(day: Int) -> Date { Date.of(2027, 2, day) else panic("no such date") }
+pub fn march(day: Int) -> Date { Date.of(2027, 3, day) else panic("no such date") }
+
 pub data Member { id: Text, client: TestClient }
 
 pub fn handler(name: Str) -> Member {
@@ -22,7 +29,8 @@ pub fn handler(name: Str) -> Member {
   Member { id, client }
 }
 
-// A trial that Sue runs, with Ann, Bo and Cy as its crew.
+// A trial that Sue runs, with Ann, Bo and Cy as its crew. They work the old pattern from February
+// 22 to 25, and the new one from February 26 to March 2.
 pub data Scene { id: Text, sue: TestClient, ann: Member, bo: Member, cy: Member }
 
 pub fn planned_trial(terms: Terms = usual_terms) -> Scene {
@@ -30,6 +38,8 @@ pub fn planned_trial(terms: Terms = usual_terms) -> Scene {
   (ann, bo, cy) = (handler("ann"), handler("bo"), handler("cy"))
   id = sue.send(Server.trials.create(terms))
   sue.send(Server.crew.add(id, [cy.id, ann.id, bo.id]))
+  sue.send(Server.days.plan(id, :old, february(22), february(25)))
+  sue.send(Server.days.plan(id, :new, february(26), march(2)))
   Scene { id, sue, ann, bo, cy }
 }
 
@@ -46,6 +56,15 @@ pub fn Scene.open(self, client: TestClient, screen: Str = "") -> BrowserTab {
 
 pub fn Scene.start(self) {
   @sue.send(Server.trials.start(@id, Seen.of(@sue.send(Server.trials.one(@id)).terms)))
+}
+
+pub fn Scene.tick(self, member: Member, date: Date, has_worked: Bool = true) -> ExportCall<()> {
+  pattern: Pattern = if date < february(26) { :old } else { :new }
+  Server.attendance.record(@id, date, pattern, [member.id], has_worked)
+}
+
+pub fn Scene.work(self, member: Member, days_of_february: [Int]) {
+  for day in days_of_february { @sue.send(@tick(member, february(day))) }
 }
 
 // Returns what the caller is told, or "accepted" if the call isn't refused.

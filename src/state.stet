@@ -1,23 +1,37 @@
 // What the server saves, and the rules that it follows. Rows are held in memory, and each change is
 // synced to a log on disk before the reply is sent.
+import calls
+import time { Date }
 import server/members
 import server/saved_state
 import server/store
 import ./roles { Role }
 import ./rules
-import ./trial { Trial }
+import ./trial { Day, Trial }
 
 // A form shows the message that follows each `where`.
 pub type UserName = Text
   where not it.is_blank() and it.char_count() <= 100, "Enter a name of up to 100 characters."
 
+pub type Days = store.Table<(Text, Date), Day>  // by trial and date
+
 pub type State {
   // By user id. Show these to others, and not email addresses.
   pub names: store.Table<Text, UserName> = store.Table(),
   pub trials: store.Table<Text, Trial> = store.Table(),  // by id
+  pub days: Days = store.Table(),
 }
 
 pub State is store.Tables
+
+// A trial's days, in date order.
+pub fn State.days_of(self, trial_id: Text) -> List<((Text, Date), Day)> {
+  @days.all().under(trial_id).to_list()
+}
+
+pub fn State.day(self, trial_id: Str, date: Date) -> Day {
+  @days.get((trial_id, date)) else fail calls.not_found("That isn't a trial day.")
+}
 
 pub const database = saved_state.Database<State>.new()
 
@@ -41,7 +55,7 @@ pub State is saved_state.Stored {
   // nothing is saved. Each `proved require` has `stet prove` show that none can break it.
   fn rules(before: State, after: State, edit tx: saved_state.Tx) {
     // A new table won't compile until it's listed here. Give it a rule, or write `name: _`.
-    State { names, trials: _ } = after
+    State { names, trials: _, days: _ } = after
 
     only_own_name = names.all_changes(before.names, (member_id, _, _) => member_id == tx.user_id)
     tx.guard_rule(
@@ -60,5 +74,15 @@ pub State is saved_state.Stored {
 
     forward = tx.keeps_rule("a trial only moves forward", rules.trials_move_forward(before, after))
     proved require forward
+
+    locked =
+      tx.keeps_rule("a locked record never changes", rules.record_stays_locked(before, after))
+    proved require locked
+
+    begun = tx.keeps_rule(
+      "only days that have begun are worked",
+      rules.no_work_in_advance(before, after, tx),
+    )
+    proved require begun
   }
 }

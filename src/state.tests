@@ -1,7 +1,10 @@
 // These tests break each rule in `State.rules` on purpose. The mutations never do, so nothing else
 // would notice if a rule were weakened or removed.
-import ./scenes { usual_terms }
+import ../share/pattern { Pattern }
+import ./scenes { february, march, usual_terms }
 import ./trial { Stage }
+
+const now = march(1).start_of_day() + 9h
 
 // Sue runs the trial "t". Ann and Bo are on its crew, and so is Pat, who is now a supervisor.
 fn sample(stage: Stage) -> State {
@@ -12,14 +15,24 @@ fn sample(stage: Stage) -> State {
     stage,
   })
 
+  for day in [22, 23] {
+    db.days.put(("t", february(day)), worked(:old, ["ann", "bo", "pat"]))
+  }
+
+  db.days.put(("t", february(26)), worked(:new, ["ann", "bo", "pat"]))
+  db.days.put(("t", february(27)), worked(:new, ["ann", "pat"]))
   db
+}
+
+fn worked(pattern: Pattern, workers: List<Text>) -> Day {
+  Day { pattern, workers: Set.of(workers) }
 }
 
 // Returns the name of the first rule that this edit breaks, or "allowed".
 fn verdict(user_id: Str, stage: Stage, make_edit: fn(edit State)) -> Text {
   role: Role = if user_id is "sue" | "pat" { :supervisor } else { :handler }
   before = sample(stage)
-  var after = copy before, tx = saved_state.fake_tx(user_id, Moment.epoch(), role.rank())
+  var after = copy before, tx = saved_state.fake_tx(user_id, now, role.rank())
   make_edit(edit after)
   saved_state.run_rules(before, after, edit tx)
   if tx.broken_rule is some(rule) { "{rule.text()}" } else { "allowed" }
@@ -56,4 +69,25 @@ test "a trial never goes back, skips its planning or disappears" {
   expect verdict("sue", :planning, db => db.trials.remove("t")) == rule
   started = Trial { terms: usual_terms, stage: :running }
   expect verdict("sue", :planning, db => db.trials.put("u", started)) == rule
+}
+
+test "attendance is only recorded by a supervisor who isn't on the crew" {
+  day = worked(:new, ["ann"])
+  expect verdict("sue", :running, db => db.days.put(("t", march(1)), day)) == "allowed"
+  expect verdict(each("ann", "pat", ""), :running, db => db.days.put(("t", march(1)), day))
+    == "only a supervisor runs a trial"
+}
+
+test "nobody works tomorrow, or before the trial starts" {
+  (rule, day) = ("only days that have begun are worked", worked(:new, ["ann"]))
+  expect verdict("sue", :running, db => db.days.put(("t", march(2)), day)) == rule
+  expect verdict("sue", :planning, db => db.days.put(("t", march(1)), day)) == rule
+}
+
+test "a locked record can't be added to, edited or cut" {
+  (rule, stage) = ("a locked record never changes", Stage.called_off)
+  date = each(february(22), march(1))
+  expect verdict("sue", stage, db => db.days.put(("t", date), worked(:new, ["bo"]))) == rule
+  expect verdict("sue", stage, db => db.days.remove(("t", february(22)))) == rule
+  expect verdict("sue", stage, db => db.edit_trial(trial => trial.crew.clear())) == rule
 }

@@ -1,5 +1,9 @@
 // A trial as it's saved: what the crew agreed, who they are, and how far they've got.
 import calls
+import time { Date }
+import tzdata
+import zone { Zone }
+import ../share/pattern { Pattern }
 import ../share/terms { Terms }
 
 pub type Stage = planning | running | called_off
@@ -13,9 +17,28 @@ pub table Stage.may_become(self, next: Stage) -> Bool {
 // `crew` has the handlers' account ids.
 pub data Trial { terms: Terms, crew: Set<Text> = Set(), stage: Stage = :planning }
 
+// A day is saved under its date and has one pattern, so no date can count twice for anyone.
+pub data Day { pattern: Pattern, workers: Set<Text> = Set() }
+
 // Whether the crew, the calendar and the attendance can still change.
 pub fn Trial.is_unlocked(self) -> Bool { @stage is :planning | :running }
 
 pub fn Trial.check_unlocked(self) {
   if not @is_unlocked() { fail calls.invalid("This trial has been called off.") }
+}
+
+pub fn Trial.check_running(self) {
+  @check_unlocked()
+  if @stage is :planning { fail calls.invalid("The trial hasn't started yet.") }
+}
+
+pub fn Trial.zone(self) -> Zone {
+  tzdata.load(@terms.zone) else panic("a zone is checked before it's saved")
+}
+
+// The date at the airport.
+pub fn Trial.today(self, now: Moment) -> Date { @zone().to_local(now).date }
+
+pub fn Trial.check_has_begun(self, date: Date, now: Moment) {
+  if @today(now) < date { fail calls.invalid("That day hasn't begun yet.") }
 }

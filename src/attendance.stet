@@ -1,0 +1,53 @@
+// Who worked each trial day.
+import calls
+import time { Date }
+import server/backend { Tx, User }
+import ../share/pattern { Pattern }
+import ./access
+import ./account
+import ./state { State }
+
+pub data RollLine { key id: Text, name: Text, is_me: Bool, has_worked: Bool }
+pub data Roll { date: Date, pattern: Pattern, lines: List<RollLine> }
+
+export query roll(user: User, db: State, id: Text, date: Date) -> Roll {
+  trial = access.visit(db, user, id).trial
+  day = db.day(id, date)
+  lines = trial.crew.map(handler_id => RollLine {
+    id: handler_id,
+    name: account.name_of(db, handler_id),
+    is_me: handler_id == user.id,
+    has_worked: day.workers.has(handler_id),
+  })
+
+  Roll { date, pattern: day.pattern, lines }
+}
+
+// This changes only the handlers that it names, so two supervisors can take one roll at once.
+// `pattern` is the one that the supervisor was shown.
+export mutation record(
+  edit db: State,
+  edit tx: Tx,
+  id: Text,
+  date: Date,
+  pattern: Pattern,
+  handler_ids: List<Text>,
+  has_worked: Bool,
+) {
+  trial = access.supervised(db, tx, id)
+  trial.check_running()
+  trial.check_has_begun(date, tx.now)
+  var day = db.day(id, date)
+  if day.pattern != pattern {
+    fail calls.invalid(
+      "That day has been changed to the {day.pattern.name} pattern. Check it, and try again."
+    )
+  }
+
+  for handler_id in handler_ids {
+    if not trial.crew.has(handler_id) { fail calls.invalid("That person isn't on this crew.") }
+    if has_worked { day.workers.add(handler_id) } else { day.workers.swap_remove(handler_id) }
+  }
+
+  db.days.put((id, date), day)
+}

@@ -1,0 +1,66 @@
+import tasks
+import server/scenarios { wait }
+import ../share/terms { Terms }
+import ./crew
+import ./main { play }
+import ./scenes {
+  Scene, answer, february, handler, march, planned_trial, running_trial, usual_terms,
+}
+
+with scenarios
+
+pub fn workers_on(scene: Scene, date: Date) -> List<Text> {
+  lines = scene.sue.send(Server.attendance.roll(scene.id, date)).lines
+  lines.filter(line => line.has_worked).map(line => line.name).sorted()
+}
+
+test "attendance is refused before the start, off the calendar, or for someone off the crew" {
+  play(() => {
+    scene = planned_trial()
+    expect answer(scene.sue, scene.tick(scene.ann, february(22))) == "The trial hasn't started yet."
+    scene.start()
+    expect answer(scene.sue, scene.tick(scene.ann, february(1))) == "That isn't a trial day."
+    expect answer(scene.sue, scene.tick(handler("di"), february(22)))
+      == "That person isn't on this crew."
+    expect answer(scene.ann.client, scene.tick(scene.ann, february(22)))
+      == "Only a supervisor can do that."
+
+    out_of_date = Server.attendance.record(scene.id, february(22), :new, [scene.ann.id], true)
+    expect answer(scene.sue, out_of_date)
+      .starts_with("That day has been changed to the old pattern.")
+  })
+}
+
+test "a day can be recorded from midnight at the airport, and not before" {
+  play(() => {
+    // It's just after 22:00 on March 1 there.
+    scene = running_trial(Terms { ..usual_terms, zone: "Pacific/Auckland" })
+    wait(110m)
+    expect answer(scene.sue, scene.tick(scene.ann, march(2))) == "That day hasn't begun yet."
+    wait(10m)
+    expect answer(scene.sue, scene.tick(scene.ann, march(2))) == "accepted"
+  })
+}
+
+test "ticks that are made at the same time are all kept" {
+  play(() => {
+    scene = running_trial()
+    ticks = [scene.ann, scene.bo, scene.cy].map(member => scene.tick(member, march(1)))
+    simulate(only: [], () => {
+      _ = tasks.map_index(ticks.size, i => scene.sue.post_call(ticks[i]))
+    })
+
+    expect workers_on(scene, march(1)) == ["ann", "bo", "cy"]
+  })
+}
+
+test "someone with a day on record stays on the crew" {
+  play(() => {
+    scene = running_trial()
+    scene.work(scene.ann, [22])
+    removal = Server.crew.remove(scene.id, scene.ann.id)
+    expect answer(scene.sue, removal) == "They have days on record, so they stay on the crew."
+    scene.sue.send(scene.tick(scene.ann, february(22), has_worked: false))
+    expect answer(scene.sue, removal) == "accepted"
+  })
+}

@@ -1,0 +1,37 @@
+import server/scenarios
+import ./main { play }
+import ./scenes { answer, february, march, planned_trial, running_trial }
+
+with scenarios
+
+test "planning over days replaces their pattern, and clearing removes them" {
+  play(() => {
+    scene = planned_trial()
+    scene.sue.send(Server.days.plan(scene.id, :new, february(24), february(24)))
+    scene.sue.send(Server.days.plan(scene.id, none, february(26), march(1)))
+    listed = scene.ann.client.send(Server.days.list(scene.id))
+    expect listed.map(day => "{day.date.day} {day.pattern.name}")
+      == ["22 old", "23 old", "24 new", "25 old", "2 new"]
+  })
+}
+
+test "a day that someone worked keeps its pattern and its workers through any change of plan" {
+  play(() => {
+    scene = running_trial()
+    scene.work(scene.ann, [23])
+    before = scene.sue.send(Server.days.list(scene.id))
+    refusal = "People are recorded as working on 2027-02-23. To change that day, untick them first."
+    expect answer(scene.sue, Server.days.plan(scene.id, :new, february(22), february(24)))
+      == refusal
+    expect answer(scene.sue, Server.days.plan(scene.id, none, february(22), february(24)))
+      == refusal
+    scene.sue.send(Server.days.plan(scene.id, :old, february(22), february(24)))
+    expect scene.sue.send(Server.days.list(scene.id)) == before
+  })
+}
+
+test "a stretch runs forward, for up to 92 days" {
+  expect stretch(march(1), Date { year: 2027, month: 5, day: 31 }).size == 92
+  expect stretch(march(1), Date { year: each(2027, 9999), month: 6, day: 1 }) fails _
+  expect stretch(march(2), march(1)) fails _
+}
