@@ -1,4 +1,5 @@
 import tasks
+import test_tabs { css }
 import server/scenarios { wait }
 import ../share/terms { Terms }
 import ./crew
@@ -62,5 +63,36 @@ test "someone with a day on record stays on the crew" {
     expect answer(scene.sue, removal) == "They have days on record, so they stay on the crew."
     scene.sue.send(scene.tick(scene.ann, february(22), has_worked: false))
     expect answer(scene.sue, removal) == "accepted"
+  })
+}
+
+test "a supervisor takes the roll, and a handler can only read it" with test_tabs {
+  play(() => {
+    scene = running_trial()
+    tab = scene.open(scene.sue, "/days/2027-03-01")
+    tab.click("Tick everyone")
+    tab.click("bo worked")
+    expect tab.is_visible("2 of 3 worked") and workers_on(scene, march(1)) == ["ann", "cy"]
+    tab.click("Next day")
+    expect tab.is_visible("This day hasn't begun yet.")
+
+    phone = scene.open(scene.bo.client, "/days/2027-03-01")
+    expect phone.texts(css(".roll .name")) == ["ann", "cy"] and phone.count(css(".roll input")) == 0
+  })
+}
+
+test "a tick survives a lost reply, and goes back if it can't be saved" with test_tabs {
+  play(() => {
+    scene = running_trial()
+    tab = scene.open(scene.sue, "/days/2027-03-01")
+    tab.set_network(:lost_reply(1))
+    tab.click("ann worked")
+    wait(45s)
+    tab.set_network(:offline)
+    tab.click("bo worked")
+    expect tab.is_checked("bo worked")
+    wait(1m)
+    expect tab.is_checked("ann worked") and not tab.is_checked("bo worked")
+    expect workers_on(scene, march(1)) == ["ann"]
   })
 }

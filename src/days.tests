@@ -1,3 +1,4 @@
+import test_tabs { css }
 import server/scenarios
 import ./main { play }
 import ./scenes { answer, february, march, planned_trial, running_trial }
@@ -34,4 +35,31 @@ test "a stretch runs forward, for up to 92 days" {
   expect stretch(march(1), Date { year: 2027, month: 5, day: 31 }).size == 92
   expect stretch(march(1), Date { year: each(2027, 9999), month: 6, day: 1 }) fails _
   expect stretch(march(2), march(1)) fails _
+}
+
+test "the calendar shows each day under its weekday, with what matters to its reader"
+    with test_tabs {
+  play(() => {
+    scene = running_trial()
+    scene.work(scene.ann, [24, 26])
+    scene.work(scene.bo, [24, 25])
+    tab = scene.open(scene.sue, "/days")
+    tab.click("Plan days")
+    expect tab.value("First day") == "2027-03-03"
+    tab.type("First day", "2027-02-22")
+    tab.type("Last day", "2027-02-23")
+    tab.type("Pattern", "")
+    tab.click("Save")
+    expect tab.texts(css(".day-count")) == ["2 days", "5 days"]
+    expect tab.texts(css(".weekday"))[0] == "Mon"
+    expect tab.texts(css("span.tile"))[..3] == ["Feb 22", "Feb 23", "Mar 3"]
+    expect tab.texts(css("a.tile.pattern-old b")) == ["Feb 24", "Feb 25"]
+    expect tab.texts(css(".tile[aria-current] b")) == ["Mar 1"]
+    expect tab.texts(css(".mark"))
+      == ["2 worked", "1 worked", "1 worked", "To record", "To record", "To record"]
+
+    phone = scene.open(scene.ann.client, "/days")
+    expect phone.texts(css(".tile:has(.mark) b")) == ["Feb 24", "Feb 26"]
+    expect not phone.is_visible("Plan days")
+  })
 }

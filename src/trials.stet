@@ -1,15 +1,23 @@
 // Setting up a trial, starting it and calling it off.
 import calls { Edit, Seen }
+import time { Date }
 import tzdata
-import server/backend { Staff, Tx, User }
+import server/backend { Now, Staff, Tx, User }
 import ../share/terms { Terms }
 import ./access { Part, Visit }
 import ./state { State }
 import ./trial { Stage, Trial }
 
-pub data Summary { key id: Text, terms: Terms, stage: Stage, part: Part, may_edit: Bool }
+pub data Summary {
+  key id: Text,
+  terms: Terms,
+  stage: Stage,
+  part: Part,
+  may_edit: Bool,
+  today: Date,
+}
 
-fn summary(visit: Visit) -> Summary {
+fn summary(visit: Visit, now: Moment) -> Summary {
   trial = visit.trial
   Summary {
     id: visit.id,
@@ -17,12 +25,17 @@ fn summary(visit: Visit) -> Summary {
     stage: trial.stage,
     part: visit.part,
     may_edit: visit.part is :supervisor and trial.is_unlocked(),
+    today: trial.today(now),
   }
 }
 
-export query list(user: User, db: State) -> List<Summary> { access.visits(db, user).map(summary) }
+export query list(user: User, now: Now, db: State) -> List<Summary> {
+  access.visits(db, user).map(visit => summary(visit, now))
+}
 
-export query one(user: User, db: State, id: Text) -> Summary { summary(access.visit(db, user, id)) }
+export query one(user: User, now: Now, db: State, id: Text) -> Summary {
+  summary(access.visit(db, user, id), now)
+}
 
 export query zones(_: Staff) -> List<Text> { tzdata.names() }
 

@@ -5,10 +5,12 @@ import site
 import ./layout { Layout }
 import ./account_screen
 import ./crew_screen
+import ./days_screen
 import ./home_screen
 import ./overview_screen
 import ./people_screen
 import ./reset_screens
+import ./roll_screen
 import ./terms_screens
 import ./welcome { Welcome }
 

@@ -7,6 +7,7 @@ import ./parts { StageBadge }
 
 table Section | label: Str {
   overview    | "Overview"
+  days        | "Days"
   crew        | "Crew"
 }
 

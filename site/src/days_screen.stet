@@ -1,0 +1,88 @@
+// The trial's calendar.
+import icons { Icon }
+import locale
+import time { Date }
+import ../../share/pattern { Pattern }
+import ../../src/days { TrialDay }
+import ../../src/trials { Summary }
+import ./parts { PatternTag }
+import ./plan_dialog { PlanDialog }
+import ./trial_layout { TrialLayout }
+
+view DaysScreen(id: Text) at "/trials/{id}/days" in TrialLayout {
+  live trial = await Server.trials.one(id)
+  live planned = await Server.days.list(id)
+  var is_planning = false
+
+  <div class="row legend">
+    for pattern in Pattern.all {
+      count = @planned.count(day => day.pattern == pattern)
+      <p class="tagged">
+        <PatternTag pattern={pattern}/>
+        <b>{@trial.terms.roster(pattern).name}</b>
+        <span class="muted day-count">{count.with_noun("day", "days")}</span>
+        if count < @trial.terms.days_needed {
+          <span class="badge warning">"Too few to qualify"</span>
+        }
+      </p>
+    }
+    if @trial.may_edit {
+      <button class="primary end" on.click={@is_planning = true}>"Plan days"</button>
+    }
+  </div>
+  if @planned.is_empty() {
+    <p class="empty">"No days have been planned yet."</p>
+  } else {
+    <Calendar trial={@trial} planned={@planned}/>
+  }
+  if @is_planning {
+    next_free = @planned.last()?.date.plus_days(1) else @trial.today
+    <PlanDialog trial={@trial} first={next_free} on.close={@is_planning = false}/>
+  }
+}
+
+// Weeks that have no trial days are left out.
+view Calendar(trial: Summary, planned: [TrialDay]) {
+  live mondays = Set.of(planned.map(day => day.date.monday())).keys()
+  live dates = @mondays.flat_map(monday => monday.through(monday.plus_days(6) else monday))
+
+  <div class="calendar">
+    for date in @dates[..min(7, @dates.size)] key date {
+      <span class="weekday">{locale.date(date, :short_weekday)}</span>
+    }
+    for date in @dates key date {
+      if planned.first_where(it => it.date == date) is some(day) {
+        <DayTile trial={trial} day={day}/>
+      } else {
+        <span class="tile">{locale.date(date, :month_and_day)}</span>
+      }
+    }
+  </div>
+}
+
+view DayTile(trial: Summary, day: TrialDay) {
+  <a
+    class="tile pattern-{day.pattern.name}"
+    href="/trials/{trial.id}/days/{day.date}"
+    aria-current={if day.date == trial.today { "date" }}
+  >
+    <b>{locale.date(day.date, :month_and_day)}</b>
+    <PatternTag pattern={day.pattern}/>
+    if day.i_worked {
+      <span class="mark mine">
+        <Icon name={icons.circle_check}/><span class="word">"You worked"</span>
+      </span>
+    } else if trial.part is :supervisor and day.worker_count > 0 {
+      <span class="mark">
+        <Icon name={icons.users}/>
+        <span>"{day.worker_count}"<span class="word">" worked"</span></span>
+      </span>
+    } else if may_record(trial, day.date) {
+      <span class="mark due"><Icon name={icons.pencil}/><span class="word">"To record"</span></span>
+    }
+  </a>
+}
+
+pub fn may_record(trial: Summary, date: Date) -> Bool {
+  trial.may_edit and trial.stage is :running and date <= trial.today
+}

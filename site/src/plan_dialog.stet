@@ -1,0 +1,43 @@
+// The dialog in which a supervisor gives a stretch of days its pattern.
+import time { Date }
+import widgets/dialog
+import ../../share/pattern { Pattern }
+import ../../src/days
+import ../../src/trials { Summary }
+import ./layout { Field }
+
+pub view PlanDialog(trial: Summary, first: Date, on.close) {
+  <dialog.Dialog aria-label="Plan a stretch of days" on.close={on.close()}>
+    <form
+      on.submit={
+        await Server.days.plan(trial.id, form)
+        on.close()
+      }
+    >
+      <h2>"Plan a stretch of days"</h2>
+      <Field label="First day" name="first" type="date" value={first} required/>
+      <Field
+        label="Last day"
+        name="last"
+        type="date"
+        value={first.plus_days(6) else first}
+        required
+      />
+      <label>
+        "Pattern"
+        <select name="pattern">
+          for pattern in Pattern.all {
+            <option value={pattern.name}>
+              "{pattern.label}: {trial.terms.roster(pattern).name}"
+            </option>
+          }
+          <option value="">"Neither: take these days out"</option>
+        </select>
+      </label>
+      <footer>
+        <button type="button" on.click={on.close()}>"Cancel"</button>
+        <button class="primary">"Save"</button>
+      </footer>
+    </form>
+  </dialog.Dialog>
+}

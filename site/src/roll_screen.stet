@@ -1,0 +1,111 @@
+// One trial day, and who worked it. A supervisor ticks the names, and the crew can check them.
+import icons { Icon }
+import text_search
+import time { Date }
+import ../../src/attendance { Roll, RollLine }
+import ../../src/days
+import ../../src/trials
+import ./dates { day_name }
+import ./days_screen { may_record }
+import ./parts { PatternTag, PersonName }
+import ./trial_layout { TrialLayout }
+
+view RollScreen(id: Text, date: Date) at "/trials/{id}/days/{date}" in TrialLayout {
+  live trial = await Server.trials.one(id)
+  live roll = await Server.attendance.roll(id, date)
+  live planned = await Server.days.list(id)
+  live workers = by_name(@roll).filter(line => line.has_worked)
+
+  <div class="row">
+    <div class="stack heading">
+      <h2>{day_name(date)}</h2>
+      <p class="tagged">
+        <PatternTag pattern={@roll.pattern}/>{@trial.terms.roster(@roll.pattern).name}
+      </p>
+    </div>
+    <div class="row end">
+      if @planned.last_where(day => day.date < date) is some(day) {
+        <a class="button icon" href="/trials/{id}/days/{day.date}" aria-label="Previous day">
+          <Icon name={icons.chevron_left}/>
+        </a>
+      }
+      if @planned.first_where(day => day.date > date) is some(day) {
+        <a class="button icon" href="/trials/{id}/days/{day.date}" aria-label="Next day">
+          <Icon name={icons.chevron_right}/>
+        </a>
+      }
+    </div>
+  </div>
+  if date > @trial.today {
+    <p class="empty">"This day hasn't begun yet."</p>
+  } else if @trial.stage is :planning {
+    <p class="empty">"Attendance can be recorded once the trial has started."</p>
+  } else {
+    <section class="stack">
+      <h3 role="status">"{@workers.size} of {@roll.lines.size} worked"</h3>
+      if may_record(@trial, date) {
+        <RollCall id={id} roll={@roll}/>
+      } else {
+        <Workers lines={@workers}/>
+      }
+    </section>
+  }
+}
+
+fn by_name(roll: Roll) -> List<RollLine> {
+  roll.lines.sorted_by(line => text_search.fold(line.name))
+}
+
+view Workers(lines: [RollLine]) {
+  <div class="roll">
+    for line in lines {
+      <p>
+        <PersonName name={line.name}>
+          if line.is_me { <span class="badge">"You"</span> }
+        </PersonName>
+      </p>
+    }
+  </div>
+}
+
+view RollCall(id: Str, roll: Roll) {
+  live is_full = roll.lines.all(line => line.has_worked)
+
+  <div class="roll pattern-{roll.pattern.name}">
+    for line in by_name(roll) { <Tick id={id} roll={roll} line={line}/> }
+  </div>
+  <div class="row">
+    <button
+      disabled={@is_full}
+      on.click={
+        await Server.attendance.record(
+          id,
+          roll.date,
+          roll.pattern,
+          roll.lines.map(line => line.id),
+          true,
+        )
+      }
+    >
+      "Tick everyone"
+    </button>
+    <span class="muted">"Each tick is saved as you make it."</span>
+  </div>
+}
+
+// A tick shows at once, and goes back if it can't be saved.
+view Tick(id: Str, roll: Roll, line: RollLine) {
+  live saving = Server.attendance.record.pending.last_where(call => {
+    call.args.id == id and call.args.date == roll.date and call.args.handler_ids.has(line.id)
+  })
+
+  <label>
+    <input
+      type="checkbox"
+      aria-label="{line.name} worked"
+      checked={@saving?.args.has_worked else line.has_worked}
+      on.change={Server.attendance.record(id, roll.date, roll.pattern, [line.id], checked)}
+    />
+    <PersonName name={line.name}/>
+  </label>
+}
