@@ -19,6 +19,7 @@ h1 { font-weight: 750; letter-spacing: -.02em }
 
 .screen { display: grid; grid-template-columns: minmax(0, 1fr); gap: 1.75rem }
 .pair { display: grid; gap: 1rem; grid-template-columns: repeat(auto-fit, minmax(min(19rem, 100%), 1fr)) }
+.figures { display: grid; align-content: center }
 .typed { white-space: pre-line; overflow-wrap: anywhere }
 
 /* Each pattern keeps its colors on every screen, and is always named beside them. */

@@ -10,7 +10,12 @@ import ./trial { Trial }
 pub type Part = handler | supervisor
 
 // A trial that the user may see, and their part in it.
-pub check Visit { pub readonly id: Text, pub readonly trial: Trial, pub readonly part: Part }
+pub check Visit {
+  pub readonly id: Text,
+  pub readonly trial: Trial,
+  pub readonly user_id: Text,
+  pub readonly part: Part,
+}
 
 // Someone who is promoted during a trial stays one of its handlers.
 fn part_in(trial: Trial, user: User) -> Part? {
@@ -26,7 +31,12 @@ pub fn visit(db: State, user: User, id: Str) -> Visit {
       and (saved.crew.has(user.id) or user.role >= Role.supervisor.rank()))
 
   trial = db.trials.get(id) else fail calls.not_found(no_such_trial)
-  Visit { id, trial, part: part_in(trial, user) else fail calls.not_found(no_such_trial) }
+  Visit {
+    id,
+    trial,
+    user_id: user.id,
+    part: part_in(trial, user) else fail calls.not_found(no_such_trial),
+  }
 }
 
 // Every trial that the user may see, newest first.
@@ -35,6 +45,7 @@ pub fn visits(db: State, user: User) -> List<Visit> {
   newest_first.filter_map(((id, trial)) => some(Visit {
     id,
     trial,
+    user_id: user.id,
     part: try part_in(trial, user),
   }))
 }

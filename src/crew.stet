@@ -2,21 +2,26 @@
 import calls
 import fields
 import server/backend { Tx, User }
+import ../share/pattern { Counts }
 import ./access
 import ./account
 import ./roles { Role }
+import ./qualifying { Record }
 import ./state { State }
 
-pub data Handler { key id: Text, name: Text, is_me: Bool }
+pub data Handler { key id: Text, name: Text, is_me: Bool, days: Counts, qualifies: Bool }
 
 pub Handler is fields.Fields
 
 export query list(user: User, db: State, id: Text) -> List<Handler> {
   trial = access.visit(db, user, id).trial
+  record = Record(db, id, trial)
   trial.crew.map(handler_id => Handler {
     id: handler_id,
     name: account.name_of(db, handler_id),
     is_me: handler_id == user.id,
+    days: record.days_worked(handler_id),
+    qualifies: record.qualifies(handler_id),
   })
 }
 

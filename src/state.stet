@@ -26,6 +26,16 @@ pub State is store.Tables
 
 // A trial's days, in date order.
 pub fn State.days_of(self, trial_id: Text) -> List<((Text, Date), Day)> {
+  claim every row in result {
+    row.0.0 == trial_id and identical(@days.row(row.0), some(row.1))
+  }
+
+  claim every date: Date {
+    if @days.row((trial_id, date)) is not none {
+      any row in result { row.0 == (trial_id, date) }
+    }
+  }
+
   @days.all().under(trial_id).to_list()
 }
 

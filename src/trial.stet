@@ -20,6 +20,10 @@ pub data Trial { terms: Terms, crew: Set<Text> = Set(), stage: Stage = :planning
 // A day is saved under its date and has one pattern, so no date can count twice for anyone.
 pub data Day { pattern: Pattern, workers: Set<Text> = Set() }
 
+pub fn Day.counts_for(self, handler_id: Str, pattern: Pattern) -> Bool {
+  @pattern == pattern and @workers.has(handler_id)
+}
+
 // Whether the crew, the calendar and the attendance can still change.
 pub fn Trial.is_unlocked(self) -> Bool { @stage is :planning | :running }
 

@@ -4,37 +4,51 @@ import time { Date }
 import tzdata
 import server/backend { Now, Staff, Tx, User }
 import ../share/terms { Terms }
+import ../share/pattern { Counts }
 import ./access { Part, Visit }
+import ./qualifying { Record }
 import ./state { State }
 import ./trial { Stage, Trial }
 
+// A trial as one person sees it.
 pub data Summary {
   key id: Text,
   terms: Terms,
   stage: Stage,
+  is_locked: Bool,
+  today: Date,
+  crew_size: Int,
+  qualified_count: Int,
   part: Part,
   may_edit: Bool,
-  today: Date,
+  my_days: Counts,
+  i_qualify: Bool,
 }
 
-fn summary(visit: Visit, now: Moment) -> Summary {
+fn summary(db: State, visit: Visit, now: Moment) -> Summary {
   trial = visit.trial
+  record = Record(db, visit.id, trial)
   Summary {
     id: visit.id,
     terms: trial.terms,
     stage: trial.stage,
+    is_locked: not trial.is_unlocked(),
+    today: trial.today(now),
+    crew_size: trial.crew.size,
+    qualified_count: record.qualified_count(),
     part: visit.part,
     may_edit: visit.part is :supervisor and trial.is_unlocked(),
-    today: trial.today(now),
+    my_days: record.days_worked(visit.user_id),
+    i_qualify: record.qualifies(visit.user_id),
   }
 }
 
 export query list(user: User, now: Now, db: State) -> List<Summary> {
-  access.visits(db, user).map(visit => summary(visit, now))
+  access.visits(db, user).map(visit => summary(db, visit, now))
 }
 
 export query one(user: User, now: Now, db: State, id: Text) -> Summary {
-  summary(access.visit(db, user, id), now)
+  summary(db, access.visit(db, user, id), now)
 }
 
 export query zones(_: Staff) -> List<Text> { tzdata.names() }

@@ -1,10 +1,10 @@
-// Who is on the crew.
+// Who is on the crew, and who has tried both patterns enough to vote.
 import icons { Icon }
-import extra/data_table
+import extra/data_table { Column }
 import ../../src/crew { Handler }
-import ../../src/trials
+import ../../src/trials { Summary }
 import ./crew_picker { CrewPicker }
-import ./parts { PersonName }
+import ./parts { DayMeter, PersonName, shortfall }
 import ./trial_layout { TrialLayout }
 
 view CrewScreen(id: Text) at "/trials/{id}/crew" in TrialLayout {
@@ -14,33 +14,55 @@ view CrewScreen(id: Text) at "/trials/{id}/crew" in TrialLayout {
   live table = data_table.table(@handlers, handler => handler.id, @columns, default_sort: "name")
   var is_adding = false
 
-  <div class="row">
-    <h2>{@handlers.size.with_noun("handler", "handlers")}</h2>
-    if @trial.may_edit {
-      <button class="primary end" on.click={@is_adding = true}>"Add handlers"</button>
-    }
-  </div>
-  <div>
-    <data_table.DataTable table={@table} label="Crew" empty="Nobody is on this crew yet.">
-      view cell(handler, field) {
-        match field {
-          "name" => <PersonName name={handler.name}>
-            if handler.is_me { <span class="badge">"You"</span> }
-          </PersonName>
-          else => <RemoveButton id={id} handler={handler}/>
-        }
+  <section class="stack">
+    <div class="row">
+      <h2>"Tried both: {@trial.qualified_count} of {@trial.crew_size}"</h2>
+      if @trial.may_edit {
+        <button class="primary end" on.click={@is_adding = true}>"Add handlers"</button>
       }
-    </data_table.DataTable>
-  </div>
+    </div>
+    <div>
+      <data_table.DataTable table={@table} label="Crew" empty="Nobody is on this crew yet.">
+        view cell(handler, field) {
+          <CrewCell trial={@trial} handler={handler} field={field}/>
+        }
+      </data_table.DataTable>
+    </div>
+  </section>
   if @is_adding {
     <CrewPicker id={id} handlers={@handlers} on.close={@is_adding = false}/>
   }
 }
 
-fn crew_columns(may_edit: Bool) -> List<data_table.Column> {
-  var columns: List<data_table.Column> = [data_table.column("name", "Handler")]
+fn crew_columns(may_edit: Bool) -> List<Column> {
+  var columns: List<Column> = [
+    data_table.column("name", "Handler"),
+    data_table.column("days.old", "Old pattern"),
+    data_table.column("days.new", "New pattern"),
+    data_table.column("qualifies", "Qualified", filter: true),
+  ]
   if may_edit { columns.push(data_table.actions_column("Remove")) }
   columns
+}
+
+view CrewCell(trial: Summary, handler: Handler, field: Str) {
+  needed = trial.terms.days_needed
+
+  match field {
+    "name" => <PersonName name={handler.name}>
+      if handler.is_me { <span class="badge">"You"</span> }
+    </PersonName>
+    "days.old" => <DayMeter pattern={:old} worked={handler.days.old} needed={needed}/>
+    "days.new" => <DayMeter pattern={:new} worked={handler.days.new} needed={needed}/>
+    "qualifies" => if handler.qualifies {
+      <span class="standing badge success"><Icon name={icons.check}/>"Qualified"</span>
+    } else {
+      <span class="standing muted">"{shortfall(handler.days, needed)} short"</span>
+    }
+    else => if handler.days.old + handler.days.new == 0 {
+      <RemoveButton id={trial.id} handler={handler}/>
+    }
+  }
 }
 
 view RemoveButton(id: Str, handler: Handler) {
@@ -49,6 +71,6 @@ view RemoveButton(id: Str, handler: Handler) {
     aria-label="Remove {handler.name}"
     on.click={await Server.crew.remove(id, handler.id)}
   >
-    <Icon name={icons.x}/>
+    <Icon name={icons.user_minus}/>
   </button>
 }

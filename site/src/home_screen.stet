@@ -49,5 +49,6 @@ view TrialCard(trial: Summary) {
     for pattern in Pattern.all {
       <p class="tagged"><PatternTag pattern={pattern}/>{trial.terms.roster(pattern).name}</p>
     }
+    <p class="muted">"Tried both: {trial.qualified_count} of {trial.crew_size}"</p>
   </a>
 }

@@ -2,15 +2,30 @@
 import widgets/dialog
 import ../../share/pattern { Pattern }
 import ../../share/terms { Terms }
+import ../../src/days
 import ../../src/trials
+import ./ballot_tag { BallotTag }
 import ./next_step { NextStep }
 import ./parts { PatternTag }
 import ./trial_layout { TrialLayout }
 
 view OverviewScreen(id: Text) at "/trials/{id}" in TrialLayout {
   live trial = await Server.trials.one(id)
+  live planned = await Server.days.list(id)
+  live days_so_far = @planned.count(day => day.date <= @trial.today)
 
   <NextStep trial={@trial}/>
+  <div class="pair">
+    if @trial.part is :handler { <BallotTag trial={@trial}/> }
+    <div class="card figures">
+      <dl class="stats">
+        <div>
+          <dt>"Have tried both"</dt><dd>"{@trial.qualified_count} of {@trial.crew_size}"</dd>
+        </div>
+        <div><dt>"Trial days so far"</dt><dd>"{@days_so_far} of {@planned.size}"</dd></div>
+      </dl>
+    </div>
+  </div>
   <Agreement terms={@trial.terms}/>
   if @trial.may_edit { <CallOff id={id}/> }
 }

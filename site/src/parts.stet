@@ -1,6 +1,6 @@
 // Small views that several screens use.
 import avatar { Avatar }
-import ../../share/pattern { Pattern }
+import ../../share/pattern { Counts, Pattern }
 import ../../src/trial { Stage }
 
 pub view PatternTag(pattern: Pattern) {
@@ -18,4 +18,22 @@ pub view StageBadge(stage: Stage) {
 // `children` are any badges that follow the name.
 pub view PersonName(name: Str, children: view()) {
   <span class="person"><Avatar name={name}/><span class="name">{name}</span>children()</span>
+}
+
+// A dot for each day that's needed, filled once it's been worked.
+pub view DayMeter(pattern: Pattern, worked: Int, needed: Int) {
+  <span class="meter pattern-{pattern.name}">
+    <span class="pips">
+      for day in 0..needed { <span class="pip" class.filled={day < worked}></span> }
+    </span>
+    <span class="count">{worked.with_noun("day", "days")}</span>
+  </span>
+}
+
+// The days that someone still lacks, as in "1 old and 2 new days".
+pub fn shortfall(worked: Counts, needed: Int) -> Text {
+  lacking = Pattern.all.filter(pattern => worked.under(pattern) < needed)
+  amounts = lacking.map(pattern => "{needed - worked.under(pattern)} {pattern.name}")
+  total = lacking.sum(pattern => needed - worked.under(pattern))
+  "{amounts.join(" and ")} {if total == 1 { "day" } else { "days" }}"
 }

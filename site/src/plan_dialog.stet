@@ -8,6 +8,7 @@ import ./layout { Field }
 
 pub view PlanDialog(trial: Summary, first: Date, on.close) {
   <dialog.Dialog aria-label="Plan a stretch of days" on.close={on.close()}>
+    // allow(unchecked-edit): The dates only suggest the next free week.
     <form
       on.submit={
         await Server.days.plan(trial.id, form)

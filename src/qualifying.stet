@@ -1,0 +1,71 @@
+// Who has tried both patterns enough to vote.
+import time { Date }
+import ../share/pattern { Counts, Pattern }
+import ./state { State }
+import ./trial { Day, Trial }
+
+// A trial's attendance record, which is read once and can then be asked about the whole crew.
+pub type Record { trial: Trial, days: List<((Text, Date), Day)> }
+
+pub fn Record.new(db: State, trial_id: Text, trial: Trial) -> Record {
+  Record { trial, days: db.days_of(trial_id) }
+}
+
+fn Record.dates_worked(self, handler_id: Str, pattern: Pattern) -> Set<Date> {
+  claim every date: Date {
+    result.has(date)
+      == any row in @days { row.0.1 == date and row.1.counts_for(handler_id, pattern) }
+  }
+
+  Set.of(@days.filter_map(((key, day)) => if day.counts_for(handler_id, pattern) {
+    some(key.1)
+  } else {
+    none
+  }))
+}
+
+pub fn Record.days_worked(self, handler_id: Str) -> Counts {
+  Counts { old: @dates_worked(handler_id, :old).size, new: @dates_worked(handler_id, :new).size }
+}
+
+pub fn Record.qualifies(self, handler_id: Str) -> Bool {
+  claim result
+    == (@trial.crew.has(handler_id) and every pattern: Pattern {
+      @dates_worked(handler_id, pattern).size >= @trial.terms.days_needed
+    })
+
+  worked = @days_worked(handler_id)
+  @trial.crew.has(handler_id) and min(worked.old, worked.new) >= @trial.terms.days_needed
+}
+
+pub fn Record.qualified_count(self) -> Int { @trial.crew.count(id => @qualifies(id)) }
+
+// The dates that count are just those on which this trial has the handler working that pattern.
+pub proof fn counts_the_recorded_dates(
+  db: State,
+  trial_id: Text,
+  trial: Trial,
+  handler_id: Text,
+  pattern: Pattern,
+  date: Date,
+) {
+  claim Record(db, trial_id, trial).dates_worked(handler_id, pattern).has(date)
+    == (db.days.row((trial_id, date)) is some(day)
+      and day.pattern == pattern
+      and day.workers.has(handler_id))
+}
+
+// Nobody earns a day under both patterns by working one.
+pub proof fn no_date_counts_for_both(
+  db: State,
+  trial_id: Text,
+  trial: Trial,
+  handler_id: Text,
+  date: Date,
+) {
+  claim not (Record(db, trial_id, trial).dates_worked(handler_id, :old).has(date)
+    and Record(db, trial_id, trial).dates_worked(handler_id, :new).has(date))
+
+  counts_the_recorded_dates(db, trial_id, trial, handler_id, :old, date)
+  counts_the_recorded_dates(db, trial_id, trial, handler_id, :new, date)
+}
