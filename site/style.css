@@ -18,6 +18,8 @@ h1 { font-weight: 750; letter-spacing: -.02em }
 .person { display: inline-flex; align-items: center; gap: .6rem; font-weight: 550 }
 
 .screen { display: grid; grid-template-columns: minmax(0, 1fr); gap: 1.75rem }
+.screen > section { border-top: 0 }
+.screen > section.stack:not(.card) { padding-top: 0 }
 .pair { display: grid; gap: 1rem; grid-template-columns: repeat(auto-fit, minmax(min(19rem, 100%), 1fr)) }
 .figures { display: grid; align-content: center }
 .typed { white-space: pre-line; overflow-wrap: anywhere }
@@ -31,7 +33,16 @@ h1 { font-weight: 750; letter-spacing: -.02em }
   font-size: .72rem; font-weight: 750; letter-spacing: .06em; text-align: center; text-transform: uppercase;
 }
 .tagged { display: flex; align-items: center; gap: .6rem }
+.tagged > * { margin: 0 }
 .edged { --gap: .6rem; border-top: 4px solid var(--ink) }
+
+/* A radio button or a checkbox whose whole label is a target. */
+.choice {
+  position: relative; display: flex; align-items: center; gap: .5rem; width: auto; padding: .5rem .75rem;
+  border: 1px solid var(--input); border-radius: var(--radius); cursor: pointer;
+}
+.choice input { margin: 0 }
+.choice:has(:focus-visible) { outline: 2px solid var(--ring); outline-offset: 2px }
 
 .sign-in { width: 100%; max-width: 24rem; margin-inline: auto }
 .signed-out { visibility: hidden }

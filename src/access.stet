@@ -2,6 +2,7 @@
 // test the user themselves.
 import calls
 import server/backend { Tx, User }
+import server/private_rows { Private }
 import ./roles { Role }
 import ./state { State }
 import ./trial { Trial }
@@ -63,4 +64,17 @@ pub fn supervised(db: State, tx: Tx, id: Str) -> Trial {
   }
 
   trial
+}
+
+// Returns the trial if this person is on its crew.
+pub fn crewed(db: State, user_id: Str, id: Str) -> Trial {
+  if db.trials.get(id) is some(trial) and trial.crew.has(user_id) { return trial }
+  fail calls.not_found(no_such_trial)
+}
+
+// Returns none if the row is someone else's, whatever the user's role.
+pub fn own<T: Copy + Owned>(user: User, stored: Private<T>) -> T? {
+  claim if result is not none { stored.owner == user.id }
+
+  copy (try stored.read(private_rows.read_as(user.id)))
 }

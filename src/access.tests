@@ -1,7 +1,8 @@
-import calls { Seen }
+import calls { Edit, Seen }
 import server/access_test { Customer }
 import server/scenarios { TestClient, anonymous }
 import server/two_worlds
+import ../share/note { Note }
 import ../share/pattern { Pattern }
 import ../share/terms { Terms }
 import ./account { joined, signed_in }
@@ -12,6 +13,7 @@ import ./trials
 import ./crew
 import ./days
 import ./attendance
+import ./notes
 
 // This fails if a user can see or change what's another's, or use what's only for staff. It finds
 // each export by itself. What the app is meant to share is listed here.
@@ -57,7 +59,7 @@ fn set_up_users(name: Str) -> Customer {
   expect signed_out.post("/_calls/sign_out", "").status() == 204
   ((clerk, _), (leaver, leaver_id)) =
     (invited("clerk-{name}", :supervisor), invited("left-{name}", :supervisor))
-  give_trials(name, admin)
+  give_trials(name, user, admin)
   Customer {
     people: [user],
     staff: [copy admin, copy clerk],  // They may see every user's data.
@@ -68,7 +70,7 @@ fn set_up_users(name: Str) -> Customer {
 }
 
 // Each of the two users is the whole crew of their own trial.
-fn give_trials(name: Str, admin: TestClient) {
+fn give_trials(name: Str, user: TestClient, admin: TestClient) {
   terms = Terms { ..usual_terms, title: "{name}'s crew", days_needed: 1 }
   (id, handler_id) = (admin.send(Server.trials.create(terms)), id_of(admin, name))
   admin.send(Server.crew.add(id, [handler_id]))
@@ -76,5 +78,7 @@ fn give_trials(name: Str, admin: TestClient) {
   for (pattern, date) in [(Pattern.old, february(22)), (Pattern.new, february(23))] {
     admin.send(Server.days.plan(id, pattern, date, date))
     admin.send(Server.attendance.record(id, date, pattern, [handler_id], true))
+    note = Note { tiredness: :tired, remark: "{name}'s note" }
+    _ = user.send(Server.notes.save(id, date, Edit.of(none, some(note))))
   }
 }

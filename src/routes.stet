@@ -6,6 +6,7 @@ import ./account_mail
 import ./attendance
 import ./crew
 import ./days
+import ./notes
 import ./people
 import ./reset
 import ./state { database }
@@ -24,6 +25,7 @@ pub fn add(edit router: backend.Router) {
   attendance.add_routes(edit router)
   crew.add_routes(edit router)
   days.add_routes(edit router)
+  notes.add_routes(edit router)
   people.add_routes(edit router)
   reset.add_routes(edit router)
   trials.add_routes(edit router)

@@ -51,3 +51,9 @@ pub fn no_work_in_advance(before: State, after: State, tx: Tx) -> Bool {
     day.workers.is_empty() or (trial.stage is :running and date <= trial.today(tx.now))
   })
 }
+
+pub fn only_own_notes(before: State, after: State, tx: Tx) -> Bool {
+  after.notes.all_changes(before.notes, (key, _, new_note) => {
+    key.0 == tx.user_id and (new_note is none or new_note?.owner == tx.user_id)
+  })
+}

@@ -1,8 +1,9 @@
 // What the scenes share. Each begins on Monday, March 1, 2027, just after 09:00 UTC.
-import calls { ExportCall, Seen }
+import calls { Edit, ExportCall, Seen }
 import test_tabs { BrowserTab }
 import time { Date }
 import server/scenarios { TestClient }
+import ../share/note { Note }
 import ../share/pattern { Pattern }
 import ../share/terms { Roster, Terms }
 import ./people { invited }
@@ -10,6 +11,7 @@ import ./trials
 import ./crew
 import ./days
 import ./attendance
+import ./notes
 
 pub const usual_terms = Terms {
   title: "Terminal 2 ramp",
@@ -65,6 +67,10 @@ pub fn Scene.tick(self, member: Member, date: Date, has_worked: Bool = true) -> 
 
 pub fn Scene.work(self, member: Member, days_of_february: [Int]) {
   for day in days_of_february { @sue.send(@tick(member, february(day))) }
+}
+
+pub fn Scene.note(self, member: Member, date: Date, note: Note) {
+  _ = member.client.send(Server.notes.save(@id, date, Edit.of(none, some(note))))
 }
 
 // Returns what the caller is told, or "accepted" if the call isn't refused.

@@ -3,8 +3,10 @@
 import calls
 import time { Date }
 import server/members
+import server/private_rows { Private }
 import server/saved_state
 import server/store
+import ../share/note { Note }
 import ./roles { Role }
 import ./rules
 import ./trial { Day, Trial }
@@ -20,6 +22,9 @@ pub type State {
   pub names: store.Table<Text, UserName> = store.Table(),
   pub trials: store.Table<Text, Trial> = store.Table(),  // by id
   pub days: Days = store.Table(),
+
+  // By handler, trial and date.
+  pub notes: store.Table<(Text, Text, Date), Private<Note>> = store.Table(),
 }
 
 pub State is store.Tables
@@ -65,7 +70,7 @@ pub State is saved_state.Stored {
   // nothing is saved. Each `proved require` has `stet prove` show that none can break it.
   fn rules(before: State, after: State, edit tx: saved_state.Tx) {
     // A new table won't compile until it's listed here. Give it a rule, or write `name: _`.
-    State { names, trials: _, days: _ } = after
+    State { names, trials: _, days: _, notes: _ } = after
 
     only_own_name = names.all_changes(before.names, (member_id, _, _) => member_id == tx.user_id)
     tx.guard_rule(
@@ -94,5 +99,9 @@ pub State is saved_state.Stored {
       rules.no_work_in_advance(before, after, tx),
     )
     proved require begun
+
+    own_notes =
+      tx.keeps_rule("only its author changes a note", rules.only_own_notes(before, after, tx))
+    proved require own_notes
   }
 }

@@ -21,6 +21,7 @@ fn sample(stage: Stage) -> State {
 
   db.days.put(("t", february(26)), worked(:new, ["ann", "bo", "pat"]))
   db.days.put(("t", february(27)), worked(:new, ["ann", "pat"]))
+  db.notes.put(("ann", "t", february(22)), Private("ann", Note { tiredness: :tired }))
   db
 }
 
@@ -90,4 +91,16 @@ test "a locked record can't be added to, edited or cut" {
   expect verdict("sue", stage, db => db.days.put(("t", date), worked(:new, ["bo"]))) == rule
   expect verdict("sue", stage, db => db.days.remove(("t", february(22)))) == rule
   expect verdict("sue", stage, db => db.edit_trial(trial => trial.crew.clear())) == rule
+}
+
+test "only its author writes, replaces or removes a note" {
+  (rule, note) = ("only its author changes a note", Note { tiredness: :fresh })
+  key: (Text, Text, Date) = ("ann", "t", february(22))
+  expect verdict("ann", :running, db => db.notes.put(key, Private("ann", note))) == "allowed"
+  expect verdict("ann", :running, db => db.notes.put(key, Private("sue", note))) == rule
+
+  other = each("sue", "bo", "")
+  expect verdict(other, :running, db => db.notes.put(key, Private("ann", note))) == rule
+  expect verdict(other, :running, db => db.notes.put(key, Private(other, note))) == rule
+  expect verdict(other, :running, db => db.notes.remove(key)) == rule
 }

@@ -7,6 +7,7 @@ import ./account_screen
 import ./crew_screen
 import ./days_screen
 import ./home_screen
+import ./notes_screen
 import ./overview_screen
 import ./people_screen
 import ./reset_screens

@@ -9,10 +9,12 @@ table Section | label: Str {
   overview    | "Overview"
   days        | "Days"
   crew        | "Crew"
+  notes       | "My notes"
 }
 
 pub view TrialLayout(id: Text, children: view()) at "/trials/{id}" in Shell {
   live trial = await Server.trials.one(id)
+  live sections = Section.all.filter(section => section != :notes or @trial.part is :handler)
   live current = Section.from_name(router.segments().get(2) else "") else Section.overview
 
   fn go_to(section: Section) {
@@ -32,7 +34,7 @@ pub view TrialLayout(id: Text, children: view()) at "/trials/{id}" in Shell {
     <tabs.Tabs
       id="sections"
       aria-label="This trial"
-      items={Section.all}
+      items={@sections}
       selected={@current}
       on.select={go_to(value)}
     >

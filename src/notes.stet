@@ -1,0 +1,71 @@
+// A handler's private notes. Nothing else on the server reads them, so no answer or refusal that
+// someone else gets can depend on one.
+import calls { Edit, Seen }
+import time { Date }
+import server/backend { Now, Tx, User }
+import server/private_rows { Private }
+import ../share/note { Note }
+import ../share/pattern { Pattern }
+import ./access
+import ./state { State }
+
+// `pattern` is none for a day that was taken out of the trial after its note was written.
+pub data Entry { key date: Date, pattern: Pattern?, i_worked: Bool = false, note: Note? = none }
+
+// Every trial day so far, and any other that has a note, newest first.
+export query diary(user: User, now: Now, db: State, id: Text) -> List<Entry> {
+  today = access.crewed(db, user.id, id).today(now)
+  var entries = Map<Date, Entry>()
+  for ((_, date), day) in db.days_of(id) {
+    entries[date] = Entry { date, pattern: day.pattern, i_worked: day.workers.has(user.id) }
+  }
+
+  for (key, stored) in db.notes.all().under((user.id, id)).to_list() {
+    date = key.2
+    entries.get_or_insert(date, Entry { date, pattern: none }).note = access.own(user, stored)
+  }
+
+  entries.values()
+    .filter(entry => entry.date <= today or entry.note is not none)
+    .sorted_by(entry => entry.date)
+    .reversed()
+}
+
+fn own_note(db: State, user: User, id: Str, date: Date) -> Note? {
+  access.own(user, try db.notes.get((user.id, id, date)))
+}
+
+// The Edit begins from none for a day's first note.
+// allow(mass-assignment): Its author sets all of a note.
+export mutation save(
+  user: User,
+  edit db: State,
+  edit tx: Tx,
+  id: Text,
+  date: Date,
+  change: Edit<Note?>,
+) -> Note? {
+  trial = access.crewed(db, tx.user_id, id)
+  saved = own_note(db, user, id, date)
+  if saved is none {
+    _ = db.day(id, date)
+    trial.check_has_begun(date, tx.now)
+  }
+
+  note = change.over(saved) else fail calls.invalid("Choose how you felt.")
+  db.notes.put((tx.user_id, id, date), Private(tx.user_id, note))
+  note
+}
+
+// allow(mass-assignment): The note that was seen is only compared.
+export mutation delete(
+  user: User,
+  edit db: State,
+  edit tx: Tx,
+  id: Text,
+  date: Date,
+  seen: Seen<Note>,
+) {
+  seen.check_unchanged(own_note(db, user, id, date) else return)
+  db.notes.remove((tx.user_id, id, date))
+}

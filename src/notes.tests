@@ -1,0 +1,74 @@
+import test_tabs { css, role }
+import server/scenarios { kill, start }
+import ./account { signed_in }
+import ./days
+import ./main { play }
+import ./scenes { february, march, running_trial }
+
+with scenarios
+
+test "a handler writes a note, changes it after a restart, and deletes it" with test_tabs {
+  play(() => {
+    scene = running_trial()
+    tab = scene.open(scene.ann.client)
+    tab.click("My notes")
+    expect tab.count(css(".day b")) == 8 and tab.texts(css(".day b"))[0] == "Monday, Mar 1"
+    tab.click("Add a note for Monday, Mar 1")
+    tab.click("Save")
+    expect tab.is_visible("Choose how you felt.")
+    tab.click(role(:radio, "Drained"))
+    tab.click("Slept badly")
+    tab.type("Anything to remember?", "Two late arrivals")
+    tab.click("Save")
+    expect tab.texts(css(".note b, .note .badge, .note .typed"))
+      == ["4 · Drained", "Slept badly", "Two late arrivals"]
+
+    kill()
+    start([])
+    tab.reload()
+    tab.click("Edit Monday, Mar 1")
+    tab.click(role(:radio, "Fine"))
+    tab.click("Save")
+    expect tab.texts(css(".note b, .note .badge")) == ["2 · Fine", "Slept badly"]
+
+    tab.click("Delete Monday, Mar 1")
+    tab.click("Delete")
+    expect tab.count(css(".note b")) == 0
+  })
+}
+
+test "no supervisor, admin or workmate gets a handler's note" {
+  play(() => {
+    scene = running_trial()
+    scene.note(scene.ann, february(22), Note { tiredness: :spent })
+    for boss in [scene.sue, signed_in("admin")] {
+      expect boss.send(Server.notes.diary(scene.id)) fails e and e.kind is :not_found
+      boss.send(Server.notes.delete(scene.id, february(22), Seen.of(Note { tiredness: :spent })))
+    }
+
+    expect scene.bo.client.send(Server.notes.diary(scene.id)).all(entry => entry.note is none)
+    expect scene.ann.client.send(Server.notes.diary(scene.id)).any(entry => entry.note is not none)
+  })
+}
+
+test "a note isn't saved for a day to come, for another date, or over one from another device" {
+  play(() => {
+    (scene, note) = (running_trial(), Note { tiredness: :fine })
+    expect scene.note(scene.ann, march(2), note) fails e
+      and e.message == "That day hasn't begun yet."
+    expect scene.note(scene.ann, february(1), note) fails e
+      and e.message == "That isn't a trial day."
+    scene.note(scene.ann, march(1), Note { tiredness: :spent })
+    expect scene.note(scene.ann, march(1), note) fails e and e.code == "changed_elsewhere"
+  })
+}
+
+test "a note outlasts its day being taken out of the trial" {
+  play(() => {
+    (scene, note) = (running_trial(), Note { tiredness: :fine })
+    scene.note(scene.ann, march(1), note)
+    scene.sue.send(Server.days.plan(scene.id, none, march(1), march(1)))
+    expect scene.ann.client.send(Server.notes.diary(scene.id))[0]
+      == Entry { date: march(1), pattern: none, note }
+  })
+}
