@@ -34,6 +34,8 @@ h1 { font-weight: 750; letter-spacing: -.02em }
 }
 .tagged { display: flex; align-items: center; gap: .6rem }
 .tagged > * { margin: 0 }
+.track { display: block; overflow: hidden; height: var(--track, .5rem); border-radius: 4px; background: var(--tint) }
+.track > span { display: block; height: 100%; background: var(--ink) }
 .edged { --gap: .6rem; border-top: 4px solid var(--ink) }
 
 /* A radio button or a checkbox whose whole label is a target. */

@@ -72,3 +72,32 @@ test "a note outlasts its day being taken out of the trial" {
       == Entry { date: march(1), pattern: none, note }
   })
 }
+
+test "a handler's comparison has their own notes, each under its day's pattern" with test_tabs {
+  play(() => {
+    scene = running_trial()
+    tab = scene.open(scene.ann.client, "/notes")
+    expect tab.is_visible("Note a day under each pattern to compare them")
+
+    scene.note(scene.ann, february(24), Note { tiredness: :spent, strains: [:sleep, :aches] })
+    scene.note(scene.ann, february(22), Note { tiredness: :tired, strains: [:sleep, :sleep] })
+    scene.note(scene.ann, february(23), Note { tiredness: :tired })
+    tab.reload()
+    expect tab.texts(css(".note-count")) == ["3 notes", "0 notes"]
+
+    scene.note(scene.ann, february(26), Note { tiredness: :fresh, strains: [:home] })
+    scene.note(scene.ann, february(27), Note { tiredness: :drained })
+    scene.note(scene.bo, february(28), Note { tiredness: :spent })
+    scene.note(scene.ann, march(1), Note { tiredness: :spent })
+    scene.sue.send(Server.days.plan(scene.id, none, march(1), march(1)))
+    tab.reload()
+    expect tab.is_visible("You found the new pattern less tiring")
+    expect tab.texts(css(".average")) == ["3.7", "2.5"]
+    expect tab.texts(css(".pattern-old .number"))
+      == ["2 of 3", "1 of 3", "0 of 3", "0 of 3", "0 of 3"]
+    expect tab.texts(css(".pattern-new .number"))
+      == ["0 of 2", "0 of 2", "0 of 2", "0 of 2", "1 of 2"]
+    expect tab.texts(css(".pattern-old .bar")) == ["3", "3", "5"]
+    expect tab.texts(css(".pattern-new .bar")) == ["1", "4"]
+  })
+}

@@ -4,6 +4,7 @@ import icons { Icon }
 import widgets/dialog
 import ../../share/note { Note, Strain }
 import ../../src/notes { Entry }
+import ./comparison_view { Comparison, verdict_text }
 import ./dates { day_name }
 import ./note_dialog { NoteDialog }
 import ./parts { PatternTag }
@@ -12,9 +13,13 @@ import ./trial_layout { TrialLayout }
 view NotesScreen(id: Text) at "/trials/{id}/notes" in TrialLayout {
   live entries = await Server.notes.diary(id)
 
-  <p class="tagged muted">
-    <Icon name={icons.lock}/>"Only you can see these. Supervisors can't read them."
-  </p>
+  <section class="stack">
+    <div class="row">
+      <h2 class="verdict">{verdict_text(@entries)}</h2>
+      <p class="tagged muted"><Icon name={icons.lock}/>"Only you can see your notes."</p>
+    </div>
+    <Comparison entries={@entries}/>
+  </section>
   <section class="stack">
     <h2>"Day by day"</h2>
     if @entries.is_empty() {
