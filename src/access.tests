@@ -8,12 +8,13 @@ import ../share/terms { Terms }
 import ./account { joined, signed_in }
 import ./main { play }
 import ./people { id_of, invited }
-import ./scenes { february, usual_terms }
+import ./scenes { february, march, usual_terms }
 import ./trials
 import ./crew
 import ./days
 import ./attendance
 import ./notes
+import ./ballot
 
 // This fails if a user can see or change what's another's, or use what's only for staff. It finds
 // each export by itself. What the app is meant to share is listed here.
@@ -48,6 +49,7 @@ const only_for_supervisors: List<Text> = [
   "/_calls/crew/* except /_calls/crew/list",
   "/_calls/days/* except /_calls/days/list",
   "/_calls/attendance/record",
+  "/_calls/ballot/* except /_calls/ballot/paper /_calls/ballot/vote",
 ]
 
 const only_for_admins = "/_calls/people/* except /_calls/people/list /_calls/people/invite"
@@ -81,4 +83,7 @@ fn give_trials(name: Str, user: TestClient, admin: TestClient) {
     note = Note { tiredness: :tired, remark: "{name}'s note" }
     _ = user.send(Server.notes.save(id, date, Edit.of(none, some(note))))
   }
+
+  admin.send(Server.ballot.open(id, Seen.of<List<Text>>([handler_id]), march(20)))
+  user.send(Server.ballot.vote(id, :new))
 }

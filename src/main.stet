@@ -17,7 +17,7 @@ import ./people
 import ./routes
 import ./state { database }
 
-// A note is only ever opened for its owner.
+// A note or a vote is only ever opened for its owner.
 claim never uses private_rows.read_as except [access.own]
 
 fn main() {

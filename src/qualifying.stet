@@ -5,7 +5,7 @@ import ./state { State }
 import ./trial { Day, Trial }
 
 // A trial's attendance record, which is read once and can then be asked about the whole crew.
-pub type Record { trial: Trial, days: List<((Text, Date), Day)> }
+pub type Record { pub readonly trial: Trial, days: List<((Text, Date), Day)> }
 
 pub fn Record.new(db: State, trial_id: Text, trial: Trial) -> Record {
   Record { trial, days: db.days_of(trial_id) }
@@ -38,7 +38,8 @@ pub fn Record.qualifies(self, handler_id: Str) -> Bool {
   @trial.crew.has(handler_id) and min(worked.old, worked.new) >= @trial.terms.days_needed
 }
 
-pub fn Record.qualified_count(self) -> Int { @trial.crew.count(id => @qualifies(id)) }
+// The ids of those who qualify, in the crew's order.
+pub fn Record.voters(self) -> List<Text> { @trial.crew.keys().filter(id => @qualifies(id)) }
 
 // The dates that count are just those on which this trial has the handler working that pattern.
 pub proof fn counts_the_recorded_dates(

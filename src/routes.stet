@@ -4,6 +4,7 @@ import server/http
 import ./account
 import ./account_mail
 import ./attendance
+import ./ballot
 import ./crew
 import ./days
 import ./notes
@@ -23,6 +24,7 @@ pub fn config() -> http.Config {
 pub fn add(edit router: backend.Router) {
   account.add_routes(edit router)
   attendance.add_routes(edit router)
+  ballot.add_routes(edit router)
   crew.add_routes(edit router)
   days.add_routes(edit router)
   notes.add_routes(edit router)

@@ -1,6 +1,7 @@
 // The rules that every change has to follow. Each compares the State before a change with the State
 // after it, and `State.rules` has each one proved for every mutation and job.
 import server/saved_state { Tx }
+import ./qualifying { Record }
 import ./roles { Role }
 import ./state { State }
 
@@ -55,5 +56,16 @@ pub fn no_work_in_advance(before: State, after: State, tx: Tx) -> Bool {
 pub fn only_own_notes(before: State, after: State, tx: Tx) -> Bool {
   after.notes.all_changes(before.notes, (key, _, new_note) => {
     key.0 == tx.user_id and (new_note is none or new_note?.owner == tx.user_id)
+  })
+}
+
+// A vote is cast by its owner, who has qualified, while the ballot is open. None is ever removed.
+pub fn only_earned_votes(before: State, after: State, tx: Tx) -> Bool {
+  after.votes.all_changes(before.votes, (key, _, new_vote) => {
+    (trial_id, handler_id) = key
+    trial = before.trials.get(trial_id) else return false
+    is_own = handler_id == tx.user_id and new_vote?.owner == tx.user_id
+    is_open = trial.stage is :voting(deadline) and tx.now < deadline.closes_at
+    is_own and is_open and Record(before, trial_id, trial).qualifies(handler_id)
   })
 }

@@ -12,6 +12,7 @@ import ./crew
 import ./days
 import ./attendance
 import ./notes
+import ./ballot
 
 pub const usual_terms = Terms {
   title: "Terminal 2 ramp",
@@ -51,6 +52,22 @@ pub fn running_trial(terms: Terms = usual_terms) -> Scene {
   scene
 }
 
+// Ann and Bo have qualified, and Cy is one day short under the new pattern.
+pub fn worked_trial(terms: Terms = usual_terms) -> Scene {
+  scene = running_trial(terms)
+  scene.work(scene.ann, [22, 23, 26, 27])
+  scene.work(scene.bo, [24, 25, 27, 28])
+  scene.work(scene.cy, [22, 23, 24, 26])
+  scene
+}
+
+// The same, with a ballot that's open until the end of March 3.
+pub fn voting_trial(terms: Terms = usual_terms) -> Scene {
+  scene = worked_trial(terms)
+  scene.sue.send(scene.opening(march(3)))
+  scene
+}
+
 // Opens one of the trial's screens, such as "/crew".
 pub fn Scene.open(self, client: TestClient, screen: Str = "") -> BrowserTab {
   client.open_tab("/trials/{@id}{screen}")
@@ -71,6 +88,15 @@ pub fn Scene.work(self, member: Member, days_of_february: [Int]) {
 
 pub fn Scene.note(self, member: Member, date: Date, note: Note) {
   _ = member.client.send(Server.notes.save(@id, date, Edit.of(none, some(note))))
+}
+
+pub fn Scene.opening(self, last_day: Date) -> ExportCall<()> {
+  voters = @sue.send(Server.crew.list(@id)).filter(it => it.qualifies)
+  Server.ballot.open(@id, Seen.of(voters.map(it => it.id)), last_day)
+}
+
+pub fn Scene.vote(self, member: Member, choice: Pattern) {
+  member.client.send(Server.ballot.vote(@id, choice))
 }
 
 // Returns what the caller is told, or "accepted" if the call isn't refused.

@@ -7,6 +7,7 @@ import server/private_rows { Private }
 import server/saved_state
 import server/store
 import ../share/note { Note }
+import ../share/pattern { Pattern }
 import ./roles { Role }
 import ./rules
 import ./trial { Day, Trial }
@@ -16,6 +17,7 @@ pub type UserName = Text
   where not it.is_blank() and it.char_count() <= 100, "Enter a name of up to 100 characters."
 
 pub type Days = store.Table<(Text, Date), Day>  // by trial and date
+pub type Votes = store.Table<(Text, Text), Private<Pattern>>
 
 pub type State {
   // By user id. Show these to others, and not email addresses.
@@ -25,6 +27,9 @@ pub type State {
 
   // By handler, trial and date.
   pub notes: store.Table<(Text, Text, Date), Private<Note>> = store.Table(),
+
+  // By trial and handler, so nobody can have two.
+  pub votes: Votes = store.Table(),
 }
 
 pub State is store.Tables
@@ -70,7 +75,7 @@ pub State is saved_state.Stored {
   // nothing is saved. Each `proved require` has `stet prove` show that none can break it.
   fn rules(before: State, after: State, edit tx: saved_state.Tx) {
     // A new table won't compile until it's listed here. Give it a rule, or write `name: _`.
-    State { names, trials: _, days: _, notes: _ } = after
+    State { names, trials: _, days: _, notes: _, votes: _ } = after
 
     only_own_name = names.all_changes(before.names, (member_id, _, _) => member_id == tx.user_id)
     tx.guard_rule(
@@ -103,5 +108,11 @@ pub State is saved_state.Stored {
     own_notes =
       tx.keeps_rule("only its author changes a note", rules.only_own_notes(before, after, tx))
     proved require own_notes
+
+    earned = tx.keeps_rule(
+      "a vote is earned, and cast in time",
+      rules.only_earned_votes(before, after, tx),
+    )
+    proved require earned
   }
 }

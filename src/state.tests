@@ -2,11 +2,17 @@
 // would notice if a rule were weakened or removed.
 import ../share/pattern { Pattern }
 import ./scenes { february, march, usual_terms }
-import ./trial { Stage }
+import ./trial { Deadline, Stage }
 
 const now = march(1).start_of_day() + 9h
 
-// Sue runs the trial "t". Ann and Bo are on its crew, and so is Pat, who is now a supervisor.
+fn voting_until(closes_at: Moment) -> Stage { :voting(Deadline { last_day: march(1), closes_at }) }
+
+const voting = voting_until(now + 1ms)
+const overdue = voting_until(now)
+
+// Sue runs the trial "t". Ann and Bo are on its crew, and so is Pat, who is now a supervisor. Bo
+// is a day short of qualifying, Ann has a note, and Pat has voted.
 fn sample(stage: Stage) -> State {
   var db = State {}
   db.trials.insert("t", Trial {
@@ -22,6 +28,7 @@ fn sample(stage: Stage) -> State {
   db.days.put(("t", february(26)), worked(:new, ["ann", "bo", "pat"]))
   db.days.put(("t", february(27)), worked(:new, ["ann", "pat"]))
   db.notes.put(("ann", "t", february(22)), Private("ann", Note { tiredness: :tired }))
+  db.votes.put(("t", "pat"), Private("pat", Pattern.new))
   db
 }
 
@@ -68,6 +75,8 @@ test "a trial never goes back, skips its planning or disappears" {
   expect verdict("sue", :running, db => db.move_to(:planning)) == rule
   expect verdict("sue", :called_off, db => db.move_to(:running)) == rule
   expect verdict("sue", :planning, db => db.trials.remove("t")) == rule
+  next = each(Stage.running, Stage.called_off, overdue)
+  expect verdict("sue", voting, db => db.move_to(next)) == rule
   started = Trial { terms: usual_terms, stage: :running }
   expect verdict("sue", :planning, db => db.trials.put("u", started)) == rule
 }
@@ -86,7 +95,7 @@ test "nobody works tomorrow, or before the trial starts" {
 }
 
 test "a locked record can't be added to, edited or cut" {
-  (rule, stage) = ("a locked record never changes", Stage.called_off)
+  (rule, stage) = ("a locked record never changes", each(Stage.called_off, voting, overdue))
   date = each(february(22), march(1))
   expect verdict("sue", stage, db => db.days.put(("t", date), worked(:new, ["bo"]))) == rule
   expect verdict("sue", stage, db => db.days.remove(("t", february(22)))) == rule
@@ -103,4 +112,15 @@ test "only its author writes, replaces or removes a note" {
   expect verdict(other, :running, db => db.notes.put(key, Private("ann", note))) == rule
   expect verdict(other, :running, db => db.notes.put(key, Private(other, note))) == rule
   expect verdict(other, :running, db => db.notes.remove(key)) == rule
+}
+
+fn State.vote_as(edit self, id: Str) { @votes.put(("t", id), Private(id, Pattern.old)) }
+
+test "a vote is only cast by its owner, who qualified, while the ballot is open" {
+  rule = "a vote is earned, and cast in time"
+  expect verdict("ann", voting, db => db.vote_as("ann")) == "allowed"
+  expect verdict("bo", voting, db => db.vote_as("bo")) == rule
+  expect verdict("sue", voting, db => db.vote_as(each("sue", "ann", "pat"))) == rule
+  expect verdict("ann", each(Stage.running, overdue), db => db.vote_as("ann")) == rule
+  expect verdict("sue", voting, db => db.votes.remove(("t", "pat"))) == rule
 }

@@ -6,12 +6,15 @@ import zone { Zone }
 import ../share/pattern { Pattern }
 import ../share/terms { Terms }
 
-pub type Stage = planning | running | called_off
+// A ballot closes when its last day ends at the airport.
+pub data Deadline { last_day: Date, closes_at: Moment }
+
+pub type Stage = planning | running | voting(Deadline) | called_off
 
 pub table Stage.may_become(self, next: Stage) -> Bool {
-  :planning | :running or :called_off => true
-  :running  | :called_off             => true
-  _         | _                       => false
+  :planning | :running or :called_off   => true
+  :running  | :voting(_) or :called_off => true
+  _         | _                         => false
 }
 
 // `crew` has the handlers' account ids.
@@ -28,12 +31,23 @@ pub fn Day.counts_for(self, handler_id: Str, pattern: Pattern) -> Bool {
 pub fn Trial.is_unlocked(self) -> Bool { @stage is :planning | :running }
 
 pub fn Trial.check_unlocked(self) {
-  if not @is_unlocked() { fail calls.invalid("This trial has been called off.") }
+  if @stage is :called_off { fail calls.invalid("This trial has been called off.") }
+  if not @is_unlocked() {
+    fail calls.invalid("The ballot has opened, so this trial's record is locked.")
+  }
 }
 
 pub fn Trial.check_running(self) {
   @check_unlocked()
   if @stage is :planning { fail calls.invalid("The trial hasn't started yet.") }
+}
+
+// Fails unless the trial is being voted on.
+pub fn Trial.deadline(self) -> Deadline {
+  match @stage {
+    :voting(deadline) => deadline
+    else => fail calls.invalid("The ballot hasn't opened.")
+  }
 }
 
 pub fn Trial.zone(self) -> Zone {

@@ -35,7 +35,7 @@ fn summary(db: State, visit: Visit, now: Moment) -> Summary {
     is_locked: not trial.is_unlocked(),
     today: trial.today(now),
     crew_size: trial.crew.size,
-    qualified_count: record.qualified_count(),
+    qualified_count: record.voters().size,
     part: visit.part,
     may_edit: visit.part is :supervisor and trial.is_unlocked(),
     my_days: record.days_worked(visit.user_id),
@@ -90,5 +90,6 @@ export mutation start(edit db: State, edit tx: Tx, id: Text, agreed: Seen<Terms>
 
 export mutation call_off(edit db: State, edit tx: Tx, id: Text) {
   trial = access.supervised(db, tx, id)
+  trial.check_unlocked()
   db.trials.put(id, Trial { ..trial, stage: :called_off })
 }

@@ -11,6 +11,7 @@ pub view NextStep(trial: Summary) {
       detail="Check that the terms below are the ones you agreed. They're fixed once it starts."
     />
     (:running, _) => <Sign title="The trial is under way" detail="Its terms are now fixed."/>
+    (:voting(_), _) => <Sign title="The ballot is open" detail="The attendance record is locked."/>
     (:called_off, _) => <Sign
       title="This trial was called off"
       detail="There will be no ballot, so the old pattern stays."

@@ -11,6 +11,7 @@ pub view StageBadge(stage: Stage) {
   match stage {
     :planning => <span class="badge">"Being planned"</span>
     :running => <span class="badge success">"Under way"</span>
+    :voting(_) => <span class="badge warning">"Ballot open"</span>
     :called_off => <span class="badge danger">"Called off"</span>
   }
 }

@@ -1,0 +1,88 @@
+import tasks
+import server/scenarios
+import ./account { joined, signed_in }
+import ./crew
+import ./days
+import ./main { play }
+import ./scenes { answer, february, handler, march, running_trial, voting_trial, worked_trial }
+import ./trials
+
+with scenarios
+
+test "a ballot needs a supervisor, a voter, and a last day within the month" {
+  play(() => {
+    scene = running_trial()
+    expect answer(scene.sue, scene.opening(march(3))) == "Nobody has qualified yet."
+    scene.work(scene.ann, [22, 23, 26, 27])
+    expect answer(scene.ann.client, scene.opening(march(3))) == "Only a supervisor can do that."
+    expect answer(scene.ann.client, Server.ballot.vote(scene.id, :new))
+      == "The ballot hasn't opened."
+    for day in [february(28), march(1), Date { year: 2027, month: 4, day: 1 }] {
+      expect answer(scene.sue, scene.opening(day)) == "Choose a day from tomorrow to 30 days ahead."
+    }
+
+    expect answer(scene.sue, scene.opening(march(31))) == "accepted"
+  })
+}
+
+test "once the ballot is open, no supervisor or admin can change the record or the deadline" {
+  play(() => {
+    (scene, di) = (voting_trial(), handler("di"))
+    attempts = [
+      scene.tick(scene.cy, february(27)),
+      scene.tick(scene.ann, february(27), has_worked: false),
+      Server.days.plan(scene.id, :old, march(1), march(1)),
+      Server.crew.add(scene.id, [di.id]),
+      Server.crew.remove(scene.id, scene.ann.id),
+      Server.trials.call_off(scene.id),
+      scene.opening(march(9)),
+    ]
+    for boss in [scene.sue, signed_in("admin")] {
+      for attempt in attempts {
+        expect answer(boss, attempt) == "The ballot has opened, so this trial's record is locked."
+      }
+    }
+  })
+}
+
+test "if a deciding tick races the opening, only one of them is saved" {
+  play(() => {
+    scene = worked_trial()
+    racing = [scene.opening(march(3)), scene.tick(scene.cy, february(27))]
+    replies = simulate(only: [], () => tasks.map_index(2, i => scene.sue.post_call(racing[i])))
+    expect replies.count(reply => reply.status() == 200) == 1
+    summary = scene.sue.send(Server.trials.one(scene.id))
+    expect summary.qualified_count == if summary.stage is :running { 3 } else { 2 }
+  })
+}
+
+test "only those who qualified can vote, and a second vote replaces the first" {
+  play(() => {
+    scene = voting_trial()
+    for_new = Server.ballot.vote(scene.id, :new)
+    expect answer(scene.cy.client, for_new)
+      == "You haven't worked enough days under each pattern to vote."
+    for outsider in [scene.sue, joined("mal")] {
+      expect outsider.send(for_new) fails e and e.kind is :not_found
+    }
+
+    scene.vote(scene.ann, :new)
+    scene.vote(scene.ann, :old)
+    (hers, sues) = (
+      scene.ann.client.send(Server.ballot.paper(scene.id)),
+      scene.sue.send(Server.ballot.paper(scene.id)),
+    )
+    expect hers.my_vote == :old and sues.my_vote is none and sues.turnout == 1
+  })
+}
+
+test "a vote is saved once, even if the server crashes or its disk fails" {
+  play(() => {
+    scene = voting_trial()
+    same_call = scene.ann.client.with_header("idempotency-key", "anns-vote")
+    _ = simulate(() => same_call.post_call(Server.ballot.vote(scene.id, :new)))
+    same_call.send(Server.ballot.vote(scene.id, :new))
+    hers = scene.ann.client.send(Server.ballot.paper(scene.id))
+    expect hers.turnout == 1 and hers.my_vote == :new
+  })
+}
