@@ -1,10 +1,12 @@
 // The server's routes.
 import server/backend
 import server/http
+import server/jobs
 import ./account
 import ./account_mail
 import ./attendance
 import ./ballot
+import ./closing
 import ./crew
 import ./days
 import ./notes
@@ -25,6 +27,7 @@ pub fn add(edit router: backend.Router) {
   account.add_routes(edit router)
   attendance.add_routes(edit router)
   ballot.add_routes(edit router)
+  closing.add_routes(edit router)
   crew.add_routes(edit router)
   days.add_routes(edit router)
   notes.add_routes(edit router)
@@ -34,6 +37,9 @@ pub fn add(edit router: backend.Router) {
   backend.add_sign_out(edit router, database)
   router.background(() => account_mail.send_codes(database))
   router.background(() => account_mail.send_links(database))
+  router.background(() => {
+    jobs.when_due(database, db => db.trials.times(it => it.closing), closing.close_at_deadline)
+  })
 }
 
 // Says who sent each request.

@@ -1,6 +1,7 @@
 // The rules that every change has to follow. Each compares the State before a change with the State
 // after it, and `State.rules` has each one proved for every mutation and job.
 import server/saved_state { Tx }
+import ./closing { count_votes, everyone_has_voted }
 import ./qualifying { Record }
 import ./roles { Role }
 import ./state { State }
@@ -10,9 +11,15 @@ fn is_by_supervisor(state: State, tx: Tx, trial_id: Str) -> Bool {
   tx.role >= Role.supervisor.rank() and state.trials.get(trial_id)?.crew.has(tx.user_id) != true
 }
 
+fn is_time_up(state: State, tx: Tx, trial_id: Str) -> Bool {
+  state.trials.get(trial_id)?.stage is some(:voting(deadline)) and tx.now >= deadline.closes_at
+}
+
+// Once a ballot's time is up, the server closes it. The other rules allow no other change then.
 pub fn only_supervisors_run_trials(before: State, after: State, tx: Tx) -> Bool {
-  after.trials.all_changes(before.trials, (id, _, _) => is_by_supervisor(before, tx, id))
-    and after.days.all_changes(before.days, (key, _, _) => is_by_supervisor(before, tx, key.0))
+  after.trials.all_changes(before.trials, (id, _, _) => {
+    is_by_supervisor(before, tx, id) or is_time_up(before, tx, id)
+  }) and after.days.all_changes(before.days, (key, _, _) => is_by_supervisor(before, tx, key.0))
 }
 
 pub fn terms_stay_agreed(before: State, after: State) -> Bool {
@@ -67,5 +74,21 @@ pub fn only_earned_votes(before: State, after: State, tx: Tx) -> Bool {
     is_own = handler_id == tx.user_id and new_vote?.owner == tx.user_id
     is_open = trial.stage is :voting(deadline) and tx.now < deadline.closes_at
     is_own and is_open and Record(before, trial_id, trial).qualifies(handler_id)
+  })
+}
+
+// Nobody who qualified loses their chance to vote because the ballot closed early.
+pub fn ballots_run_their_course(before: State, after: State, tx: Tx) -> Bool {
+  after.trials.all_changes(before.trials, (id, old_trial, new_trial) => {
+    previous = old_trial else return true
+    is_closing = previous.stage is :voting(_) and new_trial?.stage != previous.stage
+    not is_closing or is_time_up(before, tx, id) or everyone_has_voted(before, id, previous)
+  })
+}
+
+pub fn results_are_counted(before: State, after: State) -> Bool {
+  after.trials.all_changes(before.trials, (id, _, new_trial) => {
+    some(:decided(votes)) = new_trial?.stage else return true
+    votes == count_votes(after.votes, id)
   })
 }

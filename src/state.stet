@@ -19,10 +19,18 @@ pub type UserName = Text
 pub type Days = store.Table<(Text, Date), Day>  // by trial and date
 pub type Votes = store.Table<(Text, Text), Private<Pattern>>
 
+pub data TrialIndexes { closing: store.Due }
+
+pub TrialIndexes is store.Indexes<Text, Trial> {
+  fn add_keys(edit self, _id: Text, trial: Trial) {
+    if trial.stage is :voting(deadline) { @closing.add(deadline.closes_at) }
+  }
+}
+
 pub type State {
   // By user id. Show these to others, and not email addresses.
   pub names: store.Table<Text, UserName> = store.Table(),
-  pub trials: store.Table<Text, Trial> = store.Table(),  // by id
+  pub trials: store.Table<Text, Trial, store.InMemory, TrialIndexes> = store.Table(),  // by id
   pub days: Days = store.Table(),
 
   // By handler, trial and date.
@@ -114,5 +122,12 @@ pub State is saved_state.Stored {
       rules.only_earned_votes(before, after, tx),
     )
     proved require earned
+
+    waited =
+      tx.keeps_rule("a ballot isn't cut short", rules.ballots_run_their_course(before, after, tx))
+    proved require waited
+
+    counted = tx.keeps_rule("the result is the count", rules.results_are_counted(before, after))
+    proved require counted
   }
 }

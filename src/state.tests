@@ -1,6 +1,6 @@
 // These tests break each rule in `State.rules` on purpose. The mutations never do, so nothing else
 // would notice if a rule were weakened or removed.
-import ../share/pattern { Pattern }
+import ../share/pattern { Counts, Pattern }
 import ./scenes { february, march, usual_terms }
 import ./trial { Deadline, Stage }
 
@@ -10,6 +10,7 @@ fn voting_until(closes_at: Moment) -> Stage { :voting(Deadline { last_day: march
 
 const voting = voting_until(now + 1ms)
 const overdue = voting_until(now)
+const decided: Stage = :decided(Counts { old: 0, new: 1 })
 
 // Sue runs the trial "t". Ann and Bo are on its crew, and so is Pat, who is now a supervisor. Bo
 // is a day short of qualifying, Ann has a note, and Pat has voted.
@@ -95,7 +96,8 @@ test "nobody works tomorrow, or before the trial starts" {
 }
 
 test "a locked record can't be added to, edited or cut" {
-  (rule, stage) = ("a locked record never changes", each(Stage.called_off, voting, overdue))
+  (rule, stage) =
+    ("a locked record never changes", each(Stage.called_off, voting, overdue, decided))
   date = each(february(22), march(1))
   expect verdict("sue", stage, db => db.days.put(("t", date), worked(:new, ["bo"]))) == rule
   expect verdict("sue", stage, db => db.days.remove(("t", february(22)))) == rule
@@ -121,6 +123,18 @@ test "a vote is only cast by its owner, who qualified, while the ballot is open"
   expect verdict("ann", voting, db => db.vote_as("ann")) == "allowed"
   expect verdict("bo", voting, db => db.vote_as("bo")) == rule
   expect verdict("sue", voting, db => db.vote_as(each("sue", "ann", "pat"))) == rule
-  expect verdict("ann", each(Stage.running, overdue), db => db.vote_as("ann")) == rule
+  expect verdict("ann", each(Stage.running, overdue, decided), db => db.vote_as("ann")) == rule
   expect verdict("sue", voting, db => db.votes.remove(("t", "pat"))) == rule
+}
+
+test "a ballot doesn't close early while someone has yet to vote" {
+  expect verdict("", overdue, db => db.move_to(decided)) == "allowed"
+  expect verdict("sue", voting, db => db.move_to(decided)) == "a ballot isn't cut short"
+}
+
+test "a result is the true count, and is never changed" {
+  rigged: Stage = :decided(Counts { old: 1, new: 1 })
+  expect verdict("sue", overdue, db => db.move_to(rigged)) == "the result is the count"
+  next = each(rigged, voting, Stage.called_off)
+  expect verdict("sue", decided, db => db.move_to(next)) == "a trial only moves forward"
 }

@@ -3,18 +3,19 @@ import calls
 import time { Date }
 import tzdata
 import zone { Zone }
-import ../share/pattern { Pattern }
+import ../share/pattern { Counts, Pattern }
 import ../share/terms { Terms }
 
 // A ballot closes when its last day ends at the airport.
 pub data Deadline { last_day: Date, closes_at: Moment }
 
-pub type Stage = planning | running | voting(Deadline) | called_off
+pub type Stage = planning | running | voting(Deadline) | decided(votes: Counts) | called_off
 
 pub table Stage.may_become(self, next: Stage) -> Bool {
-  :planning | :running or :called_off   => true
-  :running  | :voting(_) or :called_off => true
-  _         | _                         => false
+  :planning  | :running or :called_off   => true
+  :running   | :voting(_) or :called_off => true
+  :voting(_) | :decided(_)               => true
+  _          | _                         => false
 }
 
 // `crew` has the handlers' account ids.
@@ -46,6 +47,7 @@ pub fn Trial.check_running(self) {
 pub fn Trial.deadline(self) -> Deadline {
   match @stage {
     :voting(deadline) => deadline
+    :decided(_) => fail calls.invalid("The ballot has closed.")
     else => fail calls.invalid("The ballot hasn't opened.")
   }
 }

@@ -1,6 +1,6 @@
 // Small views that several screens use.
 import avatar { Avatar }
-import ../../share/pattern { Counts, Pattern }
+import ../../share/pattern { Counts, Pattern, winner }
 import ../../src/trial { Stage }
 
 pub view PatternTag(pattern: Pattern) {
@@ -12,6 +12,7 @@ pub view StageBadge(stage: Stage) {
     :planning => <span class="badge">"Being planned"</span>
     :running => <span class="badge success">"Under way"</span>
     :voting(_) => <span class="badge warning">"Ballot open"</span>
+    :decided(_) => <span class="badge">"Decided"</span>
     :called_off => <span class="badge danger">"Called off"</span>
   }
 }
@@ -37,4 +38,12 @@ pub fn shortfall(worked: Counts, needed: Int) -> Text {
   amounts = lacking.map(pattern => "{needed - worked.under(pattern)} {pattern.name}")
   total = lacking.sum(pattern => needed - worked.under(pattern))
   "{amounts.join(" and ")} {if total == 1 { "day" } else { "days" }}"
+}
+
+pub fn outcome(votes: Counts) -> Text {
+  match winner(votes) {
+    :new => "The new pattern wins"
+    :old if votes.old == votes.new => "A tie, so the old pattern stays"
+    :old => "The old pattern stays"
+  }
 }

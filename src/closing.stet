@@ -1,0 +1,43 @@
+// Closing a ballot and publishing its count.
+import calls
+import server/backend { Tx }
+import server/private_rows
+import ../share/pattern { Counts }
+import ./access
+import ./qualifying { Record }
+import ./state { State, Votes }
+import ./trial { Trial }
+
+// This opens everyone's votes, so main.stet limits what may call it.
+pub fn count_votes(votes: Votes, trial_id: Text) -> Counts {
+  cast = votes.all().under(trial_id).values()
+  Counts {
+    old: cast.count(vote => vote.read(private_rows.read_as(vote.owner)) == :old),
+    new: cast.count(vote => vote.read(private_rows.read_as(vote.owner)) == :new),
+  }
+}
+
+pub fn everyone_has_voted(db: State, id: Text, trial: Trial) -> Bool {
+  Record(db, id, trial).voters().all(handler_id => db.votes.has((id, handler_id)))
+}
+
+pub fn publish_result(edit db: State, id: Text, trial: Trial) {
+  db.trials.put(id, Trial { ..trial, stage: :decided(count_votes(db.votes, id)) })
+}
+
+export mutation close_early(edit db: State, edit tx: Tx, id: Text) {
+  trial = access.supervised(db, tx, id)
+  if tx.now < trial.deadline().closes_at and not everyone_has_voted(db, id, trial) {
+    fail calls.invalid("The ballot stays open until its deadline, unless everyone has voted.")
+  }
+
+  publish_result(edit db, id, trial)
+}
+
+// The server runs this when a ballot's time is up.
+pub fn close_at_deadline(edit db: State, edit tx: Tx, id: Str) {
+  trial = db.trials.get(id) else panic("a row that's due is there")
+  if trial.stage is :voting(deadline) and tx.now >= deadline.closes_at {
+    publish_result(edit db, id, trial)
+  }
+}

@@ -1,0 +1,81 @@
+import tasks
+import server/scenarios { kill, start, wait }
+import ../share/pattern { Pattern }
+import ../share/terms { Terms }
+import ./ballot
+import ./main { play }
+import ./scenes { Scene, answer, february, usual_terms, voting_trial }
+import ./trial { Stage }
+import ./trials
+
+fn stage_of(scene: Scene) -> Stage { scene.cy.client.send(Server.trials.one(scene.id)).stage }
+
+test "a count has just its own trial's votes" {
+  var db = State {}
+  for (trial_id, voter, choice) in [
+    ("t", "a", Pattern.new),
+    ("t", "b", :old),
+    ("t", "c", :new),
+    ("t2", "a", :old),
+  ] {
+    db.votes.put((trial_id, voter), private_rows.Private(voter, choice))
+  }
+
+  expect count_votes(db.votes, "t") == Counts { old: 1, new: 2 }
+}
+
+test "a ballot only closes early once everyone has voted, and then stays as it is" with scenarios {
+  play(() => {
+    scene = voting_trial()
+    closing = Server.closing.close_early(scene.id)
+    scene.vote(scene.ann, :new)
+    expect answer(scene.sue, closing)
+      == "The ballot stays open until its deadline, unless everyone has voted."
+    scene.vote(scene.bo, :new)
+    expect answer(scene.ann.client, closing) == "Only a supervisor can do that."
+    scene.sue.send(closing)
+
+    expect answer(scene.bo.client, Server.ballot.vote(scene.id, :old)) == "The ballot has closed."
+    expect answer(scene.sue, closing) == "The ballot has closed."
+    expect answer(scene.sue, scene.tick(scene.cy, february(27))).ends_with("record is locked.")
+    expect stage_of(scene) == :decided(Counts { old: 0, new: 2 })
+  })
+}
+
+test "a ballot closes by itself at midnight at the airport" with scenarios {
+  play(() => {
+    // March 3 ends in Tokyo at 15:00 UTC, which is 54 hours after the scene starts.
+    scene = voting_trial(Terms { ..usual_terms, zone: "Asia/Tokyo" })
+    wait(53h + 55m)
+    scene.vote(scene.ann, :old)
+    wait(6m)
+    expect stage_of(scene) == :decided(Counts { old: 1, new: 0 })
+  })
+}
+
+test "a deadline that passes while the server is down still closes the ballot" with scenarios {
+  play(() => {
+    scene = voting_trial()
+    scene.vote(scene.ann, :new)
+    kill()
+    wait(72h)
+    start([])
+    expect answer(scene.bo.client, Server.ballot.vote(scene.id, :old)) == "The ballot has closed."
+    wait(1m)
+    expect stage_of(scene) == :decided(Counts { old: 0, new: 1 })
+  })
+}
+
+test "a change of vote that races the close is either counted or refused" with scenarios {
+  play(() => {
+    scene = voting_trial()
+    for member in [scene.ann, scene.bo] { scene.vote(member, :new) }
+    racing = [
+      (scene.bo.client, Server.ballot.vote(scene.id, :old)),
+      (scene.sue, Server.closing.close_early(scene.id)),
+    ]
+    replies = simulate(only: [], () => tasks.map_index(2, i => racing[i].0.post_call(racing[i].1)))
+    changed = if replies[0].status() == 200 { 1 } else { 0 }
+    expect stage_of(scene) == :decided(Counts { old: changed, new: 2 - changed })
+  })
+}
