@@ -11,6 +11,7 @@
 }
 
 h1 { font-weight: 750; letter-spacing: -.02em }
+.headline { font-size: 1.4rem }
 
 .shell > header { background: var(--tarmac); color: var(--foreground); border-bottom: 3px solid var(--signal) }
 .shell > header .brand > svg { background: var(--signal); color: var(--tarmac) }
@@ -34,8 +35,6 @@ h1 { font-weight: 750; letter-spacing: -.02em }
 }
 .tagged { display: flex; align-items: center; gap: .6rem }
 .tagged > * { margin: 0 }
-.track { display: block; overflow: hidden; height: var(--track, .5rem); border-radius: 4px; background: var(--tint) }
-.track > span { display: block; height: 100%; background: var(--ink) }
 .edged { --gap: .6rem; border-top: 4px solid var(--ink) }
 
 /* A radio button or a checkbox whose whole label is a target. */

@@ -1,5 +1,6 @@
 import tasks
-import server/scenarios
+import test_tabs { css }
+import server/scenarios { becomes_true, wait }
 import ./account { joined, signed_in }
 import ./crew
 import ./days
@@ -84,5 +85,67 @@ test "a vote is saved once, even if the server crashes or its disk fails" {
     same_call.send(Server.ballot.vote(scene.id, :new))
     hers = scene.ann.client.send(Server.ballot.paper(scene.id))
     expect hers.turnout == 1 and hers.my_vote == :new
+  })
+}
+
+// ## Through the page
+
+test "a supervisor opens the ballot, the crew splits, and the old pattern stays" with test_tabs {
+  play(() => {
+    scene = worked_trial()
+    office = scene.open(scene.sue, "/ballot")
+    expect office.texts(css(".names")) == ["ann, bo", "cy"]
+    expect office.texts(css(".alert"))
+      == ["The trial still has 1 day to come.", "Nobody is recorded on 1 day so far."]
+    office.click("Open the ballot")
+    office.click("Lock and open")
+    expect office.has_text(css("main"), "Voting closes at the end of Monday, Mar 8.")
+
+    anns = scene.open(scene.ann.client, "/ballot")
+    anns.set_network(:lost_reply(1))
+    anns.click("Vote for the new pattern")
+    expect becomes_true(45s, () => anns.is_visible("You voted for the new pattern."))
+    expect becomes_true(15s, () => office.is_visible("1 of 2 voted so far"))
+    expect not office.is_visible("Close the ballot now")
+
+    cys = scene.open(scene.cy.client, "/ballot")
+    expect cys.is_visible("You were 1 new day short when it opened.")
+      and cys.count(css(".option")) == 0
+
+    scene.open(scene.bo.client, "/ballot").click("Vote for the old pattern")
+    expect becomes_true(15s, () => office.is_visible("Close the ballot now"))
+    office.click("Close the ballot now")
+    office.click("Close it")
+    for tab in [office, anns, cys] {
+      expect becomes_true(15s, () => tab.is_visible("A tie, so the old pattern stays"))
+    }
+  })
+}
+
+test "the result shows each pattern's votes, and how many qualified and voted" with test_tabs {
+  play(() => {
+    (scene, choice) = (voting_trial(), each(some(Pattern.new), some(Pattern.old), none))
+    if choice is some(pattern) { scene.vote(scene.ann, pattern) }
+    wait(72h)
+    tab = scene.open(scene.cy.client)
+    expect tab.texts(css(".board h2, .votes, .board dd")) == match choice {
+      some(:new) => ["The new pattern wins", "0 votes", "1 vote", "2 of 3", "1", "1"]
+      some(:old) => ["The old pattern stays", "1 vote", "0 votes", "2 of 3", "1", "1"]
+      none => ["A tie, so the old pattern stays", "0 votes", "0 votes", "2 of 3", "0", "2"]
+    }
+  })
+}
+
+test "a tick that arrives after the ballot has opened is taken back, with the reason"
+    with test_tabs {
+  play(() => {
+    scene = worked_trial()
+    tab = scene.open(scene.sue, "/days/2027-02-27")
+    tab.set_network(:late_request(5s))
+    tab.click("cy worked")
+    scene.sue.send(scene.opening(march(3)))
+    expect becomes_true(15s, () => tab.has_text(css("body"), "this trial's record is locked"))
+    wait(10s)
+    expect tab.texts(css(".roll .name")) == ["ann", "bo"]
   })
 }

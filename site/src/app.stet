@@ -4,6 +4,7 @@ import calls { CallError }
 import site
 import ./layout { Layout }
 import ./account_screen
+import ./ballot_screen
 import ./crew_screen
 import ./days_screen
 import ./home_screen

@@ -5,7 +5,7 @@ import ../../share/note { Note, Strain }
 import ../../share/pattern { Pattern }
 import ../../src/notes { Entry }
 import ./dates { day_name }
-import ./parts { PatternTag }
+import ./parts { Bar, PatternTag }
 
 fn notes_under(entries: [Entry], pattern: Pattern) -> List<Note> {
   entries.filter(entry => entry.pattern == pattern).filter_map(entry => entry.note)
@@ -54,7 +54,7 @@ view Side(pattern: Pattern, noted: [Note]) {
       count = noted.count(note => note.strains.has(strain))
       <p class="strain" class.muted={count == 0}>
         <span>{strain.label}</span>
-        <span class="track"><span style.width="{100 * count / noted.size}%"></span></span>
+        <Bar part={count} whole={noted.size}/>
         <span class="number">"{count} of {noted.size}"</span>
       </p>
     }

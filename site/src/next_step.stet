@@ -2,7 +2,7 @@
 import calls
 import widgets/dialog
 import ../../src/trials { Summary }
-import ./parts { outcome }
+import ./result_view { BallotResult }
 
 pub view NextStep(trial: Summary) {
   match (trial.stage, trial.part) {
@@ -13,7 +13,7 @@ pub view NextStep(trial: Summary) {
     />
     (:running, _) => <Sign title="The trial is under way" detail="Its terms are now fixed."/>
     (:voting(_), _) => <Sign title="The ballot is open" detail="The attendance record is locked."/>
-    (:decided(votes), _) => <Sign title={outcome(votes)} detail="The ballot has closed."/>
+    (:decided(votes), _) => <BallotResult trial={trial} votes={votes}/>
     (:called_off, _) => <Sign
       title="This trial was called off"
       detail="There will be no ballot, so the old pattern stays."

@@ -1,4 +1,4 @@
-.verdict { margin-inline-end: auto; font-size: 1.4rem }
+.headline { margin-inline-end: auto }
 .diary > li { display: grid; grid-template-columns: 15rem minmax(0, 1fr) auto; align-items: center; gap: .25rem 1rem }
 
 @media (max-width: 44rem) {

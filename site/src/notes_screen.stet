@@ -15,7 +15,7 @@ view NotesScreen(id: Text) at "/trials/{id}/notes" in TrialLayout {
 
   <section class="stack">
     <div class="row">
-      <h2 class="verdict">{verdict_text(@entries)}</h2>
+      <h2 class="headline">{verdict_text(@entries)}</h2>
       <p class="tagged muted"><Icon name={icons.lock}/>"Only you can see your notes."</p>
     </div>
     <Comparison entries={@entries}/>

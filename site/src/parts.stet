@@ -47,3 +47,8 @@ pub fn outcome(votes: Counts) -> Text {
     :old => "The old pattern stays"
   }
 }
+
+// This is always drawn beside its numbers, so screen readers don't need it.
+pub view Bar(part: Int, whole: Int) {
+  <span class="track"><span style.width="{100 * part / max(whole, 1)}%"></span></span>
+}

@@ -1,5 +1,4 @@
 .heading { --gap: .4rem }
-h2 { font-size: 1.4rem }
 
 .roll { display: grid; gap: .5rem; grid-template-columns: repeat(auto-fill, minmax(min(16rem, 100%), 1fr)) }
 

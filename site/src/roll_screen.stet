@@ -18,7 +18,7 @@ view RollScreen(id: Text, date: Date) at "/trials/{id}/days/{date}" in TrialLayo
 
   <div class="row">
     <div class="stack heading">
-      <h2>{day_name(date)}</h2>
+      <h2 class="headline">{day_name(date)}</h2>
       <p class="tagged">
         <PatternTag pattern={@roll.pattern}/>{@trial.terms.roster(@roll.pattern).name}
       </p>

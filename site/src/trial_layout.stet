@@ -10,6 +10,7 @@ table Section | label: Str {
   days        | "Days"
   crew        | "Crew"
   notes       | "My notes"
+  ballot      | "Ballot"
 }
 
 pub view TrialLayout(id: Text, children: view()) at "/trials/{id}" in Shell {

@@ -1,0 +1,73 @@
+// What a supervisor checks before opening the ballot, which locks the record for good.
+import calls
+import time { Date }
+import widgets/dialog
+import ../../src/ballot
+import ../../src/crew { Handler }
+import ../../src/days { TrialDay }
+import ../../src/trials { Summary }
+import ./dates { day_name }
+import ./layout { Field }
+
+pub view BallotOpener(trial: Summary) {
+  live handlers = Server.crew.list(trial.id)
+  live planned = Server.days.list(trial.id)
+
+  if @handlers is some(handlers) and @planned is some(planned) {
+    <section class="stack">
+      <h2 class="headline">"Check the record before you open the ballot"</h2>
+      <LooseEnds planned={planned} today={trial.today}/>
+      <div class="pair">
+        <Names title="Will get a ballot" handlers={handlers.filter(it => it.qualifies)}/>
+        <Names title="Will be left out" handlers={handlers.filter(it => not it.qualifies)}/>
+      </div>
+      <OpenForm trial={trial} voter_ids={handlers.filter(it => it.qualifies).map(it => it.id)}/>
+    </section>
+  }
+}
+
+view LooseEnds(planned: [TrialDay], today: Date) {
+  to_come = planned.count(day => day.date > today)
+  blank = planned.count(day => day.date <= today and day.worker_count == 0)
+
+  if to_come > 0 {
+    <p class="alert warning">"The trial still has {to_come.with_noun("day", "days")} to come."</p>
+  }
+  if blank > 0 {
+    <p class="alert warning">"Nobody is recorded on {blank.with_noun("day", "days")} so far."</p>
+  }
+}
+
+view Names(title: Str, handlers: [Handler]) {
+  <div class="card stack">
+    <h3>"{title}: {handlers.size}"</h3>
+    <p class="names muted">
+      if handlers.is_empty() { "Nobody" } else { {handlers.map(it => it.name).sorted().join(", ")} }
+    </p>
+  </div>
+}
+
+view OpenForm(trial: Summary, voter_ids: List<Text>) {
+  live decision = calls.deciding_on(voter_ids)
+
+  fn ask(last_day: Date) {
+    is_sure = await dialog.confirm(
+      "Open the ballot for {voter_ids.size.with_noun("handler", "handlers")}?",
+      detail: "Voting runs to the end of {day_name(last_day)}. The attendance and the crew can never be changed again.",
+      accept: "Lock and open",
+    )
+    if is_sure { await Server.ballot.open(trial.id, @decision.seen, last_day) }
+  }
+
+  <form class="card" on.submit={await ask(form)}>
+    <Field
+      label="Last day for voting"
+      name="last_day"
+      type="date"
+      value={trial.today.plus_days(7) else trial.today}
+      required
+    />
+    <p class="muted">"Leave time for everyone to come back from their days off."</p>
+    <button class="primary" disabled={voter_ids.is_empty()}>"Open the ballot"</button>
+  </form>
+}
