@@ -15,6 +15,7 @@ import ./days
 import ./attendance
 import ./notes
 import ./ballot
+import ./reports
 
 // This fails if a user can see or change what's another's, or use what's only for staff. It finds
 // each export by itself. What the app is meant to share is listed here.
@@ -49,6 +50,7 @@ const only_for_supervisors: List<Text> = [
   "/_calls/crew/* except /_calls/crew/list",
   "/_calls/days/* except /_calls/days/list",
   "/_calls/attendance/record",
+  "/_calls/reports/decline",
   "/_calls/closing/*",
   "/_calls/ballot/* except /_calls/ballot/paper /_calls/ballot/vote",
 ]
@@ -72,19 +74,25 @@ fn set_up_users(name: Str) -> Customer {
   }
 }
 
-// Each of the two users is the whole crew of their own trial.
+// Each of the two users is the whole crew of two trials. One is running, and one is being voted on.
 fn give_trials(name: Str, user: TestClient, admin: TestClient) {
+  (running, voting) = (solo_trial(name, admin), solo_trial(name, admin))
+  user.send(Server.reports.send(running, february(24)))
+  note = Note { tiredness: :tired, remark: "{name}'s note" }
+  _ = user.send(Server.notes.save(running, february(22), Edit.of(none, some(note))))
+  admin.send(Server.ballot.open(voting, Seen.of<List<Text>>([id_of(admin, name)]), march(20)))
+  user.send(Server.ballot.vote(voting, :new))
+}
+
+fn solo_trial(name: Str, admin: TestClient) -> Text {
   terms = Terms { ..usual_terms, title: "{name}'s crew", days_needed: 1 }
   (id, handler_id) = (admin.send(Server.trials.create(terms)), id_of(admin, name))
   admin.send(Server.crew.add(id, [handler_id]))
   admin.send(Server.trials.start(id, Seen.of(terms)))
-  for (pattern, date) in [(Pattern.old, february(22)), (Pattern.new, february(23))] {
-    admin.send(Server.days.plan(id, pattern, date, date))
-    admin.send(Server.attendance.record(id, date, pattern, [handler_id], true))
-    note = Note { tiredness: :tired, remark: "{name}'s note" }
-    _ = user.send(Server.notes.save(id, date, Edit.of(none, some(note))))
+  for (pattern, first) in [(Pattern.old, february(22)), (Pattern.new, february(23))] {
+    admin.send(Server.days.plan(id, pattern, first, february(25)))
+    admin.send(Server.attendance.record(id, first, pattern, [handler_id], true))
   }
 
-  admin.send(Server.ballot.open(id, Seen.of<List<Text>>([handler_id]), march(20)))
-  user.send(Server.ballot.vote(id, :new))
+  id
 }

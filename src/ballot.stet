@@ -6,6 +6,7 @@ import server/private_rows { Private }
 import ../share/pattern { Pattern }
 import ./access
 import ./qualifying { Record }
+import ./reports
 import ./state { State }
 import ./trial { Deadline, Trial }
 
@@ -31,6 +32,12 @@ export mutation open(
 ) {
   trial = access.supervised(db, tx, id)
   trial.check_running()
+  if not reports.are_all_answered(db, id, trial) {
+    fail calls.invalid(
+      "A handler has reported a missing day. Answer that before you open the ballot."
+    )
+  }
+
   voters = Record(db, id, trial).voters()
   voter_ids.check_unchanged(
     voters,

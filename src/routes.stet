@@ -11,6 +11,7 @@ import ./crew
 import ./days
 import ./notes
 import ./people
+import ./reports
 import ./reset
 import ./state { database }
 import ./trials
@@ -32,6 +33,7 @@ pub fn add(edit router: backend.Router) {
   days.add_routes(edit router)
   notes.add_routes(edit router)
   people.add_routes(edit router)
+  reports.add_routes(edit router)
   reset.add_routes(edit router)
   trials.add_routes(edit router)
   backend.add_sign_out(edit router, database)

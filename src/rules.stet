@@ -3,6 +3,7 @@
 import server/saved_state { Tx }
 import ./closing { count_votes, everyone_has_voted }
 import ./qualifying { Record }
+import ./reports
 import ./roles { Role }
 import ./state { State }
 
@@ -58,6 +59,25 @@ pub fn no_work_in_advance(before: State, after: State, tx: Tx) -> Bool {
     trial = before.trials.get(trial_id) else return false
     day.workers.is_empty() or (trial.stage is :running and date <= trial.today(tx.now))
   })
+}
+
+// A handler sends their own report, only a supervisor declines it, and the ballot waits for it.
+pub fn reports_are_heard(before: State, after: State, tx: Tx) -> Bool {
+  by_right_people = after.reports.all_changes(before.reports, (key, old_report, new_report) => {
+    match new_report {
+      some(:sent) => old_report is none and key.2 == tx.user_id
+      some(:declined) => is_by_supervisor(before, tx, key.0)
+      none => false
+    }
+  })
+
+  ballots_wait = after.trials.all_changes(before.trials, (id, old_trial, new_trial) => {
+    previous = old_trial else return true
+    is_opening = previous.stage is :running and new_trial?.stage is some(:voting(_))
+    not is_opening or reports.are_all_answered(before, id, previous)
+  })
+
+  by_right_people and ballots_wait
 }
 
 pub fn only_own_notes(before: State, after: State, tx: Tx) -> Bool {

@@ -10,7 +10,7 @@ import ../share/note { Note }
 import ../share/pattern { Pattern }
 import ./roles { Role }
 import ./rules
-import ./trial { Day, Trial }
+import ./trial { Day, Report, Trial }
 
 // A form shows the message that follows each `where`.
 pub type UserName = Text
@@ -32,6 +32,9 @@ pub type State {
   pub names: store.Table<Text, UserName> = store.Table(),
   pub trials: store.Table<Text, Trial, store.InMemory, TrialIndexes> = store.Table(),  // by id
   pub days: Days = store.Table(),
+
+  // By trial, date and handler.
+  pub reports: store.Table<(Text, Date, Text), Report> = store.Table(),
 
   // By handler, trial and date.
   pub notes: store.Table<(Text, Text, Date), Private<Note>> = store.Table(),
@@ -83,7 +86,7 @@ pub State is saved_state.Stored {
   // nothing is saved. Each `proved require` has `stet prove` show that none can break it.
   fn rules(before: State, after: State, edit tx: saved_state.Tx) {
     // A new table won't compile until it's listed here. Give it a rule, or write `name: _`.
-    State { names, trials: _, days: _, notes: _, votes: _ } = after
+    State { names, trials: _, days: _, reports: _, notes: _, votes: _ } = after
 
     only_own_name = names.all_changes(before.names, (member_id, _, _) => member_id == tx.user_id)
     tx.guard_rule(
@@ -112,6 +115,9 @@ pub State is saved_state.Stored {
       rules.no_work_in_advance(before, after, tx),
     )
     proved require begun
+
+    heard = tx.keeps_rule("every report is heard", rules.reports_are_heard(before, after, tx))
+    proved require heard
 
     own_notes =
       tx.keeps_rule("only its author changes a note", rules.only_own_notes(before, after, tx))

@@ -13,7 +13,7 @@ const overdue = voting_until(now)
 const decided: Stage = :decided(Counts { old: 0, new: 1 })
 
 // Sue runs the trial "t". Ann and Bo are on its crew, and so is Pat, who is now a supervisor. Bo
-// is a day short of qualifying, Ann has a note, and Pat has voted.
+// is a day short of qualifying and has reported it, Ann has a note, and Pat has voted.
 fn sample(stage: Stage) -> State {
   var db = State {}
   db.trials.insert("t", Trial {
@@ -30,6 +30,7 @@ fn sample(stage: Stage) -> State {
   db.days.put(("t", february(27)), worked(:new, ["ann", "pat"]))
   db.notes.put(("ann", "t", february(22)), Private("ann", Note { tiredness: :tired }))
   db.votes.put(("t", "pat"), Private("pat", Pattern.new))
+  db.reports.put(("t", february(27), "bo"), :sent)
   db
 }
 
@@ -137,4 +138,14 @@ test "a result is the true count, and is never changed" {
   expect verdict("sue", overdue, db => db.move_to(rigged)) == "the result is the count"
   next = each(rigged, voting, Stage.called_off)
   expect verdict("sue", decided, db => db.move_to(next)) == "a trial only moves forward"
+}
+
+test "a report isn't forged, buried, or overtaken by the ballot" {
+  rule = "every report is heard"
+  key: (Text, Date, Text) = ("t", february(27), "bo")
+  expect verdict("sue", :running, db => db.reports.put(key, :declined)) == "allowed"
+  expect verdict(each("ann", "pat"), :running, db => db.reports.put(key, :declined)) == rule
+  expect verdict("ann", :running, db => db.reports.put(("t", march(1), "bo"), :sent)) == rule
+  expect verdict("sue", :running, db => db.reports.remove(key)) == rule
+  expect verdict("sue", :running, db => db.move_to(voting)) == rule
 }

@@ -28,6 +28,9 @@ pub fn Day.counts_for(self, handler_id: Str, pattern: Pattern) -> Bool {
   @pattern == pattern and @workers.has(handler_id)
 }
 
+// Where a handler's report of a missing day stands, for as long as the day is missing.
+pub type Report = sent | declined
+
 // Whether the crew, the calendar and the attendance can still change.
 pub fn Trial.is_unlocked(self) -> Bool { @stage is :planning | :running }
 

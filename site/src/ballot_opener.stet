@@ -59,6 +59,7 @@ view OpenForm(trial: Summary, voter_ids: List<Text>) {
     if is_sure { await Server.ballot.open(trial.id, @decision.seen, last_day) }
   }
 
+  // allow(unchecked-edit): The date is only a suggestion.
   <form class="card" on.submit={await ask(form)}>
     <Field
       label="Last day for voting"

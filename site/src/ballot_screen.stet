@@ -5,19 +5,23 @@ import ../../share/pattern { Pattern }
 import ../../src/ballot { Paper }
 import ../../src/closing
 import ../../src/notes
+import ../../src/reports
 import ../../src/trial { Deadline }
 import ../../src/trials { Summary }
 import ./ballot_opener { BallotOpener }
 import ./comparison_view { verdict_text }
 import ./dates { day_name }
 import ./parts { Bar, PatternTag, shortfall }
+import ./report_views { ReportInbox }
 import ./result_view { BallotResult }
 import ./trial_layout { TrialLayout }
 
 view BallotScreen(id: Text) at "/trials/{id}/ballot" in TrialLayout {
   live trial = await Server.trials.one(id)
+  live reported = await Server.reports.list(id)
   live paper = await Server.ballot.paper(id)
 
+  if @trial.may_edit { <ReportInbox id={id} reported={@reported}/> }
   match @trial.stage {
     :running if @trial.may_edit => <BallotOpener trial={@trial}/>
     :planning | :running => <Notice

@@ -3,18 +3,22 @@ import widgets/dialog
 import ../../share/pattern { Pattern }
 import ../../share/terms { Terms }
 import ../../src/days
+import ../../src/reports
 import ../../src/trials
 import ./ballot_tag { BallotTag }
 import ./next_step { NextStep }
 import ./parts { PatternTag }
+import ./report_views { ReportInbox }
 import ./trial_layout { TrialLayout }
 
 view OverviewScreen(id: Text) at "/trials/{id}" in TrialLayout {
   live trial = await Server.trials.one(id)
+  live reported = await Server.reports.list(id)
   live planned = await Server.days.list(id)
   live days_so_far = @planned.count(day => day.date <= @trial.today)
 
   <NextStep trial={@trial}/>
+  if @trial.may_edit { <ReportInbox id={id} reported={@reported}/> }
   <div class="pair">
     if @trial.part is :handler { <BallotTag trial={@trial}/> }
     <div class="card figures">

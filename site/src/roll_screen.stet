@@ -4,16 +4,20 @@ import text_search
 import time { Date }
 import ../../src/attendance { Roll, RollLine }
 import ../../src/days
+import ../../src/reports
 import ../../src/trials
 import ./dates { day_name }
 import ./days_screen { may_record }
 import ./parts { PatternTag, PersonName }
+import ./report_views { ReportDay }
 import ./trial_layout { TrialLayout }
 
 view RollScreen(id: Text, date: Date) at "/trials/{id}/days/{date}" in TrialLayout {
   live trial = await Server.trials.one(id)
   live roll = await Server.attendance.roll(id, date)
   live planned = await Server.days.list(id)
+  live reported = await Server.reports.list(id)
+  live am_missing = @roll.lines.any(line => line.is_me and not line.has_worked)
   live workers = by_name(@roll).filter(line => line.has_worked)
 
   <div class="row">
@@ -41,6 +45,9 @@ view RollScreen(id: Text, date: Date) at "/trials/{id}/days/{date}" in TrialLayo
   } else if @trial.stage is :planning {
     <p class="empty">"Attendance can be recorded once the trial has started."</p>
   } else {
+    if @am_missing and @trial.stage is :running {
+      <ReportDay trial={@trial} date={date} reported={@reported}/>
+    }
     <section class="stack">
       <h3 role="status">"{@workers.size} of {@roll.lines.size} worked"</h3>
       if may_record(@trial, date) {

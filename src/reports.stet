@@ -1,0 +1,70 @@
+// A handler's report that they worked a day which the record has missed. The ballot locks the
+// record, so it doesn't open until each report has been answered.
+import calls
+import time { Date }
+import server/backend { Tx, User }
+import ../share/pattern { Pattern }
+import ./access
+import ./account
+import ./state { State }
+import ./trial { Report, Trial }
+
+pub data MissingDay {
+  date: Date,
+  pattern: Pattern,
+  handler_id: Text,
+  name: Text,
+  is_declined: Bool,
+}
+
+// A report is accepted by ticking the day, so it comes back if that tick is taken away.
+fn missing_days(db: State, id: Text, trial: Trial) -> List<MissingDay> {
+  db.reports.all().under(id).to_list().filter_map(((key, report)) => {
+    (_, date, handler_id) = key
+    day = try db.days.get((id, date))
+    if day.workers.has(handler_id) or not trial.crew.has(handler_id) { return none }
+    name = account.name_of(db, handler_id)
+    some(MissingDay {
+      date,
+      pattern: day.pattern,
+      handler_id,
+      name,
+      is_declined: report is :declined,
+    })
+  })
+}
+
+pub fn are_all_answered(db: State, id: Text, trial: Trial) -> Bool {
+  missing_days(db, id, trial).all(missing => missing.is_declined)
+}
+
+export query list(user: User, db: State, id: Text) -> List<MissingDay> {
+  visit = access.visit(db, user, id)
+  missing_days(db, id, visit.trial).filter(missing => visit.may_see_reports_by(missing.handler_id))
+}
+
+export mutation send(edit db: State, edit tx: Tx, id: Text, date: Date) {
+  trial = access.crewed(db, tx.user_id, id)
+  trial.check_running()
+  trial.check_has_begun(date, tx.now)
+  if db.day(id, date).workers.has(tx.user_id) {
+    fail calls.invalid("That day is already on your record.")
+  }
+
+  // Otherwise one person could hold up the ballot for ever.
+  if db.reports.has((id, date, tx.user_id)) {
+    fail calls.invalid("You've already reported that day.")
+  }
+
+  db.reports.put((id, date, tx.user_id), Report.sent)
+}
+
+export mutation decline(edit db: State, edit tx: Tx, id: Text, date: Date, handler_id: Text) {
+  access.supervised(db, tx, id).check_running()
+  if not db.reports.has((id, date, handler_id)) { fail calls.not_found("There's no such report.") }
+  if db.day(id, date).workers.has(handler_id) {
+    fail calls.invalid("That day has just been added to their record.")
+  }
+
+  db.reports.put((id, date, handler_id), Report.declined)
+}

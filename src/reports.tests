@@ -1,0 +1,65 @@
+import test_tabs { css }
+import server/scenarios { becomes_true }
+import ./days
+import ./main { play }
+import ./scenes { answer, february, march, worked_trial }
+
+with scenarios
+
+const unanswered = "A handler has reported a missing day. Answer that before you open the ballot."
+
+test "a handler reports a missed day, and qualifies when a supervisor adds it" with test_tabs {
+  play(() => {
+    scene = worked_trial()
+    phone = scene.open(scene.cy.client, "/days/2027-02-27")
+    phone.click("I worked this day")
+    expect phone.has_text(css("main"), "You've reported this day.")
+    expect scene.bo.client.send(Server.reports.list(scene.id)).is_empty()
+
+    office = scene.open(scene.sue, "/ballot")
+    expect office.is_visible("1 report to answer before the ballot")
+    office.click("Add Saturday, Feb 27 for cy")
+    expect office.texts(css(".names")) == ["ann, bo, cy", "Nobody"]
+    expect answer(scene.sue, Server.reports.decline(scene.id, february(27), scene.cy.id))
+      == "That day has just been added to their record."
+    phone.click("Overview")
+    expect becomes_true(15s, () => phone.is_visible("You've tried both"))
+
+    scene.sue.send(scene.tick(scene.cy, february(27), has_worked: false))
+    expect answer(scene.sue, scene.opening(march(3))) == unanswered
+  })
+}
+
+test "a report holds up the ballot until it's declined, and can't be sent again" {
+  play(() => {
+    scene = worked_trial()
+    (cy, reporting) = (scene.cy.client, Server.reports.send(scene.id, february(27)))
+    cy.send(reporting)
+    expect answer(scene.sue, scene.opening(march(3))) == unanswered
+
+    declining = Server.reports.decline(scene.id, february(27), scene.cy.id)
+    expect answer(scene.bo.client, declining) == "Only a supervisor can do that."
+    scene.sue.send(declining)
+    expect answer(cy, reporting) == "You've already reported that day."
+    scene.sue.send(scene.opening(march(3)))
+    expect answer(cy, Server.reports.send(scene.id, february(28))).ends_with("record is locked.")
+  })
+}
+
+test "only a trial day that has begun and isn't on record can be missing" {
+  play(() => {
+    scene = worked_trial()
+    refusals = [february(22), february(1), march(2)].map(
+      date => answer(scene.cy.client, Server.reports.send(scene.id, date))
+    )
+    expect refusals == [
+      "That day is already on your record.",
+      "That isn't a trial day.",
+      "That day hasn't begun yet.",
+    ]
+
+    scene.cy.client.send(Server.reports.send(scene.id, march(1)))
+    scene.sue.send(Server.days.plan(scene.id, none, march(1), march(1)))
+    expect answer(scene.sue, scene.opening(march(3))) == "accepted"
+  })
+}
