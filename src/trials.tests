@@ -1,8 +1,9 @@
 import test_tabs { css, open_tab }
 import server/scenarios
+import ../share/note { Note }
 import ./account { join_by_form, joined, signed_in }
 import ./main { play }
-import ./scenes { answer, planned_trial, usual_terms }
+import ./scenes { answer, february, march, planned_trial, usual_terms, worked_trial }
 
 with scenarios
 
@@ -84,5 +85,27 @@ test "a supervisor sets up a trial, corrects it, starts it and calls it off" wit
     tab.click("Call off the trial")
     tab.click("Call it off")
     expect tab.is_visible("This trial was called off")
+  })
+}
+
+test "the overview tells each person what's theirs to do next" with test_tabs {
+  play(() => {
+    scene = worked_trial()
+    office = scene.open(scene.sue)
+    expect office.is_visible("Who worked on Monday, Mar 1?")
+    office.click("Take the roll")
+    office.click("ann worked")
+    office.click("Overview")
+    expect office.is_visible("The next trial day is Tuesday, Mar 2.")
+
+    scene.note(scene.ann, march(1), Note { tiredness: :fine })
+    expect scene.open(scene.ann.client).is_visible("How tiring was Saturday, Feb 27?")
+
+    scene.sue.send(scene.opening(march(3)))
+    scene.vote(scene.ann, :old)
+    expect scene.open(scene.ann.client).is_visible("Your vote is in")
+    expect scene.open(scene.bo.client).is_visible("You've earned a ballot")
+    expect scene.open(scene.cy.client).texts(css(".next-step h2, .next-step p"))
+      == ["The ballot is open", "1 of 2 voted so far. The last day is Wednesday, Mar 3."]
   })
 }

@@ -1,18 +1,25 @@
 // The sign at the top of the overview, which tells each person what's theirs to do now.
 import calls
 import widgets/dialog
+import ../../src/ballot { Paper }
+import ../../src/days { TrialDay }
+import ../../src/notes
+import ../../src/trial { Deadline }
 import ../../src/trials { Summary }
+import ./comparison_view { verdict_text }
+import ./dates { day_name }
 import ./result_view { BallotResult }
 
-pub view NextStep(trial: Summary) {
+pub view NextStep(trial: Summary, planned: [TrialDay], paper: Paper) {
   match (trial.stage, trial.part) {
     (:planning, :supervisor) => <GetReady trial={trial}/>
     (:planning, :handler) => <Sign
       title="The trial hasn't started"
       detail="Check that the terms below are the ones you agreed. They're fixed once it starts."
     />
-    (:running, _) => <Sign title="The trial is under way" detail="Its terms are now fixed."/>
-    (:voting(_), _) => <Sign title="The ballot is open" detail="The attendance record is locked."/>
+    (:running, :supervisor) => <KeepRecord trial={trial} planned={planned}/>
+    (:running, :handler) => <KeepNotes id={trial.id}/>
+    (:voting(deadline), _) => <GoVote trial={trial} deadline={deadline} paper={paper}/>
     (:decided(votes), _) => <BallotResult trial={trial} votes={votes}/>
     (:called_off, _) => <Sign
       title="This trial was called off"
@@ -45,5 +52,66 @@ view GetReady(trial: Summary) {
   >
     <a class="button" href="/trials/{trial.id}/terms">"Change the terms"</a>
     <button class="primary" on.click={await ask_to_start()}>"Start the trial"</button>
+  </Sign>
+}
+
+view KeepRecord(trial: Summary, planned: [TrialDay]) {
+  if trial.crew_size == 0 {
+    <Sign title="Nobody is on the crew yet" detail="Handlers see the trial once you add them.">
+      <a class="button primary" href="/trials/{trial.id}/crew">"Go to the crew"</a>
+    </Sign>
+  } else if planned.last_where(it => it.date <= trial.today and it.worker_count == 0) is some(day) {
+    <Sign title="Who worked on {day_name(day.date)}?" detail="Nobody is recorded for that day yet.">
+      <a class="button primary" href="/trials/{trial.id}/days/{day.date}">"Take the roll"</a>
+    </Sign>
+  } else if planned.first_where(it => it.date > trial.today) is some(day) {
+    <Sign title="The record is up to date" detail="The next trial day is {day_name(day.date)}."/>
+  } else {
+    <Sign
+      title="No more days are planned"
+      detail="Plan some if anyone still needs them, or else open the ballot."
+    >
+      <a class="button" href="/trials/{trial.id}/days">"Go to the days"</a>
+      <a class="button primary" href="/trials/{trial.id}/ballot">"Go to the ballot"</a>
+    </Sign>
+  }
+}
+
+view KeepNotes(id: Str) {
+  live diary = Server.notes.diary(id)
+
+  entries = @diary else return
+
+  if entries.first_where(it => it.i_worked and it.note is none) is some(entry) {
+    <Sign
+      title="How tiring was {day_name(entry.date)}?"
+      detail="Note it while you remember. Only you will see it."
+    >
+      <a class="button primary" href="/trials/{id}/notes">"Go to your notes"</a>
+    </Sign>
+  } else {
+    <Sign
+      title={verdict_text(entries)}
+      detail="Your notes are there to help you vote. Only you can see them."
+    >
+      <a class="button primary" href="/trials/{id}/notes">"Go to your notes"</a>
+    </Sign>
+  }
+}
+
+view GoVote(trial: Summary, deadline: Deadline, paper: Paper) {
+  live title = if paper.my_vote is not none {
+    "Your vote is in"
+  } else if trial.i_qualify {
+    "You've earned a ballot"
+  } else {
+    "The ballot is open"
+  }
+
+  <Sign
+    title={@title}
+    detail="{paper.turnout} of {trial.qualified_count} voted so far. The last day is {day_name(deadline.last_day)}."
+  >
+    <a class="button primary" href="/trials/{trial.id}/ballot">"Go to the ballot"</a>
   </Sign>
 }

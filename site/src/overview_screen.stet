@@ -2,6 +2,7 @@
 import widgets/dialog
 import ../../share/pattern { Pattern }
 import ../../share/terms { Terms }
+import ../../src/ballot
 import ../../src/days
 import ../../src/reports
 import ../../src/trials
@@ -15,9 +16,10 @@ view OverviewScreen(id: Text) at "/trials/{id}" in TrialLayout {
   live trial = await Server.trials.one(id)
   live reported = await Server.reports.list(id)
   live planned = await Server.days.list(id)
+  live paper = await Server.ballot.paper(id)
   live days_so_far = @planned.count(day => day.date <= @trial.today)
 
-  <NextStep trial={@trial}/>
+  <NextStep trial={@trial} planned={@planned} paper={@paper}/>
   if @trial.may_edit { <ReportInbox id={id} reported={@reported}/> }
   <div class="pair">
     if @trial.part is :handler { <BallotTag trial={@trial}/> }
