@@ -19,10 +19,9 @@ h1 { font-weight: 750; letter-spacing: -.02em }
 .person { display: inline-flex; align-items: center; gap: .6rem; font-weight: 550 }
 
 .screen { display: grid; grid-template-columns: minmax(0, 1fr); gap: 1.75rem }
-.screen > section { border-top: 0 }
-.screen > section.stack:not(.card) { padding-top: 0 }
+.screen > section { padding-top: 0; border-top: 0 }
+.screen .stack > *, .pair > * { margin-block: 0 }
 .pair { display: grid; gap: 1rem; grid-template-columns: repeat(auto-fit, minmax(min(19rem, 100%), 1fr)) }
-.figures { display: grid; align-content: center }
 .typed { white-space: pre-line; overflow-wrap: anywhere }
 
 /* Each pattern keeps its colors on every screen, and is always named beside them. */

@@ -78,6 +78,11 @@ test "a supervisor takes the roll, and a handler can only read it" with test_tab
 
     phone = scene.open(scene.bo.client, "/days/2027-03-01")
     expect phone.texts(css(".roll .name")) == ["ann", "cy"] and phone.count(css(".roll input")) == 0
+
+    tab.click("Previous day")
+    tab.click("Clear")
+    tab.click("Clear it")
+    expect workers_on(scene, march(1)).is_empty()
   })
 }
 

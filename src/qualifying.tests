@@ -55,7 +55,7 @@ test "a day that's ticked twice counts once, and spare old days don't make up fo
     tab.click("Overview")
     expect tab.is_visible("1 new day to go")
     expect tab.count(css(".pip")) == 4 and tab.count(css(".pattern-new .pip.filled")) == 1
-    expect tab.texts(css(".stats dd")) == ["1 of 3", "8 of 9"]
+    expect tab.texts(css(".figure b")) == ["1 of 3", "8 of 9"]
     expect scene.open(scene.ann.client).is_visible("You've tried both")
     tab.visit("/")
     expect tab.is_visible("Tried both: 1 of 3")

@@ -1,6 +1,5 @@
 import test_tabs { css, open_tab }
 import server/scenarios
-import ../share/note { Note }
 import ./account { join_by_form, joined, signed_in }
 import ./main { play }
 import ./scenes { answer, february, march, planned_trial, usual_terms, worked_trial }
@@ -98,8 +97,13 @@ test "the overview tells each person what's theirs to do next" with test_tabs {
     office.click("Overview")
     expect office.is_visible("The next trial day is Tuesday, Mar 2.")
 
-    scene.note(scene.ann, march(1), Note { tiredness: :fine })
-    expect scene.open(scene.ann.client).is_visible("How tiring was Saturday, Feb 27?")
+    expect scene.open(scene.bo.client).is_visible("Did you work today?")
+    phone = scene.open(scene.ann.client)
+    expect phone.is_visible("How tiring was Monday, Mar 1?")
+    phone.click("Add a note")
+    phone.click("Fine")
+    phone.click("Save")
+    expect phone.is_visible("How tiring was Saturday, Feb 27?")
 
     scene.sue.send(scene.opening(march(3)))
     scene.vote(scene.ann, :old)

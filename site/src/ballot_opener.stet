@@ -1,5 +1,6 @@
 // What a supervisor checks before opening the ballot, which locks the record for good.
 import calls
+import text_search
 import time { Date }
 import widgets/dialog
 import ../../src/ballot
@@ -42,7 +43,11 @@ view Names(title: Str, handlers: [Handler]) {
   <div class="card stack">
     <h3>"{title}: {handlers.size}"</h3>
     <p class="names muted">
-      if handlers.is_empty() { "Nobody" } else { {handlers.map(it => it.name).sorted().join(", ")} }
+      if handlers.is_empty() {
+        "Nobody"
+      } else {
+        {handlers.map(it => it.name).sorted_by(name => text_search.fold(name)).join(", ")}
+      }
     </p>
   </div>
 }

@@ -1,5 +1,5 @@
 .option {
-  display: flex; align-items: center; gap: 1.1rem; padding: 1.4rem; border: 2px solid var(--border);
+  display: flex; align-items: center; justify-content: start; gap: 1.1rem; padding: 1.4rem; border: 2px solid var(--border);
   border-radius: 12px; background: var(--card); text-align: start; cursor: pointer;
 }
 .option:hover { border-color: var(--ink) }

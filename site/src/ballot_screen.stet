@@ -47,7 +47,7 @@ view OpenBallot(trial: Summary, deadline: Deadline, paper: Paper) {
       detail="You were {shortfall(trial.my_days, trial.terms.days_needed)} short when it opened."
     />
   }
-  <section class="card stack">
+  <div class="card stack">
     <h2 role="status">"{paper.turnout} of {trial.qualified_count} voted so far"</h2>
     <Bar part={paper.turnout} whole={trial.qualified_count}/>
     <p class="muted">
@@ -56,7 +56,7 @@ view OpenBallot(trial: Summary, deadline: Deadline, paper: Paper) {
     if trial.part is :supervisor and paper.turnout == trial.qualified_count {
       <CloseEarly id={trial.id}/>
     }
-  </section>
+  </div>
 }
 
 view BallotPaper(trial: Summary, my_vote: Pattern?) {

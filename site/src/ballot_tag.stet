@@ -7,7 +7,7 @@ import ./parts { DayMeter, PatternTag, shortfall }
 pub view BallotTag(trial: Summary) {
   live needed = trial.terms.days_needed
 
-  <section class="ballot-tag" class.earned={trial.i_qualify} aria-label="Your days">
+  <div class="ballot-tag" class.earned={trial.i_qualify}>
     <div class="stub"></div>
     <div class="stack">
       <h2>
@@ -27,5 +27,5 @@ pub view BallotTag(trial: Summary) {
       }
     </div>
     <div class="barcode wide-only"></div>
-  </section>
+  </div>
 }

@@ -25,6 +25,7 @@ pub view CrewPicker(id: Str, handlers: [Handler], on.close) {
       <MultiSelect
         aria-label="Handlers"
         placeholder="Type a name"
+        autofocus
         chosen={@chosen}
         options={@options}
         on.search={@search = value}

@@ -34,6 +34,9 @@ view DaysScreen(id: Text) at "/trials/{id}/days" in TrialLayout {
     <p class="empty">"No days have been planned yet."</p>
   } else {
     <Calendar trial={@trial} planned={@planned}/>
+    if @trial.part is :handler and @trial.stage is :running {
+      <p class="muted">"Is a day that you worked missing its tick? Open it to report that."</p>
+    }
   }
   if @is_planning {
     next_free = @planned.last()?.date.plus_days(1) else @trial.today

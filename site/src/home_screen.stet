@@ -4,7 +4,7 @@ import ../../share/pattern { Pattern }
 import ../../src/account
 import ../../src/trials { Summary }
 import ./layout { Shell }
-import ./parts { PatternTag, StageBadge }
+import ./parts { Bar, PatternTag, StageBadge, outcome }
 
 view HomeScreen() at "/" in Shell {
   live listed = await Server.trials.list()
@@ -49,6 +49,14 @@ view TrialCard(trial: Summary) {
     for pattern in Pattern.all {
       <p class="tagged"><PatternTag pattern={pattern}/>{trial.terms.roster(pattern).name}</p>
     }
-    <p class="muted">"Tried both: {trial.qualified_count} of {trial.crew_size}"</p>
+    if trial.stage is :decided(votes) { <b>{outcome(votes)}</b> }
+    <p class="muted">
+      if trial.crew_size == 0 {
+        "No crew yet"
+      } else {
+        "Tried both: {trial.qualified_count} of {trial.crew_size}"
+      }
+    </p>
+    <Bar part={trial.qualified_count} whole={trial.crew_size}/>
   </a>
 }

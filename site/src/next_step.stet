@@ -1,5 +1,6 @@
 // The sign at the top of the overview, which tells each person what's theirs to do now.
 import calls
+import time { Date }
 import widgets/dialog
 import ../../src/ballot { Paper }
 import ../../src/days { TrialDay }
@@ -8,6 +9,7 @@ import ../../src/trial { Deadline }
 import ../../src/trials { Summary }
 import ./comparison_view { verdict_text }
 import ./dates { day_name }
+import ./note_dialog { NoteDialog }
 import ./result_view { BallotResult }
 
 pub view NextStep(trial: Summary, planned: [TrialDay], paper: Paper) {
@@ -18,7 +20,7 @@ pub view NextStep(trial: Summary, planned: [TrialDay], paper: Paper) {
       detail="Check that the terms below are the ones you agreed. They're fixed once it starts."
     />
     (:running, :supervisor) => <KeepRecord trial={trial} planned={planned}/>
-    (:running, :handler) => <KeepNotes id={trial.id}/>
+    (:running, :handler) => <KeepNotes id={trial.id} today={trial.today}/>
     (:voting(deadline), _) => <GoVote trial={trial} deadline={deadline} paper={paper}/>
     (:decided(votes), _) => <BallotResult trial={trial} votes={votes}/>
     (:called_off, _) => <Sign
@@ -29,10 +31,10 @@ pub view NextStep(trial: Summary, planned: [TrialDay], paper: Paper) {
 }
 
 view Sign(title: Str, detail: Str, children: view()) {
-  <section class="next-step light">
+  <div class="next-step light">
     <div><h2>{title}</h2><p>{detail}</p></div>
     <div class="row">children()</div>
-  </section>
+  </div>
 }
 
 view GetReady(trial: Summary) {
@@ -77,17 +79,26 @@ view KeepRecord(trial: Summary, planned: [TrialDay]) {
   }
 }
 
-view KeepNotes(id: Str) {
+// Today's note is offered before the roll is taken, since that may be after the shift ends.
+view KeepNotes(id: Str, today: Date) {
   live diary = Server.notes.diary(id)
+  var writing: Date? = none
 
   entries = @diary else return
 
-  if entries.first_where(it => it.i_worked and it.note is none) is some(entry) {
+  if entries.first_where(it => it.note is none and (it.i_worked or it.date == today))
+      is some(entry) {
     <Sign
-      title="How tiring was {day_name(entry.date)}?"
-      detail="Note it while you remember. Only you will see it."
+      title={
+        if entry.i_worked {
+          "How tiring was {day_name(entry.date)}?"
+        } else {
+          "Did you work today?"
+        }
+      }
+      detail="Note how it felt while you remember. Only you will see it."
     >
-      <a class="button primary" href="/trials/{id}/notes">"Go to your notes"</a>
+      <button class="primary" on.click={@writing = entry.date}>"Add a note"</button>
     </Sign>
   } else {
     <Sign
@@ -96,6 +107,9 @@ view KeepNotes(id: Str) {
     >
       <a class="button primary" href="/trials/{id}/notes">"Go to your notes"</a>
     </Sign>
+  }
+  if entries.first_where(it => it.date == @writing) is some(entry) {
+    <NoteDialog id={id} entry={entry} on.close={@writing = none}/>
   }
 }
 

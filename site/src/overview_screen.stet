@@ -8,7 +8,7 @@ import ../../src/reports
 import ../../src/trials
 import ./ballot_tag { BallotTag }
 import ./next_step { NextStep }
-import ./parts { PatternTag }
+import ./parts { Bar, PatternTag }
 import ./report_views { ReportInbox }
 import ./trial_layout { TrialLayout }
 
@@ -24,16 +24,18 @@ view OverviewScreen(id: Text) at "/trials/{id}" in TrialLayout {
   <div class="pair">
     if @trial.part is :handler { <BallotTag trial={@trial}/> }
     <div class="card figures">
-      <dl class="stats">
-        <div>
-          <dt>"Have tried both"</dt><dd>"{@trial.qualified_count} of {@trial.crew_size}"</dd>
-        </div>
-        <div><dt>"Trial days so far"</dt><dd>"{@days_so_far} of {@planned.size}"</dd></div>
-      </dl>
+      <Figure label="Have tried both" part={@trial.qualified_count} whole={@trial.crew_size}/>
+      <Figure label="Trial days so far" part={@days_so_far} whole={@planned.size}/>
     </div>
   </div>
   <Agreement terms={@trial.terms}/>
   if @trial.may_edit { <CallOff id={id}/> }
+}
+
+view Figure(label: Str, part: Int, whole: Int) {
+  <p class="figure">
+    <span class="muted">{label}</span><b>"{part} of {whole}"</b><Bar part={part} whole={whole}/>
+  </p>
 }
 
 view Agreement(terms: Terms) {

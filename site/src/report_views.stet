@@ -29,14 +29,14 @@ pub view ReportInbox(id: Str, reported: [MissingDay]) {
   live waiting = reported.filter(missing => not missing.is_declined)
 
   if not @waiting.is_empty() {
-    <section class="card stack">
+    <div class="card stack">
       <h2>"{@waiting.size.with_noun("report", "reports")} to answer before the ballot"</h2>
       <ul class="list">
         for missing in @waiting key (missing.date, missing.handler_id) {
           <ReportRow id={id} missing={missing}/>
         }
       </ul>
-    </section>
+    </div>
   }
 }
 
@@ -44,12 +44,10 @@ view ReportRow(id: Str, missing: MissingDay) {
   live subject = "{day_name(missing.date)} for {missing.name}"
 
   <li>
-    <div>
+    <span class="report">
       <b>{missing.name}</b>
-      <small>
-        "Says they worked {day_name(missing.date)}, on the {missing.pattern.name} pattern"
-      </small>
-    </div>
+      " says they worked {day_name(missing.date)}, on the {missing.pattern.name} pattern."
+    </span>
     <button
       aria-label="Add {@subject}"
       on.click={

@@ -6,7 +6,7 @@ import ./parts { Bar, PatternTag, outcome }
 pub view BallotResult(trial: Summary, votes: Counts) {
   live turnout = votes.old + votes.new
 
-  <section class="board dark">
+  <div class="board dark">
     <h2>{outcome(votes)}</h2>
     for pattern in Pattern.all {
       <div class="line pattern-{pattern.name}">
@@ -20,5 +20,5 @@ pub view BallotResult(trial: Summary, votes: Counts) {
       <div><dt>"Voted"</dt><dd>"{@turnout}"</dd></div>
       <div><dt>"Didn't use their vote"</dt><dd>"{trial.qualified_count - @turnout}"</dd></div>
     </dl>
-  </section>
+  </div>
 }

@@ -2,6 +2,7 @@
 import icons { Icon }
 import text_search
 import time { Date }
+import widgets/dialog
 import ../../src/attendance { Roll, RollLine }
 import ../../src/days
 import ../../src/reports
@@ -28,6 +29,7 @@ view RollScreen(id: Text, date: Date) at "/trials/{id}/days/{date}" in TrialLayo
       </p>
     </div>
     <div class="row end">
+      <a class="button" href="/trials/{id}/days">"All days"</a>
       if @planned.last_where(day => day.date < date) is some(day) {
         <a class="button icon" href="/trials/{id}/days/{day.date}" aria-label="Previous day">
           <Icon name={icons.chevron_left}/>
@@ -76,27 +78,24 @@ view Workers(lines: [RollLine]) {
 }
 
 view RollCall(id: Str, roll: Roll) {
-  live is_full = roll.lines.all(line => line.has_worked)
+  fn record_all(has_worked: Bool) {
+    everyone = roll.lines.map(line => line.id)
+    await Server.attendance.record(id, roll.date, roll.pattern, everyone, has_worked)
+  }
+
+  fn ask_to_clear() {
+    if await dialog.confirm("Clear this day's roll?", accept: "Clear it", is_destructive: true) {
+      await record_all(false)
+    }
+  }
 
   <div class="roll pattern-{roll.pattern.name}">
     for line in by_name(roll) { <Tick id={id} roll={roll} line={line}/> }
   </div>
   <div class="row">
-    <button
-      disabled={@is_full}
-      on.click={
-        await Server.attendance.record(
-          id,
-          roll.date,
-          roll.pattern,
-          roll.lines.map(line => line.id),
-          true,
-        )
-      }
-    >
-      "Tick everyone"
-    </button>
-    <span class="muted">"Each tick is saved as you make it."</span>
+    <button on.click={await record_all(true)}>"Tick everyone"</button>
+    <button class="ghost" on.click={await ask_to_clear()}>"Clear"</button>
+    <span class="muted end">"Each tick is saved as you make it."</span>
   </div>
 }
 

@@ -1,0 +1,2 @@
+.alert, form { max-width: none }
+form :global(label) { max-width: 14rem }
