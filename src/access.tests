@@ -8,7 +8,7 @@ import ../share/terms { Terms }
 import ./account { joined, signed_in }
 import ./main { play }
 import ./people { id_of, invited }
-import ./scenes { february, march, usual_terms }
+import ./scenes { february, march, usual_terms, voting_trial, worked_trial }
 import ./trials
 import ./crew
 import ./days
@@ -16,6 +16,7 @@ import ./attendance
 import ./notes
 import ./ballot
 import ./reports
+import ./closing
 
 // This fails if a user can see or change what's another's, or use what's only for staff. It finds
 // each export by itself. What the app is meant to share is listed here.
@@ -28,8 +29,7 @@ test "each route keeps users apart" with scenarios {
 }
 
 // The test above lets a `:shared` route send anything. This one plays a scene twice, changing only
-// a secret, and fails if any route then sends an outsider something different. Copy it for each
-// thing that your app hides, such as a private title or a bid.
+// a secret, and fails if any route then sends an outsider something different.
 test "only supervisors can tell what a handler's email address is" with scenarios {
   set_time_limit(5m)
   two_worlds.run(play, worlds => {
@@ -40,6 +40,44 @@ test "only supervisors can tell what a handler's email address is" with scenario
       () => admin.post_call(Server.people.invite("Ann", "ann@example.com", :handler)),
       () => admin.post_call(Server.people.invite("Ann", "amy@example.com", :handler)),
     )
+  })
+}
+
+test "nobody else can tell that a handler has written a note" with scenarios {
+  set_time_limit(5m)
+  two_worlds.run(play, worlds => {
+    scene = worked_trial()
+    note = Note { tiredness: :spent, remark: "My back hurts" }
+    _ = worlds.secretly(
+      owner: scene.ann.client,
+      outsiders: [scene.sue, signed_in("admin"), scene.bo.client],
+      () => scene.ann.client.post_call(
+        Server.notes.save(scene.id, march(1), Edit.of(none, some(note)))
+      ),
+    )
+
+    // A refusal to remove the day would give the note away.
+    scene.sue.send(Server.days.plan(scene.id, none, march(1), march(1)))
+    scene.sue.send(Server.days.plan(scene.id, :old, march(1), march(1)))
+    _ = scene.sue.send(Server.trials.create(usual_terms))
+    scene.sue.send(scene.opening(march(3)))
+    for member in [scene.ann, scene.bo] { scene.vote(member, :new) }
+    scene.sue.send(Server.closing.close_early(scene.id))
+  })
+}
+
+test "while the ballot is open, nobody else can tell who voted, or for what" with scenarios {
+  set_time_limit(5m)
+  two_worlds.run(play, worlds => {
+    scene = voting_trial()
+    _ = worlds.secretly_either(
+      owner: scene.ann.client,
+      outsiders: [scene.sue, signed_in("admin"), scene.cy.client],
+      () => scene.ann.client.post_call(Server.ballot.vote(scene.id, :new)),
+      () => scene.bo.client.post_call(Server.ballot.vote(scene.id, :old)),
+    )
+    expect scene.sue.send(Server.closing.close_early(scene.id)) fails _
+    expect scene.sue.send(Server.reports.decline(scene.id, march(1), scene.ann.id)) fails _
   })
 }
 
