@@ -1,0 +1,98 @@
+#!/usr/bin/env python3
+"""Records 92 days for 200 handlers, opens the ballot, kills the server and reads it all back."""
+import contextlib
+import datetime
+import json
+import os
+import subprocess
+import tempfile
+import time
+import urllib.request
+
+CREW_SIZE = 200
+DAYS_EACH = 46
+DAYS_NEEDED = 30
+ADMIN = {"email": "admin@example.com", "password": "a-long-test-password"}
+
+
+class Client:
+    def __init__(self):
+        self.address = os.environ["URL"]
+        self.opener = urllib.request.build_opener(
+            urllib.request.ProxyHandler({}), urllib.request.HTTPCookieProcessor()
+        )
+
+    def wait_for_server(self):
+        for _ in range(600):
+            with contextlib.suppress(OSError), self.opener.open(f"{self.address}/healthz"):
+                return
+            time.sleep(0.1)
+        raise TimeoutError("the server didn't start")
+
+    def call(self, export, **arguments):
+        headers = {"content-type": "application/json", "origin": self.address}
+        body = json.dumps(arguments).encode()
+        request = urllib.request.Request(f"{self.address}/_calls/{export}", body, headers)
+        with self.opener.open(request, timeout=60) as reply:
+            return json.loads(reply.read() or "null")
+
+
+@contextlib.contextmanager
+def admin_of_server(folder):
+    settings = {
+        "DATA": f"{folder}/data",
+        "SMTP": "log",
+        "ADMIN_EMAIL": ADMIN["email"],
+        "ADMIN_PASSWORD": ADMIN["password"],
+    }
+    server = subprocess.Popen([os.environ["PROGRAM"]], env=os.environ | settings)
+    try:
+        admin = Client()
+        admin.wait_for_server()
+        admin.call("account/sign_in", **ADMIN)
+        yield admin
+    finally:
+        server.kill()
+        server.wait()
+
+
+def start_trial(admin):
+    for n in range(CREW_SIZE):
+        admin.call("people/invite", name=f"Handler {n}", email=f"h{n}@example.com", role="handler")
+    crew = [person["id"] for person in admin.call("people/list") if person["role"] == "handler"]
+    terms = {
+        "title": "The whole airport",
+        "old_roster": {"name": "Earlies and lates"},
+        "new_roster": {"name": "Long days"},
+        "days_needed": DAYS_NEEDED,
+        "zone": "Europe/London",
+    }
+    trial = admin.call("trials/create", terms=terms)
+    admin.call("crew/add", id=trial, handler_ids=crew)
+    admin.call("trials/start", id=trial, agreed=terms)
+    return trial, crew
+
+
+def work_every_day(admin, trial, crew):
+    """Handler n works n days under the old pattern, or all of them, and every day under the new."""
+    for n in range(2 * DAYS_EACH):
+        date = str(datetime.date(2024, 1, 1) + datetime.timedelta(n))
+        pattern, workers = ("old", crew[n + 1 :]) if n < DAYS_EACH else ("new", crew)
+        day = {"id": trial, "pattern": pattern}
+        admin.call("days/plan", **day, first=date, last=date)
+        admin.call("attendance/record", **day, date=date, handler_ids=workers, has_worked=True)
+
+
+with tempfile.TemporaryDirectory() as folder:
+    with admin_of_server(folder) as admin:
+        trial, crew = start_trial(admin)
+        work_every_day(admin, trial, crew)
+        next_week = str(datetime.date.today() + datetime.timedelta(7))
+        admin.call("ballot/open", id=trial, voter_ids=crew[DAYS_NEEDED:], last_day=next_week)
+
+    with admin_of_server(folder) as admin:
+        began = time.monotonic()
+        listed = admin.call("crew/list", id=trial)
+        print(f"The crew was listed in {1000 * (time.monotonic() - began):.0f} ms.")
+        assert [handler["id"] for handler in listed if handler["qualifies"]] == crew[DAYS_NEEDED:]
+        assert admin.call("trials/one", id=trial)["is_locked"]
