@@ -133,6 +133,15 @@ test "the result shows each pattern's votes, and how many qualified and voted" w
       some(:old) => ["The old pattern stays", "1 vote", "0 votes", "2 of 3", "1", "1"]
       none => ["A tie, so the old pattern stays", "0 votes", "0 votes", "2 of 3", "0", "2"]
     }
+
+    for pattern in Pattern.all {
+      bar = tab.attribute(css(".line.pattern-{pattern.name} .track > span"), "style") else ""
+      expect bar.contains("100%") == (choice == pattern)
+    }
+
+    headline = tab.texts(css(".board h2"))
+    tab.visit("/")
+    expect tab.texts(css(".card b")) == headline
   })
 }
 

@@ -99,5 +99,7 @@ test "a handler's comparison has their own notes, each under its day's pattern" 
       == ["0 of 2", "0 of 2", "0 of 2", "0 of 2", "1 of 2"]
     expect tab.texts(css(".pattern-old .bar")) == ["3", "3", "5"]
     expect tab.texts(css(".pattern-new .bar")) == ["1", "4"]
+    expect tab.attribute(css(".bar", text: "4"), "style")?.contains("96px") == true
+    expect tab.count(css(`.pattern-new .track > [style*="50%"]`)) == 1
   })
 }
