@@ -105,6 +105,8 @@ test "a supervisor opens the ballot, the crew splits, and the old pattern stays"
     anns.set_network(:lost_reply(1))
     anns.click("Vote for the new pattern")
     expect becomes_true(45s, () => anns.is_visible("You voted for the new pattern."))
+    expect anns.texts(css(".option b")) == ["Five on, two off", "Four on, four off"]
+    expect anns.texts(css(".option:has(svg) b")) == ["Four on, four off"]
     expect becomes_true(15s, () => office.is_visible("1 of 2 voted so far"))
     expect not office.is_visible("Close the ballot now")
 

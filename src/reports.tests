@@ -63,3 +63,19 @@ test "only a trial day that has begun and isn't on record can be missing" {
     expect answer(scene.sue, scene.opening(march(3))) == "accepted"
   })
 }
+
+test "a handler is told that a report was declined, and can still report another day"
+    with test_tabs {
+  play(() => {
+    scene = worked_trial()
+    scene.cy.client.send(Server.reports.send(scene.id, february(27)))
+    office = scene.open(scene.sue)
+    office.click("Decline Saturday, Feb 27 for cy")
+    expect office.count(css(".report")) == 0
+
+    phone = scene.open(scene.cy.client, "/days/2027-02-27")
+    expect phone.has_text(css("main"), "A supervisor declined your report.")
+    phone.click("Next day")
+    expect phone.is_visible("I worked this day")
+  })
+}
