@@ -6,6 +6,7 @@
 - **Is there a quorum?** We assume not. One vote to none adopts the new pattern, and no votes at all is a tie.
 - **Who ends the ballot?** The spec doesn't say. It has a deadline, so that a supervisor can't pick a moment that suits them.
 - **Should a small ballot's totals be hidden?** The spec says that everyone sees the result, so they aren't. If everyone votes the same way, the totals show how each of them voted.
+- **Who checks the supervisor?** They pick the crew, have the last word on attendance, and choose when to open the ballot. The crew can see all of that, but can't overrule it.
 
 ## Rules that must always hold
 
@@ -24,16 +25,29 @@
 3. A trial only moves forward: planning, running, voting, decided. It can be called off until its ballot opens, and is never deleted.
 4. Nobody is recorded as working a day that hasn't begun at the airport.
 5. Once the ballot has opened, nobody can change the attendance, the calendar or the crew.
+6. The ballot doesn't open while a handler's report of a missing day is unanswered.
 
 ### The ballot
-6. A handler qualifies only with the agreed number of distinct days under each pattern. A date counts once, and spare days under one pattern don't make up for the other.
-7. Only a handler who qualifies can vote. They have one vote, cast it themselves, and only while the ballot is open.
-8. The deadline never moves, and the ballot closes before it only if everyone who qualified has voted.
-9. The result is the count of the votes, and never changes.
-10. The new pattern wins only with more votes than the old one. A tie keeps the old one.
-11. Nobody is shown another's vote, or any totals before the ballot closes.
+7. A handler qualifies only with the agreed number of distinct days under each pattern. A date counts once, and spare days under one pattern don't make up for the other.
+8. Only a handler who qualifies can vote. They have one vote, cast it themselves, and only while the ballot is open.
+9. The deadline never moves, and the ballot closes before it only if everyone who qualified has voted.
+10. The result is the count of the votes, and never changes.
+11. The new pattern wins only with more votes than the old one. A tie keeps the old one.
+12. Nobody is shown another's vote, or any totals before the ballot closes.
 
 ### Notes
-12. Only its author can read, change or delete a note. Nobody else is shown that it exists.
+13. Only its author can read, change or delete a note. Nobody else is shown that it exists.
 
 ## Other rules that a user would notice
+- The agreed number is from 1 to 30, and is the same for both patterns.
+- Dates go by the trial's time zone. Past dates can be planned and recorded.
+- Up to 92 days are planned at a time. A day that anyone is recorded on can't change its pattern or be taken out.
+- Only handlers are put on a crew, and that includes those who haven't accepted an invitation yet. One who is promoted later stays a handler in that trial.
+- A handler with a day on record can't be taken off the crew. One who is taken off can't see the trial, or their notes on it, unless they're put back.
+- An invitation can't be withdrawn from someone who is on a crew. A disabled handler still counts as qualified if they have the days.
+- A handler can report each missing day once, and only they and the supervisors see the report. It's answered by adding the day or declining. It comes back if the added day is unticked, and lapses while its day or its handler is out of the trial.
+- A ballot needs at least one qualified handler, and can open while planned days remain. Its last day is from tomorrow to 30 days ahead.
+- A vote can be changed until the ballot closes, but not withdrawn. The turnout is shown as a number, with no names.
+- A handler has one note for each trial day that has begun, whether or not they're recorded on it, and can still change it after the ballot. Notes never affect who qualifies.
+- A note counts under its day's current pattern. If the day is taken out, the note is kept but isn't compared.
+- The comparison goes by average tiredness to one decimal place, and needs a note under each pattern.
