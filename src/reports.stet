@@ -6,7 +6,7 @@ import server/backend { Tx, User }
 import ../share/pattern { Pattern }
 import ./access
 import ./account
-import ./state { State }
+import ./state { Days, State }
 import ./trial { Report, Trial }
 
 pub data MissingDay {
@@ -18,29 +18,35 @@ pub data MissingDay {
 }
 
 // A report is accepted by ticking the day, so it comes back if that tick is taken away.
-fn missing_days(db: State, id: Text, trial: Trial) -> List<MissingDay> {
-  db.reports.all().under(id).to_list().filter_map(((key, report)) => {
-    (_, date, handler_id) = key
-    day = try db.days.get((id, date))
-    if day.workers.has(handler_id) or not trial.crew.has(handler_id) { return none }
-    name = account.name_of(db, handler_id)
-    some(MissingDay {
-      date,
-      pattern: day.pattern,
-      handler_id,
-      name,
-      is_declined: report is :declined,
-    })
-  })
+fn is_still_missing(days: Days, trial: Trial, key: (Text, Date, Text)) -> Bool {
+  (id, date, handler_id) = key
+  trial.crew.has(handler_id)
+    and days.get((id, date)) is some(day)
+    and not day.workers.has(handler_id)
 }
 
 pub fn are_all_answered(db: State, id: Text, trial: Trial) -> Bool {
-  missing_days(db, id, trial).all(missing => missing.is_declined)
+  sent = db.reports.all().under(id).to_list()
+  sent.all(((key, report)) => report is :declined or not is_still_missing(db.days, trial, key))
 }
 
 export query list(user: User, db: State, id: Text) -> List<MissingDay> {
   visit = access.visit(db, user, id)
-  missing_days(db, id, visit.trial).filter(missing => visit.may_see_reports_by(missing.handler_id))
+  var missing = List<MissingDay>()
+  for (key, report) in db.reports.all().under(id).to_list() {
+    (_, date, handler_id) = key
+    if visit.may_see_reports_by(handler_id) and is_still_missing(db.days, visit.trial, key) {
+      missing.push(MissingDay {
+        date,
+        pattern: db.day(id, date).pattern,
+        handler_id,
+        name: account.name_of(db, handler_id),
+        is_declined: report is :declined,
+      })
+    }
+  }
+
+  missing
 }
 
 export mutation send(edit db: State, edit tx: Tx, id: Text, date: Date) {
