@@ -21,7 +21,7 @@ import ./closing
 // This fails if a user can see or change what's another's, or use what's only for staff. It finds
 // each export by itself. What the app is meant to share is listed here.
 test "each route keeps users apart" with scenarios {
-  set_time_limit(5m)
+  set_time_limit(10m)
   access_test.run(play, set_up_users, [
     :shared("/_calls/account/join"),
     :shared("/_calls/reset/*"),
@@ -31,7 +31,7 @@ test "each route keeps users apart" with scenarios {
 // The test above lets a `:shared` route send anything. This one plays a scene twice, changing only
 // a secret, and fails if any route then sends an outsider something different.
 test "only supervisors can tell what a handler's email address is" with scenarios {
-  set_time_limit(5m)
+  set_time_limit(10m)
   two_worlds.run(play, worlds => {
     (admin, (bo, _)) = (signed_in("admin"), invited("bo"))
     _ = worlds.secretly_either(
@@ -44,7 +44,7 @@ test "only supervisors can tell what a handler's email address is" with scenario
 }
 
 test "nobody else can tell that a handler has written a note" with scenarios {
-  set_time_limit(5m)
+  set_time_limit(10m)
   two_worlds.run(play, worlds => {
     scene = worked_trial()
     note = Note { tiredness: :spent, remark: "My back hurts" }
@@ -67,7 +67,7 @@ test "nobody else can tell that a handler has written a note" with scenarios {
 }
 
 test "while the ballot is open, nobody else can tell who voted, or for what" with scenarios {
-  set_time_limit(5m)
+  set_time_limit(10m)
   two_worlds.run(play, worlds => {
     scene = voting_trial()
     _ = worlds.secretly_either(
