@@ -1,21 +1,11 @@
 // Closing a ballot and publishing its count.
 import calls
 import server/backend { Tx }
-import server/private_rows
-import ../share/pattern { Counts }
 import ./access
+import ./counting { count_votes }
 import ./qualifying { Record }
 import ./state { State, Votes }
 import ./trial { Trial }
-
-// This opens everyone's votes, so main.stet limits what may call it.
-pub fn count_votes(votes: Votes, trial_id: Text) -> Counts {
-  cast = votes.all().under(trial_id).values()
-  Counts {
-    old: cast.count(vote => vote.read(private_rows.read_as(vote.owner)) == :old),
-    new: cast.count(vote => vote.read(private_rows.read_as(vote.owner)) == :new),
-  }
-}
 
 pub fn everyone_has_voted(db: State, id: Text, trial: Trial) -> Bool {
   Record(db, id, trial).voters().all(handler_id => db.votes.has((id, handler_id)))

@@ -1,6 +1,6 @@
 import tasks
 import server/scenarios { kill, start, wait }
-import ../share/pattern { Pattern }
+import ../share/pattern { Counts, Pattern }
 import ../share/terms { Terms }
 import ./ballot
 import ./main { play }
@@ -9,20 +9,6 @@ import ./trial { Stage }
 import ./trials
 
 fn stage_of(scene: Scene) -> Stage { scene.cy.client.send(Server.trials.one(scene.id)).stage }
-
-test "a count has just its own trial's votes" {
-  var db = State {}
-  for (trial_id, voter, choice) in [
-    ("t", "a", Pattern.new),
-    ("t", "b", :old),
-    ("t", "c", :new),
-    ("t2", "a", :old),
-  ] {
-    db.votes.put((trial_id, voter), private_rows.Private(voter, choice))
-  }
-
-  expect count_votes(db.votes, "t") == Counts { old: 1, new: 2 }
-}
 
 test "a ballot only closes early once everyone has voted, and then stays as it is" with scenarios {
   play(() => {

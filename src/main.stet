@@ -14,14 +14,15 @@ import server/private_rows
 import server/saved_state
 import ./access
 import ./closing
+import ./counting
 import ./people
 import ./routes
 import ./rules
 import ./state { database }
 
 // A note or a vote is only opened for its owner, or to count a ballot as it closes.
-claim never uses private_rows.read_as except [access.own, closing.count_votes]
-claim never uses closing.count_votes except [closing.publish_result, rules.results_are_counted]
+claim never uses private_rows.read_as except [access.own, counting.count_votes]
+claim never uses counting.count_votes except [closing.publish_result, rules.results_are_counted]
 
 fn main() {
   system.private_file_modes()  // so that this machine's other users can't read what it saves

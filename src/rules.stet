@@ -1,7 +1,8 @@
 // The rules that every change has to follow. Each compares the State before a change with the State
 // after it, and `State.rules` has each one proved for every mutation and job.
 import server/saved_state { Tx }
-import ./closing { count_votes, everyone_has_voted }
+import ./closing { everyone_has_voted }
+import ./counting { count_votes }
 import ./qualifying { Record }
 import ./reports
 import ./roles { Role }

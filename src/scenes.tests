@@ -86,6 +86,14 @@ pub fn Scene.work(self, member: Member, days_of_february: [Int]) {
   for day in days_of_february { @sue.send(@tick(member, february(day))) }
 }
 
+// Puts a new handler on the crew, with just enough days to vote.
+pub fn Scene.add_qualified(self, name: Str) -> Member {
+  member = handler(name)
+  @sue.send(Server.crew.add(@id, [member.id]))
+  @work(member, [22, 23, 26, 27])
+  member
+}
+
 pub fn Scene.note(self, member: Member, date: Date, note: Note) {
   _ = member.client.send(Server.notes.save(@id, date, Edit.of(none, some(note))))
 }
