@@ -8,6 +8,10 @@ import ./state { State, Votes }
 import ./trial { Trial }
 
 pub fn everyone_has_voted(db: State, id: Text, trial: Trial) -> Bool {
+  claim result == every handler_id: Text {
+    if Record(db, id, trial).qualifies(handler_id) { db.votes.row((id, handler_id)) is not none }
+  }
+
   Record(db, id, trial).voters().all(handler_id => db.votes.has((id, handler_id)))
 }
 

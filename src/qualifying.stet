@@ -8,6 +8,8 @@ import ./trial { Day, Trial }
 pub type Record { pub readonly trial: Trial, days: List<((Text, Date), Day)> }
 
 pub fn Record.new(db: State, trial_id: Text, trial: Trial) -> Record {
+  claim identical(result.trial, trial)
+
   Record { trial, days: db.days_of(trial_id) }
 }
 
@@ -25,6 +27,9 @@ fn Record.dates_worked(self, handler_id: Str, pattern: Pattern) -> Set<Date> {
 }
 
 pub fn Record.days_worked(self, handler_id: Str) -> Counts {
+  claim result.old == @dates_worked(handler_id, :old).size
+  claim result.new == @dates_worked(handler_id, :new).size
+
   Counts { old: @dates_worked(handler_id, :old).size, new: @dates_worked(handler_id, :new).size }
 }
 
@@ -39,7 +44,12 @@ pub fn Record.qualifies(self, handler_id: Str) -> Bool {
 }
 
 // The ids of those who qualify, in the crew's order.
-pub fn Record.voters(self) -> List<Text> { @trial.crew.keys().filter(id => @qualifies(id)) }
+pub fn Record.voters(self) -> List<Text> {
+  claim every id: Text { result.has(id) == @qualifies(id) }
+  claim result.all_distinct(id => id)
+
+  @trial.crew.keys().filter(id => @qualifies(id))
+}
 
 // The dates that count are just those on which this trial has the handler working that pattern.
 pub proof fn counts_the_recorded_dates(

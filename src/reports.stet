@@ -26,8 +26,20 @@ fn is_still_missing(days: Days, trial: Trial, key: (Text, Date, Text)) -> Bool {
 }
 
 pub fn are_all_answered(db: State, id: Text, trial: Trial) -> Bool {
+  claim result == every date: Date {
+    every handler_id: Text { not awaits_answer(db, id, trial, date, handler_id) }
+  }
+
   sent = db.reports.all().under(id).to_list()
   sent.all(((key, report)) => report is :declined or not is_still_missing(db.days, trial, key))
+}
+
+// This doesn't call `is_still_missing`, so that a slip there can't change the rule too.
+spec fn awaits_answer(db: State, id: Text, trial: Trial, date: Date, handler_id: Text) -> Bool {
+  db.reports.row((id, date, handler_id)) is some(:sent)
+    and trial.crew.has(handler_id)
+    and db.days.row((id, date)) is some(day)
+    and not day.workers.has(handler_id)
 }
 
 export query list(user: User, db: State, id: Text) -> List<MissingDay> {

@@ -26,6 +26,8 @@ pub data Summary {
 }
 
 fn summary(db: State, visit: Visit, now: Moment) -> Summary {
+  claim shows(result, db, visit.id, visit.trial, visit.user_id)
+
   trial = visit.trial
   record = Record(db, visit.id, trial)
   Summary {
@@ -43,11 +45,23 @@ fn summary(db: State, visit: Visit, now: Moment) -> Summary {
   }
 }
 
+// The result that's published is the saved one, and the number who qualified counts each once.
+spec fn shows(shown: Summary, db: State, id: Text, trial: Trial, user_id: Text) -> Bool {
+  record = Record(db, id, trial)
+  shown.stage == trial.stage
+    and shown.qualified_count == trial.crew.keys().count(handler_id => record.qualifies(handler_id))
+    and shown.i_qualify == record.qualifies(user_id)
+}
+
 export query list(user: User, now: Now, db: State) -> List<Summary> {
   access.visits(db, user).map(visit => summary(db, visit, now))
 }
 
 export query one(user: User, now: Now, db: State, id: Text) -> Summary {
+  claim if succeeds {
+    db.trials.row(id) is some(trial) and shows(result, db, id, trial, user.id)
+  }
+
   summary(db, access.visit(db, user, id), now)
 }
 
