@@ -59,8 +59,14 @@ pub fn check_supervisor(tx: Tx) {
   if tx.role < Role.supervisor.rank() { fail calls.forbidden("Only a supervisor can do that.") }
 }
 
+pub spec fn may_run(trial: Trial, tx: Tx) -> Bool {
+  tx.role >= Role.supervisor.rank() and not trial.crew.has(tx.user_id)
+}
+
 // Returns the trial if the caller may run it.
 pub fn supervised(db: State, tx: Tx, id: Str) -> Trial {
+  claim succeeds == (db.trials.row(id) is some(saved) and may_run(saved, tx))
+
   check_supervisor(tx)
   trial = db.trials.get(id) else fail calls.not_found(no_such_trial)
   if trial.crew.has(tx.user_id) {

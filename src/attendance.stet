@@ -34,6 +34,27 @@ export mutation record(
   handler_ids: List<Text>,
   has_worked: Bool,
 ) {
+  claim succeeds
+    == ((old db).trials.row(id) is some(saved)
+      and access.may_run(saved, tx)
+      and saved.stage is :running
+      and date <= saved.today(tx.now)
+      and (old db).days.row((id, date))?.pattern == pattern
+      and every named in handler_ids { saved.crew.has(named) })
+
+  // The named handlers are ticked or unticked, and nobody else is.
+  claim if succeeds {
+    every anyone: Text {
+      is_recorded(db, id, date, anyone)
+        == if handler_ids.has(anyone) { has_worked } else { is_recorded(old db, id, date, anyone) }
+    }
+  }
+
+  // The day keeps its pattern, and no other day, trial or table changes.
+  claim db.days.row((id, date))?.pattern == (old db).days.row((id, date))?.pattern
+  claim db.days.differs_only_at((old db).days, (id, date))
+  claim identical(db, State { ..old db, days: db.days })
+
   trial = access.supervised(db, tx, id)
   trial.check_running()
   trial.check_has_begun(date, tx.now)
@@ -44,10 +65,23 @@ export mutation record(
     )
   }
 
-  for handler_id in handler_ids {
+  for done, handler_id in handler_ids {
+    invariant every anyone: Text {
+      day.workers.has(anyone)
+        == if handler_ids[..done].has(anyone) {
+          has_worked
+        } else {
+          is_recorded(db, id, date, anyone)
+        }
+    }
+
     if not trial.crew.has(handler_id) { fail calls.invalid("That person isn't on this crew.") }
     if has_worked { day.workers.add(handler_id) } else { day.workers.swap_remove(handler_id) }
   }
 
   db.days.put((id, date), day)
+}
+
+spec fn is_recorded(db: State, id: Text, date: Date, handler_id: Text) -> Bool {
+  db.days.row((id, date)) is some(day) and day.workers.has(handler_id)
 }

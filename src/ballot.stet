@@ -66,6 +66,21 @@ fn deadline(trial: Trial, now: Moment, last_day: Date) -> Deadline {
 // A second vote replaces the first, so that a slip, or a vote cast while someone was watching, can
 // be put right.
 export mutation vote(edit db: State, edit tx: Tx, id: Text, choice: Pattern) {
+  claim succeeds
+    == ((old db).trials.row(id) is some(trial)
+      and trial.crew.has(tx.user_id)
+      and trial.stage is :voting(end)
+      and tx.now < end.closes_at
+      and Record(old db, id, trial).qualifies(tx.user_id))
+
+  // It's saved as the choice that was made, and nothing else changes.
+  claim if succeeds {
+    db.votes.row((id, tx.user_id)) == Private(tx.user_id, choice)
+  }
+
+  claim db.votes.differs_only_at((old db).votes, (id, tx.user_id))
+  claim identical(db, State { ..old db, votes: db.votes })
+
   check_may_vote(Record(db, id, access.crewed(db, tx.user_id, id)), tx.user_id, tx.now)
   db.votes.put((id, tx.user_id), Private(tx.user_id, choice))
 }
