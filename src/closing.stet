@@ -20,6 +20,13 @@ pub fn publish_result(edit db: State, id: Text, trial: Trial) {
 }
 
 export mutation close_early(edit db: State, edit tx: Tx, id: Text) {
+  claim succeeds
+    == ((old db).trials.row(id) is some(saved)
+      and access.may_run(saved, tx)
+      and saved.stage is :voting(end)
+      and (tx.now >= end.closes_at or everyone_has_voted(old db, id, saved)))
+  claim if succeeds { db.trials.row(id)?.stage is some(:decided(_)) }
+
   trial = access.supervised(db, tx, id)
   if tx.now < trial.deadline().closes_at and not everyone_has_voted(db, id, trial) {
     fail calls.invalid("The ballot stays open until its deadline, unless everyone has voted.")
@@ -30,6 +37,10 @@ export mutation close_early(edit db: State, edit tx: Tx, id: Text) {
 
 // The server runs this when a ballot's time is up.
 pub fn close_at_deadline(edit db: State, edit tx: Tx, id: Str) {
+  claim if (old db).trials.row(id)?.stage is some(:voting(end)) and tx.now >= end.closes_at {
+    db.trials.row(id)?.stage is some(:decided(_))
+  }
+
   trial = db.trials.get(id) else panic("a row that's due is there")
   if trial.stage is :voting(deadline) and tx.now >= deadline.closes_at {
     publish_result(edit db, id, trial)

@@ -45,6 +45,13 @@ export mutation save(
   date: Date,
   change: Edit<Note?>,
 ) -> Note? {
+  // The note that's sent back is the one that was saved, and nothing else changes.
+  claim if succeeds {
+    result is some(written) and db.notes.row((tx.user_id, id, date)) == Private(tx.user_id, written)
+  }
+
+  claim changes_one_note(old db, db, (tx.user_id, id, date))
+
   trial = access.crewed(db, tx.user_id, id)
   saved = own_note(db, user, id, date)
   if saved is none {
@@ -66,6 +73,13 @@ export mutation delete(
   date: Date,
   seen: Seen<Note>,
 ) {
+  claim changes_one_note(old db, db, (tx.user_id, id, date))
+
   seen.check_unchanged(own_note(db, user, id, date) else return)
   db.notes.remove((tx.user_id, id, date))
+}
+
+spec fn changes_one_note(before: State, after: State, key: (Text, Text, Date)) -> Bool {
+  after.notes.differs_only_at(before.notes, key)
+    and identical(after, State { ..before, notes: after.notes })
 }

@@ -62,6 +62,22 @@ export query list(user: User, db: State, id: Text) -> List<MissingDay> {
 }
 
 export mutation send(edit db: State, edit tx: Tx, id: Text, date: Date) {
+  claim succeeds
+    == ((old db).trials.row(id) is some(saved)
+      and saved.crew.has(tx.user_id)
+      and saved.stage is :running
+      and date <= saved.today(tx.now)
+      and (old db).days.row((id, date)) is some(day)
+      and not day.workers.has(tx.user_id)
+      and (old db).reports.row((id, date, tx.user_id)) is none)
+
+  // A report that's accepted holds up the ballot, and nothing else changes.
+  claim if succeeds {
+    db.trials.row(id) is some(saved) and awaits_answer(db, id, saved, date, tx.user_id)
+  }
+
+  claim changes_one_report(old db, db, (id, date, tx.user_id))
+
   trial = access.crewed(db, tx.user_id, id)
   trial.check_running()
   trial.check_has_begun(date, tx.now)
@@ -78,6 +94,9 @@ export mutation send(edit db: State, edit tx: Tx, id: Text, date: Date) {
 }
 
 export mutation decline(edit db: State, edit tx: Tx, id: Text, date: Date, handler_id: Text) {
+  claim if succeeds { db.reports.row((id, date, handler_id)) is some(:declined) }
+  claim changes_one_report(old db, db, (id, date, handler_id))
+
   access.supervised(db, tx, id).check_running()
   if not db.reports.has((id, date, handler_id)) { fail calls.not_found("There's no such report.") }
   if db.day(id, date).workers.has(handler_id) {
@@ -85,4 +104,9 @@ export mutation decline(edit db: State, edit tx: Tx, id: Text, date: Date, handl
   }
 
   db.reports.put((id, date, handler_id), Report.declined)
+}
+
+spec fn changes_one_report(before: State, after: State, key: (Text, Date, Text)) -> Bool {
+  after.reports.differs_only_at(before.reports, key)
+    and identical(after, State { ..before, reports: after.reports })
 }
