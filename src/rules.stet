@@ -1,5 +1,5 @@
 // The rules that every change has to follow. Each compares the State before a change with the State
-// after it, and `State.rules` has each one proved for every mutation and job.
+// after it, and `State.rules` has all but one proved for every mutation and job.
 import server/saved_state { Tx }
 import ./closing { everyone_has_voted }
 import ./counting { count_votes }
@@ -40,17 +40,28 @@ pub fn trials_move_forward(before: State, after: State) -> Bool {
 }
 
 // The calendar, the attendance and the crew only change while a trial is being planned or run.
+// The change that opens the ballot can't touch them either, since it's judged by the record before.
 pub fn record_stays_locked(before: State, after: State) -> Bool {
   keeps_days = after.days.all_changes(before.days, (key, _, _) => {
     before.trials.get(key.0)?.stage is some(:planning | :running)
+      and after.trials.get(key.0)?.stage is some(:planning | :running)
   })
 
   keeps_crews = after.trials.all_changes(before.trials, (_, old_trial, new_trial) => {
     previous = old_trial else return true
-    previous.stage is :planning | :running or new_trial?.crew == previous.crew
+    stays_unlocked = previous.stage is :planning | :running and new_trial?.stage is some(:planning | :running)
+    stays_unlocked or new_trial?.crew == previous.crew
   })
 
   keeps_days and keeps_crews
+}
+
+// Otherwise a handler would be credited with a pattern that they never worked.
+pub fn worked_days_keep_their_pattern(before: State, after: State) -> Bool {
+  after.days.all_changes(before.days, (_, old_day, new_day) => {
+    previous = old_day else return true
+    previous.workers.is_empty() or new_day?.pattern == previous.pattern
+  })
 }
 
 pub fn no_work_in_advance(before: State, after: State, tx: Tx) -> Bool {
@@ -95,6 +106,14 @@ pub fn only_earned_votes(before: State, after: State, tx: Tx) -> Bool {
     is_own = handler_id == tx.user_id and new_vote?.owner == tx.user_id
     is_open = trial.stage is :voting(deadline) and tx.now < deadline.closes_at
     is_own and is_open and Record(before, trial_id, trial).qualifies(handler_id)
+  })
+}
+
+// A ballot that opened with its time up would close at once, and still keep the next rule.
+pub fn ballots_open_in_time(before: State, after: State, tx: Tx) -> Bool {
+  after.trials.all_new_values(before.trials, trial => trial.stage, stage => {
+    :voting(deadline) = stage else return true
+    tx.now < deadline.closes_at
   })
 }
 

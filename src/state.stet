@@ -110,6 +110,12 @@ pub State is saved_state.Stored {
       tx.keeps_rule("a locked record never changes", rules.record_stays_locked(before, after))
     proved require locked
 
+    same_pattern = tx.keeps_rule(
+      "a worked day keeps its pattern",
+      rules.worked_days_keep_their_pattern(before, after),
+    )
+    proved require same_pattern
+
     begun = tx.keeps_rule(
       "only days that have begun are worked",
       rules.no_work_in_advance(before, after, tx),
@@ -128,6 +134,12 @@ pub State is saved_state.Stored {
       rules.only_earned_votes(before, after, tx),
     )
     proved require earned
+
+    // This one is only checked at run time, since it rests on the time zone's data.
+    tx.guard_rule(
+      "a ballot opens before its deadline",
+      rules.ballots_open_in_time(before, after, tx),
+    )
 
     waited =
       tx.keeps_rule("a ballot isn't cut short", rules.ballots_run_their_course(before, after, tx))

@@ -40,8 +40,11 @@ fn worked(pattern: Pattern, workers: List<Text>) -> Day {
 
 // Returns the name of the first rule that this edit breaks, or "allowed".
 fn verdict(user_id: Str, stage: Stage, make_edit: fn(edit State)) -> Text {
+  verdict_from(sample(stage), user_id, make_edit)
+}
+
+fn verdict_from(before: State, user_id: Str, make_edit: fn(edit State)) -> Text {
   role: Role = if user_id is "sue" | "pat" { :supervisor } else { :handler }
-  before = sample(stage)
   var after = copy before, tx = saved_state.fake_tx(user_id, now, role.rank())
   make_edit(edit after)
   saved_state.run_rules(before, after, edit tx)
@@ -83,6 +86,12 @@ test "a trial never goes back, skips its planning or disappears" {
   expect verdict("sue", :planning, db => db.trials.put("u", started)) == rule
 }
 
+test "of all the moves between stages, just five are forward" {
+  stages = [Stage.planning, :running, voting, decided, :called_off]
+  expect stages.map(from => stages.filter(to => from.may_become(to)))
+    == [[Stage.running, :called_off], [voting, :called_off], [decided], [], []]
+}
+
 test "attendance is only recorded by a supervisor who isn't on the crew" {
   day = worked(:new, ["ann"])
   expect verdict("sue", :running, db => db.days.put(("t", march(1)), day)) == "allowed"
@@ -103,6 +112,35 @@ test "a locked record can't be added to, edited or cut" {
   expect verdict("sue", stage, db => db.days.put(("t", date), worked(:new, ["bo"]))) == rule
   expect verdict("sue", stage, db => db.days.remove(("t", february(22)))) == rule
   expect verdict("sue", stage, db => db.edit_trial(trial => trial.crew.clear())) == rule
+}
+
+test "a day that was worked isn't given the other pattern, or taken out" {
+  (rule, date) = ("a worked day keeps its pattern", february(27))
+  expect verdict("sue", :running, db => db.days.put(("t", date), worked(:new, []))) == "allowed"
+  expect verdict("sue", :running, db => db.days.put(("t", date), worked(:old, ["ann"]))) == rule
+  expect verdict("sue", :running, db => db.days.remove(("t", date))) == rule
+}
+
+// Sue declined Bo's report earlier, and now opens the ballot and makes another edit with it.
+fn verdict_on_opening(stage: Stage, make_edit: fn(edit State)) -> Text {
+  var before = sample(:running)
+  before.reports.put(("t", february(27), "bo"), :declined)
+  verdict_from(before, "sue", db => {
+    db.move_to(stage)
+    make_edit(edit db)
+  })
+}
+
+test "the change that opens a ballot can't also change who gets one" {
+  rule = "a locked record never changes"
+  expect verdict_on_opening(voting, _ => {}) == "allowed"
+  expect verdict_on_opening(voting, db => db.days.put(("t", february(27)), worked(:new, [])))
+    == rule
+  expect verdict_on_opening(voting, db => db.edit_trial(trial => trial.crew.clear())) == rule
+}
+
+test "a ballot doesn't open with its time already up" {
+  expect verdict_on_opening(overdue, _ => {}) == "a ballot opens before its deadline"
 }
 
 test "only its author writes, replaces or removes a note" {
@@ -131,6 +169,14 @@ test "a vote is only cast by its owner, who qualified, while the ballot is open"
 test "a ballot doesn't close early while someone has yet to vote" {
   expect verdict("", overdue, db => db.move_to(decided)) == "allowed"
   expect verdict("sue", voting, db => db.move_to(decided)) == "a ballot isn't cut short"
+
+  // Bo didn't qualify, so it only waits for Ann.
+  var all_in = sample(voting)
+  all_in.vote_as("ann")
+  tie: Stage = :decided(Counts { old: 1, new: 1 })
+  expect verdict_from(all_in, "sue", db => db.move_to(tie)) == "allowed"
+  expect verdict_from(all_in, each("ann", "pat", ""), db => db.move_to(tie))
+    == "only a supervisor runs a trial"
 }
 
 test "a result is the true count, and is never changed" {
