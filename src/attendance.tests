@@ -4,6 +4,8 @@ import server/scenarios { wait }
 import ../share/terms { Terms }
 import ./crew
 import ./main { play }
+import ./notes
+import ./trials
 import ./scenes {
   Scene, answer, february, handler, march, planned_trial, running_trial, usual_terms,
 }
@@ -40,6 +42,19 @@ test "a day can be recorded from midnight at the airport, and not before" {
     expect answer(scene.sue, scene.tick(scene.ann, march(2))) == "That day hasn't begun yet."
     wait(10m)
     expect answer(scene.sue, scene.tick(scene.ann, march(2))) == "accepted"
+  })
+}
+
+test "west of UTC, a day can't be recorded just because it has begun in London" {
+  play(() => {
+    // It's just after 23:00 on February 28 there.
+    scene = running_trial(Terms { ..usual_terms, zone: "Pacific/Honolulu" })
+    wait(50m)
+    expect answer(scene.sue, scene.tick(scene.ann, march(1))) == "That day hasn't begun yet."
+    expect scene.ann.client.send(Server.trials.one(scene.id)).today == february(28)
+    expect scene.ann.client.send(Server.notes.diary(scene.id))[0].date == february(28)
+    wait(10m)
+    expect answer(scene.sue, scene.tick(scene.ann, march(1))) == "accepted"
   })
 }
 

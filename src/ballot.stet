@@ -30,6 +30,13 @@ export mutation open(
   voter_ids: Seen<List<Text>>,
   last_day: Date,
 ) {
+  claim if succeeds {
+    (old db).trials.row(id) is some(saved)
+      and db.trials.row(id)?.stage is some(:voting(end))
+      and end.last_day == last_day
+      and is_end_of_day(saved, end)
+  }
+
   trial = access.supervised(db, tx, id)
   trial.check_running()
   if not reports.are_all_answered(db, id, trial) {
@@ -51,6 +58,8 @@ export mutation open(
 const longest_ballot = 30
 
 fn deadline(trial: Trial, now: Moment, last_day: Date) -> Deadline {
+  claim if succeeds { result.last_day == last_day and is_end_of_day(trial, result) }
+
   days_ahead = Int(last_day.day_number()) - trial.today(now).day_number()
   if not (1 <= days_ahead <= longest_ballot) {
     fail calls.invalid(
@@ -61,6 +70,16 @@ fn deadline(trial: Trial, now: Moment, last_day: Date) -> Deadline {
 
   day_after = last_day.plus_days(1) else panic("it's within a month of today")
   Deadline { last_day, closes_at: trial.zone().start_of_day(day_after) }
+}
+
+// A ballot closes as its last day ends at the airport, and no sooner, however the clocks change.
+// The zone library promises nothing at the calendar's two ends.
+spec fn is_end_of_day(trial: Trial, end: Deadline) -> Bool {
+  if 0 < end.last_day.year < 9998 {
+    trial.today(end.closes_at) > end.last_day and every earlier: Moment {
+      if earlier < end.closes_at { trial.today(earlier) <= end.last_day }
+    }
+  }
 }
 
 // A second vote replaces the first, so that a slip, or a vote cast while someone was watching, can

@@ -1,11 +1,16 @@
 import tasks
 import test_tabs { css }
+import tzdata
+import zone
 import server/scenarios { becomes_true, wait }
+import ../share/terms { Terms }
 import ./account { joined, signed_in }
 import ./crew
 import ./days
 import ./main { play }
-import ./scenes { answer, february, handler, march, running_trial, voting_trial, worked_trial }
+import ./scenes {
+  answer, february, handler, march, running_trial, usual_terms, voting_trial, worked_trial,
+}
 import ./trials
 
 with scenarios
@@ -85,6 +90,61 @@ test "a vote is saved once, even if the server crashes or its disk fails" {
     same_call.send(Server.ballot.vote(scene.id, :new))
     hers = scene.ann.client.send(Server.ballot.paper(scene.id))
     expect hers.turnout == 1 and hers.my_vote == :new
+  })
+}
+
+// ## The deadline
+
+fn trial_in(name: Str) -> Trial { Trial { terms: Terms { ..usual_terms, zone: name } } }
+
+// The time in UTC at which a ballot in this zone closes, if it opens a week before its last day.
+fn closing_time(name: Str, last_day: Str) -> Text {
+  date = Date.parse(last_day) else panic("no such date")
+  zone.format("%F %H:%M", deadline(trial_in(name), date.start_of_day() - 168h, date).closes_at)
+}
+
+// These are past dates, since a country can still change its plans for a later one.
+test closing_time {
+  // The days before and of a change forward, and then of a change back.
+  "America/New_York", "2024-03-09"   => "2024-03-10 05:00"
+  "America/New_York", "2024-03-10"   => "2024-03-11 04:00"
+  "Europe/London", "2024-10-26"      => "2024-10-26 23:00"
+  "Europe/London", "2024-10-27"      => "2024-10-28 00:00"
+
+  // Midnight is skipped, midnight comes twice, and the day's last hour comes twice.
+  "America/Havana", "2024-03-09"     => "2024-03-10 05:00"
+  "America/Havana", "2024-11-02"     => "2024-11-03 04:00"
+  "America/Santiago", "2024-04-06"   => "2024-04-07 04:00"
+
+  // The far west and the far east, at the end of a year and on a leap day.
+  "Pacific/Pago_Pago", "2024-12-31"  => "2025-01-01 11:00"
+  "Pacific/Kiritimati", "2024-02-29" => "2024-02-29 10:00"
+}
+
+test "at every airport, a ballot closes just as its last day ends, whenever the clocks change" {
+  for name in tzdata.names() {
+    trial = trial_in(name)
+    first_change = trial.zone().next_change(march(1).start_of_day()) else march(1).start_of_day()
+    for change in [first_change, trial.zone().next_change(first_change) else first_change] {
+      for days_after in -1..=1 {
+        last_day = trial.today(change + 24h * days_after)
+        closes_at = deadline(trial, change - 168h, last_day).closes_at
+        expect (name, trial.today(closes_at - 1ms)) == (name, last_day)
+        expect (name, some(trial.today(closes_at))) == (name, last_day.plus_days(1))
+      }
+    }
+  }
+}
+
+test "the choice of last days goes by the airport's date" {
+  play(() => {
+    // It's still February 28 there.
+    scene = worked_trial(Terms { ..usual_terms, zone: "Pacific/Honolulu" })
+    for day in [february(28), march(31)] {
+      expect answer(scene.sue, scene.opening(day)) == "Choose a day from tomorrow to 30 days ahead."
+    }
+
+    expect answer(scene.sue, scene.opening(march(each(1, 30)))) == "accepted"
   })
 }
 

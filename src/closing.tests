@@ -1,10 +1,11 @@
 import tasks
+import time
 import server/scenarios { kill, start, wait }
 import ../share/pattern { Counts, Pattern }
 import ../share/terms { Terms }
 import ./ballot
 import ./main { play }
-import ./scenes { Scene, answer, february, usual_terms, voting_trial }
+import ./scenes { Scene, answer, february, usual_terms, voting_trial, worked_trial }
 import ./trial { Stage }
 import ./trials
 
@@ -36,6 +37,25 @@ test "a ballot closes by itself at midnight at the airport" with scenarios {
     scene.vote(scene.ann, :old)
     wait(6m)
     expect stage_of(scene) == :decided(Counts { old: 1, new: 0 })
+  })
+}
+
+test "a ballot still closes at midnight if the clocks change while it's open" with scenarios {
+  (zone, last_day, midnight) = each(
+    ("America/Los_Angeles", "2027-03-14", "2027-03-15T00:00:00-07:00"),  // forward, from -08:00
+    ("Australia/Sydney", "2027-04-04", "2027-04-05T00:00:00+10:00"),     // back, from +11:00
+  )
+  play(() => {
+    closes_at = time.parse(midnight) else panic("no such time")
+    wait(closes_at - 72h - Clock.now())
+    scene = worked_trial(Terms { ..usual_terms, zone })
+    scene.sue.send(scene.opening(time.Date.parse(last_day) else panic("no such date")))
+
+    wait(closes_at - 5s - Clock.now())
+    scene.vote(scene.ann, :new)
+    wait(6s)
+    expect answer(scene.bo.client, Server.ballot.vote(scene.id, :old)) == "The ballot has closed."
+    expect stage_of(scene) == :decided(Counts { old: 0, new: 1 })
   })
 }
 

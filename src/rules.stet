@@ -49,7 +49,8 @@ pub fn record_stays_locked(before: State, after: State) -> Bool {
 
   keeps_crews = after.trials.all_changes(before.trials, (_, old_trial, new_trial) => {
     previous = old_trial else return true
-    stays_unlocked = previous.stage is :planning | :running and new_trial?.stage is some(:planning | :running)
+    stays_unlocked =
+      previous.stage is :planning | :running and new_trial?.stage is some(:planning | :running)
     stays_unlocked or new_trial?.crew == previous.crew
   })
 
@@ -111,10 +112,14 @@ pub fn only_earned_votes(before: State, after: State, tx: Tx) -> Bool {
 
 // A ballot that opened with its time up would close at once, and still keep the next rule.
 pub fn ballots_open_in_time(before: State, after: State, tx: Tx) -> Bool {
-  after.trials.all_new_values(before.trials, trial => trial.stage, stage => {
-    :voting(deadline) = stage else return true
-    tx.now < deadline.closes_at
-  })
+  after.trials.all_new_values(
+    before.trials,
+    trial => trial.stage,
+    stage => {
+      :voting(deadline) = stage else return true
+      tx.now < deadline.closes_at
+    },
+  )
 }
 
 // Nobody who qualified loses their chance to vote because the ballot closed early.
