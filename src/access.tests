@@ -1,14 +1,14 @@
 import calls { Edit, Seen }
 import server/access_test { Customer }
-import server/scenarios { TestClient, anonymous }
+import server/scenarios { Reply, TestClient, anonymous, wait }
 import server/two_worlds
 import ../share/note { Note }
-import ../share/pattern { Pattern }
+import ../share/pattern { Counts, Pattern }
 import ../share/terms { Terms }
 import ./account { joined, signed_in }
 import ./main { play }
 import ./people { id_of, invited }
-import ./scenes { february, march, usual_terms, voting_trial, worked_trial }
+import ./scenes { Member, Scene, february, march, usual_terms, voting_trial, worked_trial }
 import ./trials
 import ./crew
 import ./days
@@ -78,6 +78,54 @@ test "while the ballot is open, nobody else can tell who voted, or for what" wit
     )
     expect scene.sue.send(Server.closing.close_early(scene.id)) fails _
     expect scene.sue.send(Server.reports.decline(scene.id, march(1), scene.ann.id)) fails _
+  })
+}
+
+test "once the ballot has closed, nobody else can tell who was on which side" with scenarios {
+  set_time_limit(10m)
+  is_closed_early = each(true, false)
+  two_worlds.run(play, worlds => {
+    scene = worked_trial()
+    di = scene.add_qualified("di")
+    scene.sue.send(scene.opening(march(3)))
+    scene.vote(di, :new)
+    _ = worlds.secretly_either(
+      owner: scene.ann.client,
+      outsiders: [scene.sue, signed_in("admin"), di.client],
+      () => split_votes(scene, for_old: scene.ann, for_new: scene.bo),
+      () => split_votes(scene, for_old: scene.bo, for_new: scene.ann),
+    )
+
+    if is_closed_early { scene.sue.send(Server.closing.close_early(scene.id)) } else { wait(72h) }
+    expect di.client.send(Server.trials.one(scene.id)).stage == :decided(Counts { old: 1, new: 2 })
+  })
+}
+
+fn split_votes(scene: Scene, for_old: Member, for_new: Member) -> Reply {
+  scene.vote(for_old, :old)
+  for_new.client.post_call(Server.ballot.vote(scene.id, :new))
+}
+
+test "no workmate can tell that a day was reported, even one who is now a supervisor"
+    with scenarios {
+  set_time_limit(10m)
+  two_worlds.run(play, worlds => {
+    scene = worked_trial()
+    signed_in("admin").send(Server.people.set_role(scene.ann.id, :supervisor))
+    workmates = [scene.ann.client, scene.bo.client]
+
+    // One of Cy's reports is declined, and the other is waiting.
+    _ = worlds.secretly(owner: scene.cy.client, outsiders: workmates, () => {
+      scene.cy.client.send(Server.reports.send(scene.id, february(27)))
+      scene.sue.send(Server.reports.decline(scene.id, february(27), scene.cy.id))
+      scene.cy.client.post_call(Server.reports.send(scene.id, march(1)))
+    })
+
+    for workmate in workmates {
+      expect workmate.send(scene.opening(march(3))) fails _
+      expect workmate.send(Server.reports.decline(scene.id, march(1), scene.cy.id)) fails _
+      workmate.send(Server.reports.send(scene.id, march(1)))
+    }
   })
 }
 
