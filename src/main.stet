@@ -16,6 +16,7 @@ import ./access
 import ./closing
 import ./counting
 import ./people
+import ./privacy
 import ./routes
 import ./rules
 import ./state { database }

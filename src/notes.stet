@@ -8,6 +8,7 @@ import ../share/note { Note }
 import ../share/pattern { Pattern }
 import ./access
 import ./state { State }
+import ./trial { Day }
 
 // `pattern` is none for a day that was taken out of the trial after its note was written.
 pub data Entry { key date: Date, pattern: Pattern?, i_worked: Bool = false, note: Note? = none }
@@ -15,12 +16,40 @@ pub data Entry { key date: Date, pattern: Pattern?, i_worked: Bool = false, note
 // Every trial day so far, and any other that has a note, newest first.
 export query diary(user: User, now: Now, db: State, id: Text) -> List<Entry> {
   today = access.crewed(db, user.id, id).today(now)
+  diary_from(db.days_of(id), written_by(db, user.id, id), user, today)
+}
+
+pub type NoteRow = ((Text, Text, Date), Private<Note>)
+
+// One handler's notes on one trial, in date order.
+pub fn written_by(db: State, author_id: Text, id: Text) -> List<NoteRow> {
+  claim every row in result {
+    row.0.0 == author_id and row.0.1 == id and identical(db.notes.row(row.0), some(row.1))
+  }
+
+  claim every date: Date {
+    if db.notes.row((author_id, id, date)) is not none {
+      any row in result { row.0 == (author_id, id, date) }
+    }
+  }
+
+  claim result.strictly_sorted((a, b) => a.0 < b.0)
+
+  db.notes.all().under((author_id, id)).to_list()
+}
+
+fn diary_from(
+  days: [((Text, Date), Day)],
+  notes: [NoteRow],
+  user: User,
+  today: Date,
+) -> List<Entry> {
   var entries = Map<Date, Entry>()
-  for ((_, date), day) in db.days_of(id) {
+  for ((_, date), day) in days {
     entries[date] = Entry { date, pattern: day.pattern, i_worked: day.workers.has(user.id) }
   }
 
-  for (key, stored) in db.notes.all().under((user.id, id)).to_list() {
+  for (key, stored) in notes {
     date = key.2
     entries.get_or_insert(date, Entry { date, pattern: none }).note = access.own(user, stored)
   }

@@ -4,7 +4,7 @@ import calls
 import time { Date }
 import server/backend { Tx, User }
 import ../share/pattern { Pattern }
-import ./access
+import ./access { Visit }
 import ./account
 import ./state { Days, State }
 import ./trial { Report, Trial }
@@ -44,21 +44,39 @@ spec fn awaits_answer(db: State, id: Text, trial: Trial, date: Date, handler_id:
 
 export query list(user: User, db: State, id: Text) -> List<MissingDay> {
   visit = access.visit(db, user, id)
-  var missing = List<MissingDay>()
-  for (key, report) in db.reports.all().under(id).to_list() {
-    (_, date, handler_id) = key
-    if visit.may_see_reports_by(handler_id) and is_still_missing(db.days, visit.trial, key) {
-      missing.push(MissingDay {
-        date,
-        pattern: db.day(id, date).pattern,
-        handler_id,
-        name: account.name_of(db, handler_id),
-        is_declined: report is :declined,
-      })
+  missing = still_missing(visible_to(db, visit), db.days, visit.trial)
+  missing.map((((_, date, handler_id), report)) => MissingDay {
+    date,
+    pattern: db.days.get((id, date))?.pattern else panic("a missing day is a trial day"),
+    handler_id,
+    name: account.name_of(db, handler_id),
+    is_declined: report is :declined,
+  })
+}
+
+pub type ReportRow = ((Text, Date, Text), Report)
+
+// The reports that the visitor may see, in date order.
+pub fn visible_to(db: State, visit: Visit) -> List<ReportRow> {
+  claim every row in result {
+    row.0.0 == visit.id
+      and visit.may_see_reports_by(row.0.2)
+      and identical(db.reports.row(row.0), some(row.1))
+  }
+
+  claim every key: (Text, Date, Text) {
+    if key.0 == visit.id and visit.may_see_reports_by(key.2) and db.reports.row(key) is not none {
+      any row in result { row.0 == key }
     }
   }
 
-  missing
+  claim result.strictly_sorted((a, b) => a.0 < b.0)
+
+  db.reports.all().under(visit.id).to_list().filter(((key, _)) => visit.may_see_reports_by(key.2))
+}
+
+fn still_missing(rows: [ReportRow], days: Days, trial: Trial) -> List<ReportRow> {
+  rows.filter(((key, _)) => is_still_missing(days, trial, key))
 }
 
 export mutation send(edit db: State, edit tx: Tx, id: Text, date: Date) {
