@@ -17,3 +17,13 @@ test "the lower average is easier, however many notes each pattern has" {
   expect verdict(scored([1, 5]), scored([3])) == :level
   expect verdict(scored([1]), []) == :too_few_notes and verdict([], scored([1])) == :too_few_notes
 }
+
+test "averages that differ are level if they're shown as the same" {
+  expect verdict(scored([1, 1, 2]), scored([1, 1, 1, 2])) == :level               // 1.33 and 1.25
+  expect verdict(scored([1, 1, 1, 1, 2]), scored([1, 1, 1, 2])) == :easier(:old)  // 1.2 and 1.25
+}
+
+test "the scores run from 1 for fresh to 5 for spent" {
+  levels = [Tiredness.fresh, :fine, :tired, :drained, :spent]
+  expect levels.map(level => level.score) == [1, 2, 3, 4, 5]
+}

@@ -1,9 +1,12 @@
-import test_tabs { css, role }
-import server/scenarios { kill, start }
+import test_tabs { BrowserTab, css, role }
+import server/scenarios { TestClient, kill, start }
+import ../share/note { Strain, Strains, Tiredness }
 import ./account { signed_in }
+import ./crew
 import ./days
 import ./main { play }
-import ./scenes { february, march, running_trial }
+import ./scenes { february, march, running_trial, usual_terms }
+import ./trials
 
 with scenarios
 
@@ -102,4 +105,111 @@ test "a handler's comparison has their own notes, each under its day's pattern" 
     expect tab.attribute(css(".bar", text: "4"), "style")?.contains("96px") == true
     expect tab.count(css(`.pattern-new .track > [style*="50%"]`)) == 1
   })
+}
+
+// ## Against a paper diary
+
+type DayOfFebruary = Int where 23 <= it <= 28
+type Score = Int where 1 <= it <= 5
+data Jotting { day: DayOfFebruary, score: Score, strains: Strains }
+
+// What may happen to Ann's diary once she has written it, or around it.
+type Event =
+  | write(Jotting)
+  | delete(DayOfFebruary)
+  | replan(DayOfFebruary, Pattern?)
+  | bo_writes(Jotting)
+  | write_in_other_trial(Jotting)
+
+type Jottings = List<Jotting> where 4 <= it.size <= 10
+type Events = List<Event> where it.size <= 6
+
+fn saved_note(author: TestClient, id: Text, day: Int) -> Note? {
+  author.send(Server.notes.diary(id)).first_where(entry => entry.date == february(day))?.note
+}
+
+fn jot(author: TestClient, id: Text, jotting: Jotting) {
+  note = Note { tiredness: Tiredness.all[jotting.score - 1], strains: jotting.strains }
+  change = Edit.of(saved_note(author, id, jotting.day), some(note))
+  _ = author.send(Server.notes.save(id, february(jotting.day), change))
+}
+
+test "the comparison on the page agrees with a paper diary" (jottings: Jottings, events: Events)
+    with test_tabs {
+  set_time_limit(10m)
+  play(() => {
+    scene = running_trial()
+    (ann, other_trial) = (scene.ann.client, scene.sue.send(Server.trials.create(usual_terms)))
+    scene.sue.send(Server.crew.add(other_trial, [scene.ann.id]))
+    scene.sue.send(Server.days.plan(other_trial, :new, february(23), february(28)))
+
+    var paper = Map<Int, Jotting>(), calendar = Map<Int, Pattern?>(), bos_days = Set<Int>()
+    for day in 23..=28 {
+      calendar[day] = if day < 26 { :old } else { :new }
+    }
+
+    for event in jottings.map(jotting => Event.write(jotting)) + events {
+      match event {
+        :write(jotting) if calendar[jotting.day] is none and not paper.has(jotting.day) => {
+          expect jot(ann, scene.id, jotting) fails e and e.message == "That isn't a trial day."
+        }
+        :write(jotting) => {
+          jot(ann, scene.id, jotting)
+          paper[jotting.day] = jotting
+        }
+        :delete(day) => {
+          if saved_note(ann, scene.id, day) is some(note) {
+            ann.send(Server.notes.delete(scene.id, february(day), Seen.of(note)))
+          }
+
+          paper.swap_remove(day)
+        }
+        :replan(day, pattern) => {
+          scene.sue.send(Server.days.plan(scene.id, pattern, february(day), february(day)))
+          calendar[day] = pattern
+        }
+        :bo_writes(jotting) if calendar[jotting.day] is none and not bos_days.has(jotting.day) => {
+          expect jot(scene.bo.client, scene.id, jotting) fails e and e.kind is :not_found
+        }
+        :bo_writes(jotting) => {
+          jot(scene.bo.client, scene.id, jotting)
+          bos_days.add(jotting.day)
+        }
+        :write_in_other_trial(jotting) => jot(ann, other_trial, jotting)
+      }
+    }
+
+    in_order = paper.values().sorted_by(it => it.day)
+    expect_comparison(
+      scene.open(ann, "/notes"),
+      old_side: in_order.filter(it => calendar[it.day] == :old),
+      new_side: in_order.filter(it => calendar[it.day] == :new),
+    )
+  })
+}
+
+fn expect_comparison(tab: BrowserTab, old_side: [Jotting], new_side: [Jotting]) {
+  old_average = expect_side(tab, ".pattern-old", old_side)
+  new_average = expect_side(tab, ".pattern-new", new_side)
+  expect tab.is_visible(match (old_average, new_average) {
+    (some(a), some(b)) if a < b => "You found the old pattern less tiring"
+    (some(a), some(b)) if a > b => "You found the new pattern less tiring"
+    (some(_), some(_)) => "You found both patterns equally tiring"
+    else => "Note a day under each pattern to compare them"
+  })
+}
+
+// Reads back one pattern's figures, and returns its average.
+fn expect_side(tab: BrowserTab, side: Str, jottings: [Jotting]) -> F64? {
+  expect tab.texts(css("{side} .bar")) == jottings.map(it => "{it.score}")
+  if jottings.is_empty() {
+    expect tab.count(css("{side} .average")) == 0
+    return none
+  }
+
+  average = (F64(10 * jottings.sum(it => it.score)) / F64(jottings.size)).round() / 10.0
+  expect tab.texts(css("{side} .average")) == [average.to_fixed(1)]
+  expect tab.texts(css("{side} .number"))
+    == Strain.all.map(strain => "{jottings.count(it => it.strains.has(strain))} of {jottings.size}")
+  average
 }
