@@ -113,7 +113,7 @@ type DayOfFebruary = Int where 23 <= it <= 28
 type Score = Int where 1 <= it <= 5
 data Jotting { day: DayOfFebruary, score: Score, strains: Strains }
 
-// What may happen to Ann's diary once she has written it, or around it.
+// What may happen to Ann's diary, or around it.
 type Event =
   | write(Jotting)
   | delete(DayOfFebruary)
@@ -148,7 +148,8 @@ test "the comparison on the page agrees with a paper diary" (jottings: Jottings,
       calendar[day] = if day < 26 { :old } else { :new }
     }
 
-    for event in jottings.map(jotting => Event.write(jotting)) + events {
+    writes = jottings.map(jotting => Event.write(jotting))
+    for event in writes[..3] + events + writes[3..] {
       match event {
         :write(jotting) if calendar[jotting.day] is none and not paper.has(jotting.day) => {
           expect jot(ann, scene.id, jotting) fails e and e.message == "That isn't a trial day."
