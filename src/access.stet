@@ -42,6 +42,12 @@ pub fn visit(db: State, user: User, id: Str) -> Visit {
 
 // Every trial that the user may see, newest first.
 pub fn visits(db: State, user: User) -> List<Visit> {
+  claim every listed in result {
+    identical(db.trials.row(listed.id), some(listed.trial))
+      and listed.user_id == user.id
+      and (listed.trial.crew.has(user.id) or user.role >= Role.supervisor.rank())
+  }
+
   newest_first = db.trials.all().reversed().to_list()
   newest_first.filter_map(((id, trial)) => some(Visit {
     id,

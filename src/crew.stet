@@ -14,6 +14,15 @@ pub data Handler { key id: Text, name: Text, is_me: Bool, days: Counts, qualifie
 pub Handler is fields.Fields
 
 export query list(user: User, db: State, id: Text) -> List<Handler> {
+  claim if succeeds {
+    db.trials.row(id) is some(saved)
+      and result.size == saved.crew.size
+      and every i, shown in result {
+        shown.id == saved.crew.keys()[i]
+          and shown.qualifies == Record(db, id, saved).qualifies(shown.id)
+      }
+  }
+
   trial = access.visit(db, user, id).trial
   record = Record(db, id, trial)
   trial.crew.map(handler_id => Handler {

@@ -1,5 +1,5 @@
 // Proves that no query's reply or refusal gives away a note, a vote or a report. Nothing calls this
-// code. Each proof asks twice, with the secret changed in between, and compares what's sent.
+// code. A secret's proof asks twice, changing the secret in between, and compares what's sent.
 import calls { CallError }
 import error
 import time { Date }
@@ -145,4 +145,23 @@ pub fn a_report_is_hidden(
 
   after = reply_to(query, user, now, db)
   proof_only(identical(before, after))
+}
+
+// A handler who isn't on a trial's crew is refused by every query about it.
+pub fn a_stranger_is_refused(db: State, query: Query, user: User, now: Now) -> Bool fails nothing {
+  claim result
+
+  id = match query {
+    :my_name | :trial_list => return true
+    :one_trial(id)
+      | :crew_list(id)
+      | :day_list(id)
+      | :roll(id, _)
+      | :diary(id)
+      | :paper(id)
+      | :report_list(id) => id
+  }
+
+  is_on_crew = db.trials.get(id) is some(trial) and trial.crew.has(user.id)
+  is_on_crew or user.role >= Role.supervisor.rank() or reply_to(query, user, now, db) is :refused(_)
 }

@@ -7,6 +7,7 @@ import ../share/terms { Terms }
 import ../share/pattern { Counts }
 import ./access { Part, Visit }
 import ./qualifying { Record }
+import ./roles { Role }
 import ./state { State }
 import ./trial { Stage, Trial }
 
@@ -54,6 +55,14 @@ spec fn shows(shown: Summary, db: State, id: Text, trial: Trial, user_id: Text) 
 }
 
 export query list(user: User, now: Now, db: State) -> List<Summary> {
+  claim if succeeds {
+    every shown in result {
+      db.trials.row(shown.id) is some(trial)
+        and (trial.crew.has(user.id) or user.role >= Role.supervisor.rank())
+        and shows(shown, db, shown.id, trial, user.id)
+    }
+  }
+
   access.visits(db, user).map(visit => summary(db, visit, now))
 }
 
