@@ -18,21 +18,52 @@ Anyone can join as a handler, but sees no trial until they're put on its crew. A
 
 ## What's proved, and what's only tested
 
-`stet prove` shows the left column. What it says about changes holds for every mutation and job, and is also checked on every save.
+`stet prove` shows the left column of each table. The proofs take Stet's store, sign-in and time zone data on trust, and say nothing of a call that panics or of rows that another release saved.
+
+### Every change
+These hold for every mutation and job, including any that's added later, and are also checked on every save.
+
+| Proved | Where the proof stops |
+|-|-|
+| From the change that opens the ballot onward, nobody changes the attendance, the calendar or the crew. | That a handler with a day on record stays on the crew until then is only tested. |
+| The terms are fixed once a trial starts. A trial never goes back a stage, and its deadline and result never change. | The table of forward moves is only tested, for every pair of stages. |
+| Only a supervisor who isn't on the crew changes a trial or its attendance, apart from closing a ballot whose time is up. | Who may give roles, invite and disable people is only tested. |
+| Nobody is recorded on a day that hasn't begun. A day that anyone is recorded on keeps its pattern. | Working out the date at the airport is only tested, both east and west of UTC. |
+| A ballot doesn't open while a report is unanswered, or close early while someone who qualified hasn't voted. | That its deadline is still to come when it opens is checked on every save, and not proved. |
+| Each vote is cast by its owner, who qualified, before the ballot closes. They have one at most, and nobody removes it. | |
+| The result gives each pattern exactly the votes that are saved for it in that trial, and they add up to the turnout. | |
+| Only its author changes or deletes a note. | |
+
+That only a supervisor sets someone else's name is checked on every save, and not proved.
+
+### Today's calls
+These are about particular functions, so a new export needs claims of its own.
 
 | Proved | Only tested |
 |-|-|
-| A handler qualifies exactly when they're on the crew and are recorded on the agreed number of distinct dates under each pattern. No date counts for both. | That a tick saves the right person and day. |
-| Once the ballot has opened, nobody changes the attendance, the calendar or the crew. | |
-| The terms are fixed once a trial starts. A trial never goes back a stage, and its deadline and result never change. | Working out the deadline from the last day. |
-| Only a supervisor who isn't on the crew changes a trial or its attendance, apart from closing a ballot whose time is up. | |
-| Nobody is recorded on a day that hasn't begun. | Working out the date at the airport. |
-| Each vote is cast by its owner, who qualified, before the ballot closes. They have one at most, and nobody removes it. | That it's saved as the choice they made. |
-| A ballot doesn't open while a report is found unanswered, or close early while a voter is found not to have voted. | Finding those reports and voters, and that a ballot closes by itself. |
-| The result is what the count gives. The new pattern wins only with more votes than the old. | The count itself. |
-| Only its author changes or deletes a note. A note or a vote is opened only for its owner, or by the count. | That no reply shows that a note exists, or who has voted for what in an open ballot. |
+| A handler qualifies exactly when they're on the crew and are recorded on the agreed number of distinct dates under each pattern. No date counts for both. | |
+| The crew's list says just who qualifies. A trial's summary has the saved result, and counts each qualified handler once. | The other figures that are sent, such as the days worked, the roll and the turnout. |
+| A tick or an untick changes just the named handlers on the named day. A vote is saved as the choice that was made, and changes nothing else. | That planning gives each day the pattern that was chosen. |
+| A tick, a vote, a report and an early close are each accepted exactly when they're allowed. | That other fair calls are accepted, such as opening a ballot or saving a note. |
+| A ballot's deadline is the first instant after its chosen last day at the airport, whatever the clocks do, in the years 1 to 9997. The closing job closes a ballot whose time is up. | Which last days may be chosen, and that the job runs on time. |
+| Saving or deleting a note, or sending or declining a report, changes nothing else. So a note can't affect who qualifies. | That a note is saved as it was typed. |
+| The new pattern wins only with more votes than the old. | |
+| An average is right to the nearest tenth. The comparison names the pattern whose rounded average is lower, and never one whose exact average isn't. | Which notes go under which pattern, and the counts of strains. The page is compared with a paper diary, on generated notes. |
 
-Nothing about the page or the comparison of notes is proved. Tests read their figures back, and also try races, lost replies, crashes, and a crew of 200.
+### What's hidden
+src/privacy.stet covers the replies and refusals of the queries in its type `Query`. Those are all that take the State, which leaves out the list of people.
+
+| Proved | Only tested |
+|-|-|
+| A handler who isn't on a trial's crew is refused by every query about it, and doesn't have it in their list. | |
+| No reply to anyone but its author depends on a note. | The same for every other route. |
+| No reply depends on the votes, apart from the turnout, the reader's own vote and a result that has been published. | The same for every other route, both in an open ballot and in two closed ones that have the same totals. |
+| No reply depends on a report, except to its sender and to supervisors who aren't on that crew. | The same for every other route. |
+| A note or a vote is opened only for its owner, or by the count. | |
+
+Neither the proofs nor the tests cover timing. Someone who watches the turnout can tell when a vote was cast, and a crew whose ballot is held up may guess that there's a report.
+
+Nothing is proved about how the page draws what it's sent. Tests read its figures back, and also try races, lost replies, crashes, a ballot of twelve and a crew of 200.
 
 Notes and votes are hidden from the app's other users, admins included. They aren't encrypted or anonymous on the server, so whoever has its disk can read them. It shouldn't be run by a supervisor.
 
@@ -40,6 +71,7 @@ Notes and votes are hidden from the app's other users, admins included. They are
 
 - src/trial.stet and src/state.stet have what's saved, and src/rules.stet has how it may change.
 - src/access.stet says who may see and do what, and src/qualifying.stet says who may vote.
+- src/counting.stet counts a ballot. src/privacy.stet has only proofs, and never runs.
 - The other files in src/ export what the screens in site/src/ call. share/ is used by both.
 - src/scenes.tests sets up the crew that most tests use.
 
