@@ -56,10 +56,12 @@ src/privacy.stet covers the replies and refusals of the queries in its type `Que
 | Proved | Only tested |
 |-|-|
 | A handler who isn't on a trial's crew is refused by every query about it, and doesn't have it in their list. | |
-| No reply to anyone but its author depends on a note. | The same for every other route. |
-| No reply depends on the votes, apart from the turnout, the reader's own vote and a result that has been published. | The same for every other route, both in an open ballot and in two closed ones that have the same totals. |
-| No reply depends on a report, except to its sender and to supervisors who aren't on that crew. | The same for every other route. |
+| No reply to anyone but its author depends on a note. | The same for the other routes. |
+| No reply depends on the votes, apart from the turnout, the reader's own vote and a result that has been published. | The same for the other routes, both in an open ballot and in two closed ones that have the same totals. |
+| No reply depends on a report, except to its sender and to supervisors who aren't on that crew. | The same for the other routes. |
 | A note or a vote is opened only for its owner, or by the count. | |
+
+A few mutations are only ever refused in those tests' scenes, so their success isn't compared. `stet test` names them.
 
 Neither the proofs nor the tests cover timing. Someone who watches the turnout can tell when a vote was cast, and a crew whose ballot is held up may guess that there's a report.
 
