@@ -1,10 +1,13 @@
 import test_tabs { open_tab }
 import server/scenarios { TestClient, anonymous, checkpoint }
 import ./account { mailed_code, signed_in }
+import ./attendance { workers_on }
+import ./crew
 import ./main { play }
 import ./people
 import ./reset
 import ./roles { Role }
+import ./scenes { Scene, february, march, worked_trial }
 
 // Returns someone whom the admin has invited, and their account's id.
 pub fn invited(name: Str, role: Role = :handler) -> (TestClient, Text) {
@@ -59,5 +62,46 @@ test "an admin can disable another, even the first, but not themselves" with sce
     ann.send(Server.people.set_disabled(id_of(ann, "admin"), true))
     expect first.send(Server.people.list()) fails e and e.kind is :signed_out
     expect ann.send(Server.people.set_disabled(ann_id, true)) fails e and e.kind is :forbidden
+  })
+}
+
+// Di and Ed are on the crew, but haven't accepted their invitations. Di has worked on February 22.
+fn trial_with_invitees() -> Scene {
+  scene = worked_trial()
+  for name in ["di", "ed"] {
+    scene.sue.send(Server.people.invite(name, "{name}@example.com", :handler))
+    scene.sue.send(Server.crew.add(scene.id, [id_of(scene.sue, name)]))
+  }
+
+  scene.sue.send(
+    Server.attendance.record(scene.id, february(22), :old, [id_of(scene.sue, "di")], true)
+  )
+  scene
+}
+
+test "once the ballot is open, inviting someone again sends a link and leaves the roll as it was"
+    with scenarios {
+  play(() => {
+    scene = trial_with_invitees()
+    scene.sue.send(scene.opening(march(3)))
+    (boss, since) = (signed_in(each("sue", "admin")), checkpoint())
+    boss.send(Server.people.invite("di", "ed@example.com", :handler))
+    boss.send(Server.people.invite("ed", "di@example.com", :handler))
+    expect workers_on(scene, february(22)) == ["ann", "cy", "di"]
+
+    anonymous().send(Server.reset.set_password(mailed_code("di", since), "a-password"))
+    expect signed_in("di").send(Server.account.my_name()) == "di"
+  })
+}
+
+test "before the ballot, an invitee's name is corrected by a supervisor who isn't on their crew"
+    with scenarios {
+  play(() => {
+    scene = trial_with_invitees()
+    signed_in("admin").send(Server.people.set_role(scene.ann.id, :supervisor))
+    scene.ann.client.send(Server.people.invite("ed", "di@example.com", :handler))
+    expect workers_on(scene, february(22)) == ["ann", "cy", "di"]
+    scene.sue.send(Server.people.invite("diana", "di@example.com", :handler))
+    expect workers_on(scene, february(22)) == ["ann", "cy", "diana"]
   })
 }
