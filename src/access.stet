@@ -82,6 +82,23 @@ pub fn supervised(db: State, tx: Tx, id: Str) -> Trial {
   trial
 }
 
+// A roll shows names, so renaming a handler edits the record of every trial whose crew they're on.
+pub fn may_rename(db: State, tx: Tx, member_id: Text) -> Bool {
+  claim result == every id: Text {
+    if db.trials.row(id) is some(trial) and trial.crew.has(member_id) {
+      trial.stage is :planning | :running and may_run(trial, tx)
+    }
+  }
+
+  is_supervisor = tx.role >= Role.supervisor.rank()
+  saved = db.trials.all().to_list()
+  prove every row in saved { identical(db.trials.row(row.0), some(row.1)) }
+  saved.all(((_, trial)) => {
+    may_edit = is_supervisor and trial.is_unlocked() and not trial.crew.has(tx.user_id)
+    may_edit or not trial.crew.has(member_id)
+  })
+}
+
 // Returns the trial if this person is on its crew.
 pub fn crewed(db: State, user_id: Str, id: Str) -> Trial {
   if db.trials.get(id) is some(trial) and trial.crew.has(user_id) { return trial }

@@ -1,6 +1,7 @@
 // The rules that every change has to follow. Each compares the State before a change with the State
 // after it, and `State.rules` has all but one proved for every mutation and job.
 import server/saved_state { Tx }
+import ./access
 import ./closing { everyone_has_voted }
 import ./counting { count_votes }
 import ./qualifying { Record }
@@ -55,6 +56,15 @@ pub fn record_stays_locked(before: State, after: State) -> Bool {
   })
 
   keeps_days and keeps_crews
+}
+
+// The record holds ids, so swapping two names would change who it says worked.
+pub fn recorded_names_stay(before: State, after: State, tx: Tx) -> Bool {
+  after.names.all_changes(before.names, (id, old_name, new_name) => {
+    old_name is none
+      or new_name == old_name
+      or (access.may_rename(before, tx, id) and access.may_rename(after, tx, id))
+  })
 }
 
 // Otherwise a handler would be credited with a pattern that they never worked.

@@ -110,6 +110,12 @@ pub State is saved_state.Stored {
       tx.keeps_rule("a locked record never changes", rules.record_stays_locked(before, after))
     proved require locked
 
+    named = tx.keeps_rule(
+      "a handler's name is part of the record",
+      rules.recorded_names_stay(before, after, tx),
+    )
+    proved require named
+
     same_pattern = tx.keeps_rule(
       "a worked day keeps its pattern",
       rules.worked_days_keep_their_pattern(before, after),

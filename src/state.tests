@@ -131,12 +131,38 @@ fn verdict_on_opening(stage: Stage, make_edit: fn(edit State)) -> Text {
   })
 }
 
+test "a name on a crew is only changed or removed by someone who may edit that crew's record" {
+  (user_id, stage) = (
+    each("sue", "pat", "ann"),
+    each(Stage.planning, Stage.running, voting, decided, Stage.called_off),
+  )
+  var before = sample(stage)
+  before.names.put("ann", "Ann")
+
+  // Ann is on a second crew, whose record both supervisors may edit.
+  before.trials.insert(each("a", "u"), Trial { terms: usual_terms, crew: Set.of<Text>(["ann"]) })
+  may_edit = user_id == "sue" and stage is :planning | :running
+  expected = if may_edit { "allowed" } else { "a handler's name is part of the record" }
+  expect verdict_from(before, user_id, db => db.names.put("ann", "Bo")) == expected
+  expect verdict_from(before, user_id, db => db.names.remove("ann")) == expected
+  expect verdict_from(before, user_id, db => db.names.put("ann", "Ann")) == "allowed"
+}
+
 test "the change that opens a ballot can't also change who gets one" {
   rule = "a locked record never changes"
   expect verdict_on_opening(voting, _ => {}) == "allowed"
   expect verdict_on_opening(voting, db => db.days.put(("t", february(27)), worked(:new, [])))
     == rule
   expect verdict_on_opening(voting, db => db.edit_trial(trial => trial.crew.clear())) == rule
+}
+
+test "the change that opens a ballot can't also rename a handler" {
+  var before = sample(:running)
+  before.names.put("ann", "Ann")
+  expect verdict_from(before, "sue", db => {
+    db.move_to(voting)
+    db.names.put("ann", "Bo")
+  }) == "a handler's name is part of the record"
 }
 
 test "a ballot doesn't open with its time already up" {
