@@ -24,7 +24,7 @@
 2. The terms, with the agreed number of days, don't change once the trial has started.
 3. A trial only moves forward: planning, running, voting, decided. It can be called off until its ballot opens, and is never deleted.
 4. Nobody is recorded as working a day that hasn't begun at the airport.
-5. Once the ballot has opened, nobody can change the attendance, the calendar or the crew.
+5. Once the ballot has opened, nobody can change the attendance, the calendar, the crew or their names.
 6. The ballot doesn't open while a handler's report of a missing day is unanswered.
 
 ### The ballot
@@ -44,6 +44,7 @@
 - Up to 92 days are planned at a time. A day that anyone is recorded on can't change its pattern or be taken out.
 - Only handlers are put on a crew, and that includes those who haven't accepted an invitation yet. One who is promoted later stays a handler in that trial.
 - A handler with a day on record can't be taken off the crew. One who is taken off can't see the trial, or their notes on it, unless they're put back.
+- Inviting someone again sends a new link, and saves the name that's typed. If they're on the crew of a locked trial, or of one that the inviter is on too, they keep their name.
 - An invitation can't be withdrawn from someone who is on a crew. A disabled handler still counts as qualified if they have the days.
 - A handler can report each missing day once, and only they and the supervisors see the report. It's answered by adding the day or declining. It comes back if the added day is unticked, and lapses while its day or its handler is out of the trial.
 - A ballot needs at least one qualified handler, and can open while planned days remain. Its last day is from tomorrow to 30 days ahead.

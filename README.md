@@ -25,7 +25,7 @@ These hold for every mutation and job, including any that's added later, and are
 
 | Proved | Where the proof stops |
 |-|-|
-| From the change that opens the ballot onward, nobody changes the attendance, the calendar or the crew. | That a handler with a day on record stays on the crew until then is only tested. |
+| From the change that opens the ballot onward, nobody changes the attendance, the calendar, the crew or their names. | That a handler with a day on record stays on the crew until then is only tested. |
 | The terms are fixed once a trial starts. A trial never goes back a stage, and its deadline and result never change. | The table of forward moves is only tested, for every pair of stages. |
 | Only a supervisor who isn't on the crew changes a trial or its attendance, apart from closing a ballot whose time is up. | Who may give roles, invite and disable people is only tested. |
 | Nobody is recorded on a day that hasn't begun. A day that anyone is recorded on keeps its pattern. | Working out the date at the airport is only tested, both east and west of UTC. |

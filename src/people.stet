@@ -9,6 +9,7 @@ import fields
 import server/backend { After, Staff, Tx }
 import server/members
 import server/password_reset
+import ./access
 import ./account
 import ./account { UserName }
 import ./account_mail
@@ -67,7 +68,9 @@ Invitation is backend.Change {
     if @role is not :handler { roles.check_at_least(staff.role, :admin) }
     member = password_reset.invite(edit tx, @email, members.as_staff(staff), database)
     members.set_role(edit tx, member.id, @role.rank(), members.as_staff(staff), database)
-    db.names.put(member.id, @name)
+
+    // The link goes out either way, since a handler may need it to vote.
+    if access.may_rename(db, tx, member.id) { db.names.put(member.id, @name) }
   }
 }
 

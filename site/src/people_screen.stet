@@ -94,6 +94,9 @@ view InviteDialog(is_admin: Bool, on.close) {
           }
         </select>
       </label>
+      <p class="muted">
+        "Inviting someone again sends a new link. They keep their name if it's on a record that you can't change."
+      </p>
       if is_admin {
         <p class="muted">"An admin can demote or disable any other admin, including you."</p>
       }
