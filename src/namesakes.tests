@@ -6,6 +6,7 @@ import ./attendance
 import ./crew
 import ./main { play }
 import ./people { id_of }
+import ./reports
 import ./reset
 import ./scenes { Member, Scene, march, running_trial }
 
@@ -36,5 +37,54 @@ test "a supervisor can tick the right one of two handlers who have the same name
     expect tab.texts(css(".roll .name")) == before.filter(name => name != "cy")
     lines = scene.sue.send(Server.attendance.roll(scene.id, march(1))).lines
     expect lines.filter(line => line.has_worked).map(line => line.id) == [second.id]
+  })
+}
+
+// Names that a reader would take for each other have the same number.
+table Spelling  | text: Str              | reads_as: Int {
+  plain         | "Sam Lee"              | 1
+  shouted       | "SAM LEE"              | 1
+  padded        | " Sam  Lee "           | 1
+  pasted        | "Sam\u{a0}Lee\u{200b}" | 1
+  longer        | "Sam Leeson"           | 2
+  accented      | "Zo\u{eb} Ng"          | 3
+  combined      | "Zoe\u{308} Ng"        | 3
+  chinese       | "李明"                 | 4
+  other_chinese | "李娜"                 | 5
+}
+
+type Spellings = List<Spelling> where 2 <= it.size <= 4
+
+test "wherever a supervisor picks out a handler, namesakes come with their addresses" (
+  spellings: Spellings,
+) {
+  set_time_limit(10m)
+  play(() => {
+    scene = running_trial()
+    var namesakes = List<Text>()
+    for i, spelling in spellings {
+      add_named(scene, spelling.text, "h{i}").client.send(Server.reports.send(scene.id, march(1)))
+      if spellings.count(it => it.reads_as == spelling.reads_as) > 1 { namesakes.push("h{i}") }
+    }
+
+    places = [
+      ("/days/2027-03-01", ".roll"),
+      ("/crew", "tbody"),
+      ("/ballot", ".names"),
+      ("/ballot", ".report"),
+      ("", ".report"),
+    ]
+    (office, phone) = (scene.open(scene.sue), scene.open(scene.ann.client))
+    logins = List.filled_by(spellings.size, i => "h{i}") + ["ann", "bo", "cy"]
+    for (screen, place) in places {
+      office.visit("/trials/{scene.id}{screen}")
+      shown = office.texts(css(place)).join(" ")
+      expect (place, logins.filter(it => shown.contains("({it}@example.com)")))
+        == (place, namesakes)
+
+      // The crew isn't told each other's addresses.
+      phone.visit("/trials/{scene.id}{screen}")
+      expect not phone.received_text().contains("@example.com")
+    }
   })
 }
