@@ -43,6 +43,7 @@
 - Dates go by the trial's time zone. Past dates can be planned and recorded.
 - Up to 92 days are planned at a time. A day that anyone is recorded on can't change its pattern or be taken out.
 - Only handlers are put on a crew, and that includes those who haven't accepted an invitation yet. One who is promoted later stays a handler in that trial.
+- If two on a crew have the same name, whatever its case, accents or spacing, supervisors see each with their email address. The crew sees only the names.
 - A handler with a day on record can't be taken off the crew. One who is taken off can't see the trial, or their notes on it, unless they're put back.
 - Inviting someone again sends a new link, and saves the name that's typed. If they're on the crew of a locked trial, or of one that the inviter is on too, they keep their name.
 - An invitation can't be withdrawn from someone who is on a crew. A disabled handler still counts as qualified if they have the days.

@@ -51,7 +51,7 @@ These are about particular functions, so a new export needs claims of its own.
 | An average is right to the nearest tenth. The comparison names the pattern whose rounded average is lower, and never one whose exact average isn't. | Which notes go under which pattern, and the counts of strains. The page is compared with a paper diary, on generated notes. |
 
 ### What's hidden
-src/privacy.stet covers the replies and refusals of the queries in its type `Query`. Those are all that take the State, which leaves out the list of people.
+src/privacy.stet covers the replies and refusals of the queries in its type `Query`. Those are all that take the State, which leaves out the list of people and the addresses of namesakes.
 
 | Proved | Only tested |
 |-|-|

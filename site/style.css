@@ -17,6 +17,8 @@ h1 { font-weight: 750; letter-spacing: -.02em }
 .shell > header .brand > svg { background: var(--signal); color: var(--tarmac) }
 .account-link { color: inherit; text-decoration: none; flex-wrap: nowrap }
 .person { display: inline-flex; align-items: center; gap: .6rem; font-weight: 550 }
+.person > .name { overflow-wrap: anywhere }
+.person small { display: block; font-weight: 400 }
 
 .screen { display: grid; grid-template-columns: minmax(0, 1fr); gap: 1.75rem }
 .screen > section { padding-top: 0; border-top: 0 }

@@ -61,6 +61,8 @@ pub fn Visit.may_see_reports_by(self, handler_id: Str) -> Bool {
   @part is :supervisor or handler_id == @user_id
 }
 
+pub fn Visit.may_see_addresses(self) -> Bool { @part is :supervisor }
+
 pub fn check_supervisor(tx: Tx) {
   if tx.role < Role.supervisor.rank() { fail calls.forbidden("Only a supervisor can do that.") }
 }

@@ -8,7 +8,7 @@ import ./main { play }
 import ./people { id_of }
 import ./reports
 import ./reset
-import ./scenes { Member, Scene, march, running_trial }
+import ./scenes { Member, Scene, handler, march, running_trial }
 
 with scenarios, test_tabs
 
@@ -37,6 +37,22 @@ test "a supervisor can tick the right one of two handlers who have the same name
     expect tab.texts(css(".roll .name")) == before.filter(name => name != "cy")
     lines = scene.sue.send(Server.attendance.roll(scene.id, march(1))).lines
     expect lines.filter(line => line.has_worked).map(line => line.id) == [second.id]
+  })
+}
+
+test "a locked roll still tells namesakes apart, but only for whoever runs the trial" {
+  play(() => {
+    scene = running_trial()
+    (_, second) = (add_named(scene, "Sam Lee", "sam1"), add_named(scene, "Sam Lee", "sam2"))
+    scene.work(second, [22, 23, 26, 27])
+    scene.sue.send(scene.opening(march(3)))
+    signed_in("admin").send(Server.people.set_role(scene.ann.id, :supervisor))
+    expect scene.open(scene.sue, "/days/2027-02-22").texts(css(".roll .name"))
+      == ["Sam Lee (sam2@example.com)"]
+
+    asking = Server.namesakes.addresses(scene.id)
+    expect scene.ann.client.send(asking).is_empty() and second.client.send(asking).is_empty()
+    expect handler("mal").client.send(asking) fails e and e.kind is :not_found
   })
 }
 

@@ -9,6 +9,7 @@ import ./ballot
 import ./closing
 import ./crew
 import ./days
+import ./namesakes
 import ./notes
 import ./people
 import ./reports
@@ -31,6 +32,7 @@ pub fn add(edit router: backend.Router) {
   closing.add_routes(edit router)
   crew.add_routes(edit router)
   days.add_routes(edit router)
+  namesakes.add_routes(edit router)
   notes.add_routes(edit router)
   people.add_routes(edit router)
   reports.add_routes(edit router)

@@ -6,21 +6,32 @@ import widgets/dialog
 import ../../src/ballot
 import ../../src/crew { Handler }
 import ../../src/days { TrialDay }
+import ../../src/namesakes
 import ../../src/trials { Summary }
 import ./dates { day_name }
 import ./layout { Field }
+import ./parts { with_address }
 
 pub view BallotOpener(trial: Summary) {
   live handlers = Server.crew.list(trial.id)
   live planned = Server.days.list(trial.id)
+  live addresses = Server.namesakes.addresses(trial.id)
 
-  if @handlers is some(handlers) and @planned is some(planned) {
+  if @handlers is some(handlers) and @planned is some(planned) and @addresses is some(addresses) {
     <section class="stack">
       <h2 class="headline">"Check the record before you open the ballot"</h2>
       <LooseEnds planned={planned} today={trial.today}/>
       <div class="pair">
-        <Names title="Will get a ballot" handlers={handlers.filter(it => it.qualifies)}/>
-        <Names title="Will be left out" handlers={handlers.filter(it => not it.qualifies)}/>
+        <Names
+          title="Will get a ballot"
+          handlers={handlers.filter(it => it.qualifies)}
+          addresses={addresses}
+        />
+        <Names
+          title="Will be left out"
+          handlers={handlers.filter(it => not it.qualifies)}
+          addresses={addresses}
+        />
       </div>
       <OpenForm trial={trial} voter_ids={handlers.filter(it => it.qualifies).map(it => it.id)}/>
     </section>
@@ -39,14 +50,16 @@ view LooseEnds(planned: [TrialDay], today: Date) {
   }
 }
 
-view Names(title: Str, handlers: [Handler]) {
+view Names(title: Str, handlers: [Handler], addresses: Map<Text, Text>) {
+  names = handlers.map(it => with_address(it.name, addresses.get(it.id)))
+
   <div class="card stack">
     <h3>"{title}: {handlers.size}"</h3>
     <p class="names muted">
       if handlers.is_empty() {
         "Nobody"
       } else {
-        {handlers.map(it => it.name).sorted_by(name => text_search.fold(name)).join(", ")}
+        {names.sorted_by(name => text_search.fold(name)).join(", ")}
       }
     </p>
   </div>

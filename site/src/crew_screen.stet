@@ -2,14 +2,16 @@
 import icons { Icon }
 import extra/data_table { Column }
 import ../../src/crew { Handler }
+import ../../src/namesakes
 import ../../src/trials { Summary }
 import ./crew_picker { CrewPicker }
-import ./parts { DayMeter, PersonName, shortfall }
+import ./parts { DayMeter, PersonName, shortfall, with_address }
 import ./trial_layout { TrialLayout }
 
 view CrewScreen(id: Text) at "/trials/{id}/crew" in TrialLayout {
   live trial = await Server.trials.one(id)
   live handlers = await Server.crew.list(id)
+  live addresses = await Server.namesakes.addresses(id)
   live columns = crew_columns(@trial.may_edit)
   live table = data_table.table(@handlers, handler => handler.id, @columns, default_sort: "name")
   var is_adding = false
@@ -24,7 +26,12 @@ view CrewScreen(id: Text) at "/trials/{id}/crew" in TrialLayout {
     <div>
       <data_table.DataTable table={@table} label="Crew" empty="Nobody is on this crew yet.">
         view cell(handler, field) {
-          <CrewCell trial={@trial} handler={handler} field={field}/>
+          <CrewCell
+            trial={@trial}
+            handler={handler}
+            address={@addresses.get(handler.id)}
+            field={field}
+          />
         }
       </data_table.DataTable>
     </div>
@@ -45,11 +52,11 @@ fn crew_columns(may_edit: Bool) -> List<Column> {
   columns
 }
 
-view CrewCell(trial: Summary, handler: Handler, field: Str) {
+view CrewCell(trial: Summary, handler: Handler, address: Text?, field: Str) {
   needed = trial.terms.days_needed
 
   match field {
-    "name" => <PersonName name={handler.name}>
+    "name" => <PersonName name={handler.name} address={address}>
       if handler.is_me { <span class="badge">"You"</span> }
     </PersonName>
     "days.old" => <DayMeter pattern={:old} worked={handler.days.old} needed={needed}/>
@@ -60,15 +67,15 @@ view CrewCell(trial: Summary, handler: Handler, field: Str) {
       <span class="standing muted">"{shortfall(handler.days, needed)} short"</span>
     }
     else => if handler.days.old + handler.days.new == 0 {
-      <RemoveButton id={trial.id} handler={handler}/>
+      <RemoveButton id={trial.id} handler={handler} address={address}/>
     }
   }
 }
 
-view RemoveButton(id: Str, handler: Handler) {
+view RemoveButton(id: Str, handler: Handler, address: Text?) {
   <button
     class="ghost icon"
-    aria-label="Remove {handler.name}"
+    aria-label="Remove {with_address(handler.name, address)}"
     on.click={await Server.crew.remove(id, handler.id)}
   >
     <Icon name={icons.user_minus}/>

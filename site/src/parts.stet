@@ -17,9 +17,21 @@ pub view StageBadge(stage: Stage) {
   }
 }
 
+// A handler comes with an address if a workmate has the same name (src/namesakes.stet).
+pub fn with_address(name: Str, address: Text?) -> Text {
+  if address is some(email) { "{name} ({email})" } else { name }
+}
+
 // `children` are any badges that follow the name.
-pub view PersonName(name: Str, children: view()) {
-  <span class="person"><Avatar name={name}/><span class="name">{name}</span>children()</span>
+pub view PersonName(name: Str, address: Text? = none, children: view()) {
+  <span class="person">
+    <Avatar name={name}/>
+    <span class="name">
+      {name}
+      if address is some(email) { <small class="muted">" ({email})"</small> }
+    </span>
+    children()
+  </span>
 }
 
 // A dot for each day that's needed, filled once it's been worked.

@@ -1,9 +1,11 @@
 // Reporting a day that the record has missed, and answering such reports.
 import time { Date }
 import ../../src/attendance
+import ../../src/namesakes
 import ../../src/reports { MissingDay }
 import ../../src/trials { Summary }
 import ./dates { day_name }
+import ./parts { with_address }
 
 // For a handler who isn't recorded on `date`. `reported` are their own reports.
 pub view ReportDay(trial: Summary, date: Date, reported: [MissingDay]) {
@@ -27,25 +29,27 @@ pub view ReportDay(trial: Summary, date: Date, reported: [MissingDay]) {
 
 pub view ReportInbox(id: Str, reported: [MissingDay]) {
   live waiting = reported.filter(missing => not missing.is_declined)
+  live addresses = Server.namesakes.addresses(id)
 
-  if not @waiting.is_empty() {
+  if not @waiting.is_empty() and @addresses is some(addresses) {
     <div class="card stack">
       <h2>"{@waiting.size.with_noun("report", "reports")} to answer before the ballot"</h2>
       <ul class="list">
         for missing in @waiting key (missing.date, missing.handler_id) {
-          <ReportRow id={id} missing={missing}/>
+          <ReportRow id={id} missing={missing} address={addresses.get(missing.handler_id)}/>
         }
       </ul>
     </div>
   }
 }
 
-view ReportRow(id: Str, missing: MissingDay) {
-  live subject = "{day_name(missing.date)} for {missing.name}"
+view ReportRow(id: Str, missing: MissingDay, address: Text?) {
+  live name = with_address(missing.name, address)
+  live subject = "{day_name(missing.date)} for {@name}"
 
   <li>
     <span class="report">
-      <b>{missing.name}</b>
+      <b>{@name}</b>
       " says they worked {day_name(missing.date)}, on the {missing.pattern.name} pattern."
     </span>
     <button

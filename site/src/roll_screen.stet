@@ -5,11 +5,12 @@ import time { Date }
 import widgets/dialog
 import ../../src/attendance { Roll, RollLine }
 import ../../src/days
+import ../../src/namesakes
 import ../../src/reports
 import ../../src/trials
 import ./dates { day_name }
 import ./days_screen { may_record }
-import ./parts { PatternTag, PersonName }
+import ./parts { PatternTag, PersonName, with_address }
 import ./report_views { ReportDay }
 import ./trial_layout { TrialLayout }
 
@@ -18,6 +19,7 @@ view RollScreen(id: Text, date: Date) at "/trials/{id}/days/{date}" in TrialLayo
   live roll = await Server.attendance.roll(id, date)
   live planned = await Server.days.list(id)
   live reported = await Server.reports.list(id)
+  live addresses = await Server.namesakes.addresses(id)
   live am_missing = @roll.lines.any(line => line.is_me and not line.has_worked)
   live workers = by_name(@roll).filter(line => line.has_worked)
 
@@ -53,23 +55,24 @@ view RollScreen(id: Text, date: Date) at "/trials/{id}/days/{date}" in TrialLayo
     <section class="stack">
       <h3 role="status">"{@workers.size} of {@roll.lines.size} worked"</h3>
       if may_record(@trial, date) {
-        <RollCall id={id} roll={@roll}/>
+        <RollCall id={id} roll={@roll} addresses={@addresses}/>
       } else {
-        <Workers lines={@workers}/>
+        <Workers lines={@workers} addresses={@addresses}/>
       }
     </section>
   }
 }
 
+// The id keeps namesakes from changing places when the crew's order does.
 fn by_name(roll: Roll) -> List<RollLine> {
-  roll.lines.sorted_by(line => text_search.fold(line.name))
+  roll.lines.sorted_by(line => (text_search.fold(line.name), line.id))
 }
 
-view Workers(lines: [RollLine]) {
+view Workers(lines: [RollLine], addresses: Map<Text, Text>) {
   <div class="roll">
     for line in lines {
       <p>
-        <PersonName name={line.name}>
+        <PersonName name={line.name} address={addresses.get(line.id)}>
           if line.is_me { <span class="badge">"You"</span> }
         </PersonName>
       </p>
@@ -77,7 +80,7 @@ view Workers(lines: [RollLine]) {
   </div>
 }
 
-view RollCall(id: Str, roll: Roll) {
+view RollCall(id: Str, roll: Roll, addresses: Map<Text, Text>) {
   fn record_all(has_worked: Bool) {
     everyone = roll.lines.map(line => line.id)
     await Server.attendance.record(id, roll.date, roll.pattern, everyone, has_worked)
@@ -90,7 +93,9 @@ view RollCall(id: Str, roll: Roll) {
   }
 
   <div class="roll pattern-{roll.pattern.name}">
-    for line in by_name(roll) { <Tick id={id} roll={roll} line={line}/> }
+    for line in by_name(roll) {
+      <Tick id={id} roll={roll} line={line} address={addresses.get(line.id)}/>
+    }
   </div>
   <div class="row">
     <button on.click={await record_all(true)}>"Tick everyone"</button>
@@ -100,7 +105,7 @@ view RollCall(id: Str, roll: Roll) {
 }
 
 // A tick shows at once, and goes back if it can't be saved.
-view Tick(id: Str, roll: Roll, line: RollLine) {
+view Tick(id: Str, roll: Roll, line: RollLine, address: Text?) {
   live saving = Server.attendance.record.pending.last_where(call => {
     call.args.id == id and call.args.date == roll.date and call.args.handler_ids.has(line.id)
   })
@@ -108,10 +113,10 @@ view Tick(id: Str, roll: Roll, line: RollLine) {
   <label>
     <input
       type="checkbox"
-      aria-label="{line.name} worked"
+      aria-label="{with_address(line.name, address)} worked"
       checked={@saving?.args.has_worked else line.has_worked}
       on.change={Server.attendance.record(id, roll.date, roll.pattern, [line.id], checked)}
     />
-    <PersonName name={line.name}/>
+    <PersonName name={line.name} address={address}/>
   </label>
 }
