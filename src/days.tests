@@ -63,3 +63,18 @@ test "the calendar shows each day under its weekday, with what matters to its re
     expect not phone.is_visible("Plan days")
   })
 }
+
+test "a day that's planned in the wrong year doesn't pass for one of this year's" with test_tabs {
+  play(() => {
+    scene = running_trial()
+    tab = scene.open(scene.sue, "/days")
+    tab.click("Plan days")
+    tab.type("First day", "2026-02-26")
+    tab.type("Last day", "2026-02-26")
+    tab.type("Pattern", "new")
+    tab.click("Save")
+    expect tab.texts(css("a.tile.pattern-new b"))[..2] == ["Feb 26, 2026", "Feb 26"]
+    tab.visit("/trials/{scene.id}/days/2026-02-26")
+    expect tab.texts(css(".headline")) == ["Thursday, Feb 26, 2026"]
+  })
+}
