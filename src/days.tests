@@ -1,6 +1,8 @@
 import test_tabs { css }
 import server/scenarios
+import ../share/note { Note }
 import ./main { play }
+import ./reports
 import ./scenes { answer, february, march, planned_trial, running_trial }
 
 with scenarios
@@ -76,5 +78,28 @@ test "a day that's planned in the wrong year doesn't pass for one of this year's
     expect tab.texts(css("a.tile.pattern-new b"))[..2] == ["Feb 26, 2026", "Feb 26"]
     tab.visit("/trials/{scene.id}/days/2026-02-26")
     expect tab.texts(css(".headline")) == ["Thursday, Feb 26, 2026"]
+  })
+}
+
+// The date field asks for four digits, and a day to come can't be noted or reported.
+type PastYear = Int where 1000 <= it <= 2026
+
+test "wherever a trial day is named, one from another year says which" (year: PastYear)
+    with test_tabs {
+  set_time_limit(10m)
+  play(() => {
+    (scene, stray) = (running_trial(), Date { year, month: 2, day: 26 })
+    scene.sue.send(Server.days.plan(scene.id, none, february(22), march(2)))
+    scene.sue.send(Server.days.plan(scene.id, :new, stray, stray))
+    scene.ann.client.send(Server.reports.send(scene.id, stray))
+    scene.note(scene.ann, stray, Note { tiredness: :tired })
+    for reader in [scene.sue, scene.ann.client] {
+      for screen in ["", "/days", "/days/{stray}", "/notes", "/ballot"] {
+        shown = scene.open(reader, screen).screen()
+        expect (screen, shown.replace("Feb 26, {year}", "").contains("Feb 26")) == (screen, false)
+      }
+    }
+
+    expect scene.open(scene.ann.client, "/notes").texts(css(".chart small")) == ["Feb 26, {year}"]
   })
 }
