@@ -40,7 +40,7 @@
 
 ## Other rules that a user would notice
 - The agreed number is from 1 to 30, and is the same for both patterns.
-- Dates go by the trial's time zone. Past dates can be planned and recorded.
+- Dates go by the trial's time zone. Past dates can be planned and recorded. A date is shown with its year unless that's this year.
 - Up to 92 days are planned at a time. A day that anyone is recorded on can't change its pattern or be taken out.
 - Only handlers are put on a crew, and that includes those who haven't accepted an invitation yet. One who is promoted later stays a handler in that trial.
 - If two on a crew have the same name, whatever its case, accents or spacing, supervisors see each with their email address. The crew sees only the names.

@@ -1,10 +1,9 @@
 // A handler's notes under the two patterns, side by side.
-import locale
 import ../../share/comparison
 import ../../share/note { Note, Strain }
 import ../../share/pattern { Pattern }
 import ../../src/notes { Entry }
-import ./dates { day_name }
+import ./dates { day_name, short_date }
 import ./parts { Bar, PatternTag }
 
 fn notes_under(entries: [Entry], pattern: Pattern) -> List<Note> {
@@ -71,6 +70,6 @@ view DayBar(entry: Entry) {
     aria-label="{day_name(entry.date)}, {pattern.name} pattern: {level.label}"
   >
     <span class="bar" style.height="{level.score * 24}px">"{level.score}"</span>
-    <small>{locale.date(entry.date, :month_and_day)}</small>
+    <small>{short_date(entry.date)}</small>
   </div>
 }

@@ -18,7 +18,7 @@ a.tile[aria-current] { box-shadow: inset 0 0 0 2.5px var(--foreground) }
 @media (max-width: 52rem) {
   .calendar { gap: 3px }
   .weekday { padding: 0; text-align: center; font-size: .75rem }
-  .tile { flex-flow: column nowrap; justify-content: start; min-height: 4.9rem; padding: .4rem 0; font-size: .72rem }
+  .tile { flex-flow: column nowrap; justify-content: start; min-height: 4.9rem; padding: .4rem 0; font-size: .72rem; text-align: center }
   .tile :global(.pattern-tag) { min-width: 0; padding-inline: .25rem; font-size: .62rem }
   .mark { justify-content: center; gap: .15rem; font-size: .78rem }
 

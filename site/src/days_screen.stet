@@ -5,6 +5,7 @@ import time { Date }
 import ../../share/pattern { Pattern }
 import ../../src/days { TrialDay }
 import ../../src/trials { Summary }
+import ./dates { short_date }
 import ./parts { PatternTag }
 import ./plan_dialog { PlanDialog }
 import ./trial_layout { TrialLayout }
@@ -57,7 +58,7 @@ view Calendar(trial: Summary, planned: [TrialDay]) {
       if planned.first_where(it => it.date == date) is some(day) {
         <DayTile trial={trial} day={day}/>
       } else {
-        <span class="tile">{locale.date(date, :month_and_day)}</span>
+        <span class="tile">{short_date(date)}</span>
       }
     }
   </div>
@@ -69,7 +70,7 @@ view DayTile(trial: Summary, day: TrialDay) {
     href="/trials/{trial.id}/days/{day.date}"
     aria-current={if day.date == trial.today { "date" }}
   >
-    <b>{locale.date(day.date, :month_and_day)}</b>
+    <b>{short_date(day.date)}</b>
     <PatternTag pattern={day.pattern}/>
     if day.i_worked {
       <span class="mark mine">
