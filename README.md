@@ -29,7 +29,7 @@ These hold for every mutation and job, including any that's added later, and are
 | The terms are fixed once a trial starts. A trial never goes back a stage, and its deadline and result never change. | The table of forward moves is only tested, for every pair of stages. |
 | Only a supervisor who isn't on the crew changes a trial or its attendance, apart from closing a ballot whose time is up. | Who may give roles, invite and disable people is only tested. |
 | Nobody is recorded on a day that hasn't begun. A day that anyone is recorded on keeps its pattern. | Working out the date at the airport is only tested, both east and west of UTC. |
-| A ballot doesn't open while a report is unanswered, or close early while someone who qualified hasn't voted. | That its deadline is still to come when it opens is checked on every save, and not proved. |
+| A ballot doesn't open while a report is unanswered, or close early while someone who qualified hasn't voted. | A report stops counting if its day or its sender is taken out of the trial. That the deadline is still to come when a ballot opens is checked on every save, and not proved. |
 | Each vote is cast by its owner, who qualified, before the ballot closes. They have one at most, and nobody removes it. | |
 | The result gives each pattern exactly the votes that are saved for it in that trial, and they add up to the turnout. | |
 | Only its author changes or deletes a note. | |
@@ -42,9 +42,9 @@ These are about particular functions, so a new export needs claims of its own.
 | Proved | Only tested |
 |-|-|
 | A handler qualifies exactly when they're on the crew and are recorded on the agreed number of distinct dates under each pattern. No date counts for both. | |
-| The crew's list says just who qualifies. A trial's summary has the saved result, and counts each qualified handler once. | The other figures that are sent, such as the days worked, the roll and the turnout. |
+| The crew's list says just who qualifies. A trial's summary has the saved result, and counts each qualified handler once. | That the crew is sent these at all, and has each of its trials listed. The other figures that are sent, such as the days worked, the roll and the turnout. |
 | A tick or an untick changes just the named handlers on the named day. A vote is saved as the choice that was made, and changes nothing else. | That planning gives each day the pattern that was chosen. |
-| A tick, a vote, a report and an early close are each accepted exactly when they're allowed. | That other fair calls are accepted, such as opening a ballot or saving a note. |
+| A tick, a vote, a report and an early close are each accepted exactly when they're allowed. | That other fair calls are accepted, such as opening a ballot or saving a note. That a voter can sign in, which an admin can prevent. |
 | A ballot's deadline is the first instant after its chosen last day at the airport, whatever the clocks do, in the years 1 to 9997. The closing job closes a ballot whose time is up. | Which last days may be chosen, and that the job runs on time. |
 | Saving or deleting a note, or sending or declining a report, changes nothing else. So a note can't affect who qualifies. | That a note is saved as it was typed. |
 | The new pattern wins only with more votes than the old. | |
@@ -55,19 +55,20 @@ src/privacy.stet covers the replies and refusals of the queries in its type `Que
 
 | Proved | Only tested |
 |-|-|
-| A handler who isn't on a trial's crew is refused by every query about it, and doesn't have it in their list. | |
+| A handler who isn't on a trial's crew is refused by each of these queries about it, and doesn't have it in their list. | That only supervisors are sent email addresses. |
 | No reply to anyone but its author depends on a note. | The same for the other routes. |
 | No reply depends on the votes, apart from the turnout, the reader's own vote and a result that has been published. | The same for the other routes, both in an open ballot and in two closed ones that have the same totals. |
 | No reply depends on a report, except to its sender and to supervisors who aren't on that crew. | The same for the other routes. |
-| A note or a vote is opened only for its owner, or by the count. | |
+
+The compiler also checks that a note or a vote is opened only for its owner, or by the count. Code could still find out a vote by comparing it with a guess, so for mutations and any new query, rely on the tests.
 
 A few mutations are only ever refused in those tests' scenes, so their success isn't compared. `stet test` names them.
 
 Neither the proofs nor the tests cover timing. Someone who watches the turnout can tell when a vote was cast, and a crew whose ballot is held up may guess that there's a report.
 
-Nothing is proved about how the page draws what it's sent. Tests read its figures back, and also try races, lost replies, crashes, a ballot of twelve and a crew of 200.
+Nothing is proved about how the page draws what it's sent. Tests read back its figures, names and dates, and also try races, lost replies, crashes, a ballot of twelve and a crew of 200.
 
-Notes and votes are hidden from the app's other users, admins included. They aren't encrypted or anonymous on the server, so whoever has its disk can read them. It shouldn't be run by a supervisor.
+Notes and votes are hidden from the app's other users, admins included. They aren't encrypted or anonymous on the server, so whoever has its disk can read them. Its log shows who voted or saved a note, and when. It shouldn't be run by a supervisor.
 
 ## Reading the code
 
