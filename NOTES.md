@@ -1,12 +1,17 @@
 # Notes
 
 ## Open questions about the spec
+- **May an admin disable a voter while the ballot is open?** Today they may, even one on their own crew, and the crew isn't shown it. That can turn a tie into a win. Refusing it would leave a stolen account able to vote, so the alternative is to show it beside the result.
+- **May a supervisor get past a report without answering it?** Today they can take its day out of the trial, or its sender off the crew, if nothing is recorded for that day or that handler. A handler who is taken off also loses sight of their notes. The alternative is to refuse both until the report is answered.
+- **Should a handler who never accepted their invitation count as qualified?** Today they do. Their link lasts a week, only a supervisor or an admin can send another, and the list of voters gives no warning.
+- **Should an idle session end sooner?** It lasts 30 days, so whoever next uses a shared computer can read the notes, and change the vote, of a handler who didn't sign out.
+- **Should "Tick everyone" ask first?** Today one press replaces a roll that has already been taken, with no undo. "Clear" does ask.
 - **Who agrees the number of days?** We assume that the crew settles it outside the app. A supervisor types it in, the crew can read it, and it's fixed when the trial starts.
 - **Can a crew be split, with some on each pattern on the same day?** We assume not: a trial day has one pattern. Crews that work to different calendars each need a trial, and so a ballot, of their own.
 - **Is there a quorum?** We assume not. One vote to none adopts the new pattern, and no votes at all is a tie.
-- **Who ends the ballot?** The spec doesn't say. It has a deadline, so that a supervisor can't pick a moment that suits them.
+- **Who ends the ballot?** The spec doesn't say. It has a deadline. But once everyone has voted, a supervisor can close it at a moment that suits them, and the page doesn't warn a voter who meant to change their vote. The alternative is always to wait for the deadline.
 - **Should a small ballot's totals be hidden?** The spec says that everyone sees the result, so they aren't. If everyone votes the same way, the totals show how each of them voted.
-- **Who checks the supervisor?** They pick the crew, have the last word on attendance, and choose when to open the ballot. The crew can see all of that, but can't overrule it.
+- **Who checks the supervisor?** They pick the crew, have the last word on attendance, and choose when to open the ballot. The crew can see all of that, but can't overrule it. So a supervisor can untick someone and open the ballot at once, or invite addresses of their own and vote through them.
 
 ## Rules that must always hold
 
@@ -47,7 +52,7 @@
 - A handler with a day on record can't be taken off the crew. One who is taken off can't see the trial, or their notes on it, unless they're put back.
 - Inviting someone again sends a new link, and saves the name that's typed. If they're on the crew of a locked trial, or of one that the inviter is on too, they keep their name.
 - An invitation can't be withdrawn from someone who is on a crew. A disabled handler still counts as qualified if they have the days.
-- A handler can report each missing day once, and only they and the supervisors see the report. It's answered by adding the day or declining. It comes back if the added day is unticked, and lapses while its day or its handler is out of the trial.
+- A handler can report each missing day once, and only they and the supervisors see the report. It's answered by adding the day or declining. Unless it was ever declined, it comes back if the added day is unticked. It lapses while its day or its handler is out of the trial.
 - A ballot needs at least one qualified handler, and can open while planned days remain. Its last day is from tomorrow to 30 days ahead.
 - A vote can be changed until the ballot closes, but not withdrawn. The turnout is shown as a number, with no names.
 - A handler has one note for each trial day that has begun, whether or not they're recorded on it, and can still change it after the ballot. Notes never affect who qualifies.
