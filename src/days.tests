@@ -81,12 +81,12 @@ test "a day that's planned in the wrong year doesn't pass for one of this year's
   })
 }
 
-// The date field asks for four digits, and a day to come can't be noted or reported.
-type PastYear = Int where 1000 <= it <= 2026
-
-test "wherever a trial day is named, one from another year says which" (year: PastYear)
-    with test_tabs {
+test "wherever a trial day is named, one from another year says which" with test_tabs {
   set_time_limit(10m)
+
+  // The date field asks for four digits, and a day to come can't be noted or reported. 2021 has the
+  // same weekdays as the scene's year.
+  year = each(1000, 1927, 2017, 2021, 2025, 2026)
   play(() => {
     (scene, stray) = (running_trial(), Date { year, month: 2, day: 26 })
     scene.sue.send(Server.days.plan(scene.id, none, february(22), march(2)))
