@@ -69,12 +69,13 @@ table Spelling  | text: Str              | reads_as: Int {
   other_chinese | "李娜"                 | 5
 }
 
-type Spellings = List<Spelling> where 2 <= it.size <= 4
-
-test "wherever a supervisor picks out a handler, namesakes come with their addresses" (
-  spellings: Spellings,
-) {
+test "wherever a supervisor picks out a handler, namesakes come with their addresses" {
   set_time_limit(10m)
+  spellings = [
+    each(Spelling.plain, Spelling.accented, Spelling.chinese),
+    each(Spelling.all),
+    Spelling.plain,
+  ]
   play(() => {
     scene = running_trial()
     var namesakes = List<Text>()
