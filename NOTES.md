@@ -6,12 +6,7 @@
 - **Should a handler who never accepted their invitation count as qualified?** Today they do. Their link lasts a week, only a supervisor or an admin can send another, and the list of voters gives no warning.
 - **Should an idle session end sooner?** It lasts 30 days, so whoever next uses a shared computer can read the notes, and change the vote, of a handler who didn't sign out.
 - **Should "Tick everyone" ask first?** Today one press replaces a roll that has already been taken, with no undo. "Clear" does ask.
-- **Who agrees the number of days?** We assume that the crew settles it outside the app. A supervisor types it in, the crew can read it, and it's fixed when the trial starts.
-- **Can a crew be split, with some on each pattern on the same day?** We assume not: a trial day has one pattern. Crews that work to different calendars each need a trial, and so a ballot, of their own.
-- **Is there a quorum?** We assume not. One vote to none adopts the new pattern, and no votes at all is a tie.
 - **Who ends the ballot?** The spec doesn't say. It has a deadline. But once everyone has voted, a supervisor can close it at a moment that suits them, and the page doesn't warn a voter who meant to change their vote. The alternative is always to wait for the deadline.
-- **Should a small ballot's totals be hidden?** The spec says that everyone sees the result, so they aren't. If everyone votes the same way, the totals show how each of them voted.
-- **Who checks the supervisor?** They pick the crew, have the last word on attendance, and choose when to open the ballot. The crew can see all of that, but can't overrule it. So a supervisor can untick someone and open the ballot at once, or invite addresses of their own and vote through them.
 
 ## Rules that must always hold
 
@@ -44,7 +39,9 @@
 13. Only its author can read, change or delete a note. Nobody else is shown that it exists.
 
 ## Other rules that a user would notice
-- The agreed number is from 1 to 30, and is the same for both patterns.
+- The crew agrees the number of days outside the app, and a supervisor types it in. It's from 1 to 30, and is the same for both patterns.
+- A trial day has one pattern. Crews that work to different calendars each need a trial, and so a ballot, of their own.
+- The supervisor picks the crew, has the last word on attendance, and chooses when to open the ballot. The crew can see all of that, but can't overrule it.
 - Dates go by the trial's time zone. Past dates can be planned and recorded. A date is shown with its year unless that's this year.
 - Up to 92 days are planned at a time. A day that anyone is recorded on can't change its pattern or be taken out.
 - Only handlers are put on a crew, and that includes those who haven't accepted an invitation yet. One who is promoted later stays a handler in that trial.
@@ -55,6 +52,8 @@
 - A handler can report each missing day once, and only they and the supervisors see the report. It's answered by adding the day or declining. Unless it was ever declined, it comes back if the added day is unticked. It lapses while its day or its handler is out of the trial.
 - A ballot needs at least one qualified handler, and can open while planned days remain. Its last day is from tomorrow to 30 days ahead.
 - A vote can be changed until the ballot closes, but not withdrawn. The turnout is shown as a number, with no names.
+- There's no quorum. One vote to none adopts the new pattern, and no votes at all is a tie.
+- A ballot's totals are shown however small it is. If everyone votes the same way, they show how each of them voted.
 - A handler has one note for each trial day that has begun, whether or not they're recorded on it, and can still change it after the ballot. Notes never affect who qualifies.
 - A note counts under its day's current pattern. If the day is taken out, the note is kept but isn't compared.
 - The comparison goes by average tiredness to one decimal place, and needs a note under each pattern.
