@@ -10,6 +10,7 @@ import server/compression
 import server/config
 import server/earlier_pages
 import server/http
+import server/members
 import server/private_rows
 import server/saved_state
 import ./access
@@ -24,6 +25,9 @@ import ./state { database }
 // A note or a vote is only opened for its owner, or to count a ballot as it closes.
 claim never uses private_rows.read_as except [access.own, counting.count_votes]
 claim never uses counting.count_votes except [closing.publish_result, rules.results_are_counted]
+
+// An account is only disabled by the one mutation that has a claim about whose it may be.
+claim never uses members.disable except [people.set_disabled]
 
 fn main() {
   system.private_file_modes()  // so that this machine's other users can't read what it saves

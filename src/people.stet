@@ -13,6 +13,7 @@ import ./access
 import ./account
 import ./account { UserName }
 import ./account_mail
+import ./qualifying { Record }
 import ./roles
 import ./roles { Role }
 import ./state { database, State }
@@ -93,15 +94,25 @@ export mutation set_role(staff: Staff, edit _db: State, edit tx: Tx, id: Text, r
 // For someone who has left. They're signed out and can't sign in, and their rows stay.
 export mutation set_disabled(
   staff: Staff,
-  edit _db: State,
+  edit db: State,
   edit tx: Tx,
   id: Text,
   is_disabled: Bool,
 ) {
+  claim before members.disable(_, member_id, _, _) { not has_a_vote_to_lose(old db, member_id) }
+
   roles.check_at_least(staff.role, :admin)
   if is_disabled {
     members.disable(edit tx, id, members.as_staff(staff), database)
   } else {
     members.enable(edit tx, id, members.as_staff(staff), database)
+  }
+}
+
+spec fn has_a_vote_to_lose(db: State, member_id: Text) -> Bool {
+  any id: Text {
+    db.trials.row(id) is some(trial)
+      and trial.stage is :voting(_)
+      and Record(db, id, trial).qualifies(member_id)
   }
 }
