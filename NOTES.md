@@ -1,7 +1,6 @@
 # Notes
 
 ## Open questions about the spec
-- **May an admin disable a voter while the ballot is open?** Today they may, even one on their own crew, and the crew isn't shown it. That can turn a tie into a win. Refusing it would leave a stolen account able to vote, so the alternative is to show it beside the result.
 - **May a supervisor get past a report without answering it?** Today they can take its day out of the trial, or its sender off the crew, if nothing is recorded for that day or that handler. A handler who is taken off also loses sight of their notes. The alternative is to refuse both until the report is answered.
 - **Should a handler who never accepted their invitation count as qualified?** Today they do. Their link lasts a week, only a supervisor or an admin can send another, and the list of voters gives no warning.
 - **Should an idle session end sooner?** It lasts 30 days, so whoever next uses a shared computer can read the notes, and change the vote, of a handler who didn't sign out.
@@ -34,9 +33,10 @@
 10. The result is the count of the votes, and never changes.
 11. The new pattern wins only with more votes than the old one. A tie keeps the old one.
 12. Nobody is shown another's vote, or any totals before the ballot closes.
+13. From a ballot's opening to its close, nobody who qualified for it is disabled, unless they already were. The refusal is the same whether or not they have voted.
 
 ### Notes
-13. Only its author can read, change or delete a note. Nobody else is shown that it exists.
+14. Only its author can read, change or delete a note. Nobody else is shown that it exists.
 
 ## Other rules that a user would notice
 - The crew agrees the number of days outside the app, and a supervisor types it in. It's from 1 to 30, and is the same for both patterns.
@@ -52,6 +52,7 @@
 - A handler can report each missing day once, and only they and the supervisors see the report. It's answered by adding the day or declining. Unless it was ever declined, it comes back if the added day is unticked. It lapses while its day or its handler is out of the trial.
 - A ballot needs at least one qualified handler, and can open while planned days remain. Its last day is from tomorrow to 30 days ahead.
 - A vote can be changed until the ballot closes, but not withdrawn. The turnout is shown as a number, with no names.
+- While a ballot is open, a voter's role can still be changed, and anyone can be enabled. The owner of a stolen account resets its password, and votes again.
 - There's no quorum. One vote to none adopts the new pattern, and no votes at all is a tie.
 - A ballot's totals are shown however small it is. If everyone votes the same way, they show how each of them voted.
 - A handler has one note for each trial day that has begun, whether or not they're recorded on it, and can still change it after the ballot. Notes never affect who qualifies.

@@ -69,15 +69,18 @@ test "nobody else can tell that a handler has written a note" with scenarios {
 test "while the ballot is open, nobody else can tell who voted, or for what" with scenarios {
   set_time_limit(10m)
   two_worlds.run(play, worlds => {
-    scene = voting_trial()
+    (scene, admin) = (voting_trial(), signed_in("admin"))
     _ = worlds.secretly_either(
       owner: scene.ann.client,
-      outsiders: [scene.sue, signed_in("admin"), scene.cy.client],
+      outsiders: [scene.sue, admin, scene.cy.client],
       () => scene.ann.client.post_call(Server.ballot.vote(scene.id, :new)),
       () => scene.bo.client.post_call(Server.ballot.vote(scene.id, :old)),
     )
     expect scene.sue.send(Server.closing.close_early(scene.id)) fails _
     expect scene.sue.send(Server.reports.decline(scene.id, march(1), scene.ann.id)) fails _
+    for voter in [scene.ann, scene.bo] {
+      expect admin.send(Server.people.set_disabled(voter.id, true)) fails _
+    }
   })
 }
 

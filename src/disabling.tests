@@ -1,12 +1,16 @@
 // Disabling an account that has earned a ballot.
 import calls { ExportCall }
-import server/scenarios
+import test_tabs { css }
+import server/scenarios { anonymous, checkpoint }
 import ../share/pattern { Counts }
-import ./account { signed_in }
+import ./account { mailed_code, signed_in }
+import ./ballot
 import ./closing
 import ./main { play }
 import ./people
-import ./scenes { Member, answer, voting_trial }
+import ./reset
+import ./roles { Role }
+import ./scenes { Member, answer, march, voting_trial }
 import ./trials
 
 with scenarios
@@ -30,5 +34,52 @@ test "nobody who qualified is disabled until the ballot closes, whether or not t
     scene.sue.send(Server.closing.close_early(scene.id))
     expect scene.sue.send(Server.trials.one(scene.id)).stage == :decided(Counts { old: 1, new: 1 })
     expect answer(admin, disabling(scene.bo)) == "accepted"
+  })
+}
+
+test "a voter's role can change, and they still can't be disabled" with test_tabs {
+  play(() => {
+    (scene, role) = (voting_trial(), each(Role.supervisor, Role.admin))
+    office = signed_in("admin").open_tab("/people")
+    office.click("Change bo@example.com")
+    office.click("Make {role.name}")
+    office.click("Change bo@example.com")
+    office.click("Disable")
+    expect office.has_text(css("body"), must_wait)
+    scene.vote(scene.bo, :old)
+  })
+}
+
+test "someone who qualified in two trials can't be disabled until both ballots have closed" {
+  play(() => {
+    (first, admin) = (voting_trial(), signed_in("admin"))
+    second = first.another_trial()
+    second.start()
+    second.work(first.bo, [22, 23, 26, 27])
+    second.sue.send(second.opening(march(3)))
+    for scene in each([first, second], [second, first]) {
+      expect answer(admin, disabling(scene.bo)) == must_wait
+      scene.vote(scene.bo, :old)
+      if scene.id == first.id { scene.vote(scene.ann, :old) }
+      scene.sue.send(Server.closing.close_early(scene.id))
+    }
+
+    expect answer(admin, disabling(first.bo)) == "accepted"
+  })
+}
+
+test "the owner of a stolen account resets its password, and votes again" {
+  play(() => {
+    (scene, since) = (voting_trial(), checkpoint())
+    thief = signed_in("bo")
+    thief.send(Server.ballot.vote(scene.id, :new))
+
+    anonymous().send(Server.reset.send_link("bo@example.com"))
+    anonymous().send(Server.reset.set_password(mailed_code("bo", since), "a-password"))
+    signed_in("bo").send(Server.ballot.vote(scene.id, :old))
+    expect thief.send(Server.ballot.vote(scene.id, :new)) fails e and e.kind is :signed_out
+    scene.vote(scene.ann, :old)
+    scene.sue.send(Server.closing.close_early(scene.id))
+    expect scene.sue.send(Server.trials.one(scene.id)).stage == :decided(Counts { old: 2, new: 0 })
   })
 }

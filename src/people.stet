@@ -103,9 +103,24 @@ export mutation set_disabled(
 
   roles.check_at_least(staff.role, :admin)
   if is_disabled {
+    check_may_disable(db, id)
     members.disable(edit tx, id, members.as_staff(staff), database)
   } else {
     members.enable(edit tx, id, members.as_staff(staff), database)
+  }
+}
+
+// This never looks at the votes, so a refusal can't tell an admin who has voted.
+fn check_may_disable(db: State, member_id: Text) {
+  claim fails == has_a_vote_to_lose(db, member_id)
+
+  is_voter = db.trials.all().to_list().any(((id, trial)) => {
+    trial.stage is :voting(_) and Record(db, id, trial).qualifies(member_id)
+  })
+  if is_voter {
+    fail calls.invalid(
+      "They qualified for a ballot that's open, so disabling them must wait until it closes."
+    )
   }
 }
 

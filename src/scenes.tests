@@ -38,7 +38,13 @@ pub data Scene { id: Text, sue: TestClient, ann: Member, bo: Member, cy: Member 
 
 pub fn planned_trial(terms: Terms = usual_terms) -> Scene {
   (sue, _) = invited("sue", :supervisor)
-  (ann, bo, cy) = (handler("ann"), handler("bo"), handler("cy"))
+  planned_by(sue, handler("ann"), handler("bo"), handler("cy"), terms)
+}
+
+// A second trial for the same people, which is being planned.
+pub fn Scene.another_trial(self) -> Scene { planned_by(@sue, @ann, @bo, @cy, usual_terms) }
+
+fn planned_by(sue: TestClient, ann: Member, bo: Member, cy: Member, terms: Terms) -> Scene {
   id = sue.send(Server.trials.create(terms))
   sue.send(Server.crew.add(id, [cy.id, ann.id, bo.id]))
   sue.send(Server.days.plan(id, :old, february(22), february(25)))
