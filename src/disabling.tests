@@ -1,7 +1,7 @@
 // Disabling an account that has earned a ballot.
 import calls { ExportCall }
 import test_tabs { css }
-import server/scenarios { anonymous, checkpoint }
+import server/scenarios { TestClient, anonymous, checkpoint, kill, start }
 import ../share/pattern { Counts }
 import ./account { mailed_code, signed_in }
 import ./ballot
@@ -10,7 +10,7 @@ import ./main { play }
 import ./people
 import ./reset
 import ./roles { Role }
-import ./scenes { Member, answer, march, voting_trial }
+import ./scenes { Member, Scene, answer, march, voting_trial, worked_trial }
 import ./trials
 
 with scenarios
@@ -81,5 +81,50 @@ test "the owner of a stolen account resets its password, and votes again" {
     scene.vote(scene.ann, :old)
     scene.sue.send(Server.closing.close_early(scene.id))
     expect scene.sue.send(Server.trials.one(scene.id)).stage == :decided(Counts { old: 2, new: 0 })
+  })
+}
+
+// ## Disabled beforehand
+
+// What this reader is told of disabled voters, wherever a ballot or its result is shown.
+fn notices(scene: Scene, reader: TestClient) -> List<Text> {
+  tab = scene.open(reader)
+  var shown = List<Text>()
+  for address in ["/trials/{scene.id}", "/trials/{scene.id}/ballot", "/"] {
+    tab.visit(address)
+    shown.push(tab.texts(css(".disabled-voters")).join("; "))
+  }
+
+  tab.close()
+  shown
+}
+
+test "everyone is shown who was disabled when the ballot opened, even after they're enabled"
+    with test_tabs {
+  play(() => {
+    (scene, admin) = (worked_trial(), signed_in("admin"))
+    for member in [scene.bo, scene.cy] { admin.send(disabling(member)) }
+    office = scene.open(scene.sue, "/ballot")
+    office.click("Open the ballot")
+    expect office.is_visible("Open the ballot for 2 handlers?")
+    office.click("Lock and open")
+    notice: Text = "Disabled when the ballot opened: bo"
+    for reader in [scene.ann.client, scene.sue] {
+      expect notices(scene, reader) == [notice, notice, notice]
+    }
+
+    admin.send(Server.people.set_disabled(scene.bo.id, false))
+    expect answer(admin, disabling(scene.bo)) == must_wait
+    signed_in("bo").send(Server.ballot.vote(scene.id, :old))
+    scene.vote(scene.ann, :old)
+    expect notices(scene, scene.ann.client) == [notice, notice, notice]
+    scene.sue.send(Server.closing.close_early(scene.id))
+    expect notices(scene, scene.sue) == [notice, notice, notice]
+
+    kill()
+    start([])
+    expect scene.open(scene.ann.client).texts(css(".board h2, .votes, .board dd"))
+      == ["The old pattern stays", "2 votes", "0 votes", "2 of 3", "2", "0"]
+    expect notices(scene, scene.ann.client) == [notice, notice, notice]
   })
 }
