@@ -132,6 +132,18 @@ pub fn ballots_open_in_time(before: State, after: State, tx: Tx) -> Bool {
   )
 }
 
+// The change that opens a ballot lists just the voters who are disabled, and no other changes that.
+pub fn disabled_voters_are_listed(before: State, after: State, tx: Tx) -> Bool {
+  after.trials.all_changes(before.trials, (id, old_trial, new_trial) => {
+    next = new_trial else return true
+    previous = old_trial else return next.disabled_voters.is_empty()
+    is_opening = previous.stage is :running and next.stage is :voting(_)
+    if not is_opening { return next.disabled_voters == previous.disabled_voters }
+    voters = Record(before, id, previous).voters()
+    next.disabled_voters == voters.filter(voter_id => tx.members.get(voter_id)?.disabled == true)
+  })
+}
+
 // Nobody who qualified loses their chance to vote because the ballot closed early.
 pub fn ballots_run_their_course(before: State, after: State, tx: Tx) -> Bool {
   after.trials.all_changes(before.trials, (id, old_trial, new_trial) => {

@@ -147,6 +147,12 @@ pub State is saved_state.Stored {
       rules.ballots_open_in_time(before, after, tx),
     )
 
+    listed = tx.keeps_rule(
+      "a disabled voter is on record",
+      rules.disabled_voters_are_listed(before, after, tx),
+    )
+    proved require listed
+
     waited =
       tx.keeps_rule("a ballot isn't cut short", rules.ballots_run_their_course(before, after, tx))
     proved require waited

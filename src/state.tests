@@ -169,6 +169,34 @@ test "a ballot doesn't open with its time already up" {
   expect verdict_on_opening(overdue, _ => {}) == "a ballot opens before its deadline"
 }
 
+test "a ballot doesn't open without listing a voter who is disabled" {
+  var tx = saved_state.fake_tx("sue", now, Role.supervisor.rank())
+  di = members.add_account(edit tx, "di@example.com", members.no_password(), database).id
+  members.disable(edit tx, di, members.allowed_by_app(), database)
+  var before = sample(:running)
+  before.reports.put(("t", february(27), "bo"), :declined)
+  before.edit_trial(trial => { trial.crew.add(di) })
+  for day in [22, 23, 26, 27] {
+    expect before.days.update(("t", february(day)), saved => { saved.workers.add(di) })
+  }
+
+  listed = each<List<Text>>([], [di], ["ann", di])
+  var after = copy before
+  after.move_to(voting)
+  after.edit_trial(trial => { trial.disabled_voters = listed })
+  saved_state.run_rules(before, after, edit tx)
+  expect (tx.broken_rule is none) == (listed == [di])
+}
+
+test "the list of disabled voters isn't added to or cut at any other time" {
+  var before = sample(each(Stage.planning, Stage.running, voting))
+  before.edit_trial(trial => trial.disabled_voters.push("ann"))
+  rule = "a disabled voter is on record"
+  expect verdict_from(before, "sue", db => db.edit_trial(it => it.disabled_voters.clear())) == rule
+  expect verdict_from(before, "sue", db => db.edit_trial(it => it.disabled_voters.push("pat")))
+    == rule
+}
+
 test "only its author writes, replaces or removes a note" {
   (rule, note) = ("only its author changes a note", Note { tiredness: :fresh })
   key: (Text, Text, Date) = ("ann", "t", february(22))

@@ -18,8 +18,14 @@ pub table Stage.may_become(self, next: Stage) -> Bool {
   _          | _                         => false
 }
 
-// `crew` has the handlers' account ids.
-pub data Trial { terms: Terms, crew: Set<Text> = Set(), stage: Stage = :planning }
+// `crew` has the handlers' account ids, and `disabled_voters` has those who qualified but were
+// disabled when the ballot opened.
+pub data Trial {
+  terms: Terms,
+  crew: Set<Text> = Set(),
+  stage: Stage = :planning,
+  disabled_voters: List<Text> = [],
+}
 
 // A day is saved under its date and has one pattern, so no date can count twice for anyone.
 pub data Day { pattern: Pattern, workers: Set<Text> = Set() }
