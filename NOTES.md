@@ -1,6 +1,8 @@
 # Notes
 
 ## Open questions about the spec
+- **Should an early close wait for a disabled voter?** The owner says that one "doesn't hold up the ballot". We take that to mean its opening, and keep rule 9: they may yet be enabled, so the ballot runs to its deadline unless they vote.
+- **Is it all right that the list of disabled voters lets people guess?** Someone who stayed disabled can't have voted, so in a small ballot the turnout may show who did. The owner asked for the list, so it's shown. The crew isn't told whether anyone on it has been enabled since.
 - **May a supervisor get past a report without answering it?** Today they can take its day out of the trial, or its sender off the crew, if nothing is recorded for that day or that handler. A handler who is taken off also loses sight of their notes. The alternative is to refuse both until the report is answered.
 - **Should a handler who never accepted their invitation count as qualified?** Today they do. Their link lasts a week, only a supervisor or an admin can send another, and the list of voters gives no warning.
 - **Should an idle session end sooner?** It lasts 30 days, so whoever next uses a shared computer can read the notes, and change the vote, of a handler who didn't sign out.
@@ -33,10 +35,11 @@
 10. The result is the count of the votes, and never changes.
 11. The new pattern wins only with more votes than the old one. A tie keeps the old one.
 12. Nobody is shown another's vote, or any totals before the ballot closes.
-13. From a ballot's opening to its close, nobody who qualified for it is disabled, unless they already were. The refusal is the same whether or not they have voted.
+13. From a ballot's opening to its close, nobody who qualified for it is disabled, unless they already were and everyone in the trial is shown so. That list never changes.
+14. Nobody learns who has voted, or how, from that list or from being refused when they disable someone.
 
 ### Notes
-14. Only its author can read, change or delete a note. Nobody else is shown that it exists.
+15. Only its author can read, change or delete a note. Nobody else is shown that it exists.
 
 ## Other rules that a user would notice
 - The crew agrees the number of days outside the app, and a supervisor types it in. It's from 1 to 30, and is the same for both patterns.
@@ -48,7 +51,8 @@
 - If two on a crew have the same name, whatever its case, accents or spacing, supervisors see each with their email address. The crew sees only the names.
 - A handler with a day on record can't be taken off the crew. One who is taken off can't see the trial, or their notes on it, unless they're put back.
 - Inviting someone again sends a new link, and saves the name that's typed. If they're on the crew of a locked trial, or of one that the inviter is on too, they keep their name.
-- An invitation can't be withdrawn from someone who is on a crew. A disabled handler still counts as qualified if they have the days.
+- An invitation can't be withdrawn from someone who is on a crew.
+- A disabled handler still counts as qualified if they have the days, and the ballot can open. Everyone in the trial then sees "Disabled when the ballot opened:" and their names, during the ballot and beside the result. Nothing is shown if there are none, or if the ballot opened before such lists were kept.
 - A handler can report each missing day once, and only they and the supervisors see the report. It's answered by adding the day or declining. Unless it was ever declined, it comes back if the added day is unticked. It lapses while its day or its handler is out of the trial.
 - A ballot needs at least one qualified handler, and can open while planned days remain. Its last day is from tomorrow to 30 days ahead.
 - A vote can be changed until the ballot closes, but not withdrawn. The turnout is shown as a number, with no names.

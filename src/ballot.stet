@@ -51,7 +51,11 @@ export mutation open(
     message: "Who qualifies has just changed. Check the list, and try again.",
   )
   if voters.is_empty() { fail calls.invalid("Nobody has qualified yet.") }
-  db.trials.put(id, Trial { ..trial, stage: :voting(deadline(trial, tx.now, last_day)) })
+  db.trials.put(id, Trial {
+    ..trial,
+    stage: :voting(deadline(trial, tx.now, last_day)),
+    disabled_voters: voters.filter(voter_id => tx.members.get(voter_id)?.disabled == true),
+  })
 }
 
 // A deadline can't be moved, so a mistyped one mustn't hold up the result for long.

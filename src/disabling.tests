@@ -1,5 +1,6 @@
 // Disabling an account that has earned a ballot.
 import calls { ExportCall }
+import tasks
 import test_tabs { css }
 import server/scenarios { TestClient, anonymous, checkpoint, kill, start }
 import ../share/pattern { Counts }
@@ -20,7 +21,8 @@ const must_wait =
 
 fn disabling(member: Member) -> ExportCall<()> { Server.people.set_disabled(member.id, true) }
 
-test "nobody who qualified is disabled until the ballot closes, whether or not they've voted" {
+test "nobody who qualified is disabled until the ballot closes, whether or not they've voted"
+    with test_tabs {
   play(() => {
     (scene, admin) = (voting_trial(), signed_in("admin"))
     scene.vote(scene.ann, :new)
@@ -34,6 +36,7 @@ test "nobody who qualified is disabled until the ballot closes, whether or not t
     scene.sue.send(Server.closing.close_early(scene.id))
     expect scene.sue.send(Server.trials.one(scene.id)).stage == :decided(Counts { old: 1, new: 1 })
     expect answer(admin, disabling(scene.bo)) == "accepted"
+    expect notices(scene, scene.ann.client) == ["", "", ""]
   })
 }
 
@@ -126,5 +129,28 @@ test "everyone is shown who was disabled when the ballot opened, even after they
     expect scene.open(scene.ann.client).texts(css(".board h2, .votes, .board dd"))
       == ["The old pattern stays", "2 votes", "0 votes", "2 of 3", "2", "0"]
     expect notices(scene, scene.ann.client) == [notice, notice, notice]
+  })
+}
+
+test "a voter who is disabled as the ballot opens is either spared or listed" {
+  play(() => {
+    scene = worked_trial()
+    racing = [(scene.sue, scene.opening(march(3))), (signed_in("admin"), disabling(scene.bo))]
+    replies = simulate(only: [], () => tasks.map_index(2, i => racing[i].0.post_call(racing[i].1)))
+    expect replies[0].status() == 200
+    is_disabled = scene.sue.send(Server.people.list()).any(person => person.is_disabled)
+    listed = scene.ann.client.send(Server.trials.one(scene.id)).disabled_voters
+    expect listed.map(voter => voter.name).join(", ") == if is_disabled { "bo" } else { "" }
+  })
+}
+
+test "a disabled voter's ballot waits for them, since they may yet be enabled" {
+  play(() => {
+    (scene, admin) = (worked_trial(), signed_in("admin"))
+    admin.send(disabling(scene.bo))
+    scene.sue.send(scene.opening(march(3)))
+    scene.vote(scene.ann, :new)
+    expect answer(scene.sue, Server.closing.close_early(scene.id))
+      == "The ballot stays open until its deadline, unless everyone has voted."
   })
 }

@@ -56,6 +56,23 @@ test "a locked roll still tells namesakes apart, but only for whoever runs the t
   })
 }
 
+test "a supervisor is told which namesake was disabled, and the crew is told just the name" {
+  play(() => {
+    scene = running_trial()
+    (first, second) = (add_named(scene, "Sam Lee", "sam1"), add_named(scene, "Sam Lee", "sam2"))
+    for member in [first, second, scene.ann] { scene.work(member, [22, 23, 26, 27]) }
+    for member in [second, scene.ann] {
+      signed_in("admin").send(Server.people.set_disabled(member.id, true))
+    }
+
+    scene.sue.send(scene.opening(march(3)))
+    expect scene.open(scene.sue).texts(css(".disabled-voters"))
+      == ["Disabled when the ballot opened: ann, Sam Lee (sam2@example.com)"]
+    expect scene.open(scene.cy.client).texts(css(".disabled-voters"))
+      == ["Disabled when the ballot opened: ann, Sam Lee"]
+  })
+}
+
 // Names that a reader would take for each other have the same number.
 table Spelling  | text: Str              | reads_as: Int {
   plain         | "Sam Lee"              | 1

@@ -6,6 +6,7 @@ import server/backend { Now, Staff, Tx, User }
 import ../share/terms { Terms }
 import ../share/pattern { Counts }
 import ./access { Part, Visit }
+import ./account
 import ./qualifying { Record }
 import ./roles { Role }
 import ./state { State }
@@ -24,7 +25,10 @@ pub data Summary {
   may_edit: Bool,
   my_days: Counts,
   i_qualify: Bool,
+  disabled_voters: List<Voter>,
 }
+
+pub data Voter { id: Text, name: Text }
 
 fn summary(db: State, visit: Visit, now: Moment) -> Summary {
   claim shows(result, db, visit.id, visit.trial, visit.user_id)
@@ -43,15 +47,17 @@ fn summary(db: State, visit: Visit, now: Moment) -> Summary {
     may_edit: visit.part is :supervisor and trial.is_unlocked(),
     my_days: record.days_worked(visit.user_id),
     i_qualify: record.qualifies(visit.user_id),
+    disabled_voters: trial.disabled_voters.map(id => Voter { id, name: account.name_of(db, id) }),
   }
 }
 
-// The result that's published is the saved one, and the number who qualified counts each once.
+// The result and the disabled voters are the saved ones, and each who qualified is counted once.
 spec fn shows(shown: Summary, db: State, id: Text, trial: Trial, user_id: Text) -> Bool {
   record = Record(db, id, trial)
   shown.stage == trial.stage
     and shown.qualified_count == trial.crew.keys().count(handler_id => record.qualifies(handler_id))
     and shown.i_qualify == record.qualifies(user_id)
+    and shown.disabled_voters.map(voter => voter.id) == trial.disabled_voters
 }
 
 export query list(user: User, now: Now, db: State) -> List<Summary> {

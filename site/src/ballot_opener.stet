@@ -1,6 +1,5 @@
 // What a supervisor checks before opening the ballot, which locks the record for good.
 import calls
-import text_search
 import time { Date }
 import widgets/dialog
 import ../../src/ballot
@@ -10,7 +9,7 @@ import ../../src/namesakes
 import ../../src/trials { Summary }
 import ./dates { day_name }
 import ./layout { Field }
-import ./parts { with_address }
+import ./parts { name_list, with_address }
 
 pub view BallotOpener(trial: Summary) {
   live handlers = Server.crew.list(trial.id)
@@ -59,7 +58,7 @@ view Names(title: Str, handlers: [Handler], addresses: Map<Text, Text>) {
       if handlers.is_empty() {
         "Nobody"
       } else {
-        {names.sorted_by(name => text_search.fold(name)).join(", ")}
+        {name_list(names)}
       }
     </p>
   </div>

@@ -11,6 +11,7 @@ import ../../src/trials { Summary }
 import ./ballot_opener { BallotOpener }
 import ./comparison_view { verdict_text }
 import ./dates { day_name }
+import ./disabled_voters { DisabledVoters }
 import ./parts { Bar, PatternTag, shortfall }
 import ./report_views { ReportInbox }
 import ./result_view { BallotResult }
@@ -32,6 +33,7 @@ view BallotScreen(id: Text) at "/trials/{id}/ballot" in TrialLayout {
     :decided(votes) => <BallotResult trial={@trial} votes={votes}/>
     :called_off => <Notice title="There will be no ballot" detail="This trial was called off."/>
   }
+  <DisabledVoters trial={@trial}/>
 }
 
 view Notice(title: Str, detail: Str) {

@@ -3,6 +3,7 @@ import icons { Icon }
 import ../../share/pattern { Pattern }
 import ../../src/account
 import ../../src/trials { Summary }
+import ./disabled_voters { DisabledVoters }
 import ./layout { Shell }
 import ./parts { Bar, PatternTag, StageBadge, outcome }
 
@@ -50,6 +51,7 @@ view TrialCard(trial: Summary) {
       <p class="tagged"><PatternTag pattern={pattern}/>{trial.terms.roster(pattern).name}</p>
     }
     if trial.stage is :decided(votes) { <b>{outcome(votes)}</b> }
+    <DisabledVoters trial={trial}/>
     <p class="muted">
       if trial.crew_size == 0 {
         "No crew yet"

@@ -7,6 +7,7 @@ import ../../src/days
 import ../../src/reports
 import ../../src/trials
 import ./ballot_tag { BallotTag }
+import ./disabled_voters { DisabledVoters }
 import ./next_step { NextStep }
 import ./parts { Bar, PatternTag }
 import ./report_views { ReportInbox }
@@ -20,6 +21,7 @@ view OverviewScreen(id: Text) at "/trials/{id}" in TrialLayout {
   live days_so_far = @planned.count(day => day.date <= @trial.today)
 
   <NextStep trial={@trial} planned={@planned} paper={@paper}/>
+  <DisabledVoters trial={@trial}/>
   if @trial.may_edit { <ReportInbox id={id} reported={@reported}/> }
   <div class="pair">
     if @trial.part is :handler { <BallotTag trial={@trial}/> }
