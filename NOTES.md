@@ -4,7 +4,6 @@
 - **Should an early close wait for a disabled voter?** The owner says that one "doesn't hold up the ballot". We take that to mean its opening, and keep rule 9: they may yet be enabled, so the ballot runs to its deadline unless they vote.
 - **Is it all right that the list of disabled voters lets people guess?** Someone who stayed disabled can't have voted, so in a small ballot the turnout may show who did. The owner asked for the list, so it's shown. The crew isn't told whether anyone on it has been enabled since.
 - **May a supervisor get past a report without answering it?** Today they can take its day out of the trial, or its sender off the crew, if nothing is recorded for that day or that handler. A handler who is taken off also loses sight of their notes. The alternative is to refuse both until the report is answered.
-- **Should a handler who never accepted their invitation count as qualified?** Today they do. Their link lasts a week, only a supervisor or an admin can send another, and the list of voters gives no warning.
 - **Should an idle session end sooner?** It lasts 30 days, so whoever next uses a shared computer can read the notes, and change the vote, of a handler who didn't sign out.
 - **Should "Tick everyone" ask first?** Today one press replaces a roll that has already been taken, with no undo. "Clear" does ask.
 - **Who ends the ballot?** The spec doesn't say. It has a deadline. But once everyone has voted, a supervisor can close it at a moment that suits them, and the page doesn't warn a voter who meant to change their vote. The alternative is always to wait for the deadline.
@@ -52,7 +51,8 @@
 - A handler with a day on record can't be taken off the crew. One who is taken off can't see the trial, or their notes on it, unless they're put back.
 - Inviting someone again sends a new link, and saves the name that's typed. If they're on the crew of a locked trial, or of one that the inviter is on too, they keep their name.
 - An invitation can't be withdrawn from someone who is on a crew.
-- A disabled handler still counts as qualified if they have the days, and the ballot can open. Everyone in the trial then sees "Disabled when the ballot opened:" and their names, during the ballot and beside the result. Nothing is shown if there are none, or if the ballot opened before such lists were kept.
+- A handler who is disabled, or hasn't accepted their invitation, still counts as qualified if they have the days. The supervisor's check names them and says which, and the ballot can open.
+- Everyone in the trial sees "Disabled when the ballot opened:" with the names of the voters who were, during the ballot and beside the result. Nothing is shown if there are none, or if the ballot opened before such lists were kept.
 - A handler can report each missing day once, and only they and the supervisors see the report. It's answered by adding the day or declining. Unless it was ever declined, it comes back if the added day is unticked. It lapses while its day or its handler is out of the trial.
 - A ballot needs at least one qualified handler, and can open while planned days remain. Its last day is from tomorrow to 30 days ahead.
 - A vote can be changed until the ballot closes, but not withdrawn. The turnout is shown as a number, with no names.

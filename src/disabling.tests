@@ -2,13 +2,14 @@
 import calls { ExportCall }
 import tasks
 import test_tabs { css }
-import server/scenarios { TestClient, anonymous, checkpoint, kill, start }
+import server/scenarios { TestClient, anonymous, becomes_true, checkpoint, kill, start }
 import ../share/pattern { Counts }
 import ./account { mailed_code, signed_in }
 import ./ballot
 import ./closing
+import ./crew
 import ./main { play }
-import ./people
+import ./people { id_of }
 import ./reset
 import ./roles { Role }
 import ./scenes { Member, Scene, answer, march, voting_trial, worked_trial }
@@ -152,5 +153,60 @@ test "a disabled voter's ballot waits for them, since they may yet be enabled" {
     scene.vote(scene.ann, :new)
     expect answer(scene.sue, Server.closing.close_early(scene.id))
       == "The ballot stays open until its deadline, unless everyone has voted."
+  })
+}
+
+// ## The supervisor's check
+
+// Puts someone on the crew who never accepts their invitation.
+fn add_invitee(scene: Scene, name: Text, days_of_february: [Int]) -> Member {
+  scene.sue.send(Server.people.invite(name, "{name}@example.com", :handler))
+  invitee = Member { id: id_of(scene.sue, name), client: anonymous() }
+  scene.sue.send(Server.crew.add(scene.id, [invitee.id]))
+  scene.work(invitee, days_of_february)
+  invitee
+}
+
+test "the check names a qualified handler who is disabled, and not one who is left out"
+    with test_tabs {
+  play(() => {
+    (scene, admin) = (worked_trial(), signed_in("admin"))
+    office = scene.open(scene.sue, "/ballot")
+    expect office.count(css(".locked-out")) == 0
+    for member in [scene.bo, scene.cy] { admin.send(disabling(member)) }
+    expect becomes_true(15s, () => office.count(css(".locked-out")) > 0)
+    expect office.texts(css(".locked-out")) == ["Qualified, but disabled: bo"]
+    expect office.texts(css(".names")) == ["ann, bo", "cy"]
+  })
+}
+
+test "the check names a qualified handler who hasn't accepted, and the ballot still opens"
+    with test_tabs {
+  play(() => {
+    scene = worked_trial()
+    _ = add_invitee(scene, "di", [22, 23, 26, 27])
+    _ = add_invitee(scene, "ed", [22])
+    office = scene.open(scene.sue, "/ballot")
+    expect office.is_visible("Will get a ballot: 3")
+    expect office.texts(css(".locked-out"))
+      == ["Qualified, but hasn't accepted their invitation: di"]
+    office.click("Open the ballot")
+    office.click("Lock and open")
+    expect office.is_visible("0 of 3 voted so far")
+    expect notices(scene, scene.ann.client) == ["", "", ""]
+  })
+}
+
+test "the check gives both reasons for someone who is disabled and hasn't accepted" with test_tabs {
+  play(() => {
+    scene = worked_trial()
+    for name in ["ed", "di"] {
+      signed_in("admin").send(disabling(add_invitee(scene, name, [22, 23, 26, 27])))
+    }
+
+    expect scene.open(scene.sue, "/ballot").texts(css(".locked-out")) == [
+      "Qualified, but disabled: di, ed",
+      "Qualified, but haven't accepted their invitations: di, ed",
+    ]
   })
 }

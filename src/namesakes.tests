@@ -65,6 +65,8 @@ test "a supervisor is told which namesake was disabled, and the crew is told jus
       signed_in("admin").send(Server.people.set_disabled(member.id, true))
     }
 
+    expect scene.open(scene.sue, "/ballot").texts(css(".locked-out"))
+      == ["Qualified, but disabled: ann, Sam Lee (sam2@example.com)"]
     scene.sue.send(scene.opening(march(3)))
     expect scene.open(scene.sue).texts(css(".disabled-voters"))
       == ["Disabled when the ballot opened: ann, Sam Lee (sam2@example.com)"]

@@ -6,6 +6,7 @@ import ../../src/ballot
 import ../../src/crew { Handler }
 import ../../src/days { TrialDay }
 import ../../src/namesakes
+import ../../src/people { Person }
 import ../../src/trials { Summary }
 import ./dates { day_name }
 import ./layout { Field }
@@ -15,11 +16,17 @@ pub view BallotOpener(trial: Summary) {
   live handlers = Server.crew.list(trial.id)
   live planned = Server.days.list(trial.id)
   live addresses = Server.namesakes.addresses(trial.id)
+  live accounts = Server.people.list()
 
-  if @handlers is some(handlers) and @planned is some(planned) and @addresses is some(addresses) {
+  if @handlers is some(handlers)
+      and @planned is some(planned)
+      and @addresses is some(addresses)
+      and @accounts is some(accounts) {
+    voter_ids = handlers.filter(it => it.qualifies).map(it => it.id)
     <section class="stack">
       <h2 class="headline">"Check the record before you open the ballot"</h2>
       <LooseEnds planned={planned} today={trial.today}/>
+      <LockedOut voter_ids={Set.of(voter_ids)} accounts={accounts} addresses={addresses}/>
       <div class="pair">
         <Names
           title="Will get a ballot"
@@ -32,7 +39,7 @@ pub view BallotOpener(trial: Summary) {
           addresses={addresses}
         />
       </div>
-      <OpenForm trial={trial} voter_ids={handlers.filter(it => it.qualifies).map(it => it.id)}/>
+      <OpenForm trial={trial} voter_ids={voter_ids}/>
     </section>
   }
 }
@@ -47,6 +54,31 @@ view LooseEnds(planned: [TrialDay], today: Date) {
   if blank > 0 {
     <p class="alert warning">"Nobody is recorded on {blank.with_noun("day", "days")} so far."</p>
   }
+}
+
+// These handlers get a ballot, but can't sign in to use it as things stand.
+view LockedOut(voter_ids: Set<Text>, accounts: [Person], addresses: Map<Text, Text>) {
+  voters = accounts.filter(it => voter_ids.has(it.id))
+  disabled = names_of(voters.filter(it => it.is_disabled), addresses)
+  invited = names_of(voters.filter(it => it.is_invited), addresses)
+
+  if not disabled.is_empty() {
+    <p class="alert warning locked-out">"Qualified, but disabled: {name_list(disabled)}"</p>
+  }
+  if not invited.is_empty() {
+    <p class="alert warning locked-out">
+      if invited.size == 1 {
+        "Qualified, but hasn't accepted their invitation: "
+      } else {
+        "Qualified, but haven't accepted their invitations: "
+      }
+      {name_list(invited)}
+    </p>
+  }
+}
+
+fn names_of(accounts: [Person], addresses: Map<Text, Text>) -> List<Text> {
+  accounts.map(it => with_address(it.name, addresses.get(it.id)))
 }
 
 view Names(title: Str, handlers: [Handler], addresses: Map<Text, Text>) {
