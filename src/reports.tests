@@ -1,8 +1,9 @@
 import test_tabs { css }
 import server/scenarios { becomes_true }
+import ./crew
 import ./days
 import ./main { play }
-import ./scenes { answer, february, march, worked_trial }
+import ./scenes { answer, february, handler, march, worked_trial }
 
 with scenarios
 
@@ -77,5 +78,47 @@ test "a handler is told that a report was declined, and can still report another
     expect phone.has_text(css("main"), "A supervisor declined your report.")
     phone.click("Next day")
     expect phone.is_visible("I worked this day")
+  })
+}
+
+// ## Changing the calendar or the crew
+
+const day_waits = "A handler has reported 2027-03-01. Answer that before you take the day out."
+
+const sender_waits =
+  "They've reported a missing day. Answer that before you take them off the crew."
+
+test "a day isn't taken out, alone or in a stretch, until its report is answered" {
+  play(() => {
+    scene = worked_trial()
+    scene.cy.client.send(Server.reports.send(scene.id, march(1)))
+    before = scene.sue.send(Server.days.list(scene.id))
+    taking_both = Server.days.plan(scene.id, none, march(1), march(2))
+    expect answer(scene.sue, Server.days.plan(scene.id, none, march(1), march(1))) == day_waits
+    expect answer(scene.sue, taking_both) == day_waits
+    expect scene.sue.send(Server.days.list(scene.id)) == before
+
+    for has_worked in [true, false] { scene.sue.send(scene.tick(scene.cy, march(1), has_worked)) }
+    expect answer(scene.sue, taking_both) == day_waits
+    scene.sue.send(Server.reports.decline(scene.id, march(1), scene.cy.id))
+    expect answer(scene.sue, taking_both) == "accepted"
+    expect scene.sue.send(Server.days.list(scene.id)).last()?.date == february(28)
+  })
+}
+
+test "a handler isn't taken off the crew until their report is answered" with test_tabs {
+  play(() => {
+    (scene, di) = (worked_trial(), handler("di"))
+    scene.sue.send(Server.crew.add(scene.id, [di.id]))
+    di.client.send(Server.reports.send(scene.id, february(22)))
+    office = scene.open(scene.sue, "/crew")
+    office.click("Remove di")
+    expect office.has_text(css("body"), sender_waits)
+    phone = scene.open(di.client, "/days/2027-02-22")
+    expect phone.has_text(css("main"), "You've reported this day.")
+
+    scene.sue.send(Server.reports.decline(scene.id, february(22), di.id))
+    office.click("Remove di")
+    expect office.is_visible("Tried both: 2 of 3")
   })
 }
