@@ -117,6 +117,7 @@ fn check_may_disable(db: State, member_id: Text) {
   is_voter = db.trials.all().to_list().any(((id, trial)) => {
     trial.stage is :voting(_) and Record(db, id, trial).qualifies(member_id)
   })
+
   if is_voter {
     fail calls.invalid(
       "They qualified for a ballot that's open, so disabling them must wait until it closes."

@@ -87,11 +87,7 @@ view Names(title: Str, handlers: [Handler], addresses: Map<Text, Text>) {
   <div class="card stack">
     <h3>"{title}: {handlers.size}"</h3>
     <p class="names muted">
-      if handlers.is_empty() {
-        "Nobody"
-      } else {
-        {name_list(names)}
-      }
+      if handlers.is_empty() { "Nobody" } else { {name_list(names)} }
     </p>
   </div>
 }

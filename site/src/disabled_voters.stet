@@ -11,5 +11,7 @@ view Notice(trial: Summary) {
   live addresses = Server.namesakes.addresses(trial.id)
   live names = trial.disabled_voters.map(it => with_address(it.name, @addresses?.get(it.id)))
 
-  <p class="alert warning disabled-voters">"Disabled when the ballot opened: {name_list(@names)}"</p>
+  <p class="alert warning disabled-voters">
+    "Disabled when the ballot opened: {name_list(@names)}"
+  </p>
 }
