@@ -37,7 +37,10 @@ export query list(user: User, db: State, id: Text) -> List<Handler> {
 export mutation add(edit db: State, edit tx: Tx, id: Text, handler_ids: List<Text>) {
   var trial = access.supervised(db, tx, id)
   trial.check_unlocked()
+  spec earlier = trial.crew
   for handler_id in handler_ids {
+    invariant every member_id in earlier { trial.crew.has(member_id) }
+
     if tx.members.get(handler_id)?.role != Role.handler.rank() {
       fail calls.invalid("Only handlers can be put on a crew.")
     }

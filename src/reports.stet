@@ -34,6 +34,23 @@ pub fn are_all_answered(db: State, id: Text, trial: Trial) -> Bool {
   sent.all(((key, report)) => report is :declined or not is_still_missing(db.days, trial, key))
 }
 
+pub fn has_unanswered_on(db: State, id: Text, trial: Trial, date: Date) -> Bool {
+  claim result == any handler_id: Text { awaits_answer(db, id, trial, date, handler_id) }
+
+  trial.crew.keys().any(handler_id => is_unanswered(db, trial, (id, date, handler_id)))
+}
+
+pub fn has_unanswered_from(db: State, id: Text, trial: Trial, handler_id: Text) -> Bool {
+  claim result == any date: Date { awaits_answer(db, id, trial, date, handler_id) }
+
+  sent = db.reports.all().under(id).to_list()
+  sent.any(((key, _)) => key.2 == handler_id and is_unanswered(db, trial, key))
+}
+
+fn is_unanswered(db: State, trial: Trial, key: (Text, Date, Text)) -> Bool {
+  db.reports.get(key) is some(:sent) and is_still_missing(db.days, trial, key)
+}
+
 // This doesn't call `is_still_missing`, so that a slip there can't change the rule too.
 spec fn awaits_answer(db: State, id: Text, trial: Trial, date: Date, handler_id: Text) -> Bool {
   db.reports.row((id, date, handler_id)) is some(:sent)

@@ -103,6 +103,26 @@ pub fn reports_are_heard(before: State, after: State, tx: Tx) -> Bool {
   by_right_people and ballots_wait
 }
 
+// A report would go away with its day or its sender, so both stay until it's answered.
+pub fn unanswered_reports_stay(before: State, after: State) -> Bool {
+  keeps_days = after.days.all_changes(before.days, (key, _, new_day) => {
+    (id, date) = key
+    if new_day is not none { return true }
+    trial = before.trials.get(id) else return true
+    not reports.has_unanswered_on(before, id, trial, date)
+  })
+
+  keeps_senders = after.trials.all_changes(before.trials, (id, old_trial, new_trial) => {
+    previous = old_trial else return true
+    next = new_trial else return false
+    previous.crew.keys().all(handler_id => {
+      next.crew.has(handler_id) or not reports.has_unanswered_from(before, id, previous, handler_id)
+    })
+  })
+
+  keeps_days and keeps_senders
+}
+
 pub fn only_own_notes(before: State, after: State, tx: Tx) -> Bool {
   after.notes.all_changes(before.notes, (key, _, new_note) => {
     key.0 == tx.user_id and (new_note is none or new_note?.owner == tx.user_id)

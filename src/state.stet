@@ -131,6 +131,9 @@ pub State is saved_state.Stored {
     heard = tx.keeps_rule("every report is heard", rules.reports_are_heard(before, after, tx))
     proved require heard
 
+    kept = tx.keeps_rule("an unanswered report stays", rules.unanswered_reports_stay(before, after))
+    proved require kept
+
     own_notes =
       tx.keeps_rule("only its author changes a note", rules.only_own_notes(before, after, tx))
     proved require own_notes

@@ -249,3 +249,18 @@ test "a report isn't forged, buried, or overtaken by the ballot" {
   expect verdict("sue", :running, db => db.reports.remove(key)) == rule
   expect verdict("sue", :running, db => db.move_to(voting)) == rule
 }
+
+test "a report's day and its sender stay in the trial until it's answered" {
+  report = each(Report.sent, Report.declined)
+  var before = sample(:running)
+  before.days.put(("t", march(1)), worked(:new, []))
+  before.edit_trial(trial => { trial.crew.add("di") })
+  before.reports.put(("t", march(1), "di"), report)
+  expected = if report is :sent { "an unanswered report stays" } else { "allowed" }
+  expect verdict_from(before, "sue", db => db.days.remove(("t", march(1)))) == expected
+  expect verdict_from(before, "sue", db => db.edit_trial(it => { it.crew.swap_remove("di") }))
+    == expected
+  expect verdict_from(before, "sue", db => db.days.put(("t", march(1)), worked(:old, [])))
+    == "allowed"
+  expect verdict_from(before, "sue", db => db.move_to(:called_off)) == "allowed"
+}
