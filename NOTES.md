@@ -3,7 +3,6 @@
 ## Open questions about the spec
 - **Should an early close wait for a disabled voter?** The owner says that one "doesn't hold up the ballot". We take that to mean its opening, and keep rule 9: they may yet be enabled, so the ballot runs to its deadline unless they vote.
 - **Is it all right that the list of disabled voters lets people guess?** Someone who stayed disabled can't have voted, so in a small ballot the turnout may show who did. The owner asked for the list, so it's shown. The crew isn't told whether anyone on it has been enabled since.
-- **May a supervisor get past a report without answering it?** Today they can take its day out of the trial, or its sender off the crew, if nothing is recorded for that day or that handler. A handler who is taken off also loses sight of their notes. The alternative is to refuse both until the report is answered.
 - **Should an idle session end sooner?** It lasts 30 days, so whoever next uses a shared computer can read the notes, and change the vote, of a handler who didn't sign out.
 - **Should "Tick everyone" ask first?** Today one press replaces a roll that has already been taken, with no undo. "Clear" does ask.
 - **Who ends the ballot?** The spec doesn't say. It has a deadline. But once everyone has voted, a supervisor can close it at a moment that suits them, and the page doesn't warn a voter who meant to change their vote. The alternative is always to wait for the deadline.
@@ -25,7 +24,7 @@
 3. A trial only moves forward: planning, running, voting, decided. It can be called off until its ballot opens, and is never deleted.
 4. Nobody is recorded as working a day that hasn't begun at the airport.
 5. Once the ballot has opened, nobody can change the attendance, the calendar, the crew or their names.
-6. The ballot doesn't open while a handler's report of a missing day is unanswered.
+6. The ballot doesn't open while a handler's report of a missing day is unanswered, and no change to the calendar or the crew makes such a report go away.
 
 ### The ballot
 7. A handler qualifies only with the agreed number of distinct days under each pattern. A date counts once, and spare days under one pattern don't make up for the other.
@@ -53,7 +52,9 @@
 - An invitation can't be withdrawn from someone who is on a crew.
 - A handler who is disabled, or hasn't accepted their invitation, still counts as qualified if they have the days. The supervisor's check names them and says which, and the ballot can open.
 - Everyone in the trial sees "Disabled when the ballot opened:" with the names of the voters who were, during the ballot and beside the result. Nothing is shown if there are none, or if the ballot opened before such lists were kept.
-- A handler can report each missing day once, and only they and the supervisors see the report. It's answered by adding the day or declining. Unless it was ever declined, it comes back if the added day is unticked. It lapses while its day or its handler is out of the trial.
+- A handler can report each missing day once, and only they and the supervisors see the report. It's answered by adding the day or declining. Unless it was ever declined, it comes back if the added day is unticked.
+- While a report is unanswered, its day can't be taken out or its sender taken off the crew, and the supervisor is told to answer it first. A stretch that includes the day is refused whole. The day's pattern can still change, and the trial can be called off.
+- A report whose day or sender was taken out under an earlier release holds nothing up, unless they're put back.
 - A ballot needs at least one qualified handler, and can open while planned days remain. Its last day is from tomorrow to 30 days ahead.
 - A vote can be changed until the ballot closes, but not withdrawn. The turnout is shown as a number, with no names.
 - While a ballot is open, a voter's role can still be changed, and anyone can be enabled. The owner of a stolen account resets its password, and votes again.

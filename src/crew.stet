@@ -7,6 +7,7 @@ import ./access
 import ./account
 import ./roles { Role }
 import ./qualifying { Record }
+import ./reports
 import ./state { State }
 
 pub data Handler { key id: Text, name: Text, is_me: Bool, days: Counts, qualifies: Bool }
@@ -54,6 +55,12 @@ export mutation add(edit db: State, edit tx: Tx, id: Text, handler_ids: List<Tex
 export mutation remove(edit db: State, edit tx: Tx, id: Text, handler_id: Text) {
   var trial = access.supervised(db, tx, id)
   trial.check_unlocked()
+  if reports.has_unanswered_from(db, id, trial, handler_id) {
+    fail calls.invalid(
+      "They've reported a missing day. Answer that before you take them off the crew."
+    )
+  }
+
   if db.days_of(id).any(((_, day)) => day.workers.has(handler_id)) {
     fail calls.invalid("They have days on record, so they stay on the crew.")
   }

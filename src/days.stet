@@ -4,6 +4,7 @@ import time { Date }
 import server/backend { Tx, User }
 import ../share/pattern { Pattern }
 import ./access
+import ./reports
 import ./state { Days, State }
 import ./trial { Day }
 
@@ -28,15 +29,24 @@ export mutation plan(
   first: Date,
   last: Date,
 ) {
-  access.supervised(db, tx, id).check_unlocked()
-  replan(edit db.days, id, stretch(first, last), pattern)
+  trial = access.supervised(db, tx, id)
+  trial.check_unlocked()
+  dates = stretch(first, last)
+  if pattern is none
+      and dates.first_where(it => reports.has_unanswered_on(db, id, trial, it)) is some(date) {
+    fail calls.invalid("A handler has reported {date}. Answer that before you take the day out.")
+  }
+
+  replan(edit db.days, id, dates, pattern)
 }
 
 fn replan(edit days: Days, id: Text, dates: [Date], pattern: Pattern?) {
   claim is_replanned(old days, days, id)
+  claim takes_out_only(old days, days, dates, pattern)
 
   for date in dates {
     invariant is_replanned(old days, days, id)
+    invariant takes_out_only(old days, days, dates, pattern)
 
     saved = days.get((id, date))
     if saved?.pattern == pattern { continue }
@@ -59,6 +69,15 @@ spec fn is_replanned(before: Days, after: Days, id: Text) -> Bool {
   every key: (Text, Date) {
     identical(after.row(key), before.row(key))
       or (key.0 == id and is_unworked(before.row(key)) and is_unworked(after.row(key)))
+  }
+}
+
+// A day only goes if it was chosen, and wasn't given a pattern.
+spec fn takes_out_only(before: Days, after: Days, dates: [Date], pattern: Pattern?) -> Bool {
+  every key: (Text, Date) {
+    if before.row(key) is not none and after.row(key) is none {
+      pattern is none and dates.has(key.1)
+    }
   }
 }
 

@@ -1,9 +1,12 @@
+import tasks
 import test_tabs { css }
 import server/scenarios { becomes_true }
 import ./crew
 import ./days
 import ./main { play }
-import ./scenes { answer, february, handler, march, worked_trial }
+import ./scenes { answer, february, handler, march, usual_terms, worked_trial }
+import ./trial { Day }
+import ./trials
 
 with scenarios
 
@@ -58,10 +61,6 @@ test "only a trial day that has begun and isn't on record can be missing" {
       "That isn't a trial day.",
       "That day hasn't begun yet.",
     ]
-
-    scene.cy.client.send(Server.reports.send(scene.id, march(1)))
-    scene.sue.send(Server.days.plan(scene.id, none, march(1), march(1)))
-    expect answer(scene.sue, scene.opening(march(3))) == "accepted"
   })
 }
 
@@ -121,4 +120,62 @@ test "a handler isn't taken off the crew until their report is answered" with te
     office.click("Remove di")
     expect office.is_visible("Tried both: 2 of 3")
   })
+}
+
+test "a stretch is refused whole if its reported day is in the middle, or was worked by others" {
+  play(() => {
+    scene = worked_trial()
+    scene.cy.client.send(Server.reports.send(scene.id, march(1)))
+    scene.sue.send(scene.tick(scene.ann, march(1), has_worked: each(true, false)))
+    scene.sue.send(scene.tick(scene.bo, february(28), has_worked: false))
+    before = scene.sue.send(Server.days.list(scene.id))
+    expect answer(scene.sue, Server.days.plan(scene.id, none, february(28), march(2))) == day_waits
+    expect scene.sue.send(Server.days.list(scene.id)) == before
+  })
+}
+
+test "a report doesn't stop a change of pattern, other removals, or calling off the trial" {
+  play(() => {
+    (scene, di) = (worked_trial(), handler("di"))
+    scene.sue.send(Server.crew.add(scene.id, [di.id]))
+    scene.cy.client.send(Server.reports.send(scene.id, march(1)))
+    other = scene.another_trial()
+    scene.sue.send(Server.days.plan(other.id, none, march(1), march(1)))
+    scene.sue.send(Server.crew.remove(other.id, scene.cy.id))
+    scene.sue.send(Server.days.plan(scene.id, none, march(2), march(2)))
+    scene.sue.send(Server.crew.remove(scene.id, di.id))
+    scene.sue.send(Server.days.plan(scene.id, :old, march(1), march(1)))
+    expect answer(scene.sue, scene.opening(march(3))) == unanswered
+    scene.sue.send(Server.trials.call_off(scene.id))
+  })
+}
+
+test "if a report races the removal of its day or its sender, only one of them is saved" {
+  takes_day = each(true, false)
+  play(() => {
+    (scene, di) = (worked_trial(), handler("di"))
+    scene.sue.send(Server.crew.add(scene.id, [di.id]))
+    removal = if takes_day {
+      Server.days.plan(scene.id, none, march(1), march(1))
+    } else {
+      Server.crew.remove(scene.id, di.id)
+    }
+
+    racing = [(di.client, Server.reports.send(scene.id, march(1))), (scene.sue, removal)]
+    replies = simulate(only: [], () => tasks.map_index(2, i => racing[i].0.post_call(racing[i].1)))
+    expect replies.count(reply => reply.status() == 200) == 1
+    waiting = scene.sue.send(Server.reports.list(scene.id))
+    expect waiting.size == if replies[0].status() == 200 { 1 } else { 0 }
+  })
+}
+
+// No supervisor is shown such a report, so waiting for its answer would be a dead end.
+test "a report that lost its day or its sender under an earlier release holds nothing up" {
+  var db = State {}
+  trial = Trial { terms: usual_terms, crew: Set.of<Text>(["ann"]), stage: :running }
+  db.days.put(("t", march(1)), Day { pattern: :new })
+  db.reports.put(("t", march(1), "bo"), :sent)
+  db.reports.put(("t", february(28), "ann"), :sent)
+  expect not has_unanswered_on(db, "t", trial, march(1))
+  expect not has_unanswered_from(db, "t", trial, "ann")
 }
