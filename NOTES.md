@@ -3,7 +3,6 @@
 ## Open questions about the spec
 - **Should an early close wait for a disabled voter?** The owner says that one "doesn't hold up the ballot". We take that to mean its opening, and keep rule 9: they may yet be enabled, so the ballot runs to its deadline unless they vote.
 - **Is it all right that the list of disabled voters lets people guess?** Someone who stayed disabled can't have voted, so in a small ballot the turnout may show who did. The owner asked for the list, so it's shown. The crew isn't told whether anyone on it has been enabled since.
-- **Should an idle session end sooner?** It lasts 30 days, so whoever next uses a shared computer can read the notes, and change the vote, of a handler who didn't sign out.
 - **Should "Tick everyone" ask first?** Today one press replaces a roll that has already been taken, with no undo. "Clear" does ask.
 - **Who ends the ballot?** The spec doesn't say. It has a deadline. But once everyone has voted, a supervisor can close it at a moment that suits them, and the page doesn't warn a voter who meant to change their vote. The alternative is always to wait for the deadline.
 
@@ -40,6 +39,7 @@
 15. Only its author can read, change or delete a note. Nobody else is shown that it exists.
 
 ## Other rules that a user would notice
+- A session ends 30 minutes after it was last used, and in any case 12 hours after signing in. README.md says what happens to a page that's left open.
 - The crew agrees the number of days outside the app, and a supervisor types it in. It's from 1 to 30, and is the same for both patterns.
 - A trial day has one pattern. Crews that work to different calendars each need a trial, and so a ballot, of their own.
 - The supervisor picks the crew, has the last word on attendance, and chooses when to open the ballot. The crew can see all of that, but can't overrule it.

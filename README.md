@@ -70,6 +70,13 @@ Nothing is proved about how the page draws what it's sent. Tests read back its f
 
 Notes and votes are hidden from the app's other users, admins included. They aren't encrypted or anonymous on the server, so whoever has its disk can read them. Its log shows who voted or saved a note, and when. It shouldn't be run by a supervisor.
 
+### Shared computers
+A session ends 30 minutes after it was last used, and in any case 12 hours after signing in. That's only tested. Until then, the next person at the computer can read a handler's notes and change their vote, so sign out.
+
+Opening a screen, saving, or coming back to the tab or to the network counts as use. Typing doesn't, and nor does leaving a page open. When its session ends, an open page hides its screen behind a sign-in form, with these limits:
+- It has to hear that from the server. While it's offline or the server is down, it goes on showing what it had, and a tab in the background shows that for a moment when it's brought back.
+- The screen is hidden and not erased, so that its owner can sign in and carry on. The browser's developer tools can still read it until the tab is reloaded or closed.
+
 ## Reading the code
 
 - src/trial.stet and src/state.stet have what's saved, and src/rules.stet has how it may change.

@@ -88,9 +88,16 @@ test "once the ballot has closed, nobody else can tell who was on which side" wi
   set_time_limit(10m)
   is_closed_early = each(true, false)
   two_worlds.run(play, worlds => {
-    scene = worked_trial()
-    di = scene.add_qualified("di")
+    var scene = worked_trial(), di = scene.add_qualified("di")
     scene.sue.send(scene.opening(march(3)))
+
+    // They vote ten minutes before the deadline, so that the outsiders' sessions outlast it.
+    if not is_closed_early {
+      wait(62h + 50m)
+      scene.sign_in_again()
+      di.client = signed_in("di")
+    }
+
     scene.vote(di, :new)
     _ = worlds.secretly_either(
       owner: scene.ann.client,
@@ -99,7 +106,7 @@ test "once the ballot has closed, nobody else can tell who was on which side" wi
       () => split_votes(scene, for_old: scene.bo, for_new: scene.ann),
     )
 
-    if is_closed_early { scene.sue.send(Server.closing.close_early(scene.id)) } else { wait(72h) }
+    if is_closed_early { scene.sue.send(Server.closing.close_early(scene.id)) } else { wait(15m) }
     expect di.client.send(Server.trials.one(scene.id)).stage == :decided(Counts { old: 1, new: 2 })
   })
 }

@@ -37,8 +37,9 @@ test "attendance is refused before the start, off the calendar, or for someone o
 test "a day can be recorded from midnight at the airport, and not before" {
   play(() => {
     // It's just after 22:00 on March 1 there.
-    scene = running_trial(Terms { ..usual_terms, zone: "Pacific/Auckland" })
+    var scene = running_trial(Terms { ..usual_terms, zone: "Pacific/Auckland" })
     wait(110m)
+    scene.sign_in_again()
     expect answer(scene.sue, scene.tick(scene.ann, march(2))) == "That day hasn't begun yet."
     wait(10m)
     expect answer(scene.sue, scene.tick(scene.ann, march(2))) == "accepted"
@@ -48,8 +49,9 @@ test "a day can be recorded from midnight at the airport, and not before" {
 test "west of UTC, a day can't be recorded just because it has begun in London" {
   play(() => {
     // It's just after 23:00 on February 28 there.
-    scene = running_trial(Terms { ..usual_terms, zone: "Pacific/Honolulu" })
+    var scene = running_trial(Terms { ..usual_terms, zone: "Pacific/Honolulu" })
     wait(50m)
+    scene.sign_in_again()
     expect answer(scene.sue, scene.tick(scene.ann, march(1))) == "That day hasn't begun yet."
     expect scene.ann.client.send(Server.trials.one(scene.id)).today == february(28)
     expect scene.ann.client.send(Server.notes.diary(scene.id))[0].date == february(28)

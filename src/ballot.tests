@@ -186,9 +186,11 @@ test "a supervisor opens the ballot, the crew splits, and the old pattern stays"
 
 test "the result shows each pattern's votes, and how many qualified and voted" with test_tabs {
   play(() => {
-    (scene, choice) = (voting_trial(), each(some(Pattern.new), some(Pattern.old), none))
+    var scene = voting_trial()
+    choice = each(some(Pattern.new), some(Pattern.old), none)
     if choice is some(pattern) { scene.vote(scene.ann, pattern) }
     wait(72h)
+    scene.sign_in_again()
     tab = scene.open(scene.cy.client)
     expect tab.texts(css(".board h2, .votes, .board dd")) == match choice {
       some(:new) => ["The new pattern wins", "0 votes", "1 vote", "2 of 3", "1", "1"]

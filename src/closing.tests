@@ -32,8 +32,9 @@ test "a ballot only closes early once everyone has voted, and then stays as it i
 test "a ballot closes by itself at midnight at the airport" with scenarios {
   play(() => {
     // March 3 ends in Tokyo at 15:00 UTC, which is 54 hours after the scene starts.
-    scene = voting_trial(Terms { ..usual_terms, zone: "Asia/Tokyo" })
+    var scene = voting_trial(Terms { ..usual_terms, zone: "Asia/Tokyo" })
     wait(53h + 55m)
+    scene.sign_in_again()
     scene.vote(scene.ann, :old)
     wait(6m)
     expect stage_of(scene) == :decided(Counts { old: 1, new: 0 })
@@ -48,9 +49,11 @@ test "a ballot still closes at midnight if the clocks change while it's open" wi
   play(() => {
     closes_at = time.parse(midnight) else panic("no such time")
     wait(closes_at - 72h - Clock.now())
-    scene = worked_trial(Terms { ..usual_terms, zone })
+    var scene = worked_trial(Terms { ..usual_terms, zone })
     scene.sue.send(scene.opening(time.Date.parse(last_day) else panic("no such date")))
 
+    wait(closes_at - 1m - Clock.now())
+    scene.sign_in_again()
     wait(closes_at - 5s - Clock.now())
     scene.vote(scene.ann, :new)
     wait(6s)
@@ -61,11 +64,12 @@ test "a ballot still closes at midnight if the clocks change while it's open" wi
 
 test "a deadline that passes while the server is down still closes the ballot" with scenarios {
   play(() => {
-    scene = voting_trial()
+    var scene = voting_trial()
     scene.vote(scene.ann, :new)
     kill()
     wait(72h)
     start([])
+    scene.sign_in_again()
     expect answer(scene.bo.client, Server.ballot.vote(scene.id, :old)) == "The ballot has closed."
     wait(1m)
     expect stage_of(scene) == :decided(Counts { old: 0, new: 1 })

@@ -30,7 +30,7 @@ test "a count of a thousand votes leaves none out" {
 test "in a ballot of twelve, each voter's last choice is counted, and one vote decides it"
     with scenarios, test_tabs {
   play(() => {
-    scene = worked_trial()
+    var scene = worked_trial()
     others = List.filled_by(10, n => scene.add_qualified("handler{n}"))
     scene.sue.send(scene.opening(march(3)))
 
@@ -46,6 +46,7 @@ test "in a ballot of twelve, each voter's last choice is counted, and one vote d
     scene.vote(scene.ann, :old)
 
     wait(72h)
+    scene.sign_in_again()
     expect scene.open(scene.cy.client).texts(css(".board h2, .votes, .board dd"))
       == ["The new pattern wins", "5 votes", "6 votes", "12 of 13", "11", "1"]
   })

@@ -6,6 +6,7 @@ import server/scenarios { TestClient }
 import ../share/note { Note }
 import ../share/pattern { Pattern }
 import ../share/terms { Roster, Terms }
+import ./account { signed_in }
 import ./people { invited }
 import ./trials
 import ./crew
@@ -72,6 +73,14 @@ pub fn voting_trial(terms: Terms = usual_terms) -> Scene {
   scene = worked_trial(terms)
   scene.sue.send(scene.opening(march(3)))
   scene
+}
+
+// A session ends after half an hour unused, so a scene that waits longer goes on with this.
+pub fn Scene.sign_in_again(edit self) {
+  @sue = signed_in("sue")
+  @ann.client = signed_in("ann")
+  @bo.client = signed_in("bo")
+  @cy.client = signed_in("cy")
 }
 
 // Opens one of the trial's screens, such as "/crew".

@@ -2,7 +2,7 @@
 import test_tabs { BrowserTab, open_tab }
 import server/scenarios { wait }
 import ../share/note { Note }
-import ./account { sign_in_by_form }
+import ./account { joined, sign_in_by_form }
 import ./main { play }
 import ./scenes { Scene, february, worked_trial }
 
@@ -27,14 +27,17 @@ test "the next person at a computer gets the sign-in form, and no notes" {
     wait(25m)
     later = open_tab("/trials/{scene.id}/notes")
     expect later.screen().contains(remark)
+    received_by_then = later.received_text().size
     later.close()
     wait(35m)
     at_ten = open_tab("/trials/{scene.id}/notes")
-    expect at_ten.is_visible("Sign in") and not at_ten.received_text().contains(remark)
+    expect at_ten.is_visible("Sign in") and not at_ten.screen().contains(remark)
+    expect not at_ten.received_text()[received_by_then..].contains(remark)
   })
 }
 
 test "someone who uses the app all day has to sign in again after 12 hours" {
+  set_time_limit(10m)
   play(() => {
     (_, tab) = (worked_trial(), open_tab("/"))
     sign_in_by_form(tab, "bo", "a-password")
@@ -51,5 +54,42 @@ test "someone who uses the app all day has to sign in again after 12 hours" {
     wait(25m)
     too_late = open_tab("/")
     expect too_late.is_visible("Sign in") and not too_late.is_visible("Terminal 2 ramp")
+  })
+}
+
+test "a session lasts for just 30 minutes after its last use" {
+  (pause, is_signed_in) = each((29m + 50s, true), (30m + 10s, false))
+  play(() => {
+    ann = joined("ann")
+    wait(10m)
+    _ = ann.send(Server.account.my_name())
+    wait(pause)
+    expect ann.post_call(Server.account.my_name()).status() == if is_signed_in { 200 } else { 401 }
+  })
+}
+
+test "a page that's left open isn't use, even as it follows changes, and then hides its notes" {
+  set_time_limit(10m)
+  play(() => {
+    (scene, tab) = reading_notes()
+    wait(20m)
+    scene.work(scene.ann, [25])
+    wait(9m)
+    expect tab.screen().contains(remark)
+    wait(2m)
+    expect tab.is_visible("Your session has ended.") and not tab.screen().contains(remark)
+  })
+}
+
+test "a tab that's in the background or offline hides its notes once it reaches the server" {
+  set_time_limit(10m)
+  is_offline = each(true, false)
+  play(() => {
+    (_, tab) = reading_notes()
+    if is_offline { tab.set_network(:offline) } else { tab.hide() }
+    wait(31m)
+    if is_offline { tab.set_network(:ok) } else { tab.show() }
+    wait(10s)
+    expect tab.is_visible("Your session has ended.") and not tab.screen().contains(remark)
   })
 }

@@ -71,6 +71,9 @@ pub const store_options: saved_state.Options = saved_state.Options {
   members: members.Options {
     token_transport: :cookie,
     names: :confirmed_emails,
+    // Crews share computers with their supervisors, and may not sign out.
+    idle_timeout: 30m,
+    lifetime: 12h,
     // So that an admin who leaves can be removed by another. Any admin can then demote or disable
     // the rest.
     top_role: Role.admin.rank(),
