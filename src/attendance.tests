@@ -7,7 +7,7 @@ import ./main { play }
 import ./notes
 import ./trials
 import ./scenes {
-  Scene, answer, february, handler, march, planned_trial, running_trial, usual_terms,
+  Scene, answer, february, handler, march, planned_trial, running_trial, usual_terms, worked_trial,
 }
 
 with scenarios
@@ -116,5 +116,26 @@ test "a tick survives a lost reply, and goes back if it can't be saved" with tes
     wait(1m)
     expect tab.is_checked("ann worked") and not tab.is_checked("bo worked")
     expect workers_on(scene, march(1)) == ["ann"]
+  })
+}
+
+// ## Tick everyone
+
+test "ticking everyone asks first if the roll has been taken, and not if it's empty"
+    with test_tabs {
+  play(() => {
+    scene = worked_trial()
+    tab = scene.open(scene.sue, "/days/2027-02-24")
+    tab.click("Tick everyone")
+    expect tab.is_visible("Add 1 handler to this day's roll?")
+    tab.click("Cancel")
+    expect tab.is_visible("2 of 3 worked") and workers_on(scene, february(24)) == ["bo", "cy"]
+    tab.click("Tick everyone")
+    tab.click("Add them")
+    expect tab.is_visible("3 of 3 worked")
+
+    tab.visit("/trials/{scene.id}/days/2027-03-01")
+    tab.click("Tick everyone")
+    expect tab.is_visible("3 of 3 worked")
   })
 }
