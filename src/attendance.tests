@@ -2,6 +2,7 @@ import tasks
 import test_tabs { css }
 import server/scenarios { wait }
 import ../share/terms { Terms }
+import ./account { signed_in }
 import ./crew
 import ./main { play }
 import ./notes
@@ -137,5 +138,61 @@ test "ticking everyone asks first if the roll has been taken, and not if it's em
     tab.visit("/trials/{scene.id}/days/2027-03-01")
     tab.click("Tick everyone")
     expect tab.is_visible("3 of 3 worked")
+  })
+}
+
+test "whoever is ticked, and however far behind the page is, nobody is added to a roll unasked"
+    with test_tabs {
+  set_time_limit(10m)
+  (is_ticked, is_behind) =
+    ([each(false, true), each(false, true), each(false, true)], each(false, true))
+  play(() => {
+    scene = running_trial()
+    tab = scene.open(scene.sue, "/days/2027-03-01")
+    if is_behind { tab.set_network(:offline) }
+    for i, member in [scene.ann, scene.bo, scene.cy] {
+      if is_ticked[i] { scene.sue.send(scene.tick(member, march(1))) }
+    }
+
+    wait(3s)
+    before = workers_on(scene, march(1))
+    expect tab.is_visible("{if is_behind { 0 } else { before.size }} of 3 worked")
+    tab.click("Tick everyone")
+    tab.set_network(:ok)
+    wait(10s)
+    if before.size is 1 | 2 {
+      expect workers_on(scene, march(1)) == before
+      adding = if before.size == 1 { "2 handlers" } else { "1 handler" }
+      expect tab.is_visible("Add {adding} to this day's roll?")
+      tab.click("Add them")
+    }
+
+    expect workers_on(scene, march(1)) == ["ann", "bo", "cy"]
+  })
+}
+
+test "a tick that's still on its way counts as a roll that has been taken" with test_tabs {
+  play(() => {
+    scene = running_trial()
+    tab = scene.open(scene.sue, "/days/2027-03-01")
+    tab.set_network(:late_request(3s))
+    tab.click("ann worked")
+    tab.click("Tick everyone")
+    wait(5s)
+    expect workers_on(scene, march(1)) == ["ann"]
+    expect tab.is_visible("Add 2 handlers to this day's roll?")
+  })
+}
+
+test "agreeing adds only those who were counted, whatever another supervisor has done since"
+    with test_tabs {
+  play(() => {
+    scene = worked_trial()
+    tab = scene.open(scene.sue, "/days/2027-02-24")
+    tab.click("Tick everyone")
+    signed_in("admin").send(scene.tick(scene.cy, february(24), has_worked: false))
+    wait(3s)
+    tab.click("Add them")
+    expect workers_on(scene, february(24)) == ["ann", "bo"]
   })
 }
