@@ -3,7 +3,6 @@
 ## Open questions about the spec
 - **Should an early close wait for a disabled voter?** The owner says that one "doesn't hold up the ballot". We take that to mean its opening, and keep rule 9: they may yet be enabled, so the ballot runs to its deadline unless they vote.
 - **Is it all right that the list of disabled voters lets people guess?** Someone who stayed disabled can't have voted, so in a small ballot the turnout may show who did. The owner asked for the list, so it's shown. The crew isn't told whether anyone on it has been enabled since.
-- **Should "Tick everyone" ask first?** Today one press replaces a roll that has already been taken, with no undo. "Clear" does ask.
 - **Who ends the ballot?** The spec doesn't say. It has a deadline. But once everyone has voted, a supervisor can close it at a moment that suits them, and the page doesn't warn a voter who meant to change their vote. The alternative is always to wait for the deadline.
 
 ## Rules that must always hold
@@ -45,6 +44,7 @@
 - The supervisor picks the crew, has the last word on attendance, and chooses when to open the ballot. The crew can see all of that, but can't overrule it.
 - Dates go by the trial's time zone. Past dates can be planned and recorded. A date is shown with its year unless that's this year.
 - Up to 92 days are planned at a time. A day that anyone is recorded on can't change its pattern or be taken out.
+- When some of the crew are ticked and some aren't, "Tick everyone" asks first, and says how many it would add. It adds only those, and cancelling changes nothing. On an empty roll it doesn't ask.
 - Only handlers are put on a crew, and that includes those who haven't accepted an invitation yet. One who is promoted later stays a handler in that trial.
 - If two on a crew have the same name, whatever its case, accents or spacing, supervisors see each with their email address. The crew sees only the names.
 - A handler with a day on record can't be taken off the crew. One who is taken off can't see the trial, or their notes on it, unless they're put back.

@@ -81,14 +81,27 @@ view Workers(lines: [RollLine], addresses: Map<Text, Text>) {
 }
 
 view RollCall(id: Str, roll: Roll, addresses: Map<Text, Text>) {
-  fn record_all(has_worked: Bool) {
-    everyone = roll.lines.map(line => line.id)
-    await Server.attendance.record(id, roll.date, roll.pattern, everyone, has_worked)
+  // This reads the roll afresh, since the one that's drawn may lack the latest ticks.
+  fn tick_everyone() {
+    (date, pattern) = (roll.date, roll.pattern)
+    latest = await Server.attendance.roll(id, date)
+    absent = latest.lines.filter(line => not line.has_worked).map(line => line.id)
+    if 0 < absent.size < latest.lines.size {
+      is_sure = await dialog.confirm(
+        "Add {absent.size.with_noun("handler", "handlers")} to this day's roll?",
+        detail: "It has already been taken. The whole crew will be recorded as working.",
+        accept: "Add them",
+      )
+      if not is_sure { return }
+    }
+
+    await Server.attendance.record(id, date, pattern, absent, true)
   }
 
   fn ask_to_clear() {
     if await dialog.confirm("Clear this day's roll?", accept: "Clear it", is_destructive: true) {
-      await record_all(false)
+      everyone = roll.lines.map(line => line.id)
+      await Server.attendance.record(id, roll.date, roll.pattern, everyone, false)
     }
   }
 
@@ -98,7 +111,7 @@ view RollCall(id: Str, roll: Roll, addresses: Map<Text, Text>) {
     }
   </div>
   <div class="row">
-    <button on.click={await record_all(true)}>"Tick everyone"</button>
+    <button on.click={await tick_everyone()}>"Tick everyone"</button>
     <button class="ghost" on.click={await ask_to_clear()}>"Clear"</button>
     <span class="muted end">"Each tick is saved as you make it."</span>
   </div>
