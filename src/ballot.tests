@@ -222,3 +222,15 @@ test "a tick that arrives after the ballot has opened is taken back, with the re
     expect tab.texts(css(".roll .name")) == ["ann", "bo"]
   })
 }
+
+const early_close = "A supervisor can close it as soon as everyone has voted."
+
+test "a voter is told that they can change their vote, and that the ballot may close early"
+    with test_tabs {
+  play(() => {
+    scene = voting_trial()
+    tab = scene.open(scene.ann.client, "/ballot")
+    tab.click("Vote for the new pattern")
+    expect tab.has_text(css("main"), "You can change that until the ballot closes. {early_close}")
+  })
+}
