@@ -234,3 +234,19 @@ test "a voter is told that they can change their vote, and that the ballot may c
     expect tab.has_text(css("main"), "You can change that until the ballot closes. {early_close}")
   })
 }
+
+test "no screen speaks to a voter of a change without warning of an early close" with test_tabs {
+  has_voted = each(false, true)
+  play(() => {
+    scene = voting_trial()
+    if has_voted { scene.vote(scene.ann, :new) }
+    tab = scene.ann.client.open_tab("/")
+    screens = ["", "/days", "/days/2027-02-22", "/crew", "/notes", "/ballot"]
+    for address in screens.map(screen => "/trials/{scene.id}{screen}") + ["/"] {
+      tab.visit(address)
+      shown = tab.screen()
+      expect (address, shown.lower_ascii().contains("change"))
+        == (address, shown.contains(early_close))
+    }
+  })
+}
