@@ -3,7 +3,6 @@
 ## Open questions about the spec
 - **Should an early close wait for a disabled voter?** The owner says that one "doesn't hold up the ballot". We take that to mean its opening, and keep rule 9: they may yet be enabled, so the ballot runs to its deadline unless they vote.
 - **Is it all right that the list of disabled voters lets people guess?** Someone who stayed disabled can't have voted, so in a small ballot the turnout may show who did. The owner asked for the list, so it's shown. The crew isn't told whether anyone on it has been enabled since.
-- **Who ends the ballot?** The spec doesn't say. It has a deadline. But once everyone has voted, a supervisor can close it at a moment that suits them, and the page doesn't warn a voter who meant to change their vote. The alternative is always to wait for the deadline.
 
 ## Rules that must always hold
 
@@ -56,7 +55,8 @@
 - While a report is unanswered, its day can't be taken out or its sender taken off the crew, and the supervisor is told to answer it first. A stretch that includes the day is refused whole. The day's pattern can still change, and the trial can be called off.
 - A report whose day or sender was taken out under an earlier release holds nothing up, unless they're put back.
 - A ballot needs at least one qualified handler, and can open while planned days remain. Its last day is from tomorrow to 30 days ahead.
-- A vote can be changed until the ballot closes, but not withdrawn. The turnout is shown as a number, with no names.
+- A vote can be changed until the ballot closes, but not withdrawn. Wherever a voter is told so, they're also told that a supervisor can close it as soon as everyone has voted.
+- The turnout is shown as a number, with no names.
 - While a ballot is open, a voter's role can still be changed, and anyone can be enabled. The owner of a stolen account resets its password, and votes again.
 - There's no quorum. One vote to none adopts the new pattern, and no votes at all is a tie.
 - A ballot's totals are shown however small it is. If everyone votes the same way, they show how each of them voted.

@@ -93,6 +93,7 @@ view BallotPaper(trial: Summary, my_vote: Pattern?) {
       if my_vote is some(choice) {
         <b>"You voted for the {choice.name} pattern."</b>
         " You can change that until the ballot closes."
+        " A supervisor can close it as soon as everyone has voted."
       } else {
         "Choose one to cast your vote. Nobody else is shown your choice."
       }
