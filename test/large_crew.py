@@ -88,6 +88,7 @@ with tempfile.TemporaryDirectory() as folder:
         trial, crew = start_trial(admin)
         work_every_day(admin, trial, crew)
         next_week = str(datetime.date.today() + datetime.timedelta(7))
+        admin.call("people/set_disabled", id=crew[-1], is_disabled=True)
         admin.call("ballot/open", id=trial, voter_ids=crew[DAYS_NEEDED:], last_day=next_week)
 
     with admin_of_server(folder) as admin:
@@ -95,4 +96,6 @@ with tempfile.TemporaryDirectory() as folder:
         listed = admin.call("crew/list", id=trial)
         print(f"The crew was listed in {1000 * (time.monotonic() - began):.0f} ms.")
         assert [handler["id"] for handler in listed if handler["qualifies"]] == crew[DAYS_NEEDED:]
-        assert admin.call("trials/one", id=trial)["is_locked"]
+        summary = admin.call("trials/one", id=trial)
+        assert summary["is_locked"]
+        assert [voter["id"] for voter in summary["disabled_voters"]] == crew[-1:]
