@@ -31,7 +31,7 @@
 11. The new pattern wins only with more votes than the old one. A tie keeps the old one.
 12. Nobody is shown another's vote, or any totals before the ballot closes.
 13. From a ballot's opening to its close, nobody who qualified for it is disabled, unless they already were and everyone in the trial is shown so. That list never changes.
-14. Nobody learns who has voted, or how, from that list or from being refused when they disable someone.
+14. Neither that list nor a refusal to disable someone says who has voted, or how.
 
 ### Notes
 15. Only its author can read, change or delete a note. Nobody else is shown that it exists.
@@ -48,6 +48,7 @@
 - If two on a crew have the same name, whatever its case, accents or spacing, supervisors see each with their email address. The crew sees only the names.
 - A handler with a day on record can't be taken off the crew. One who is taken off can't see the trial, or their notes on it, unless they're put back.
 - Inviting someone again sends a new link, and saves the name that's typed. If they're on the crew of a locked trial, or of one that the inviter is on too, they keep their name.
+- An invitation's link lasts a week, and only a supervisor or an admin can send another.
 - An invitation can't be withdrawn from someone who is on a crew.
 - A handler who is disabled, or hasn't accepted their invitation, still counts as qualified if they have the days. The supervisor's check names them and says which, and the ballot can open.
 - Everyone in the trial sees "Disabled when the ballot opened:" with the names of the voters who were, during the ballot and beside the result. Nothing is shown if there are none, or if the ballot opened before such lists were kept.

@@ -14,7 +14,7 @@ NOTES.md has the rules, and the questions that the spec leaves open.
 
 Open http://127.0.0.1:8081, sign in, invite people under People, and set up a trial. With no mail settings, invitations and codes are printed instead of sent. This and `stet test` need Node 22.15 or later.
 
-Anyone can join as a handler, but sees no trial until they're put on its crew. Admins give roles, and can demote or disable each other.
+Anyone can join as a handler, but sees no trial until they're put on its crew. Admins give roles, and can demote or disable each other. Nobody who qualified for a ballot can be disabled while it's open.
 
 ## What's proved, and what's only tested
 
@@ -29,7 +29,9 @@ These hold for every mutation and job, including any that's added later, and are
 | The terms are fixed once a trial starts. A trial never goes back a stage, and its deadline and result never change. | The table of forward moves is only tested, for every pair of stages. |
 | Only a supervisor who isn't on the crew changes a trial or its attendance, apart from closing a ballot whose time is up. | Who may give roles, invite and disable people is only tested. |
 | Nobody is recorded on a day that hasn't begun. A day that anyone is recorded on keeps its pattern. | Working out the date at the airport is only tested, both east and west of UTC. |
-| A ballot doesn't open while a report is unanswered, or close early while someone who qualified hasn't voted. | A report stops counting if its day or its sender is taken out of the trial. That the deadline is still to come when a ballot opens is checked on every save, and not proved. |
+| While a report is unanswered, it isn't removed, and its day and its sender stay in the trial. | That other days and handlers can still be taken out, and what the supervisor is told, are only tested. |
+| The change that opens a ballot lists just the qualified handlers who are disabled, and no other changes that list. | A ballot that opened before these lists were kept has an empty one. |
+| A ballot doesn't open while a report is unanswered, or close early while someone who qualified hasn't voted. | A report doesn't count if an earlier release took its day or its sender out of the trial. That the deadline is still to come when a ballot opens is checked on every save, and not proved. |
 | Each vote is cast by its owner, who qualified, before the ballot closes. They have one at most, and nobody removes it. | |
 | The result gives each pattern exactly the votes that are saved for it in that trial, and they add up to the turnout. | |
 | Only its author changes or deletes a note. | |
@@ -42,9 +44,10 @@ These are about particular functions, so a new export needs claims of its own.
 | Proved | Only tested |
 |-|-|
 | A handler qualifies exactly when they're on the crew and are recorded on the agreed number of distinct dates under each pattern. No date counts for both. | |
-| The crew's list says just who qualifies. A trial's summary has the saved result, and counts each qualified handler once. | That the crew is sent these at all, and has each of its trials listed. The other figures that are sent, such as the days worked, the roll and the turnout. |
+| The crew's list says just who qualifies. A trial's summary has the saved result and list of disabled voters, and counts each qualified handler once. | That the crew is sent these at all, and has each of its trials listed. The other figures that are sent, such as the days worked, the roll and the turnout. The names on that list, and the supervisor's check before a ballot. |
+| No call disables someone while a ballot that they qualified for is open, and the compiler checks that no other code disables an account. The check for that refuses just those people, whatever the votes. | That it refuses them all in the same words, and that an admin can disable anyone else. |
 | A tick or an untick changes just the named handlers on the named day. A vote is saved as the choice that was made, and changes nothing else. | That planning gives each day the pattern that was chosen. |
-| A tick, a vote, a report and an early close are each accepted exactly when they're allowed. | That other fair calls are accepted, such as opening a ballot or saving a note. That a voter can sign in, which an admin can prevent. |
+| A tick, a vote, a report and an early close are each accepted exactly when they're allowed. | That other fair calls are accepted, such as opening a ballot or saving a note. That a voter can sign in, which they can't if they were disabled before the ballot opened or haven't accepted their invitation. |
 | A ballot's deadline is the first instant after its chosen last day at the airport, whatever the clocks do, in the years 1 to 9997. The closing job closes a ballot whose time is up. | Which last days may be chosen, and that the job runs on time. |
 | Saving or deleting a note, or sending or declining a report, changes nothing else. So a note can't affect who qualifies. | That a note is saved as it was typed. |
 | The new pattern wins only with more votes than the old. | |
@@ -64,7 +67,7 @@ The compiler also checks that a note or a vote is opened only for its owner, or 
 
 A few mutations are only ever refused in those tests' scenes, so their success isn't compared. `stet test` names them.
 
-Neither the proofs nor the tests cover timing. Someone who watches the turnout can tell when a vote was cast, and a crew whose ballot is held up may guess that there's a report.
+Neither the proofs nor the tests cover timing. Someone who watches the turnout can tell when a vote was cast, and a crew whose ballot is held up may guess that there's a report. A voter who stays disabled can't vote, so in a small ballot, the list of those narrows down who did.
 
 Nothing is proved about how the page draws what it's sent. Tests read back its figures, names and dates, and also try races, lost replies, crashes, a ballot of twelve and a crew of 200.
 
@@ -73,7 +76,7 @@ Notes and votes are hidden from the app's other users, admins included. They are
 ### Shared computers
 A session ends 30 minutes after it was last used, and in any case 12 hours after signing in. That's only tested. Until then, the next person at the computer can read a handler's notes and change their vote, so sign out.
 
-Opening a screen, saving, or coming back to the tab or to the network counts as use. Typing doesn't, and nor does leaving a page open. When its session ends, an open page hides its screen behind a sign-in form, with these limits:
+Opening a screen or saving counts as use. Typing doesn't, and nor does leaving a page open. When its session ends, an open page hides its screen behind a sign-in form, with these limits:
 - It has to hear that from the server. While it's offline or the server is down, it goes on showing what it had, and a tab in the background shows that for a moment when it's brought back.
 - The screen is hidden and not erased, so that its owner can sign in and carry on. The browser's developer tools can still read it until the tab is reloaded or closed.
 

@@ -91,7 +91,8 @@ export mutation set_role(staff: Staff, edit _db: State, edit tx: Tx, id: Text, r
   members.set_role(edit tx, id, role.rank(), members.as_staff(staff), database)
 }
 
-// For someone who has left. They're signed out and can't sign in, and their rows stay.
+// For someone who has left. They're signed out and can't sign in, and their rows stay. That would
+// take away a vote, so it waits for any ballot that they qualified for.
 export mutation set_disabled(
   staff: Staff,
   edit db: State,
