@@ -3,6 +3,7 @@ import calls
 import time { Date }
 import server/backend { Tx, User }
 import ../share/pattern { Pattern }
+import ../share/team { main_team }
 import ./access
 import ./account
 import ./state { State }
@@ -13,14 +14,14 @@ pub data Roll { date: Date, pattern: Pattern, lines: List<RollLine> }
 export query roll(user: User, db: State, id: Text, date: Date) -> Roll {
   trial = access.visit(db, user, id).trial
   day = db.day(id, date)
-  lines = trial.crew.map(handler_id => RollLine {
+  lines = trial.crew.keys().map(handler_id => RollLine {
     id: handler_id,
     name: account.name_of(db, handler_id),
     is_me: handler_id == user.id,
     has_worked: day.workers.has(handler_id),
   })
 
-  Roll { date, pattern: day.pattern, lines }
+  Roll { date, pattern: day.checked_pattern(main_team), lines }
 }
 
 // This changes only the handlers that it names, so two supervisors can take one roll at once.
@@ -39,7 +40,7 @@ export mutation record(
       and access.may_run(saved, tx)
       and saved.stage is :running
       and date <= saved.today(tx.now)
-      and (old db).days.row((id, date))?.pattern == pattern
+      and (old db).days.row((id, date))?.pattern_for(main_team) == pattern
       and every named in handler_ids { saved.crew.has(named) })
 
   // The named handlers are ticked or unticked, and nobody else is.
@@ -50,8 +51,8 @@ export mutation record(
     }
   }
 
-  // The day keeps its pattern, and no other day, trial or table changes.
-  claim db.days.row((id, date))?.pattern == (old db).days.row((id, date))?.pattern
+  // The day keeps its patterns, and no other day, trial or table changes.
+  claim db.days.row((id, date))?.patterns == (old db).days.row((id, date))?.patterns
   claim db.days.differs_only_at((old db).days, (id, date))
   claim identical(db, State { ..old db, days: db.days })
 
@@ -59,9 +60,10 @@ export mutation record(
   trial.check_running()
   trial.check_has_begun(date, tx.now)
   var day = db.day(id, date)
-  if day.pattern != pattern {
+  planned = day.checked_pattern(main_team)
+  if planned != pattern {
     fail calls.invalid(
-      "That day has been changed to the {day.pattern.name} pattern. Check it, and try again."
+      "That day has been changed to the {planned.name} pattern. Check it, and try again."
     )
   }
 

@@ -3,9 +3,11 @@ import calls
 import fields
 import server/backend { Tx, User }
 import ../share/pattern { Counts }
+import ../share/team { main_team }
 import ./access
 import ./account
 import ./roles { Role }
+import ./placement { Placement }
 import ./qualifying { Record }
 import ./reports
 import ./state { State }
@@ -26,7 +28,7 @@ export query list(user: User, db: State, id: Text) -> List<Handler> {
 
   trial = access.visit(db, user, id).trial
   record = Record(db, id, trial)
-  trial.crew.map(handler_id => Handler {
+  trial.crew.keys().map(handler_id => Handler {
     id: handler_id,
     name: account.name_of(db, handler_id),
     is_me: handler_id == user.id,
@@ -40,13 +42,13 @@ export mutation add(edit db: State, edit tx: Tx, id: Text, handler_ids: List<Tex
   trial.check_unlocked()
   spec earlier = trial.crew
   for handler_id in handler_ids {
-    invariant every member_id in earlier { trial.crew.has(member_id) }
+    invariant every member_id, placement in earlier { trial.crew.get(member_id) == placement }
 
     if tx.members.get(handler_id)?.role != Role.handler.rank() {
       fail calls.invalid("Only handlers can be put on a crew.")
     }
 
-    trial.crew.add(handler_id)
+    if not trial.crew.has(handler_id) { trial.crew[handler_id] = Placement { first: main_team } }
   }
 
   db.trials.put(id, trial)

@@ -12,7 +12,7 @@ export query addresses(user: User, id: Text) -> Map<Text, Text> {
   if not visit.may_see_addresses() { return Map() }
 
   var by_name = Map<Text, List<Text>>()
-  for handler_id in visit.trial.crew {
+  for handler_id, _ in visit.trial.crew {
     by_name.get_or_insert(reading(account.name_of(db, handler_id)), []).push(handler_id)
   }
 

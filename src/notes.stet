@@ -8,15 +8,15 @@ import ../share/note { Note }
 import ../share/pattern { Pattern }
 import ./access
 import ./state { State }
-import ./trial { Day }
+import ./trial { Day, Trial }
 
-// `pattern` is none for a day that was taken out of the trial after its note was written.
+// `pattern` is none for a date that stopped being one of their days after its note was written.
 pub data Entry { key date: Date, pattern: Pattern?, i_worked: Bool = false, note: Note? = none }
 
-// Every trial day so far, and any other that has a note, newest first.
+// Each of the handler's own days so far, and any other that has a note, newest first.
 export query diary(user: User, now: Now, db: State, id: Text) -> List<Entry> {
-  today = access.crewed(db, user.id, id).today(now)
-  diary_from(db.days_of(id), written_by(db, user.id, id), user, today)
+  trial = access.crewed(db, user.id, id)
+  diary_from(trial, db.days_of(id), written_by(db, user.id, id), user, trial.today(now))
 }
 
 pub type NoteRow = ((Text, Text, Date), Private<Note>)
@@ -39,6 +39,7 @@ pub fn written_by(db: State, author_id: Text, id: Text) -> List<NoteRow> {
 }
 
 fn diary_from(
+  trial: Trial,
   days: [((Text, Date), Day)],
   notes: [NoteRow],
   user: User,
@@ -46,7 +47,8 @@ fn diary_from(
 ) -> List<Entry> {
   var entries = Map<Date, Entry>()
   for ((_, date), day) in days {
-    entries[date] = Entry { date, pattern: day.pattern, i_worked: day.workers.has(user.id) }
+    pattern = day.pattern_for(trial.team_of(user.id, date)) else continue
+    entries[date] = Entry { date, pattern, i_worked: day.workers.has(user.id) }
   }
 
   for (key, stored) in notes {
@@ -84,7 +86,7 @@ export mutation save(
   trial = access.crewed(db, tx.user_id, id)
   saved = own_note(db, user, id, date)
   if saved is none {
-    _ = db.day(id, date)
+    _ = db.day(id, date).checked_pattern(trial.team_of(tx.user_id, date))
     trial.check_has_begun(date, tx.now)
   }
 

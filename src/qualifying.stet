@@ -13,13 +13,19 @@ pub fn Record.new(db: State, trial_id: Text, trial: Trial) -> Record {
   Record { trial, days: db.days_of(trial_id) }
 }
 
+// A tick counts under the pattern of the team that the handler is in on that date.
+fn Record.counts(self, date: Date, day: Day, handler_id: Str, pattern: Pattern) -> Bool {
+  day.workers.has(handler_id) and day.pattern_for(@trial.team_of(handler_id, date)) == pattern
+}
+
 fn Record.dates_worked(self, handler_id: Str, pattern: Pattern) -> Set<Date> {
   claim every date: Date {
-    result.has(date)
-      == any row in @days { row.0.1 == date and row.1.counts_for(handler_id, pattern) }
+    result.has(date) == any row in @days {
+      row.0.1 == date and @counts(date, row.1, handler_id, pattern)
+    }
   }
 
-  Set.of(@days.filter_map(((key, day)) => if day.counts_for(handler_id, pattern) {
+  Set.of(@days.filter_map(((key, day)) => if @counts(key.1, day, handler_id, pattern) {
     some(key.1)
   } else {
     none
@@ -51,7 +57,8 @@ pub fn Record.voters(self) -> List<Text> {
   @trial.crew.keys().filter(id => @qualifies(id))
 }
 
-// The dates that count are just those on which this trial has the handler working that pattern.
+// The dates that count are just those on which the handler is recorded, and their team had that
+// pattern.
 pub proof fn counts_the_recorded_dates(
   db: State,
   trial_id: Text,
@@ -62,7 +69,8 @@ pub proof fn counts_the_recorded_dates(
 ) {
   claim Record(db, trial_id, trial).dates_worked(handler_id, pattern).has(date)
     == (db.days.row((trial_id, date)) is some(day)
-      and day.pattern == pattern
+      and trial.crew.get(handler_id) is some(placement)
+      and day.patterns.get(placement.team_on(date)) == pattern
       and day.workers.has(handler_id))
 }
 

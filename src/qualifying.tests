@@ -2,7 +2,7 @@ import test_tabs { css }
 import server/scenarios
 import ../share/terms { Terms }
 import ./main { play }
-import ./scenes { february, running_trial, usual_terms }
+import ./scenes { february, one_team, running_trial, usual_terms, worked }
 
 type FewDays = Int where 1 <= it <= 3
 type DayOfMonth = Int where 1 <= it <= 12
@@ -13,10 +13,7 @@ test "qualifying agrees with a paper calendar" (entries: List<Entry>, needed: Fe
   for entry in entries {
     trial_id = if entry.is_this_trial { "t" } else { "t2" }
     workers: List<Text> = if entry.ann_worked { ["ann", "bo"] } else { ["bo"] }
-    db.days.put((trial_id, february(entry.day)), Day {
-      pattern: entry.pattern,
-      workers: Set.of(workers),
-    })
+    db.days.put((trial_id, february(entry.day)), worked(entry.pattern, workers))
 
     if entry.is_this_trial {
       paper[entry.day] = if not entry.ann_worked {
@@ -30,7 +27,7 @@ test "qualifying agrees with a paper calendar" (entries: List<Entry>, needed: Fe
   }
 
   terms = Terms { ..usual_terms, days_needed: needed }
-  record = Record(db, "t", Trial { terms, crew: Set.of<Text>(["ann"]) })
+  record = Record(db, "t", Trial { terms, crew: one_team(["ann"]) })
   (old_days, new_days) = (paper.count(mark => mark == 'o'), paper.count(mark => mark == 'n'))
   expect record.days_worked("ann") == Counts { old: old_days, new: new_days }
   expect record.qualifies("ann") == (old_days >= needed and new_days >= needed)

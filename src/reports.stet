@@ -4,6 +4,7 @@ import calls
 import time { Date }
 import server/backend { Tx, User }
 import ../share/pattern { Pattern }
+import ../share/team { TeamId }
 import ./access { Visit }
 import ./account
 import ./state { Days, State }
@@ -20,8 +21,8 @@ pub data MissingDay {
 // A report is accepted by ticking the day, so it comes back if that tick is taken away.
 fn is_still_missing(days: Days, trial: Trial, key: (Text, Date, Text)) -> Bool {
   (id, date, handler_id) = key
-  trial.crew.has(handler_id)
-    and days.get((id, date)) is some(day)
+  days.get((id, date)) is some(day)
+    and day.pattern_for(trial.team_of(handler_id, date)) is not none
     and not day.workers.has(handler_id)
 }
 
@@ -34,10 +35,16 @@ pub fn are_all_answered(db: State, id: Text, trial: Trial) -> Bool {
   sent.all(((key, report)) => report is :declined or not is_still_missing(db.days, trial, key))
 }
 
-pub fn has_unanswered_on(db: State, id: Text, trial: Trial, date: Date) -> Bool {
-  claim result == any handler_id: Text { awaits_answer(db, id, trial, date, handler_id) }
+pub fn has_unanswered_on(db: State, id: Text, trial: Trial, date: Date, teams: [TeamId]) -> Bool {
+  claim result == any handler_id: Text {
+    awaits_answer(db, id, trial, date, handler_id)
+      and trial.team_of(handler_id, date) is some(team)
+      and teams.has(team)
+  }
 
-  trial.crew.keys().any(handler_id => is_unanswered(db, trial, (id, date, handler_id)))
+  trial.crew.any((handler_id, placement) => {
+    teams.has(placement.team_on(date)) and is_unanswered(db, trial, (id, date, handler_id))
+  })
 }
 
 pub fn has_unanswered_from(db: State, id: Text, trial: Trial, handler_id: Text) -> Bool {
@@ -54,8 +61,9 @@ fn is_unanswered(db: State, trial: Trial, key: (Text, Date, Text)) -> Bool {
 // This doesn't call `is_still_missing`, so that a slip there can't change the rule too.
 spec fn awaits_answer(db: State, id: Text, trial: Trial, date: Date, handler_id: Text) -> Bool {
   db.reports.row((id, date, handler_id)) is some(:sent)
-    and trial.crew.has(handler_id)
+    and trial.crew.get(handler_id) is some(placement)
     and db.days.row((id, date)) is some(day)
+    and day.patterns.has(placement.team_on(date))
     and not day.workers.has(handler_id)
 }
 
@@ -64,7 +72,8 @@ export query list(user: User, db: State, id: Text) -> List<MissingDay> {
   missing = still_missing(visible_to(db, visit), db.days, visit.trial)
   missing.map((((_, date, handler_id), report)) => MissingDay {
     date,
-    pattern: db.days.get((id, date))?.pattern else panic("a missing day is a trial day"),
+    pattern: db.days.get((id, date))?.pattern_for(visit.trial.team_of(handler_id, date))
+      else panic("a missing day is one of the handler's own"),
     handler_id,
     name: account.name_of(db, handler_id),
     is_declined: report is :declined,
@@ -103,6 +112,7 @@ export mutation send(edit db: State, edit tx: Tx, id: Text, date: Date) {
       and saved.stage is :running
       and date <= saved.today(tx.now)
       and (old db).days.row((id, date)) is some(day)
+      and day.pattern_for(saved.team_of(tx.user_id, date)) is not none
       and not day.workers.has(tx.user_id)
       and (old db).reports.row((id, date, tx.user_id)) is none)
 
@@ -116,9 +126,9 @@ export mutation send(edit db: State, edit tx: Tx, id: Text, date: Date) {
   trial = access.crewed(db, tx.user_id, id)
   trial.check_running()
   trial.check_has_begun(date, tx.now)
-  if db.day(id, date).workers.has(tx.user_id) {
-    fail calls.invalid("That day is already on your record.")
-  }
+  reported = db.day(id, date)
+  _ = reported.checked_pattern(trial.team_of(tx.user_id, date))
+  if reported.workers.has(tx.user_id) { fail calls.invalid("That day is already on your record.") }
 
   // Otherwise one person could hold up the ballot for ever.
   if db.reports.has((id, date, tx.user_id)) {

@@ -1,11 +1,11 @@
 import tasks
 import test_tabs { css }
 import server/scenarios { becomes_true }
+import ../share/team { main_team }
 import ./crew
 import ./days
 import ./main { play }
-import ./scenes { answer, february, handler, march, usual_terms, worked_trial }
-import ./trial { Day }
+import ./scenes { answer, february, handler, march, one_team, usual_terms, worked, worked_trial }
 import ./trials
 
 with scenarios
@@ -172,10 +172,10 @@ test "if a report races the removal of its day or its sender, only one of them i
 // No supervisor is shown such a report, so waiting for its answer would be a dead end.
 test "a report that lost its day or its sender under an earlier release holds nothing up" {
   var db = State {}
-  trial = Trial { terms: usual_terms, crew: Set.of<Text>(["ann"]), stage: :running }
-  db.days.put(("t", march(1)), Day { pattern: :new })
+  trial = Trial { terms: usual_terms, crew: one_team(["ann"]), stage: :running }
+  db.days.put(("t", march(1)), worked(:new, []))
   db.reports.put(("t", march(1), "bo"), :sent)
   db.reports.put(("t", february(28), "ann"), :sent)
-  expect not has_unanswered_on(db, "t", trial, march(1))
+  expect not has_unanswered_on(db, "t", trial, march(1), [main_team])
   expect not has_unanswered_from(db, "t", trial, "ann")
 }

@@ -8,6 +8,7 @@ import ./qualifying { Record }
 import ./reports
 import ./roles { Role }
 import ./state { State }
+import ./trial { Day }
 
 // Nobody runs a trial that they could vote in, even if they've been promoted since it began.
 fn is_by_supervisor(state: State, tx: Tx, trial_id: Str) -> Bool {
@@ -69,18 +70,21 @@ pub fn recorded_names_stay(before: State, after: State, tx: Tx) -> Bool {
 
 // Otherwise a handler would be credited with a pattern that they never worked.
 pub fn worked_days_keep_their_pattern(before: State, after: State) -> Bool {
-  after.days.all_changes(before.days, (_, old_day, new_day) => {
+  after.days.all_changes(before.days, (key, old_day, new_day) => {
     previous = old_day else return true
-    previous.workers.is_empty() or new_day?.pattern == previous.pattern
+    trial = before.trials.get(key.0) else return false
+    previous.keeps_patterns_in(new_day else Day {}, trial, key.1)
   })
 }
 
 pub fn no_work_in_advance(before: State, after: State, tx: Tx) -> Bool {
-  after.days.all_changes(before.days, (key, _, new_day) => {
+  after.days.all_changes(before.days, (key, old_day, new_day) => {
     (trial_id, date) = key
     day = new_day else return true
     trial = before.trials.get(trial_id) else return false
-    day.workers.is_empty() or (trial.stage is :running and date <= trial.today(tx.now))
+    day.workers.is_empty()
+      or day.workers == old_day?.workers
+      or (trial.stage is :running and date <= trial.today(tx.now))
   })
 }
 
@@ -105,11 +109,13 @@ pub fn reports_are_heard(before: State, after: State, tx: Tx) -> Bool {
 
 // A report would go away with its day or its sender, so both stay until it's answered.
 pub fn unanswered_reports_stay(before: State, after: State) -> Bool {
-  keeps_days = after.days.all_changes(before.days, (key, _, new_day) => {
+  keeps_days = after.days.all_changes(before.days, (key, old_day, new_day) => {
     (id, date) = key
-    if new_day is not none { return true }
+    previous = old_day else return true
+    losing = previous.patterns.keys().filter(team => new_day?.pattern_for(team) is none)
+    if losing.is_empty() { return true }
     trial = before.trials.get(id) else return true
-    not reports.has_unanswered_on(before, id, trial, date)
+    not reports.has_unanswered_on(before, id, trial, date, losing)
   })
 
   keeps_senders = after.trials.all_changes(before.trials, (id, old_trial, new_trial) => {

@@ -5,9 +5,12 @@ import time { Date }
 import server/scenarios { TestClient }
 import ../share/note { Note }
 import ../share/pattern { Pattern }
+import ../share/team { main_team }
 import ../share/terms { Roster, Terms }
 import ./account { signed_in }
 import ./people { invited }
+import ./placement { Placement }
+import ./trial { Day }
 import ./trials
 import ./crew
 import ./days
@@ -25,6 +28,15 @@ pub const usual_terms = Terms {
 
 pub fn february(day: Int) -> Date { Date.of(2027, 2, day) else panic("no such date") }
 pub fn march(day: Int) -> Date { Date.of(2027, 3, day) else panic("no such date") }
+
+// A crew and a day as they're saved, for a trial that has just the one team.
+pub fn one_team(handler_ids: List<Text>) -> Map<Text, Placement> {
+  Map.of(handler_ids, id => (id, Placement { first: main_team }))
+}
+
+pub fn worked(pattern: Pattern, workers: List<Text>) -> Day {
+  Day { patterns: Map.of_pairs([(main_team, pattern)]), workers: Set.of(workers) }
+}
 
 pub data Member { id: Text, client: TestClient }
 

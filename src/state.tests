@@ -1,7 +1,9 @@
 // These tests break each rule in `State.rules` on purpose. The mutations never do, so nothing else
 // would notice if a rule were weakened or removed.
 import ../share/pattern { Counts, Pattern }
-import ./scenes { february, march, usual_terms }
+import ../share/team { main_team }
+import ./placement { Placement }
+import ./scenes { february, march, one_team, usual_terms, worked }
 import ./trial { Deadline, Stage }
 
 const now = march(1).start_of_day() + 9h
@@ -16,11 +18,7 @@ const decided: Stage = :decided(Counts { old: 0, new: 1 })
 // is a day short of qualifying and has reported it, Ann has a note, and Pat has voted.
 fn sample(stage: Stage) -> State {
   var db = State {}
-  db.trials.insert("t", Trial {
-    terms: usual_terms,
-    crew: Set.of<Text>(["ann", "bo", "pat"]),
-    stage,
-  })
+  db.trials.insert("t", Trial { terms: usual_terms, crew: one_team(["ann", "bo", "pat"]), stage })
 
   for day in [22, 23] {
     db.days.put(("t", february(day)), worked(:old, ["ann", "bo", "pat"]))
@@ -32,10 +30,6 @@ fn sample(stage: Stage) -> State {
   db.votes.put(("t", "pat"), Private("pat", Pattern.new))
   db.reports.put(("t", february(27), "bo"), :sent)
   db
-}
-
-fn worked(pattern: Pattern, workers: List<Text>) -> Day {
-  Day { pattern, workers: Set.of(workers) }
 }
 
 // Returns the name of the first rule that this edit breaks, or "allowed".
@@ -140,7 +134,7 @@ test "a name on a crew is only changed or removed by someone who may edit that c
   before.names.put("ann", "Ann")
 
   // Ann is on a second crew, whose record both supervisors may edit.
-  before.trials.insert(each("a", "u"), Trial { terms: usual_terms, crew: Set.of<Text>(["ann"]) })
+  before.trials.insert(each("a", "u"), Trial { terms: usual_terms, crew: one_team(["ann"]) })
   may_edit = user_id == "sue" and stage is :planning | :running
   expected = if may_edit { "allowed" } else { "a handler's name is part of the record" }
   expect verdict_from(before, user_id, db => db.names.put("ann", "Bo")) == expected
@@ -175,7 +169,7 @@ test "a ballot doesn't open without listing a voter who is disabled" {
   members.disable(edit tx, di, members.allowed_by_app(), database)
   var before = sample(:running)
   before.reports.put(("t", february(27), "bo"), :declined)
-  before.edit_trial(trial => { trial.crew.add(di) })
+  before.edit_trial(trial => { trial.crew[di] = Placement { first: main_team } })
   for day in [22, 23, 26, 27] {
     expect before.days.update(("t", february(day)), saved => { saved.workers.add(di) })
   }
@@ -254,7 +248,7 @@ test "a report's day and its sender stay in the trial until it's answered" {
   report = each(Report.sent, Report.declined)
   var before = sample(:running)
   before.days.put(("t", march(1)), worked(:new, []))
-  before.edit_trial(trial => { trial.crew.add("di") })
+  before.edit_trial(trial => { trial.crew["di"] = Placement { first: main_team } })
   before.reports.put(("t", march(1), "di"), report)
   expected = if report is :sent { "an unanswered report stays" } else { "allowed" }
   expect verdict_from(before, "sue", db => db.days.remove(("t", march(1)))) == expected

@@ -3,8 +3,11 @@ import calls
 import time { Date }
 import tzdata
 import zone { Zone }
+import server/store
 import ../share/pattern { Counts, Pattern }
-import ../share/terms { Terms }
+import ../share/team { TeamId, main_team }
+import ../share/terms { Name, Terms }
+import ./placement { Placement }
 
 // A ballot closes when its last day ends at the airport.
 pub data Deadline { last_day: Date, closes_at: Moment }
@@ -18,20 +21,39 @@ pub table Stage.may_become(self, next: Stage) -> Bool {
   _          | _                         => false
 }
 
-// `crew` has the handlers' account ids, and `disabled_voters` has those who qualified but were
+// `crew` is by the handlers' account ids, and `disabled_voters` has those who qualified but were
 // disabled when the ballot opened.
 pub data Trial {
   terms: Terms,
-  crew: Set<Text> = Set(),
+  teams: Map<TeamId, Name> = Map.of_pairs([(main_team, "Main")]),
+  newest_team: TeamId = main_team,
+  crew: Map<Text, Placement> = Map(),
   stage: Stage = :planning,
   disabled_voters: List<Text> = [],
 }
 
-// A day is saved under its date and has one pattern, so no date can count twice for anyone.
-pub data Day { pattern: Pattern, workers: Set<Text> = Set() }
+// It's none for someone who isn't on the crew.
+pub fn Trial.team_of(self, handler_id: Str, date: Date) -> TeamId? {
+  @crew.get(handler_id)?.team_on(date)
+}
 
-pub fn Day.counts_for(self, handler_id: Str, pattern: Pattern) -> Bool {
-  @pattern == pattern and @workers.has(handler_id)
+// One date, with the pattern of each team that works it. A team's roll is those who are in it on
+// that date, and all the rolls' ticks are in one set, so no date can count twice for anyone.
+pub data Day { patterns: Map<TeamId, Pattern> = Map(), workers: Set<Text> = Set() }
+
+// It's none if this isn't one of that team's days.
+pub fn Day.pattern_for(self, team: TeamId?) -> Pattern? { @patterns.get(try team) }
+
+pub fn Day.checked_pattern(self, team: TeamId?) -> Pattern {
+  @pattern_for(team) else fail calls.not_found("That isn't a trial day for this team.")
+}
+
+// Whether everyone who is recorded on this day would have the same pattern on `next`.
+pub fn Day.keeps_patterns_in(self, next: Day, trial: Trial, date: Date) -> Bool {
+  @workers.keys().all(handler_id => {
+    team = trial.team_of(handler_id, date)
+    next.pattern_for(team) == @pattern_for(team)
+  })
 }
 
 // Where a handler's report of a missing day stands, for as long as the day is missing.
@@ -71,3 +93,39 @@ pub fn Trial.today(self, now: Moment) -> Date { @zone().to_local(now).date }
 pub fn Trial.check_has_begun(self, date: Date, now: Moment) {
   if @today(now) < date { fail calls.invalid("That day hasn't begun yet.") }
 }
+
+// ## What was saved before there were teams
+
+pub Trial is store.Row {
+  version = 2
+
+  fn upgrade(take old: TrialV1) -> Trial {
+    Trial {
+      terms: old.terms,
+      crew: Map.of(old.crew.keys(), id => (id, Placement { first: main_team })),
+      stage: old.stage,
+      disabled_voters: old.disabled_voters,
+    }
+  }
+}
+
+data TrialV1 {
+  terms: Terms,
+  crew: Set<Text> = Set(),
+  stage: Stage = :planning,
+  disabled_voters: List<Text> = [],
+}
+
+pub TrialV1 is store.Row
+
+pub Day is store.Row {
+  version = 2
+
+  fn upgrade(take old: DayV1) -> Day {
+    Day { patterns: Map.of_pairs([(main_team, old.pattern)]), workers: old.workers }
+  }
+}
+
+data DayV1 { pattern: Pattern, workers: Set<Text> = Set() }
+
+pub DayV1 is store.Row

@@ -1,59 +1,14 @@
 #!/usr/bin/env python3
 """Records 92 days for 200 handlers, opens the ballot, kills the server and reads it all back."""
-import contextlib
 import datetime
-import json
-import os
-import subprocess
 import tempfile
 import time
-import urllib.request
+
+from support.server import admin_of_server
 
 CREW_SIZE = 200
 DAYS_EACH = 46
 DAYS_NEEDED = 30
-ADMIN = {"email": "admin@example.com", "password": "a-long-test-password"}
-
-
-class Client:
-    def __init__(self):
-        self.address = os.environ["URL"]
-        self.opener = urllib.request.build_opener(
-            urllib.request.ProxyHandler({}), urllib.request.HTTPCookieProcessor()
-        )
-
-    def wait_for_server(self):
-        for _ in range(600):
-            with contextlib.suppress(OSError), self.opener.open(f"{self.address}/healthz"):
-                return
-            time.sleep(0.1)
-        raise TimeoutError("the server didn't start")
-
-    def call(self, export, **arguments):
-        headers = {"content-type": "application/json", "origin": self.address}
-        body = json.dumps(arguments).encode()
-        request = urllib.request.Request(f"{self.address}/_calls/{export}", body, headers)
-        with self.opener.open(request, timeout=60) as reply:
-            return json.loads(reply.read() or "null")
-
-
-@contextlib.contextmanager
-def admin_of_server(folder):
-    settings = {
-        "DATA": f"{folder}/data",
-        "SMTP": "log",
-        "ADMIN_EMAIL": ADMIN["email"],
-        "ADMIN_PASSWORD": ADMIN["password"],
-    }
-    server = subprocess.Popen([os.environ["PROGRAM"]], env=os.environ | settings)
-    try:
-        admin = Client()
-        admin.wait_for_server()
-        admin.call("account/sign_in", **ADMIN)
-        yield admin
-    finally:
-        server.kill()
-        server.wait()
 
 
 def start_trial(admin):
