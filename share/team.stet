@@ -7,4 +7,6 @@ pub type TeamId = Int
 // The team that every trial begins with.
 pub const main_team: TeamId = 0
 
+pub const most_teams = 20
+
 pub data Team { key id: TeamId, name: Name }

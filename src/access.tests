@@ -144,6 +144,7 @@ const only_for_supervisors: List<Text> = [
   "/_calls/people/*",
   "/_calls/trials/* except /_calls/trials/list /_calls/trials/one",
   "/_calls/crew/* except /_calls/crew/list",
+  "/_calls/teams/*",
   "/_calls/days/* except /_calls/days/list",
   "/_calls/attendance/record",
   "/_calls/reports/decline",

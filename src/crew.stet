@@ -1,9 +1,9 @@
 // Who is on a trial's crew.
 import calls
 import fields
-import server/backend { Tx, User }
+import server/backend { Now, Tx, User }
 import ../share/pattern { Counts }
-import ../share/team { main_team }
+import ../share/team { TeamId, main_team }
 import ./access
 import ./account
 import ./roles { Role }
@@ -12,11 +12,19 @@ import ./qualifying { Record }
 import ./reports
 import ./state { State }
 
-pub data Handler { key id: Text, name: Text, is_me: Bool, days: Counts, qualifies: Bool }
+// `team` is the name of the one that they're in today.
+pub data Handler {
+  key id: Text,
+  name: Text,
+  is_me: Bool,
+  team: Text,
+  days: Counts,
+  qualifies: Bool,
+}
 
 pub Handler is fields.Fields
 
-export query list(user: User, db: State, id: Text) -> List<Handler> {
+export query list(user: User, now: Now, db: State, id: Text) -> List<Handler> {
   claim if succeeds {
     db.trials.row(id) is some(saved)
       and result.size == saved.crew.size
@@ -28,18 +36,28 @@ export query list(user: User, db: State, id: Text) -> List<Handler> {
 
   trial = access.visit(db, user, id).trial
   record = Record(db, id, trial)
-  trial.crew.keys().map(handler_id => Handler {
+  today = trial.today(now)
+  trial.crew.map((handler_id, placement) => Handler {
     id: handler_id,
     name: account.name_of(db, handler_id),
     is_me: handler_id == user.id,
+    team: trial.team_name(placement.team_on(today)),
     days: record.days_worked(handler_id),
     qualifies: record.qualifies(handler_id),
   })
 }
 
-export mutation add(edit db: State, edit tx: Tx, id: Text, handler_ids: List<Text>) {
+// Anyone who is already on the crew stays in their own teams.
+export mutation add(
+  edit db: State,
+  edit tx: Tx,
+  id: Text,
+  handler_ids: List<Text>,
+  team: TeamId = main_team,
+) {
   var trial = access.supervised(db, tx, id)
   trial.check_unlocked()
+  _ = trial.team_name(team)
   spec earlier = trial.crew
   for handler_id in handler_ids {
     invariant every member_id, placement in earlier { trial.crew.get(member_id) == placement }
@@ -48,7 +66,7 @@ export mutation add(edit db: State, edit tx: Tx, id: Text, handler_ids: List<Tex
       fail calls.invalid("Only handlers can be put on a crew.")
     }
 
-    if not trial.crew.has(handler_id) { trial.crew[handler_id] = Placement { first: main_team } }
+    if not trial.crew.has(handler_id) { trial.crew[handler_id] = Placement { first: team } }
   }
 
   db.trials.put(id, trial)

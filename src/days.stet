@@ -43,7 +43,7 @@ export mutation plan(
   replan(edit db.days, id, trial, teams, dates, pattern)
 }
 
-fn replan(
+pub fn replan(
   edit days: Days,
   id: Text,
   trial: Trial,

@@ -49,7 +49,7 @@ fn run(query: Query, user: User, now: Now, db: State) -> Reply {
     :my_name => :name(account.my_name(user, db))
     :trial_list => :trial_list(trials.list(user, now, db))
     :one_trial(id) => :one_trial(trials.one(user, now, db, id))
-    :crew_list(id) => :crew_list(crew.list(user, db, id))
+    :crew_list(id) => :crew_list(crew.list(user, now, db, id))
     :day_list(id) => :day_list(days.list(user, db, id))
     :roll(id, date) => :roll(attendance.roll(user, db, id, date))
     :diary(id) => :diary(notes.diary(user, now, db, id))

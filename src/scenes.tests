@@ -5,12 +5,13 @@ import time { Date }
 import server/scenarios { TestClient }
 import ../share/note { Note }
 import ../share/pattern { Pattern }
-import ../share/team { main_team }
+import ../share/team { TeamId, main_team }
 import ../share/terms { Roster, Terms }
 import ./account { signed_in }
 import ./people { invited }
 import ./placement { Placement }
 import ./trial { Day }
+import ./teams
 import ./trials
 import ./crew
 import ./days
@@ -135,7 +136,7 @@ pub fn Scene.vote(self, member: Member, choice: Pattern) {
 }
 
 // Returns what the caller is told, or "accepted" if the call isn't refused.
-pub fn answer(caller: TestClient, call: ExportCall<()>) -> Text {
-  caller.send(call) catch refusal { return refusal.message }
+pub fn answer<T: Owned>(caller: TestClient, call: ExportCall<T>) -> Text {
+  _ = caller.send(call) catch refusal { return refusal.message }
   "accepted"
 }

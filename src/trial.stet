@@ -5,7 +5,7 @@ import tzdata
 import zone { Zone }
 import server/store
 import ../share/pattern { Counts, Pattern }
-import ../share/team { TeamId, main_team }
+import ../share/team { Team, TeamId, main_team }
 import ../share/terms { Name, Terms }
 import ./placement { Placement }
 
@@ -30,6 +30,15 @@ pub data Trial {
   crew: Map<Text, Placement> = Map(),
   stage: Stage = :planning,
   disabled_voters: List<Text> = [],
+}
+
+pub fn Trial.team_name(self, team: TeamId) -> Name {
+  @teams.get(team) else fail calls.not_found("There's no such team. It may have been removed.")
+}
+
+// In the order that they were added.
+pub fn Trial.team_list(self) -> List<Team> {
+  @teams.map((id, name) => Team { id, name }).sorted_by(team => team.id)
 }
 
 // It's none for someone who isn't on the crew.

@@ -3,6 +3,7 @@ import calls { Edit, Seen }
 import time { Date }
 import tzdata
 import server/backend { Now, Staff, Tx, User }
+import ../share/team { Team }
 import ../share/terms { Terms }
 import ../share/pattern { Counts }
 import ./access { Part, Visit }
@@ -19,6 +20,7 @@ pub data Summary {
   stage: Stage,
   is_locked: Bool,
   today: Date,
+  teams: List<Team>,
   crew_size: Int,
   qualified_count: Int,
   part: Part,
@@ -41,6 +43,7 @@ fn summary(db: State, visit: Visit, now: Moment) -> Summary {
     stage: trial.stage,
     is_locked: not trial.is_unlocked(),
     today: trial.today(now),
+    teams: trial.team_list(),
     crew_size: trial.crew.size,
     qualified_count: record.voters().size,
     part: visit.part,

@@ -13,6 +13,7 @@ import ./overview_screen
 import ./people_screen
 import ./reset_screens
 import ./roll_screen
+import ./teams_screen
 import ./terms_screens
 import ./welcome { Welcome }
 

@@ -4,8 +4,10 @@ import widgets/combobox { MultiSelect, Option }
 import widgets/dialog
 import ../../src/crew { Handler }
 import ../../src/people { Person }
+import ../../src/trials { Summary }
+import ./team_field { TeamField }
 
-pub view CrewPicker(id: Str, handlers: [Handler], on.close) {
+pub view CrewPicker(trial: Summary, handlers: [Handler], on.close) {
   live everyone = Server.people.list()
   var search = ""
   var chosen: List<Option> = []
@@ -14,7 +16,7 @@ pub view CrewPicker(id: Str, handlers: [Handler], on.close) {
   <dialog.Dialog aria-label="Add to the crew" on.close={on.close()}>
     <form
       on.submit={
-        await Server.crew.add(id, @chosen.map(option => option.value))
+        await Server.crew.add(trial.id, @chosen.map(option => option.value), form)
         on.close()
       }
     >
@@ -31,6 +33,7 @@ pub view CrewPicker(id: Str, handlers: [Handler], on.close) {
         on.search={@search = value}
         on.change={@chosen = value}
       />
+      <TeamField label="Team" teams={trial.teams}/>
       <footer>
         <button type="button" on.click={on.close()}>"Cancel"</button>
         <button class="primary" disabled={@chosen.is_empty()}>"Add"</button>

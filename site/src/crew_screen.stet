@@ -37,13 +37,14 @@ view CrewScreen(id: Text) at "/trials/{id}/crew" in TrialLayout {
     </div>
   </section>
   if @is_adding {
-    <CrewPicker id={id} handlers={@handlers} on.close={@is_adding = false}/>
+    <CrewPicker trial={@trial} handlers={@handlers} on.close={@is_adding = false}/>
   }
 }
 
 fn crew_columns(may_edit: Bool) -> List<Column> {
   var columns: List<Column> = [
     data_table.column("name", "Handler"),
+    data_table.column("team", "Team today", filter: true),
     data_table.column("days.old", "Old pattern"),
     data_table.column("days.new", "New pattern"),
     data_table.column("qualifies", "Qualified", filter: true),
@@ -59,6 +60,7 @@ view CrewCell(trial: Summary, handler: Handler, address: Text?, field: Str) {
     "name" => <PersonName name={handler.name} address={address}>
       if handler.is_me { <span class="badge">"You"</span> }
     </PersonName>
+    "team" => <span class="team">{handler.team}</span>
     "days.old" => <DayMeter pattern={:old} worked={handler.days.old} needed={needed}/>
     "days.new" => <DayMeter pattern={:new} worked={handler.days.new} needed={needed}/>
     "qualifies" => if handler.qualifies {

@@ -9,6 +9,7 @@ table Section | label: Str {
   overview    | "Overview"
   days        | "Days"
   crew        | "Crew"
+  teams       | "Teams"
   notes       | "My notes"
   ballot      | "Ballot"
 }

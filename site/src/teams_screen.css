@@ -1,0 +1,1 @@
+.team { flex: 1; min-width: 0; overflow-wrap: anywhere }
