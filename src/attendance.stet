@@ -1,31 +1,45 @@
-// Who worked each trial day.
+// Who worked each team's day.
 import calls
 import time { Date }
 import server/backend { Tx, User }
 import ../share/pattern { Pattern }
-import ../share/team { main_team }
+import ../share/team { Team, TeamId, main_team }
 import ./access
 import ./account
 import ./state { State }
 
 pub data RollLine { key id: Text, name: Text, is_me: Bool, has_worked: Bool }
-pub data Roll { date: Date, pattern: Pattern, lines: List<RollLine> }
 
-export query roll(user: User, db: State, id: Text, date: Date) -> Roll {
+// `teams` are all that have a roll on this date.
+pub data Roll { date: Date, team: Team, teams: List<Team>, pattern: Pattern, lines: List<RollLine> }
+
+// If no team is chosen, it's the reader's own, or else the first that has this date.
+export query roll(user: User, db: State, id: Text, date: Date, team: TeamId? = none) -> Roll {
   trial = access.visit(db, user, id).trial
   day = db.day(id, date)
-  lines = trial.crew.keys().map(handler_id => RollLine {
+  teams = trial.team_list().filter(it => day.patterns.has(it.id))
+  own = teams.first_where(it => it.id == trial.team_of(user.id, date))
+  shown =
+    team else (own else teams.first())?.id else fail calls.not_found("That isn't a trial day.")
+  members = trial.crew.keys().filter(handler_id => trial.team_of(handler_id, date) == shown)
+  lines = members.map(handler_id => RollLine {
     id: handler_id,
     name: account.name_of(db, handler_id),
     is_me: handler_id == user.id,
     has_worked: day.workers.has(handler_id),
   })
 
-  Roll { date, pattern: day.checked_pattern(main_team), lines }
+  Roll {
+    date,
+    team: Team { id: shown, name: trial.team_name(shown) },
+    teams,
+    pattern: day.checked_pattern(shown),
+    lines,
+  }
 }
 
 // This changes only the handlers that it names, so two supervisors can take one roll at once.
-// `pattern` is the one that the supervisor was shown.
+// `pattern` and `team` are those of the roll that the supervisor was shown.
 export mutation record(
   edit db: State,
   edit tx: Tx,
@@ -34,14 +48,15 @@ export mutation record(
   pattern: Pattern,
   handler_ids: List<Text>,
   has_worked: Bool,
+  team: TeamId = main_team,
 ) {
   claim succeeds
     == ((old db).trials.row(id) is some(saved)
       and access.may_run(saved, tx)
       and saved.stage is :running
       and date <= saved.today(tx.now)
-      and (old db).days.row((id, date))?.pattern_for(main_team) == pattern
-      and every named in handler_ids { saved.crew.has(named) })
+      and (old db).days.row((id, date))?.pattern_for(team) == pattern
+      and every named in handler_ids { saved.team_of(named, date) == team })
 
   // The named handlers are ticked or unticked, and nobody else is.
   claim if succeeds {
@@ -60,7 +75,7 @@ export mutation record(
   trial.check_running()
   trial.check_has_begun(date, tx.now)
   var day = db.day(id, date)
-  planned = day.checked_pattern(main_team)
+  planned = day.checked_pattern(team)
   if planned != pattern {
     fail calls.invalid(
       "That day has been changed to the {planned.name} pattern. Check it, and try again."
@@ -78,6 +93,10 @@ export mutation record(
     }
 
     if not trial.crew.has(handler_id) { fail calls.invalid("That person isn't on this crew.") }
+    if trial.team_of(handler_id, date) != team {
+      fail calls.invalid("That person is no longer on this roll. Check it, and try again.")
+    }
+
     if has_worked { day.workers.add(handler_id) } else { day.workers.swap_remove(handler_id) }
   }
 

@@ -6,6 +6,8 @@ import ./account { signed_in }
 import ./crew
 import ./main { play }
 import ./notes
+import ./days
+import ./teams
 import ./trials
 import ./scenes {
   Scene, answer, february, handler, march, planned_trial, running_trial, usual_terms, worked_trial,
@@ -194,5 +196,35 @@ test "agreeing adds only those who were counted, whatever another supervisor has
     wait(3s)
     tab.click("Add them")
     expect workers_on(scene, february(24)) == ["ann", "bo"]
+  })
+}
+
+// ## Teams
+
+test "each team has its own roll, and the crew can read them all" with test_tabs {
+  play(() => {
+    (scene, di) = (running_trial(), handler("di"))
+    blue = scene.sue.send(Server.teams.add(scene.id, "Blue"))
+    scene.sue.send(Server.crew.add(scene.id, [di.id], blue))
+    scene.sue.send(Server.days.plan(scene.id, :new, march(1), march(1)))
+    tab = scene.open(scene.sue, "/days/2027-03-01")
+    expect tab.texts(css(".teams [aria-current], .roll .name")) == ["Main", "ann", "bo", "cy"]
+    tab.click("bo worked")
+    tab.click("Blue")
+    expect tab.texts(css(".teams [aria-current], .roll .name")) == ["Blue", "di"]
+    tab.click("di worked")
+    expect tab.is_visible("1 of 1 worked") and workers_on(scene, march(1)) == ["bo"]
+
+    phone = scene.open(di.client, "/days/2027-03-01")
+    expect phone.texts(css(".teams [aria-current], .roll .name")) == ["Blue", "di"]
+    phone.click("Main")
+    expect phone.texts(css(".roll .name")) == ["bo"] and not phone.is_visible("I worked this day")
+
+    expect answer(scene.sue, scene.tick(di, march(1), has_worked: each(true, false)))
+      .starts_with("That person is no longer on this roll.")
+    expect answer(
+      scene.sue,
+      Server.attendance.record(scene.id, february(22), :old, [di.id], true, blue),
+    ) == "That isn't a trial day for this team."
   })
 }

@@ -6,6 +6,7 @@ import time { Date }
 import server/backend { Now, User }
 import server/private_rows { Private }
 import ../share/note { Note }
+import ../share/team { TeamId }
 import ./access
 import ./account
 import ./attendance
@@ -26,7 +27,7 @@ pub type Query =
   | one_trial(id: Text)
   | crew_list(id: Text)
   | day_list(id: Text)
-  | roll(id: Text, date: Date)
+  | roll(id: Text, date: Date, team: TeamId?)
   | diary(id: Text)
   | paper(id: Text)
   | report_list(id: Text)
@@ -51,7 +52,7 @@ fn run(query: Query, user: User, now: Now, db: State) -> Reply {
     :one_trial(id) => :one_trial(trials.one(user, now, db, id))
     :crew_list(id) => :crew_list(crew.list(user, now, db, id))
     :day_list(id) => :day_list(days.list(user, db, id))
-    :roll(id, date) => :roll(attendance.roll(user, db, id, date))
+    :roll(id, date, team) => :roll(attendance.roll(user, db, id, date, team))
     :diary(id) => :diary(notes.diary(user, now, db, id))
     :paper(id) => :paper(ballot.paper(user, db, id))
     :report_list(id) => :report_list(reports.list(user, db, id))
@@ -156,7 +157,7 @@ pub fn a_stranger_is_refused(db: State, query: Query, user: User, now: Now) -> B
     :one_trial(id)
       | :crew_list(id)
       | :day_list(id)
-      | :roll(id, _)
+      | :roll(id, _, _)
       | :diary(id)
       | :paper(id)
       | :report_list(id) => id

@@ -4,7 +4,7 @@ import calls
 import time { Date }
 import server/backend { Tx, User }
 import ../share/pattern { Pattern }
-import ../share/team { TeamId }
+import ../share/team { Team, TeamId }
 import ./access { Visit }
 import ./account
 import ./state { Days, State }
@@ -12,6 +12,7 @@ import ./trial { Report, Trial }
 
 pub data MissingDay {
   date: Date,
+  team: Team,
   pattern: Pattern,
   handler_id: Text,
   name: Text,
@@ -70,13 +71,17 @@ spec fn awaits_answer(db: State, id: Text, trial: Trial, date: Date, handler_id:
 export query list(user: User, db: State, id: Text) -> List<MissingDay> {
   visit = access.visit(db, user, id)
   missing = still_missing(visible_to(db, visit), db.days, visit.trial)
-  missing.map((((_, date, handler_id), report)) => MissingDay {
-    date,
-    pattern: db.days.get((id, date))?.pattern_for(visit.trial.team_of(handler_id, date))
-      else panic("a missing day is one of the handler's own"),
-    handler_id,
-    name: account.name_of(db, handler_id),
-    is_declined: report is :declined,
+  missing.map((((_, date, handler_id), report)) => {
+    team = visit.trial.team_of(handler_id, date) else panic("only the crew can be missing a day")
+    MissingDay {
+      date,
+      team: Team { id: team, name: visit.trial.team_name(team) },
+      pattern: db.days.get((id, date))?.pattern_for(team)
+        else panic("a missing day is a trial day"),
+      handler_id,
+      name: account.name_of(db, handler_id),
+      is_declined: report is :declined,
+    }
   })
 }
 

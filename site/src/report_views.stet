@@ -50,7 +50,7 @@ view ReportRow(id: Str, missing: MissingDay, address: Text?) {
   <li>
     <span class="report">
       <b>{@name}</b>
-      " says they worked {day_name(missing.date)}, on the {missing.pattern.name} pattern."
+      " says they worked {day_name(missing.date)} in {missing.team.name}, on the {missing.pattern.name} pattern."
     </span>
     <button
       aria-label="Add {@subject}"
@@ -61,6 +61,7 @@ view ReportRow(id: Str, missing: MissingDay, address: Text?) {
           missing.pattern,
           [missing.handler_id],
           true,
+          missing.team.id,
         )
       }
     >

@@ -1,4 +1,6 @@
 .heading { --gap: .4rem }
+.teams { --gap: .4rem }
+.teams > [aria-current] { background: var(--foreground); color: var(--background) }
 
 .roll { display: grid; gap: .5rem; grid-template-columns: repeat(auto-fill, minmax(min(16rem, 100%), 1fr)) }
 

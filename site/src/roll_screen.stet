@@ -1,8 +1,9 @@
-// One trial day, and who worked it. A supervisor ticks the names, and the crew can check them.
+// One team's day, and who worked it. A supervisor ticks the names, and the crew can check them.
 import icons { Icon }
 import text_search
 import time { Date }
 import widgets/dialog
+import ../../share/team { TeamId }
 import ../../src/attendance { Roll, RollLine }
 import ../../src/days
 import ../../src/namesakes
@@ -14,9 +15,9 @@ import ./parts { PatternTag, PersonName, with_address }
 import ./report_views { ReportDay }
 import ./trial_layout { TrialLayout }
 
-view RollScreen(id: Text, date: Date) at "/trials/{id}/days/{date}" in TrialLayout {
+view RollScreen(id: Text, date: Date, team: TeamId? = none) at "/trials/{id}/days/{date}" in TrialLayout {
   live trial = await Server.trials.one(id)
-  live roll = await Server.attendance.roll(id, date)
+  live roll = await Server.attendance.roll(id, date, team)
   live planned = await Server.days.list(id)
   live reported = await Server.reports.list(id)
   live addresses = await Server.namesakes.addresses(id)
@@ -44,10 +45,25 @@ view RollScreen(id: Text, date: Date) at "/trials/{id}/days/{date}" in TrialLayo
       }
     </div>
   </div>
+  if @trial.teams.size > 1 {
+    <nav class="row teams" aria-label="This day's rolls">
+      for other in @roll.teams {
+        <a
+          class="button"
+          href="/trials/{id}/days/{date}?team={other.id}"
+          aria-current={if other.id == @roll.team.id { "page" }}
+        >
+          {other.name}
+        </a>
+      }
+    </nav>
+  }
   if date > @trial.today {
     <p class="empty">"This day hasn't begun yet."</p>
   } else if @trial.stage is :planning {
     <p class="empty">"Attendance can be recorded once the trial has started."</p>
+  } else if @roll.lines.is_empty() {
+    <p class="empty">"Nobody is in {@roll.team.name} on this day."</p>
   } else {
     if @am_missing and @trial.stage is :running {
       <ReportDay trial={@trial} date={date} reported={@reported}/>
@@ -55,7 +71,7 @@ view RollScreen(id: Text, date: Date) at "/trials/{id}/days/{date}" in TrialLayo
     <section class="stack">
       <h3 role="status">"{@workers.size} of {@roll.lines.size} worked"</h3>
       if may_record(@trial, date) {
-        <RollCall id={id} roll={@roll} addresses={@addresses}/>
+        <RollCall key={@roll.team.id} id={id} roll={@roll} addresses={@addresses}/>
       } else {
         <Workers lines={@workers} addresses={@addresses}/>
       }
@@ -83,25 +99,25 @@ view Workers(lines: [RollLine], addresses: Map<Text, Text>) {
 view RollCall(id: Str, roll: Roll, addresses: Map<Text, Text>) {
   // This reads the roll afresh, since the one that's drawn may lack the latest ticks.
   fn tick_everyone() {
-    (date, pattern) = (roll.date, roll.pattern)
-    latest = await Server.attendance.roll(id, date)
+    (date, team, pattern) = (roll.date, roll.team, roll.pattern)
+    latest = await Server.attendance.roll(id, date, team.id)
     absent = latest.lines.filter(line => not line.has_worked).map(line => line.id)
     if 0 < absent.size < latest.lines.size {
       is_sure = await dialog.confirm(
         "Add {absent.size.with_noun("handler", "handlers")} to this day's roll?",
-        detail: "It has already been taken. The whole crew will be recorded as working.",
+        detail: "It has already been taken. Everyone in {team.name} will be recorded as working.",
         accept: "Add them",
       )
       if not is_sure { return }
     }
 
-    await Server.attendance.record(id, date, pattern, absent, true)
+    await Server.attendance.record(id, date, pattern, absent, true, team.id)
   }
 
   fn ask_to_clear() {
     if await dialog.confirm("Clear this day's roll?", accept: "Clear it", is_destructive: true) {
       everyone = roll.lines.map(line => line.id)
-      await Server.attendance.record(id, roll.date, roll.pattern, everyone, false)
+      await Server.attendance.record(id, roll.date, roll.pattern, everyone, false, roll.team.id)
     }
   }
 
@@ -128,7 +144,7 @@ view Tick(id: Str, roll: Roll, line: RollLine, address: Text?) {
       type="checkbox"
       aria-label="{with_address(line.name, address)} worked"
       checked={@saving?.args.has_worked else line.has_worked}
-      on.change={Server.attendance.record(id, roll.date, roll.pattern, [line.id], checked)}
+      on.change={Server.attendance.record(id, roll.date, roll.pattern, [line.id], checked, roll.team.id)}
     />
     <PersonName name={line.name} address={address}/>
   </label>
