@@ -1,27 +1,59 @@
-// A trial's calendar: which pattern is worked on each date.
+// A trial's calendars: which pattern each team works on each date.
 import calls
 import time { Date }
 import server/backend { Tx, User }
 import ../share/pattern { Pattern }
-import ../share/team { TeamId, main_team }
+import ../share/team { Team, TeamId }
 import ./access
 import ./reports
 import ./state { Days, State }
 import ./trial { Day, Trial }
 
-pub data TrialDay { key date: Date, pattern: Pattern, worker_count: Int, i_worked: Bool }
+// One team's day. It's the reader's own if they're in that team on that date.
+pub data TrialDay {
+  date: Date,
+  team: Team,
+  pattern: Pattern,
+  has_members: Bool,
+  worker_count: Int,
+  is_mine: Bool,
+  i_worked: Bool,
+}
 
-// In date order.
+// Every team's days, by date and then by team.
 export query list(user: User, db: State, id: Text) -> List<TrialDay> {
-  db.days_of(access.visit(db, user, id).id).map(((key, day)) => TrialDay {
-    date: key.1,
-    pattern: day.checked_pattern(main_team),
-    worker_count: day.workers.size,
-    i_worked: day.workers.has(user.id),
+  trial = access.visit(db, user, id).trial
+  teams = trial.team_list()
+  db.days_of(id).flat_map((((_, date), day)) => {
+    counts = worker_counts(trial, date, day)
+    my_team = trial.team_of(user.id, date)
+    teams.filter_map(team => some(TrialDay {
+      date,
+      team,
+      pattern: try day.pattern_for(team.id),
+      has_members: counts.has(team.id),
+      worker_count: counts.get(team.id) else 0,
+      is_mine: my_team == team.id,
+      i_worked: my_team == team.id and day.workers.has(user.id),
+    }))
   })
 }
 
-// With no pattern, the days are taken out of the trial.
+// How many are ticked in each team that has anybody in it on this date.
+fn worker_counts(trial: Trial, date: Date, day: Day) -> Map<TeamId, Int> {
+  var counts = Map<TeamId, Int>()
+  for handler_id, placement in trial.crew {
+    counts.get_or_insert(placement.team_on(date), 0) += if day.workers.has(handler_id) {
+      1
+    } else {
+      0
+    }
+  }
+
+  counts
+}
+
+// With no pattern, the days are taken out. With no team, it's for all of them.
 export mutation plan(
   edit db: State,
   edit tx: Tx,
@@ -29,11 +61,13 @@ export mutation plan(
   pattern: Pattern?,
   first: Date,
   last: Date,
+  team: TeamId? = none,
 ) {
   trial = access.supervised(db, tx, id)
   trial.check_unlocked()
   dates = stretch(first, last)
-  teams = trial.teams.keys()
+  if team is some(chosen) { _ = trial.team_name(chosen) }
+  teams = trial.teams.keys().filter(it => team is none or it == team)
   if pattern is none
       and dates.first_where(it => reports.has_unanswered_on(db, id, trial, it, teams))
         is some(date) {

@@ -4,9 +4,9 @@ import test_tabs { BrowserTab }
 import time { Date }
 import server/scenarios { TestClient }
 import ../share/note { Note }
-import ../share/pattern { Pattern }
+import ../share/pattern { Counts, Pattern }
 import ../share/team { TeamId, main_team }
-import ../share/terms { Roster, Terms }
+import ../share/terms { Name, Roster, Terms }
 import ./account { signed_in }
 import ./people { invited }
 import ./placement { Placement }
@@ -139,4 +139,42 @@ pub fn Scene.vote(self, member: Member, choice: Pattern) {
 pub fn answer<T: Owned>(caller: TestClient, call: ExportCall<T>) -> Text {
   _ = caller.send(call) catch refusal { return refusal.message }
   "accepted"
+}
+
+// ## Two teams that swap
+
+pub const red = main_team
+pub const blue: TeamId = 1
+
+// Ann and Bo are in Red, which has the usual calendar. Cy and Di are in Blue, which has it the
+// other way round. Ann and Cy have qualified, and Bo and Di each have 1 old day and 2 new.
+pub fn swapped_trial() -> (Scene, Member) {
+  (scene, di) = (running_trial(), handler("di"))
+  (id, sue) = (scene.id, scene.sue)
+  _ = sue.send(Server.teams.rename(id, red, Edit.of<Name>("Main", "Red")))
+  expect sue.send(Server.teams.add(id, "Blue")) == blue
+  sue.send(Server.crew.remove(id, scene.cy.id))
+  sue.send(Server.crew.add(id, [scene.cy.id, di.id], blue))
+  sue.send(Server.days.plan(id, :new, february(22), february(25), blue))
+  sue.send(Server.days.plan(id, :old, february(26), march(2), blue))
+  scene.work(scene.ann, [22, 23, 26, 27])
+  scene.work(scene.bo, [22, 26, 27])
+  for day in [22, 23, 26, 27] { sue.send(scene.tick_in_blue(scene.cy, february(day))) }
+  for day in [22, 23, 26] { sue.send(scene.tick_in_blue(di, february(day))) }
+  (scene, di)
+}
+
+pub fn Scene.tick_in_blue(self, member: Member, date: Date) -> ExportCall<()> {
+  pattern: Pattern = if date < february(26) { :new } else { :old }
+  Server.attendance.record(@id, date, pattern, [member.id], true, blue)
+}
+
+pub fn Scene.days_worked(self, member: Member) -> Counts {
+  member.client.send(Server.trials.one(@id)).my_days
+}
+
+// A team's calendar, as in "22 old, 23 new".
+pub fn Scene.calendar(self, team: TeamId) -> Text {
+  planned = @sue.send(Server.days.list(@id)).filter(day => day.team.id == team)
+  planned.map(day => "{day.date.day} {day.pattern.name}").join(", ")
 }

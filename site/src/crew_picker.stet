@@ -33,7 +33,7 @@ pub view CrewPicker(trial: Summary, handlers: [Handler], on.close) {
         on.search={@search = value}
         on.change={@chosen = value}
       />
-      <TeamField label="Team" teams={trial.teams}/>
+      <TeamField teams={trial.teams}/>
       <footer>
         <button type="button" on.click={on.close()}>"Cancel"</button>
         <button class="primary" disabled={@chosen.is_empty()}>"Add"</button>

@@ -1,3 +1,4 @@
+.chooser { max-width: 20rem }
 .legend { gap: .6rem 2rem }
 .calendar { display: grid; grid-template-columns: repeat(7, minmax(0, 1fr)); gap: .5rem }
 .weekday { padding-inline: .7rem; color: var(--muted-foreground); font-size: .85rem }
@@ -11,6 +12,7 @@ a.tile { background: var(--tint); color: var(--foreground); text-decoration: non
 a.tile:hover { box-shadow: inset 0 0 0 2px var(--ink) }
 a.tile[aria-current] { box-shadow: inset 0 0 0 2.5px var(--foreground) }
 
+.team { width: 100%; overflow: hidden; text-overflow: ellipsis; white-space: nowrap }
 .mark { display: flex; align-items: center; gap: .3rem; width: 100%; font-size: .88rem }
 .mine { color: var(--ink); font-weight: 650 }
 .due { width: auto; padding: .1rem .4rem; border-radius: 4px; background: var(--signal); color: var(--tarmac); font-weight: 650 }

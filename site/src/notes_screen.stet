@@ -49,7 +49,7 @@ view DiaryRow(id: Str, entry: Entry) {
         <span class="muted">"Not recorded as worked"</span>
       }
       if entry.pattern is none {
-        <p class="muted">"This is no longer a trial day, so it isn't compared."</p>
+        <p class="muted">"This is no longer one of your trial days, so it isn't compared."</p>
       }
     </div>
     <p class="row end">

@@ -7,6 +7,7 @@ import ../../src/days
 import ../../src/reports
 import ../../src/trials
 import ./ballot_tag { BallotTag }
+import ./calendars { calendar_of, dates_of }
 import ./disabled_voters { DisabledVoters }
 import ./next_step { NextStep }
 import ./parts { Bar, PatternTag }
@@ -18,7 +19,8 @@ view OverviewScreen(id: Text) at "/trials/{id}" in TrialLayout {
   live reported = await Server.reports.list(id)
   live planned = await Server.days.list(id)
   live paper = await Server.ballot.paper(id)
-  live days_so_far = @planned.count(day => day.date <= @trial.today)
+  live dates = dates_of(if @trial.part is :handler { calendar_of(@planned, none) } else { @planned })
+  live days_so_far = @dates.count(date => date <= @trial.today)
 
   <NextStep trial={@trial} planned={@planned} paper={@paper}/>
   <DisabledVoters trial={@trial}/>
@@ -27,7 +29,7 @@ view OverviewScreen(id: Text) at "/trials/{id}" in TrialLayout {
     if @trial.part is :handler { <BallotTag trial={@trial}/> }
     <div class="card figures">
       <Figure label="Have tried both" part={@trial.qualified_count} whole={@trial.crew_size}/>
-      <Figure label="Trial days so far" part={@days_so_far} whole={@planned.size}/>
+      <Figure label="Trial days so far" part={@days_so_far} whole={@dates.size}/>
     </div>
   </div>
   <Agreement terms={@trial.terms}/>

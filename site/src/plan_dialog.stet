@@ -2,11 +2,13 @@
 import time { Date }
 import widgets/dialog
 import ../../share/pattern { Pattern }
+import ../../share/team { TeamId }
 import ../../src/days
 import ../../src/trials { Summary }
 import ./layout { Field }
+import ./team_field { TeamField }
 
-pub view PlanDialog(trial: Summary, first: Date, on.close) {
+pub view PlanDialog(trial: Summary, team: TeamId?, first: Date, on.close) {
   <dialog.Dialog aria-label="Plan a stretch of days" on.close={on.close()}>
     // allow(unchecked-edit): The dates only suggest the next free week.
     <form
@@ -16,6 +18,7 @@ pub view PlanDialog(trial: Summary, first: Date, on.close) {
       }
     >
       <h2>"Plan a stretch of days"</h2>
+      <TeamField teams={trial.teams} suggested={team} blank_means="All teams"/>
       <Field label="First day" name="first" type="date" value={first} required/>
       <Field
         label="Last day"

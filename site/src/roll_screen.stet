@@ -9,8 +9,9 @@ import ../../src/days
 import ../../src/namesakes
 import ../../src/reports
 import ../../src/trials
+import ./calendars { calendar_of }
 import ./dates { day_name }
-import ./days_screen { may_record }
+import ./days_screen { DayLink, may_record }
 import ./parts { PatternTag, PersonName, with_address }
 import ./report_views { ReportDay }
 import ./trial_layout { TrialLayout }
@@ -18,9 +19,11 @@ import ./trial_layout { TrialLayout }
 view RollScreen(id: Text, date: Date, team: TeamId? = none) at "/trials/{id}/days/{date}" in TrialLayout {
   live trial = await Server.trials.one(id)
   live roll = await Server.attendance.roll(id, date, team)
-  live planned = await Server.days.list(id)
+  live all_days = await Server.days.list(id)
   live reported = await Server.reports.list(id)
   live addresses = await Server.namesakes.addresses(id)
+  live calendar: TeamId? = if team is none and @trial.part is :handler { none } else { @roll.team.id }
+  live planned = calendar_of(@all_days, @calendar)
   live am_missing = @roll.lines.any(line => line.is_me and not line.has_worked)
   live workers = by_name(@roll).filter(line => line.has_worked)
 
@@ -32,16 +35,19 @@ view RollScreen(id: Text, date: Date, team: TeamId? = none) at "/trials/{id}/day
       </p>
     </div>
     <div class="row end">
-      <a class="button" href="/trials/{id}/days">"All days"</a>
+      <a
+        class="button"
+        href={if @calendar is some(shown) { "/trials/{id}/days?team={shown}" } else { "/trials/{id}/days" }}
+      >"All days"</a>
       if @planned.last_where(day => day.date < date) is some(day) {
-        <a class="button icon" href="/trials/{id}/days/{day.date}" aria-label="Previous day">
+        <DayLink id={id} date={day.date} team={@calendar} class="button icon" aria-label="Previous day">
           <Icon name={icons.chevron_left}/>
-        </a>
+        </DayLink>
       }
       if @planned.first_where(day => day.date > date) is some(day) {
-        <a class="button icon" href="/trials/{id}/days/{day.date}" aria-label="Next day">
+        <DayLink id={id} date={day.date} team={@calendar} class="button icon" aria-label="Next day">
           <Icon name={icons.chevron_right}/>
-        </a>
+        </DayLink>
       }
     </div>
   </div>

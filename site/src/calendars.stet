@@ -1,0 +1,12 @@
+// Ways to read the list of every team's days.
+import time { Date }
+import ../../share/team { TeamId }
+import ../../src/days { TrialDay }
+
+// One team's days or, with no team, the reader's own.
+pub fn calendar_of(planned: [TrialDay], team: TeamId?) -> List<TrialDay> {
+  planned.filter(day => if team is none { day.is_mine } else { day.team.id == team })
+}
+
+// In order, and each once however many teams work it.
+pub fn dates_of(planned: [TrialDay]) -> List<Date> { Set.of(planned.map(day => day.date)).keys() }
