@@ -1,9 +1,10 @@
 // Telling apart handlers who have the same name, so that a supervisor credits the right one.
 import unicode
-import server/backend { User }
+import server/backend { Tx, User }
 import ./access
 import ./account
-import ./state { database }
+import ./state { State, database }
+import ./trial { Trial }
 
 // By id, the address of each handler whose name reads like a workmate's. It's empty for the crew.
 export query addresses(user: User, id: Text) -> Map<Text, Text> {
@@ -20,6 +21,17 @@ export query addresses(user: User, id: Text) -> Map<Text, Text> {
   namesakes = by_name.values().filter(ids => ids.size > 1).flat_map(ids => ids)
   found = namesakes.filter_map(handler_id => members.get(handler_id))
   Map.of(found, member => (member.id, member.name))
+}
+
+// How a refusal names a handler to whoever runs their trial.
+pub fn name_for_supervisor(db: State, tx: Tx, trial: Trial, handler_id: Text) -> Text {
+  name = account.name_of(db, handler_id)
+  alike = trial.crew.keys().count(other => reading(account.name_of(db, other)) == reading(name))
+  if alike > 1 and tx.members.get(handler_id) is some(member) {
+    "{name} ({member.name})"
+  } else {
+    name
+  }
 }
 
 // A name without its case, accents, spaces and punctuation, which are easy to overlook.

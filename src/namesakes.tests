@@ -1,5 +1,5 @@
 // Handlers who have the same name.
-import test_tabs { css }
+import test_tabs { css, role }
 import server/scenarios { anonymous, checkpoint }
 import ./account { mailed_code, signed_in }
 import ./attendance
@@ -9,6 +9,7 @@ import ./people { id_of }
 import ./reports
 import ./reset
 import ./scenes { Member, Scene, handler, march, running_trial }
+import ./teams
 
 with scenarios, test_tabs
 
@@ -75,6 +76,26 @@ test "a supervisor is told which namesake was disabled, and the crew is told jus
   })
 }
 
+test "a supervisor can move the right namesake, and a refusal says which one it's about" {
+  play(() => {
+    scene = running_trial()
+    (_, second) = (add_named(scene, "Sam Lee", "sam1"), add_named(scene, "Sam Lee", "sam2"))
+    scene.work(second, [22])
+    blue = scene.sue.send(Server.teams.add(scene.id, "Blue"))
+    tab = scene.open(scene.sue, "/crew")
+    tab.click("Move handlers")
+    tab.type("Handlers", "sam")
+    tab.click(role(:option, "Sam Lee (sam2@example.com)"))
+    tab.type("Team", "{blue}")
+    tab.click("From the start")
+    tab.click("Move")
+    expect tab.has_text(
+      css("dialog"),
+      "Sam Lee (sam2@example.com) is recorded as working on 2027-02-22",
+    )
+  })
+}
+
 // Names that a reader would take for each other have the same number.
 table Spelling  | text: Str              | reads_as: Int {
   plain         | "Sam Lee"              | 1
@@ -106,6 +127,7 @@ test "wherever a supervisor picks out a handler, namesakes come with their addre
     places = [
       ("/days/2027-03-01", ".roll"),
       ("/crew", "tbody"),
+      ("/teams", ".team"),
       ("/ballot", ".names"),
       ("/ballot", ".report"),
       ("", ".report"),

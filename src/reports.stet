@@ -55,7 +55,9 @@ pub fn has_unanswered_from(db: State, id: Text, trial: Trial, handler_id: Text) 
   sent.any(((key, _)) => key.2 == handler_id and is_unanswered(db, trial, key))
 }
 
-fn is_unanswered(db: State, trial: Trial, key: (Text, Date, Text)) -> Bool {
+pub fn is_unanswered(db: State, trial: Trial, key: (Text, Date, Text)) -> Bool {
+  claim result == awaits_answer(db, key.0, trial, key.1, key.2)
+
   db.reports.get(key) is some(:sent) and is_still_missing(db.days, trial, key)
 }
 

@@ -169,6 +169,10 @@ pub fn Scene.tick_in_blue(self, member: Member, date: Date) -> ExportCall<()> {
   Server.attendance.record(@id, date, pattern, [member.id], true, blue)
 }
 
+pub fn Scene.moving(self, members: [Member], team: TeamId, from: Date?) -> ExportCall<()> {
+  Server.crew.move_to(@id, members.map(member => member.id), team, from)
+}
+
 pub fn Scene.days_worked(self, member: Member) -> Counts {
   member.client.send(Server.trials.one(@id)).my_days
 }

@@ -107,6 +107,7 @@ test "teams are changed only by those who may change the calendar, and lock when
 fn answers_to(caller: TestClient, id: Text, blue: TeamId) -> List<Text> {
   Set.of([
     answer(caller, Server.teams.add(id, "Green")),
+    answer(caller, Server.crew.move_to(id, [], blue, none)),
     answer(caller, Server.teams.rename(id, blue, Edit.of<Name>("Blue", "Navy"))),
     answer(caller, Server.teams.remove(id, blue, Seen.of<Name>("Blue"))),
   ]).keys()

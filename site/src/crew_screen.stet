@@ -5,6 +5,8 @@ import ../../src/crew { Handler }
 import ../../src/namesakes
 import ../../src/trials { Summary }
 import ./crew_picker { CrewPicker }
+import ./dates { short_date }
+import ./move_dialog { MoveDialog }
 import ./parts { DayMeter, PersonName, shortfall, with_address }
 import ./trial_layout { TrialLayout }
 
@@ -15,12 +17,16 @@ view CrewScreen(id: Text) at "/trials/{id}/crew" in TrialLayout {
   live columns = crew_columns(@trial.may_edit)
   live table = data_table.table(@handlers, handler => handler.id, @columns, default_sort: "name")
   var is_adding = false
+  var is_moving = false
 
   <section class="stack">
     <div class="row">
       <h2>"Tried both: {@trial.qualified_count} of {@trial.crew_size}"</h2>
       if @trial.may_edit {
-        <button class="primary end" on.click={@is_adding = true}>"Add handlers"</button>
+        <div class="row end">
+          if @trial.teams.size > 1 { <button on.click={@is_moving = true}>"Move handlers"</button> }
+          <button class="primary" on.click={@is_adding = true}>"Add handlers"</button>
+        </div>
       }
     </div>
     <div>
@@ -38,6 +44,9 @@ view CrewScreen(id: Text) at "/trials/{id}/crew" in TrialLayout {
   </section>
   if @is_adding {
     <CrewPicker trial={@trial} handlers={@handlers} on.close={@is_adding = false}/>
+  }
+  if @is_moving {
+    <MoveDialog trial={@trial} handlers={@handlers} addresses={@addresses} on.close={@is_moving = false}/>
   }
 }
 
@@ -60,7 +69,10 @@ view CrewCell(trial: Summary, handler: Handler, address: Text?, field: Str) {
     "name" => <PersonName name={handler.name} address={address}>
       if handler.is_me { <span class="badge">"You"</span> }
     </PersonName>
-    "team" => <span class="team">{handler.team}</span>
+    "team" => <div>
+      <span class="team">{handler.team}</span>
+      if not handler.moves.is_empty() { <small class="moves muted">{move_list(handler)}</small> }
+    </div>
     "days.old" => <DayMeter pattern={:old} worked={handler.days.old} needed={needed}/>
     "days.new" => <DayMeter pattern={:new} worked={handler.days.new} needed={needed}/>
     "qualifies" => if handler.qualifies {
@@ -72,6 +84,12 @@ view CrewCell(trial: Summary, handler: Handler, address: Text?, field: Str) {
       <RemoveButton id={trial.id} handler={handler} address={address}/>
     }
   }
+}
+
+// As in "Red, then Blue from Mar 1".
+fn move_list(handler: Handler) -> Text {
+  later = handler.moves.map(move => ", then {move.team} from {short_date(move.from)}")
+  "{handler.first_team}{later.join("")}"
 }
 
 view RemoveButton(id: Str, handler: Handler, address: Text?) {

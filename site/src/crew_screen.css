@@ -1,0 +1,2 @@
+.team, .moves { overflow-wrap: anywhere }
+.moves { display: block; white-space: normal }
