@@ -10,7 +10,8 @@ import ./days
 import ./teams
 import ./trials
 import ./scenes {
-  Scene, answer, february, handler, march, planned_trial, running_trial, usual_terms, worked_trial,
+  Scene, answer, february, handler, march, planned_trial, running_trial, swapped_trial, usual_terms,
+  worked_trial,
 }
 
 with scenarios
@@ -226,5 +227,35 @@ test "each team has its own roll, and the crew can read them all" with test_tabs
       scene.sue,
       Server.attendance.record(scene.id, february(22), :old, [di.id], true, blue),
     ) == "That isn't a trial day for this team."
+  })
+}
+
+test "prompts name each roll that's due and has no ticks, unless nobody is in its team that day"
+    with test_tabs {
+  play(() => {
+    (scene, di) = swapped_trial()
+    green = scene.sue.send(Server.teams.add(scene.id, "Green"))
+    scene.sue.send(Server.days.plan(scene.id, :old, february(24), february(24), green))
+    scene.sue.send(Server.days.plan(scene.id, :old, march(1), march(2), green))
+    scene.sue.send(scene.moving([di], green, march(2)))
+    tab = scene.open(scene.sue)
+    expect tab.texts(css(".next-step h2, .next-step p"))
+      == ["Who worked on Monday, Mar 1?", "Nobody in Red or Blue is recorded for that day yet."]
+    tab.click("Take the roll for Blue")
+    tab.click("di worked")
+    tab.click("Overview")
+    expect tab.texts(css(".next-step a")) == ["Take the roll for Red"]
+
+    tab.click("Ballot")
+    expect tab.texts(css(".alert"))[..3] == [
+      "The trial still has 1 day to come.",
+      "Nobody in Red is recorded on Feb 24, Feb 25, Feb 28, Mar 1.",
+      "Nobody in Blue is recorded on Feb 24, Feb 25, Feb 28.",
+    ]
+    expect not tab.screen().contains("Green")
+    tab.visit("/trials/{scene.id}/days?team={green}")
+    expect tab.count(css("a.tile")) == 3 and tab.count(css(".due")) == 0
+    tab.click(css(".tile[aria-current]"))
+    expect tab.is_visible("Nobody is in Green on this day.")
   })
 }

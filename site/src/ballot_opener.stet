@@ -8,7 +8,8 @@ import ../../src/days { TrialDay }
 import ../../src/namesakes
 import ../../src/people { Person }
 import ../../src/trials { Summary }
-import ./dates { day_name }
+import ./calendars { calendar_of, dates_of, untaken_rolls }
+import ./dates { day_name, short_date }
 import ./layout { Field }
 import ./parts { name_list, with_address }
 
@@ -25,7 +26,7 @@ pub view BallotOpener(trial: Summary) {
     voter_ids = handlers.filter(it => it.qualifies).map(it => it.id)
     <section class="stack">
       <h2 class="headline">"Check the record before you open the ballot"</h2>
-      <LooseEnds planned={planned} today={trial.today}/>
+      <LooseEnds trial={trial} planned={planned}/>
       <LockedOut voter_ids={Set.of(voter_ids)} accounts={accounts} addresses={addresses}/>
       <div class="pair">
         <Names
@@ -44,15 +45,18 @@ pub view BallotOpener(trial: Summary) {
   }
 }
 
-view LooseEnds(planned: [TrialDay], today: Date) {
-  to_come = planned.count(day => day.date > today)
-  blank = planned.count(day => day.date <= today and day.worker_count == 0)
+view LooseEnds(trial: Summary, planned: [TrialDay]) {
+  to_come = dates_of(planned).count(date => date > trial.today)
+  untaken = untaken_rolls(planned, trial.today)
 
   if to_come > 0 {
     <p class="alert warning">"The trial still has {to_come.with_noun("day", "days")} to come."</p>
   }
-  if blank > 0 {
-    <p class="alert warning">"Nobody is recorded on {blank.with_noun("day", "days")} so far."</p>
+  for team in trial.teams {
+    dates = calendar_of(untaken, team.id).map(day => short_date(day.date))
+    if not dates.is_empty() {
+      <p class="alert warning">"Nobody in {team.name} is recorded on {dates.join(", ")}."</p>
+    }
   }
 }
 

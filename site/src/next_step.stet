@@ -2,13 +2,16 @@
 import calls
 import time { Date }
 import widgets/dialog
+import ../../share/team { Team }
 import ../../src/ballot { Paper }
 import ../../src/days { TrialDay }
 import ../../src/notes
 import ../../src/trial { Deadline }
 import ../../src/trials { Summary }
+import ./calendars { untaken_rolls }
 import ./comparison_view { verdict_text }
 import ./dates { day_name }
+import ./days_screen { DayLink }
 import ./note_dialog { NoteDialog }
 import ./result_view { BallotResult }
 
@@ -58,14 +61,14 @@ view GetReady(trial: Summary) {
 }
 
 view KeepRecord(trial: Summary, planned: [TrialDay]) {
+  live untaken = untaken_rolls(planned, trial.today)
+
   if trial.crew_size == 0 {
     <Sign title="Nobody is on the crew yet" detail="Handlers see the trial once you add them.">
       <a class="button primary" href="/trials/{trial.id}/crew">"Go to the crew"</a>
     </Sign>
-  } else if planned.last_where(it => it.date <= trial.today and it.worker_count == 0) is some(day) {
-    <Sign title="Who worked on {day_name(day.date)}?" detail="Nobody is recorded for that day yet.">
-      <a class="button primary" href="/trials/{trial.id}/days/{day.date}">"Take the roll"</a>
-    </Sign>
+  } else if @untaken.last()?.date is some(date) {
+    <TakeRolls trial={trial} date={date} teams={@untaken.filter(it => it.date == date).map(it => it.team)}/>
   } else if planned.first_where(it => it.date > trial.today) is some(day) {
     <Sign title="The record is up to date" detail="The next trial day is {day_name(day.date)}."/>
   } else {
@@ -77,6 +80,19 @@ view KeepRecord(trial: Summary, planned: [TrialDay]) {
       <a class="button primary" href="/trials/{trial.id}/ballot">"Go to the ballot"</a>
     </Sign>
   }
+}
+
+view TakeRolls(trial: Summary, date: Date, teams: [Team]) {
+  <Sign
+    title="Who worked on {day_name(date)}?"
+    detail="Nobody in {teams.map(team => team.name).join(" or ")} is recorded for that day yet."
+  >
+    for team in teams {
+      <DayLink id={trial.id} date={date} team={team.id} class="button primary">
+        if trial.teams.size > 1 { "Take the roll for {team.name}" } else { "Take the roll" }
+      </DayLink>
+    }
+  </Sign>
 }
 
 // Today's note is offered before the roll is taken, since that may be after the shift ends.
