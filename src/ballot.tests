@@ -155,8 +155,11 @@ test "a supervisor opens the ballot, the crew splits, and the old pattern stays"
     scene = worked_trial()
     office = scene.open(scene.sue, "/ballot")
     expect office.texts(css(".names")) == ["ann, bo", "cy"]
-    expect office.texts(css(".alert"))
-      == ["The trial still has 1 day to come.", "Nobody in Main is recorded on Mar 1."]
+    expect office.texts(css(".alert")) == [
+      "The trial still has 1 day to come.",
+      "Nobody in Main is recorded on Mar 1.",
+      "Can still qualify: cy",
+    ]
     office.click("Open the ballot")
     office.click("Lock and open")
     expect office.has_text(css("main"), "Voting closes at the end of Monday, Mar 8.")

@@ -10,7 +10,7 @@ import ./account
 import ./roles { Role }
 import ./namesakes
 import ./placement { Placement }
-import ./qualifying { Record }
+import ./qualifying { Outlook, Record }
 import ./reports
 import ./state { State }
 import ./trial { Day, Trial }
@@ -27,6 +27,7 @@ pub data Handler {
   moves: List<ShownMove>,
   days: Counts,
   qualifies: Bool,
+  outlook: Outlook?,
 }
 
 pub Handler is fields.Fields
@@ -38,6 +39,7 @@ export query list(user: User, now: Now, db: State, id: Text) -> List<Handler> {
       and every i, shown in result {
         shown.id == saved.crew.keys()[i]
           and shown.qualifies == Record(db, id, saved).qualifies(shown.id)
+          and shown.outlook == Record(db, id, saved).outlook(shown.id, saved.today(now))
       }
   }
 
@@ -50,9 +52,13 @@ export query list(user: User, now: Now, db: State, id: Text) -> List<Handler> {
     is_me: handler_id == user.id,
     team: trial.team_name(placement.team_on(today)),
     first_team: trial.team_name(placement.first),
-    moves: placement.moves.map(move => ShownMove { from: move.from, team: trial.team_name(move.team) }),
+    moves: placement.moves.map(move => ShownMove {
+      from: move.from,
+      team: trial.team_name(move.team),
+    }),
     days: record.days_worked(handler_id),
     qualifies: record.qualifies(handler_id),
+    outlook: record.outlook(handler_id, today),
   })
 }
 
@@ -113,7 +119,8 @@ export mutation move_to(
   days = db.days_of(id)
   var crew = trial.crew
   for handler_id in handler_ids {
-    placement = trial.crew.get(handler_id) else fail calls.invalid("That person isn't on this crew.")
+    placement =
+      trial.crew.get(handler_id) else fail calls.invalid("That person isn't on this crew.")
     moved = placement.moved(team, from)
     check_may_move(db, tx, trial, days, handler_id, moved)
     crew[handler_id] = moved
@@ -122,17 +129,28 @@ export mutation move_to(
   db.trials.put(id, Trial { ..trial, crew })
 }
 
-fn check_may_move(db: State, tx: Tx, trial: Trial, days: [((Text, Date), Day)], handler_id: Text, moved: Placement) {
+fn check_may_move(
+  db: State,
+  tx: Tx,
+  trial: Trial,
+  days: [((Text, Date), Day)],
+  handler_id: Text,
+  moved: Placement,
+) {
   for ((id, date), day) in days {
     if trial.team_of(handler_id, date) == moved.team_on(date) { continue }
     if day.workers.has(handler_id) {
       name = namesakes.name_for_supervisor(db, tx, trial, handler_id)
-      fail calls.invalid("{name} is recorded as working on {date}, so their team that day can't change.")
+      fail calls.invalid(
+        "{name} is recorded as working on {date}, so their team that day can't change."
+      )
     }
 
     if reports.is_unanswered(db, trial, (id, date, handler_id)) {
       name = namesakes.name_for_supervisor(db, tx, trial, handler_id)
-      fail calls.invalid("{name} has reported {date}. Answer that before you change their team that day.")
+      fail calls.invalid(
+        "{name} has reported {date}. Answer that before you change their team that day."
+      )
     }
   }
 }

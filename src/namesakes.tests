@@ -96,6 +96,16 @@ test "a supervisor can move the right namesake, and a refusal says which one it'
   })
 }
 
+test "the check before the ballot says which namesake can still qualify" {
+  play(() => {
+    scene = running_trial()
+    (_, second) = (add_named(scene, "Sam Lee", "sam1"), add_named(scene, "Sam Lee", "sam2"))
+    scene.work(second, [22, 23])
+    expect scene.open(scene.sue, "/ballot").texts(css(".in-reach"))
+      == ["Can still qualify: Sam Lee (sam2@example.com)"]
+  })
+}
+
 // Names that a reader would take for each other have the same number.
 table Spelling  | text: Str              | reads_as: Int {
   plain         | "Sam Lee"              | 1

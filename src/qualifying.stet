@@ -57,6 +57,52 @@ pub fn Record.voters(self) -> List<Text> {
   @trial.crew.keys().filter(id => @qualifies(id))
 }
 
+pub type Outlook = can_still_qualify | needs_more_days
+
+// It's none for someone who has qualified, and for everyone once the record is locked.
+pub fn Record.outlook(self, handler_id: Str, today: Date) -> Outlook? {
+  claim (result is none) == (@qualifies(handler_id) or @trial.stage is not :planning | :running)
+  claim if result is some(outlook) {
+    (outlook is :can_still_qualify) == every pattern: Pattern {
+      @dates_in_reach(handler_id, pattern, today).size >= @trial.terms.days_needed
+    }
+  }
+
+  if not @trial.is_unlocked() or @qualifies(handler_id) { return none }
+  fewest = min(
+    @dates_in_reach(handler_id, :old, today).size,
+    @dates_in_reach(handler_id, :new, today).size,
+  )
+  if fewest >= @trial.terms.days_needed { :can_still_qualify } else { :needs_more_days }
+}
+
+// One of the handler's own days under this pattern, which they've worked or still could.
+fn Record.is_in_reach(
+  self,
+  date: Date,
+  day: Day,
+  handler_id: Str,
+  pattern: Pattern,
+  today: Date,
+) -> Bool {
+  (date >= today or day.workers.has(handler_id))
+    and day.pattern_for(@trial.team_of(handler_id, date)) == pattern
+}
+
+fn Record.dates_in_reach(self, handler_id: Str, pattern: Pattern, today: Date) -> Set<Date> {
+  claim every date: Date {
+    result.has(date) == any row in @days {
+      row.0.1 == date and @is_in_reach(date, row.1, handler_id, pattern, today)
+    }
+  }
+
+  Set.of(@days.filter_map(((key, day)) => if @is_in_reach(key.1, day, handler_id, pattern, today) {
+    some(key.1)
+  } else {
+    none
+  }))
+}
+
 // The dates that count are just those on which the handler is recorded, and their team had that
 // pattern.
 pub proof fn counts_the_recorded_dates(

@@ -27,6 +27,7 @@ pub view BallotOpener(trial: Summary) {
     <section class="stack">
       <h2 class="headline">"Check the record before you open the ballot"</h2>
       <LooseEnds trial={trial} planned={planned}/>
+      <StillInReach handlers={handlers} addresses={addresses}/>
       <LockedOut voter_ids={Set.of(voter_ids)} accounts={accounts} addresses={addresses}/>
       <div class="pair">
         <Names
@@ -57,6 +58,17 @@ view LooseEnds(trial: Summary, planned: [TrialDay]) {
     if not dates.is_empty() {
       <p class="alert warning">"Nobody in {team.name} is recorded on {dates.join(", ")}."</p>
     }
+  }
+}
+
+// These handlers would get a ballot if it waited for the days that are planned, and they worked them.
+view StillInReach(handlers: [Handler], addresses: Map<Text, Text>) {
+  names = handlers
+    .filter(it => it.outlook is some(:can_still_qualify))
+    .map(it => with_address(it.name, addresses.get(it.id)))
+
+  if not names.is_empty() {
+    <p class="alert warning in-reach">"Can still qualify: {name_list(names)}"</p>
   }
 }
 

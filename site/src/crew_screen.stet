@@ -78,7 +78,14 @@ view CrewCell(trial: Summary, handler: Handler, address: Text?, field: Str) {
     "qualifies" => if handler.qualifies {
       <span class="standing badge success"><Icon name={icons.check}/>"Qualified"</span>
     } else {
-      <span class="standing muted">"{shortfall(handler.days, needed)} short"</span>
+      <div class="shortfall">
+        <span class="standing muted">"{shortfall(handler.days, needed)} short"</span>
+        match handler.outlook {
+          some(:can_still_qualify) => <span class="outlook badge">"Can still qualify"</span>
+          some(:needs_more_days) => <span class="outlook badge warning">"Needs more days planned"</span>
+          none => {}
+        }
+      </div>
     }
     else => if handler.days.old + handler.days.new == 0 {
       <RemoveButton id={trial.id} handler={handler} address={address}/>
