@@ -1,6 +1,7 @@
 // The rules that every change has to follow. Each compares the State before a change with the State
 // after it, and `State.rules` has all but one proved for every mutation and job.
 import server/saved_state { Tx }
+import ../share/team { most_teams }
 import ./access
 import ./closing { everyone_has_voted }
 import ./counting { count_votes }
@@ -8,7 +9,7 @@ import ./qualifying { Record }
 import ./reports
 import ./roles { Role }
 import ./state { State }
-import ./trial { Day }
+import ./trial { Day, Trial }
 
 // Nobody runs a trial that they could vote in, even if they've been promoted since it began.
 fn is_by_supervisor(state: State, tx: Tx, trial_id: Str) -> Bool {
@@ -41,8 +42,9 @@ pub fn trials_move_forward(before: State, after: State) -> Bool {
   })
 }
 
-// The calendar, the attendance and the crew only change while a trial is being planned or run.
-// The change that opens the ballot can't touch them either, since it's judged by the record before.
+// The calendars, the attendance, the teams and the crew with its moves only change while a trial is
+// being planned or run. The change that opens the ballot can't touch them either, since it's judged
+// by the record before.
 pub fn record_stays_locked(before: State, after: State) -> Bool {
   keeps_days = after.days.all_changes(before.days, (key, _, _) => {
     before.trials.get(key.0)?.stage is some(:planning | :running)
@@ -53,7 +55,7 @@ pub fn record_stays_locked(before: State, after: State) -> Bool {
     previous = old_trial else return true
     stays_unlocked =
       previous.stage is :planning | :running and new_trial?.stage is some(:planning | :running)
-    stays_unlocked or new_trial?.crew == previous.crew
+    stays_unlocked or (new_trial?.crew == previous.crew and new_trial?.teams == previous.teams)
   })
 
   keeps_days and keeps_crews
@@ -75,6 +77,33 @@ pub fn worked_days_keep_their_pattern(before: State, after: State) -> Bool {
     trial = before.trials.get(key.0) else return false
     previous.keeps_patterns_in(new_day else Day {}, trial, key.1)
   })
+}
+
+// A move would change the pattern too. Someone who is taken off the crew has no team.
+pub fn worked_days_keep_their_team(before: State, after: State) -> Bool {
+  after.trials.all_changes(before.trials, (id, old_trial, new_trial) => {
+    previous = old_trial else return true
+    next = new_trial else return false
+    next.crew == previous.crew or before.days_of(id).all((((_, date), day)) => {
+      day.workers.keys().all(handler_id => {
+        team = previous.team_of(handler_id, date) else return true
+        next.team_of(handler_id, date) == team
+      })
+    })
+  })
+}
+
+// A new trial has whole teams, and so does one from before there were any. No change breaks that.
+pub fn teams_stay_whole(before: State, after: State) -> Bool {
+  after.trials.all_changes(before.trials, (_, old_trial, new_trial) => {
+    next = new_trial else return true
+    has_whole_teams(next) or (old_trial is some(previous) and not has_whole_teams(previous))
+  })
+}
+
+fn has_whole_teams(trial: Trial) -> Bool {
+  1 <= trial.teams.size <= most_teams
+    and trial.crew.all((_, placement) => placement.teams().all(team => trial.teams.has(team)))
 }
 
 pub fn no_work_in_advance(before: State, after: State, tx: Tx) -> Bool {
@@ -107,7 +136,8 @@ pub fn reports_are_heard(before: State, after: State, tx: Tx) -> Bool {
   by_right_people and ballots_wait
 }
 
-// A report would go away with its day or its sender, so both stay until it's answered.
+// A report would go away with its day or its sender, or be about another team's day if its sender
+// were moved. So all of those stay until it's answered.
 pub fn unanswered_reports_stay(before: State, after: State) -> Bool {
   keeps_days = after.days.all_changes(before.days, (key, old_day, new_day) => {
     (id, date) = key
@@ -121,8 +151,10 @@ pub fn unanswered_reports_stay(before: State, after: State) -> Bool {
   keeps_senders = after.trials.all_changes(before.trials, (id, old_trial, new_trial) => {
     previous = old_trial else return true
     next = new_trial else return false
-    previous.crew.keys().all(handler_id => {
-      next.crew.has(handler_id) or not reports.has_unanswered_from(before, id, previous, handler_id)
+    next.crew == previous.crew or before.reports.all().under(id).to_list().all(((key, _)) => {
+      (_, date, sender_id) = key
+      next.team_of(sender_id, date) == previous.team_of(sender_id, date)
+        or not reports.is_unanswered(before, previous, key)
     })
   })
 

@@ -125,6 +125,16 @@ pub State is saved_state.Stored {
     )
     proved require same_pattern
 
+    same_team =
+      tx.keeps_rule("a worked day keeps its team", rules.worked_days_keep_their_team(before, after))
+    proved require same_team
+
+    whole = tx.keeps_rule(
+      "every handler is in one of 1 to 20 teams",
+      rules.teams_stay_whole(before, after),
+    )
+    proved require whole
+
     begun = tx.keeps_rule(
       "only days that have begun are worked",
       rules.no_work_in_advance(before, after, tx),

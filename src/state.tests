@@ -3,7 +3,7 @@
 import ../share/pattern { Counts, Pattern }
 import ../share/team { main_team }
 import ./placement { Placement }
-import ./scenes { february, march, one_team, usual_terms, worked }
+import ./scenes { blue, february, march, one_team, usual_terms, worked }
 import ./trial { Deadline, Stage }
 
 const now = march(1).start_of_day() + 9h
@@ -257,4 +257,97 @@ test "a report's day and its sender stay in the trial until it's answered" {
   expect verdict_from(before, "sue", db => db.days.put(("t", march(1)), worked(:old, [])))
     == "allowed"
   expect verdict_from(before, "sue", db => db.move_to(:called_off)) == "allowed"
+}
+
+// ## Teams
+
+// Di has joined in Blue, whose February 27 is old. Nobody is in Green.
+fn with_teams(stage: Stage) -> State {
+  var db = sample(stage)
+  db.edit_trial(trial => {
+    trial.teams[blue] = "Blue"
+    trial.teams[green] = "Green"
+    trial.crew["di"] = Placement { first: blue }
+  })
+
+  db.plan(blue, february(27), :old)
+  db
+}
+
+const green = 2
+
+fn State.plan(edit self, team: Int, date: Date, pattern: Pattern?) {
+  expect @days.update(("t", date), day => {
+    if pattern is some(chosen) {
+      day.patterns[team] = chosen
+    } else {
+      day.patterns.swap_remove(team)
+    }
+  })
+}
+
+fn State.move_handler(edit self, id: Str, team: Int, from: Date?) {
+  @edit_trial(trial => { trial.crew[id] = trial.crew[id].moved(team, from) })
+}
+
+test "teams and moves lock with the rest of the record, and only a supervisor changes them" {
+  (user_id, stage) = (each("sue", "pat"), each(Stage.running, voting, decided, Stage.called_off))
+  expected = if user_id == "pat" {
+    "only a supervisor runs a trial"
+  } else if stage is :running {
+    "allowed"
+  } else {
+    "a locked record never changes"
+  }
+
+  before = with_teams(stage)
+  expect verdict_from(before, user_id, db => db.move_handler("di", green, march(9))) == expected
+  expect verdict_from(before, user_id, db => db.edit_trial(it => { it.teams[blue] = "Navy" }))
+    == expected
+  expect verdict_from(before, user_id, db => db.edit_trial(it => { it.teams.swap_remove(green) }))
+    == expected
+}
+
+test "a recorded day keeps its team and its pattern, while other teams' days can change" {
+  (before, rule) = (with_teams(:running), "a worked day keeps its team")
+  expect verdict_from(before, "sue", db => db.move_handler("ann", blue, february(28))) == "allowed"
+  expect verdict_from(
+    before,
+    "sue",
+    db => db.move_handler("ann", blue, each(some(february(27)), none)),
+  ) == rule
+  expect verdict_from(before, "sue", db => db.edit_trial(it => { it.crew.swap_remove("ann") }))
+    == rule
+
+  pattern = each(some(Pattern.old), none)
+  expect verdict_from(before, "sue", db => db.plan(blue, february(26), pattern)) == "allowed"
+  expect verdict_from(before, "sue", db => db.plan(main_team, february(26), pattern))
+    == "a worked day keeps its pattern"
+}
+
+test "an unanswered report keeps its team, and that team's day" {
+  var before = with_teams(:running)
+  before.reports.put(("t", february(27), "di"), :sent)
+  before.plan(green, february(27), :old)
+  rule = "an unanswered report stays"
+  expect verdict_from(before, "sue", db => db.move_handler("di", green, february(27))) == rule
+  expect verdict_from(before, "sue", db => db.move_handler("di", green, february(28))) == "allowed"
+  expect verdict_from(before, "sue", db => db.plan(blue, february(27), none)) == rule
+  expect verdict_from(before, "sue", db => db.plan(green, february(27), none)) == "allowed"
+}
+
+test "nobody is left in a team that isn't there, and a trial keeps 1 to 20" {
+  (before, rule) = (with_teams(:running), "every handler is in one of 1 to 20 teams")
+  expect verdict_from(before, "sue", db => db.move_handler("di", 9, each(some(march(9)), none)))
+    == rule
+  expect verdict_from(before, "sue", db => db.edit_trial(it => { it.teams.swap_remove(blue) }))
+    == rule
+  count = each(0, 1, 20, 21)
+  fresh = Trial {
+    terms: usual_terms,
+    teams: Map.of(List.filled_by(count, n => n), n => (n, usual_terms.title)),
+  }
+
+  expect verdict_from(before, "sue", db => db.trials.put("u", fresh))
+    == if count is 1 | 20 { "allowed" } else { rule }
 }
