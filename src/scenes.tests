@@ -137,7 +137,12 @@ pub fn Scene.vote(self, member: Member, choice: Pattern) {
 
 // Returns what the caller is told, or "accepted" if the call isn't refused.
 pub fn answer<T: Owned>(caller: TestClient, call: ExportCall<T>) -> Text {
-  _ = caller.send(call) catch refusal { return refusal.message }
+  _ = caller.send(call) catch refusal {
+    // A change that only `State.rules` stops gets a 500, with no reason.
+    expect refusal.kind is :invalid | :forbidden | :not_found
+    return refusal.message
+  }
+
   "accepted"
 }
 
