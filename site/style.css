@@ -26,6 +26,10 @@ h1 { font-weight: 750; letter-spacing: -.02em }
 .pair { display: grid; gap: 1rem; grid-template-columns: repeat(auto-fit, minmax(min(19rem, 100%), 1fr)) }
 .typed { white-space: pre-line; overflow-wrap: anywhere }
 
+/* A team's name can be long, and a handler's six tabs have to fit on a phone. */
+.screen .button.names-team { height: auto; max-width: 100%; white-space: normal; overflow-wrap: anywhere }
+@media (max-width: 30rem) { .flow [role=tablist] { gap: .75rem } }
+
 /* Each pattern keeps its colors on every screen, and is always named beside them. */
 .pattern-old { --ink: light-dark(#1d56b8, #8fb8ff); --tint: light-dark(#e4edfd, #1a2b4a) }
 .pattern-new { --ink: light-dark(#b4420a, #ffab70); --tint: light-dark(#ffebdc, #43260f) }

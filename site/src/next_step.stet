@@ -88,7 +88,7 @@ view TakeRolls(trial: Summary, date: Date, teams: [Team]) {
     detail="Nobody in {teams.map(team => team.name).join(" or ")} is recorded for that day yet."
   >
     for team in teams {
-      <DayLink id={trial.id} date={date} team={team.id} class="button primary">
+      <DayLink id={trial.id} date={date} team={team.id} class="button primary names-team">
         if trial.teams.size > 1 { "Take the roll for {team.name}" } else { "Take the roll" }
       </DayLink>
     }

@@ -1,2 +1,2 @@
 li { flex-wrap: wrap }
-.report { flex: 1 1 18rem }
+.report { flex: 1 1 18rem; overflow-wrap: anywhere }

@@ -55,7 +55,7 @@ view RollScreen(id: Text, date: Date, team: TeamId? = none) at "/trials/{id}/day
     <nav class="row teams" aria-label="This day's rolls">
       for other in @roll.teams {
         <a
-          class="button"
+          class="button names-team"
           href="/trials/{id}/days/{date}?team={other.id}"
           aria-current={if other.id == @roll.team.id { "page" }}
         >
