@@ -13,23 +13,28 @@ pub fn Record.new(db: State, trial_id: Text, trial: Trial) -> Record {
   Record { trial, days: db.days_of(trial_id) }
 }
 
-// A tick counts under the pattern of the team that the handler is in on that date.
-fn Record.counts(self, date: Date, day: Day, handler_id: Str, pattern: Pattern) -> Bool {
-  day.workers.has(handler_id) and day.pattern_for(@trial.team_of(handler_id, date)) == pattern
+// The handler's own days under this pattern that they're recorded on, and any others from
+// `open_from` on.
+fn Record.own_dates(self, handler_id: Str, pattern: Pattern, open_from: Date?) -> Set<Date> {
+  claim every date: Date {
+    result.has(date)
+      == (@trial.crew.get(handler_id) is some(placement) and any row in @days {
+        row.0.1 == date
+          and row.1.patterns.get(placement.team_on(date)) == pattern
+          and (row.1.workers.has(handler_id) or (open_from is some(first) and first <= date))
+      })
+  }
+
+  placement = @trial.crew.get(handler_id) else return Set()
+  Set.of(@days.filter_map((((_, date), day)) => {
+    counts = day.pattern_for(placement.team_on(date)) == pattern
+      and ((open_from is some(first) and first <= date) or day.workers.has(handler_id))
+    if counts { some(date) } else { none }
+  }))
 }
 
 fn Record.dates_worked(self, handler_id: Str, pattern: Pattern) -> Set<Date> {
-  claim every date: Date {
-    result.has(date) == any row in @days {
-      row.0.1 == date and @counts(date, row.1, handler_id, pattern)
-    }
-  }
-
-  Set.of(@days.filter_map(((key, day)) => if @counts(key.1, day, handler_id, pattern) {
-    some(key.1)
-  } else {
-    none
-  }))
+  @own_dates(handler_id, pattern, none)
 }
 
 pub fn Record.days_worked(self, handler_id: Str) -> Counts {
@@ -64,43 +69,13 @@ pub fn Record.outlook(self, handler_id: Str, today: Date) -> Outlook? {
   claim (result is none) == (@qualifies(handler_id) or @trial.stage is not :planning | :running)
   claim if result is some(outlook) {
     (outlook is :can_still_qualify) == every pattern: Pattern {
-      @dates_in_reach(handler_id, pattern, today).size >= @trial.terms.days_needed
+      @own_dates(handler_id, pattern, today).size >= @trial.terms.days_needed
     }
   }
 
   if not @trial.is_unlocked() or @qualifies(handler_id) { return none }
-  fewest = min(
-    @dates_in_reach(handler_id, :old, today).size,
-    @dates_in_reach(handler_id, :new, today).size,
-  )
+  fewest = min(@own_dates(handler_id, :old, today).size, @own_dates(handler_id, :new, today).size)
   if fewest >= @trial.terms.days_needed { :can_still_qualify } else { :needs_more_days }
-}
-
-// One of the handler's own days under this pattern, which they've worked or still could.
-fn Record.is_in_reach(
-  self,
-  date: Date,
-  day: Day,
-  handler_id: Str,
-  pattern: Pattern,
-  today: Date,
-) -> Bool {
-  (date >= today or day.workers.has(handler_id))
-    and day.pattern_for(@trial.team_of(handler_id, date)) == pattern
-}
-
-fn Record.dates_in_reach(self, handler_id: Str, pattern: Pattern, today: Date) -> Set<Date> {
-  claim every date: Date {
-    result.has(date) == any row in @days {
-      row.0.1 == date and @is_in_reach(date, row.1, handler_id, pattern, today)
-    }
-  }
-
-  Set.of(@days.filter_map(((key, day)) => if @is_in_reach(key.1, day, handler_id, pattern, today) {
-    some(key.1)
-  } else {
-    none
-  }))
 }
 
 // The dates that count are just those on which the handler is recorded, and their team had that
@@ -118,6 +93,23 @@ pub proof fn counts_the_recorded_dates(
       and trial.crew.get(handler_id) is some(placement)
       and day.patterns.get(placement.team_on(date)) == pattern
       and day.workers.has(handler_id))
+}
+
+// The dates that a handler could yet have are those, and their own days from today on.
+pub proof fn looks_ahead_to_their_own_days(
+  db: State,
+  trial_id: Text,
+  trial: Trial,
+  handler_id: Text,
+  pattern: Pattern,
+  today: Date,
+  date: Date,
+) {
+  claim Record(db, trial_id, trial).own_dates(handler_id, pattern, today).has(date)
+    == (db.days.row((trial_id, date)) is some(day)
+      and trial.crew.get(handler_id) is some(placement)
+      and day.patterns.get(placement.team_on(date)) == pattern
+      and (day.workers.has(handler_id) or date >= today))
 }
 
 // Nobody earns a day under both patterns by working one.
