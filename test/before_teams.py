@@ -5,6 +5,7 @@ It has two trials that need 1 day under each pattern. In both, February 22 and 2
 February 24 is new. Ann and Bo worked on 22 and 24, Cy worked on 22 and reported 24, and Ann has a
 note. In "Decided", the report was declined, Ann voted new and Bo voted old.
 """
+import datetime
 import pathlib
 import tarfile
 import tempfile
@@ -25,6 +26,7 @@ def columns(rows, *names):
 
 
 def check_record(admin, ann, trial, is_declined):
+    assert admin.call("trials/one", id=trial)["teams"] == [{"id": 0, "name": "Main"}]
     assert columns(admin.call("days/list", id=trial), "date", "pattern", "worker_count") == [
         ("2024-02-22", "old", 3),
         ("2024-02-23", "old", 0),
@@ -59,3 +61,18 @@ with tempfile.TemporaryDirectory() as folder:
         assert running["stage"] == "running"
         assert decided["stage"] == {"decided": {"old": 1, "new": 1}}
         assert ann.call("ballot/paper", id=decided["id"]) == {"turnout": 2, "my_vote": "new"}
+
+        trial = running["id"]
+        tomorrow = str(datetime.date.fromisoformat(running["today"]) + datetime.timedelta(1))
+        blue = admin.call("teams/add", id=trial, name="Blue")
+        bo = admin.call("crew/list", id=trial)[2]["id"]
+        admin.call("crew/move_to", id=trial, handler_ids=[bo], team=blue, **{"from": tomorrow})
+
+    # The store now has rows of both kinds.
+    with admin_of_server(folder) as admin:
+        check_record(admin, signed_in("ann"), decided["id"], is_declined=True)
+        assert columns(admin.call("crew/list", id=trial), "first_team", "moves", "qualifies") == [
+            ("Main", [], False),
+            ("Main", [], True),
+            ("Main", [{"from": tomorrow, "team": "Blue"}], True),
+        ]

@@ -1,5 +1,6 @@
 #!/usr/bin/env python3
-"""Records 92 days for 200 handlers, opens the ballot, kills the server and reads it all back."""
+"""Records 92 days for 200 handlers in 20 teams, who all move halfway through. Then it opens the
+ballot, kills the server and reads it all back."""
 import datetime
 import tempfile
 import time
@@ -7,6 +8,7 @@ import time
 from support.server import admin_of_server
 
 CREW_SIZE = 200
+TEAM_COUNT = 20
 DAYS_EACH = 46
 DAYS_NEEDED = 30
 
@@ -23,7 +25,11 @@ def start_trial(admin):
         "zone": "Europe/London",
     }
     trial = admin.call("trials/create", terms=terms)
-    admin.call("crew/add", id=trial, handler_ids=crew)
+    for team in range(TEAM_COUNT):
+        if team > 0:
+            assert admin.call("teams/add", id=trial, name=str(team).rjust(60, "é")) == team
+    for n, handler in enumerate(crew):
+        admin.call("crew/add", id=trial, handler_ids=[handler], team=n % TEAM_COUNT)
     admin.call("trials/start", id=trial, agreed=terms)
     return trial, crew
 
@@ -35,7 +41,12 @@ def work_every_day(admin, trial, crew):
         pattern, workers = ("old", crew[n + 1 :]) if n < DAYS_EACH else ("new", crew)
         day = {"id": trial, "pattern": pattern}
         admin.call("days/plan", **day, first=date, last=date)
-        admin.call("attendance/record", **day, date=date, handler_ids=workers, has_worked=True)
+        for team in range(TEAM_COUNT):
+            members = crew[(team + n // DAYS_EACH) % TEAM_COUNT :: TEAM_COUNT]
+            if n == DAYS_EACH:
+                admin.call("crew/move_to", id=trial, handler_ids=members, team=team, **{"from": date})
+            roll = {"team": team, "handler_ids": [it for it in members if it in workers]}
+            admin.call("attendance/record", **day, **roll, date=date, has_worked=True)
 
 
 with tempfile.TemporaryDirectory() as folder:
@@ -51,6 +62,8 @@ with tempfile.TemporaryDirectory() as folder:
         listed = admin.call("crew/list", id=trial)
         print(f"The crew was listed in {1000 * (time.monotonic() - began):.0f} ms.")
         assert [handler["id"] for handler in listed if handler["qualifies"]] == crew[DAYS_NEEDED:]
+        assert all(len(handler["moves"]) == 1 for handler in listed)
+        assert len(admin.call("days/list", id=trial)) == TEAM_COUNT * 2 * DAYS_EACH
         summary = admin.call("trials/one", id=trial)
         assert summary["is_locked"]
         assert [voter["id"] for voter in summary["disabled_voters"]] == crew[-1:]
