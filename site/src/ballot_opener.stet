@@ -61,7 +61,8 @@ view LooseEnds(trial: Summary, planned: [TrialDay]) {
   }
 }
 
-// These handlers would get a ballot if it waited for the days that are planned, and they worked them.
+// These handlers would get a ballot if it waited for the days that are planned, and they worked
+// them.
 view StillInReach(handlers: [Handler], addresses: Map<Text, Text>) {
   names = handlers
     .filter(it => it.outlook is some(:can_still_qualify))

@@ -14,6 +14,7 @@ pub view CrewPicker(trial: Summary, handlers: [Handler], on.close) {
   live options = @everyone.map(accounts => candidates(accounts, handlers, @search))
 
   <dialog.Dialog aria-label="Add to the crew" on.close={on.close()}>
+    // allow(unchecked-edit): The team is only for handlers who are being added.
     <form
       on.submit={
         await Server.crew.add(trial.id, @chosen.map(option => option.value), form)

@@ -24,7 +24,9 @@ view CrewScreen(id: Text) at "/trials/{id}/crew" in TrialLayout {
       <h2>"Tried both: {@trial.qualified_count} of {@trial.crew_size}"</h2>
       if @trial.may_edit {
         <div class="row end">
-          if @trial.teams.size > 1 { <button on.click={@is_moving = true}>"Move handlers"</button> }
+          if @trial.teams.size > 1 {
+            <button on.click={@is_moving = true}>"Move handlers"</button>
+          }
           <button class="primary" on.click={@is_adding = true}>"Add handlers"</button>
         </div>
       }
@@ -46,7 +48,12 @@ view CrewScreen(id: Text) at "/trials/{id}/crew" in TrialLayout {
     <CrewPicker trial={@trial} handlers={@handlers} on.close={@is_adding = false}/>
   }
   if @is_moving {
-    <MoveDialog trial={@trial} handlers={@handlers} addresses={@addresses} on.close={@is_moving = false}/>
+    <MoveDialog
+      trial={@trial}
+      handlers={@handlers}
+      addresses={@addresses}
+      on.close={@is_moving = false}
+    />
   }
 }
 
@@ -82,7 +89,9 @@ view CrewCell(trial: Summary, handler: Handler, address: Text?, field: Str) {
         <span class="standing muted">"{shortfall(handler.days, needed)} short"</span>
         match handler.outlook {
           some(:can_still_qualify) => <span class="outlook badge">"Can still qualify"</span>
-          some(:needs_more_days) => <span class="outlook badge warning">"Needs more days planned"</span>
+          some(:needs_more_days) => <span class="outlook badge warning">
+            "Needs more days planned"
+          </span>
           none => {}
         }
       </div>

@@ -58,7 +58,8 @@ view DaysScreen(id: Text, edit team: TeamId? = none) at "/trials/{id}/days" in T
   }
 }
 
-// A handler's calendar opens on their own days, which is none, and a supervisor's on the first team.
+// A handler's calendar opens on their own days, which is none, and a supervisor's on the first
+// team.
 fn shown_team(trial: Summary, chosen: TeamId?) -> TeamId? {
   if trial.teams.any(team => team.id == chosen) { return chosen }
   if trial.part is :handler { none } else { trial.teams.first()?.id }
@@ -112,9 +113,17 @@ view DayTile(trial: Summary, team: TeamId?, day: TrialDay) {
 // A link to a team's roll or, with no team, to the reader's own.
 pub view DayLink(id: Str, date: Date, team: TeamId?, children: view(), ...a) {
   <a
-    href={if team is some(chosen) { "/trials/{id}/days/{date}?team={chosen}" } else { "/trials/{id}/days/{date}" }}
+    href={
+      if team is some(chosen) {
+        "/trials/{id}/days/{date}?team={chosen}"
+      } else {
+        "/trials/{id}/days/{date}"
+      }
+    }
     ...
-  >children()</a>
+  >
+    children()
+  </a>
 }
 
 pub fn may_record(trial: Summary, date: Date) -> Bool {

@@ -68,7 +68,11 @@ view KeepRecord(trial: Summary, planned: [TrialDay]) {
       <a class="button primary" href="/trials/{trial.id}/crew">"Go to the crew"</a>
     </Sign>
   } else if @untaken.last()?.date is some(date) {
-    <TakeRolls trial={trial} date={date} teams={@untaken.filter(it => it.date == date).map(it => it.team)}/>
+    <TakeRolls
+      trial={trial}
+      date={date}
+      teams={@untaken.filter(it => it.date == date).map(it => it.team)}
+    />
   } else if planned.first_where(it => it.date > trial.today) is some(day) {
     <Sign title="The record is up to date" detail="The next trial day is {day_name(day.date)}."/>
   } else {

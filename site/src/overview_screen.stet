@@ -19,7 +19,8 @@ view OverviewScreen(id: Text) at "/trials/{id}" in TrialLayout {
   live reported = await Server.reports.list(id)
   live planned = await Server.days.list(id)
   live paper = await Server.ballot.paper(id)
-  live dates = dates_of(if @trial.part is :handler { calendar_of(@planned, none) } else { @planned })
+  live dates =
+    dates_of(if @trial.part is :handler { calendar_of(@planned, none) } else { @planned })
   live days_so_far = @dates.count(date => date <= @trial.today)
 
   <NextStep trial={@trial} planned={@planned} paper={@paper}/>

@@ -16,13 +16,22 @@ import ./parts { PatternTag, PersonName, with_address }
 import ./report_views { ReportDay }
 import ./trial_layout { TrialLayout }
 
-view RollScreen(id: Text, date: Date, team: TeamId? = none) at "/trials/{id}/days/{date}" in TrialLayout {
+view RollScreen(
+  id: Text,
+  date: Date,
+  team: TeamId? = none,
+) at "/trials/{id}/days/{date}" in TrialLayout {
   live trial = await Server.trials.one(id)
   live roll = await Server.attendance.roll(id, date, team)
   live all_days = await Server.days.list(id)
   live reported = await Server.reports.list(id)
   live addresses = await Server.namesakes.addresses(id)
-  live calendar: TeamId? = if team is none and @trial.part is :handler { none } else { @roll.team.id }
+  live calendar: TeamId? = if team is none and @trial.part is :handler {
+    none
+  } else {
+    @roll.team.id
+  }
+
   live planned = calendar_of(@all_days, @calendar)
   live am_missing = @roll.lines.any(line => line.is_me and not line.has_worked)
   live workers = by_name(@roll).filter(line => line.has_worked)
@@ -37,10 +46,24 @@ view RollScreen(id: Text, date: Date, team: TeamId? = none) at "/trials/{id}/day
     <div class="row end">
       <a
         class="button"
-        href={if @calendar is some(shown) { "/trials/{id}/days?team={shown}" } else { "/trials/{id}/days" }}
-      >"All days"</a>
+        href={
+          if @calendar is some(shown) {
+            "/trials/{id}/days?team={shown}"
+          } else {
+            "/trials/{id}/days"
+          }
+        }
+      >
+        "All days"
+      </a>
       if @planned.last_where(day => day.date < date) is some(day) {
-        <DayLink id={id} date={day.date} team={@calendar} class="button icon" aria-label="Previous day">
+        <DayLink
+          id={id}
+          date={day.date}
+          team={@calendar}
+          class="button icon"
+          aria-label="Previous day"
+        >
           <Icon name={icons.chevron_left}/>
         </DayLink>
       }
@@ -150,7 +173,14 @@ view Tick(id: Str, roll: Roll, line: RollLine, address: Text?) {
       type="checkbox"
       aria-label="{with_address(line.name, address)} worked"
       checked={@saving?.args.has_worked else line.has_worked}
-      on.change={Server.attendance.record(id, roll.date, roll.pattern, [line.id], checked, roll.team.id)}
+      on.change={Server.attendance.record(
+        id,
+        roll.date,
+        roll.pattern,
+        [line.id],
+        checked,
+        roll.team.id,
+      )}
     />
     <PersonName name={line.name} address={address}/>
   </label>

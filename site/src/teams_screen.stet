@@ -57,7 +57,9 @@ view TeamRow(trial: Summary, team: Team, names: [Text]) {
   <li>
     <div class="team">
       <b>{team.name}</b>
-      <small>if names.is_empty() { "Nobody" } else { {name_list(names)} }</small>
+      <small>
+        if names.is_empty() { "Nobody" } else { {name_list(names)} }
+      </small>
     </div>
     if trial.may_edit {
       <button class="ghost icon" aria-label="Rename {team.name}" on.click={@is_renaming = true}>
@@ -69,7 +71,9 @@ view TeamRow(trial: Summary, team: Team, names: [Text]) {
         </button>
       }
     }
-    if @is_renaming { <RenameDialog id={trial.id} team={team} on.close={@is_renaming = false}/> }
+    if @is_renaming {
+      <RenameDialog id={trial.id} team={team} on.close={@is_renaming = false}/>
+    }
   </li>
 }
 
