@@ -9,11 +9,11 @@ import ./access
 import ./account
 import ./roles { Role }
 import ./namesakes
-import ./placement { Placement }
-import ./qualifying { Outlook, Record }
+import ./placement { Placement, is_from }
+import ./qualifying { Outlook, Record, keeps_every_credit }
 import ./reports
 import ./state { State }
-import ./trial { Day, Trial }
+import ./trial { Trial }
 
 pub data ShownMove { from: Date, team: Text }
 
@@ -76,6 +76,9 @@ export mutation add(
   spec earlier = trial.crew
   for handler_id in handler_ids {
     invariant every member_id, placement in earlier { trial.crew.get(member_id) == placement }
+    invariant every member_id, placement in trial.crew {
+      earlier.get(member_id) == placement or placement == Placement { first: team }
+    }
 
     if tx.members.get(handler_id)?.role != Role.handler.rank() {
       fail calls.invalid("Only handlers can be put on a crew.")
@@ -113,44 +116,115 @@ export mutation move_to(
   team: TeamId,
   from: Date?,
 ) {
+  claim if succeeds { keeps_every_credit(old db, db) }
+  claim if succeeds {
+    (old db).trials.row(id) is some(was)
+      and db.trials.row(id) is some(now)
+      and is_moved(was, now, handler_ids, team, from)
+  }
+
   trial = access.supervised(db, tx, id)
   trial.check_unlocked()
   _ = trial.team_name(team)
-  days = db.days_of(id)
-  var crew = trial.crew
-  for handler_id in handler_ids {
-    placement =
-      trial.crew.get(handler_id) else fail calls.invalid("That person isn't on this crew.")
-    moved = placement.moved(team, from)
-    check_may_move(db, tx, trial, days, handler_id, moved)
-    crew[handler_id] = moved
-  }
-
-  db.trials.put(id, Trial { ..trial, crew })
+  next = Trial { ..trial, crew: moved_crew(trial.crew, handler_ids, team, from) }
+  check_fixed_days(db, tx, id, trial, next, handler_ids)
+  db.trials.put(id, next)
 }
 
-fn check_may_move(
-  db: State,
-  tx: Tx,
-  trial: Trial,
-  days: [((Text, Date), Day)],
-  handler_id: Text,
-  moved: Placement,
-) {
-  for ((id, date), day) in days {
-    if trial.team_of(handler_id, date) == moved.team_on(date) { continue }
-    if day.workers.has(handler_id) {
-      name = namesakes.name_for_supervisor(db, tx, trial, handler_id)
-      fail calls.invalid(
-        "{name} is recorded as working on {date}, so their team that day can't change."
-      )
+// Those who are named are in that team from then on, and nobody's team changes otherwise.
+spec fn is_moved(was: Trial, now: Trial, handler_ids: [Text], team: TeamId, from: Date?) -> Bool {
+  every anyone: Text {
+    every date: Date {
+      now.team_of(anyone, date)
+        == if handler_ids.has(anyone) and is_from(date, from) {
+          some(team)
+        } else {
+          was.team_of(anyone, date)
+        }
+    }
+  }
+}
+
+fn moved_crew(
+  crew: Map<Text, Placement>,
+  handler_ids: [Text],
+  team: TeamId,
+  from: Date?,
+) -> Map<Text, Placement> {
+  claim if succeeds { has_moved(crew, result, handler_ids, team, from) }
+
+  var moved = copy crew
+  for done, handler_id in handler_ids {
+    invariant has_moved(crew, moved, handler_ids[..done], team, from)
+
+    placement = crew.get(handler_id) else fail calls.invalid("That person isn't on this crew.")
+    moved[handler_id] = placement.moved(team, from)
+  }
+
+  moved
+}
+
+spec fn has_moved(
+  was: Map<Text, Placement>,
+  now: Map<Text, Placement>,
+  handler_ids: [Text],
+  team: TeamId,
+  from: Date?,
+) -> Bool {
+  every anyone: Text {
+    if handler_ids.has(anyone) {
+      was.get(anyone) is some(earlier)
+        and now.get(anyone) is some(later)
+        and later.is_move_of(earlier, team, from)
+    } else {
+      identical(now.get(anyone), was.get(anyone))
+    }
+  }
+}
+
+fn check_fixed_days(db: State, tx: Tx, id: Text, trial: Trial, next: Trial, handler_ids: [Text]) {
+  claim succeeds == every handler_id in handler_ids {
+    every date: Date { keeps_if_fixed(db, id, trial, next, handler_id, date) }
+  }
+
+  days = db.days_of(id)
+  for done, handler_id in handler_ids {
+    invariant every checked in handler_ids[..done] {
+      every date: Date { keeps_if_fixed(db, id, trial, next, checked, date) }
     }
 
-    if reports.is_unanswered(db, trial, (id, date, handler_id)) {
-      name = namesakes.name_for_supervisor(db, tx, trial, handler_id)
-      fail calls.invalid(
-        "{name} has reported {date}. Answer that before you change their team that day."
-      )
+    for at, ((_, date), day) in days {
+      invariant every row in days[..at] { keeps_if_fixed(db, id, trial, next, handler_id, row.0.1) }
+
+      if next.team_of(handler_id, date) == trial.team_of(handler_id, date) { continue }
+      if day.workers.has(handler_id) {
+        name = namesakes.name_for_supervisor(db, tx, trial, handler_id)
+        fail calls.invalid(
+          "{name} is recorded as working on {date}, so their team that day can't change."
+        )
+      }
+
+      if reports.is_unanswered(db, trial, (id, date, handler_id)) {
+        name = namesakes.name_for_supervisor(db, tx, trial, handler_id)
+        fail calls.invalid(
+          "{name} has reported {date}. Answer that before you change their team that day."
+        )
+      }
     }
+  }
+}
+
+// A handler's team is fixed on each date where they're recorded or have an unanswered report.
+spec fn keeps_if_fixed(
+  db: State,
+  id: Text,
+  trial: Trial,
+  next: Trial,
+  handler_id: Text,
+  date: Date,
+) -> Bool {
+  is_recorded = db.days.row((id, date)) is some(day) and day.workers.has(handler_id)
+  if is_recorded or reports.awaits_answer(db, id, trial, date, handler_id) {
+    next.team_of(handler_id, date) == trial.team_of(handler_id, date)
   }
 }

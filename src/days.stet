@@ -5,6 +5,7 @@ import server/backend { Tx, User }
 import ../share/pattern { Pattern }
 import ../share/team { Team, TeamId }
 import ./access
+import ./qualifying { keeps_every_credit }
 import ./reports
 import ./state { Days, State }
 import ./trial { Day, Trial }
@@ -63,6 +64,8 @@ export mutation plan(
   last: Date,
   team: TeamId? = none,
 ) {
+  claim if succeeds { keeps_every_credit(old db, db) }
+
   trial = access.supervised(db, tx, id)
   trial.check_unlocked()
   dates = stretch(first, last)
@@ -105,8 +108,18 @@ pub fn replan(
 }
 
 fn replanned(day: Day, teams: [TeamId], pattern: Pattern?) -> Day {
+  claim identical(result.workers, day.workers)
+  claim every team: TeamId {
+    result.patterns.get(team) == if teams.has(team) { pattern } else { day.patterns.get(team) }
+  }
+
   var patterns = day.patterns
-  for team in teams {
+  for done, team in teams {
+    invariant every other: TeamId {
+      patterns.get(other)
+        == if teams[..done].has(other) { pattern } else { day.patterns.get(other) }
+    }
+
     if pattern is some(chosen) { patterns[team] = chosen } else { patterns.swap_remove(team) }
   }
 

@@ -8,22 +8,35 @@ pub data Move { from: Date, team: TeamId }
 pub data Placement { first: TeamId, moves: List<Move> = [] }
 
 pub fn Placement.team_on(self, date: Date) -> TeamId {
-  claim @teams().has(result)
+  claim @is_ever_in(result)
 
   @moves.last_where(move => move.from <= date)?.team else @first
 }
 
-// The teams that they're in on any date.
-pub fn Placement.teams(self) -> List<TeamId> { [@first] + @moves.map(move => move.team) }
+pub fn Placement.is_ever_in(self, team: TeamId) -> Bool {
+  @first == team or @moves.any(move => move.team == team)
+}
 
 // Replaces any moves from that date on. With no date, it's from the start.
 pub fn Placement.moved(self, team: TeamId, from: Date?) -> Placement {
-  claim every date: Date {
-    result.team_on(date) == if from is some(first_day) and date < first_day { @team_on(date) } else { team }
-  }
+  claim result.is_move_of(self, team, from)
 
   first_day = from else return Placement { first: team }
   var kept = Placement { first: @first, moves: @moves.filter(move => move.from < first_day) }
   if kept.team_on(first_day) != team { kept.moves.push(Move { from: first_day, team }) }
   kept
+}
+
+// They're in that team from then on, and where they were before that. No other team comes into it.
+pub spec fn Placement.is_move_of(self, earlier: Placement, team: TeamId, from: Date?) -> Bool {
+  every date: Date {
+    @team_on(date) == if is_from(date, from) { team } else { earlier.team_on(date) }
+  }
+    and every other: TeamId {
+      if @is_ever_in(other) { other == team or earlier.is_ever_in(other) }
+    }
+}
+
+pub spec fn is_from(date: Date, from: Date?) -> Bool {
+  if from is some(first_day) { first_day <= date }
 }

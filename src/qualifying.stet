@@ -1,6 +1,7 @@
 // Who has tried both patterns enough to vote.
 import time { Date }
 import ../share/pattern { Counts, Pattern }
+import ../share/team { TeamId }
 import ./state { State }
 import ./trial { Day, Trial }
 
@@ -125,4 +126,71 @@ pub proof fn no_date_counts_for_both(
 
   counts_the_recorded_dates(db, trial_id, trial, handler_id, :old, date)
   counts_the_recorded_dates(db, trial_id, trial, handler_id, :new, date)
+}
+
+// The team and the pattern that a handler is recorded under on this date, if any.
+spec fn credit(db: State, id: Text, handler_id: Text, date: Date) -> (TeamId, Pattern)? {
+  team = (try (try db.trials.row(id)).crew.get(handler_id)).team_on(date)
+  day = try db.days.row((id, date))
+  if day.workers.has(handler_id) { (team, try day.patterns.get(team)) } else { none }
+}
+
+// Each change to teams, moves or calendars claims this, of every trial.
+pub spec fn keeps_every_credit(before: State, after: State) -> Bool {
+  every id: Text {
+    after.trials.row(id)?.terms == before.trials.row(id)?.terms and every handler_id: Text {
+      every date: Date {
+        credit(after, id, handler_id, date) == credit(before, id, handler_id, date)
+      }
+    }
+  }
+}
+
+// So none of those changes gives or takes away a ballot.
+pub proof fn keeps_every_ballot(
+  before: State,
+  after: State,
+  id: Text,
+  was: Trial,
+  now: Trial,
+  handler_id: Text,
+) {
+  require keeps_every_credit(before, after)
+  require identical(before.trials.row(id), some(was)) and identical(after.trials.row(id), some(now))
+  claim Record(after, id, now).days_worked(handler_id)
+    == Record(before, id, was).days_worked(handler_id)
+  claim Record(after, id, now).qualifies(handler_id)
+    == Record(before, id, was).qualifies(handler_id)
+
+  keeps_count(before, after, id, was, now, handler_id, :old)
+  keeps_count(before, after, id, was, now, handler_id, :new)
+}
+
+proof fn keeps_count(
+  before: State,
+  after: State,
+  id: Text,
+  was: Trial,
+  now: Trial,
+  handler_id: Text,
+  pattern: Pattern,
+) {
+  require every date: Date {
+    credit(after, id, handler_id, date) == credit(before, id, handler_id, date)
+  }
+
+  require identical(before.trials.row(id), some(was)) and identical(after.trials.row(id), some(now))
+  claim Record(after, id, now).dates_worked(handler_id, pattern).size
+    == Record(before, id, was).dates_worked(handler_id, pattern).size
+
+  earlier = Record(before, id, was).dates_worked(handler_id, pattern)
+  later = Record(after, id, now).dates_worked(handler_id, pattern)
+  prove every date: Date { earlier.has(date) == later.has(date) } by {
+    prove credit(after, id, handler_id, date) == credit(before, id, handler_id, date)
+    counts_the_recorded_dates(before, id, was, handler_id, pattern, date)
+    counts_the_recorded_dates(after, id, now, handler_id, pattern, date)
+  }
+
+  pigeonhole(earlier.keys(), date => date, later.keys())
+  pigeonhole(later.keys(), date => date, earlier.keys())
 }

@@ -55,6 +55,22 @@ pub fn has_unanswered_from(db: State, id: Text, trial: Trial, handler_id: Text) 
   sent.any(((key, _)) => key.2 == handler_id and is_unanswered(db, trial, key))
 }
 
+// Whether each unanswered report would be about the same team's day in `next`.
+pub fn senders_keep_their_teams(db: State, id: Text, trial: Trial, next: Trial) -> Bool {
+  claim result == every date: Date {
+    every handler_id: Text {
+      if awaits_answer(db, id, trial, date, handler_id) {
+        next.team_of(handler_id, date) == trial.team_of(handler_id, date)
+      }
+    }
+  }
+
+  sent = db.reports.all().under(id).to_list()
+  sent.all(((key, _)) => {
+    next.team_of(key.2, key.1) == trial.team_of(key.2, key.1) or not is_unanswered(db, trial, key)
+  })
+}
+
 pub fn is_unanswered(db: State, trial: Trial, key: (Text, Date, Text)) -> Bool {
   claim result == awaits_answer(db, key.0, trial, key.1, key.2)
 
@@ -62,7 +78,7 @@ pub fn is_unanswered(db: State, trial: Trial, key: (Text, Date, Text)) -> Bool {
 }
 
 // This doesn't call `is_still_missing`, so that a slip there can't change the rule too.
-spec fn awaits_answer(db: State, id: Text, trial: Trial, date: Date, handler_id: Text) -> Bool {
+pub spec fn awaits_answer(db: State, id: Text, trial: Trial, date: Date, handler_id: Text) -> Bool {
   db.reports.row((id, date, handler_id)) is some(:sent)
     and trial.crew.get(handler_id) is some(placement)
     and db.days.row((id, date)) is some(day)
@@ -77,7 +93,10 @@ export query list(user: User, db: State, id: Text) -> List<MissingDay> {
     team = visit.trial.team_of(handler_id, date) else panic("only the crew can be missing a day")
     MissingDay {
       date,
-      team: Team { id: team, name: visit.trial.team_name(team) },
+      team: Team {
+        id: team,
+        name: visit.trial.teams.get(team) else panic("a team with members stays"),
+      },
       pattern: db.days.get((id, date))?.pattern_for(team)
         else panic("a missing day is a trial day"),
       handler_id,

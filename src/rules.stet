@@ -1,7 +1,8 @@
 // The rules that every change has to follow. Each compares the State before a change with the State
 // after it, and `State.rules` has all but one proved for every mutation and job.
+import time { Date }
 import server/saved_state { Tx }
-import ../share/team { most_teams }
+import ../share/team { TeamId, most_teams }
 import ./access
 import ./closing { everyone_has_voted }
 import ./counting { count_votes }
@@ -84,11 +85,25 @@ pub fn worked_days_keep_their_team(before: State, after: State) -> Bool {
   after.trials.all_changes(before.trials, (id, old_trial, new_trial) => {
     previous = old_trial else return true
     next = new_trial else return false
-    next.crew == previous.crew or before.days_of(id).all((((_, date), day)) => {
-      day.workers.keys().all(handler_id => {
-        team = previous.team_of(handler_id, date) else return true
-        next.team_of(handler_id, date) == team
-      })
+    next.crew == previous.crew or workers_keep_their_teams(before, id, previous, next)
+  })
+}
+
+fn workers_keep_their_teams(db: State, id: Text, previous: Trial, next: Trial) -> Bool {
+  claim result == every date: Date {
+    every handler_id: Text {
+      if db.days.row((id, date)) is some(day)
+          and day.workers.has(handler_id)
+          and previous.crew.has(handler_id) {
+        next.team_of(handler_id, date) == previous.team_of(handler_id, date)
+      }
+    }
+  }
+
+  db.days_of(id).all((((_, date), day)) => {
+    day.workers.keys().all(handler_id => {
+      team = previous.team_of(handler_id, date) else return true
+      next.team_of(handler_id, date) == team
     })
   })
 }
@@ -102,8 +117,16 @@ pub fn teams_stay_whole(before: State, after: State) -> Bool {
 }
 
 fn has_whole_teams(trial: Trial) -> Bool {
-  1 <= trial.teams.size <= most_teams
-    and trial.crew.all((_, placement) => placement.teams().all(team => trial.teams.has(team)))
+  claim result
+    == (1 <= trial.teams.size <= 20 and every _, placement in trial.crew {
+      every team: TeamId {
+        if placement.is_ever_in(team) { trial.teams.has(team) }
+      }
+    })
+
+  1 <= trial.teams.size <= most_teams and trial.crew.all((_, placement) => {
+    trial.teams.has(placement.first) and placement.moves.all(move => trial.teams.has(move.team))
+  })
 }
 
 pub fn no_work_in_advance(before: State, after: State, tx: Tx) -> Bool {
@@ -141,8 +164,7 @@ pub fn reports_are_heard(before: State, after: State, tx: Tx) -> Bool {
 pub fn unanswered_reports_stay(before: State, after: State) -> Bool {
   keeps_days = after.days.all_changes(before.days, (key, old_day, new_day) => {
     (id, date) = key
-    previous = old_day else return true
-    losing = previous.patterns.keys().filter(team => new_day?.pattern_for(team) is none)
+    losing = teams_lost(old_day, new_day)
     if losing.is_empty() { return true }
     trial = before.trials.get(id) else return true
     not reports.has_unanswered_on(before, id, trial, date, losing)
@@ -151,14 +173,20 @@ pub fn unanswered_reports_stay(before: State, after: State) -> Bool {
   keeps_senders = after.trials.all_changes(before.trials, (id, old_trial, new_trial) => {
     previous = old_trial else return true
     next = new_trial else return false
-    next.crew == previous.crew or before.reports.all().under(id).to_list().all(((key, _)) => {
-      (_, date, sender_id) = key
-      next.team_of(sender_id, date) == previous.team_of(sender_id, date)
-        or not reports.is_unanswered(before, previous, key)
-    })
+    next.crew == previous.crew or reports.senders_keep_their_teams(before, id, previous, next)
   })
 
   keeps_days and keeps_senders
+}
+
+fn teams_lost(old_day: Day?, new_day: Day?) -> List<TeamId> {
+  claim every team: TeamId {
+    result.has(team)
+      == (old_day?.pattern_for(team) is not none and new_day?.pattern_for(team) is none)
+  }
+
+  previous = old_day else return []
+  previous.patterns.keys().filter(team => new_day?.pattern_for(team) is none)
 }
 
 pub fn only_own_notes(before: State, after: State, tx: Tx) -> Bool {

@@ -6,10 +6,13 @@ import ../share/team { TeamId, most_teams }
 import ../share/terms { Name }
 import ./access
 import ./days
+import ./qualifying { keeps_every_credit }
 import ./state { State }
 import ./trial { Trial }
 
 export mutation add(edit db: State, edit tx: Tx, id: Text, name: Name) -> TeamId {
+  claim if succeeds { keeps_every_credit(old db, db) }
+
   var trial = access.supervised(db, tx, id)
   trial.check_unlocked()
   if trial.teams.size >= most_teams {
@@ -31,6 +34,8 @@ export mutation rename(
   team: TeamId,
   change: Edit<Name>,
 ) -> Name {
+  claim if succeeds { keeps_every_credit(old db, db) }
+
   var trial = access.supervised(db, tx, id)
   trial.check_unlocked()
   name = change.over(trial.team_name(team))
@@ -55,11 +60,13 @@ fn spelling(name: Str) -> Text {
 
 // The team's calendar goes with it, so `name` has to be the one that the supervisor saw.
 export mutation remove(edit db: State, edit tx: Tx, id: Text, team: TeamId, name: Seen<Name>) {
+  claim if succeeds { keeps_every_credit(old db, db) }
+
   var trial = access.supervised(db, tx, id)
   trial.check_unlocked()
   name.check_unchanged(trial.team_name(team))
   if trial.teams.size <= 1 { fail calls.invalid("A trial needs at least one team.") }
-  if trial.crew.any((_, placement) => placement.teams().has(team)) {
+  if trial.crew.any((_, placement) => placement.is_ever_in(team)) {
     fail calls.invalid("Somebody is in that team on some date, so it can't be removed.")
   }
 

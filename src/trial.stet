@@ -59,6 +59,12 @@ pub fn Day.checked_pattern(self, team: TeamId?) -> Pattern {
 
 // Whether everyone who is recorded on this day would have the same pattern on `next`.
 pub fn Day.keeps_patterns_in(self, next: Day, trial: Trial, date: Date) -> Bool {
+  claim result == every handler_id: Text {
+    if @workers.has(handler_id) and trial.crew.get(handler_id) is some(placement) {
+      next.patterns.get(placement.team_on(date)) == @patterns.get(placement.team_on(date))
+    }
+  }
+
   @workers.keys().all(handler_id => {
     team = trial.team_of(handler_id, date)
     next.pattern_for(team) == @pattern_for(team)
