@@ -4,11 +4,15 @@ import server/scenarios { Reply, TestClient, anonymous, wait }
 import server/two_worlds
 import ../share/note { Note }
 import ../share/pattern { Counts, Pattern }
-import ../share/terms { Terms }
+import ../share/team { main_team }
+import ../share/terms { Name, Terms }
 import ./account { joined, signed_in }
 import ./main { play }
 import ./people { id_of, invited }
-import ./scenes { Member, Scene, february, march, usual_terms, voting_trial, worked_trial }
+import ./scenes {
+  Member, Scene, blue, february, march, red, swapped_trial, usual_terms, voting_trial, worked_trial,
+}
+import ./teams
 import ./trials
 import ./crew
 import ./days
@@ -63,6 +67,33 @@ test "nobody else can tell that a handler has written a note" with scenarios {
     scene.sue.send(scene.opening(march(3)))
     for member in [scene.ann, scene.bo] { scene.vote(member, :new) }
     scene.sue.send(Server.closing.close_early(scene.id))
+  })
+}
+
+test "nobody else can tell that a handler has notes by moving them, or by removing their old team"
+    with scenarios {
+  set_time_limit(10m)
+  two_worlds.run(play, worlds => {
+    (scene, _) = swapped_trial()
+    (id, sue, bo) = (scene.id, scene.sue, scene.bo)
+    green = sue.send(Server.teams.add(id, "Green"))
+    sue.send(Server.days.plan(id, :old, february(28), february(28), green))
+    sue.send(scene.moving([bo], green, february(28)))
+    sue.send(scene.moving([bo], red, march(1)))
+    _ = worlds.secretly(owner: bo.client, outsiders: [sue, scene.ann.client], () => {
+      scene.note(bo, february(28), Note { tiredness: :drained })
+      bo.client.post_call(
+        Server.notes.save(id, march(1), Edit.of(none, some(Note { tiredness: :fresh })))
+      )
+    })
+
+    sue.send(scene.moving([bo], blue, march(1)))
+    sue.send(Server.days.plan(id, none, march(1), march(1), blue))
+    sue.send(scene.moving([bo], red, february(28)))
+    sue.send(Server.teams.remove(id, green, Seen.of<Name>("Green")))
+    sue.send(scene.opening(march(3)))
+    for member in [scene.ann, scene.cy] { scene.vote(member, :new) }
+    sue.send(Server.closing.close_early(id))
   })
 }
 
@@ -184,6 +215,8 @@ fn give_trials(name: Str, user: TestClient, admin: TestClient) {
 fn solo_trial(name: Str, admin: TestClient) -> Text {
   terms = Terms { ..usual_terms, title: "{name}'s crew", days_needed: 1 }
   (id, handler_id) = (admin.send(Server.trials.create(terms)), id_of(admin, name))
+  team_name = Name.of("{name}'s team") else panic("it's short")
+  _ = admin.send(Server.teams.rename(id, main_team, Edit.of<Name>("Main", team_name)))
   admin.send(Server.crew.add(id, [handler_id]))
   admin.send(Server.trials.start(id, Seen.of(terms)))
   for (pattern, first) in [(Pattern.old, february(22)), (Pattern.new, february(23))] {

@@ -244,7 +244,7 @@ test "no screen speaks to a voter of a change without warning of an early close"
     scene = voting_trial()
     if has_voted { scene.vote(scene.ann, :new) }
     tab = scene.ann.client.open_tab("/")
-    screens = ["", "/days", "/days/2027-02-22", "/crew", "/notes", "/ballot"]
+    screens = ["", "/days", "/days/2027-02-22", "/crew", "/teams", "/notes", "/ballot"]
     for address in screens.map(screen => "/trials/{scene.id}{screen}") + ["/"] {
       tab.visit(address)
       shown = tab.screen()
