@@ -1,7 +1,7 @@
 # Notes
 
 ## Open questions about the spec
-- **Can a handler report a date again after they've been moved?** A declined report doesn't stop a move, so its date can become another team's day. We keep one report for each date, so that nobody can hold up the ballot twice with it. A supervisor can still tick the day.
+- **Can a handler cover on a date where they're already recorded, or that they've reported?** The ticket on cover doesn't list either as a refusal. But a cover would change the team of a recorded day (rule 18), or of an unanswered report (rule 6), and could take away a ballot. So it's refused, and the supervisor is told to untick them, or answer the report, first. Someone who worked two teams' shifts on one date is credited with one.
 
 ## Rules that must always hold
 
@@ -15,12 +15,12 @@
 | An admin | What a supervisor sees | What a supervisor does, and gives roles and disables accounts |
 
 ### The trial
-1. Only a supervisor changes a trial, its teams, its moves or its attendance, and never one whose crew they're on.
+1. Only a supervisor changes a trial, its teams, its moves or its attendance, and never one whose crew they're on. So only someone who may tick a roll can add cover to it.
 2. The terms, with the agreed number of days, don't change once the trial has started.
 3. A trial only moves forward: planning, running, voting, decided. It can be called off until its ballot opens, and is never deleted.
 4. Nobody is recorded as working a day that hasn't begun at the airport.
-5. Once the ballot has opened, nobody can change the attendance, the calendars, the teams, the moves, the crew or their names.
-6. The ballot doesn't open while a handler's report of a missing day is unanswered, and no change to the calendars, the teams, the moves or the crew makes such a report go away or changes its team.
+5. Once the ballot has opened, nobody can change the attendance, the covers, the calendars, the teams, the moves, the crew or their names.
+6. The ballot doesn't open while a handler's report of a missing day is unanswered, and no change to the calendars, the teams, the moves, the covers or the crew makes such a report go away or changes its team. A handler reports a date only once, even after a move.
 
 ### The ballot
 7. A handler qualifies only with the agreed number of distinct days under each pattern. A date counts once, and spare days under one pattern don't make up for the other.
@@ -38,22 +38,30 @@
 ### Teams
 16. A trial has 1 to 20 teams, and one ballot and one result for all of them.
 17. A handler on the crew is in exactly one of its teams on any date, so no date counts twice for them.
-18. No change to teams, moves or calendars alters the team or the pattern of a day that someone is recorded on. So none gives or takes away a ballot.
+18. No change to teams, moves or calendars alters the team or the pattern of a day that someone is recorded on. So none gives or takes away a ballot. Nor does a cover alter such a day.
+
+### Cover
+19. A handler who is covering is ticked on that team's roll, and is in that team for that date alone. Unticking them, or clearing the roll, ends the cover.
+20. Adding a cover, or unticking one, changes nothing for any other handler or any other date, and leaves everyone's moves as they were.
 
 ## Other rules that a user would notice
 - A session ends 30 minutes after it was last used, and in any case 12 hours after signing in. README.md says what happens to a page that's left open.
 - The crew agrees the number of days outside the app, and a supervisor types it in. It's from 1 to 30, and is the same for both patterns.
 - A trial begins with one team, "Main". In a trial from before there were teams, that has the whole crew and calendar. With one team, nobody is asked to choose one.
 - A team's name has up to 60 characters, and differs from the others by more than case or spacing. So "Red 1" and "red1" clash, but an accent is a difference.
-- A team is removed with its calendar, unless it's the last or somebody is in it on any date. That includes dates that aren't trial days, so to empty a team, move its handlers from the start.
+- A team is removed with its calendar, unless it's the last or somebody is in it on any date. That includes dates that aren't trial days, and covers. So to empty a team, move its handlers from the start, and untick anyone who covers for it.
 - A handler joins the crew in the team that the supervisor chooses, from the start. Adding someone who is already on the crew leaves their teams as they are. One who is taken off loses their moves.
 - A move is from the start or from any date, and replaces the handler's moves from then on. One to the team that they're already in isn't listed.
 - A move is refused whole if it would change anyone's team on a date where they're recorded or have an unanswered report. The refusal names the first such handler, and their earliest such date.
+- A roll has "Add cover" when the supervisor can tick it and the trial has more than one team, even if nobody is on it. It offers those on the crew who are in another team on that date, whether or not that team works then.
+- Everyone sees a cover marked "Covering" on the roll. For prompts and "Tick everyone" it's a tick like any other, and it isn't listed among the handler's moves.
+- A cover is refused whenever a tick on that roll would be for its date, its pattern, the trial's stage or who is asking. It's also refused for someone who isn't on the crew, whose own team it is, who is recorded in another team on that date, or who has an unanswered report of it. Adding the same cover again changes nothing.
+- A move leaves a cover as it is, so a cover never stops one. When the cover ends, the handler is in the team that their moves then give. While that's the team that they covered for, they aren't marked "Covering".
 - Each team has its own calendar, with at most one pattern for a date. A stretch is planned for one team or for all that there are then, and a refusal for any team refuses it whole. A new team's calendar is empty.
 - A handler's own days are, on each date, those of the team that they're in then. Their calendar opens on those, and their counts, reports, notes and comparison go by them. For a supervisor, the overview counts each date that any team has once.
 - Each team's day has its own roll, of those who are in the team on that date. "Tick everyone" and "Clear" touch only that roll. A tick or an untick is refused if the handler is no longer on it.
 - Prompts to take a roll, and the check before the ballot, name the team and date of rolls that are due and have no ticks. They skip a team that has nobody in it on that date. The overview prompts for the latest such date.
-- The crew's list shows each handler's team today, and their moves. Until the ballot opens or the trial is called off, anyone who hasn't qualified is marked "Can still qualify" or "Needs more days planned". It's the first if their recorded days, plus their own unrecorded days from today on, reach the agreed number under each pattern. The check before the ballot names those who can, and the ballot can open.
+- The crew's list shows each handler's team today, which is the one that they cover for if they do, and their moves. Until the ballot opens or the trial is called off, anyone who hasn't qualified is marked "Can still qualify" or "Needs more days planned". It's the first if their recorded days, plus their own unrecorded days from today on, reach the agreed number under each pattern. The check before the ballot names those who can, and the ballot can open.
 - The supervisor picks the crew, has the last word on attendance, and chooses when to open the ballot. The crew can see all of that, but can't overrule it.
 - Dates go by the trial's time zone. Past dates can be planned and recorded. A date is shown with its year unless that's this year.
 - Up to 92 days are planned at a time. A team's day that anyone is recorded on can't change its pattern or be taken out.
@@ -66,7 +74,7 @@
 - An invitation can't be withdrawn from someone who is on a crew.
 - A handler who is disabled, or hasn't accepted their invitation, still counts as qualified if they have the days. The supervisor's check names them and says which, and the ballot can open.
 - Everyone in the trial sees "Disabled when the ballot opened:" with the names of the voters who were, during the ballot and beside the result. Nothing is shown if there are none, or if the ballot opened before such lists were kept.
-- A handler can report each of their own days that's missing once, and only they and the supervisors see the report, which shows the team. It's answered by adding the day or declining. Unless it was ever declined, it comes back if the added day is unticked.
+- A handler can report each of their own days that's missing, and only they and the supervisors see the report, which shows the team. It's answered by adding the day or declining. Unless it was ever declined, it comes back if the added day is unticked.
 - While a report is unanswered, its day can't be taken out for its sender's team, or its sender taken off the crew, and the supervisor is told to answer it first. A stretch that includes the day is refused whole. The day's pattern can still change, and the trial can be called off.
 - A report whose day or sender was taken out under an earlier release holds nothing up, unless they're put back.
 - A ballot needs at least one qualified handler, and can open while planned days remain. Its last day is from tomorrow to 30 days ahead.
