@@ -177,7 +177,7 @@ const only_for_supervisors: List<Text> = [
   "/_calls/crew/* except /_calls/crew/list",
   "/_calls/teams/*",
   "/_calls/days/* except /_calls/days/list",
-  "/_calls/attendance/record",
+  "/_calls/attendance/* except /_calls/attendance/roll",
   "/_calls/reports/decline",
   "/_calls/closing/*",
   "/_calls/ballot/* except /_calls/ballot/paper /_calls/ballot/vote",

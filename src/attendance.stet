@@ -6,9 +6,12 @@ import ../share/pattern { Pattern }
 import ../share/team { Team, TeamId, main_team }
 import ./access
 import ./account
+import ./namesakes
+import ./reports
 import ./state { State }
+import ./trial { Day, Trial }
 
-pub data RollLine { key id: Text, name: Text, is_me: Bool, has_worked: Bool }
+pub data RollLine { key id: Text, name: Text, is_me: Bool, has_worked: Bool, is_covering: Bool }
 
 // `teams` are all that have a roll on this date.
 pub data Roll { date: Date, team: Team, teams: List<Team>, pattern: Pattern, lines: List<RollLine> }
@@ -18,15 +21,16 @@ export query roll(user: User, db: State, id: Text, date: Date, team: TeamId? = n
   trial = access.visit(db, user, id).trial
   day = db.day(id, date)
   teams = trial.team_list().filter(it => day.patterns.has(it.id))
-  own = teams.first_where(it => it.id == trial.team_of(user.id, date))
+  own = teams.first_where(it => it.id == day.team_of(trial, user.id, date))
   shown =
     team else (own else teams.first())?.id else fail calls.not_found("That isn't a trial day.")
-  members = trial.crew.keys().filter(handler_id => trial.team_of(handler_id, date) == shown)
+  members = trial.crew.keys().filter(handler_id => day.team_of(trial, handler_id, date) == shown)
   lines = members.map(handler_id => RollLine {
     id: handler_id,
     name: account.name_of(db, handler_id),
     is_me: handler_id == user.id,
     has_worked: day.workers.has(handler_id),
+    is_covering: trial.team_of(handler_id, date) != shown,
   })
 
   Roll {
@@ -55,8 +59,9 @@ export mutation record(
       and access.may_run(saved, tx)
       and saved.stage is :running
       and date <= saved.today(tx.now)
-      and (old db).days.row((id, date))?.pattern_for(team) == pattern
-      and every named in handler_ids { saved.team_of(named, date) == team })
+      and (old db).days.row((id, date)) is some(was)
+      and was.pattern_for(team) == pattern
+      and every named in handler_ids { was.team_of(saved, named, date) == team })
 
   // The named handlers are ticked or unticked, and nobody else is.
   claim if succeeds {
@@ -71,17 +76,8 @@ export mutation record(
   claim db.days.differs_only_at((old db).days, (id, date))
   claim identical(db, State { ..old db, days: db.days })
 
-  trial = access.supervised(db, tx, id)
-  trial.check_running()
-  trial.check_has_begun(date, tx.now)
-  var day = db.day(id, date)
-  planned = day.checked_pattern(team)
-  if planned != pattern {
-    fail calls.invalid(
-      "That day has been changed to the {planned.name} pattern. Check it, and try again."
-    )
-  }
-
+  (trial, saved) = open_roll(db, tx, id, date, pattern, team)
+  var day = copy saved
   for done, handler_id in handler_ids {
     invariant every anyone: Text {
       day.workers.has(anyone)
@@ -93,14 +89,79 @@ export mutation record(
     }
 
     if not trial.crew.has(handler_id) { fail calls.invalid("That person isn't on this crew.") }
-    if trial.team_of(handler_id, date) != team {
+    if saved.team_of(trial, handler_id, date) != team {
       fail calls.invalid("That person is no longer on this roll. Check it, and try again.")
     }
 
-    if has_worked { day.workers.add(handler_id) } else { day.workers.swap_remove(handler_id) }
+    if has_worked {
+      day.workers.add(handler_id)
+    } else {
+      day.covers.swap_remove(handler_id)
+      day.workers.swap_remove(handler_id)
+    }
   }
 
   db.days.put((id, date), day)
+}
+
+// Ticks a handler from another team on this roll, which puts them in its team for this date alone.
+export mutation add_cover(
+  edit db: State,
+  edit tx: Tx,
+  id: Text,
+  date: Date,
+  pattern: Pattern,
+  team: TeamId,
+  handler_id: Text,
+) {
+  (trial, saved) = open_roll(db, tx, id, date, pattern, team)
+  team_name = trial.team_name(team)
+  current = saved.team_of(trial, handler_id, date)
+    else fail calls.invalid("That person isn't on this crew.")
+  name = namesakes.name_for_supervisor(db, tx, trial, handler_id)
+
+  // A recorded day keeps its team, and so does one that has an unanswered report.
+  if current != team and saved.workers.has(handler_id) {
+    fail calls.invalid(
+      "{name} is recorded as working in {trial.team_name(current)} on {date}. Untick them there first."
+    )
+  }
+
+  if trial.team_of(handler_id, date) == team {
+    fail calls.invalid("{team_name} is {name}'s own team on {date}, so they can't cover for it.")
+  }
+
+  if reports.is_unanswered(db, trial, (id, date, handler_id)) {
+    fail calls.invalid("{name} has reported {date}. Answer that before you add them as cover.")
+  }
+
+  var day = copy saved
+  day.workers.add(handler_id)
+  day.covers[handler_id] = team
+  db.days.put((id, date), day)
+}
+
+// Returns the trial and the day if the caller may tick this team's roll, as they were shown it.
+fn open_roll(
+  db: State,
+  tx: Tx,
+  id: Text,
+  date: Date,
+  pattern: Pattern,
+  team: TeamId,
+) -> (Trial, Day) {
+  trial = access.supervised(db, tx, id)
+  trial.check_running()
+  trial.check_has_begun(date, tx.now)
+  day = db.day(id, date)
+  planned = day.checked_pattern(team)
+  if planned != pattern {
+    fail calls.invalid(
+      "That day has been changed to the {planned.name} pattern. Check it, and try again."
+    )
+  }
+
+  (trial, day)
 }
 
 spec fn is_recorded(db: State, id: Text, date: Date, handler_id: Text) -> Bool {

@@ -13,7 +13,7 @@ import ./placement { Placement, is_from }
 import ./qualifying { Outlook, Record, keeps_every_credit }
 import ./reports
 import ./state { State }
-import ./trial { Trial }
+import ./trial { Day, Trial }
 
 pub data ShownMove { from: Date, team: Text }
 
@@ -46,11 +46,12 @@ export query list(user: User, now: Now, db: State, id: Text) -> List<Handler> {
   trial = access.visit(db, user, id).trial
   record = Record(db, id, trial)
   today = trial.today(now)
+  day = db.days.get((id, today)) else Day {}
   trial.crew.map((handler_id, placement) => Handler {
     id: handler_id,
     name: account.name_of(db, handler_id),
     is_me: handler_id == user.id,
-    team: trial.team_name(placement.team_on(today)),
+    team: trial.team_name(day.team_given(handler_id, placement.team_on(today))),
     first_team: trial.team_name(placement.first),
     moves: placement.moves.map(move => ShownMove {
       from: move.from,

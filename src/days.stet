@@ -27,7 +27,7 @@ export query list(user: User, db: State, id: Text) -> List<TrialDay> {
   teams = trial.team_list()
   db.days_of(id).flat_map((((_, date), day)) => {
     counts = worker_counts(trial, date, day)
-    my_team = trial.team_of(user.id, date)
+    my_team = day.team_of(trial, user.id, date)
     teams.filter_map(team => some(TrialDay {
       date,
       team,
@@ -44,11 +44,8 @@ export query list(user: User, db: State, id: Text) -> List<TrialDay> {
 fn worker_counts(trial: Trial, date: Date, day: Day) -> Map<TeamId, Int> {
   var counts = Map<TeamId, Int>()
   for handler_id, placement in trial.crew {
-    counts.get_or_insert(placement.team_on(date), 0) += if day.workers.has(handler_id) {
-      1
-    } else {
-      0
-    }
+    team = day.team_given(handler_id, placement.team_on(date))
+    counts.get_or_insert(team, 0) += if day.workers.has(handler_id) { 1 } else { 0 }
   }
 
   counts
@@ -108,7 +105,7 @@ pub fn replan(
 }
 
 fn replanned(day: Day, teams: [TeamId], pattern: Pattern?) -> Day {
-  claim identical(result.workers, day.workers)
+  claim identical(result, Day { ..day, patterns: result.patterns })
   claim every team: TeamId {
     result.patterns.get(team) == if teams.has(team) { pattern } else { day.patterns.get(team) }
   }
@@ -131,7 +128,7 @@ spec fn is_replanned(before: Days, after: Days, id: Text, trial: Trial) -> Bool 
   every key: (Text, Date) {
     (was, now) = (before.row(key) else Day {}, after.row(key) else Day {})
     identical(after.row(key), before.row(key))
-      or (key.0 == id and now.workers == was.workers and was.keeps_patterns_in(now, trial, key.1))
+      or (key.0 == id and now.workers == was.workers and now.covers == was.covers and was.keeps_patterns_in(now, trial, key.1))
   }
 }
 

@@ -47,7 +47,7 @@ fn diary_from(
 ) -> List<Entry> {
   var entries = Map<Date, Entry>()
   for ((_, date), day) in days {
-    pattern = day.pattern_for(trial.team_of(user.id, date)) else continue
+    pattern = day.pattern_for(day.team_of(trial, user.id, date)) else continue
     entries[date] = Entry { date, pattern, i_worked: day.workers.has(user.id) }
   }
 
@@ -86,7 +86,8 @@ export mutation save(
   trial = access.crewed(db, tx.user_id, id)
   saved = own_note(db, user, id, date)
   if saved is none {
-    _ = db.day(id, date).checked_pattern(trial.team_of(tx.user_id, date))
+    day = db.day(id, date)
+    _ = day.checked_pattern(day.team_of(trial, tx.user_id, date))
     trial.check_has_begun(date, tx.now)
   }
 

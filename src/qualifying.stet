@@ -21,14 +21,14 @@ fn Record.own_dates(self, handler_id: Str, pattern: Pattern, open_from: Date?) -
     result.has(date)
       == (@trial.crew.get(handler_id) is some(placement) and any row in @days {
         row.0.1 == date
-          and row.1.patterns.get(placement.team_on(date)) == pattern
+          and row.1.patterns.get(row.1.covers.get(handler_id) else placement.team_on(date)) == pattern
           and (row.1.workers.has(handler_id) or (open_from is some(first) and first <= date))
       })
   }
 
   placement = @trial.crew.get(handler_id) else return Set()
   Set.of(@days.filter_map((((_, date), day)) => {
-    counts = day.pattern_for(placement.team_on(date)) == pattern
+    counts = day.pattern_for(day.team_given(handler_id, placement.team_on(date))) == pattern
       and ((open_from is some(first) and first <= date) or day.workers.has(handler_id))
     if counts { some(date) } else { none }
   }))
@@ -80,7 +80,7 @@ pub fn Record.outlook(self, handler_id: Str, today: Date) -> Outlook? {
 }
 
 // The dates that count are just those on which the handler is recorded, and their team had that
-// pattern.
+// pattern. If they were covering, it's that team's pattern.
 pub proof fn counts_the_recorded_dates(
   db: State,
   trial_id: Text,
@@ -92,7 +92,7 @@ pub proof fn counts_the_recorded_dates(
   claim Record(db, trial_id, trial).dates_worked(handler_id, pattern).has(date)
     == (db.days.row((trial_id, date)) is some(day)
       and trial.crew.get(handler_id) is some(placement)
-      and day.patterns.get(placement.team_on(date)) == pattern
+      and day.patterns.get(day.covers.get(handler_id) else placement.team_on(date)) == pattern
       and day.workers.has(handler_id))
 }
 
@@ -109,7 +109,7 @@ pub proof fn looks_ahead_to_their_own_days(
   claim Record(db, trial_id, trial).own_dates(handler_id, pattern, today).has(date)
     == (db.days.row((trial_id, date)) is some(day)
       and trial.crew.get(handler_id) is some(placement)
-      and day.patterns.get(placement.team_on(date)) == pattern
+      and day.patterns.get(day.covers.get(handler_id) else placement.team_on(date)) == pattern
       and (day.workers.has(handler_id) or date >= today))
 }
 
@@ -130,8 +130,9 @@ pub proof fn no_date_counts_for_both(
 
 // The team and the pattern that a handler is recorded under on this date, if any.
 spec fn credit(db: State, id: Text, handler_id: Text, date: Date) -> (TeamId, Pattern)? {
-  team = (try (try db.trials.row(id)).crew.get(handler_id)).team_on(date)
+  placement = try (try db.trials.row(id)).crew.get(handler_id)
   day = try db.days.row((id, date))
+  team = day.covers.get(handler_id) else placement.team_on(date)
   if day.workers.has(handler_id) { (team, try day.patterns.get(team)) } else { none }
 }
 

@@ -187,3 +187,9 @@ pub fn Scene.calendar(self, team: TeamId) -> Text {
   planned = @sue.send(Server.days.list(@id)).filter(day => day.team.id == team)
   planned.map(day => "{day.date.day} {day.pattern.name}").join(", ")
 }
+
+// Adds cover to a roll that's shown with Blue's usual pattern if it's Blue's, and else with Red's.
+pub fn Scene.covering(self, member: Member, team: TeamId, date: Date) -> ExportCall<()> {
+  pattern: Pattern = if (date < february(26)) == (team == blue) { :new } else { :old }
+  Server.attendance.add_cover(@id, date, pattern, team, member.id)
+}

@@ -41,14 +41,28 @@ pub fn Trial.team_list(self) -> List<Team> {
   @teams.map((id, name) => Team { id, name }).sorted_by(team => team.id)
 }
 
-// It's none for someone who isn't on the crew.
+// The handler's own team, whatever they cover. It's none for someone who isn't on the crew.
 pub fn Trial.team_of(self, handler_id: Str, date: Date) -> TeamId? {
   @crew.get(handler_id)?.team_on(date)
 }
 
 // One date, with the pattern of each team that works it. A team's roll is those who are in it on
 // that date, and all the rolls' ticks are in one set, so no date can count twice for anyone.
-pub data Day { patterns: Map<TeamId, Pattern> = Map(), workers: Set<Text> = Set() }
+// `covers` has the team of each worker who was added as cover.
+pub data Day {
+  patterns: Map<TeamId, Pattern> = Map(),
+  workers: Set<Text> = Set(),
+  covers: Map<Text, TeamId> = Map(),
+} where covers.all((handler_id, _) => workers.has(handler_id))
+
+// The team that a handler is in on this day, which is their own unless they cover for another.
+pub fn Day.team_of(self, trial: Trial, handler_id: Str, date: Date) -> TeamId? {
+  @team_given(handler_id, try trial.team_of(handler_id, date))
+}
+
+pub fn Day.team_given(self, handler_id: Str, own_team: TeamId) -> TeamId {
+  @covers.get(handler_id) else own_team
+}
 
 // It's none if this isn't one of that team's days.
 pub fn Day.pattern_for(self, team: TeamId?) -> Pattern? { @patterns.get(try team) }
@@ -61,12 +75,13 @@ pub fn Day.checked_pattern(self, team: TeamId?) -> Pattern {
 pub fn Day.keeps_patterns_in(self, next: Day, trial: Trial, date: Date) -> Bool {
   claim result == every handler_id: Text {
     if @workers.has(handler_id) and trial.crew.get(handler_id) is some(placement) {
-      next.patterns.get(placement.team_on(date)) == @patterns.get(placement.team_on(date))
+      team = @covers.get(handler_id) else placement.team_on(date)
+      next.patterns.get(team) == @patterns.get(team)
     }
   }
 
   @workers.keys().all(handler_id => {
-    team = trial.team_of(handler_id, date)
+    team = @team_of(trial, handler_id, date)
     next.pattern_for(team) == @pattern_for(team)
   })
 }

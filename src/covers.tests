@@ -1,0 +1,163 @@
+// Covering a shift for another team.
+import test_tabs { css }
+import time { Date }
+import server/scenarios
+import ../share/note { Note }
+import ../share/pattern { Counts }
+import ../share/team { TeamId }
+import ./account { signed_in }
+import ./attendance
+import ./crew
+import ./days
+import ./main { play }
+import ./people
+import ./reports
+import ./scenes { Scene, answer, blue, february, handler, march, planned_trial, red, swapped_trial }
+import ./teams
+import ./trials
+
+with scenarios
+
+// As in "ann ✓, bo, di ✓ covering".
+fn roll_of(scene: Scene, team: TeamId, date: Date) -> Text {
+  lines = scene.sue.send(Server.attendance.roll(scene.id, date, team)).lines
+  shown = lines.map(line => {
+    tick = if line.has_worked { " ✓" } else { "" }
+    "{line.name}{tick}{if line.is_covering { " covering" } else { "" }}"
+  })
+
+  shown.sorted().join(", ")
+}
+
+test "a cover leaves a later move as it was" with test_tabs {
+  play(() => {
+    (scene, _) = swapped_trial()
+    scene.sue.send(scene.moving([scene.bo], blue, march(2)))
+    scene.sue.send(scene.covering(scene.bo, blue, february(28)))
+    expect scene.days_worked(scene.bo) == Counts { old: 2, new: 2 }
+    expect roll_of(scene, red, march(1)) == "ann, bo"
+    expect roll_of(scene, blue, march(2)) == "bo, cy, di"
+    expect scene.open(scene.sue, "/crew").texts(css(".moves")) == ["Red, then Blue from Mar 2"]
+  })
+}
+
+test "a note is compared under the covered team's pattern, until the cover ends" with test_tabs {
+  play(() => {
+    (scene, di) = swapped_trial()
+    scene.note(di, february(22), Note { tiredness: :drained })
+    scene.note(di, february(24), Note { tiredness: :fine })
+    scene.note(di, february(26), Note { tiredness: :fresh })
+    phone = scene.open(di.client, "/notes")
+    expect phone.texts(css(".average")) == ["1.0", "3.0"]
+    scene.sue.send(scene.covering(di, red, february(24)))
+    phone.reload()
+    expect phone.texts(css(".average")) == ["1.5", "4.0"]
+    scene.sue.send(scene.tick(di, february(24), has_worked: false))
+    phone.reload()
+    expect phone.texts(css(".average")) == ["1.0", "3.0"]
+  })
+}
+
+test "a handler can cover, and keep a note, on a date that their own team doesn't work" {
+  play(() => {
+    ((scene, _), date) = (swapped_trial(), february(25))
+    scene.sue.send(Server.days.plan(scene.id, none, date, date, blue))
+    scene.sue.send(scene.covering(scene.cy, red, date))
+    expect scene.days_worked(scene.cy) == Counts { old: 3, new: 2 }
+    scene.note(scene.cy, date, Note { tiredness: :tired })
+    expect answer(scene.cy.client, Server.reports.send(scene.id, date))
+      == "That day is already on your record."
+  })
+}
+
+test "a cover for today changes the handler's team today, and what they can still reach" {
+  play(() => {
+    (scene, di) = swapped_trial()
+    scene.sue.send(Server.days.plan(scene.id, none, march(2), march(2), blue))
+    expect scene.sue.send(Server.crew.list(scene.id)).last()?.outlook is some(:can_still_qualify)
+    scene.sue.send(scene.covering(di, red, march(1)))
+    shown = scene.sue.send(Server.crew.list(scene.id)).last() else panic("Di joined last")
+    expect shown.team == "Red" and shown.first_team == "Blue" and shown.moves.is_empty()
+    expect shown.days == Counts { old: 1, new: 3 } and shown.outlook is some(:needs_more_days)
+  })
+}
+
+test "a cover is refused as a tick would be, and for someone off the crew or in their own team" {
+  play(() => {
+    ((scene, di), date) = (swapped_trial(), february(24))
+    (sue, before) = (scene.sue, scene.sue.send(Server.crew.list(scene.id)))
+    expect answer(scene.ann.client, scene.covering(di, red, date))
+      == "Only a supervisor can do that."
+    expect answer(sue, scene.covering(scene.bo, red, date))
+      == "Red is bo's own team on 2027-02-24, so they can't cover for it."
+    expect answer(sue, scene.covering(handler("ed"), red, date))
+      == "That person isn't on this crew."
+    expect answer(sue, scene.covering(di, red, march(2))) == "That day hasn't begun yet."
+    expect answer(sue, scene.covering(di, red, february(1))) == "That isn't a trial day."
+    expect answer(sue, scene.covering(di, 9, date)) == "That isn't a trial day for this team."
+    signed_in("admin").send(Server.people.set_role(scene.ann.id, :supervisor))
+    expect answer(scene.ann.client, scene.covering(di, red, date))
+      == "You're on this trial's crew, so another supervisor has to run it."
+    sue.send(Server.days.plan(scene.id, :new, date, date, red))
+    expect answer(sue, scene.covering(di, red, date))
+      == "That day has been changed to the new pattern. Check it, and try again."
+    expect scene.days_worked(di) == Counts { old: 1, new: 2 }
+    expect sue.send(Server.crew.list(scene.id)) == before
+    expect roll_of(scene, red, date) == "ann, bo" and roll_of(scene, blue, date) == "cy, di"
+  })
+}
+
+test "a cover is refused before the trial starts, and once it's called off" {
+  play(() => {
+    scene = planned_trial()
+    expect scene.sue.send(Server.teams.add(scene.id, "Blue")) == blue
+    scene.sue.send(Server.days.plan(scene.id, :new, february(24), february(24), blue))
+    cover = scene.covering(scene.bo, blue, february(24))
+    expect answer(scene.sue, cover) == "The trial hasn't started yet."
+    scene.sue.send(Server.trials.call_off(scene.id))
+    expect answer(scene.sue, cover) == "This trial has been called off."
+  })
+}
+
+test "a cover doesn't take the place of a recorded day, or of an unanswered report" {
+  play(() => {
+    ((scene, di), date) = (swapped_trial(), february(24))
+    expect answer(scene.sue, scene.covering(scene.cy, red, february(22)))
+      == "cy is recorded as working in Blue on 2027-02-22. Untick them there first."
+    expect scene.days_worked(scene.cy) == Counts { old: 2, new: 2 }
+
+    di.client.send(Server.reports.send(scene.id, date))
+    expect answer(scene.sue, scene.covering(di, red, date))
+      == "di has reported 2027-02-24. Answer that before you add them as cover."
+    scene.sue.send(Server.reports.decline(scene.id, date, di.id))
+    for _ in 0..2 { scene.sue.send(scene.covering(di, red, date)) }
+    expect roll_of(scene, red, date) == "ann, bo, di ✓ covering"
+    expect di.client.send(Server.reports.list(scene.id)).is_empty()
+    expect answer(scene.sue, scene.covering(di, blue, date))
+      == "di is recorded as working in Red on 2027-02-24. Untick them there first."
+
+    scene.sue.send(scene.tick(di, date, has_worked: false))
+    expect di.client.send(Server.reports.list(scene.id)).map(it => (it.team.id, it.is_declined))
+      == [(blue, true)]
+    expect answer(di.client, Server.reports.send(scene.id, date))
+      == "You've already reported that day."
+  })
+}
+
+test "a cover counts in the check before the ballot, and locks with the record" with test_tabs {
+  play(() => {
+    (scene, di) = swapped_trial()
+    scene.sue.send(scene.covering(di, red, february(24)))
+    tab = scene.open(scene.sue, "/ballot")
+    expect tab.is_visible("Nobody in Red is recorded on Feb 25, Feb 28, Mar 1.")
+    expect tab.is_visible("Nobody in Blue is recorded on Feb 24, Feb 25, Feb 28, Mar 1.")
+    tab.click("Open the ballot")
+    expect tab.is_visible("Open the ballot for 3 handlers?")
+    tab.click("Lock and open")
+    scene.vote(di, :new)
+
+    locked = "The ballot has opened, so this trial's record is locked."
+    expect answer(scene.sue, scene.tick(di, february(24), has_worked: false)) == locked
+    expect answer(scene.sue, scene.covering(scene.bo, blue, february(28))) == locked
+  })
+}
