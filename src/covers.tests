@@ -1,10 +1,13 @@
 // Covering a shift for another team.
+import calls { Seen }
+import tasks
 import test_tabs { css }
 import time { Date }
 import server/scenarios
 import ../share/note { Note }
-import ../share/pattern { Counts }
+import ../share/pattern { Counts, Pattern }
 import ../share/team { TeamId }
+import ../share/terms { Name }
 import ./account { signed_in }
 import ./attendance
 import ./crew
@@ -159,5 +162,71 @@ test "a cover counts in the check before the ballot, and locks with the record" 
     locked = "The ballot has opened, so this trial's record is locked."
     expect answer(scene.sue, scene.tick(di, february(24), has_worked: false)) == locked
     expect answer(scene.sue, scene.covering(scene.bo, blue, february(28))) == locked
+  })
+}
+
+// ## What happens around a cover
+
+test "a move leaves a cover as it is, and decides which team the handler goes back to" {
+  play(() => {
+    ((scene, _), ed, date) = (swapped_trial(), handler("ed"), february(24))
+    scene.sue.send(Server.crew.add(scene.id, [ed.id], blue))
+    scene.sue.send(scene.covering(ed, red, date))
+    scene.sue.send(scene.moving([ed], red, none))
+    expect roll_of(scene, red, date) == "ann, bo, ed ✓"
+
+    green = scene.sue.send(Server.teams.add(scene.id, "Green"))
+    scene.sue.send(Server.days.plan(scene.id, :new, date, date, green))
+    scene.sue.send(scene.moving([ed], green, february(23)))
+    expect roll_of(scene, red, date) == "ann, bo, ed ✓ covering"
+    expect scene.days_worked(ed) == Counts { old: 1, new: 0 }
+    expect answer(scene.sue, Server.crew.remove(scene.id, ed.id))
+      == "They have days on record, so they stay on the crew."
+    scene.sue.send(scene.tick(ed, date, has_worked: false))
+    expect roll_of(scene, red, date) == "ann, bo" and roll_of(scene, green, date) == "ed"
+  })
+}
+
+test "a cover holds the covered team and its day, and not the day of the handler's own team" {
+  play(() => {
+    ((scene, _), date) = (swapped_trial(), february(24))
+    green = scene.sue.send(Server.teams.add(scene.id, "Green"))
+    scene.sue.send(Server.days.plan(scene.id, :old, date, date, green))
+    scene.sue.send(scene.covering(scene.bo, green, date))
+    for pattern in [some(Pattern.new), none] {
+      expect answer(scene.sue, Server.days.plan(scene.id, pattern, date, date, green))
+        .starts_with("People are recorded as working on 2027-02-24.")
+      scene.sue.send(Server.days.plan(scene.id, pattern, date, date, red))
+      expect scene.days_worked(scene.bo) == Counts { old: 2, new: 2 }
+    }
+
+    removal = Server.teams.remove(scene.id, green, Seen.of<Name>("Green"))
+    expect answer(scene.sue, removal)
+      == "Somebody is in that team on some date, so it can't be removed."
+    scene.sue.send(Server.attendance.record(scene.id, date, :old, [scene.bo.id], false, green))
+    expect answer(scene.sue, removal) == "accepted"
+  })
+}
+
+test "if a cover races a tick, a report, another cover or a change of plan, one is saved" {
+  rival = each(0..5)
+  play(() => {
+    ((scene, di), date) = (swapped_trial(), february(28))
+    green = scene.sue.send(Server.teams.add(scene.id, "Green"))
+    scene.sue.send(Server.days.plan(scene.id, :new, date, date, green))
+    racing = [
+      (scene.sue, scene.covering(di, green, date)),
+      [
+        (scene.sue, scene.tick_in_blue(di, date)),
+        (di.client, Server.reports.send(scene.id, date)),
+        (scene.sue, scene.covering(di, red, date)),
+        (scene.sue, Server.days.plan(scene.id, :old, date, date, green)),
+        (scene.sue, Server.teams.remove(scene.id, green, Seen.of<Name>("Green"))),
+      ][rival],
+    ]
+    answers = simulate(only: [], () => tasks.map_index(2, i => answer(racing[i].0, racing[i].1)))
+    expect answers.count(it => it == "accepted") == 1
+    shown = di.client.send(Server.days.list(scene.id)).filter(it => it.is_mine and it.date == date)
+    expect shown.map(it => it.team.id == green) == [answers[0] == "accepted"]
   })
 }

@@ -132,7 +132,7 @@ export mutation move_to(
   db.trials.put(id, next)
 }
 
-// Those who are named are in that team from then on, and nobody's team changes otherwise.
+// Those who are named have that as their own team from then on, and nobody's changes otherwise.
 spec fn is_moved(was: Trial, now: Trial, handler_ids: [Text], team: TeamId, from: Date?) -> Bool {
   every anyone: Text {
     every date: Date {
@@ -197,7 +197,7 @@ fn check_fixed_days(db: State, tx: Tx, id: Text, trial: Trial, next: Trial, hand
     for at, ((_, date), day) in days {
       invariant every row in days[..at] { keeps_if_fixed(db, id, trial, next, handler_id, row.0.1) }
 
-      if next.team_of(handler_id, date) == trial.team_of(handler_id, date) { continue }
+      if day.team_of(next, handler_id, date) == day.team_of(trial, handler_id, date) { continue }
       if day.workers.has(handler_id) {
         name = namesakes.name_for_supervisor(db, tx, trial, handler_id)
         fail calls.invalid(
@@ -215,7 +215,8 @@ fn check_fixed_days(db: State, tx: Tx, id: Text, trial: Trial, next: Trial, hand
   }
 }
 
-// A handler's team is fixed on each date where they're recorded or have an unanswered report.
+// A handler's team is fixed on each date where they're recorded or have an unanswered report. If
+// they were covering, it doesn't depend on their own.
 spec fn keeps_if_fixed(
   db: State,
   id: Text,
@@ -224,8 +225,8 @@ spec fn keeps_if_fixed(
   handler_id: Text,
   date: Date,
 ) -> Bool {
-  is_recorded = db.days.row((id, date)) is some(day) and day.workers.has(handler_id)
-  if is_recorded or reports.awaits_answer(db, id, trial, date, handler_id) {
-    next.team_of(handler_id, date) == trial.team_of(handler_id, date)
+  if db.days.row((id, date)) is some(day)
+      and (day.workers.has(handler_id) or reports.awaits_answer(db, id, trial, date, handler_id)) {
+    day.team_of(next, handler_id, date) == day.team_of(trial, handler_id, date)
   }
 }

@@ -80,13 +80,24 @@ pub fn worked_days_keep_their_pattern(before: State, after: State) -> Bool {
   })
 }
 
-// A move would change the pattern too. Someone who is taken off the crew has no team.
+// A move or a cover would change the pattern too. Someone who is taken off the crew has no team.
 pub fn worked_days_keep_their_team(before: State, after: State) -> Bool {
-  after.trials.all_changes(before.trials, (id, old_trial, new_trial) => {
+  keeps_covers = after.days.all_changes(before.days, (_, old_day, new_day) => {
+    previous = old_day else return true
+    next = new_day else return true
+    next.covers == previous.covers or previous.workers.keys().all(handler_id => {
+      not next.workers.has(handler_id)
+        or next.covers.get(handler_id) == previous.covers.get(handler_id)
+    })
+  })
+
+  keeps_crews = after.trials.all_changes(before.trials, (id, old_trial, new_trial) => {
     previous = old_trial else return true
     next = new_trial else return false
     next.crew == previous.crew or workers_keep_their_teams(before, id, previous, next)
   })
+
+  keeps_covers and keeps_crews
 }
 
 fn workers_keep_their_teams(db: State, id: Text, previous: Trial, next: Trial) -> Bool {
@@ -95,15 +106,15 @@ fn workers_keep_their_teams(db: State, id: Text, previous: Trial, next: Trial) -
       if db.days.row((id, date)) is some(day)
           and day.workers.has(handler_id)
           and previous.crew.has(handler_id) {
-        next.team_of(handler_id, date) == previous.team_of(handler_id, date)
+        day.team_of(next, handler_id, date) == day.team_of(previous, handler_id, date)
       }
     }
   }
 
   db.days_of(id).all((((_, date), day)) => {
     day.workers.keys().all(handler_id => {
-      team = previous.team_of(handler_id, date) else return true
-      next.team_of(handler_id, date) == team
+      team = day.team_of(previous, handler_id, date) else return true
+      day.team_of(next, handler_id, date) == team
     })
   })
 }
@@ -127,6 +138,25 @@ fn has_whole_teams(trial: Trial) -> Bool {
   1 <= trial.teams.size <= most_teams and trial.crew.all((_, placement) => {
     trial.teams.has(placement.first) and placement.moves.all(move => trial.teams.has(move.team))
   })
+}
+
+// A cover puts a handler in a team too, so it's for one that's there, and that team stays.
+pub fn covers_have_teams(before: State, after: State) -> Bool {
+  has_teams = after.days.all_changes(before.days, (key, old_day, new_day) => {
+    next = new_day else return true
+    next.covers.all((handler_id, team) => {
+      old_day?.covers.get(handler_id) == team
+        or (after.trials.get(key.0) is some(trial) and trial.teams.has(team))
+    })
+  })
+
+  keeps_teams = after.trials.all_changes(before.trials, (id, old_trial, new_trial) => {
+    previous = old_trial else return true
+    next = new_trial else return false
+    previous.teams.all((team, _) => next.teams.has(team) or not before.has_cover_in(id, team))
+  })
+
+  has_teams and keeps_teams
 }
 
 pub fn no_work_in_advance(before: State, after: State, tx: Tx) -> Bool {
@@ -160,7 +190,7 @@ pub fn reports_are_heard(before: State, after: State, tx: Tx) -> Bool {
 }
 
 // A report would go away with its day or its sender, or be about another team's day if its sender
-// were moved. So all of those stay until it's answered.
+// were moved or added as cover. So all of those stay until it's answered.
 pub fn unanswered_reports_stay(before: State, after: State) -> Bool {
   keeps_days = after.days.all_changes(before.days, (key, old_day, new_day) => {
     (id, date) = key
@@ -176,7 +206,16 @@ pub fn unanswered_reports_stay(before: State, after: State) -> Bool {
     next.crew == previous.crew or reports.senders_keep_their_teams(before, id, previous, next)
   })
 
-  keeps_days and keeps_senders
+  adds_no_cover = after.days.all_changes(before.days, (key, old_day, new_day) => {
+    next = new_day else return true
+    next.covers.all((handler_id, team) => {
+      if old_day?.covers.get(handler_id) == team { return true }
+      trial = before.trials.get(key.0) else return true
+      not reports.is_unanswered(before, trial, (key.0, key.1, handler_id))
+    })
+  })
+
+  keeps_days and keeps_senders and adds_no_cover
 }
 
 fn teams_lost(old_day: Day?, new_day: Day?) -> List<TeamId> {

@@ -8,6 +8,7 @@ import server/saved_state
 import server/store
 import ../share/note { Note }
 import ../share/pattern { Pattern }
+import ../share/team { TeamId }
 import ./roles { Role }
 import ./rules
 import ./trial { Day, Report, Trial }
@@ -58,6 +59,15 @@ pub fn State.days_of(self, trial_id: Text) -> List<((Text, Date), Day)> {
   }
 
   @days.all().under(trial_id).to_list()
+}
+
+// Whether anybody covers for this team, on any date.
+pub fn State.has_cover_in(self, trial_id: Text, team: TeamId) -> Bool {
+  claim result == any date: Date {
+    any handler_id: Text { @days.row((trial_id, date))?.covers.get(handler_id) == team }
+  }
+
+  @days_of(trial_id).any(((_, day)) => day.covers.any((_, covered) => covered == team))
 }
 
 pub fn State.day(self, trial_id: Str, date: Date) -> Day {
@@ -134,6 +144,10 @@ pub State is saved_state.Stored {
       rules.teams_stay_whole(before, after),
     )
     proved require whole
+
+    covered =
+      tx.keeps_rule("a cover is for a team that's there", rules.covers_have_teams(before, after))
+    proved require covered
 
     begun = tx.keeps_rule(
       "only days that have begun are worked",

@@ -244,6 +244,13 @@ test "a report isn't forged, buried, or overtaken by the ballot" {
   expect verdict("sue", :running, db => db.move_to(voting)) == rule
 }
 
+test "a date isn't reported a second time" {
+  var before = sample(:running)
+  key: (Text, Date, Text) = ("t", february(27), "bo")
+  before.reports.put(key, :declined)
+  expect verdict_from(before, "bo", db => db.reports.put(key, :sent)) == "every report is heard"
+}
+
 test "a report's day and its sender stay in the trial until it's answered" {
   report = each(Report.sent, Report.declined)
   var before = sample(:running)
@@ -350,4 +357,55 @@ test "nobody is left in a team that isn't there, and a trial keeps 1 to 20" {
 
   expect verdict_from(before, "sue", db => db.trials.put("u", fresh))
     == if count is 1 | 20 { "allowed" } else { rule }
+}
+
+// ## Cover
+
+// On February 27. With no team, it leaves them ticked in their own.
+fn State.cover(edit self, id: Str, team: Int?) {
+  expect @days.update(("t", february(27)), day => {
+    day.workers.add(id)
+    if team is some(covered) { day.covers[id] = covered } else { day.covers.swap_remove(id) }
+  })
+}
+
+test "cover is only added by whoever may tick, and locks with the record" {
+  (user_id, stage) = (each("sue", "pat", "di"), each(Stage.running, voting, decided))
+  expected = if user_id != "sue" {
+    "only a supervisor runs a trial"
+  } else if stage is :running {
+    "allowed"
+  } else {
+    "a locked record never changes"
+  }
+
+  expect verdict_from(with_teams(stage), user_id, db => db.cover("di", main_team)) == expected
+}
+
+test "a cover doesn't change the team of a recorded day, or of an unanswered report" {
+  var before = with_teams(:running)
+  rule = "a worked day keeps its team"
+  expect verdict_from(before, "sue", db => db.cover("ann", blue)) == rule
+  expect verdict_from(before, "sue", db => db.cover("bo", blue)) == "an unanswered report stays"
+
+  before.cover("di", main_team)
+  expect verdict_from(before, "sue", db => db.cover("di", each(some(green), none))) == rule
+  expect verdict_from(before, "sue", db => db.edit_trial(it => { it.crew.swap_remove("di") }))
+    == rule
+  expect verdict_from(before, "sue", db => db.move_handler("di", green, none)) == "allowed"
+}
+
+test "a covered day keeps its pattern and its team, and the handler's own team's day can change" {
+  var before = with_teams(:running)
+  rule = "a cover is for a team that's there"
+  expect verdict_from(before, "sue", db => db.cover("di", 9)) == rule
+
+  before.plan(green, february(27), :old)
+  before.cover("di", green)
+  expect verdict_from(before, "sue", db => db.edit_trial(it => { it.teams.swap_remove(green) }))
+    == rule
+  pattern = each(some(Pattern.new), none)
+  expect verdict_from(before, "sue", db => db.plan(blue, february(27), pattern)) == "allowed"
+  expect verdict_from(before, "sue", db => db.plan(green, february(27), pattern))
+    == "a worked day keeps its pattern"
 }

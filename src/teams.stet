@@ -66,7 +66,7 @@ export mutation remove(edit db: State, edit tx: Tx, id: Text, team: TeamId, name
   trial.check_unlocked()
   name.check_unchanged(trial.team_name(team))
   if trial.teams.size <= 1 { fail calls.invalid("A trial needs at least one team.") }
-  if trial.crew.any((_, placement) => placement.is_ever_in(team)) {
+  if trial.crew.any((_, placement) => placement.is_ever_in(team)) or db.has_cover_in(id, team) {
     fail calls.invalid("Somebody is in that team on some date, so it can't be removed.")
   }
 
