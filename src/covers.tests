@@ -1,9 +1,9 @@
 // Covering a shift for another team.
 import calls { Seen }
 import tasks
-import test_tabs { css }
+import test_tabs { BrowserTab, css, role }
 import time { Date }
-import server/scenarios
+import server/scenarios { becomes_true, kill, start, wait }
 import ../share/note { Note }
 import ../share/pattern { Counts, Pattern }
 import ../share/team { TeamId }
@@ -15,7 +15,9 @@ import ./days
 import ./main { play }
 import ./people
 import ./reports
-import ./scenes { Scene, answer, blue, february, handler, march, planned_trial, red, swapped_trial }
+import ./scenes {
+  Scene, answer, blue, february, handler, march, planned_trial, red, running_trial, swapped_trial,
+}
 import ./teams
 import ./trials
 
@@ -228,5 +230,142 @@ test "if a cover races a tick, a report, another cover or a change of plan, one 
     expect answers.count(it => it == "accepted") == 1
     shown = di.client.send(Server.days.list(scene.id)).filter(it => it.is_mine and it.date == date)
     expect shown.map(it => it.team.id == green) == [answers[0] == "accepted"]
+  })
+}
+
+// ## On the roll's page
+
+fn choose_cover(tab: BrowserTab, name: Str) {
+  tab.click("Add cover")
+  tab.type("Handler", name)
+  tab.click(role(:option, name))
+}
+
+fn add_cover(tab: BrowserTab, name: Str) {
+  choose_cover(tab, name)
+  tab.click("Add")
+}
+
+test "a cover is on the other team's roll for that date alone, and is there after a restart"
+    with test_tabs {
+  play(() => {
+    (scene, di) = swapped_trial()
+    tab = scene.open(scene.sue, "/days/2027-02-24?team={red}")
+    add_cover(tab, "di")
+    if each(false, true) {
+      kill()
+      start([])
+      tab.reload()
+    }
+
+    expect tab.is_visible("1 of 3 worked") and tab.is_checked("di worked")
+    expect tab.texts(css(".roll .name, .roll .badge")) == ["ann", "bo", "di", "Covering"]
+    expect scene.days_worked(di) == Counts { old: 2, new: 2 }
+    expect di.client.send(Server.trials.one(scene.id)).i_qualify
+    expect roll_of(scene, blue, february(24)) == "cy"
+    expect roll_of(scene, blue, february(26)) == "cy ✓, di ✓"
+
+    workmate = scene.open(scene.ann.client, "/days/2027-02-24")
+    expect workmate.texts(css(".roll .name, .roll .badge")) == ["di", "Covering"]
+    expect not workmate.is_visible("Add cover")
+
+    phone = scene.open(di.client, "/days")
+    expect phone.texts(css("a.tile b"))[2..4] == ["Feb 24", "Feb 25"]
+    expect phone.texts(css("a.tile .team"))[2..4] == ["Red", "Blue"]
+    expect phone.texts(css("a.tile .pattern-tag"))[2..4] == ["Old", "New"]
+    phone.visit("/trials/{scene.id}/days/2027-02-24")
+    expect phone.texts(css(".teams [aria-current], .roll .badge")) == ["Red", "You", "Covering"]
+    tab.click("Crew")
+    expect tab.is_visible("Tried both: 3 of 4") and tab.count(css(".moves")) == 0
+  })
+}
+
+test "unticking a cover or clearing the roll ends it, and ticking everyone counts it"
+    with test_tabs {
+  play(() => {
+    ((scene, di), date) = (swapped_trial(), february(24))
+    tab = scene.open(scene.sue, "/days/2027-02-24?team={red}")
+    add_cover(tab, "di")
+    tab.click("di worked")
+    expect scene.days_worked(di) == Counts { old: 1, new: 2 }
+    expect tab.texts(css(".roll .name")) == ["ann", "bo"] and roll_of(scene, blue, date) == "cy, di"
+
+    add_cover(tab, "di")
+    tab.click("Tick everyone")
+    expect tab.is_visible("Add 2 handlers to this day's roll?")
+    tab.click("Add them")
+    expect roll_of(scene, red, date) == "ann ✓, bo ✓, di ✓ covering"
+    tab.click("Clear")
+    tab.click("Clear it")
+    expect roll_of(scene, red, date) == "ann, bo" and roll_of(scene, blue, date) == "cy, di"
+  })
+}
+
+test "cover can be added to a roll that has nobody on it" with test_tabs {
+  play(() => {
+    (scene, _) = swapped_trial()
+    green = scene.sue.send(Server.teams.add(scene.id, "Green"))
+    scene.sue.send(Server.days.plan(scene.id, :old, february(24), february(24), green))
+    tab = scene.open(scene.sue, "/days/2027-02-24?team={green}")
+    add_cover(tab, "bo")
+    expect tab.is_visible("1 of 1 worked")
+    expect scene.bo.client.send(Server.trials.one(scene.id)).i_qualify
+    tab.click("bo worked")
+    expect tab.is_visible("Nobody is in Green on this day.") and tab.is_visible("Add cover")
+  })
+}
+
+test "those offered are in another team on that date, and namesakes have their addresses"
+    with test_tabs {
+  play(() => {
+    (scene, _) = swapped_trial()
+    scene.sue.send(scene.moving([scene.bo], blue, march(1)))
+    _ = scene.sue.send(Server.people.invite("cy", "cy2@example.com", :handler))
+    twin = scene.sue.send(Server.people.list()).first_where(it => it.email == "cy2@example.com")
+    scene.sue.send(Server.crew.add(scene.id, [twin?.id else panic("not invited")], blue))
+    in_blue: List<Text> = ["cy (cy2@example.com)", "cy (cy@example.com)", "di"]
+    tab = scene.open(scene.sue, "/days/2027-02-28?team={red}")
+    tab.click("Add cover")
+    tab.press_in("Handler", "down")
+    expect tab.texts(css("[role=option]")) == in_blue
+    tab.visit("/trials/{scene.id}/days/2027-03-01?team={red}")
+    tab.click("Add cover")
+    tab.press_in("Handler", "down")
+    expect tab.texts(css("[role=option]")) == ["bo"] + in_blue
+  })
+}
+
+test "a page that still shows the earlier pattern can't add cover" with test_tabs {
+  play(() => {
+    (scene, di) = swapped_trial()
+    tab = scene.open(scene.sue, "/days/2027-02-24?team={red}")
+    choose_cover(tab, "di")
+    tab.set_network(:offline)
+    scene.sue.send(Server.days.plan(scene.id, :new, february(24), february(24), red))
+    wait(3s)
+    tab.click("Add")
+    tab.set_network(:ok)
+    refusal = "That day has been changed to the new pattern."
+    expect becomes_true(20s, () => tab.has_text(css("dialog"), refusal))
+    expect scene.days_worked(di) == Counts { old: 1, new: 2 }
+  })
+}
+
+test "a roll has no button for cover with one team, before its day, or once the ballot opens"
+    with test_tabs {
+  play(() => {
+    scene = running_trial()
+    tab = scene.open(scene.sue, "/days/2027-03-01")
+    expect tab.is_visible("Tick everyone") and not tab.is_visible("Add cover")
+    _ = scene.sue.send(Server.teams.add(scene.id, "Blue"))
+    tab.reload()
+    expect tab.is_visible("Add cover")
+    tab.click("Next day")
+    expect not tab.is_visible("Add cover")
+
+    scene.work(scene.ann, [22, 23, 26, 27])
+    scene.sue.send(scene.opening(march(3)))
+    tab.visit("/trials/{scene.id}/days/2027-03-01")
+    expect tab.is_visible("0 of 3 worked") and not tab.is_visible("Add cover")
   })
 }

@@ -128,7 +128,10 @@ spec fn is_replanned(before: Days, after: Days, id: Text, trial: Trial) -> Bool 
   every key: (Text, Date) {
     (was, now) = (before.row(key) else Day {}, after.row(key) else Day {})
     identical(after.row(key), before.row(key))
-      or (key.0 == id and now.workers == was.workers and now.covers == was.covers and was.keeps_patterns_in(now, trial, key.1))
+      or (key.0 == id
+        and now.workers == was.workers
+        and now.covers == was.covers
+        and was.keeps_patterns_in(now, trial, key.1))
   }
 }
 

@@ -21,7 +21,8 @@ fn Record.own_dates(self, handler_id: Str, pattern: Pattern, open_from: Date?) -
     result.has(date)
       == (@trial.crew.get(handler_id) is some(placement) and any row in @days {
         row.0.1 == date
-          and row.1.patterns.get(row.1.covers.get(handler_id) else placement.team_on(date)) == pattern
+          and row.1.patterns.get(row.1.covers.get(handler_id) else placement.team_on(date))
+            == pattern
           and (row.1.workers.has(handler_id) or (open_from is some(first) and first <= date))
       })
   }

@@ -12,3 +12,4 @@
 label { cursor: pointer }
 label:has(:checked) { border-color: var(--ink); background: var(--tint) }
 input { margin: 0 }
+.marks { display: grid; gap: .2rem; justify-items: start }

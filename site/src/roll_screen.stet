@@ -10,6 +10,7 @@ import ../../src/namesakes
 import ../../src/reports
 import ../../src/trials
 import ./calendars { calendar_of }
+import ./cover_dialog { CoverDialog }
 import ./dates { day_name }
 import ./days_screen { DayLink, may_record }
 import ./parts { PatternTag, PersonName, with_address }
@@ -35,6 +36,8 @@ view RollScreen(
   live planned = calendar_of(@all_days, @calendar)
   live am_missing = @roll.lines.any(line => line.is_me and not line.has_worked)
   live workers = by_name(@roll).filter(line => line.has_worked)
+  live may_cover = may_record(@trial, date) and @trial.teams.size > 1
+  var is_adding_cover = false
 
   <div class="row">
     <div class="stack heading">
@@ -92,19 +95,32 @@ view RollScreen(
   } else if @trial.stage is :planning {
     <p class="empty">"Attendance can be recorded once the trial has started."</p>
   } else if @roll.lines.is_empty() {
-    <p class="empty">"Nobody is in {@roll.team.name} on this day."</p>
+    <div class="empty">
+      <p>"Nobody is in {@roll.team.name} on this day."</p>
+      if @may_cover {
+        <button on.click={@is_adding_cover = true}>"Add cover"</button>
+      }
+    </div>
   } else {
     if @am_missing and @trial.stage is :running {
       <ReportDay trial={@trial} date={date} reported={@reported}/>
     }
     <section class="stack">
-      <h3 role="status">"{@workers.size} of {@roll.lines.size} worked"</h3>
+      <div class="row">
+        <h3 role="status">"{@workers.size} of {@roll.lines.size} worked"</h3>
+        if @may_cover {
+          <button class="end" on.click={@is_adding_cover = true}>"Add cover"</button>
+        }
+      </div>
       if may_record(@trial, date) {
         <RollCall key={@roll.team.id} id={id} roll={@roll} addresses={@addresses}/>
       } else {
         <Workers lines={@workers} addresses={@addresses}/>
       }
     </section>
+  }
+  if @is_adding_cover {
+    <CoverDialog id={id} roll={@roll} addresses={@addresses} on.close={@is_adding_cover = false}/>
   }
 }
 
@@ -118,7 +134,10 @@ view Workers(lines: [RollLine], addresses: Map<Text, Text>) {
     for line in lines {
       <p>
         <PersonName name={line.name} address={addresses.get(line.id)}>
-          if line.is_me { <span class="badge">"You"</span> }
+          <span class="marks">
+            if line.is_me { <span class="badge">"You"</span> }
+            if line.is_covering { <span class="badge">"Covering"</span> }
+          </span>
         </PersonName>
       </p>
     }
@@ -182,6 +201,8 @@ view Tick(id: Str, roll: Roll, line: RollLine, address: Text?) {
         roll.team.id,
       )}
     />
-    <PersonName name={line.name} address={address}/>
+    <PersonName name={line.name} address={address}>
+      if line.is_covering { <span class="badge">"Covering"</span> }
+    </PersonName>
   </label>
 }
