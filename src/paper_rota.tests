@@ -25,14 +25,18 @@ type Change =
   | plan(team: OneOfThree?, DayNumber, DayNumber, Pattern?)
   | move(OneOfThree, OneOfThree, team: OneOfThree, from: DayNumber?)
   | tick(OneOfThree, DayNumber, roll: OneOfThree?, has_worked: Bool)
+  | cover(OneOfThree, DayNumber, roll: OneOfThree)
   | report(OneOfThree, DayNumber)
   | decline(OneOfThree, DayNumber)
   | replace_team(OneOfThree)
 
 type Changes = List<Change> where 30 <= it.size <= 60
 
+// `team` is the one that they're in, and `home` is the one that their moves give.
 data Square {
   team: Int,
+  home: Int,
+  is_cover: Bool = false,
   is_ticked: Bool = false,
   is_reported: Bool = false,
   is_declined: Bool = false,
@@ -66,6 +70,8 @@ fn Rota.apply(edit self, change: Change) -> Bool {
     :move(one, other, team, from) => for handler in [one, other] {
       for day in (from else before_them)..=6 {
         edit square = @squares[handler][day]
+        square.home = team
+        if square.is_cover { continue }
         if square.team != team and (square.is_ticked or square.is_unanswered()) { return false }
         square.team = team
       }
@@ -73,7 +79,18 @@ fn Rota.apply(edit self, change: Change) -> Bool {
     :tick(handler, day, roll, has_worked) => {
       if roll is not none and roll != @squares[handler][day].team { return false }
       if day > today or @own_pattern(handler, day) is none { return false }
-      @squares[handler][day].is_ticked = has_worked
+      edit square = @squares[handler][day]
+      square.is_ticked = has_worked
+      if not has_worked {
+        square = Square { ..square, team: square.home, is_cover: false }
+      }
+    }
+    :cover(handler, day, roll) => {
+      if day > today or @calendars[roll][day] is none { return false }
+      edit square = @squares[handler][day]
+      if square.home == roll or square.is_unanswered() { return false }
+      if square.is_ticked and square.team != roll { return false }
+      square = Square { ..square, team: roll, is_cover: true, is_ticked: true }
     }
     :report(handler, day) => {
       if day > today or @own_pattern(handler, day) is none { return false }
@@ -87,7 +104,10 @@ fn Rota.apply(edit self, change: Change) -> Bool {
       square.is_declined = true
     }
     :replace_team(team) => {
-      if @squares.any(row => row.any(square => square.team == team)) { return false }
+      if @squares.any(row => row.any(square => square.team == team or square.home == team)) {
+        return false
+      }
+
       @calendars[team].fill(none)
     }
   }
@@ -116,6 +136,10 @@ fn Rota.send(edit self, scene: Scene, people: [Member], change: Change) -> Text 
         sue,
         Server.attendance.record(id, date_of(day), pattern, [named], has_worked, @team_ids[team]),
       )
+    }
+    :cover(handler, day, roll) => {
+      (pattern, named) = (@calendars[roll][day] else Pattern.old, people[handler].id)
+      answer(sue, Server.attendance.add_cover(id, date_of(day), pattern, @team_ids[roll], named))
     }
     :report(handler, day) => answer(people[handler].client, Server.reports.send(id, date_of(day)))
     :decline(handler, day) =>
@@ -152,7 +176,7 @@ fn Rota.expect_handler(self, scene: Scene, member: Member, handler: Int) {
   expect shown.moves.map(move => move.from)
     == List
       .filled_by(6, i => i + 1)
-      .filter(day => row[day].team != row[day - 1].team)
+      .filter(day => row[day].home != row[day - 1].home)
       .map(day => date_of(day))
 
   expect member.client.send(Server.days.list(scene.id))
@@ -183,6 +207,8 @@ fn Rota.expect_rolls(self, scene: Scene, people: [Member]) {
     lines = scene.sue.send(Server.attendance.roll(scene.id, shown.date, shown.team.id)).lines
     expect lines.map(line => (line.id, line.has_worked)).sorted()
       == members.map(handler => (people[handler].id, @squares[handler][day].is_ticked)).sorted()
+    expect lines.filter(line => line.is_covering).map(line => line.id).sorted()
+      == members.filter(it => @squares[it][day].home != team).map(it => people[it].id).sorted()
   }
 }
 
@@ -195,7 +221,7 @@ test "teams, moves and calendars agree with a paper rota" (changes: Changes) wit
     var rota = Rota {
       team_ids: [0] + team_names[1..].map(name => scene.sue.send(Server.teams.add(scene.id, name))),
       calendars: List.filled(3, List<Pattern?>.filled(7, none)),
-      squares: List.filled(3, List.filled(7, Square { team: 0 })),
+      squares: List.filled(3, List.filled(7, Square { team: 0, home: 0 })),
     }
 
     opening: List<Change> = [:plan(none, 1, 6, :new), :plan(0, 1, 2, :old), :plan(1, 3, 6, :old)]

@@ -188,7 +188,7 @@ pub fn Scene.calendar(self, team: TeamId) -> Text {
   planned.map(day => "{day.date.day} {day.pattern.name}").join(", ")
 }
 
-// Adds cover to a roll that's shown with Blue's usual pattern if it's Blue's, and else with Red's.
+// Any roll but Blue's is taken to have Red's usual pattern.
 pub fn Scene.covering(self, member: Member, team: TeamId, date: Date) -> ExportCall<()> {
   pattern: Pattern = if (date < february(26)) == (team == blue) { :new } else { :old }
   Server.attendance.add_cover(@id, date, pattern, team, member.id)
