@@ -97,6 +97,28 @@ test "nobody else can tell that a handler has notes by moving them, or by removi
   })
 }
 
+test "nobody else can tell that a handler has a note by adding them as cover, or unticking them"
+    with scenarios {
+  set_time_limit(10m)
+  two_worlds.run(play, worlds => {
+    ((scene, di), date) = (swapped_trial(), february(25))
+    scene.sue.send(Server.days.plan(scene.id, none, date, date, blue))
+    scene.sue.send(scene.covering(di, red, date))
+    _ = worlds.secretly(owner: di.client, outsiders: [scene.sue, scene.ann.client], () => {
+      scene.note(di, february(24), Note { tiredness: :drained })
+      di.client.post_call(Server.notes.save(scene.id, date, Edit.of(none, some(Note {
+        tiredness: :fresh,
+      }))))
+    })
+
+    scene.sue.send(scene.tick(di, date, has_worked: false))
+    scene.sue.send(scene.covering(di, red, february(24)))
+    scene.sue.send(scene.opening(march(3)))
+    for member in [scene.ann, scene.cy, di] { scene.vote(member, :new) }
+    scene.sue.send(Server.closing.close_early(scene.id))
+  })
+}
+
 test "while the ballot is open, nobody else can tell who voted, or for what" with scenarios {
   set_time_limit(10m)
   two_worlds.run(play, worlds => {
