@@ -77,14 +77,19 @@ export mutation record(
   claim identical(db, State { ..old db, days: db.days })
 
   (trial, saved) = open_roll(db, tx, id, date, pattern, team)
-  var day = copy saved
+  var workers = saved.workers, covers = saved.covers
   for done, handler_id in handler_ids {
     invariant every anyone: Text {
-      day.workers.has(anyone)
-        == if handler_ids[..done].has(anyone) {
-          has_worked
+      workers.has(anyone)
+        == if handler_ids[..done].has(anyone) { has_worked } else { saved.workers.has(anyone) }
+    }
+
+    invariant every anyone: Text {
+      covers.get(anyone)
+        == if handler_ids[..done].has(anyone) and not has_worked {
+          none
         } else {
-          is_recorded(db, id, date, anyone)
+          saved.covers.get(anyone)
         }
     }
 
@@ -94,14 +99,14 @@ export mutation record(
     }
 
     if has_worked {
-      day.workers.add(handler_id)
+      workers.add(handler_id)
     } else {
-      day.covers.swap_remove(handler_id)
-      day.workers.swap_remove(handler_id)
+      workers.swap_remove(handler_id)
+      covers.swap_remove(handler_id)
     }
   }
 
-  db.days.put((id, date), day)
+  db.days.put((id, date), Day { ..saved, workers, covers })
 }
 
 // Ticks a handler from another team on this roll, which puts them in its team for this date alone.
@@ -135,10 +140,10 @@ export mutation add_cover(
     fail calls.invalid("{name} has reported {date}. Answer that before you add them as cover.")
   }
 
-  var day = copy saved
-  day.workers.add(handler_id)
-  day.covers[handler_id] = team
-  db.days.put((id, date), day)
+  var workers = saved.workers, covers = saved.covers
+  workers.add(handler_id)
+  covers[handler_id] = team
+  db.days.put((id, date), Day { ..saved, workers, covers })
 }
 
 // Returns the trial and the day if the caller may tick this team's roll, as they were shown it.
