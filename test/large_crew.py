@@ -1,6 +1,6 @@
 #!/usr/bin/env python3
-"""Records 92 days for 200 handlers in 20 teams, who all move halfway through. Then it opens the
-ballot, kills the server and reads it all back."""
+"""Records 92 days for 200 handlers in 20 teams, who all move halfway through and all cover for
+another team on one more day. Then it opens the ballot, kills the server and reads it all back."""
 import datetime
 import tempfile
 import time
@@ -11,6 +11,7 @@ CREW_SIZE = 200
 TEAM_COUNT = 20
 DAYS_EACH = 46
 DAYS_NEEDED = 30
+COVERED_DATE = "2023-12-31"
 
 
 def start_trial(admin):
@@ -49,10 +50,21 @@ def work_every_day(admin, trial, crew):
             admin.call("attendance/record", **day, **roll, date=date, has_worked=True)
 
 
+def cover_one_day(admin, trial, crew):
+    """Only the first team works that day, and everyone else covers for it."""
+    day = {"id": trial, "pattern": "new", "team": 0}
+    admin.call("days/plan", **day, first=COVERED_DATE, last=COVERED_DATE)
+    for n, handler in enumerate(crew):
+        if n % TEAM_COUNT != 0:
+            admin.call("attendance/add_cover", **day, date=COVERED_DATE, handler_id=handler)
+    admin.call("attendance/record", **day, date=COVERED_DATE, handler_ids=crew, has_worked=True)
+
+
 with tempfile.TemporaryDirectory() as folder:
     with admin_of_server(folder) as admin:
         trial, crew = start_trial(admin)
         work_every_day(admin, trial, crew)
+        cover_one_day(admin, trial, crew)
         next_week = str(datetime.date.today() + datetime.timedelta(7))
         admin.call("people/set_disabled", id=crew[-1], is_disabled=True)
         admin.call("ballot/open", id=trial, voter_ids=crew[DAYS_NEEDED:], last_day=next_week)
@@ -63,7 +75,10 @@ with tempfile.TemporaryDirectory() as folder:
         print(f"The crew was listed in {1000 * (time.monotonic() - began):.0f} ms.")
         assert [handler["id"] for handler in listed if handler["qualifies"]] == crew[DAYS_NEEDED:]
         assert all(len(handler["moves"]) == 1 for handler in listed)
-        assert len(admin.call("days/list", id=trial)) == TEAM_COUNT * 2 * DAYS_EACH
+        assert len(admin.call("days/list", id=trial)) == TEAM_COUNT * 2 * DAYS_EACH + 1
+        assert all(handler["days"]["new"] == DAYS_EACH + 1 for handler in listed)
+        lines = admin.call("attendance/roll", id=trial, date=COVERED_DATE)["lines"]
+        assert [line["is_covering"] for line in lines] == [n % TEAM_COUNT != 0 for n in range(CREW_SIZE)]
         summary = admin.call("trials/one", id=trial)
         assert summary["is_locked"]
         assert [voter["id"] for voter in summary["disabled_voters"]] == crew[-1:]
