@@ -7,6 +7,7 @@ import ../share/team { Team, TeamId, main_team }
 import ./access
 import ./account
 import ./namesakes
+import ./qualifying { credit }
 import ./reports
 import ./state { State }
 import ./trial { Day, Trial }
@@ -71,10 +72,19 @@ export mutation record(
     }
   }
 
-  // The day keeps its patterns, and no other day, trial or table changes.
-  claim db.days.row((id, date))?.patterns == (old db).days.row((id, date))?.patterns
-  claim db.days.differs_only_at((old db).days, (id, date))
-  claim identical(db, State { ..old db, days: db.days })
+  // An untick ends the named handlers' covers, and nothing else changes one.
+  claim if succeeds {
+    every anyone: Text {
+      cover_of(db, id, date, anyone)
+        == if handler_ids.has(anyone) and not has_worked {
+          none
+        } else {
+          cover_of(old db, id, date, anyone)
+        }
+    }
+  }
+
+  claim changes_one_day(old db, db, (id, date))
 
   (trial, saved) = open_roll(db, tx, id, date, pattern, team)
   var workers = saved.workers, covers = saved.covers
@@ -119,6 +129,39 @@ export mutation add_cover(
   team: TeamId,
   handler_id: Text,
 ) {
+  claim succeeds
+    == ((old db).trials.row(id) is some(saved)
+      and access.may_run(saved, tx)
+      and saved.stage is :running
+      and date <= saved.today(tx.now)
+      and (old db).days.row((id, date))?.pattern_for(team) == pattern
+      and saved.teams.has(team)
+      and saved.crew.get(handler_id) is some(placement)
+      and placement.team_on(date) != team
+      and (not is_recorded(old db, id, date, handler_id)
+        or cover_of(old db, id, date, handler_id) == team)
+      and not reports.awaits_answer(old db, id, saved, date, handler_id))
+
+  // They're credited with this team's pattern, and nobody else's tick or cover changes.
+  claim if succeeds { credit(db, id, handler_id, date) == (team, pattern) }
+  claim every other: Text {
+    if other != handler_id {
+      is_recorded(db, id, date, other) == is_recorded(old db, id, date, other)
+        and cover_of(db, id, date, other) == cover_of(old db, id, date, other)
+    }
+  }
+
+  claim changes_one_day(old db, db, (id, date))
+
+  // Nobody loses a day that they had earned, not even the one who covers.
+  claim every anyone: Text {
+    every any_date: Date {
+      if credit(old db, id, anyone, any_date) is some(earned) {
+        credit(db, id, anyone, any_date) == earned
+      }
+    }
+  }
+
   (trial, saved) = open_roll(db, tx, id, date, pattern, team)
   team_name = trial.team_name(team)
   current = saved.team_of(trial, handler_id, date)
@@ -171,4 +214,15 @@ fn open_roll(
 
 spec fn is_recorded(db: State, id: Text, date: Date, handler_id: Text) -> Bool {
   db.days.row((id, date)) is some(day) and day.workers.has(handler_id)
+}
+
+spec fn cover_of(db: State, id: Text, date: Date, handler_id: Text) -> TeamId? {
+  (try db.days.row((id, date))).covers.get(handler_id)
+}
+
+// The day keeps its patterns, and no other day, trial or table changes. A trial has the moves.
+spec fn changes_one_day(before: State, after: State, key: (Text, Date)) -> Bool {
+  after.days.row(key)?.patterns == before.days.row(key)?.patterns
+    and after.days.differs_only_at(before.days, key)
+    and identical(after, State { ..before, days: after.days })
 }

@@ -225,8 +225,9 @@ spec fn keeps_if_fixed(
   handler_id: Text,
   date: Date,
 ) -> Bool {
-  if db.days.row((id, date)) is some(day)
-      and (day.workers.has(handler_id) or reports.awaits_answer(db, id, trial, date, handler_id)) {
+  if db.days.row((id, date)) is some(day) and day.workers.has(handler_id) {
     day.team_of(next, handler_id, date) == day.team_of(trial, handler_id, date)
+  } else if reports.awaits_answer(db, id, trial, date, handler_id) {
+    next.team_of(handler_id, date) == trial.team_of(handler_id, date)
   }
 }

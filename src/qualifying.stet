@@ -130,7 +130,7 @@ pub proof fn no_date_counts_for_both(
 }
 
 // The team and the pattern that a handler is recorded under on this date, if any.
-spec fn credit(db: State, id: Text, handler_id: Text, date: Date) -> (TeamId, Pattern)? {
+pub spec fn credit(db: State, id: Text, handler_id: Text, date: Date) -> (TeamId, Pattern)? {
   placement = try (try db.trials.row(id)).crew.get(handler_id)
   day = try db.days.row((id, date))
   team = day.covers.get(handler_id) else placement.team_on(date)

@@ -57,6 +57,12 @@ pub data Day {
 
 // The team that a handler is in on this day, which is their own unless they cover for another.
 pub fn Day.team_of(self, trial: Trial, handler_id: Str, date: Date) -> TeamId? {
+  claim result == match (trial.crew.get(handler_id), @covers.get(handler_id)) {
+    (none, _) => none
+    (some(_), some(covered)) => some(covered)
+    (some(placement), none) => some(placement.team_on(date))
+  }
+
   @team_given(handler_id, try trial.team_of(handler_id, date))
 }
 
