@@ -2,7 +2,7 @@
 
 A baggage crew works its old shift pattern and a new one, and then votes on which to keep. A ballot is earned by working the agreed number of days under each. The crew can be split into teams, each with its own calendar, so that half work each pattern and then swap.
 
-- **Supervisors** write down the terms, pick the crew, move handlers between teams, plan each team's days, take the rolls and open the ballot.
+- **Supervisors** write down the terms, pick the crew, move handlers between teams, plan each team's days, take the rolls, add anyone who covered a shift for another team, and open the ballot.
 - **Handlers** watch their days add up, report any that were missed, keep private notes on how tiring each was, see those compared, and vote.
 - **Everyone** in the trial sees every team, calendar and roll, who qualifies or still can, and then the result. A tie keeps the old pattern.
 
@@ -25,13 +25,14 @@ These hold for every mutation and job, including any that's added later, and are
 
 | Proved | Where the proof stops |
 |-|-|
-| From the change that opens the ballot onward, nobody changes the attendance, the calendars, the teams, the moves, the crew or their names. | |
+| From the change that opens the ballot onward, nobody changes the attendance, the covers, the calendars, the teams, the moves, the crew or their names. | |
 | The terms are fixed once a trial starts. A trial never goes back a stage, and its deadline and result never change. | The table of forward moves is only tested, for every pair of stages. |
-| Only a supervisor who isn't on the crew changes a trial, its teams, moves or calendars, or its attendance, apart from closing a ballot whose time is up. | Who may give roles, invite and disable people is only tested. |
-| A trial has 1 to 20 teams, and each handler on its crew is in exactly one of them on any date. | That a trial from before there were teams starts out that way, and that teams' names differ, are only tested. |
-| While a handler is recorded on a date, they stay on the crew, and their team and its pattern on that date don't change. | |
+| Only a supervisor who isn't on the crew changes a trial, its teams, moves or calendars, or its attendance and covers, apart from closing a ballot whose time is up. | Who may give roles, invite and disable people is only tested. |
+| A trial has 1 to 20 teams, and each handler on its crew is in exactly one of them on any date, including one that they cover on. | That a trial from before there were teams starts out that way, and that teams' names differ, are only tested. |
+| While a handler is recorded on a date, they stay on the crew, and their team and its pattern on that date don't change. For a cover, that's the team that they covered for. | That a cover always has its tick is a condition on a saved day, which is checked as it's built. |
 | Nobody is recorded on a day that hasn't begun. | Working out the date at the airport is only tested, both east and west of UTC. |
 | While a report is unanswered, it isn't removed, its sender stays in the same team on that date, and that team keeps the day. | That other days and handlers can still be taken out, and what the supervisor is told, are only tested. |
+| A handler reports a date only once, whichever team they're in. | |
 | The change that opens a ballot lists just the qualified handlers who are disabled, and no other changes that list. | A ballot that opened before these lists were kept has an empty one. |
 | A ballot doesn't open while a report is unanswered, or close early while someone who qualified hasn't voted. | A report doesn't count if an earlier release took its day or its sender out of the trial. That the deadline is still to come when a ballot opens is checked on every save, and not proved. |
 | Each vote is cast by its owner, who qualified, before the ballot closes. They have one at most, and nobody removes it. | |
@@ -45,14 +46,15 @@ These are about particular functions, so a new export needs claims of its own.
 
 | Proved | Only tested |
 |-|-|
-| A handler qualifies exactly when they're on the crew and are recorded on the agreed number of distinct dates under each pattern. A date's pattern is that of the team that they're in then, and no date counts for both. | |
+| A handler qualifies exactly when they're on the crew and are recorded on the agreed number of distinct dates under each pattern. A date's pattern is that of the team that they're in then, or that they cover for, and no date counts for both. | |
 | Adding, renaming or removing a team, planning days and moving handlers change nobody's count of days, and give or take away no ballot. | That fair ones are accepted, and what a refusal says. The server is compared with a paper rota, on generated changes. |
-| A move puts just the named handlers in the team, from the start or from its date on, and changes no earlier date. | That a date's team is the one from the latest move by then, and that a new handler joins the team that was chosen. The teams and moves on the crew's list. |
+| A move makes the team their own for just the named handlers, from the start or from its date on, and changes no earlier date. | That a date's team is the one from the latest move by then, and that a new handler joins the team that was chosen. The teams and moves on the crew's list. |
 | While the record is unlocked, the crew's list marks just those who haven't qualified. They can still qualify exactly when their recorded days, and their own days from today on, reach the agreed number under each pattern. | Who the check before the ballot names, and which rolls are prompted for. |
 | The crew's list says just who qualifies. A trial's summary has the saved result and list of disabled voters, and counts each qualified handler once. | That the crew is sent these at all, and has each of its trials listed. The other figures that are sent, such as the days worked, the roll and the turnout. The names on that list, and the supervisor's check before a ballot. |
 | No call disables someone while a ballot that they qualified for is open, and the compiler checks that no other code disables an account. The check for that refuses just those people, whatever the votes. | That it refuses them all in the same words, and that an admin can disable anyone else. |
-| A tick or an untick changes just the named handlers on the named day, and only if they're all on that team's roll. A vote is saved as the choice that was made, and changes nothing else. | That planning gives each of the chosen teams' days the pattern that was chosen, and leaves other teams' alone. |
-| A tick, a vote, a report and an early close are each accepted exactly when they're allowed. | That other fair calls are accepted, such as opening a ballot or saving a note. That a voter can sign in, which they can't if they were disabled before the ballot opened or haven't accepted their invitation. |
+| A tick or an untick changes just the named handlers on the named day, and only if they're all on that team's roll. An untick ends just their covers, and neither changes a move. A vote is saved as the choice that was made, and changes nothing else. | That planning gives each of the chosen teams' days the pattern that was chosen, and leaves other teams' alone. |
+| A cover credits its handler with that team's pattern on that date. It changes no other handler, no other date and no move, and takes away no day that anyone had earned. | That rolls, calendars, prompts and notes then show them in that team, the "Covering" mark, and who is offered. The paper rota has covers too. |
+| A tick, a cover, a vote, a report and an early close are each accepted exactly when they're allowed. | That other fair calls are accepted, such as opening a ballot or saving a note. That a voter can sign in, which they can't if they were disabled before the ballot opened or haven't accepted their invitation. |
 | A ballot's deadline is the first instant after its chosen last day at the airport, whatever the clocks do, in the years 1 to 9997. The closing job closes a ballot whose time is up. | Which last days may be chosen, and that the job runs on time. |
 | Saving or deleting a note, or sending or declining a report, changes nothing else. So a note can't affect who qualifies. | That a note is saved as it was typed. |
 | The new pattern wins only with more votes than the old. | |
@@ -91,11 +93,11 @@ Opening a screen or saving counts as use. Typing doesn't, and nor does leaving a
 - src/access.stet says who may see and do what, and src/qualifying.stet says who may vote.
 - src/counting.stet counts a ballot. src/privacy.stet has only proofs, and never runs.
 - The other files in src/ export what the screens in site/src/ call. share/ is used by both.
-- src/scenes.tests sets up the crews that most tests use, and src/paper_rota.tests is the model of teams and moves.
+- src/scenes.tests sets up the crews that most tests use, and src/paper_rota.tests is the model of teams, moves and covers.
 
-The page uses Stet's look, data table, tabs, dialogs, menus, toasts, MultiSelect, avatars and icons. The calendar isn't a data table, since it has no rows to sort or filter. Nor is the list of teams, which has 20 at most. A team is chosen with a plain select, since that many tabs wouldn't fit. The time zone is a plain select and not a combobox, since the browser's own zone is filled in and seldom needs changing. Stet has no part for charts here, so the bars are CSS.
+The page uses Stet's look, data table, tabs, dialogs, menus, toasts, MultiSelect, SearchableSelect, avatars and icons. The calendar isn't a data table, since it has no rows to sort or filter. Nor is the list of teams, which has 20 at most. A team is chosen with a plain select, since that many tabs wouldn't fit. The time zone is a plain select and not a combobox, since the browser's own zone is filled in and seldom needs changing. Stet has no part for charts here, so the bars are CSS.
 
-After changing a saved type, run `stet accept` and commit saved/. Data from before there were teams is converted as it's read, which test/before_teams.py tries on a folder that such a release saved. Going back to one needs a backup from before the upgrade.
+After changing a saved type, run `stet accept` and commit saved/. Data from before there were teams is converted as it's read, which test/before_teams.py tries on a folder that such a release saved. Going back to a release from before teams, or from before cover, needs a backup from before the upgrade.
 
 ## Putting it online
 Stet's pages are experimental, and `stet doc KNOWN.pages` lists their known bugs.
