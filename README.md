@@ -20,16 +20,18 @@ Anyone can join as a handler, but sees no trial until they're put on its crew. A
 
 `stet prove` shows the left column of each table. The proofs take Stet's store, sign-in and time zone data on trust, and say nothing of a call that panics or of rows that another release saved.
 
+Nothing is proved about what the page draws, or about which team, date, handlers or vote it sends when a button is pressed. So the proofs cover what the server does with a request, and not whether it's the request that the user meant. Tests read back the page's figures, names and dates, and also try races, lost replies, crashes, a ballot of twelve and a crew of 200 in 20 teams. REVIEWS.md has the bugs that a review found there.
+
 ### Every change
 These hold for every mutation and job, including any that's added later, and are also checked on every save.
 
 | Proved | Where the proof stops |
 |-|-|
 | From the change that opens the ballot onward, nobody changes the attendance, the covers, the calendars, the teams, the moves, the crew or their names. | |
-| The terms are fixed once a trial starts. A trial never goes back a stage, and its deadline and result never change. | The table of forward moves is only tested, for every pair of stages. |
+| The terms are fixed once a trial starts. A trial never goes back a stage, and its deadline and result never change. | Which stage may follow which is only tested, for every pair of them. |
 | Only a supervisor who isn't on the crew changes a trial, its teams, moves or calendars, or its attendance and covers, apart from closing a ballot whose time is up. | Who may give roles, invite and disable people is only tested. |
-| A trial has 1 to 20 teams, and each handler on its crew is in exactly one of them on any date, including one that they cover on. | That a trial from before there were teams starts out that way, and that teams' names differ, are only tested. |
-| While a handler is recorded on a date, they stay on the crew, and their team and its pattern on that date don't change. For a cover, that's the team that they covered for. | That a cover always has its tick is a condition on a saved day, which is checked as it's built. |
+| A trial has 1 to 20 teams, and each handler on its crew is in exactly one of them on any date, even when they're covering. | That a trial from before there were teams starts out that way, and that teams' names differ, are only tested. |
+| While a handler is recorded on a date, they stay on the crew, and their team and its pattern on that date don't change. For a cover, that's the team that they covered for. | That someone who is covering is always ticked is checked on every change to a day, and not proved. |
 | Nobody is recorded on a day that hasn't begun. | Working out the date at the airport is only tested, both east and west of UTC. |
 | While a report is unanswered, it isn't removed, its sender stays in the same team on that date, and that team keeps the day. | That other days and handlers can still be taken out, and what the supervisor is told, are only tested. |
 | A handler reports a date only once, whichever team they're in. | |
@@ -47,18 +49,18 @@ These are about particular functions, so a new export needs claims of its own.
 | Proved | Only tested |
 |-|-|
 | A handler qualifies exactly when they're on the crew and are recorded on the agreed number of distinct dates under each pattern. A date's pattern is that of the team that they're in then, or that they cover for, and no date counts for both. | |
-| Adding, renaming or removing a team, planning days and moving handlers change nobody's count of days, and give or take away no ballot. | That fair ones are accepted, and what a refusal says. The server is compared with a paper rota, on generated changes. |
-| A move makes the team their own for just the named handlers, from the start or from its date on, and changes no earlier date. | That a date's team is the one from the latest move by then, and that a new handler joins the team that was chosen. The teams and moves on the crew's list. |
+| Adding, renaming or removing a team, planning days and moving handlers change nobody's count of days, and give or take away no ballot. | That fair changes are accepted, and what a refusal says. That planning gives the chosen teams' days the chosen pattern, and leaves other teams' days alone. Generated changes, covers included, are compared with a simple model of the rota. |
+| A move puts just the named handlers in the chosen team, from the start or from its date on, apart from days that they cover. It changes no earlier date. | That a date's team is the one from the latest move by then, and that a new handler joins the team that was chosen. The teams and moves on the crew's list. |
 | While the record is unlocked, the crew's list marks just those who haven't qualified. They can still qualify exactly when their recorded days, and their own days from today on, reach the agreed number under each pattern. | Who the check before the ballot names, and which rolls are prompted for. |
 | The crew's list says just who qualifies. A trial's summary has the saved result and list of disabled voters, and counts each qualified handler once. | That the crew is sent these at all, and has each of its trials listed. The other figures that are sent, such as the days worked, the roll and the turnout. The names on that list, and the supervisor's check before a ballot. |
-| No call disables someone while a ballot that they qualified for is open, and the compiler checks that no other code disables an account. The check for that refuses just those people, whatever the votes. | That it refuses them all in the same words, and that an admin can disable anyone else. |
-| A tick or an untick changes just the named handlers on the named day, and only if they're all on that team's roll. An untick ends just their covers, and neither changes a move. A vote is saved as the choice that was made, and changes nothing else. | That planning gives each of the chosen teams' days the pattern that was chosen, and leaves other teams' alone. |
-| A cover credits its handler with that team's pattern on that date. It changes no other handler, no other date and no move, and takes away no day that anyone had earned. | That rolls, calendars, prompts and notes then show them in that team, the "Covering" mark, and who is offered. The paper rota has covers too. |
+| No call disables someone while a ballot that they qualified for is open, and the compiler checks that no other code disables an account. An open ballot protects nobody else, and it makes no difference who has voted. | That it refuses them all in the same words, and that an admin can disable anyone else. |
+| A tick or an untick changes just the named handlers on the named day, and only if they're all on that team's roll. An untick ends just their covers, and neither changes a move. A vote is saved as the choice that was made, and changes nothing else. | Which handlers "Tick everyone" and "Clear" name. So it isn't proved that clearing a roll empties it, or ends its covers. |
+| Adding a cover credits its handler with that team's pattern on that date. It changes no other handler, no other date and no move, and takes away no day that anyone had earned. | That rolls, calendars, prompts and notes then show them in that team, the "Covering" mark, and who is offered as cover. |
 | A tick, a cover, a vote, a report and an early close are each accepted exactly when they're allowed. | That other fair calls are accepted, such as opening a ballot or saving a note. That a voter can sign in, which they can't if they were disabled before the ballot opened or haven't accepted their invitation. |
 | A ballot's deadline is the first instant after its chosen last day at the airport, whatever the clocks do, in the years 1 to 9997. The closing job closes a ballot whose time is up. | Which last days may be chosen, and that the job runs on time. |
 | Saving or deleting a note, or sending or declining a report, changes nothing else. So a note can't affect who qualifies. | That a note is saved as it was typed. |
 | The new pattern wins only with more votes than the old. | |
-| An average is right to the nearest tenth. The comparison names the pattern whose rounded average is lower, and never one whose exact average isn't. | Which notes go under which pattern, and the counts of strains. The page is compared with a paper diary, on generated notes. |
+| An average is right to the nearest tenth. The comparison names the pattern whose rounded average is lower, and never one whose exact average isn't. | Which notes go under which pattern, and the counts of strains. The page's comparison is checked against a simple model, on generated notes. |
 
 ### What's hidden
 src/privacy.stet covers the replies and refusals of the queries in its type `Query`. Those are all that take the State, which leaves out the list of people and the addresses of namesakes.
@@ -66,17 +68,15 @@ src/privacy.stet covers the replies and refusals of the queries in its type `Que
 | Proved | Only tested |
 |-|-|
 | A handler who isn't on a trial's crew is refused by each of these queries about it, and doesn't have it in their list. | That only supervisors are sent email addresses. |
-| No reply to anyone but its author depends on a note. | The same for the other routes. |
+| A note affects no reply, except to its author. | The same for the other routes. |
 | No reply depends on the votes, apart from the turnout, the reader's own vote and a result that has been published. | The same for the other routes, both in an open ballot and in two closed ones that have the same totals. |
-| No reply depends on a report, except to its sender and to supervisors who aren't on that crew. | The same for the other routes. |
+| A report affects no reply, except to its sender and to supervisors who aren't on that crew. | The same for the other routes. |
 
 The compiler also checks that a note or a vote is opened only for its owner, or by the count. Code could still find out a vote by comparing it with a guess, so for mutations and any new query, rely on the tests.
 
 A few mutations are only ever refused in those tests' scenes, so their success isn't compared. `stet test` names them.
 
 Neither the proofs nor the tests cover timing. Someone who watches the turnout can tell when a vote was cast, and a crew whose ballot is held up may guess that there's a report. A voter who stays disabled can't vote, so in a small ballot, the list of those narrows down who did.
-
-Nothing is proved about how the page draws what it's sent. Tests read back its figures, names and dates, and also try races, lost replies, crashes, a ballot of twelve and a crew of 200 in 20 teams.
 
 Notes and votes are hidden from the app's other users, admins included. They aren't encrypted or anonymous on the server, so whoever has its disk can read them. Its log shows who voted or saved a note, and when. It shouldn't be run by a supervisor.
 
