@@ -1,10 +1,12 @@
 // How long a session lasts, since crews share computers with their supervisors.
-import test_tabs { BrowserTab, open_tab }
+import sim { always }
+import test_tabs { BrowserTab, css, open_tab, role }
 import server/scenarios { wait }
 import ../share/note { Note }
-import ./account { joined, sign_in_by_form }
+import ./account { joined, sign_in_by_form, signed_in }
 import ./main { play }
-import ./scenes { Scene, february, worked_trial }
+import ./notes
+import ./scenes { Scene, february, swapped_trial, worked_trial }
 
 with scenarios, test_tabs
 
@@ -91,5 +93,70 @@ test "a tab that's in the background or offline hides its notes once it reaches 
     if is_offline { tab.set_network(:ok) } else { tab.show() }
     wait(10s)
     expect tab.is_visible("Your session has ended.") and not tab.screen().contains(remark)
+  })
+}
+
+// ## A note that's open when its session ends
+
+const remark_field = "Anything to remember?"
+
+// Ann writes a note for February 22, or changes the one that she has saved, and walks away.
+fn leaving_a_note(is_saved: Bool) -> (Scene, BrowserTab) {
+  (scene, _) = swapped_trial()
+  if is_saved {
+    scene.note(scene.ann, february(22), Note { tiredness: :fine, remark: "A twinge" })
+  }
+
+  tab = open_tab("/trials/{scene.id}/notes")
+  sign_in_by_form(tab, "ann", "a-password")
+  tab.click(if is_saved { "Edit Monday, Feb 22" } else { "Add a note for Monday, Feb 22" })
+  tab.click(role(:radio, "Spent"))
+  tab.type(remark_field, remark)
+  expect shows_a_note(tab)
+  wait(31m)
+  expect tab.is_visible("Your session has ended.")
+  (scene, tab)
+}
+
+// `screen` leaves out a dialog that's under another, though the browser still draws it.
+fn shows_a_note(tab: BrowserTab) -> Bool { tab.is_visible(css("textarea, .choice, .note")) }
+
+fn saved_notes(scene: Scene) -> List<Note> {
+  signed_in("ann").send(Server.notes.diary(scene.id)).filter_map(entry => entry.note)
+}
+
+test "Escape doesn't show an open note, print it or throw it away" {
+  set_time_limit(10m)
+  is_saved = each(false, true)
+  play(() => {
+    (scene, tab) = leaving_a_note(is_saved)
+    always(
+      () => not shows_a_note(tab),
+      () => {
+        for _ in 0..5 {
+          tab.set_printing(true)
+          tab.set_printing(false)
+          tab.press("escape")
+        }
+
+        tab.set_printing(true)
+        tab.set_printing(false)
+      },
+    )
+
+    sign_in_by_form(tab, "ann", "a-password")
+    expect tab.is_checked(role(:radio, "Spent")) and tab.value(remark_field) == remark
+    tab.click("Save")
+    expect saved_notes(scene) == [Note { tiredness: :spent, remark }]
+  })
+}
+
+test "someone else who signs in over an open note sees none of it, and it isn't saved" {
+  set_time_limit(10m)
+  play(() => {
+    (scene, tab) = leaving_a_note(is_saved: false)
+    always(() => not shows_a_note(tab), () => sign_in_by_form(tab, "sue", "a-password"))
+    expect tab.is_visible("People") and not tab.screen().contains(remark)
+    expect saved_notes(scene).is_empty()
   })
 }
