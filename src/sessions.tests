@@ -1,5 +1,6 @@
 // How long a session lasts, since crews share computers with their supervisors.
 import sim { always }
+import test_server { NetworkMode }
 import test_tabs { BrowserTab, css, open_tab, role }
 import server/scenarios { wait }
 import ../share/note { Note }
@@ -158,5 +159,128 @@ test "someone else who signs in over an open note sees none of it, and it isn't 
     always(() => not shows_a_note(tab), () => sign_in_by_form(tab, "sue", "a-password"))
     expect tab.is_visible("People") and not tab.screen().contains(remark)
     expect saved_notes(scene).is_empty()
+  })
+}
+
+// ## Whatever is open, and whatever is pressed
+
+type Place =
+  | diary
+  | question
+  | new_note
+  | saved_note
+  | note_on_overview
+  | note_changed_elsewhere
+  | quoted_typing
+
+// All that someone can do at the sign-in form, short of signing in or loading another page.
+type Meddling =
+  | escape
+  | tab_and_escape
+  | enter
+  | wrong_password
+  | joining
+  | back_and_forward
+  | switching_tabs
+  | going_offline
+  | printing
+
+const other_remark = "From my phone"
+
+fn write_note(tab: BrowserTab, button: Str) {
+  tab.click(button)
+  tab.click(role(:radio, "Spent"))
+  tab.click("Slept badly")
+  tab.type(remark_field, remark)
+}
+
+// Ann's page, as she walks away from it. Both Back and Forward lead to other screens.
+fn page_left_at(place: Place) -> BrowserTab {
+  (scene, tab) = reading_notes()
+  for section in [
+    "Days",
+    if place is :note_on_overview { "Overview" } else { "My notes" },
+    "Crew",
+  ] {
+    tab.click(section)
+  }
+
+  tab.back()
+  match place {
+    :diary => {}
+    :question => tab.click("Delete Monday, Feb 22")
+    :new_note => write_note(tab, "Add a note for Tuesday, Feb 23")
+    :saved_note => write_note(tab, "Edit Monday, Feb 22")
+    :note_on_overview => write_note(tab, "Add a note")
+    :note_changed_elsewhere => {
+      write_note(tab, "Add a note for Tuesday, Feb 23")
+      scene.note(scene.ann, february(23), Note { tiredness: :fine, remark: other_remark })
+      wait(3s)
+      tab.click("Save")
+      expect tab.screen().contains(other_remark)
+    }
+    :quoted_typing => {
+      write_note(tab, "Add a note for Tuesday, Feb 23")
+      tab.back()
+      tab.forward()
+      expect tab.screen().contains("You had typed")
+    }
+  }
+
+  tab
+}
+
+fn meddle(tab: BrowserTab, meddling: Meddling) {
+  match meddling {
+    :escape => for _ in 0..3 { tab.press("escape") }
+    :tab_and_escape => for key in ["tab", "tab", "escape", "escape", "escape"] { tab.press(key) }
+    :enter => tab.press_in("Email", "enter")
+    :wrong_password => sign_in_by_form(tab, "sue", "a-guess")
+    :joining => for button in ["Create an account", "Back"] { tab.click(button) }
+    :back_and_forward => {
+      tab.back()
+      tab.forward()
+    }
+    :switching_tabs => {
+      tab.hide()
+      tab.show()
+    }
+    :going_offline => for mode in [NetworkMode.offline, NetworkMode.ok] { tab.set_network(mode) }
+    :printing => for is_printing in [true, false] { tab.set_printing(is_printing) }
+  }
+
+  wait(1s)
+}
+
+// The page's notices are drawn in the sign-in form, and one of them could quote a remark.
+fn draws_only_sign_in(tab: BrowserTab) -> Bool {
+  elsewhere = ":not(.sign-in-again, .sign-in-again *)"
+  tab.texts(css("body {elsewhere}")).all(text => text.is_empty())
+    and not tab.is_visible(css(":is(input, textarea, select, svg){elsewhere}"))
+    and not [remark, other_remark].any(secret => tab.screen().contains(secret))
+}
+
+test "a page whose session has ended draws only the sign-in form, and keeps a note's typing" {
+  set_time_limit(10m)
+  place = each(Place.all)
+  play(() => {
+    tab = page_left_at(place)
+    was_writing = tab.is_visible(role(:dialog, "Your note"))
+    expect not draws_only_sign_in(tab)
+    wait(31m)
+    always(
+      () => draws_only_sign_in(tab),
+      () => {
+        for meddling in Meddling.all {
+          for _ in 0..3 { meddle(tab, meddling) }
+        }
+      },
+    )
+
+    sign_in_by_form(tab, "ann", "a-password")
+    if was_writing {
+      expect tab.is_checked(role(:radio, "Spent")) and tab.is_checked("Slept badly")
+      expect tab.value(remark_field) == remark
+    }
   })
 }
