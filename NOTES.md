@@ -44,6 +44,9 @@
 19. A handler who is covering is ticked on that team's roll, and is in that team for that date alone. Unticking them, or clearing the roll, ends the cover.
 20. Adding a cover, or unticking one, changes nothing for any other handler or any other date, and leaves everyone's moves as they were.
 
+### The page
+21. From when a page says that its session has ended, nobody else can see or print anything of that person's notes on it, apart from README.md's limits.
+
 ## Other rules that a user would notice
 - A session ends 30 minutes after it was last used, and in any case 12 hours after signing in. README.md says what happens to a page that's left open.
 - The crew agrees the number of days outside the app, and a supervisor types it in. It's from 1 to 30, and is the same for both patterns.

@@ -51,9 +51,14 @@ h1 { font-weight: 750; letter-spacing: -.02em }
 .choice:has(:focus-visible) { outline: 2px solid var(--ring); outline-offset: 2px }
 
 .sign-in { width: 100%; max-width: 24rem; margin-inline: auto }
-.signed-out { visibility: hidden }
 .sign-in-again { width: 26rem; border: 0; background: none; box-shadow: none }
 .sign-in-again[open] { display: grid; gap: 1rem }
 .sign-in-again > .row { order: -1 }
 .sign-in-again::backdrop { background: var(--background) }
 fieldset[name=code] { display: contents }
+
+/* A modal dialog doesn't inherit its parent's visibility, so each element is hidden by itself. */
+.signed-out, .signed-out * { visibility: hidden !important }
+
+/* A hidden form's messages move to the notices, over the sign-in form, and may quote a note. */
+body:has(.signed-out) #notices { display: none !important }

@@ -1,5 +1,6 @@
 // The dialog in which a handler writes or changes a day's note.
 import editing { Draft }
+import router
 import widgets/dialog
 import ../../share/note { Strain, Tiredness }
 import ../../src/notes { Entry }
@@ -8,6 +9,9 @@ import ./parts { PatternTag }
 
 pub view NoteDialog(id: Str, entry: Entry, on.close) {
   var draft = Draft.of(entry.note)
+
+  // The next person's Back or Forward would take this screen away, and the typing with it.
+  live _leaving = router.hold_before_leaving(Server.session_ended, "Leave without saving?")
 
   <dialog.Dialog aria-label="Your note" on.close={on.close()}>
     // Crews share computers with their supervisors, so what's typed isn't kept on the device.

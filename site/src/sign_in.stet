@@ -76,8 +76,15 @@ view JoinForm() {
 
 // For a session that ends while a screen is open. The same member signs in with no reload.
 pub view SignInAgain() {
-  // Escape does nothing, since there's no screen to go back to.
-  <dialog aria-label="Sign in again" class="sign-in-again" on.cancel={}>
+  // Escape does nothing, since there's no screen to go back to. Refusing `cancel` only stops the
+  // first, and later ones would close the dialogs underneath. Not every browser has `closedby`.
+  <dialog
+    aria-label="Sign in again"
+    class="sign-in-again"
+    closedby="none"
+    on.keydown.escape.prevent={}
+    on.cancel={}
+  >
     <SignInForm/>
 
     // This follows the form so that it doesn't get the focus, where a typed space would press it.
