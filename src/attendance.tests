@@ -1,6 +1,7 @@
 import tasks
 import test_tabs { css }
 import server/scenarios { wait }
+import ../share/pattern { Counts }
 import ../share/terms { Terms }
 import ./account { signed_in }
 import ./crew
@@ -10,8 +11,8 @@ import ./days
 import ./teams
 import ./trials
 import ./scenes {
-  Scene, answer, february, handler, march, planned_trial, running_trial, swapped_trial, usual_terms,
-  worked_trial,
+  Scene, answer, february, handler, march, planned_trial, red, running_trial, swapped_trial,
+  usual_terms, worked_trial,
 }
 
 with scenarios
@@ -257,5 +258,30 @@ test "prompts name each roll that's due and has no ticks, unless nobody is in it
     expect tab.count(css("a.tile")) == 3 and tab.count(css(".due")) == 0
     tab.click(css(".tile[aria-current]"))
     expect tab.is_visible("Nobody is in Green on this day.")
+  })
+}
+
+// ## Clear
+
+test "the question about clearing a roll is dropped when another team's roll comes" with test_tabs {
+  play(() => {
+    (scene, _) = swapped_trial()
+    tab = scene.open(scene.sue, "/days/2027-02-22?team={red}")
+    tab.set_network(:late_reply(1s), only: "attendance/roll")
+    tab.click("Blue")
+    tab.click("Clear")
+    expect tab.is_visible("Clear this day's roll?")
+    wait(2s)
+    expect tab.texts(css(".teams [aria-current], .roll .name")) == ["Blue", "cy", "di"]
+    expect not tab.is_visible("Clear this day's roll?") and tab.is_visible("2 of 2 worked")
+    expect tab.screen().contains("This page changed before you could answer")
+    expect workers_on(scene, february(22)) == ["ann", "bo"]
+    expect scene.sue.send(Server.trials.one(scene.id)).qualified_count == 2
+
+    tab.click("Clear")
+    tab.click("Clear it")
+    expect tab.is_visible("0 of 2 worked")
+    expect scene.days_worked(scene.cy) == Counts { old: 2, new: 1 }
+    expect scene.days_worked(scene.ann) == Counts { old: 2, new: 2 }
   })
 }
