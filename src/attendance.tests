@@ -273,7 +273,7 @@ test "the question about clearing a roll is dropped when another team's roll com
     expect tab.is_visible("Clear this day's roll?")
     wait(2s)
     expect tab.texts(css(".teams [aria-current], .roll .name")) == ["Blue", "cy", "di"]
-    expect not tab.is_visible("Clear this day's roll?") and tab.is_visible("2 of 2 worked")
+    expect not tab.is_visible(css("dialog")) and tab.is_visible("2 of 2 worked")
     expect tab.screen().contains("This page changed before you could answer")
     expect workers_on(scene, february(22)) == ["ann", "bo"]
     expect scene.sue.send(Server.trials.one(scene.id)).qualified_count == 2

@@ -2,7 +2,6 @@
 // was looking at, or nothing.
 import test_tabs { BrowserTab, css }
 import server/scenarios { wait }
-import ./attendance
 import ./days
 import ./main { play }
 import ./scenes { Scene, blue, february, red, swapped_trial }

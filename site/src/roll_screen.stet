@@ -3,6 +3,7 @@ import icons { Icon }
 import text_search
 import time { Date }
 import widgets/dialog
+import widgets/toasts
 import ../../share/team { TeamId }
 import ../../src/attendance { Roll, RollLine }
 import ../../src/days
@@ -38,6 +39,66 @@ view RollScreen(
   live workers = by_name(@roll).filter(line => line.has_worked)
   live may_cover = may_record(@trial, date) and @trial.teams.size > 1
   var is_adding_cover = false
+
+  // This screen stays when another team's roll comes, so it has to drop what was open for the last.
+  task drop_cover_dialog {
+    restart on @roll.team.id
+
+    @is_adding_cover = false
+  }
+
+  // Asks about one team's roll. It's declined as soon as the screen shows another's.
+  fn confirm_for(
+    asked: TeamId,
+    title: Str,
+    accept: Str,
+    detail: Str = "",
+    is_destructive: Bool = false,
+  ) -> Bool {
+    await race(
+      () => {
+        await until @roll.team.id != asked
+        toasts.show("This page changed before you could answer “{title}”", kind: :warning)
+        false
+      },
+      () => await dialog.confirm(
+        title,
+        detail: detail,
+        accept: accept,
+        is_destructive: is_destructive,
+      ),
+    )
+  }
+
+  // This reads the roll afresh, since the one that's drawn may lack the latest ticks.
+  fn tick_everyone(shown: Roll) {
+    latest = await Server.attendance.roll(id, date, shown.team.id)
+    absent = latest.lines.filter(line => not line.has_worked).map(line => line.id)
+    if 0 < absent.size < latest.lines.size {
+      is_sure = await confirm_for(
+        shown.team.id,
+        "Add {absent.size.with_noun("handler", "handlers")} to this day's roll?",
+        accept: "Add them",
+        detail: "It has already been taken. Everyone in {shown.team.name} will be recorded as working.",
+      )
+      if not is_sure { return }
+    }
+
+    await Server.attendance.record(id, date, shown.pattern, absent, true, shown.team.id)
+  }
+
+  fn ask_to_clear(shown: Roll) {
+    is_sure = await confirm_for(
+      shown.team.id,
+      "Clear this day's roll?",
+      accept: "Clear it",
+      is_destructive: true,
+    )
+    if is_sure {
+      everyone = shown.lines.map(line => line.id)
+      await Server.attendance.record(id, date, shown.pattern, everyone, false, shown.team.id)
+    }
+  }
 
   <div class="row">
     <div class="stack heading">
@@ -113,7 +174,14 @@ view RollScreen(
         }
       </div>
       if may_record(@trial, date) {
-        <RollCall key={@roll.team.id} id={id} roll={@roll} addresses={@addresses}/>
+        <RollCall
+          key={@roll.team.id}
+          id={id}
+          roll={@roll}
+          addresses={@addresses}
+          on.tick_everyone={await tick_everyone(@roll)}
+          on.clear={await ask_to_clear(@roll)}
+        />
       } else {
         <Workers lines={@workers} addresses={@addresses}/>
       }
@@ -144,39 +212,15 @@ view Workers(lines: [RollLine], addresses: Map<Text, Text>) {
   </div>
 }
 
-view RollCall(id: Str, roll: Roll, addresses: Map<Text, Text>) {
-  // This reads the roll afresh, since the one that's drawn may lack the latest ticks.
-  fn tick_everyone() {
-    (date, team, pattern) = (roll.date, roll.team, roll.pattern)
-    latest = await Server.attendance.roll(id, date, team.id)
-    absent = latest.lines.filter(line => not line.has_worked).map(line => line.id)
-    if 0 < absent.size < latest.lines.size {
-      is_sure = await dialog.confirm(
-        "Add {absent.size.with_noun("handler", "handlers")} to this day's roll?",
-        detail: "It has already been taken. Everyone in {team.name} will be recorded as working.",
-        accept: "Add them",
-      )
-      if not is_sure { return }
-    }
-
-    await Server.attendance.record(id, date, pattern, absent, true, team.id)
-  }
-
-  fn ask_to_clear() {
-    if await dialog.confirm("Clear this day's roll?", accept: "Clear it", is_destructive: true) {
-      everyone = roll.lines.map(line => line.id)
-      await Server.attendance.record(id, roll.date, roll.pattern, everyone, false, roll.team.id)
-    }
-  }
-
+view RollCall(id: Str, roll: Roll, addresses: Map<Text, Text>, on.tick_everyone, on.clear) {
   <div class="roll pattern-{roll.pattern.name}">
     for line in by_name(roll) {
       <Tick id={id} roll={roll} line={line} address={addresses.get(line.id)}/>
     }
   </div>
   <div class="row">
-    <button on.click={await tick_everyone()}>"Tick everyone"</button>
-    <button class="ghost" on.click={await ask_to_clear()}>"Clear"</button>
+    <button on.click={await on.tick_everyone()}>"Tick everyone"</button>
+    <button class="ghost" on.click={await on.clear()}>"Clear"</button>
     <span class="muted end">"Each tick is saved as you make it."</span>
   </div>
 }
