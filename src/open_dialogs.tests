@@ -1,10 +1,19 @@
 // The page can change under an open dialog or question. What's saved then has to be what its user
 // was looking at, or nothing.
-import test_tabs { BrowserTab, css }
+import calls { Edit }
+import test_tabs { BrowserTab, css, role }
 import server/scenarios { wait }
+import ../share/pattern { Pattern }
+import ../share/terms { Name, Terms }
+import ./account { signed_in }
 import ./days
 import ./main { play }
-import ./scenes { Scene, blue, february, red, swapped_trial }
+import ./people { id_of }
+import ./scenes {
+  Scene, answer, blue, february, handler, march, red, running_trial, swapped_trial, usual_terms,
+}
+import ./teams
+import ./trials
 
 with scenarios, test_tabs
 
@@ -67,4 +76,86 @@ test "a slow \"Tick everyone\" doesn't ask over another roll, and still ticks an
     expect on_the_day.map(day => (day.team.id, day.worker_count))
       == [(red, 0), (blue, if is_empty { 2 } else { 1 })]
   })
+}
+
+// ## Someone else works meanwhile
+
+table Form | screen: Str | button: Str      | fields: List<Text> {
+  plan     | "/days"     | "Plan days"      | ["First day", "Last day", "Pattern"]
+  move     | "/crew"     | "Move handlers"  | ["First day in that team"]
+  invite   | "/people"   | "Invite someone" | ["Their role"]
+}
+
+type DayOfMarch = Int where 1 <= it <= 20
+
+// What can happen while Sue has a dialog open. A team is given by its place in the list.
+type Event =
+  | plan(team: u8?, DayOfMarch, DayOfMarch, Pattern?)
+  | add_team
+  | rename_team(u8)
+  | midnight
+  | demotion
+
+type Events = List<Event> where 1 <= it.size <= 8
+
+// Sue is an admin, and it's a minute or two before midnight at the airport.
+fn late_evening() -> Scene {
+  scene = running_trial(Terms { ..usual_terms, zone: "Pacific/Marquesas" })
+  _ = scene.sue.send(Server.teams.add(scene.id, "Blue"))
+  admin = signed_in("admin")
+  admin.send(Server.people.set_role(id_of(admin, "sue"), :admin))
+  wait(28m)
+  scene
+}
+
+fn happen(scene: Scene, event: Event) {
+  admin = signed_in("admin")
+  existing = admin.send(Server.trials.one(scene.id)).teams
+  new_name = Name.of("Team {Clock.now()}") else panic("it's short")
+  match event {
+    :plan(place, a, b, pattern) => {
+      team = place.map(it => existing[it % existing.size].id)
+      admin.send(Server.days.plan(scene.id, pattern, march(min(a, b)), march(max(a, b)), team))
+    }
+    :add_team => _ = admin.send(Server.teams.add(scene.id, new_name))
+    :rename_team(place) => {
+      team = existing[place % existing.size]
+      _ = admin.send(Server.teams.rename(scene.id, team.id, Edit.of(team.name, new_name)))
+    }
+    :midnight => {
+      wait(2m)
+      _ = admin.send(Server.trials.create(usual_terms))  // Any change has the page ask again.
+    }
+    :demotion => admin.send(Server.people.set_role(id_of(admin, "sue"), :supervisor))
+  }
+
+  wait(5s)
+}
+
+test "an open dialog's fields change only when its user changes them" (events: Events) {
+  set_time_limit(10m)
+  play(() => {
+    scene = late_evening()
+    tabs = Form.all.map(form => {
+      tab = if form is :invite {
+        scene.sue.open_tab(form.screen)
+      } else {
+        scene.open(scene.sue, form.screen)
+      }
+
+      tab.click(form.button)
+      if form is :invite { tab.type("Their role", "supervisor") }
+      tab
+    })
+
+    entered = entries(tabs)
+    for event in events {
+      happen(scene, event)
+      expect entries(tabs) == entered
+    }
+  })
+}
+
+fn entries(tabs: [BrowserTab]) -> List<List<Text>> {
+  List.filled_by(tabs.size, i => Form.all[i].fields.map(label => tabs[i].value(label)))
 }
