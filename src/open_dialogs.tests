@@ -159,3 +159,14 @@ test "an open dialog's fields change only when its user changes them" (events: E
 fn entries(tabs: [BrowserTab]) -> List<List<Text>> {
   List.filled_by(tabs.size, i => Form.all[i].fields.map(label => tabs[i].value(label)))
 }
+
+test "a move's date is still there after ticking and unticking \"From the start\"" {
+  play(() => {
+    (scene, _) = swapped_trial()
+    tab = scene.open(scene.sue, "/crew")
+    tab.click("Move handlers")
+    tab.type("First day in that team", "2027-03-08")
+    for _ in 0..2 { tab.click("From the start") }
+    expect tab.value("First day in that team") == "2027-03-08"
+  })
+}

@@ -49,6 +49,7 @@ view CrewScreen(id: Text) at "/trials/{id}/crew" in TrialLayout {
   }
   if @is_moving {
     <MoveDialog
+      key={id}
       trial={@trial}
       handlers={@handlers}
       addresses={@addresses}

@@ -54,7 +54,7 @@ view DaysScreen(id: Text, edit team: TeamId? = none) at "/trials/{id}/days" in T
   }
   if @is_planning {
     next_free = @planned.last()?.date.plus_days(1) else @trial.today
-    <PlanDialog trial={@trial} team={@shown} first={next_free} on.close={@is_planning = false}/>
+    <PlanDialog trial={@trial} team={@shown} next_free={next_free} on.close={@is_planning = false}/>
   }
 }
 

@@ -1,5 +1,6 @@
 // The dialog in which a supervisor moves handlers to a team.
 import text_search
+import time { Date }
 import widgets/combobox { MultiSelect, Option }
 import widgets/dialog
 import ../../src/crew { Handler }
@@ -12,6 +13,7 @@ pub view MoveDialog(trial: Summary, handlers: [Handler], addresses: Map<Text, Te
   var search = ""
   var chosen: List<Option> = []
   var is_from_start = false
+  var first_day: Date? = trial.today
   live options = handlers
     .map(it => Option { value: it.id, label: with_address(it.name, addresses.get(it.id)) })
     .filter(option => text_search.contains(option.label, @search))
@@ -38,7 +40,13 @@ pub view MoveDialog(trial: Summary, handlers: [Handler], addresses: Map<Text, Te
       <TeamField teams={trial.teams}/>
       <label><input type="checkbox" checked={edit @is_from_start}/>"From the start"</label>
       if not @is_from_start {
-        <Field label="First day in that team" name="from" type="date" value={trial.today} required/>
+        <Field
+          label="First day in that team"
+          name="from"
+          type="date"
+          value={edit @first_day}
+          required
+        />
       }
       <p class="muted">"This replaces any moves that they have from then on."</p>
       <footer>

@@ -75,6 +75,9 @@ view PersonMenu(person: Person) {
 }
 
 view InviteDialog(is_admin: Bool, on.close) {
+  // If an admin is demoted meanwhile, the role that they chose is refused, and not replaced.
+  var offered = Role.all.filter(it => is_admin or it is :handler)
+
   <dialog.Dialog aria-label="Invitation" on.close={on.close()}>
     <form
       on.submit={
@@ -89,7 +92,7 @@ view InviteDialog(is_admin: Bool, on.close) {
       <label>
         "Their role"
         <select name="role">
-          for role in Role.all.filter(it => is_admin or it is :handler) key role {
+          for role in @offered key role {
             <option value={role}>{role.name}</option>
           }
         </select>

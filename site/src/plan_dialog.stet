@@ -8,7 +8,10 @@ import ../../src/trials { Summary }
 import ./layout { Field }
 import ./team_field { TeamField }
 
-pub view PlanDialog(trial: Summary, team: TeamId?, first: Date, on.close) {
+pub view PlanDialog(trial: Summary, team: TeamId?, next_free: Date, on.close) {
+  // A field follows its default until it's typed in, and someone else's plan moves `next_free`.
+  var first = next_free
+
   <dialog.Dialog aria-label="Plan a stretch of days" on.close={on.close()}>
     // allow(unchecked-edit): The dates only suggest the next free week.
     <form
@@ -19,12 +22,12 @@ pub view PlanDialog(trial: Summary, team: TeamId?, first: Date, on.close) {
     >
       <h2>"Plan a stretch of days"</h2>
       <TeamField teams={trial.teams} suggested={team} blank_means="All teams"/>
-      <Field label="First day" name="first" type="date" value={first} required/>
+      <Field label="First day" name="first" type="date" value={@first} required/>
       <Field
         label="Last day"
         name="last"
         type="date"
-        value={first.plus_days(6) else first}
+        value={@first.plus_days(6) else @first}
         required
       />
       <label>
