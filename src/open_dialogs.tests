@@ -1,14 +1,16 @@
 // The page can change under an open dialog or question. What's saved then has to be what its user
 // was looking at, or nothing.
-import calls { Edit }
+import calls { Edit, Seen }
 import test_tabs { BrowserTab, css, role }
-import server/scenarios { wait }
+import server/scenarios { TestClient, wait }
 import ../share/pattern { Pattern }
+import ../share/team { TeamId, main_team }
 import ../share/terms { Name, Terms }
 import ./account { signed_in }
+import ./crew
 import ./days
 import ./main { play }
-import ./people { id_of }
+import ./people { id_of, invited }
 import ./scenes {
   Scene, answer, blue, february, handler, march, red, running_trial, swapped_trial, usual_terms,
 }
@@ -169,4 +171,74 @@ test "a move's date is still there after ticking and unticking \"From the start\
     for _ in 0..2 { tab.click("From the start") }
     expect tab.value("First day in that team") == "2027-03-08"
   })
+}
+
+// ## A team that's removed under an open dialog
+
+const gone = "There's no such team. It may have been removed."
+
+fn remove_green(scene: Scene, tom: TestClient, green: TeamId) {
+  tom.send(Server.teams.remove(scene.id, green, Seen.of<Name>("Green")))
+  wait(5s)
+}
+
+fn enter_plan(tab: BrowserTab, first: Str, last: Str, pattern: Str) {
+  tab.type("First day", first)
+  tab.type("Last day", last)
+  tab.type("Pattern", pattern)
+}
+
+test "a plan for a removed team is refused, until another team is chosen" {
+  play(() => {
+    ((scene, _), (tom, _)) = (swapped_trial(), invited("tom", :supervisor))
+    before = (scene.calendar(red), scene.calendar(blue))
+    green = scene.sue.send(Server.teams.add(scene.id, "Green"))
+    tab = scene.open(scene.sue, "/days?team={green}")
+    tab.click("Plan days")
+    enter_plan(tab, "2027-02-28", "2027-03-02", "")
+    remove_green(scene, tom, green)
+    tab.click("Save")
+    expect (scene.calendar(red), scene.calendar(blue)) == before
+    expect tab.has_text(css("dialog"), gone)
+
+    tab.type("Team", "{blue}")
+    tab.click("Save")
+    expect scene.calendar(red) == before.0 and scene.calendar(blue).ends_with("26 old, 27 old")
+  })
+}
+
+test "the one team that's left doesn't get a removed team's plan or handler" {
+  play(() => {
+    (scene, (tom, _), _) = (running_trial(), invited("tom", :supervisor), handler("ed"))
+    before = scene.calendar(main_team)
+    green = scene.sue.send(Server.teams.add(scene.id, "Green"))
+    tab = scene.open(scene.sue, "/days")
+    tab.click("Plan days")
+    tab.type("Team", "{green}")
+    enter_plan(tab, "2027-02-22", "2027-02-25", "new")
+    remove_green(scene, tom, green)
+    tab.click("Save")
+    expect scene.calendar(main_team) == before and tab.has_text(css("dialog"), gone)
+    tab.click("Cancel")
+
+    green_again = scene.sue.send(Server.teams.add(scene.id, "Green"))
+    tab.click("Crew")
+    choose_ed(tab)
+    tab.type("Team", "{green_again}")
+    remove_green(scene, tom, green_again)
+    tab.click("Add")
+    expect tom.send(Server.crew.list(scene.id)).size == 3 and tab.has_text(css("dialog"), gone)
+    tab.click("Cancel")
+
+    choose_ed(tab)
+    expect tab.count(css("dialog select")) == 0
+    tab.click("Add")
+    expect tab.texts(css("tbody .name, tbody .team"))[6..] == ["ed", "Main"]
+  })
+}
+
+fn choose_ed(tab: BrowserTab) {
+  tab.click("Add handlers")
+  tab.type("Handlers", "ed")
+  tab.click(role(:option, "ed (ed@example.com)"))
 }
