@@ -90,20 +90,22 @@ table Form | screen: Str | button: Str      | fields: List<Text> {
 
 type DayOfMarch = Int where 1 <= it <= 20
 
-// What can happen while Sue has a dialog open. A team is given by its place in the list.
+// What can happen while Sue has a dialog open. A team is given by its place, from the newest.
 type Event =
   | plan(team: u8?, DayOfMarch, DayOfMarch, Pattern?)
   | add_team
   | rename_team(u8)
+  | remove_team(u8)
   | midnight
   | demotion
 
 type Events = List<Event> where 1 <= it.size <= 8
 
 // Sue is an admin, and it's a minute or two before midnight at the airport.
-fn late_evening() -> Scene {
+fn late_evening(team_count: Int) -> Scene {
   scene = running_trial(Terms { ..usual_terms, zone: "Pacific/Marquesas" })
-  _ = scene.sue.send(Server.teams.add(scene.id, "Blue"))
+  names: List<Name> = ["Blue", "Green"]
+  for name in names[..team_count - 1] { _ = scene.sue.send(Server.teams.add(scene.id, name)) }
   admin = signed_in("admin")
   admin.send(Server.people.set_role(id_of(admin, "sue"), :admin))
   wait(28m)
@@ -112,7 +114,7 @@ fn late_evening() -> Scene {
 
 fn happen(scene: Scene, event: Event) {
   admin = signed_in("admin")
-  existing = admin.send(Server.trials.one(scene.id)).teams
+  existing = admin.send(Server.trials.one(scene.id)).teams.reversed()
   new_name = Name.of("Team {Clock.now()}") else panic("it's short")
   match event {
     :plan(place, a, b, pattern) => {
@@ -123,6 +125,10 @@ fn happen(scene: Scene, event: Event) {
     :rename_team(place) => {
       team = existing[place % existing.size]
       _ = admin.send(Server.teams.rename(scene.id, team.id, Edit.of(team.name, new_name)))
+    }
+    :remove_team(place) => {
+      team = existing[place % existing.size]
+      _ = answer(admin, Server.teams.remove(scene.id, team.id, Seen.of(team.name)))
     }
     :midnight => {
       wait(2m)
@@ -137,7 +143,7 @@ fn happen(scene: Scene, event: Event) {
 test "an open dialog's fields change only when its user changes them" (events: Events) {
   set_time_limit(10m)
   play(() => {
-    scene = late_evening()
+    scene = late_evening(team_count: 2)
     tabs = Form.all.map(form => {
       tab = if form is :invite {
         scene.sue.open_tab(form.screen)
@@ -241,4 +247,51 @@ fn choose_ed(tab: BrowserTab) {
   tab.click("Add handlers")
   tab.type("Handlers", "ed")
   tab.click(role(:option, "ed (ed@example.com)"))
+}
+
+type TeamCount = Int where 1 <= it <= 3
+
+// Sue fills in each dialog that has a team, for the newest one, and saves after the events.
+test "a save goes to the team that was chosen or offered, or else says that it's gone" (
+  team_count: TeamCount,
+  events: Events,
+) {
+  set_time_limit(10m)
+  play(() => {
+    (scene, team, ed) = (late_evening(team_count), team_count - 1, handler("ed"))
+    offered = scene.open(scene.sue, "/days?team={team}")
+    offered.click("Plan days")
+    enter_plan(offered, "2027-02-01", "2027-02-01", "old")
+    picked = scene.open(scene.sue, "/days")
+    picked.click("Plan days")
+    enter_plan(picked, "2027-02-02", "2027-02-02", "old")
+    adding = scene.open(scene.sue, "/crew")
+    choose_ed(adding)
+    var saves: List<(BrowserTab, Text)> = [(offered, "Save"), (picked, "Save"), (adding, "Add")]
+    if team_count > 1 {
+      moving = scene.open(scene.sue, "/crew")
+      moving.click("Move handlers")
+      moving.type("Handlers", "bo")
+      moving.click(role(:option, "bo"))
+      moving.click("From the start")
+      for tab in [picked, adding, moving] { tab.type("Team", "{team}") }
+      saves.push((moving, "Move"))
+    }
+
+    for event in events { happen(scene, event) }
+    name = scene.sue.send(Server.trials.one(scene.id)).teams.first_where(it => it.id == team)?.name
+    for (tab, button) in saves {
+      tab.click(button)
+      expect tab.texts(css("dialog")).map(text => text.contains(gone))
+        == if name is none { [true] } else { [] }
+    }
+
+    planned = scene.sue.send(Server.days.list(scene.id)).filter(day => day.date <= february(2))
+    expect planned.map(day => day.team.id) == if name is none { [] } else { [team, team] }
+    handlers = scene.sue.send(Server.crew.list(scene.id))
+    expect handlers.first_where(it => it.id == ed.id)?.team == name
+    main_name = handlers.first_where(it => it.id == scene.ann.id)?.team
+    expect handlers.first_where(it => it.id == scene.bo.id)?.team
+      == if name is none { main_name } else { name }
+  })
 }
