@@ -70,6 +70,7 @@
 - The supervisor picks the crew, has the last word on attendance, and chooses when to open the ballot. The crew can see all of that, but can't overrule it.
 - Dates go by the trial's time zone. Past dates can be planned and recorded. A date is shown with its year unless that's this year.
 - An open dialog's fields change only when its user changes them. "Plan days" offers the week after the calendar's last day, as that was when the dialog opened.
+- A team that's removed while a dialog is open stays in its list, marked "(removed)", and a save for it is refused. If a second team is added while a dialog is open, the list appears with the first one chosen.
 - Up to 92 days are planned at a time. A team's day that anyone is recorded on can't change its pattern or be taken out.
 - When some on a roll are ticked and some aren't, "Tick everyone" asks first, and says how many it would add. It adds only those, and cancelling changes nothing. On an empty roll it doesn't ask.
 - Only handlers are put on a crew, and that includes those who haven't accepted an invitation yet. One who is promoted later stays a handler in that trial.
