@@ -142,6 +142,14 @@ fn happen(scene: Scene, event: Event) {
 
 test "an open dialog's fields change only when its user changes them" (events: Events) {
   set_time_limit(10m)
+  expect_fields_to_stay(events)
+}
+
+test "midnight doesn't change a move's date, or a demotion an invitation's role" {
+  expect_fields_to_stay([:midnight, :demotion])
+}
+
+fn expect_fields_to_stay(events: [Event]) {
   play(() => {
     scene = late_evening(team_count: 2)
     tabs = Form.all.map(form => {
