@@ -13,10 +13,11 @@ import ./attendance
 import ./crew
 import ./days
 import ./main { play }
-import ./people
+import ./people { invited }
 import ./reports
 import ./scenes {
-  Scene, answer, blue, february, handler, march, planned_trial, red, running_trial, swapped_trial,
+  Member, Scene, answer, blue, february, handler, march, planned_trial, red, running_trial,
+  swapped_trial,
 }
 import ./teams
 import ./trials
@@ -367,5 +368,31 @@ test "a roll has no button for cover with one team, before its day, or once the 
     scene.sue.send(scene.opening(march(3)))
     tab.visit("/trials/{scene.id}/days/2027-03-01")
     expect tab.is_visible("0 of 3 worked") and not tab.is_visible("Add cover")
+  })
+}
+
+// ## Clearing a roll while another supervisor works
+
+test "clearing a roll ends a cover that was added meanwhile, whether or not it was shown"
+    with test_tabs {
+  is_behind = each(false, true)
+  play(() => {
+    ((scene, di), (tom, _), date) = (swapped_trial(), invited("tom", :supervisor), february(24))
+    tab = scene.open(scene.sue, "/days/2027-02-24?team={red}")
+    tab.click("ann worked")
+    tab.click("Clear")
+    if is_behind { tab.set_network(:offline) }
+    tom.send(scene.tick(scene.bo, date))
+    tom.send(scene.covering(di, red, date))
+    wait(3s)
+    expect tab.is_visible(if is_behind { "1 of 2 worked" } else { "3 of 3 worked" })
+    tab.click("Clear it")
+    tab.set_network(:ok)
+    wait(10s)
+    expect roll_of(scene, red, date) == "ann, bo" and roll_of(scene, blue, date) == "cy, di"
+    expect tab.is_visible("0 of 2 worked")
+    for member in [scene.bo, di] {
+      expect scene.days_worked(member) == Counts { old: 1, new: 2 }
+    }
   })
 }
