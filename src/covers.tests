@@ -396,3 +396,68 @@ test "clearing a roll ends a cover that was added meanwhile, whether or not it w
     }
   })
 }
+
+type Handler = Int where 0 <= it <= 3
+
+// What Tom does on February 24. Any of it may be refused.
+type RollChange =
+  | tick(Handler, on_red: Bool, has_worked: Bool)
+  | cover(Handler, on_red: Bool)
+  | move(Handler, to_red: Bool)
+
+type RollChanges = List<RollChange> where it.size <= 8
+
+fn change_rolls(scene: Scene, people: [Member], changes: [RollChange]) {
+  (tom, date) = (signed_in("admin"), february(24))
+  for change in changes {
+    _ = answer(tom, match change {
+      :tick(who, on_red, has_worked) => {
+        (team, pattern) = if on_red { (red, Pattern.old) } else { (blue, Pattern.new) }
+        Server.attendance.record(scene.id, date, pattern, [people[who].id], has_worked, team)
+      }
+      :cover(who, on_red) => scene.covering(people[who], if on_red { red } else { blue }, date)
+      :move(who, to_red) => scene.moving([people[who]], if to_red { red } else { blue }, date)
+    })
+  }
+}
+
+// Who is ticked on each roll but Red's for February 24.
+fn other_ticks(scene: Scene) -> List<(Date, TeamId, Text)> {
+  listed = scene.sue.send(Server.days.list(scene.id))
+  listed
+    .filter(day => day.worker_count > 0 and (day.date, day.team.id) != (february(24), red))
+    .flat_map(day => {
+      lines = scene.sue.send(Server.attendance.roll(scene.id, day.date, day.team.id)).lines
+      lines.filter(line => line.has_worked).map(line => (day.date, day.team.id, line.name))
+    })
+}
+
+test "\"Clear\" leaves nobody ticked or covering, and other rolls alone, whatever came meanwhile" (
+  earlier: RollChanges,
+  meanwhile: RollChanges,
+  is_behind: Bool,
+) with test_tabs {
+  set_time_limit(10m)
+  play(() => {
+    (scene, di) = swapped_trial()
+
+    // Ed and Flo have no days on record, so they can be moved. Ann keeps Red's roll from emptying.
+    (ed, flo) = (handler("ed"), handler("flo"))
+    scene.sue.send(Server.crew.add(scene.id, [ed.id], red))
+    scene.sue.send(Server.crew.add(scene.id, [flo.id], blue))
+    people = [di, flo, ed, scene.bo]
+    change_rolls(scene, people, earlier)
+    tab = scene.open(scene.sue, "/days/2027-02-24?team={red}")
+    tab.click("Clear")
+    if is_behind { tab.set_network(:offline) }
+    change_rolls(scene, people, meanwhile)
+    wait(3s)
+    before = other_ticks(scene)
+    tab.click("Clear it")
+    tab.set_network(:ok)
+    wait(10s)
+    lines = scene.sue.send(Server.attendance.roll(scene.id, february(24), red)).lines
+    expect lines.filter(line => line.has_worked or line.is_covering).map(line => line.name) == []
+    expect other_ticks(scene) == before
+  })
+}
