@@ -47,6 +47,7 @@
 ### The page
 21. From when a page says that its session has ended, nobody else can see or print anything of that person's notes on it, apart from README.md's limits.
 22. A save goes to the team and the dates that its user chose or was offered, or else changes nothing.
+23. Clearing a roll leaves nobody ticked or covering on it, and changes no other roll's ticks.
 
 ## Other rules that a user would notice
 - A session ends 30 minutes after it was last used, and in any case 12 hours after signing in. README.md says what happens to a page that's left open.
@@ -63,7 +64,7 @@
 - A move leaves a cover as it is, so a cover never stops one. When the cover ends, the handler is in the team that their moves then give. While that's the team that they covered for, they aren't marked "Covering".
 - Each team has its own calendar, with at most one pattern for a date. A stretch is planned for one team or for all that there are then, and a refusal for any team refuses it whole. A new team's calendar is empty.
 - A handler's own days are, on each date, those of the team that they're in then. Their calendar opens on those, and their counts, reports, notes and comparison go by them. For a supervisor, the overview counts each date that any team has once.
-- Each team's day has its own roll, of those who are in the team on that date. "Tick everyone" and "Clear" touch only that roll. A tick or an untick is refused if the handler is no longer on it.
+- Each team's day has its own roll, of those who are in the team on that date. "Tick everyone" and "Clear" touch only that roll. "Clear" empties it as it is when the question is answered, even if the page hasn't shown its latest ticks, covers or pattern. A tick or an untick is refused if the handler is no longer on it.
 - When the page shows another roll, an open question about the last one is dropped with a message, and so is one that was still to be asked. An open "Add cover" closes.
 - Prompts to take a roll, and the check before the ballot, name the team and date of rolls that are due and have no ticks. They skip a team that has nobody in it on that date. The overview prompts for the latest such date.
 - The crew's list shows each handler's team today, which is the one that they cover for if they do, and their moves. Until the ballot opens or the trial is called off, anyone who hasn't qualified is marked "Can still qualify" or "Needs more days planned". It's the first if their recorded days, plus their own unrecorded days from today on, reach the agreed number under each pattern. The check before the ballot names those who can, and the ballot can open.

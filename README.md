@@ -54,9 +54,10 @@ These are about particular functions, so a new export needs claims of its own.
 | While the record is unlocked, the crew's list marks just those who haven't qualified. They can still qualify exactly when their recorded days, and their own days from today on, reach the agreed number under each pattern. | Who the check before the ballot names, and which rolls are prompted for. |
 | The crew's list says just who qualifies. A trial's summary has the saved result and list of disabled voters, and counts each qualified handler once. | That the crew is sent these at all, and has each of its trials listed. The other figures that are sent, such as the days worked, the roll and the turnout. The names on that list, and the supervisor's check before a ballot. |
 | No call disables someone while a ballot that they qualified for is open, and the compiler checks that no other code disables an account. An open ballot protects nobody else, and it makes no difference who has voted. | That it refuses them all in the same words, and that an admin can disable anyone else. |
-| A tick or an untick changes just the named handlers on the named day, and only if they're all on that team's roll. An untick ends just their covers, and neither changes a move. A vote is saved as the choice that was made, and changes nothing else. | Which handlers "Tick everyone" and "Clear" name. So it isn't proved that clearing a roll empties it, or ends its covers. |
+| A tick or an untick changes just the named handlers on the named day, and only if they're all on that team's roll. An untick ends just their covers, and neither changes a move. A vote is saved as the choice that was made, and changes nothing else. | Which handlers "Tick everyone" names. |
+| Clearing a roll leaves nobody ticked on it or covering for it, whoever is on it by then. It ticks nobody, and changes no other roll's ticks or covers, on that date or any other. | That "Clear" names the roll that's on the screen. |
 | Adding a cover credits its handler with that team's pattern on that date. It changes no other handler, no other date and no move, and takes away no day that anyone had earned. | That rolls, calendars, prompts and notes then show them in that team, the "Covering" mark, and who is offered as cover. |
-| A tick, a cover, a vote, a report and an early close are each accepted exactly when they're allowed. | That other fair calls are accepted, such as opening a ballot or saving a note. That a voter can sign in, which they can't if they were disabled before the ballot opened or haven't accepted their invitation. |
+| A tick, a cover, clearing a roll, a vote, a report and an early close are each accepted exactly when they're allowed. | That other fair calls are accepted, such as opening a ballot or saving a note. That a voter can sign in, which they can't if they were disabled before the ballot opened or haven't accepted their invitation. |
 | A ballot's deadline is the first instant after its chosen last day at the airport, whatever the clocks do, in the years 1 to 9997. The closing job closes a ballot whose time is up. | Which last days may be chosen, and that the job runs on time. |
 | Saving or deleting a note, or sending or declining a report, changes nothing else. So a note can't affect who qualifies. | That a note is saved as it was typed. |
 | The new pattern wins only with more votes than the old. | |

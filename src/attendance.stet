@@ -86,7 +86,8 @@ export mutation record(
 
   claim changes_one_day(old db, db, (id, date))
 
-  (trial, saved) = open_roll(db, tx, id, date, pattern, team)
+  (trial, saved) = open_roll(db, tx, id, date, team)
+  check_pattern(saved, team, pattern)
   var workers = saved.workers, covers = saved.covers
   for done, handler_id in handler_ids {
     invariant every anyone: Text {
@@ -116,6 +117,56 @@ export mutation record(
     }
   }
 
+  db.days.put((id, date), Day { ..saved, workers, covers })
+}
+
+// Unticks whoever is on this roll by now, so it doesn't matter what the supervisor was shown.
+export mutation clear(edit db: State, edit tx: Tx, id: Text, date: Date, team: TeamId) {
+  claim succeeds
+    == ((old db).trials.row(id) is some(saved)
+      and access.may_run(saved, tx)
+      and saved.stage is :running
+      and date <= saved.today(tx.now)
+      and (old db).days.row((id, date))?.pattern_for(team) is not none)
+
+  // Nobody is left ticked on this roll, or covering for it.
+  claim if succeeds {
+    every anyone: Text {
+      cover_of(db, id, date, anyone) != team
+        and not (is_recorded(db, id, date, anyone) and is_on_roll(db, id, date, team, anyone))
+    }
+  }
+
+  // Nobody gets a tick, and those on other rolls keep theirs, and their covers.
+  claim every anyone: Text {
+    if is_recorded(db, id, date, anyone) { is_recorded(old db, id, date, anyone) }
+  }
+
+  claim every anyone: Text {
+    every other: TeamId {
+      if other != team and is_on_roll(old db, id, date, other, anyone) {
+        is_recorded(db, id, date, anyone) == is_recorded(old db, id, date, anyone)
+          and cover_of(db, id, date, anyone) == cover_of(old db, id, date, anyone)
+      }
+    }
+  }
+
+  // So a cover that's ended doesn't turn into a tick on the handler's own roll.
+  claim if succeeds {
+    every anyone: Text {
+      if is_on_roll(old db, id, date, team, anyone) { not is_recorded(db, id, date, anyone) }
+    }
+  }
+
+  claim changes_one_day(old db, db, (id, date))
+
+  (trial, saved) = open_roll(db, tx, id, date, team)
+  var workers = saved.workers, covers = saved.covers
+  workers.retain(handler_id => {
+    (saved.covers.get(handler_id) else trial.team_of(handler_id, date)) != team
+  })
+
+  covers.retain((_, covered) => covered != team)
   db.days.put((id, date), Day { ..saved, workers, covers })
 }
 
@@ -162,7 +213,8 @@ export mutation add_cover(
     }
   }
 
-  (trial, saved) = open_roll(db, tx, id, date, pattern, team)
+  (trial, saved) = open_roll(db, tx, id, date, team)
+  check_pattern(saved, team, pattern)
   team_name = trial.team_name(team)
   current = saved.team_of(trial, handler_id, date)
     else fail calls.invalid("That person isn't on this crew.")
@@ -189,27 +241,23 @@ export mutation add_cover(
   db.days.put((id, date), Day { ..saved, workers, covers })
 }
 
-// Returns the trial and the day if the caller may tick this team's roll, as they were shown it.
-fn open_roll(
-  db: State,
-  tx: Tx,
-  id: Text,
-  date: Date,
-  pattern: Pattern,
-  team: TeamId,
-) -> (Trial, Day) {
+// Returns the trial and the day if the caller may change this team's roll.
+fn open_roll(db: State, tx: Tx, id: Text, date: Date, team: TeamId) -> (Trial, Day) {
   trial = access.supervised(db, tx, id)
   trial.check_running()
   trial.check_has_begun(date, tx.now)
   day = db.day(id, date)
+  _ = day.checked_pattern(team)
+  (trial, day)
+}
+
+fn check_pattern(day: Day, team: TeamId, shown: Pattern) {
   planned = day.checked_pattern(team)
-  if planned != pattern {
+  if planned != shown {
     fail calls.invalid(
       "That day has been changed to the {planned.name} pattern. Check it, and try again."
     )
   }
-
-  (trial, day)
 }
 
 spec fn is_recorded(db: State, id: Text, date: Date, handler_id: Text) -> Bool {
@@ -218,6 +266,12 @@ spec fn is_recorded(db: State, id: Text, date: Date, handler_id: Text) -> Bool {
 
 spec fn cover_of(db: State, id: Text, date: Date, handler_id: Text) -> TeamId? {
   (try db.days.row((id, date))).covers.get(handler_id)
+}
+
+spec fn is_on_roll(db: State, id: Text, date: Date, team: TeamId, handler_id: Text) -> Bool {
+  db.trials.row(id) is some(trial)
+    and db.days.row((id, date)) is some(day)
+    and day.team_of(trial, handler_id, date) == team
 }
 
 // The day keeps its patterns, and no other day, trial or table changes. A trial has the moves.

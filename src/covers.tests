@@ -461,3 +461,33 @@ test "\"Clear\" leaves nobody ticked or covering, and other rolls alone, whateve
     expect other_ticks(scene) == before
   })
 }
+
+test "a roll is cleared only by someone who may tick it, and not once the ballot has opened" {
+  play(() => {
+    (scene, _) = swapped_trial()
+    clearing = Server.attendance.clear(scene.id, february(22), red)
+    expect answer(scene.bo.client, clearing) == "Only a supervisor can do that."
+    signed_in("admin").send(Server.people.set_role(scene.bo.id, :supervisor))
+    expect answer(scene.bo.client, clearing)
+      == "You're on this trial's crew, so another supervisor has to run it."
+    scene.sue.send(scene.opening(march(3)))
+    expect answer(scene.sue, clearing) == "The ballot has opened, so this trial's record is locked."
+    expect roll_of(scene, red, february(22)) == "ann ✓, bo ✓"
+  })
+}
+
+test "a clear that races a cover comes wholly before or after it, and spares another roll's tick" {
+  play(() => {
+    ((scene, di), date) = (swapped_trial(), february(24))
+    scene.work(scene.ann, [24])
+    racing = [
+      Server.attendance.clear(scene.id, date, red),
+      scene.covering(di, red, date),
+      scene.tick_in_blue(scene.cy, date),
+    ]
+    answers = simulate(only: [], () => tasks.map_index(3, i => answer(scene.sue, racing[i])))
+    expect answers.all(it => it == "accepted")
+    expect (roll_of(scene, red, date), roll_of(scene, blue, date)) is ("ann, bo", "cy ✓, di")
+      | ("ann, bo, di ✓ covering", "cy ✓")
+  })
+}

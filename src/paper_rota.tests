@@ -26,6 +26,7 @@ type Change =
   | move(OneOfThree, OneOfThree, team: OneOfThree, from: DayNumber?)
   | tick(OneOfThree, DayNumber, roll: OneOfThree?, has_worked: Bool)
   | cover(OneOfThree, DayNumber, roll: OneOfThree)
+  | clear(DayNumber, roll: OneOfThree)
   | report(OneOfThree, DayNumber)
   | decline(OneOfThree, DayNumber)
   | replace_team(OneOfThree)
@@ -92,6 +93,13 @@ fn Rota.apply(edit self, change: Change) -> Bool {
       if square.is_ticked and square.team != roll { return false }
       square = Square { ..square, team: roll, is_cover: true, is_ticked: true }
     }
+    :clear(day, roll) => {
+      if day > today or @calendars[roll][day] is none { return false }
+      for edit row in @squares {
+        if row[day].team != roll { continue }
+        row[day] = Square { ..row[day], team: row[day].home, is_cover: false, is_ticked: false }
+      }
+    }
     :report(handler, day) => {
       if day > today or @own_pattern(handler, day) is none { return false }
       edit square = @squares[handler][day]
@@ -141,6 +149,7 @@ fn Rota.send(edit self, scene: Scene, people: [Member], change: Change) -> Text 
       (pattern, named) = (@calendars[roll][day] else Pattern.old, people[handler].id)
       answer(sue, Server.attendance.add_cover(id, date_of(day), pattern, @team_ids[roll], named))
     }
+    :clear(day, roll) => answer(sue, Server.attendance.clear(id, date_of(day), @team_ids[roll]))
     :report(handler, day) => answer(people[handler].client, Server.reports.send(id, date_of(day)))
     :decline(handler, day) =>
       answer(sue, Server.reports.decline(id, date_of(day), people[handler].id))

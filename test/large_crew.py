@@ -60,10 +60,20 @@ def cover_one_day(admin, trial, crew):
     admin.call("attendance/record", **day, date=COVERED_DATE, handler_ids=crew, has_worked=True)
 
 
+def clear_covered_day(admin, trial):
+    began = time.monotonic()
+    admin.call("attendance/clear", id=trial, date=COVERED_DATE, team=0)
+    print(f"A roll of {CREW_SIZE} was cleared in {1000 * (time.monotonic() - began):.0f} ms.")
+    lines = admin.call("attendance/roll", id=trial, date=COVERED_DATE)["lines"]
+    assert [line["has_worked"] for line in lines] == [False] * (CREW_SIZE // TEAM_COUNT)
+
+
 with tempfile.TemporaryDirectory() as folder:
     with admin_of_server(folder) as admin:
         trial, crew = start_trial(admin)
         work_every_day(admin, trial, crew)
+        cover_one_day(admin, trial, crew)
+        clear_covered_day(admin, trial)
         cover_one_day(admin, trial, crew)
         next_week = str(datetime.date.today() + datetime.timedelta(7))
         admin.call("people/set_disabled", id=crew[-1], is_disabled=True)

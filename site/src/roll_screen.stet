@@ -87,16 +87,9 @@ view RollScreen(
     await Server.attendance.record(id, date, shown.pattern, absent, true, shown.team.id)
   }
 
-  fn ask_to_clear(shown: Roll) {
-    is_sure = await confirm_for(
-      shown.team.id,
-      "Clear this day's roll?",
-      accept: "Clear it",
-      is_destructive: true,
-    )
-    if is_sure {
-      everyone = shown.lines.map(line => line.id)
-      await Server.attendance.record(id, date, shown.pattern, everyone, false, shown.team.id)
+  fn ask_to_clear(asked: TeamId) {
+    if await confirm_for(asked, "Clear this day's roll?", "Clear it", is_destructive: true) {
+      await Server.attendance.clear(id, date, asked)
     }
   }
 
@@ -180,7 +173,7 @@ view RollScreen(
           roll={@roll}
           addresses={@addresses}
           on.tick_everyone={await tick_everyone(@roll)}
-          on.clear={await ask_to_clear(@roll)}
+          on.clear={await ask_to_clear(@roll.team.id)}
         />
       } else {
         <Workers lines={@workers} addresses={@addresses}/>
