@@ -1,7 +1,7 @@
 # Notes
 
 ## Open questions about the spec
-- **Can a handler cover on a date where they're already recorded, or that they've reported?** The ticket on cover doesn't list either as a refusal. But a cover would change the team of a recorded day (rule 18), or of an unanswered report (rule 6), and could take away a ballot. So it's refused, and the supervisor is told to untick them, or answer the report, first. Someone who worked two teams' shifts on one date is credited with one.
+- **Should a dialog that edits something saved keep its fields too?** The ticket on saves that go wrong says that an open dialog's fields change only when its user changes them. "Rename a team" and a note's dialog still show a newer save from elsewhere in any field that hasn't been touched, and ask before saving over it. Otherwise they'd hide the change that Save would undo.
 
 ## Rules that must always hold
 
@@ -43,11 +43,12 @@
 ### Cover
 19. A handler who is covering is ticked on that team's roll, and is in that team for that date alone. Unticking them, or clearing the roll, ends the cover.
 20. Adding a cover, or unticking one, changes nothing for any other handler or any other date, and leaves everyone's moves as they were.
+21. A cover is refused for someone who is recorded in another team on that date, or who has an unanswered report of it.
 
 ### The page
-21. From when a page says that its session has ended, nobody else can see or print anything of that person's notes on it, apart from README.md's limits.
-22. A save goes to the team and the dates that its user chose or was offered, or else changes nothing.
-23. Clearing a roll leaves nobody ticked or covering on it, and changes no other roll's ticks.
+22. From when a page says that its session has ended, nobody else can see or print anything of that person's notes on it, apart from README.md's limits.
+23. A save goes to the team and the dates that its user chose or was offered, or else changes nothing.
+24. Clearing a roll leaves nobody ticked or covering on it, and changes no other roll's ticks.
 
 ## Other rules that a user would notice
 - A session ends 30 minutes after it was last used, and in any case 12 hours after signing in. README.md says what happens to a page that's left open.
@@ -60,7 +61,7 @@
 - A move is refused whole if it would change anyone's team on a date where they're recorded or have an unanswered report. The refusal names the first such handler, and their earliest such date.
 - A roll has "Add cover" when the supervisor can tick it and the trial has more than one team, even if nobody is on it. It offers those on the crew who are in another team on that date, whether or not that team works then.
 - Everyone sees a cover marked "Covering" on the roll. For prompts and "Tick everyone" it's a tick like any other, and it isn't listed among the handler's moves.
-- A cover is refused whenever a tick on that roll would be for its date, its pattern, the trial's stage or who is asking. It's also refused for someone who isn't on the crew, whose own team it is, who is recorded in another team on that date, or who has an unanswered report of it. Adding the same cover again changes nothing.
+- A cover is refused whenever a tick on that roll would be for its date, its pattern, the trial's stage or who is asking. It's also refused for someone who isn't on the crew, or whose own team it is. Under rule 21, the supervisor is told to untick them, or answer the report, first. So someone who worked two teams' shifts on one date is credited with one. Adding the same cover again changes nothing.
 - A move leaves a cover as it is, so a cover never stops one. When the cover ends, the handler is in the team that their moves then give. While that's the team that they covered for, they aren't marked "Covering".
 - Each team has its own calendar, with at most one pattern for a date. A stretch is planned for one team or for all that there are then, and a refusal for any team refuses it whole. A new team's calendar is empty.
 - A handler's own days are, on each date, those of the team that they're in then. Their calendar opens on those, and their counts, reports, notes and comparison go by them. For a supervisor, the overview counts each date that any team has once.
@@ -70,7 +71,7 @@
 - The crew's list shows each handler's team today, which is the one that they cover for if they do, and their moves. Until the ballot opens or the trial is called off, anyone who hasn't qualified is marked "Can still qualify" or "Needs more days planned". It's the first if their recorded days, plus their own unrecorded days from today on, reach the agreed number under each pattern. The check before the ballot names those who can, and the ballot can open.
 - The supervisor picks the crew, has the last word on attendance, and chooses when to open the ballot. The crew can see all of that, but can't overrule it.
 - Dates go by the trial's time zone. Past dates can be planned and recorded. A date is shown with its year unless that's this year.
-- An open dialog's fields change only when its user changes them. "Plan days" offers the week after the calendar's last day, as that was when the dialog opened.
+- An open dialog's fields change only when its user changes them, apart from the open question above. "Plan days" offers the week after the calendar's last day, as that was when the dialog opened.
 - A team that's removed while a dialog is open stays in its list, marked "(removed)", and a save for it is refused. If a second team is added while a dialog is open, the list appears with the first one chosen.
 - Up to 92 days are planned at a time. A team's day that anyone is recorded on can't change its pattern or be taken out.
 - When some on a roll are ticked and some aren't, "Tick everyone" asks first, and says how many it would add. It adds only those, and cancelling changes nothing. On an empty roll it doesn't ask.

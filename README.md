@@ -20,7 +20,7 @@ Anyone can join as a handler, but sees no trial until they're put on its crew. A
 
 `stet prove` shows the left column of each table. The proofs take Stet's store, sign-in and time zone data on trust, and say nothing of a call that panics or of rows that another release saved.
 
-Nothing is proved about what the page draws, or about which team, date, handlers or vote it sends when a button is pressed. So the proofs cover what the server does with a request, and not whether it's the request that the user meant. Tests read back the page's figures, names and dates, and also try races, lost replies, crashes, a ballot of twelve and a crew of 200 in 20 teams. REVIEWS.md has the bugs that a review found there.
+Nothing is proved about what the page draws, or about which team, date, handlers or vote it sends when a button is pressed. So the proofs cover what the server does with a request, and not whether it's the request that the user meant. Tests read back the page's figures, names and dates, and also try races, lost replies, crashes, a ballot of twelve and a crew of 200 in 20 teams. Others bring another roll, or other people's changes, under an open dialog, and check where its save goes. REVIEWS.md has what each review found at the time.
 
 ### Every change
 These hold for every mutation and job, including any that's added later, and are also checked on every save.
