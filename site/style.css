@@ -61,4 +61,4 @@ fieldset[name=code] { display: contents }
 .signed-out, .signed-out * { visibility: hidden !important }
 
 /* A hidden form's messages move to the notices, over the sign-in form, and may quote a note. */
-body:has(.signed-out) #notices { display: none !important }
+.sign-in-again #notices, .signed-out ~ #notices { display: none !important }
