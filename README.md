@@ -87,7 +87,7 @@ A session ends 30 minutes after it was last used, and in any case 12 hours after
 Opening a screen or saving counts as use. Typing doesn't, and nor does leaving a page open. When its session ends, an open page shows and prints only a sign-in form. Its screen, dialogs and messages are hidden until their owner signs in, and Escape, Back and Forward don't disturb a half-written note. That's only tested, and only in Chromium. It has these limits:
 - It has to hear that from the server. While it's offline or the server is down, it goes on showing what it had, and a tab in the background shows that for a moment when it's brought back.
 - The screen is hidden and not erased, so that its owner can sign in and carry on. The browser's developer tools can still read it until the tab is reloaded or closed.
-- A half-written note is never stored on the computer. So it's lost if someone else signs in, or if the tab is reloaded, closed or taken to another page, as by "Continue as a visitor". The browser asks before leaving.
+- A half-written note is never stored on the computer. So it's lost if someone else signs in, or if the tab is reloaded, closed or taken to another page, as by "Continue as a visitor". The browser asks before leaving, and someone who signs in from another tab is told that a change may not have been saved. So the next person can tell that a note's dialog was open, though not what was in it.
 
 ## Reading the code
 

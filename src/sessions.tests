@@ -158,7 +158,20 @@ test "someone else who signs in over an open note sees none of it, and it isn't 
     (scene, tab) = leaving_a_note(is_saved: false)
     always(() => not shows_a_note(tab), () => sign_in_by_form(tab, "sue", "a-password"))
     expect tab.is_visible("People") and not tab.screen().contains(remark)
-    expect saved_notes(scene).is_empty()
+    expect tab.count(css("#notices *")) == 0 and saved_notes(scene).is_empty()
+  })
+}
+
+test "Back doesn't lose a note when its session ends for a second time" {
+  set_time_limit(10m)
+  play(() => {
+    tab = page_left_at(:new_note)
+    for _ in 0..2 {
+      wait(31m)
+      tab.back()
+      sign_in_by_form(tab, "ann", "a-password")
+      expect tab.value(remark_field) == remark
+    }
   })
 }
 

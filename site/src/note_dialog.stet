@@ -6,12 +6,15 @@ import ../../share/note { Strain, Tiredness }
 import ../../src/notes { Entry }
 import ./dates { day_name }
 import ./parts { PatternTag }
+import ./sign_in
 
 pub view NoteDialog(id: Str, entry: Entry, on.close) {
   var draft = Draft.of(entry.note)
 
-  // The next person's Back or Forward would take this screen away, and the typing with it.
-  live _leaving = router.hold_before_leaving(Server.session_ended, "Leave without saving?")
+  // The next person's Back or Forward would take this screen away, and the typing with it. The hold
+  // ends at a sign-in, or else another account would be told that there was unsaved work.
+  live is_left = Server.session_ended and not sign_in.has_signed_in
+  live _leaving = router.hold_before_leaving(@is_left, "Leave without saving?")
 
   <dialog.Dialog aria-label="Your note" on.close={on.close()}>
     // Crews share computers with their supervisors, so what's typed isn't kept on the device.

@@ -4,6 +4,9 @@ import ../../share/joining { anyone_may_join }
 import ../../src/account
 import ./layout { Field }
 
+// Whether someone has signed in since the session ended. If it's another account, a reload follows.
+pub var has_signed_in = false
+
 pub view SignInForm() {
   var is_joining = false
 
@@ -12,7 +15,12 @@ pub view SignInForm() {
     if @is_joining {
       <JoinForm/>
     } else {
-      <form on.submit={await Server.account.sign_in(form)}>
+      <form
+        on.submit={
+          await Server.account.sign_in(form)
+          @has_signed_in = true
+        }
+      >
         <Field label="Email" name="email" type="email" required autocomplete="username"/>
         <Field
           label="Password"
@@ -49,7 +57,7 @@ view JoinForm() {
       fail error
     }
 
-    if code is none { @needs_code = true }
+    if code is none { @needs_code = true } else { @has_signed_in = true }
   }
 
   <form on.submit={join(form)}>
@@ -76,6 +84,8 @@ view JoinForm() {
 
 // For a session that ends while a screen is open. The same member signs in with no reload.
 pub view SignInAgain() {
+  task await_sign_in { @has_signed_in = false }
+
   // Escape does nothing, since there's no screen to go back to. Refusing `cancel` only stops the
   // first, and later ones would close the dialogs underneath. Not every browser has `closedby`.
   <dialog
