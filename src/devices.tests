@@ -1,0 +1,37 @@
+// For scenes about what can be read and pressed, which run in Chromium. `texts` and `is_visible`
+// also find words that are cut off, so they can't tell.
+import test_tabs { BrowserTab, css, open_blank_tab }
+import ./account { sign_in_by_form }
+import ./scenes { Scene }
+
+pub table Device | width: Int {
+  phone          | 390
+  desktop        | 1280
+}
+
+// Signs someone in on a device of their own, at one of the trial's screens.
+pub fn Device.open(self, scene: Scene, name: Str, screen: Str = "") -> BrowserTab {
+  tab = open_blank_tab("{name}'s {@name}")
+  if self is :phone { tab.add_touch_screen() }
+  tab.resize(@width, 800)
+  tab.visit("/trials/{scene.id}{screen}")
+  sign_in_by_form(tab, name, "a-password")
+  tab
+}
+
+// In square pixels. Ordinary small print takes over 100.
+const least_room_for_a_letter = 80
+
+// The text of each match, which has to be readable with no sideways scrolling.
+pub fn shown(tab: BrowserTab, selector: Str) -> List<Text> {
+  expect not tab.overflows_horizontally(css(selector))
+  expect not tab.overflows_horizontally(css(":has({selector})"))
+
+  // This notices lines that are cut off at the bottom.
+  texts = tab.texts(css(selector))
+  for i, box in tab.bounding_boxes(css(selector)) {
+    expect box.width * box.height >= F64(texts[i].char_count() * least_room_for_a_letter)
+  }
+
+  texts
+}
