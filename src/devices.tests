@@ -1,6 +1,7 @@
 // For scenes about what can be read and pressed, which run in Chromium. `texts` and `is_visible`
 // also find words that are cut off, so they can't tell.
 import test_tabs { BrowserTab, css, open_blank_tab }
+import ../share/terms { Name }
 import ./account { sign_in_by_form }
 import ./scenes { Scene }
 
@@ -34,4 +35,22 @@ pub fn shown(tab: BrowserTab, selector: Str) -> List<Text> {
   }
 
   texts
+}
+
+// Something that was typed, as a share of what its field may hold, in one word or in several.
+pub data Typing { percent: Percent, word_size: WordSize? }
+pub type Percent = Int where 1 <= it <= 100
+pub type WordSize = Int where 1 <= it <= 30
+
+pub const longest_word = Typing { percent: 100, word_size: none }
+
+// After `start` it has only Ws, which are the widest letters.
+pub fn Typing.text(self, start: Str, limit: Int) -> Text {
+  word = if @word_size is some(size) { "W".repeat(size) + " " } else { "W" }
+  rest = word.repeat(limit).first_bytes((limit - start.size) * @percent / 100)
+  "{start}{rest.trim()}"
+}
+
+pub fn Typing.name(self, start: Str) -> Name {
+  Name.of(@text(start, 60)) else panic("it isn't a name")
 }

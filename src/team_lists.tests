@@ -1,13 +1,16 @@
 // The Teams screen shows everyone's whole name, on a phone and on a desktop.
 import test_tabs { css }
-import server/scenarios
+import server/scenarios { anonymous, checkpoint }
 import ../share/team { TeamId, main_team }
-import ./account { UserName }
+import ../share/terms { Terms }
+import ./account { UserName, mailed_code }
 import ./crew
-import ./devices { Device, shown }
+import ./devices { Device, Typing, longest_word, shown }
 import ./main { play }
 import ./people { id_of }
-import ./scenes { Scene, red, running_trial, swapped_trial }
+import ./reset
+import ./scenes { Scene, red, running_trial, swapped_trial, usual_terms }
+import ./teams
 
 with scenarios, test_tabs
 
@@ -61,6 +64,53 @@ test "a team of 40 is shown whole, with a name of 100 letters and two that are t
       sue.click(button)
       expect sue.is_visible(css("dialog"))
       sue.click("Cancel")
+    }
+  })
+}
+
+// ## Whatever the names are
+
+data DrawnTeam { name: Typing, handlers: Handlers }
+type Handlers = List<Typing> where it.size <= 20
+type DrawnTeams = List<DrawnTeam> where 1 <= it.size <= 3
+
+test "the Teams screen shows every name whole, and never scrolls sideways" (
+  title: Typing,
+  readers_name: Typing,
+  drawn: DrawnTeams,
+) {
+  set_time_limit(10m)
+  expect_whole_lists(title, readers_name, drawn)
+}
+
+test "the Teams screen has room for the longest title, team's name and reader's name" {
+  set_time_limit(10m)
+  team = DrawnTeam { name: longest_word, handlers: [longest_word, longest_word] }
+  expect_whole_lists(longest_word, longest_word, [team])
+}
+
+// Ed reads the screen too, so his name is also in the top bar. Drawn names begin with numbers,
+// which set their order and keep them apart.
+fn expect_whole_lists(title: Typing, readers_name: Typing, drawn: [DrawnTeam]) {
+  play(() => {
+    scene = running_trial(Terms { ..usual_terms, title: title.name("T") })
+    (eds_name, since) = (readers_name.text("Z", 100), checkpoint())
+    enlist(scene, eds_name, "ed", main_team)
+    anonymous().send(Server.reset.set_password(mailed_code("ed", since), "a-password"))
+
+    var expected: List<Text> = ["Main", "ann, bo, cy, {eds_name}"]
+    for i, team in drawn {
+      team_name = team.name.name("{i}")
+      id = scene.sue.send(Server.teams.add(scene.id, team_name))
+      names = List.filled_by(team.handlers.size, n => team.handlers[n].text("{i}{10 + n}", 100))
+      for n, name in reverse names { enlist(scene, name, "h{i}-{n}", id) }
+      expected.extend([team_name, if names.is_empty() { "Nobody" } else { names.join(", ") }])
+    }
+
+    for device in Device.all {
+      for reader in ["sue", "ed"] {
+        expect shown(device.open(scene, reader, "/teams"), ".team > *") == expected
+      }
     }
   })
 }
