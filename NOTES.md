@@ -49,9 +49,11 @@
 22. From when a page says that its session has ended, nobody else can see or print anything of that person's notes on it, apart from README.md's limits.
 23. A save goes to the team and the dates that its user chose or was offered, or else changes nothing.
 24. Clearing a roll leaves nobody ticked or covering on it, and changes no other roll's ticks.
+25. The Teams screen shows the whole name of everyone in each team, on a phone and on a desktop, with no sideways scrolling.
 
 ## Other rules that a user would notice
 - A session ends 30 minutes after it was last used, and in any case 12 hours after signing in. README.md says what happens to a page that's left open.
+- The top bar shortens its reader's own name if that doesn't fit.
 - The crew agrees the number of days outside the app, and a supervisor types it in. It's from 1 to 30, and is the same for both patterns.
 - A trial begins with one team, "Main". In a trial from before there were teams, that has the whole crew and calendar. With one team, nobody is asked to choose one.
 - A team's name has up to 60 characters, and differs from the others by more than case or spacing. So "Red 1" and "red1" clash, but an accent is a difference.

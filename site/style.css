@@ -10,12 +10,14 @@
   --tarmac: #15181e;
 }
 
-h1 { font-weight: 750; letter-spacing: -.02em }
+h1 { font-weight: 750; letter-spacing: -.02em; overflow-wrap: anywhere }
 .headline { font-size: 1.4rem }
 
 .shell > header { background: var(--tarmac); color: var(--foreground); border-bottom: 3px solid var(--signal) }
 .shell > header .brand > svg { background: var(--signal); color: var(--tarmac) }
-.account-link { color: inherit; text-decoration: none; flex-wrap: nowrap }
+.shell > header .brand { flex: none }
+.account-link { min-width: 0; color: inherit; text-decoration: none; flex-wrap: nowrap }
+.account-link .wide-only { overflow: hidden; text-overflow: ellipsis; white-space: nowrap }
 .person { display: inline-flex; align-items: center; gap: .6rem; font-weight: 550 }
 .person > .name { overflow-wrap: anywhere }
 .person small { display: block; font-weight: 400 }
