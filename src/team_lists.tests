@@ -70,36 +70,40 @@ test "a team of 40 is shown whole, with a name of 100 letters and two that are t
 
 // ## Whatever the names are
 
+data Names { title: Typing, ed: Typing, teams: DrawnTeams }
 data DrawnTeam { name: Typing, handlers: Handlers }
 type Handlers = List<Typing> where it.size <= 20
 type DrawnTeams = List<DrawnTeam> where 1 <= it.size <= 3
 
+// Ed has a drawn name, which is also in his top bar.
+type Reader = sue | ed
+
 test "the Teams screen shows every name whole, and never scrolls sideways" (
-  title: Typing,
-  readers_name: Typing,
-  drawn: DrawnTeams,
+  device: Device,
+  reader: Reader,
+  drawn: Names,
 ) {
   set_time_limit(10m)
-  expect_whole_lists(title, readers_name, drawn)
+  expect_whole_lists(device, reader, drawn)
 }
 
 test "the Teams screen has room for the longest title, team's name and reader's name" {
   set_time_limit(10m)
   team = DrawnTeam { name: longest_word, handlers: [longest_word, longest_word] }
-  expect_whole_lists(longest_word, longest_word, [team])
+  names = Names { title: longest_word, ed: longest_word, teams: [team] }
+  expect_whole_lists(each(Device.all), each(Reader.all), names)
 }
 
-// Ed reads the screen too, so his name is also in the top bar. Drawn names begin with numbers,
-// which set their order and keep them apart.
-fn expect_whole_lists(title: Typing, readers_name: Typing, drawn: [DrawnTeam]) {
+// Drawn names begin with numbers, which set their order and keep them apart.
+fn expect_whole_lists(device: Device, reader: Reader, drawn: Names) {
   play(() => {
-    scene = running_trial(Terms { ..usual_terms, title: title.name("T") })
-    (eds_name, since) = (readers_name.text("Z", 100), checkpoint())
+    scene = running_trial(Terms { ..usual_terms, title: drawn.title.name("T") })
+    (eds_name, since) = (drawn.ed.text("Z", 100), checkpoint())
     enlist(scene, eds_name, "ed", main_team)
     anonymous().send(Server.reset.set_password(mailed_code("ed", since), "a-password"))
 
     var expected: List<Text> = ["Main", "ann, bo, cy, {eds_name}"]
-    for i, team in drawn {
+    for i, team in drawn.teams {
       team_name = team.name.name("{i}")
       id = scene.sue.send(Server.teams.add(scene.id, team_name))
       names = List.filled_by(team.handlers.size, n => team.handlers[n].text("{i}{10 + n}", 100))
@@ -107,10 +111,6 @@ fn expect_whole_lists(title: Typing, readers_name: Typing, drawn: [DrawnTeam]) {
       expected.extend([team_name, if names.is_empty() { "Nobody" } else { names.join(", ") }])
     }
 
-    for device in Device.all {
-      for reader in ["sue", "ed"] {
-        expect shown(device.open(scene, reader, "/teams"), ".team > *") == expected
-      }
-    }
+    expect shown(device.open(scene, reader.name, "/teams"), ".team > *") == expected
   })
 }
