@@ -20,6 +20,10 @@ pub fn Device.open(self, scene: Scene, name: Str, screen: Str = "") -> BrowserTa
   tab
 }
 
+pub fn Device.press(self, tab: BrowserTab, target: Str) {
+  if self is :phone { tab.tap(target) } else { tab.click(target) }
+}
+
 // In square pixels. Ordinary small print takes over 100.
 const least_room_for_a_letter = 80
 
