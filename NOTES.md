@@ -50,6 +50,7 @@
 23. A save goes to the team and the dates that its user chose or was offered, or else changes nothing.
 24. Clearing a roll leaves nobody ticked or covering on it, and changes no other roll's ticks.
 25. The Teams screen shows the whole name of everyone in each team, on a phone and on a desktop, with no sideways scrolling.
+26. When a save is refused because of a change made elsewhere, its user can read why, and can see and press each choice that's offered.
 
 ## Other rules that a user would notice
 - A session ends 30 minutes after it was last used, and in any case 12 hours after signing in. README.md says what happens to a page that's left open.

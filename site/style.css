@@ -28,6 +28,13 @@ h1 { font-weight: 750; letter-spacing: -.02em; overflow-wrap: anywhere }
 .pair { display: grid; gap: 1rem; grid-template-columns: repeat(auto-fit, minmax(min(19rem, 100%), 1fr)) }
 .typed { white-space: pre-line; overflow-wrap: anywhere }
 
+/* The look cuts a list's small print off after one line, even in a dialog that a row has opened. */
+.list small { overflow: visible; white-space: normal }
+
+/* A field's message may quote a long word, and its buttons stay together underneath. */
+.field-error { overflow-wrap: anywhere }
+.field-error > span { display: block; margin-bottom: .3rem }
+
 /* A team's name can be long, and a handler's six tabs have to fit on a phone. */
 .screen .button.names-team { height: auto; max-width: 100%; white-space: normal; overflow-wrap: anywhere }
 @media (max-width: 30rem) { .flow [role=tablist] { gap: .75rem } }

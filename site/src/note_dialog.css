@@ -4,3 +4,7 @@
 .scale input { position: absolute; inset: 0; width: 100%; height: 100%; opacity: 0; cursor: pointer }
 .scale .choice:has(:checked) { background: var(--foreground); color: var(--background) }
 .row { --gap: .4rem }
+
+/* Stet puts a message among the choices, where it needs a row of its own. */
+.scale :global(.field-error) { grid-column: 1 / -1 }
+.row :global(.field-error) { width: 100% }
