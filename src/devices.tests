@@ -1,6 +1,6 @@
 // For scenes about what can be read and pressed, which run in Chromium. `texts` and `is_visible`
 // also find words that are cut off, so they can't tell.
-import test_tabs { BrowserTab, css, open_blank_tab }
+import test_tabs { BrowserTab, css, open_blank_tab, wait }
 import ../share/terms { Name }
 import ./account { sign_in_by_form }
 import ./scenes { Scene }
@@ -10,18 +10,26 @@ pub table Device | width: Int {
   desktop        | 1280
 }
 
+const height = 800
+
 // Signs someone in on a device of their own, at one of the trial's screens.
 pub fn Device.open(self, scene: Scene, name: Str, screen: Str = "") -> BrowserTab {
   tab = open_blank_tab("{name}'s {@name}")
   if self is :phone { tab.add_touch_screen() }
-  tab.resize(@width, 800)
+  tab.resize(@width, height)
   tab.visit("/trials/{scene.id}{screen}")
   sign_in_by_form(tab, name, "a-password")
   tab
 }
 
+// By itself, `tap` would aim at a sliver beside one of the page's bars, which then takes the touch.
+// So this scrolls first, as a person would: into view, and then toward the window's middle.
 pub fn Device.press(self, tab: BrowserTab, target: Str) {
-  if self is :phone { tab.tap(target) } else { tab.click(target) }
+  if self is :desktop { return tab.click(target) }
+  tab.hover(target)
+  tab.scroll_by(target, 0.0, tab.bounding_box(target).y - F64(height / 2))
+  wait(1s)  // The page drops a second tap on one spot within half a second.
+  tab.tap(target)
 }
 
 // In square pixels. Ordinary small print takes over 100.
