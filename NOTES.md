@@ -1,7 +1,8 @@
 # Notes
 
 ## Open questions about the spec
-- **Should a dialog that edits something saved keep its fields too?** The ticket on saves that go wrong says that an open dialog's fields change only when its user changes them. "Rename a team" and a note's dialog still show a newer save from elsewhere in any field that hasn't been touched, and ask before saving over it. Otherwise they'd hide the change that Save would undo.
+- **Does rule 27 cover a save from elsewhere that comes before the user has touched anything?** The dialog then shows it with no message, and an edit that's begun from there is saved at the first press. That stays, since the ticket on cut-off messages keeps when a save is refused.
+- **Should a message about a clash quote all of a long text?** Stet writes that message, and ends its quotation with "…" after about 160 characters. Only a remark or a pattern's hours can be that long.
 
 ## Rules that must always hold
 
@@ -51,6 +52,7 @@
 24. Clearing a roll leaves nobody ticked or covering on it, and changes no other roll's ticks.
 25. The Teams screen shows the whole name of everyone in each team, on a phone and on a desktop, with no sideways scrolling.
 26. When a save is refused because of a change made elsewhere, its user can read why, and can see and press each choice that's offered.
+27. In a dialog that edits something saved, a field that its user hasn't touched shows a newer save from elsewhere, and the user is told before anything is saved over that.
 
 ## Other rules that a user would notice
 - A session ends 30 minutes after it was last used, and in any case 12 hours after signing in. README.md says what happens to a page that's left open.
@@ -74,7 +76,7 @@
 - The crew's list shows each handler's team today, which is the one that they cover for if they do, and their moves. Until the ballot opens or the trial is called off, anyone who hasn't qualified is marked "Can still qualify" or "Needs more days planned". It's the first if their recorded days, plus their own unrecorded days from today on, reach the agreed number under each pattern. The check before the ballot names those who can, and the ballot can open.
 - The supervisor picks the crew, has the last word on attendance, and chooses when to open the ballot. The crew can see all of that, but can't overrule it.
 - Dates go by the trial's time zone. Past dates can be planned and recorded. A date is shown with its year unless that's this year.
-- An open dialog's fields change only when its user changes them, apart from the open question above. "Plan days" offers the week after the calendar's last day, as that was when the dialog opened.
+- An open dialog's fields change only when its user changes them, apart from rule 27. "Plan days" offers the week after the calendar's last day, as that was when the dialog opened.
 - A team that's removed while a dialog is open stays in its list, marked "(removed)", and a save for it is refused. If a second team is added while a dialog is open, the list appears with the first one chosen.
 - Up to 92 days are planned at a time. A team's day that anyone is recorded on can't change its pattern or be taken out.
 - When some on a roll are ticked and some aren't, "Tick everyone" asks first, and says how many it would add. It adds only those, and cancelling changes nothing. On an empty roll it doesn't ask.

@@ -20,7 +20,7 @@ Anyone can join as a handler, but sees no trial until they're put on its crew. A
 
 `stet prove` shows the left column of each table. The proofs take Stet's store, sign-in and time zone data on trust, and say nothing of a call that panics or of rows that another release saved.
 
-Nothing is proved about what the page draws, or about which team, date, handlers or vote it sends when a button is pressed. So the proofs cover what the server does with a request, and not whether it's the request that the user meant. Tests read back the page's figures, names and dates, and also try races, lost replies, crashes, a ballot of twelve and a crew of 200 in 20 teams. Others bring another roll, or other people's changes, under an open dialog, and check where its save goes. REVIEWS.md has what each review found at the time.
+Nothing is proved about what the page draws, or about which team, date, handlers or vote it sends when a button is pressed. So the proofs cover what the server does with a request, and not whether it's the request that the user meant. Tests read back the page's figures, names and dates, and also try races, lost replies, crashes, a ballot of twelve and a crew of 200 in 20 teams. Others bring another roll, or other people's changes, under an open dialog, and check where its save goes. That the Teams screen shows every name whole, and that the messages and buttons of a clashing edit can be read and pressed, are only tested, by measuring the page in Chromium at 390 and 1,280 pixels wide. REVIEWS.md has what each review found at the time.
 
 ### Every change
 These hold for every mutation and job, including any that's added later, and are also checked on every save.
@@ -95,7 +95,7 @@ Opening a screen or saving counts as use. Typing doesn't, and nor does leaving a
 - src/access.stet says who may see and do what, and src/qualifying.stet says who may vote.
 - src/counting.stet counts a ballot. src/privacy.stet has only proofs, and never runs.
 - The other files in src/ export what the screens in site/src/ call. share/ is used by both.
-- src/scenes.tests sets up the crews that most tests use, and src/paper_rota.tests is the model of teams, moves and covers.
+- src/scenes.tests sets up the crews that most tests use, and src/paper_rota.tests is the model of teams, moves and covers. src/devices.tests checks what can be read on a phone and a desktop.
 
 The page uses Stet's look, data table, tabs, dialogs, menus, toasts, MultiSelect, SearchableSelect, avatars and icons. The calendar isn't a data table, since it has no rows to sort or filter. Nor is the list of teams, which has 20 at most. A team is chosen with a plain select, since that many tabs wouldn't fit. The time zone is a plain select and not a combobox, since the browser's own zone is filled in and seldom needs changing. Stet has no part for charts here, so the bars are CSS.
 

@@ -128,6 +128,20 @@ test "an untouched remark shows a newer save, and its author is told before savi
   })
 }
 
+test "a name that's changed elsewhere before any typing shows at once, and is edited from there" {
+  play(() => {
+    scene = running_trial()
+    tab = scene.open(scene.sue, "/teams")
+    tab.click("Rename Main")
+    _ = signed_in("admin").send(Server.teams.rename(scene.id, red, Edit.of<Name>("Main", "Pink")))
+    wait(5s)
+    expect tab.value("Name") == "Pink"
+    tab.type("Name", "Pink 2")
+    tab.click("Save")
+    expect tab.texts(css(".team b, dialog")) == ["Pink 2"]
+  })
+}
+
 // ## Every form that edits something saved
 
 // Here, a clash is in all of a form's fields at once, and the other save's text is any of these.
