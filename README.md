@@ -6,7 +6,7 @@ A baggage crew works its old shift pattern and a new one, and then votes on whic
 - **Handlers** watch their days add up, report any that were missed, keep private notes on how tiring each was, see those compared, and vote.
 - **Everyone** in the trial sees every team, calendar and roll, who qualifies or still can, and then the result. A tie keeps the old pattern.
 
-NOTES.md has the rules, and the questions that the spec leaves open.
+NOTES.md has the rules.
 
 ## Starting it
 
@@ -20,7 +20,7 @@ Anyone can join as a handler, but sees no trial until they're put on its crew. A
 
 `stet prove` shows the left column of each table. The proofs take Stet's store, sign-in and time zone data on trust, and say nothing of a call that panics or of rows that another release saved.
 
-Nothing is proved about what the page draws, or about which team, date, handlers or vote it sends when a button is pressed. So the proofs cover what the server does with a request, and not whether it's the request that the user meant. Tests read back the page's figures, names and dates, and also try races, lost replies, crashes, a ballot of twelve and a crew of 200 in 20 teams. Others bring another roll, or other people's changes, under an open dialog, and check where its save goes. That the Teams screen shows every name whole, and that the messages and buttons of a clashing edit can be read and pressed, are only tested, by measuring the page in Chromium at 390 and 1,280 pixels wide. REVIEWS.md has what each review found at the time.
+Nothing is proved about what the page draws, or about which team, date, handlers or vote it sends when a button is pressed. So the proofs cover what the server does with a request, and not whether it's the request that the user meant. Tests read back the page's figures, names and dates, and also try races, lost replies, crashes, a ballot of twelve and a crew of 200 in 20 teams. Others bring another roll, or other people's changes, under an open dialog, and check where its save goes. That the Teams screen shows every name whole, and that the messages and buttons of a clashing edit can be read and pressed, are only tested, by measuring the page in Chromium at 390 and 1,280 pixels wide.
 
 ### Every change
 These hold for every mutation and job, including any that's added later, and are also checked on every save.
@@ -88,6 +88,11 @@ Opening a screen or saving counts as use. Typing doesn't, and nor does leaving a
 - It has to hear that from the server. While it's offline or the server is down, it goes on showing what it had, and a tab in the background shows that for a moment when it's brought back.
 - The screen is hidden and not erased, so that its owner can sign in and carry on. The browser's developer tools can still read it until the tab is reloaded or closed.
 - A half-written note is never stored on the computer. So it's lost if someone else signs in, or if the tab is reloaded, closed or taken to another page, as by "Continue as a visitor". The browser asks before leaving, and someone who signs in from another tab is told that a change may not have been saved. So the next person can tell that a note's dialog was open, though not what was in it.
+
+## Other limits
+- A handler can't report a missed cover as such. If they report that date, the supervisor should decline it and add the cover, since "Add the day" credits their own team's pattern.
+- A supervisor could vote through a second account that's put on the crew.
+- An invitation is accepted even if its mail can't be delivered, and only the log says so.
 
 ## Reading the code
 
