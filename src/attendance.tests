@@ -11,7 +11,7 @@ import ./days
 import ./teams
 import ./trials
 import ./scenes {
-  Scene, answer, february, handler, march, planned_trial, red, running_trial, swapped_trial,
+  Scene, answer, blue, february, handler, march, planned_trial, red, running_trial, swapped_trial,
   usual_terms, worked_trial,
 }
 
@@ -206,7 +206,7 @@ test "agreeing adds only those who were counted, whatever another supervisor has
 test "each team has its own roll, and the crew can read them all" with test_tabs {
   play(() => {
     (scene, di) = (running_trial(), handler("di"))
-    blue = scene.sue.send(Server.teams.add(scene.id, "Blue"))
+    expect scene.sue.send(Server.teams.add(scene.id, "Blue")) == blue
     scene.sue.send(Server.crew.add(scene.id, [di.id], blue))
     scene.sue.send(Server.days.plan(scene.id, :new, march(1), march(1)))
     tab = scene.open(scene.sue, "/days/2027-03-01")
@@ -228,6 +228,30 @@ test "each team has its own roll, and the crew can read them all" with test_tabs
       scene.sue,
       Server.attendance.record(scene.id, february(22), :old, [di.id], true, blue),
     ) == "That isn't a trial day for this team."
+  })
+}
+
+test "a roll's links follow a handler's own days, until they choose a team's" with test_tabs {
+  play(() => {
+    (scene, di) = swapped_trial()
+    scene.sue.send(scene.covering(di, red, february(24)))
+    shown = css(".headline, .teams [aria-current]")
+    phone = scene.open(di.client, "/days")
+    phone.click(css("a.tile b", text: "Feb 23"))
+    expect phone.texts(shown) == ["Tuesday, Feb 23", "Blue"]
+    phone.click("Next day")
+    expect phone.texts(shown) == ["Wednesday, Feb 24", "Red"]
+    phone.click("Next day")
+    expect phone.texts(shown) == ["Thursday, Feb 25", "Blue"]
+    phone.click("All days")
+    expect phone.value("Calendar") == "" and phone.texts(css(`option[value=""]`)) == ["My days"]
+
+    phone.click(css("a.tile b", text: "Feb 23"))
+    phone.click("Blue")
+    phone.click("Next day")
+    expect phone.texts(shown) == ["Wednesday, Feb 24", "Blue"]
+    phone.click("All days")
+    expect phone.value("Calendar") == "{blue}"
   })
 }
 

@@ -2,6 +2,7 @@ import calls { Seen }
 import test_tabs { css }
 import server/scenarios { wait }
 import ../share/note { Note }
+import ../share/team { main_team }
 import ../share/terms { Name }
 import ./main { play }
 import ./people { invited }
@@ -219,5 +220,22 @@ test "the dates in an open \"Plan days\" stay as they were when someone else pla
 
     tab.click("Plan days")
     expect tab.value("First day") == "2027-03-24" and tab.value("Last day") == "2027-03-30"
+  })
+}
+
+test "an open \"Plan days\" gets a list of teams when a second is added, with the first chosen"
+    with test_tabs {
+  play(() => {
+    (scene, (tom, _)) = (running_trial(), invited("tom", :supervisor))
+    before = scene.calendar(main_team)
+    tab = scene.open(scene.sue, "/days")
+    tab.click("Plan days")
+    expect not tab.is_visible(css("select[name=team]"))
+    green = tom.send(Server.teams.add(scene.id, "Green"))
+    wait(5s)
+    expect tab.is_visible(css("select[name=team]")) and tab.value("Team") == "{main_team}"
+    tab.click("Save")
+    expect scene.calendar(main_team) == "{before}, 3 old, 4 old, 5 old, 6 old, 7 old, 8 old, 9 old"
+    expect scene.calendar(green) == ""
   })
 }

@@ -2,10 +2,11 @@ import test_tabs { BrowserTab, css, role }
 import server/scenarios { TestClient, kill, start }
 import ../share/note { Strain, Strains, Tiredness }
 import ./account { signed_in }
+import ./closing
 import ./crew
 import ./days
 import ./main { play }
-import ./scenes { february, march, running_trial, usual_terms }
+import ./scenes { answer, february, march, running_trial, usual_terms, voting_trial }
 import ./trials
 
 with scenarios
@@ -104,6 +105,41 @@ test "a handler's comparison has their own notes, each under its day's pattern" 
     expect tab.texts(css(".pattern-new .bar")) == ["1", "4"]
     expect tab.attribute(css(".bar", text: "4"), "style")?.contains("96px") == true
     expect tab.count(css(`.pattern-new .track > [style*="50%"]`)) == 1
+  })
+}
+
+test "notes can be changed and deleted after the ballot, and the result stays" with test_tabs {
+  play(() => {
+    scene = voting_trial()
+    scene.note(scene.ann, february(22), Note { tiredness: :fine })
+    scene.note(scene.ann, february(26), Note { tiredness: :drained })
+    scene.vote(scene.ann, :old)
+    scene.vote(scene.bo, :new)
+    scene.sue.send(Server.closing.close_early(scene.id))
+    tab = scene.open(scene.ann.client, "/notes")
+    expect tab.is_visible("You found the old pattern less tiring")
+    tab.click("Edit Monday, Feb 22")
+    tab.click(role(:radio, "Spent"))
+    tab.click("Save")
+    expect tab.is_visible("You found the new pattern less tiring")
+    tab.click("Delete Friday, Feb 26")
+    tab.click("Delete")
+    expect tab.is_visible("Note a day under each pattern to compare them")
+    tab.click("Ballot")
+    expect tab.texts(css(".votes")) == ["1 vote", "1 vote"]
+  })
+}
+
+test "a handler who is taken off the crew has their notes again when they're put back" {
+  play(() => {
+    (scene, note) = (running_trial(), Note { tiredness: :tired, remark: "A long one" })
+    scene.note(scene.cy, february(22), note)
+    scene.sue.send(Server.crew.remove(scene.id, scene.cy.id))
+    asking = Server.notes.diary(scene.id)
+    expect answer(scene.cy.client, asking) == "There's no such trial, or you aren't on its crew."
+    scene.sue.send(Server.crew.add(scene.id, [scene.cy.id]))
+    expect scene.cy.client.send(asking).filter(entry => entry.note is not none)
+      == [Entry { date: february(22), pattern: :old, note }]
   })
 }
 

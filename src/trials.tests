@@ -1,8 +1,10 @@
 import test_tabs { css, open_tab }
-import server/scenarios
+import server/scenarios { wait }
 import ./account { join_by_form, joined, signed_in }
+import ./crew
+import ./days
 import ./main { play }
-import ./scenes { answer, february, march, planned_trial, usual_terms, worked_trial }
+import ./scenes { answer, february, march, planned_trial, running_trial, usual_terms, worked_trial }
 
 with scenarios
 
@@ -111,5 +113,38 @@ test "the overview tells each person what's theirs to do next" with test_tabs {
     expect scene.open(scene.bo.client).is_visible("You've earned a ballot")
     expect scene.open(scene.cy.client).texts(css(".next-step h2, .next-step p"))
       == ["The ballot is open", "1 of 2 voted so far. The last day is Wednesday, Mar 3."]
+  })
+}
+
+test "with no days to come, the overview leads to a calendar that marks a pattern with too few"
+    with test_tabs {
+  play(() => {
+    scene = running_trial()
+    scene.sue.send(Server.days.plan(scene.id, none, february(23), march(2)))
+    scene.work(scene.ann, [22])
+    tab = scene.open(scene.sue)
+    expect tab.is_visible("No more days are planned")
+    tab.click("Go to the days")
+    legend = css(".legend :is(.pattern-tag, .day-count, .badge)")
+    expect tab.texts(legend)
+      == ["Old", "1 day", "Too few to qualify", "New", "0 days", "Too few to qualify"]
+    scene.sue.send(Server.days.plan(scene.id, :old, february(23), february(23)))
+    wait(5s)
+    expect tab.texts(legend) == ["Old", "2 days", "New", "0 days", "Too few to qualify"]
+  })
+}
+
+test "with nobody on the crew, the overview leads there" with test_tabs {
+  play(() => {
+    scene = running_trial()
+    for member in [scene.ann, scene.bo, scene.cy] {
+      scene.sue.send(Server.crew.remove(scene.id, member.id))
+    }
+
+    tab = scene.open(scene.sue)
+    expect tab.texts(css(".next-step :is(h2, a)"))
+      == ["Nobody is on the crew yet", "Go to the crew"]
+    tab.click("Go to the crew")
+    expect tab.is_visible("Add handlers")
   })
 }
