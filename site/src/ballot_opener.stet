@@ -8,7 +8,7 @@ import ../../src/days { TrialDay }
 import ../../src/namesakes
 import ../../src/people { Person }
 import ../../src/trials { Summary }
-import ./calendars { calendar_of, dates_of, untaken_rolls }
+import ./calendars { dates_of, days_in, untaken_rolls }
 import ./dates { day_name, short_date }
 import ./layout { Field }
 import ./parts { name_list, with_address }
@@ -54,7 +54,7 @@ view LooseEnds(trial: Summary, planned: [TrialDay]) {
     <p class="alert warning">"The trial still has {to_come.with_noun("day", "days")} to come."</p>
   }
   for team in trial.teams {
-    dates = calendar_of(untaken, team.id).map(day => short_date(day.date))
+    dates = days_in(untaken, :team(team.id)).map(day => short_date(day.date))
     if not dates.is_empty() {
       <p class="alert warning">"Nobody in {team.name} is recorded on {dates.join(", ")}."</p>
     }

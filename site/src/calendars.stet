@@ -2,10 +2,20 @@
 import time { Date }
 import ../../share/team { TeamId }
 import ../../src/days { TrialDay }
+import ../../src/trials { Summary }
 
-// One team's days or, with no team, the reader's own.
-pub fn calendar_of(planned: [TrialDay], team: TeamId?) -> List<TrialDay> {
-  planned.filter(day => if team is none { day.is_mine } else { day.team.id == team })
+// A handler's own days are, on each date, those of the team that they're in or cover for then.
+pub type Calendar = own_days | team(TeamId)
+
+pub fn Calendar.team_id(self) -> TeamId? {
+  if self is :team(team) { team } else { none }
+}
+
+pub fn days_in(planned: [TrialDay], calendar: Calendar) -> List<TrialDay> {
+  match calendar {
+    :own_days => planned.filter(day => day.is_mine)
+    :team(team) => planned.filter(day => day.team.id == team)
+  }
 }
 
 // In order, and each once however many teams work it.
@@ -14,4 +24,8 @@ pub fn dates_of(planned: [TrialDay]) -> List<Date> { Set.of(planned.map(day => d
 // The rolls that are due and have no ticks. A team that has nobody in it has no roll to take.
 pub fn untaken_rolls(planned: [TrialDay], today: Date) -> List<TrialDay> {
   planned.filter(day => day.date <= today and day.has_members and day.worker_count == 0)
+}
+
+pub fn may_record(trial: Summary, date: Date) -> Bool {
+  trial.may_edit and trial.stage is :running and date <= trial.today
 }

@@ -1,13 +1,13 @@
 // The trial's calendars, one at a time.
 import icons { Icon }
 import locale
-import time { Date }
 import ../../share/pattern { Pattern }
 import ../../share/team { TeamId }
 import ../../src/days { TrialDay }
 import ../../src/trials { Summary }
-import ./calendars { calendar_of }
+import ./calendars { Calendar, days_in, may_record }
 import ./dates { short_date }
+import ./links { roll_link }
 import ./parts { PatternTag }
 import ./plan_dialog { PlanDialog }
 import ./trial_layout { TrialLayout }
@@ -15,14 +15,14 @@ import ./trial_layout { TrialLayout }
 view DaysScreen(id: Text, edit team: TeamId? = none) at "/trials/{id}/days" in TrialLayout {
   live trial = await Server.trials.one(id)
   live all_days = await Server.days.list(id)
-  live shown = shown_team(@trial, @team)
-  live planned = calendar_of(@all_days, @shown)
+  live calendar = calendar_to_show(@trial, @team)
+  live planned = days_in(@all_days, @calendar)
   var is_planning = false
 
   if @trial.teams.size > 1 {
     <label class="chooser">
       "Calendar"
-      <select value={@shown} on.change={@team = value}>
+      <select value={@calendar.team_id()} on.change={@team = value}>
         if @trial.part is :handler { <option value="">"My days"</option> }
         for choice in @trial.teams { <option value={choice.id}>{choice.name}</option> }
       </select>
@@ -47,26 +47,31 @@ view DaysScreen(id: Text, edit team: TeamId? = none) at "/trials/{id}/days" in T
   if @planned.is_empty() {
     <p class="empty">"No days have been planned yet."</p>
   } else {
-    <Calendar trial={@trial} team={@shown} planned={@planned}/>
+    <Weeks trial={@trial} calendar={@calendar} planned={@planned}/>
     if @trial.part is :handler and @trial.stage is :running {
       <p class="muted">"Is a day that you worked missing its tick? Open it to report that."</p>
     }
   }
   if @is_planning {
     next_free = @planned.last()?.date.plus_days(1) else @trial.today
-    <PlanDialog trial={@trial} team={@shown} next_free={next_free} on.close={@is_planning = false}/>
+    <PlanDialog
+      trial={@trial}
+      suggested={@calendar.team_id()}
+      next_free={next_free}
+      on.close={@is_planning = false}
+    />
   }
 }
 
-// A handler's calendar opens on their own days, which is none, and a supervisor's on the first
-// team.
-fn shown_team(trial: Summary, chosen: TeamId?) -> TeamId? {
-  if trial.teams.any(team => team.id == chosen) { return chosen }
-  if trial.part is :handler { none } else { trial.teams.first()?.id }
+// Unless one of the trial's teams is chosen, a handler gets their own days, and a supervisor the
+// first team's.
+fn calendar_to_show(trial: Summary, chosen: TeamId?) -> Calendar {
+  if trial.teams.first_where(it => it.id == chosen) is some(team) { return :team(team.id) }
+  if trial.part is :handler { :own_days } else { :team(trial.teams[0].id) }
 }
 
 // Weeks that have no trial days are left out.
-view Calendar(trial: Summary, team: TeamId?, planned: [TrialDay]) {
+view Weeks(trial: Summary, calendar: Calendar, planned: [TrialDay]) {
   live mondays = Set.of(planned.map(day => day.date.monday())).keys()
   live dates = @mondays.flat_map(monday => monday.through(monday.plus_days(6) else monday))
 
@@ -76,7 +81,7 @@ view Calendar(trial: Summary, team: TeamId?, planned: [TrialDay]) {
     }
     for date in @dates key date {
       if planned.first_where(it => it.date == date) is some(day) {
-        <DayTile trial={trial} team={team} day={day}/>
+        <DayTile trial={trial} calendar={calendar} day={day}/>
       } else {
         <span class="tile">{short_date(date)}</span>
       }
@@ -84,17 +89,17 @@ view Calendar(trial: Summary, team: TeamId?, planned: [TrialDay]) {
   </div>
 }
 
-view DayTile(trial: Summary, team: TeamId?, day: TrialDay) {
-  <DayLink
-    id={trial.id}
-    date={day.date}
-    team={team}
+view DayTile(trial: Summary, calendar: Calendar, day: TrialDay) {
+  <a
+    href={roll_link(trial.id, day.date, calendar)}
     class="tile pattern-{day.pattern.name}"
     aria-current={if day.date == trial.today { "date" }}
   >
     <b>{short_date(day.date)}</b>
     <PatternTag pattern={day.pattern}/>
-    if team is none and trial.teams.size > 1 { <small class="team">{day.team.name}</small> }
+    if calendar is :own_days and trial.teams.size > 1 {
+      <small class="team">{day.team.name}</small>
+    }
     if day.i_worked {
       <span class="mark mine">
         <Icon name={icons.circle_check}/><span class="word">"You worked"</span>
@@ -107,25 +112,5 @@ view DayTile(trial: Summary, team: TeamId?, day: TrialDay) {
     } else if day.has_members and may_record(trial, day.date) {
       <span class="mark due"><Icon name={icons.pencil}/><span class="word">"To record"</span></span>
     }
-  </DayLink>
-}
-
-// A link to a team's roll or, with no team, to the reader's own.
-pub view DayLink(id: Str, date: Date, team: TeamId?, children: view(), ...a) {
-  <a
-    href={
-      if team is some(chosen) {
-        "/trials/{id}/days/{date}?team={chosen}"
-      } else {
-        "/trials/{id}/days/{date}"
-      }
-    }
-    ...
-  >
-    children()
   </a>
-}
-
-pub fn may_record(trial: Summary, date: Date) -> Bool {
-  trial.may_edit and trial.stage is :running and date <= trial.today
 }

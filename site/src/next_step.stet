@@ -11,7 +11,7 @@ import ../../src/trials { Summary }
 import ./calendars { untaken_rolls }
 import ./comparison_view { verdict_text }
 import ./dates { day_name }
-import ./days_screen { DayLink }
+import ./links { roll_link }
 import ./note_dialog { NoteDialog }
 import ./result_view { BallotResult }
 
@@ -92,9 +92,9 @@ view TakeRolls(trial: Summary, date: Date, teams: [Team]) {
     detail="Nobody in {teams.map(team => team.name).join(" or ")} is recorded for that day yet."
   >
     for team in teams {
-      <DayLink id={trial.id} date={date} team={team.id} class="button primary names-team">
+      <a class="button primary names-team" href={roll_link(trial.id, date, :team(team.id))}>
         if trial.teams.size > 1 { "Take the roll for {team.name}" } else { "Take the roll" }
-      </DayLink>
+      </a>
     }
   </Sign>
 }

@@ -7,7 +7,7 @@ import ../../src/days
 import ../../src/reports
 import ../../src/trials
 import ./ballot_tag { BallotTag }
-import ./calendars { calendar_of, dates_of }
+import ./calendars { dates_of, days_in }
 import ./disabled_voters { DisabledVoters }
 import ./next_step { NextStep }
 import ./parts { Bar, PatternTag }
@@ -20,7 +20,7 @@ view OverviewScreen(id: Text) at "/trials/{id}" in TrialLayout {
   live planned = await Server.days.list(id)
   live paper = await Server.ballot.paper(id)
   live dates =
-    dates_of(if @trial.part is :handler { calendar_of(@planned, none) } else { @planned })
+    dates_of(if @trial.part is :handler { days_in(@planned, :own_days) } else { @planned })
   live days_so_far = @dates.count(date => date <= @trial.today)
 
   <NextStep trial={@trial} planned={@planned} paper={@paper}/>

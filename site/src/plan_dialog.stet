@@ -8,7 +8,7 @@ import ../../src/trials { Summary }
 import ./layout { Field }
 import ./team_field { TeamField }
 
-pub view PlanDialog(trial: Summary, team: TeamId?, next_free: Date, on.close) {
+pub view PlanDialog(trial: Summary, suggested: TeamId?, next_free: Date, on.close) {
   // A field follows its default until it's typed in, and someone else's plan moves `next_free`.
   var first = next_free
 
@@ -21,7 +21,7 @@ pub view PlanDialog(trial: Summary, team: TeamId?, next_free: Date, on.close) {
       }
     >
       <h2>"Plan a stretch of days"</h2>
-      <TeamField teams={trial.teams} suggested={team} blank_means="All teams"/>
+      <TeamField teams={trial.teams} suggested={suggested} blank_means="All teams"/>
       <Field label="First day" name="first" type="date" value={@first} required/>
       <Field
         label="Last day"

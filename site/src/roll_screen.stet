@@ -10,10 +10,10 @@ import ../../src/days
 import ../../src/namesakes
 import ../../src/reports
 import ../../src/trials
-import ./calendars { calendar_of }
+import ./calendars { Calendar, days_in, may_record }
 import ./cover_dialog { CoverDialog }
 import ./dates { day_name }
-import ./days_screen { DayLink, may_record }
+import ./links { calendar_link, roll_link }
 import ./parts { PatternTag, PersonName, with_address }
 import ./report_views { ReportDay }
 import ./trial_layout { TrialLayout }
@@ -28,13 +28,13 @@ view RollScreen(
   live all_days = await Server.days.list(id)
   live reported = await Server.reports.list(id)
   live addresses = await Server.namesakes.addresses(id)
-  live calendar: TeamId? = if team is none and @trial.part is :handler {
-    none
+  live calendar: Calendar = if team is none and @trial.part is :handler {
+    :own_days
   } else {
-    @roll.team.id
+    :team(@roll.team.id)
   }
 
-  live planned = calendar_of(@all_days, @calendar)
+  live planned = days_in(@all_days, @calendar)
   live am_missing = @roll.lines.any(line => line.is_me and not line.has_worked)
   live workers = by_name(@roll).filter(line => line.has_worked)
   live may_cover = may_record(@trial, date) and @trial.teams.size > 1
@@ -101,33 +101,16 @@ view RollScreen(
       </p>
     </div>
     <div class="row end">
-      <a
-        class="button"
-        href={
-          if @calendar is some(shown) {
-            "/trials/{id}/days?team={shown}"
-          } else {
-            "/trials/{id}/days"
-          }
-        }
-      >
-        "All days"
-      </a>
+      <a class="button" href={calendar_link(id, @calendar)}>"All days"</a>
       if @planned.last_where(day => day.date < date) is some(day) {
-        <DayLink
-          id={id}
-          date={day.date}
-          team={@calendar}
-          class="button icon"
-          aria-label="Previous day"
-        >
+        <a class="button icon" href={roll_link(id, day.date, @calendar)} aria-label="Previous day">
           <Icon name={icons.chevron_left}/>
-        </DayLink>
+        </a>
       }
       if @planned.first_where(day => day.date > date) is some(day) {
-        <DayLink id={id} date={day.date} team={@calendar} class="button icon" aria-label="Next day">
+        <a class="button icon" href={roll_link(id, day.date, @calendar)} aria-label="Next day">
           <Icon name={icons.chevron_right}/>
-        </DayLink>
+        </a>
       }
     </div>
   </div>
@@ -136,7 +119,7 @@ view RollScreen(
       for other in @roll.teams {
         <a
           class="button names-team"
-          href="/trials/{id}/days/{date}?team={other.id}"
+          href={roll_link(id, date, :team(other.id))}
           aria-current={if other.id == @roll.team.id { "page" }}
         >
           {other.name}
