@@ -247,7 +247,7 @@ fn open_roll(db: State, tx: Tx, id: Text, date: Date, team: TeamId) -> (Trial, D
   trial.check_running()
   trial.check_has_begun(date, tx.now)
   day = db.day(id, date)
-  _ = day.checked_pattern(team)
+  day.check_planned_for(team)
   (trial, day)
 }
 

@@ -73,7 +73,7 @@ export mutation add(
 ) {
   var trial = access.supervised(db, tx, id)
   trial.check_unlocked()
-  _ = trial.team_name(team)
+  trial.check_has_team(team)
   spec earlier = trial.crew
   for handler_id in handler_ids {
     invariant every member_id, placement in earlier { trial.crew.get(member_id) == placement }
@@ -126,7 +126,7 @@ export mutation move_to(
 
   trial = access.supervised(db, tx, id)
   trial.check_unlocked()
-  _ = trial.team_name(team)
+  trial.check_has_team(team)
   next = Trial { ..trial, crew: moved_crew(trial.crew, handler_ids, team, from) }
   check_fixed_days(db, tx, id, trial, next, handler_ids)
   db.trials.put(id, next)

@@ -66,8 +66,7 @@ export mutation plan(
   trial = access.supervised(db, tx, id)
   trial.check_unlocked()
   dates = stretch(first, last)
-  if team is some(chosen) { _ = trial.team_name(chosen) }
-  teams = trial.teams.keys().filter(it => team is none or it == team)
+  teams = chosen_or_all_teams(trial, team)
   if pattern is none
       and dates.first_where(it => reports.has_unanswered_on(db, id, trial, it, teams))
         is some(date) {
@@ -75,6 +74,12 @@ export mutation plan(
   }
 
   replan(edit db.days, id, trial, teams, dates, pattern)
+}
+
+fn chosen_or_all_teams(trial: Trial, chosen: TeamId?) -> List<TeamId> {
+  team = chosen else return trial.teams.keys()
+  trial.check_has_team(team)
+  [team]
 }
 
 pub fn replan(

@@ -87,7 +87,7 @@ export mutation save(
   saved = own_note(db, user, id, date)
   if saved is none {
     day = db.day(id, date)
-    _ = day.checked_pattern(day.team_of(trial, tx.user_id, date))
+    day.check_planned_for(day.team_of(trial, tx.user_id, date))
     trial.check_has_begun(date, tx.now)
   }
 

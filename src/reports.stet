@@ -153,7 +153,7 @@ export mutation send(edit db: State, edit tx: Tx, id: Text, date: Date) {
   trial.check_running()
   trial.check_has_begun(date, tx.now)
   reported = db.day(id, date)
-  _ = reported.checked_pattern(reported.team_of(trial, tx.user_id, date))
+  reported.check_planned_for(reported.team_of(trial, tx.user_id, date))
   if reported.workers.has(tx.user_id) { fail calls.invalid("That day is already on your record.") }
 
   // Otherwise one person could hold up the ballot for ever.

@@ -32,8 +32,14 @@ pub data Trial {
   disabled_voters: List<Text> = [],
 }
 
+const no_such_team = "There's no such team. It may have been removed."
+
+pub fn Trial.check_has_team(self, team: TeamId) {
+  if not @teams.has(team) { fail calls.not_found(no_such_team) }
+}
+
 pub fn Trial.team_name(self, team: TeamId) -> Name {
-  @teams.get(team) else fail calls.not_found("There's no such team. It may have been removed.")
+  @teams.get(team) else fail calls.not_found(no_such_team)
 }
 
 // In the order that they were added.
@@ -73,8 +79,14 @@ pub fn Day.team_given(self, handler_id: Str, own_team: TeamId) -> TeamId {
 // It's none if this isn't one of that team's days.
 pub fn Day.pattern_for(self, team: TeamId?) -> Pattern? { @patterns.get(try team) }
 
+const not_their_day = "That isn't a trial day for this team."
+
+pub fn Day.check_planned_for(self, team: TeamId?) {
+  if @pattern_for(team) is none { fail calls.not_found(not_their_day) }
+}
+
 pub fn Day.checked_pattern(self, team: TeamId?) -> Pattern {
-  @pattern_for(team) else fail calls.not_found("That isn't a trial day for this team.")
+  @pattern_for(team) else fail calls.not_found(not_their_day)
 }
 
 // Whether everyone who is recorded on this day would have the same pattern on `next`.
