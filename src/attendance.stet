@@ -31,7 +31,7 @@ export query roll(user: User, db: State, id: Text, date: Date, team: TeamId? = n
     name: account.name_of(db, handler_id),
     is_me: handler_id == user.id,
     has_worked: day.workers.has(handler_id),
-    is_covering: trial.team_of(handler_id, date) != shown,
+    is_covering: trial.own_team_of(handler_id, date) != shown,
   })
 
   Roll {
@@ -162,10 +162,7 @@ export mutation clear(edit db: State, edit tx: Tx, id: Text, date: Date, team: T
 
   (trial, saved) = open_roll(db, tx, id, date, team)
   var workers = saved.workers, covers = saved.covers
-  workers.retain(handler_id => {
-    (saved.covers.get(handler_id) else trial.team_of(handler_id, date)) != team
-  })
-
+  workers.retain(handler_id => saved.team_of(trial, handler_id, date) != team)
   covers.retain((_, covered) => covered != team)
   db.days.put((id, date), Day { ..saved, workers, covers })
 }
@@ -227,7 +224,7 @@ export mutation add_cover(
     )
   }
 
-  if trial.team_of(handler_id, date) == team {
+  if trial.own_team_of(handler_id, date) == team {
     fail calls.invalid("{team_name} is {name}'s own team on {date}, so they can't cover for it.")
   }
 

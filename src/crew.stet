@@ -136,11 +136,11 @@ export mutation move_to(
 spec fn is_moved(was: Trial, now: Trial, handler_ids: [Text], team: TeamId, from: Date?) -> Bool {
   every anyone: Text {
     every date: Date {
-      now.team_of(anyone, date)
+      now.own_team_of(anyone, date)
         == if handler_ids.has(anyone) and is_from(date, from) {
           some(team)
         } else {
-          was.team_of(anyone, date)
+          was.own_team_of(anyone, date)
         }
     }
   }
@@ -228,6 +228,6 @@ spec fn keeps_if_fixed(
   if db.days.row((id, date)) is some(day) and day.workers.has(handler_id) {
     day.team_of(next, handler_id, date) == day.team_of(trial, handler_id, date)
   } else if reports.awaits_answer(db, id, trial, date, handler_id) {
-    next.team_of(handler_id, date) == trial.team_of(handler_id, date)
+    next.own_team_of(handler_id, date) == trial.own_team_of(handler_id, date)
   }
 }

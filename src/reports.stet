@@ -23,7 +23,7 @@ pub data MissingDay {
 fn is_still_missing(days: Days, trial: Trial, key: (Text, Date, Text)) -> Bool {
   (id, date, handler_id) = key
   days.get((id, date)) is some(day)
-    and day.pattern_for(trial.team_of(handler_id, date)) is not none
+    and day.pattern_for(trial.own_team_of(handler_id, date)) is not none
     and not day.workers.has(handler_id)
 }
 
@@ -39,7 +39,7 @@ pub fn are_all_answered(db: State, id: Text, trial: Trial) -> Bool {
 pub fn has_unanswered_on(db: State, id: Text, trial: Trial, date: Date, teams: [TeamId]) -> Bool {
   claim result == any handler_id: Text {
     awaits_answer(db, id, trial, date, handler_id)
-      and trial.team_of(handler_id, date) is some(team)
+      and trial.own_team_of(handler_id, date) is some(team)
       and teams.has(team)
   }
 
@@ -60,14 +60,14 @@ pub fn senders_keep_their_teams(db: State, id: Text, trial: Trial, next: Trial) 
   claim result == every date: Date {
     every handler_id: Text {
       if awaits_answer(db, id, trial, date, handler_id) {
-        next.team_of(handler_id, date) == trial.team_of(handler_id, date)
+        next.own_team_of(handler_id, date) == trial.own_team_of(handler_id, date)
       }
     }
   }
 
   sent = db.reports.all().under(id).to_list()
   sent.all(((key, _)) => {
-    next.team_of(key.2, key.1) == trial.team_of(key.2, key.1) or not is_unanswered(db, trial, key)
+    next.own_team_of(key.2, key.1) == trial.own_team_of(key.2, key.1) or not is_unanswered(db, trial, key)
   })
 }
 
@@ -90,7 +90,7 @@ export query list(user: User, db: State, id: Text) -> List<MissingDay> {
   visit = access.visit(db, user, id)
   missing = still_missing(visible_to(db, visit), db.days, visit.trial)
   missing.map((((_, date, handler_id), report)) => {
-    team = visit.trial.team_of(handler_id, date) else panic("only the crew can be missing a day")
+    team = visit.trial.own_team_of(handler_id, date) else panic("only the crew can be missing a day")
     MissingDay {
       date,
       team: Team {
@@ -138,7 +138,7 @@ export mutation send(edit db: State, edit tx: Tx, id: Text, date: Date) {
       and saved.stage is :running
       and date <= saved.today(tx.now)
       and (old db).days.row((id, date)) is some(day)
-      and day.pattern_for(saved.team_of(tx.user_id, date)) is not none
+      and day.pattern_for(saved.own_team_of(tx.user_id, date)) is not none
       and not day.workers.has(tx.user_id)
       and (old db).reports.row((id, date, tx.user_id)) is none)
 

@@ -47,8 +47,8 @@ pub fn Trial.team_list(self) -> List<Team> {
   @teams.map((id, name) => Team { id, name }).sorted_by(team => team.id)
 }
 
-// The handler's own team, whatever they cover. It's none for someone who isn't on the crew.
-pub fn Trial.team_of(self, handler_id: Str, date: Date) -> TeamId? {
+// The team that the handler's moves give, whatever they cover. It's none if they aren't on the crew.
+pub fn Trial.own_team_of(self, handler_id: Str, date: Date) -> TeamId? {
   @crew.get(handler_id)?.team_on(date)
 }
 
@@ -69,9 +69,10 @@ pub fn Day.team_of(self, trial: Trial, handler_id: Str, date: Date) -> TeamId? {
     (some(placement), none) => some(placement.team_on(date))
   }
 
-  @team_given(handler_id, try trial.team_of(handler_id, date))
+  @team_given(handler_id, try trial.own_team_of(handler_id, date))
 }
 
+// The same, for a caller that already has their own team.
 pub fn Day.team_given(self, handler_id: Str, own_team: TeamId) -> TeamId {
   @covers.get(handler_id) else own_team
 }
