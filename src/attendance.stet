@@ -56,13 +56,9 @@ export mutation record(
   team: TeamId = main_team,
 ) {
   claim succeeds
-    == ((old db).trials.row(id) is some(saved)
-      and access.may_run(saved, tx)
-      and saved.stage is :running
-      and date <= saved.today(tx.now)
-      and (old db).days.row((id, date)) is some(was)
-      and was.pattern_for(team) == pattern
-      and every named in handler_ids { was.team_of(saved, named, date) == team })
+    == (may_change_roll(old db, tx, id, date, team)
+      and pattern_of(old db, id, date, team) == pattern
+      and every named in handler_ids { is_on_roll(old db, id, date, team, named) })
 
   // The named handlers are ticked or unticked, and nobody else is.
   claim if succeeds {
@@ -122,39 +118,24 @@ export mutation record(
 
 // Unticks whoever is on this roll by now, so it doesn't matter what the supervisor was shown.
 export mutation clear(edit db: State, edit tx: Tx, id: Text, date: Date, team: TeamId) {
-  claim succeeds
-    == ((old db).trials.row(id) is some(saved)
-      and access.may_run(saved, tx)
-      and saved.stage is :running
-      and date <= saved.today(tx.now)
-      and (old db).days.row((id, date))?.pattern_for(team) is not none)
+  claim succeeds == may_change_roll(old db, tx, id, date, team)
+  claim if fails { identical(db, old db) }
 
-  // Nobody is left ticked on this roll, or covering for it.
+  // Whoever was on this roll is unticked, and nobody else's tick changes. So a cover that's ended
+  // doesn't turn into a tick on the handler's own roll.
   claim if succeeds {
     every anyone: Text {
-      cover_of(db, id, date, anyone) != team
-        and not (is_recorded(db, id, date, anyone) and is_on_roll(db, id, date, team, anyone))
+      is_recorded(db, id, date, anyone)
+        == (is_recorded(old db, id, date, anyone)
+          and not is_on_roll(old db, id, date, team, anyone))
     }
   }
 
-  // Nobody gets a tick, and those on other rolls keep theirs, and their covers.
-  claim every anyone: Text {
-    if is_recorded(db, id, date, anyone) { is_recorded(old db, id, date, anyone) }
-  }
-
-  claim every anyone: Text {
-    every other: TeamId {
-      if other != team and is_on_roll(old db, id, date, other, anyone) {
-        is_recorded(db, id, date, anyone) == is_recorded(old db, id, date, anyone)
-          and cover_of(db, id, date, anyone) == cover_of(old db, id, date, anyone)
-      }
-    }
-  }
-
-  // So a cover that's ended doesn't turn into a tick on the handler's own roll.
+  // The covers for this team end, and no other changes.
   claim if succeeds {
     every anyone: Text {
-      if is_on_roll(old db, id, date, team, anyone) { not is_recorded(db, id, date, anyone) }
+      covered = cover_of(old db, id, date, anyone)
+      cover_of(db, id, date, anyone) == if covered == team { none } else { covered }
     }
   }
 
@@ -178,11 +159,9 @@ export mutation add_cover(
   handler_id: Text,
 ) {
   claim succeeds
-    == ((old db).trials.row(id) is some(saved)
-      and access.may_run(saved, tx)
-      and saved.stage is :running
-      and date <= saved.today(tx.now)
-      and (old db).days.row((id, date))?.pattern_for(team) == pattern
+    == (may_change_roll(old db, tx, id, date, team)
+      and pattern_of(old db, id, date, team) == pattern
+      and (old db).trials.row(id) is some(saved)
       and saved.teams.has(team)
       and saved.crew.get(handler_id) is some(placement)
       and placement.team_on(date) != team
@@ -255,6 +234,19 @@ fn check_pattern(day: Day, team: TeamId, shown: Pattern) {
       "That day has been changed to the {planned.name} pattern. Check it, and try again."
     )
   }
+}
+
+// Whoever runs a trial that's under way may change the roll of a team's day that has begun.
+spec fn may_change_roll(db: State, tx: Tx, id: Text, date: Date, team: TeamId) -> Bool {
+  db.trials.row(id) is some(trial)
+    and access.may_run(trial, tx)
+    and trial.stage is :running
+    and date <= trial.today(tx.now)
+    and pattern_of(db, id, date, team) is not none
+}
+
+spec fn pattern_of(db: State, id: Text, date: Date, team: TeamId) -> Pattern? {
+  (try db.days.row((id, date))).patterns.get(team)
 }
 
 spec fn is_recorded(db: State, id: Text, date: Date, handler_id: Text) -> Bool {

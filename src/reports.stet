@@ -67,7 +67,8 @@ pub fn senders_keep_their_teams(db: State, id: Text, trial: Trial, next: Trial) 
 
   sent = db.reports.all().under(id).to_list()
   sent.all(((key, _)) => {
-    next.own_team_of(key.2, key.1) == trial.own_team_of(key.2, key.1) or not is_unanswered(db, trial, key)
+    next.own_team_of(key.2, key.1) == trial.own_team_of(key.2, key.1)
+      or not is_unanswered(db, trial, key)
   })
 }
 
@@ -90,7 +91,8 @@ export query list(user: User, db: State, id: Text) -> List<MissingDay> {
   visit = access.visit(db, user, id)
   missing = still_missing(visible_to(db, visit), db.days, visit.trial)
   missing.map((((_, date, handler_id), report)) => {
-    team = visit.trial.own_team_of(handler_id, date) else panic("only the crew can be missing a day")
+    team =
+      visit.trial.own_team_of(handler_id, date) else panic("only the crew can be missing a day")
     MissingDay {
       date,
       team: Team {

@@ -47,7 +47,8 @@ pub fn Trial.team_list(self) -> List<Team> {
   @teams.map((id, name) => Team { id, name }).sorted_by(team => team.id)
 }
 
-// The team that the handler's moves give, whatever they cover. It's none if they aren't on the crew.
+// The team that the handler's moves give, whatever they cover. It's none if they aren't on the
+// crew.
 pub fn Trial.own_team_of(self, handler_id: Str, date: Date) -> TeamId? {
   @crew.get(handler_id)?.team_on(date)
 }
