@@ -29,7 +29,6 @@ view RollScreen(
   live addresses = await Server.namesakes.addresses(id)
   live is_own_day = team is none and @trial.part is :handler
   live calendar: Calendar = if @is_own_day { :own_days } else { :team(@roll.team.id) }
-  live whole = whole_roll(id, () => @roll.team.id)
 
   <div class="row">
     <div class="stack heading">
@@ -41,13 +40,7 @@ view RollScreen(
     <OtherDays id={id} date={date} calendar={@calendar} all_days={@all_days}/>
   </div>
   if @trial.teams.size > 1 { <OtherTeams id={id} roll={@roll}/> }
-  <Attendance
-    trial={@trial}
-    roll={@roll}
-    reported={@reported}
-    addresses={@addresses}
-    whole={@whole}
-  />
+  <Attendance trial={@trial} roll={@roll} reported={@reported} addresses={@addresses}/>
 }
 
 view OtherDays(id: Str, date: Date, calendar: Calendar, all_days: [TrialDay]) {
@@ -83,13 +76,8 @@ view OtherTeams(id: Str, roll: Roll) {
 }
 
 // This stays when another team's roll comes, so it has to drop what was open for the last.
-view Attendance(
-  trial: Summary,
-  roll: Roll,
-  reported: [MissingDay],
-  addresses: Map<Text, Text>,
-  whole: whole_roll,
-) {
+view Attendance(trial: Summary, roll: Roll, reported: [MissingDay], addresses: Map<Text, Text>) {
+  live whole = whole_roll(trial.id, roll.team.id)
   live am_missing = roll.lines.any(line => line.is_me and not line.has_worked)
   live worker_count = roll.lines.count(line => line.has_worked)
   var is_adding_cover = false
@@ -124,8 +112,8 @@ view Attendance(
           id={trial.id}
           roll={roll}
           addresses={addresses}
-          on.tick_everyone={await whole.tick_everyone(roll)}
-          on.clear={await whole.clear(roll)}
+          on.tick_everyone={await @whole.tick_everyone(roll)}
+          on.clear={await @whole.clear(roll)}
         />
       } else {
         <Workers roll={roll} addresses={addresses}/>

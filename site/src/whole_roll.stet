@@ -4,8 +4,17 @@ import widgets/toasts
 import ../../share/team { TeamId }
 import ../../src/attendance { Roll }
 
-// `team_on_screen` is a function, since a handler that's waiting doesn't see a parameter change.
-pub helper whole_roll(id: Text, team_on_screen: fn() -> TeamId) {
+// `team` is the one whose roll is shown. Make this in a view that stays when that changes.
+pub helper whole_roll(id: Text, team: TeamId) {
+  // Code that's waiting sees a var change, but not a parameter.
+  var team_on_screen = team
+
+  task follow_team {
+    restart on team
+
+    @team_on_screen = team
+  }
+
   // This reads the roll afresh, since the one that's drawn may lack the latest ticks.
   pub fn tick_everyone(roll: Roll) {
     latest = await Server.attendance.roll(id, roll.date, roll.team.id)
@@ -39,7 +48,7 @@ pub helper whole_roll(id: Text, team_on_screen: fn() -> TeamId) {
   ) -> Bool {
     await race(
       () => {
-        await until team_on_screen() != roll.team.id
+        await until @team_on_screen != roll.team.id
         toasts.show("This page changed before you could answer “{title}”", kind: :warning)
         false
       },
