@@ -121,13 +121,14 @@ export mutation clear(edit db: State, edit tx: Tx, id: Text, date: Date, team: T
   claim succeeds == may_change_roll(old db, tx, id, date, team)
   claim if fails { identical(db, old db) }
 
-  // Whoever was on this roll is unticked, and nobody else's tick changes. So a cover that's ended
-  // doesn't turn into a tick on the handler's own roll.
+  // Whoever was on this roll or covering for it is unticked, and nobody else's tick changes. So a
+  // cover that's ended doesn't turn into a tick on the handler's own roll.
   claim if succeeds {
     every anyone: Text {
       is_recorded(db, id, date, anyone)
         == (is_recorded(old db, id, date, anyone)
-          and not is_on_roll(old db, id, date, team, anyone))
+          and not is_on_roll(old db, id, date, team, anyone)
+          and cover_of(old db, id, date, anyone) != team)
     }
   }
 
@@ -143,7 +144,12 @@ export mutation clear(edit db: State, edit tx: Tx, id: Text, date: Date, team: T
 
   (trial, saved) = open_roll(db, tx, id, date, team)
   var workers = saved.workers, covers = saved.covers
-  workers.retain(handler_id => saved.team_of(trial, handler_id, date) != team)
+
+  // Whoever covers is on the roll anyway, but the proofs can't assume that they're on the crew.
+  workers.retain(handler_id => {
+    saved.team_of(trial, handler_id, date) != team and saved.covers.get(handler_id) != team
+  })
+
   covers.retain((_, covered) => covered != team)
   db.days.put((id, date), Day { ..saved, workers, covers })
 }
