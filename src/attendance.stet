@@ -213,7 +213,7 @@ export mutation add_cover(
     fail calls.invalid("{team_name} is {name}'s own team on {date}, so they can't cover for it.")
   }
 
-  if reports.is_unanswered(db, trial, (id, date, handler_id)) {
+  if reports.is_unanswered(db, id, trial, date, handler_id) {
     fail calls.invalid("{name} has reported {date}. Answer that before you add them as cover.")
   }
 

@@ -39,7 +39,7 @@ export mutation open(
 
   trial = access.supervised(db, tx, id)
   trial.check_running()
-  if not reports.are_all_answered(db, id, trial) {
+  if reports.any_unanswered(db, id, trial, (_, _) => true) {
     fail calls.invalid(
       "A handler has reported a missing day. Answer that before you open the ballot."
     )

@@ -94,7 +94,7 @@ export mutation add(
 export mutation remove(edit db: State, edit tx: Tx, id: Text, handler_id: Text) {
   var trial = access.supervised(db, tx, id)
   trial.check_unlocked()
-  if reports.has_unanswered_from(db, id, trial, handler_id) {
+  if reports.any_unanswered(db, id, trial, (_, sender_id) => sender_id == handler_id) {
     fail calls.invalid(
       "They've reported a missing day. Answer that before you take them off the crew."
     )
@@ -205,7 +205,7 @@ fn check_fixed_days(db: State, tx: Tx, id: Text, trial: Trial, next: Trial, hand
         )
       }
 
-      if reports.is_unanswered(db, trial, (id, date, handler_id)) {
+      if reports.is_unanswered(db, id, trial, date, handler_id) {
         name = namesakes.name_for_supervisor(db, tx, trial, handler_id)
         fail calls.invalid(
           "{name} has reported {date}. Answer that before you change their team that day."

@@ -68,8 +68,7 @@ export mutation plan(
   dates = stretch(first, last)
   teams = chosen_or_all_teams(trial, team)
   if pattern is none
-      and dates.first_where(it => reports.has_unanswered_on(db, id, trial, it, teams))
-        is some(date) {
+      and dates.first_where(it => reports.holds_day(db, id, trial, it, teams)) is some(date) {
     fail calls.invalid("A handler has reported {date}. Answer that before you take the day out.")
   }
 

@@ -140,7 +140,7 @@ pub fn a_report_is_hidden(
     proof same_members_sorted(
       reports.visible_to(earlier, visit),
       reports.visible_to(db, visit),
-      (a, b) => a.0 < b.0,
+      (a, b) => a.precedes(b),
     )
   }
 

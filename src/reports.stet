@@ -19,24 +19,38 @@ pub data MissingDay {
   is_declined: Bool,
 }
 
-// A report is accepted by ticking the day, so it comes back if that tick is taken away.
-fn is_still_missing(days: Days, trial: Trial, key: (Text, Date, Text)) -> Bool {
-  (id, date, handler_id) = key
+// Whether this is one of the handler's own team's days, and they aren't recorded on it. A report is
+// accepted by ticking the day, so it comes back if that tick is taken away.
+fn record_lacks(days: Days, id: Text, trial: Trial, date: Date, handler_id: Text) -> Bool {
   days.get((id, date)) is some(day)
     and day.pattern_for(trial.own_team_of(handler_id, date)) is not none
     and not day.workers.has(handler_id)
 }
 
-pub fn are_all_answered(db: State, id: Text, trial: Trial) -> Bool {
-  claim result == every date: Date {
-    every handler_id: Text { not awaits_answer(db, id, trial, date, handler_id) }
-  }
+pub fn is_unanswered(db: State, id: Text, trial: Trial, date: Date, handler_id: Text) -> Bool {
+  claim result == awaits_answer(db, id, trial, date, handler_id)
 
-  sent = db.reports.all().under(id).to_list()
-  sent.all(((key, report)) => report is :declined or not is_still_missing(db.days, trial, key))
+  db.reports.get((id, date, handler_id)) is some(:sent)
+    and record_lacks(db.days, id, trial, date, handler_id)
 }
 
-pub fn has_unanswered_on(db: State, id: Text, trial: Trial, date: Date, teams: [TeamId]) -> Bool {
+// Whether the trial has an unanswered report whose date and sender pass this test.
+pub fn any_unanswered(db: State, id: Text, trial: Trial, matches: fn(Date, Text) -> Bool) -> Bool {
+  claim result == any date: Date {
+    any handler_id: Text {
+      matches(date, handler_id) and awaits_answer(db, id, trial, date, handler_id)
+    }
+  }
+
+  rows = db.reports.all().under(id).to_list()
+  rows.any((((_, date, handler_id), _)) => {
+    matches(date, handler_id) and is_unanswered(db, id, trial, date, handler_id)
+  })
+}
+
+// Whether a report keeps one of these teams' days from being taken out. This is asked for each date
+// of a stretch, so it goes through the crew, and not through all of the trial's reports.
+pub fn holds_day(db: State, id: Text, trial: Trial, date: Date, teams: [TeamId]) -> Bool {
   claim result == any handler_id: Text {
     awaits_answer(db, id, trial, date, handler_id)
       and trial.own_team_of(handler_id, date) is some(team)
@@ -44,41 +58,11 @@ pub fn has_unanswered_on(db: State, id: Text, trial: Trial, date: Date, teams: [
   }
 
   trial.crew.any((handler_id, placement) => {
-    teams.has(placement.team_on(date)) and is_unanswered(db, trial, (id, date, handler_id))
+    teams.has(placement.team_on(date)) and is_unanswered(db, id, trial, date, handler_id)
   })
 }
 
-pub fn has_unanswered_from(db: State, id: Text, trial: Trial, handler_id: Text) -> Bool {
-  claim result == any date: Date { awaits_answer(db, id, trial, date, handler_id) }
-
-  sent = db.reports.all().under(id).to_list()
-  sent.any(((key, _)) => key.2 == handler_id and is_unanswered(db, trial, key))
-}
-
-// Whether each unanswered report would be about the same team's day in `next`.
-pub fn senders_keep_their_teams(db: State, id: Text, trial: Trial, next: Trial) -> Bool {
-  claim result == every date: Date {
-    every handler_id: Text {
-      if awaits_answer(db, id, trial, date, handler_id) {
-        next.own_team_of(handler_id, date) == trial.own_team_of(handler_id, date)
-      }
-    }
-  }
-
-  sent = db.reports.all().under(id).to_list()
-  sent.all(((key, _)) => {
-    next.own_team_of(key.2, key.1) == trial.own_team_of(key.2, key.1)
-      or not is_unanswered(db, trial, key)
-  })
-}
-
-pub fn is_unanswered(db: State, trial: Trial, key: (Text, Date, Text)) -> Bool {
-  claim result == awaits_answer(db, key.0, trial, key.1, key.2)
-
-  db.reports.get(key) is some(:sent) and is_still_missing(db.days, trial, key)
-}
-
-// This doesn't call `is_still_missing`, so that a slip there can't change the rule too.
+// This doesn't call `record_lacks`, so that a slip there can't change the rule too.
 pub spec fn awaits_answer(db: State, id: Text, trial: Trial, date: Date, handler_id: Text) -> Bool {
   db.reports.row((id, date, handler_id)) is some(:sent)
     and trial.crew.get(handler_id) is some(placement)
@@ -89,48 +73,59 @@ pub spec fn awaits_answer(db: State, id: Text, trial: Trial, date: Date, handler
 
 export query list(user: User, db: State, id: Text) -> List<MissingDay> {
   visit = access.visit(db, user, id)
-  missing = still_missing(visible_to(db, visit), db.days, visit.trial)
-  missing.map((((_, date, handler_id), report)) => {
+  trial = visit.trial
+  missing =
+    visible_to(db, visit).filter(it => record_lacks(db.days, id, trial, it.date, it.handler_id))
+  missing.map(it => {
     team =
-      visit.trial.own_team_of(handler_id, date) else panic("only the crew can be missing a day")
+      trial.own_team_of(it.handler_id, it.date) else panic("only the crew can be missing a day")
     MissingDay {
-      date,
-      team: Team {
-        id: team,
-        name: visit.trial.teams.get(team) else panic("a team with members stays"),
-      },
-      pattern: db.days.get((id, date))?.pattern_for(team)
+      date: it.date,
+      team: Team { id: team, name: trial.teams.get(team) else panic("a team with members stays") },
+      pattern: db.days.get((id, it.date))?.pattern_for(team)
         else panic("a missing day is a trial day"),
-      handler_id,
-      name: account.name_of(db, handler_id),
-      is_declined: report is :declined,
+      handler_id: it.handler_id,
+      name: account.name_of(db, it.handler_id),
+      is_declined: it.report is :declined,
     }
   })
 }
 
-pub type ReportRow = ((Text, Date, Text), Report)
-
 // The reports that the visitor may see, in date order.
-pub fn visible_to(db: State, visit: Visit) -> List<ReportRow> {
-  claim every row in result {
-    row.0.0 == visit.id
-      and visit.may_see_reports_by(row.0.2)
-      and identical(db.reports.row(row.0), some(row.1))
+pub fn visible_to(db: State, visit: Visit) -> List<Filed> {
+  claim every filed in result {
+    visit.may_see_reports_by(filed.handler_id)
+      and db.reports.row((visit.id, filed.date, filed.handler_id)) == filed.report
   }
 
-  claim every key: (Text, Date, Text) {
-    if key.0 == visit.id and visit.may_see_reports_by(key.2) and db.reports.row(key) is not none {
-      any row in result { row.0 == key }
+  claim every filed: Filed {
+    if visit.may_see_reports_by(filed.handler_id)
+        and db.reports.row((visit.id, filed.date, filed.handler_id)) == filed.report {
+      result.has(filed)
     }
   }
 
-  claim result.strictly_sorted((a, b) => a.0 < b.0)
+  claim result.strictly_sorted((a, b) => a.precedes(b))
 
-  db.reports.all().under(visit.id).to_list().filter(((key, _)) => visit.may_see_reports_by(key.2))
+  filed_in(db, visit.id).filter(filed => visit.may_see_reports_by(filed.handler_id))
 }
 
-fn still_missing(rows: [ReportRow], days: Days, trial: Trial) -> List<ReportRow> {
-  rows.filter(((key, _)) => is_still_missing(days, trial, key))
+// One of a trial's reports, with the date and the sender that it's saved under.
+pub data Filed { date: Date, handler_id: Text, report: Report }
+
+pub spec fn Filed.precedes(self, other: Filed) -> Bool {
+  (@date, @handler_id) < (other.date, other.handler_id)
+}
+
+fn filed_in(db: State, id: Text) -> List<Filed> {
+  claim every filed: Filed {
+    result.has(filed) == (db.reports.row((id, filed.date, filed.handler_id)) == filed.report)
+  }
+
+  claim result.strictly_sorted((a, b) => a.precedes(b))
+
+  rows = db.reports.all().under(id).to_list()
+  rows.map((((_, date, handler_id), report)) => Filed { date, handler_id, report })
 }
 
 export mutation send(edit db: State, edit tx: Tx, id: Text, date: Date) {

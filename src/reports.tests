@@ -176,6 +176,6 @@ test "a report that lost its day or its sender under an earlier release holds no
   db.days.put(("t", march(1)), worked(:new, []))
   db.reports.put(("t", march(1), "bo"), :sent)
   db.reports.put(("t", february(28), "ann"), :sent)
-  expect not has_unanswered_on(db, "t", trial, march(1), [main_team])
-  expect not has_unanswered_from(db, "t", trial, "ann")
+  expect not holds_day(db, "t", trial, march(1), [main_team])
+  expect not any_unanswered(db, "t", trial, (_, _) => true)
 }

@@ -173,9 +173,10 @@ pub fn no_work_in_advance(before: State, after: State, tx: Tx) -> Bool {
 // A handler sends their own report, only a supervisor declines it, and the ballot waits for it.
 pub fn reports_are_heard(before: State, after: State, tx: Tx) -> Bool {
   by_right_people = after.reports.all_changes(before.reports, (key, old_report, new_report) => {
+    (id, _, sender_id) = key
     match new_report {
-      some(:sent) => old_report is none and key.2 == tx.user_id
-      some(:declined) => is_by_supervisor(before, tx, key.0)
+      some(:sent) => old_report is none and sender_id == tx.user_id
+      some(:declined) => is_by_supervisor(before, tx, id)
       none => false
     }
   })
@@ -183,7 +184,7 @@ pub fn reports_are_heard(before: State, after: State, tx: Tx) -> Bool {
   ballots_wait = after.trials.all_changes(before.trials, (id, old_trial, new_trial) => {
     previous = old_trial else return true
     is_opening = previous.stage is :running and new_trial?.stage is some(:voting(_))
-    not is_opening or reports.are_all_answered(before, id, previous)
+    not is_opening or not reports.any_unanswered(before, id, previous, (_, _) => true)
   })
 
   by_right_people and ballots_wait
@@ -197,21 +198,25 @@ pub fn unanswered_reports_stay(before: State, after: State) -> Bool {
     losing = teams_lost(old_day, new_day)
     if losing.is_empty() { return true }
     trial = before.trials.get(id) else return true
-    not reports.has_unanswered_on(before, id, trial, date, losing)
+    not reports.holds_day(before, id, trial, date, losing)
   })
 
   keeps_senders = after.trials.all_changes(before.trials, (id, old_trial, new_trial) => {
     previous = old_trial else return true
     next = new_trial else return false
-    next.crew == previous.crew or reports.senders_keep_their_teams(before, id, previous, next)
+    next.crew == previous.crew
+      or not reports.any_unanswered(before, id, previous, (date, sender_id) => {
+        next.own_team_of(sender_id, date) != previous.own_team_of(sender_id, date)
+      })
   })
 
   adds_no_cover = after.days.all_changes(before.days, (key, old_day, new_day) => {
+    (id, date) = key
     next = new_day else return true
     next.covers.all((handler_id, team) => {
       if old_day?.covers.get(handler_id) == team { return true }
-      trial = before.trials.get(key.0) else return true
-      not reports.is_unanswered(before, trial, (key.0, key.1, handler_id))
+      trial = before.trials.get(id) else return true
+      not reports.is_unanswered(before, id, trial, date, handler_id)
     })
   })
 
