@@ -11,7 +11,7 @@ import ../../src/trials { Summary }
 import ./calendars { dates_of, days_in, untaken_rolls }
 import ./dates { day_name, short_date }
 import ./layout { Field }
-import ./parts { name_list, with_address }
+import ./naming { handler_list }
 
 pub view BallotOpener(trial: Summary) {
   live handlers = Server.crew.list(trial.id)
@@ -23,25 +23,21 @@ pub view BallotOpener(trial: Summary) {
       and @planned is some(planned)
       and @addresses is some(addresses)
       and @accounts is some(accounts) {
-    voter_ids = handlers.filter(it => it.qualifies).map(it => it.id)
+    voters = handlers.filter(it => it.qualifies)
     <section class="stack">
       <h2 class="headline">"Check the record before you open the ballot"</h2>
       <LooseEnds trial={trial} planned={planned}/>
       <StillInReach handlers={handlers} addresses={addresses}/>
-      <LockedOut voter_ids={Set.of(voter_ids)} accounts={accounts} addresses={addresses}/>
+      <LockedOut voters={voters} accounts={accounts} addresses={addresses}/>
       <div class="pair">
-        <Names
-          title="Will get a ballot"
-          handlers={handlers.filter(it => it.qualifies)}
-          addresses={addresses}
-        />
+        <Names title="Will get a ballot" handlers={voters} addresses={addresses}/>
         <Names
           title="Will be left out"
           handlers={handlers.filter(it => not it.qualifies)}
           addresses={addresses}
         />
       </div>
-      <OpenForm trial={trial} voter_ids={voter_ids}/>
+      <OpenForm trial={trial} voter_ids={voters.map(it => it.id)}/>
     </section>
   }
 }
@@ -64,23 +60,22 @@ view LooseEnds(trial: Summary, planned: [TrialDay]) {
 // These handlers would get a ballot if it waited for the days that are planned, and they worked
 // them.
 view StillInReach(handlers: [Handler], addresses: Map<Text, Text>) {
-  names = handlers
-    .filter(it => it.outlook is some(:can_still_qualify))
-    .map(it => with_address(it.name, addresses.get(it.id)))
+  in_reach = handlers.filter(it => it.outlook is some(:can_still_qualify))
 
-  if not names.is_empty() {
-    <p class="alert warning in-reach">"Can still qualify: {name_list(names)}"</p>
+  if not in_reach.is_empty() {
+    <p class="alert warning in-reach">"Can still qualify: {handler_list(in_reach, addresses)}"</p>
   }
 }
 
 // These handlers get a ballot, but can't sign in to use it as things stand.
-view LockedOut(voter_ids: Set<Text>, accounts: [Person], addresses: Map<Text, Text>) {
-  voters = accounts.filter(it => voter_ids.has(it.id))
-  disabled = names_of(voters.filter(it => it.is_disabled), addresses)
-  invited = names_of(voters.filter(it => it.is_invited), addresses)
+view LockedOut(voters: [Handler], accounts: [Person], addresses: Map<Text, Text>) {
+  disabled = among(voters, accounts.filter(it => it.is_disabled))
+  invited = among(voters, accounts.filter(it => it.is_invited))
 
   if not disabled.is_empty() {
-    <p class="alert warning locked-out">"Qualified, but disabled: {name_list(disabled)}"</p>
+    <p class="alert warning locked-out">
+      "Qualified, but disabled: {handler_list(disabled, addresses)}"
+    </p>
   }
   if not invited.is_empty() {
     <p class="alert warning locked-out">
@@ -89,22 +84,21 @@ view LockedOut(voter_ids: Set<Text>, accounts: [Person], addresses: Map<Text, Te
       } else {
         "Qualified, but haven't accepted their invitations: "
       }
-      {name_list(invited)}
+      {handler_list(invited, addresses)}
     </p>
   }
 }
 
-fn names_of(accounts: [Person], addresses: Map<Text, Text>) -> List<Text> {
-  accounts.map(it => with_address(it.name, addresses.get(it.id)))
+fn among(handlers: [Handler], accounts: [Person]) -> List<Handler> {
+  ids = Set.of(accounts.map(it => it.id))
+  handlers.filter(it => ids.has(it.id))
 }
 
 view Names(title: Str, handlers: [Handler], addresses: Map<Text, Text>) {
-  names = handlers.map(it => with_address(it.name, addresses.get(it.id)))
-
   <div class="card stack">
     <h3>"{title}: {handlers.size}"</h3>
     <p class="names muted">
-      if handlers.is_empty() { "Nobody" } else { {name_list(names)} }
+      if handlers.is_empty() { "Nobody" } else { {handler_list(handlers, addresses)} }
     </p>
   </div>
 }

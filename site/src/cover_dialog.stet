@@ -1,16 +1,15 @@
 // The dialog in which a supervisor adds a handler from another team to a roll.
-import text_search
 import widgets/combobox { Option, SearchableSelect }
 import widgets/dialog
 import ../../src/attendance { Roll }
 import ../../src/crew { Handler }
 import ./dates { day_name }
-import ./parts { with_address }
+import ./naming { handler_options, matching }
 
 pub view CoverDialog(id: Str, roll: Roll, addresses: Map<Text, Text>, on.close) {
   live handlers = Server.crew.list(id)
   var search = ""
-  live options = @handlers.map(everyone => candidates(everyone, roll, addresses, @search))
+  live options = @handlers.map(everyone => matching(candidates(everyone, roll, addresses), @search))
 
   <dialog.Dialog aria-label="Cover a shift" on.close={on.close()}>
     // allow(unchecked-edit): The field starts empty, and the server checks the roll's pattern.
@@ -47,16 +46,7 @@ pub view CoverDialog(id: Str, roll: Roll, addresses: Map<Text, Text>, on.close) 
   </dialog.Dialog>
 }
 
-fn candidates(
-  handlers: [Handler],
-  roll: Roll,
-  addresses: Map<Text, Text>,
-  search: Str,
-) -> List<Option> {
+fn candidates(handlers: [Handler], roll: Roll, addresses: Map<Text, Text>) -> List<Option> {
   on_roll = Set.of(roll.lines.map(line => line.id))
-  handlers
-    .filter(it => not on_roll.has(it.id))
-    .map(it => Option { value: it.id, label: with_address(it.name, addresses.get(it.id)) })
-    .filter(option => text_search.contains(option.label, search))
-    .sorted_by(option => text_search.fold(option.label))
+  handler_options(handlers.filter(it => not on_roll.has(it.id)), addresses)
 }

@@ -1,17 +1,17 @@
 // The dialog in which a supervisor puts handlers on a crew.
-import text_search
 import widgets/combobox { MultiSelect, Option }
 import widgets/dialog
 import ../../src/crew { Handler }
 import ../../src/people { Person }
 import ../../src/trials { Summary }
+import ./naming { matching, with_address }
 import ./team_field { TeamField }
 
 pub view CrewPicker(trial: Summary, handlers: [Handler], on.close) {
   live everyone = Server.people.list()
   var search = ""
   var chosen: List<Option> = []
-  live options = @everyone.map(accounts => candidates(accounts, handlers, @search))
+  live options = @everyone.map(accounts => matching(candidates(accounts, handlers), @search))
 
   <dialog.Dialog aria-label="Add to the crew" on.close={on.close()}>
     // allow(unchecked-edit): The team is only for handlers who are being added.
@@ -44,11 +44,9 @@ pub view CrewPicker(trial: Summary, handlers: [Handler], on.close) {
 }
 
 // Anyone can join under any name, so each is shown with the address that they've confirmed.
-fn candidates(accounts: [Person], handlers: [Handler], search: Str) -> List<Option> {
+fn candidates(accounts: [Person], handlers: [Handler]) -> List<Option> {
   accounts
     .filter(person => person.role is :handler and not person.is_disabled)
     .filter(person => not handlers.any(handler => handler.id == person.id))
-    .map(person => Option { value: person.id, label: "{person.name} ({person.email})" })
-    .filter(option => text_search.contains(option.label, search))
-    .sorted_by(option => text_search.fold(option.label))
+    .map(person => Option { value: person.id, label: with_address(person.name, person.email) })
 }

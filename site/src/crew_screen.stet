@@ -7,7 +7,8 @@ import ../../src/trials { Summary }
 import ./crew_picker { CrewPicker }
 import ./dates { short_date }
 import ./move_dialog { MoveDialog }
-import ./parts { DayMeter, PersonName, shortfall, with_address }
+import ./naming { with_address }
+import ./parts { DayMeter, PersonName, shortfall }
 import ./trial_layout { TrialLayout }
 
 view CrewScreen(id: Text) at "/trials/{id}/crew" in TrialLayout {

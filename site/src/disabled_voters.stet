@@ -1,7 +1,7 @@
 // The voters who couldn't sign in when the ballot opened. Draw this beside any ballot or result.
 import ../../src/namesakes
 import ../../src/trials { Summary }
-import ./parts { name_list, with_address }
+import ./naming { name_list, with_address }
 
 pub view DisabledVoters(trial: Summary) {
   if not trial.disabled_voters.is_empty() { <Notice trial={trial}/> }

@@ -1,12 +1,11 @@
 // The dialog in which a supervisor moves handlers to a team.
-import text_search
 import time { Date }
 import widgets/combobox { MultiSelect, Option }
 import widgets/dialog
 import ../../src/crew { Handler }
 import ../../src/trials { Summary }
 import ./layout { Field }
-import ./parts { with_address }
+import ./naming { handler_options, matching }
 import ./team_field { TeamField }
 
 pub view MoveDialog(trial: Summary, handlers: [Handler], addresses: Map<Text, Text>, on.close) {
@@ -14,10 +13,7 @@ pub view MoveDialog(trial: Summary, handlers: [Handler], addresses: Map<Text, Te
   var chosen: List<Option> = []
   var is_from_start = false
   var first_day: Date? = trial.today
-  live options = handlers
-    .map(it => Option { value: it.id, label: with_address(it.name, addresses.get(it.id)) })
-    .filter(option => text_search.contains(option.label, @search))
-    .sorted_by(option => text_search.fold(option.label))
+  live options = matching(handler_options(handlers, addresses), @search)
 
   <dialog.Dialog aria-label="Move to a team" on.close={on.close()}>
     // allow(unchecked-edit): The date is only a suggestion.

@@ -1,6 +1,5 @@
 // Small views that several screens use.
 import avatar { Avatar }
-import text_search
 import ../../share/pattern { Counts, Pattern, winner }
 import ../../src/trial { Stage }
 
@@ -16,15 +15,6 @@ pub view StageBadge(stage: Stage) {
     :decided(_) => <span class="badge">"Decided"</span>
     :called_off => <span class="badge danger">"Called off"</span>
   }
-}
-
-// A handler comes with an address if a workmate has the same name (src/namesakes.stet).
-pub fn with_address(name: Str, address: Text?) -> Text {
-  if address is some(email) { "{name} ({email})" } else { name }
-}
-
-pub fn name_list(names: [Text]) -> Text {
-  names.sorted_by(name => text_search.fold(name)).join(", ")
 }
 
 // `children` are any badges that follow the name.

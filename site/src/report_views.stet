@@ -5,7 +5,7 @@ import ../../src/namesakes
 import ../../src/reports { MissingDay }
 import ../../src/trials { Summary }
 import ./dates { day_name }
-import ./parts { with_address }
+import ./naming { with_address }
 
 // For a handler who isn't recorded on `date`. `reported` are their own reports.
 pub view ReportDay(trial: Summary, date: Date, reported: [MissingDay]) {

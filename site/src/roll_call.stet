@@ -1,7 +1,8 @@
 // The names on a roll: to tick, for a supervisor who may, or else to read.
 import text_search
 import ../../src/attendance { Roll, RollLine }
-import ./parts { PersonName, with_address }
+import ./naming { with_address }
+import ./parts { PersonName }
 
 // The id keeps namesakes from changing places when the crew's order does.
 fn by_name(roll: Roll) -> List<RollLine> {

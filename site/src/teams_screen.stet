@@ -9,7 +9,7 @@ import ../../src/namesakes
 import ../../src/teams
 import ../../src/trials { Summary }
 import ./layout { Field }
-import ./parts { name_list, with_address }
+import ./naming { handler_list }
 import ./trial_layout { TrialLayout }
 
 view TeamsScreen(id: Text) at "/trials/{id}/teams" in TrialLayout {
@@ -29,18 +29,14 @@ view TeamsScreen(id: Text) at "/trials/{id}/teams" in TrialLayout {
     <ul class="list">
       for team in @trial.teams {
         members = @handlers.filter(handler => handler.team == team.name)
-        <TeamRow
-          trial={@trial}
-          team={team}
-          names={members.map(it => with_address(it.name, @addresses.get(it.id)))}
-        />
+        <TeamRow trial={@trial} team={team} members={members} addresses={@addresses}/>
       }
     </ul>
   </section>
   if @is_adding { <AddDialog id={id} on.close={@is_adding = false}/> }
 }
 
-view TeamRow(trial: Summary, team: Team, names: [Text]) {
+view TeamRow(trial: Summary, team: Team, members: [Handler], addresses: Map<Text, Text>) {
   live decision = calls.deciding_on(team.name)
   var is_renaming = false
 
@@ -58,7 +54,7 @@ view TeamRow(trial: Summary, team: Team, names: [Text]) {
     <div class="team">
       <b>{team.name}</b>
       <small>
-        if names.is_empty() { "Nobody" } else { {name_list(names)} }
+        if members.is_empty() { "Nobody" } else { {handler_list(members, addresses)} }
       </small>
     </div>
     if trial.may_edit {
