@@ -4,7 +4,7 @@ import test_server { NetworkMode }
 import test_tabs { BrowserTab, css, open_tab, role }
 import server/scenarios { wait }
 import ../share/note { Note }
-import ./account { joined, sign_in_by_form, signed_in }
+import ./account { join_by_form, joined, sign_in_by_form, signed_in }
 import ./main { play }
 import ./notes
 import ./scenes { Scene, february, swapped_trial, worked_trial }
@@ -158,6 +158,16 @@ test "someone else who signs in over an open note sees none of it, and it isn't 
     (scene, tab) = leaving_a_note(is_saved: false)
     always(() => not shows_a_note(tab), () => sign_in_by_form(tab, "sue", "a-password"))
     expect tab.is_visible("People") and not tab.screen().contains(remark)
+    expect tab.count(css("#notices *")) == 0 and saved_notes(scene).is_empty()
+  })
+}
+
+test "a newcomer who joins over an open note sees none of it, and isn't told that it was there" {
+  set_time_limit(10m)
+  play(() => {
+    (scene, tab) = leaving_a_note(is_saved: false)
+    always(() => not shows_a_note(tab), () => join_by_form(tab, "ed"))
+    expect tab.is_visible("There's no such trial, or you aren't on its crew.")
     expect tab.count(css("#notices *")) == 0 and saved_notes(scene).is_empty()
   })
 }

@@ -49,6 +49,7 @@ view CrewScreen(id: Text) at "/trials/{id}/crew" in TrialLayout {
     <CrewPicker trial={@trial} handlers={@handlers} on.close={@is_adding = false}/>
   }
   if @is_moving {
+    // The dialog's date starts as this trial's today, so Stet needs to know which trial that is.
     <MoveDialog
       key={id}
       trial={@trial}

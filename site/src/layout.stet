@@ -5,7 +5,7 @@ import router
 import widgets/dialog
 import widgets/toasts
 import ../../src/account
-import ./sign_in { SignInAgain }
+import ./sign_in_again { SignInAgain }
 
 // Goes around every screen.
 pub view Layout(children: view()) {

@@ -1,20 +1,15 @@
 // The dialog in which a handler writes or changes a day's note.
 import editing { Draft }
-import router
 import widgets/dialog
 import ../../share/note { Strain, Tiredness }
 import ../../src/notes { Entry }
 import ./dates { day_name }
 import ./parts { PatternTag }
-import ./sign_in
+import ./sign_in_again { hold_while_signed_out }
 
 pub view NoteDialog(id: Str, entry: Entry, on.close) {
   var draft = Draft.of(entry.note)
-
-  // The next person's Back or Forward would take this screen away, and the typing with it. The hold
-  // ends at a sign-in, or else another account would be told that there was unsaved work.
-  live is_left = Server.session_ended and not sign_in.has_signed_in
-  live _leaving = router.hold_before_leaving(@is_left, "Leave without saving?")
+  live _hold = hold_while_signed_out()
 
   <dialog.Dialog aria-label="Your note" on.close={on.close()}>
     // Crews share computers with their supervisors, so what's typed isn't kept on the device.

@@ -1,24 +1,22 @@
-// Signing in and joining. Either one loads the page afresh, at the same address.
+// Signing in and joining. Either one loads the page afresh, at the same address, unless it's the
+// same person signing in after their session has ended (sign_in_again.stet).
 import calls
 import ../../share/joining { anyone_may_join }
 import ../../src/account
 import ./layout { Field }
 
-// Whether someone has signed in since the session ended. If it's another account, a reload follows.
-pub var has_signed_in = false
-
-pub view SignInForm() {
+pub view SignInForm(on.signed_in) {
   var is_joining = false
 
   <div class="card stack sign-in">
     <h2>"Welcome"</h2>
     if @is_joining {
-      <JoinForm/>
+      <JoinForm on.joined={await on.signed_in()}/>
     } else {
       <form
         on.submit={
           await Server.account.sign_in(form)
-          @has_signed_in = true
+          await on.signed_in()
         }
       >
         <Field label="Email" name="email" type="email" required autocomplete="username"/>
@@ -43,7 +41,7 @@ pub view SignInForm() {
 }
 
 // The server first answers by mailing a code. The form is then sent again with that.
-view JoinForm() {
+view JoinForm(on.joined) {
   var needs_code = false
 
   action join(name: account.UserName, email: Text, password: Text, code: Text?) {
@@ -57,7 +55,7 @@ view JoinForm() {
       fail error
     }
 
-    if code is none { @needs_code = true } else { @has_signed_in = true }
+    if code is none { @needs_code = true } else { await on.joined() }
   }
 
   <form on.submit={join(form)}>
@@ -80,27 +78,4 @@ view JoinForm() {
     </fieldset>
     <button class="primary">"Join"</button>
   </form>
-}
-
-// For a session that ends while a screen is open. The same member signs in with no reload.
-pub view SignInAgain() {
-  task await_sign_in { @has_signed_in = false }
-
-  // Escape does nothing, since there's no screen to go back to. Refusing `cancel` only stops the
-  // first, and later ones would close the dialogs underneath. Not every browser has `closedby`.
-  <dialog
-    aria-label="Sign in again"
-    class="sign-in-again"
-    closedby="none"
-    on.keydown.escape.prevent={}
-    on.cancel={}
-  >
-    <SignInForm/>
-
-    // This follows the form so that it doesn't get the focus, where a typed space would press it.
-    <div class="row">
-      <p>"Your session has ended."</p>
-      <button class="end" on.click={Nav.reload()}>"Continue as a visitor"</button>
-    </div>
-  </dialog>
 }
