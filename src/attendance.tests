@@ -2,6 +2,7 @@ import tasks
 import test_tabs { css }
 import server/scenarios { wait }
 import ../share/pattern { Counts }
+import ../share/team { main_team }
 import ../share/terms { Terms }
 import ./account { signed_in }
 import ./crew
@@ -16,11 +17,6 @@ import ./scenes {
 }
 
 with scenarios
-
-pub fn workers_on(scene: Scene, date: Date) -> List<Text> {
-  lines = scene.sue.send(Server.attendance.roll(scene.id, date)).lines
-  lines.filter(line => line.has_worked).map(line => line.name).sorted()
-}
 
 test "attendance is refused before the start, off the calendar, or for someone off the crew" {
   play(() => {
@@ -73,7 +69,7 @@ test "ticks that are made at the same time are all kept" {
       _ = tasks.map_index(ticks.size, i => scene.sue.post_call(ticks[i]))
     })
 
-    expect workers_on(scene, march(1)) == ["ann", "bo", "cy"]
+    expect scene.roll(main_team, march(1)) == "ann ✓, bo ✓, cy ✓"
   })
 }
 
@@ -94,7 +90,7 @@ test "a supervisor takes the roll, and a handler can only read it" with test_tab
     tab = scene.open(scene.sue, "/days/2027-03-01")
     tab.click("Tick everyone")
     tab.click("bo worked")
-    expect tab.is_visible("2 of 3 worked") and workers_on(scene, march(1)) == ["ann", "cy"]
+    expect tab.is_visible("2 of 3 worked") and scene.roll(main_team, march(1)) == "ann ✓, bo, cy ✓"
     tab.click("Next day")
     expect tab.is_visible("This day hasn't begun yet.")
 
@@ -104,7 +100,7 @@ test "a supervisor takes the roll, and a handler can only read it" with test_tab
     tab.click("Previous day")
     tab.click("Clear")
     tab.click("Clear it")
-    expect workers_on(scene, march(1)).is_empty()
+    expect scene.roll(main_team, march(1)) == "ann, bo, cy"
   })
 }
 
@@ -120,7 +116,7 @@ test "a tick survives a lost reply, and goes back if it can't be saved" with tes
     expect tab.is_checked("bo worked")
     wait(1m)
     expect tab.is_checked("ann worked") and not tab.is_checked("bo worked")
-    expect workers_on(scene, march(1)) == ["ann"]
+    expect scene.roll(main_team, march(1)) == "ann ✓, bo, cy"
   })
 }
 
@@ -134,7 +130,8 @@ test "ticking everyone asks first if the roll has been taken, and not if it's em
     tab.click("Tick everyone")
     expect tab.is_visible("Add 1 handler to this day's roll?")
     tab.click("Cancel")
-    expect tab.is_visible("2 of 3 worked") and workers_on(scene, february(24)) == ["bo", "cy"]
+    expect tab.is_visible("2 of 3 worked")
+      and scene.roll(main_team, february(24)) == "ann, bo ✓, cy ✓"
     tab.click("Tick everyone")
     tab.click("Add them")
     expect tab.is_visible("3 of 3 worked")
@@ -159,19 +156,19 @@ test "whoever is ticked, and however far behind the page is, nobody is added to 
     }
 
     wait(3s)
-    before = workers_on(scene, march(1))
-    expect tab.is_visible("{if is_behind { 0 } else { before.size }} of 3 worked")
+    (before, ticks) = (scene.roll(main_team, march(1)), is_ticked.count(it => it))
+    expect tab.is_visible("{if is_behind { 0 } else { ticks }} of 3 worked")
     tab.click("Tick everyone")
     tab.set_network(:ok)
     wait(10s)
-    if before.size is 1 | 2 {
-      expect workers_on(scene, march(1)) == before
-      adding = if before.size == 1 { "2 handlers" } else { "1 handler" }
+    if ticks is 1 | 2 {
+      expect scene.roll(main_team, march(1)) == before
+      adding = if ticks == 1 { "2 handlers" } else { "1 handler" }
       expect tab.is_visible("Add {adding} to this day's roll?")
       tab.click("Add them")
     }
 
-    expect workers_on(scene, march(1)) == ["ann", "bo", "cy"]
+    expect scene.roll(main_team, march(1)) == "ann ✓, bo ✓, cy ✓"
   })
 }
 
@@ -183,7 +180,7 @@ test "a tick that's still on its way counts as a roll that has been taken" with 
     tab.click("ann worked")
     tab.click("Tick everyone")
     wait(5s)
-    expect workers_on(scene, march(1)) == ["ann"]
+    expect scene.roll(main_team, march(1)) == "ann ✓, bo, cy"
     expect tab.is_visible("Add 2 handlers to this day's roll?")
   })
 }
@@ -197,7 +194,7 @@ test "agreeing adds only those who were counted, whatever another supervisor has
     signed_in("admin").send(scene.tick(scene.cy, february(24), has_worked: false))
     wait(3s)
     tab.click("Add them")
-    expect workers_on(scene, february(24)) == ["ann", "bo"]
+    expect scene.roll(main_team, february(24)) == "ann ✓, bo ✓, cy"
   })
 }
 
@@ -215,7 +212,7 @@ test "each team has its own roll, and the crew can read them all" with test_tabs
     tab.click("Blue")
     expect tab.texts(css(".teams [aria-current], .roll .name")) == ["Blue", "di"]
     tab.click("di worked")
-    expect tab.is_visible("1 of 1 worked") and workers_on(scene, march(1)) == ["bo"]
+    expect tab.is_visible("1 of 1 worked") and scene.roll(main_team, march(1)) == "ann, bo ✓, cy"
 
     phone = scene.open(di.client, "/days/2027-03-01")
     expect phone.texts(css(".teams [aria-current], .roll .name")) == ["Blue", "di"]
@@ -299,7 +296,7 @@ test "the question about clearing a roll is dropped when another team's roll com
     expect tab.texts(css(".teams [aria-current], .roll .name")) == ["Blue", "cy", "di"]
     expect not tab.is_visible(css("dialog")) and tab.is_visible("2 of 2 worked")
     expect tab.screen().contains("This page changed before you could answer")
-    expect workers_on(scene, february(22)) == ["ann", "bo"]
+    expect scene.roll(red, february(22)) == "ann ✓, bo ✓"
     expect scene.sue.send(Server.trials.one(scene.id)).qualified_count == 2
 
     tab.click("Clear")

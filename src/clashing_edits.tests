@@ -12,7 +12,7 @@ import ./main { play }
 import ./notes
 import ./people { invited }
 import ./scenes {
-  Scene, february, march, planned_trial, red, running_trial, swapped_trial, usual_terms,
+  february, march, planned_trial, red, running_trial, saved_notes, swapped_trial, usual_terms,
 }
 import ./teams
 import ./trials
@@ -49,10 +49,6 @@ fn choose(device: Device, tab: BrowserTab, message: Str, choice: Choice) {
   device.press(tab, css("{message} button", text: choice.label))
 }
 
-fn saved_note(scene: Scene, date: Date) -> Note? {
-  scene.ann.client.send(Server.notes.diary(scene.id)).first_where(it => it.date == date)?.note
-}
-
 // Ann hasn't worked yet, so the overview offers a note for today.
 test "a note that clashes shows both messages whole, and is saved as its author chooses" {
   set_time_limit(10m)
@@ -67,7 +63,7 @@ test "a note that clashes shows both messages whole, and is saved as its author 
     scene.note(scene.ann, way.date, theirs)
     wait(5s)
     device.press(tab, "Save")
-    expect saved_note(scene, way.date) == theirs
+    expect saved_notes(scene.ann.client, scene.id).get(way.date) == theirs
     expect dialog_messages(tab, under_scale) == ["{changed} {choices}"]
     expect dialog_messages(tab, under_text)
       == ["This changed to “From my phone” while you were editing. {choices}"]
@@ -78,7 +74,8 @@ test "a note that clashes shows both messages whole, and is saved as its author 
     for message in [under_scale, under_text] { choose(device, tab, message, choice) }
     device.press(tab, "Save")
     mine = Note { tiredness: :spent, remark: "My back hurts" }
-    expect saved_note(scene, way.date) == if choice is :mine { mine } else { theirs }
+    expect saved_notes(scene.ann.client, scene.id).get(way.date)
+      == if choice is :mine { mine } else { theirs }
     expect not tab.is_visible(css("dialog"))
   })
 }
@@ -121,10 +118,11 @@ test "an untouched remark shows a newer save, and its author is told before savi
     expect tab.is_checked(role(:radio, "Spent")) and tab.value(remark_field) == "From my phone"
 
     device.press(tab, "Save")
-    expect saved_note(scene, date) == theirs
+    expect saved_notes(scene.ann.client, scene.id).get(date) == theirs
     expect dialog_messages(tab, under_text) == [changed]
     device.press(tab, "Save")
-    expect saved_note(scene, date) == Note { tiredness: :spent, remark: "From my phone" }
+    expect saved_notes(scene.ann.client, scene.id).get(date)
+      == Note { tiredness: :spent, remark: "From my phone" }
   })
 }
 
@@ -185,7 +183,8 @@ test "any clash over a note can be read and settled, wherever its dialog is open
     theirs = Note { tiredness: :fresh, strains: [:home], remark }
     scene.note(scene.ann, way.date, theirs)
     settle(device, tab, [under_scale, ".row .field-error", under_text], choice)
-    expect saved_note(scene, way.date) == if choice is :mine { my_note } else { theirs }
+    expect saved_notes(scene.ann.client, scene.id).get(way.date)
+      == if choice is :mine { my_note } else { theirs }
   })
 }
 
@@ -200,7 +199,8 @@ test "a clash with a note's deletion can be read and settled" {
     write_my_note(device, tab)
     scene.ann.client.send(Server.notes.delete(scene.id, february(22), Seen.of(first)))
     settle(device, tab, [".form-error"], choice)
-    expect saved_note(scene, february(22)) == if choice is :mine { my_note } else { none }
+    expect saved_notes(scene.ann.client, scene.id).get(february(22))
+      == if choice is :mine { my_note } else { none }
   })
 }
 

@@ -24,25 +24,14 @@ import ./trials
 
 with scenarios
 
-// As in "ann ✓, bo, di ✓ covering".
-fn roll_of(scene: Scene, team: TeamId, date: Date) -> Text {
-  lines = scene.sue.send(Server.attendance.roll(scene.id, date, team)).lines
-  shown = lines.map(line => {
-    tick = if line.has_worked { " ✓" } else { "" }
-    "{line.name}{tick}{if line.is_covering { " covering" } else { "" }}"
-  })
-
-  shown.sorted().join(", ")
-}
-
 test "a cover leaves a later move as it was" with test_tabs {
   play(() => {
     (scene, _) = swapped_trial()
     scene.sue.send(scene.moving([scene.bo], blue, march(2)))
     scene.sue.send(scene.covering(scene.bo, blue, february(28)))
     expect scene.days_worked(scene.bo) == Counts { old: 2, new: 2 }
-    expect roll_of(scene, red, march(1)) == "ann, bo"
-    expect roll_of(scene, blue, march(2)) == "bo, cy, di"
+    expect scene.roll(red, march(1)) == "ann, bo"
+    expect scene.roll(blue, march(2)) == "bo, cy, di"
     expect scene.open(scene.sue, "/crew").texts(css(".moves")) == ["Red, then Blue from Mar 2"]
   })
 }
@@ -109,7 +98,7 @@ test "a cover is refused as a tick would be, and for someone off the crew or in 
       == "That day has been changed to the new pattern. Check it, and try again."
     expect scene.days_worked(di) == Counts { old: 1, new: 2 }
     expect sue.send(Server.crew.list(scene.id)) == before
-    expect roll_of(scene, red, date) == "ann, bo" and roll_of(scene, blue, date) == "cy, di"
+    expect scene.roll(red, date) == "ann, bo" and scene.roll(blue, date) == "cy, di"
   })
 }
 
@@ -137,7 +126,7 @@ test "a cover doesn't take the place of a recorded day, or of an unanswered repo
       == "di has reported 2027-02-24. Answer that before you add them as cover."
     scene.sue.send(Server.reports.decline(scene.id, date, di.id))
     for _ in 0..2 { scene.sue.send(scene.covering(di, red, date)) }
-    expect roll_of(scene, red, date) == "ann, bo, di ✓ covering"
+    expect scene.roll(red, date) == "ann, bo, di ✓ covering"
     expect di.client.send(Server.reports.list(scene.id)).is_empty()
     expect answer(scene.sue, scene.covering(di, blue, date))
       == "di is recorded as working in Red on 2027-02-24. Untick them there first."
@@ -176,17 +165,17 @@ test "a move leaves a cover as it is, and decides which team the handler goes ba
     scene.sue.send(Server.crew.add(scene.id, [ed.id], blue))
     scene.sue.send(scene.covering(ed, red, date))
     scene.sue.send(scene.moving([ed], red, none))
-    expect roll_of(scene, red, date) == "ann, bo, ed ✓"
+    expect scene.roll(red, date) == "ann, bo, ed ✓"
 
     green = scene.sue.send(Server.teams.add(scene.id, "Green"))
     scene.sue.send(Server.days.plan(scene.id, :new, date, date, green))
     scene.sue.send(scene.moving([ed], green, february(23)))
-    expect roll_of(scene, red, date) == "ann, bo, ed ✓ covering"
+    expect scene.roll(red, date) == "ann, bo, ed ✓ covering"
     expect scene.days_worked(ed) == Counts { old: 1, new: 0 }
     expect answer(scene.sue, Server.crew.remove(scene.id, ed.id))
       == "They have days on record, so they stay on the crew."
     scene.sue.send(scene.tick(ed, date, has_worked: false))
-    expect roll_of(scene, red, date) == "ann, bo" and roll_of(scene, green, date) == "ed"
+    expect scene.roll(red, date) == "ann, bo" and scene.roll(green, date) == "ed"
   })
 }
 
@@ -206,7 +195,7 @@ test "a cover holds the covered team and its day, and not the day of the handler
     removal = Server.teams.remove(scene.id, green, Seen.of<Name>("Green"))
     expect answer(scene.sue, removal)
       == "Somebody is in that team on some date, so it can't be removed."
-    scene.sue.send(Server.attendance.record(scene.id, date, :old, [scene.bo.id], false, green))
+    scene.sue.send(scene.tick(scene.bo, date, has_worked: false, team: green))
     expect answer(scene.sue, removal) == "accepted"
   })
 }
@@ -220,7 +209,7 @@ test "if a cover races a tick, a report, another cover or a change of plan, one 
     racing = [
       (scene.sue, scene.covering(di, green, date)),
       [
-        (scene.sue, scene.tick_in_blue(di, date)),
+        (scene.sue, scene.tick(di, date, team: blue)),
         (di.client, Server.reports.send(scene.id, date)),
         (scene.sue, scene.covering(di, red, date)),
         (scene.sue, Server.days.plan(scene.id, :old, date, date, green)),
@@ -263,8 +252,8 @@ test "a cover is on the other team's roll for that date alone, and is there afte
     expect tab.texts(css(".roll .name, .roll .badge")) == ["ann", "bo", "di", "Covering"]
     expect scene.days_worked(di) == Counts { old: 2, new: 2 }
     expect di.client.send(Server.trials.one(scene.id)).i_qualify
-    expect roll_of(scene, blue, february(24)) == "cy"
-    expect roll_of(scene, blue, february(26)) == "cy ✓, di ✓"
+    expect scene.roll(blue, february(24)) == "cy"
+    expect scene.roll(blue, february(26)) == "cy ✓, di ✓"
 
     workmate = scene.open(scene.ann.client, "/days/2027-02-24")
     expect workmate.texts(css(".roll .name, .roll .badge")) == ["di", "Covering"]
@@ -289,16 +278,16 @@ test "unticking a cover or clearing the roll ends it, and ticking everyone count
     add_cover(tab, "di")
     tab.click("di worked")
     expect scene.days_worked(di) == Counts { old: 1, new: 2 }
-    expect tab.texts(css(".roll .name")) == ["ann", "bo"] and roll_of(scene, blue, date) == "cy, di"
+    expect tab.texts(css(".roll .name")) == ["ann", "bo"] and scene.roll(blue, date) == "cy, di"
 
     add_cover(tab, "di")
     tab.click("Tick everyone")
     expect tab.is_visible("Add 2 handlers to this day's roll?")
     tab.click("Add them")
-    expect roll_of(scene, red, date) == "ann ✓, bo ✓, di ✓ covering"
+    expect scene.roll(red, date) == "ann ✓, bo ✓, di ✓ covering"
     tab.click("Clear")
     tab.click("Clear it")
-    expect roll_of(scene, red, date) == "ann, bo" and roll_of(scene, blue, date) == "cy, di"
+    expect scene.roll(red, date) == "ann, bo" and scene.roll(blue, date) == "cy, di"
   })
 }
 
@@ -389,7 +378,7 @@ test "clearing a roll ends a cover that was added meanwhile, whether or not it w
     tab.click("Clear it")
     tab.set_network(:ok)
     wait(10s)
-    expect roll_of(scene, red, date) == "ann, bo" and roll_of(scene, blue, date) == "cy, di"
+    expect scene.roll(red, date) == "ann, bo" and scene.roll(blue, date) == "cy, di"
     expect tab.is_visible("0 of 2 worked")
     for member in [scene.bo, di] {
       expect scene.days_worked(member) == Counts { old: 1, new: 2 }
@@ -411,10 +400,8 @@ fn change_rolls(scene: Scene, people: [Member], changes: [RollChange]) {
   (tom, date) = (signed_in("admin"), february(24))
   for change in changes {
     _ = answer(tom, match change {
-      :tick(who, on_red, has_worked) => {
-        (team, pattern) = if on_red { (red, Pattern.old) } else { (blue, Pattern.new) }
-        Server.attendance.record(scene.id, date, pattern, [people[who].id], has_worked, team)
-      }
+      :tick(who, on_red, has_worked) =>
+        scene.tick(people[who], date, has_worked, if on_red { red } else { blue })
       :cover(who, on_red) => scene.covering(people[who], if on_red { red } else { blue }, date)
       :move(who, to_red) => scene.moving([people[who]], if to_red { red } else { blue }, date)
     })
@@ -472,7 +459,7 @@ test "a roll is cleared only by someone who may tick it, and not once the ballot
       == "You're on this trial's crew, so another supervisor has to run it."
     scene.sue.send(scene.opening(march(3)))
     expect answer(scene.sue, clearing) == "The ballot has opened, so this trial's record is locked."
-    expect roll_of(scene, red, february(22)) == "ann ✓, bo ✓"
+    expect scene.roll(red, february(22)) == "ann ✓, bo ✓"
   })
 }
 
@@ -483,11 +470,11 @@ test "a clear that races a cover comes wholly before or after it, and spares ano
     racing = [
       Server.attendance.clear(scene.id, date, red),
       scene.covering(di, red, date),
-      scene.tick_in_blue(scene.cy, date),
+      scene.tick(scene.cy, date, team: blue),
     ]
     answers = simulate(only: [], () => tasks.map_index(3, i => answer(scene.sue, racing[i])))
     expect answers.all(it => it == "accepted")
-    expect (roll_of(scene, red, date), roll_of(scene, blue, date)) is ("ann, bo", "cy ✓, di")
+    expect (scene.roll(red, date), scene.roll(blue, date)) is ("ann, bo", "cy ✓, di")
       | ("ann, bo, di ✓ covering", "cy ✓")
   })
 }

@@ -7,7 +7,6 @@ import server/scenarios { becomes_true, kill, start, wait }
 import ../share/note { Note }
 import ../share/pattern { Counts }
 import ../share/terms { Name }
-import ./attendance
 import ./crew
 import ./days
 import ./main { play }
@@ -17,11 +16,6 @@ import ./teams
 import ./trials
 
 with scenarios
-
-fn roll_of(scene: Scene, team: Int, date: Date) -> Text {
-  lines = scene.sue.send(Server.attendance.roll(scene.id, date, team)).lines
-  lines.map(line => "{line.name}{if line.has_worked { " ✓" } else { "" }}").sorted().join(", ")
-}
 
 test "a handler who is moved keeps their record, and makes up a day with their new team"
     with test_tabs {
@@ -45,10 +39,10 @@ test "a handler who is moved keeps their record, and makes up a day with their n
     expect phone.texts(css(".teams [aria-current]")) == ["Blue"]
     phone.click("Previous day")
     expect phone.texts(css(".teams [aria-current]")) == ["Red"]
-    expect roll_of(scene, red, march(1)) == "ann" and roll_of(scene, blue, march(1)) == "bo, cy, di"
-    expect roll_of(scene, red, february(27)) == "ann ✓, bo ✓"
+    expect scene.roll(red, march(1)) == "ann" and scene.roll(blue, march(1)) == "bo, cy, di"
+    expect scene.roll(red, february(27)) == "ann ✓, bo ✓"
 
-    scene.sue.send(scene.tick_in_blue(scene.bo, march(1)))
+    scene.sue.send(scene.tick(scene.bo, march(1), team: blue))
     expect scene.bo.client.send(Server.trials.one(scene.id)).i_qualify
     expect answer(scene.sue, scene.moving([scene.bo], red, march(1)))
       == "bo is recorded as working on 2027-03-01, so their team that day can't change."
@@ -81,7 +75,7 @@ test "a move is refused whole if it would change a recorded day, and else replac
     expect scene.sue.send(Server.crew.list(scene.id)) == before
 
     scene.sue.send(scene.moving([scene.bo], blue, february(28)))
-    expect roll_of(scene, blue, february(28)) == "bo, cy, di"
+    expect scene.roll(blue, february(28)) == "bo, cy, di"
     scene.sue.send(scene.moving([scene.bo], red, february(24)))
     expect scene.sue.send(Server.crew.list(scene.id)) == before
     expect answer(scene.ann.client, scene.moving([scene.bo], blue, march(2)))
@@ -160,13 +154,12 @@ test "a roll's buttons touch only that roll, and a page that's behind can't tick
     ((scene, _), ed) = (swapped_trial(), handler("ed"))
     tab = scene.open(scene.sue, "/days/2027-03-01?team={red}")
     tab.click("Tick everyone")
-    expect roll_of(scene, red, march(1)) == "ann ✓, bo ✓"
-      and roll_of(scene, blue, march(1)) == "cy, di"
+    expect scene.roll(red, march(1)) == "ann ✓, bo ✓" and scene.roll(blue, march(1)) == "cy, di"
     tab.visit("/trials/{scene.id}/days/2027-02-22?team={red}")
     tab.click("Clear")
     tab.click("Clear it")
-    expect roll_of(scene, red, february(22)) == "ann, bo"
-    expect roll_of(scene, blue, february(22)) == "cy ✓, di ✓"
+    expect scene.roll(red, february(22)) == "ann, bo"
+    expect scene.roll(blue, february(22)) == "cy ✓, di ✓"
 
     // With the same pattern in both teams, only the team tells the two rolls apart.
     if each(true, false) {
@@ -219,6 +212,6 @@ test "if a move races a tick, a report or its team's removal, only one of them i
     ]
     answers = simulate(only: [], () => tasks.map_index(2, i => answer(racing[i].0, racing[i].1)))
     expect answers.count(it => it == "accepted") == 1
-    expect roll_of(scene, red, march(1)).contains("bo") == (answers[0] != "accepted")
+    expect scene.roll(red, march(1)).contains("bo") == (answers[0] != "accepted")
   })
 }

@@ -6,7 +6,7 @@ import ./closing
 import ./crew
 import ./days
 import ./main { play }
-import ./scenes { answer, february, march, running_trial, usual_terms, voting_trial }
+import ./scenes { answer, february, march, running_trial, saved_notes, usual_terms, voting_trial }
 import ./trials
 
 with scenarios
@@ -160,13 +160,9 @@ type Event =
 type Jottings = List<Jotting> where 4 <= it.size <= 10
 type Events = List<Event> where it.size <= 6
 
-fn saved_note(author: TestClient, id: Text, day: Int) -> Note? {
-  author.send(Server.notes.diary(id)).first_where(entry => entry.date == february(day))?.note
-}
-
 fn jot(author: TestClient, id: Text, jotting: Jotting) {
   note = Note { tiredness: Tiredness.all[jotting.score - 1], strains: jotting.strains }
-  change = Edit.of(saved_note(author, id, jotting.day), some(note))
+  change = Edit.of(saved_notes(author, id).get(february(jotting.day)), some(note))
   _ = author.send(Server.notes.save(id, february(jotting.day), change))
 }
 
@@ -195,7 +191,7 @@ test "the comparison on the page agrees with a paper diary" (jottings: Jottings,
           paper[jotting.day] = jotting
         }
         :delete(day) => {
-          if saved_note(ann, scene.id, day) is some(note) {
+          if saved_notes(ann, scene.id).get(february(day)) is some(note) {
             ann.send(Server.notes.delete(scene.id, february(day), Seen.of(note)))
           }
 

@@ -26,7 +26,7 @@ type Arrival = other_team | next_day | back | day_planned_for_first_team
 // Blue's roll for February 24, on which Cy is ticked and Di isn't.
 fn half_taken_roll() -> (Scene, BrowserTab) {
   (scene, _) = swapped_trial()
-  scene.sue.send(scene.tick_in_blue(scene.cy, february(24)))
+  scene.sue.send(scene.tick(scene.cy, february(24), team: blue))
   tab = scene.open(scene.sue, "/days/2027-02-24?team={red}")
   tab.click("Blue")
   (scene, tab)

@@ -1,7 +1,8 @@
 import test_tabs { open_tab }
 import server/scenarios { TestClient, anonymous, checkpoint }
+import ../share/team { main_team }
 import ./account { mailed_code, signed_in }
-import ./attendance { workers_on }
+import ./attendance
 import ./crew
 import ./main { play }
 import ./people
@@ -87,7 +88,7 @@ test "once the ballot is open, inviting someone again sends a link and leaves th
     (boss, since) = (signed_in(each("sue", "admin")), checkpoint())
     boss.send(Server.people.invite("di", "ed@example.com", :handler))
     boss.send(Server.people.invite("ed", "di@example.com", :handler))
-    expect workers_on(scene, february(22)) == ["ann", "cy", "di"]
+    expect scene.roll(main_team, february(22)) == "ann ✓, bo, cy ✓, di ✓, ed"
 
     anonymous().send(Server.reset.set_password(mailed_code("di", since), "a-password"))
     expect signed_in("di").send(Server.account.my_name()) == "di"
@@ -100,8 +101,8 @@ test "before the ballot, an invitee's name is corrected by a supervisor who isn'
     scene = trial_with_invitees()
     signed_in("admin").send(Server.people.set_role(scene.ann.id, :supervisor))
     scene.ann.client.send(Server.people.invite("ed", "di@example.com", :handler))
-    expect workers_on(scene, february(22)) == ["ann", "cy", "di"]
+    expect scene.roll(main_team, february(22)) == "ann ✓, bo, cy ✓, di ✓, ed"
     scene.sue.send(Server.people.invite("diana", "di@example.com", :handler))
-    expect workers_on(scene, february(22)) == ["ann", "cy", "diana"]
+    expect scene.roll(main_team, february(22)) == "ann ✓, bo, cy ✓, diana ✓, ed"
   })
 }

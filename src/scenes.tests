@@ -105,13 +105,40 @@ pub fn Scene.start(self) {
   @sue.send(Server.trials.start(@id, Seen.of(@sue.send(Server.trials.one(@id)).terms)))
 }
 
-pub fn Scene.tick(self, member: Member, date: Date, has_worked: Bool = true) -> ExportCall<()> {
-  pattern: Pattern = if date < february(26) { :old } else { :new }
-  Server.attendance.record(@id, date, pattern, [member.id], has_worked)
+// The pattern that the scenes plan for this date. Blue alone has them the other way round.
+fn usual_pattern(team: TeamId, date: Date) -> Pattern {
+  (first, second) = if team == blue {
+    (Pattern.new, Pattern.old)
+  } else {
+    (Pattern.old, Pattern.new)
+  }
+
+  if date < february(26) { first } else { second }
+}
+
+pub fn Scene.tick(
+  self,
+  member: Member,
+  date: Date,
+  has_worked: Bool = true,
+  team: TeamId = main_team,
+) -> ExportCall<()> {
+  Server.attendance.record(@id, date, usual_pattern(team, date), [member.id], has_worked, team)
 }
 
 pub fn Scene.work(self, member: Member, days_of_february: [Int]) {
   for day in days_of_february { @sue.send(@tick(member, february(day))) }
+}
+
+// As in "ann ✓, bo, di ✓ covering".
+pub fn Scene.roll(self, team: TeamId, date: Date) -> Text {
+  lines = @sue.send(Server.attendance.roll(@id, date, team)).lines
+  shown = lines.map(line => {
+    tick = if line.has_worked { " ✓" } else { "" }
+    "{line.name}{tick}{if line.is_covering { " covering" } else { "" }}"
+  })
+
+  shown.sorted().join(", ")
 }
 
 // Puts a new handler on the crew, with just enough days to vote.
@@ -124,6 +151,11 @@ pub fn Scene.add_qualified(self, name: Str) -> Member {
 
 pub fn Scene.note(self, member: Member, date: Date, note: Note) {
   _ = member.client.send(Server.notes.save(@id, date, Edit.of(none, some(note))))
+}
+
+pub fn saved_notes(author: TestClient, trial_id: Text) -> Map<Date, Note> {
+  entries = author.send(Server.notes.diary(trial_id))
+  Map.of_pairs(entries.filter_map(entry => some((entry.date, try entry.note))))
 }
 
 pub fn Scene.opening(self, last_day: Date) -> ExportCall<()> {
@@ -164,14 +196,13 @@ pub fn swapped_trial() -> (Scene, Member) {
   sue.send(Server.days.plan(id, :old, february(26), march(2), blue))
   scene.work(scene.ann, [22, 23, 26, 27])
   scene.work(scene.bo, [22, 26, 27])
-  for day in [22, 23, 26, 27] { sue.send(scene.tick_in_blue(scene.cy, february(day))) }
-  for day in [22, 23, 26] { sue.send(scene.tick_in_blue(di, february(day))) }
+  for day in [22, 23, 26, 27] { sue.send(scene.tick(scene.cy, february(day), team: blue)) }
+  for day in [22, 23, 26] { sue.send(scene.tick(di, february(day), team: blue)) }
   (scene, di)
 }
 
-pub fn Scene.tick_in_blue(self, member: Member, date: Date) -> ExportCall<()> {
-  pattern: Pattern = if date < february(26) { :new } else { :old }
-  Server.attendance.record(@id, date, pattern, [member.id], true, blue)
+pub fn Scene.covering(self, member: Member, team: TeamId, date: Date) -> ExportCall<()> {
+  Server.attendance.add_cover(@id, date, usual_pattern(team, date), team, member.id)
 }
 
 pub fn Scene.moving(self, members: [Member], team: TeamId, from: Date?) -> ExportCall<()> {
@@ -186,10 +217,4 @@ pub fn Scene.days_worked(self, member: Member) -> Counts {
 pub fn Scene.calendar(self, team: TeamId) -> Text {
   planned = @sue.send(Server.days.list(@id)).filter(day => day.team.id == team)
   planned.map(day => "{day.date.day} {day.pattern.name}").join(", ")
-}
-
-// Any roll but Blue's is taken to have Red's usual pattern.
-pub fn Scene.covering(self, member: Member, team: TeamId, date: Date) -> ExportCall<()> {
-  pattern: Pattern = if (date < february(26)) == (team == blue) { :new } else { :old }
-  Server.attendance.add_cover(@id, date, pattern, team, member.id)
 }

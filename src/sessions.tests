@@ -6,8 +6,7 @@ import server/scenarios { wait }
 import ../share/note { Note }
 import ./account { join_by_form, joined, sign_in_by_form, signed_in }
 import ./main { play }
-import ./notes
-import ./scenes { Scene, february, swapped_trial, worked_trial }
+import ./scenes { Scene, february, saved_notes, swapped_trial, worked_trial }
 
 with scenarios, test_tabs
 
@@ -122,10 +121,6 @@ fn leaving_a_note(is_saved: Bool) -> (Scene, BrowserTab) {
 // `screen` leaves out a dialog that's under another, though the browser still draws it.
 fn shows_a_note(tab: BrowserTab) -> Bool { tab.is_visible(css("textarea, .choice, .note")) }
 
-fn saved_notes(scene: Scene) -> List<Note> {
-  signed_in("ann").send(Server.notes.diary(scene.id)).filter_map(entry => entry.note)
-}
-
 test "Escape doesn't show an open note, print it or throw it away" {
   set_time_limit(10m)
   is_saved = each(false, true)
@@ -148,7 +143,7 @@ test "Escape doesn't show an open note, print it or throw it away" {
     sign_in_by_form(tab, "ann", "a-password")
     expect tab.is_checked(role(:radio, "Spent")) and tab.value(remark_field) == remark
     tab.click("Save")
-    expect saved_notes(scene) == [Note { tiredness: :spent, remark }]
+    expect saved_notes(signed_in("ann"), scene.id).values() == [Note { tiredness: :spent, remark }]
   })
 }
 
@@ -158,7 +153,7 @@ test "someone else who signs in over an open note sees none of it, and it isn't 
     (scene, tab) = leaving_a_note(is_saved: false)
     always(() => not shows_a_note(tab), () => sign_in_by_form(tab, "sue", "a-password"))
     expect tab.is_visible("People") and not tab.screen().contains(remark)
-    expect tab.count(css("#notices *")) == 0 and saved_notes(scene).is_empty()
+    expect tab.count(css("#notices *")) == 0 and saved_notes(signed_in("ann"), scene.id).is_empty()
   })
 }
 
@@ -168,7 +163,7 @@ test "a newcomer who joins over an open note sees none of it, and isn't told tha
     (scene, tab) = leaving_a_note(is_saved: false)
     always(() => not shows_a_note(tab), () => join_by_form(tab, "ed"))
     expect tab.is_visible("There's no such trial, or you aren't on its crew.")
-    expect tab.count(css("#notices *")) == 0 and saved_notes(scene).is_empty()
+    expect tab.count(css("#notices *")) == 0 and saved_notes(signed_in("ann"), scene.id).is_empty()
   })
 }
 
