@@ -1,7 +1,7 @@
 // Covering a shift for another team.
 import calls { Seen }
 import tasks
-import test_tabs { BrowserTab, css, role }
+import test_tabs { BrowserTab, css }
 import time { Date }
 import server/scenarios { becomes_true, kill, start, wait }
 import ../share/note { Note }
@@ -16,8 +16,8 @@ import ./main { play }
 import ./people { invited }
 import ./reports
 import ./scenes {
-  Member, Scene, answer, blue, february, handler, march, planned_trial, red, running_trial,
-  swapped_trial,
+  Member, Scene, answer, blue, february, handler, march, pick_handler, planned_trial, red,
+  running_trial, swapped_trial,
 }
 import ./teams
 import ./trials
@@ -225,14 +225,8 @@ test "if a cover races a tick, a report, another cover or a change of plan, one 
 
 // ## On the roll's page
 
-fn choose_cover(tab: BrowserTab, name: Str) {
-  tab.click("Add cover")
-  tab.type("Handler", name)
-  tab.click(role(:option, name))
-}
-
 fn add_cover(tab: BrowserTab, name: Str) {
-  choose_cover(tab, name)
+  pick_handler(tab, :cover, name)
   tab.click("Add")
 }
 
@@ -310,9 +304,7 @@ test "those offered are in another team on that date, and namesakes have their a
   play(() => {
     (scene, _) = swapped_trial()
     scene.sue.send(scene.moving([scene.bo], blue, march(1)))
-    _ = scene.sue.send(Server.people.invite("cy", "cy2@example.com", :handler))
-    twin = scene.sue.send(Server.people.list()).first_where(it => it.email == "cy2@example.com")
-    scene.sue.send(Server.crew.add(scene.id, [twin?.id else panic("not invited")], blue))
+    _ = scene.enlist("cy", "cy2", blue, has_accepted: false)
     in_blue: List<Text> = ["cy (cy2@example.com)", "cy (cy@example.com)", "di"]
     tab = scene.open(scene.sue, "/days/2027-02-28?team={red}")
     tab.click("Add cover")
@@ -329,7 +321,7 @@ test "a page that still shows the earlier pattern can't add cover" with test_tab
   play(() => {
     (scene, di) = swapped_trial()
     tab = scene.open(scene.sue, "/days/2027-02-24?team={red}")
-    choose_cover(tab, "di")
+    pick_handler(tab, :cover, "di")
     tab.set_network(:offline)
     scene.sue.send(Server.days.plan(scene.id, :new, february(24), february(24), red))
     wait(3s)

@@ -7,9 +7,8 @@ import ../share/pattern { Counts }
 import ./account { mailed_code, signed_in }
 import ./ballot
 import ./closing
-import ./crew
 import ./main { play }
-import ./people { id_of }
+import ./people
 import ./reset
 import ./roles { Role }
 import ./scenes { Member, Scene, answer, march, voting_trial, worked_trial }
@@ -158,15 +157,6 @@ test "a disabled voter's ballot waits for them, since they may yet be enabled" {
 
 // ## The supervisor's check
 
-// Puts someone on the crew who never accepts their invitation.
-fn add_invitee(scene: Scene, name: Text, days_of_february: [Int]) -> Member {
-  scene.sue.send(Server.people.invite(name, "{name}@example.com", :handler))
-  invitee = Member { id: id_of(scene.sue, name), client: anonymous() }
-  scene.sue.send(Server.crew.add(scene.id, [invitee.id]))
-  scene.work(invitee, days_of_february)
-  invitee
-}
-
 test "the check names a qualified handler who is disabled, and not one who is left out"
     with test_tabs {
   play(() => {
@@ -184,8 +174,8 @@ test "the check names a qualified handler who hasn't accepted, and the ballot st
     with test_tabs {
   play(() => {
     scene = worked_trial()
-    _ = add_invitee(scene, "di", [22, 23, 26, 27])
-    _ = add_invitee(scene, "ed", [22])
+    _ = scene.add_qualified("di", has_accepted: false)
+    scene.work(scene.enlist("ed", has_accepted: false), [22])
     office = scene.open(scene.sue, "/ballot")
     expect office.is_visible("Will get a ballot: 3")
     expect office.texts(css(".locked-out"))
@@ -201,7 +191,7 @@ test "the check gives both reasons for someone who is disabled and hasn't accept
   play(() => {
     scene = worked_trial()
     for name in ["ed", "di"] {
-      signed_in("admin").send(disabling(add_invitee(scene, name, [22, 23, 26, 27])))
+      signed_in("admin").send(disabling(scene.add_qualified(name, has_accepted: false)))
     }
 
     expect scene.open(scene.sue, "/ballot").texts(css(".locked-out")) == [

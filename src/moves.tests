@@ -1,7 +1,7 @@
 // Moving handlers between teams.
 import calls { Seen }
 import tasks
-import test_tabs { css, role }
+import test_tabs { css }
 import time { Date }
 import server/scenarios { becomes_true, kill, start, wait }
 import ../share/note { Note }
@@ -11,7 +11,7 @@ import ./crew
 import ./days
 import ./main { play }
 import ./reports
-import ./scenes { Scene, answer, blue, february, handler, march, red, swapped_trial }
+import ./scenes { Scene, answer, blue, february, handler, march, pick_handler, red, swapped_trial }
 import ./teams
 import ./trials
 
@@ -22,9 +22,7 @@ test "a handler who is moved keeps their record, and makes up a day with their n
   play(() => {
     (scene, _) = swapped_trial()
     office = scene.open(scene.sue, "/crew")
-    office.click("Move handlers")
-    office.type("Handlers", "bo")
-    office.click(role(:option, "bo"))
+    pick_handler(office, :move, "bo")
     office.type("Team", "{blue}")
     expect office.value("First day in that team") == "2027-03-01"
     office.click("Move")

@@ -1,32 +1,21 @@
 // Handlers who have the same name.
-import test_tabs { css, role }
-import server/scenarios { anonymous, checkpoint }
-import ./account { mailed_code, signed_in }
+import test_tabs { css }
+import server/scenarios
+import ./account { signed_in }
 import ./attendance
 import ./crew
 import ./main { play }
-import ./people { id_of }
+import ./people
 import ./reports
-import ./reset
-import ./scenes { Member, Scene, handler, march, running_trial }
+import ./scenes { handler, march, pick_handler, running_trial }
 import ./teams
 
 with scenarios, test_tabs
 
-// Puts a new handler on the crew, whose address is LOGIN@example.com.
-fn add_named(scene: Scene, name: Text, login: Str) -> Member {
-  since = checkpoint()
-  scene.sue.send(Server.people.invite(name, "{login}@example.com", :handler))
-  anonymous().send(Server.reset.set_password(mailed_code(login, since), "a-password"))
-  id = id_of(scene.sue, login)
-  scene.sue.send(Server.crew.add(scene.id, [id]))
-  Member { id, client: signed_in(login) }
-}
-
 test "a supervisor can tick the right one of two handlers who have the same name" {
   play(() => {
     scene = running_trial()
-    (_, second) = (add_named(scene, "Sam Lee", "sam1"), add_named(scene, "Sam Lee", "sam2"))
+    (_, second) = (scene.enlist("Sam Lee", "sam1"), scene.enlist("Sam Lee", "sam2"))
     tab = scene.open(scene.sue, "/days/2027-03-01")
     before = tab.texts(css(".roll .name"))
     expect before == ["ann", "bo", "cy", "Sam Lee (sam1@example.com)", "Sam Lee (sam2@example.com)"]
@@ -44,7 +33,7 @@ test "a supervisor can tick the right one of two handlers who have the same name
 test "a locked roll still tells namesakes apart, but only for whoever runs the trial" {
   play(() => {
     scene = running_trial()
-    (_, second) = (add_named(scene, "Sam Lee", "sam1"), add_named(scene, "Sam Lee", "sam2"))
+    (_, second) = (scene.enlist("Sam Lee", "sam1"), scene.enlist("Sam Lee", "sam2"))
     scene.work(second, [22, 23, 26, 27])
     scene.sue.send(scene.opening(march(3)))
     signed_in("admin").send(Server.people.set_role(scene.ann.id, :supervisor))
@@ -60,7 +49,7 @@ test "a locked roll still tells namesakes apart, but only for whoever runs the t
 test "a supervisor is told which namesake was disabled, and the crew is told just the name" {
   play(() => {
     scene = running_trial()
-    (first, second) = (add_named(scene, "Sam Lee", "sam1"), add_named(scene, "Sam Lee", "sam2"))
+    (first, second) = (scene.enlist("Sam Lee", "sam1"), scene.enlist("Sam Lee", "sam2"))
     for member in [first, second, scene.ann] { scene.work(member, [22, 23, 26, 27]) }
     for member in [second, scene.ann] {
       signed_in("admin").send(Server.people.set_disabled(member.id, true))
@@ -79,13 +68,11 @@ test "a supervisor is told which namesake was disabled, and the crew is told jus
 test "a supervisor can move the right namesake, and a refusal says which one it's about" {
   play(() => {
     scene = running_trial()
-    (_, second) = (add_named(scene, "Sam Lee", "sam1"), add_named(scene, "Sam Lee", "sam2"))
+    (_, second) = (scene.enlist("Sam Lee", "sam1"), scene.enlist("Sam Lee", "sam2"))
     scene.work(second, [22])
     blue = scene.sue.send(Server.teams.add(scene.id, "Blue"))
     tab = scene.open(scene.sue, "/crew")
-    tab.click("Move handlers")
-    tab.type("Handlers", "sam")
-    tab.click(role(:option, "Sam Lee (sam2@example.com)"))
+    pick_handler(tab, :move, "Sam Lee (sam2@example.com)")
     tab.type("Team", "{blue}")
     tab.click("From the start")
     tab.click("Move")
@@ -99,7 +86,7 @@ test "a supervisor can move the right namesake, and a refusal says which one it'
 test "the check before the ballot says which namesake can still qualify" {
   play(() => {
     scene = running_trial()
-    (_, second) = (add_named(scene, "Sam Lee", "sam1"), add_named(scene, "Sam Lee", "sam2"))
+    (_, second) = (scene.enlist("Sam Lee", "sam1"), scene.enlist("Sam Lee", "sam2"))
     scene.work(second, [22, 23])
     expect scene.open(scene.sue, "/ballot").texts(css(".in-reach"))
       == ["Can still qualify: Sam Lee (sam2@example.com)"]
@@ -130,7 +117,7 @@ test "wherever a supervisor picks out a handler, namesakes come with their addre
     scene = running_trial()
     var namesakes = List<Text>()
     for i, spelling in spellings {
-      add_named(scene, spelling.text, "h{i}").client.send(Server.reports.send(scene.id, march(1)))
+      scene.enlist(spelling.text, "h{i}").client.send(Server.reports.send(scene.id, march(1)))
       if spellings.count(it => it.reads_as == spelling.reads_as) > 1 { namesakes.push("h{i}") }
     }
 

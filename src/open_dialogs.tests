@@ -1,7 +1,7 @@
 // The page can change under an open dialog or question. What's saved then has to be what its user
 // was looking at, or nothing.
 import calls { Edit, Seen }
-import test_tabs { BrowserTab, css, role }
+import test_tabs { BrowserTab, css }
 import server/scenarios { TestClient, wait }
 import ../share/pattern { Pattern }
 import ../share/team { TeamId, main_team }
@@ -12,7 +12,8 @@ import ./days
 import ./main { play }
 import ./people { id_of, invited }
 import ./scenes {
-  Scene, answer, blue, february, handler, march, red, running_trial, swapped_trial, usual_terms,
+  Scene, answer, blue, february, handler, march, pick_handler, red, running_trial, swapped_trial,
+  usual_terms,
 }
 import ./teams
 import ./trials
@@ -189,6 +190,7 @@ test "a move's date is still there after ticking and unticking \"From the start\
 
 // ## A team that's removed under an open dialog
 
+const ed_option = "ed (ed@example.com)"
 const gone = "There's no such team. It may have been removed."
 
 fn remove_green(scene: Scene, tom: TestClient, green: TeamId) {
@@ -237,24 +239,18 @@ test "the one team that's left doesn't get a removed team's plan or handler" {
 
     green_again = scene.sue.send(Server.teams.add(scene.id, "Green"))
     tab.click("Crew")
-    choose_ed(tab)
+    pick_handler(tab, :crew, ed_option)
     tab.type("Team", "{green_again}")
     remove_green(scene, tom, green_again)
     tab.click("Add")
     expect tom.send(Server.crew.list(scene.id)).size == 3 and tab.has_text(css("dialog"), gone)
     tab.click("Cancel")
 
-    choose_ed(tab)
+    pick_handler(tab, :crew, ed_option)
     expect tab.count(css("dialog select")) == 0
     tab.click("Add")
     expect tab.texts(css("tbody .name, tbody .team"))[6..] == ["ed", "Main"]
   })
-}
-
-fn choose_ed(tab: BrowserTab) {
-  tab.click("Add handlers")
-  tab.type("Handlers", "ed")
-  tab.click(role(:option, "ed (ed@example.com)"))
 }
 
 type TeamCount = Int where 1 <= it <= 3
@@ -274,13 +270,11 @@ test "a save goes to the team that was chosen or offered, or else says that it's
     picked.click("Plan days")
     enter_plan(picked, "2027-02-02", "2027-02-02", "old")
     adding = scene.open(scene.sue, "/crew")
-    choose_ed(adding)
+    pick_handler(adding, :crew, ed_option)
     var saves: List<(BrowserTab, Text)> = [(offered, "Save"), (picked, "Save"), (adding, "Add")]
     if team_count > 1 {
       moving = scene.open(scene.sue, "/crew")
-      moving.click("Move handlers")
-      moving.type("Handlers", "bo")
-      moving.click(role(:option, "bo"))
+      pick_handler(moving, :move, "bo")
       moving.click("From the start")
       for tab in [picked, adding, moving] { tab.type("Team", "{team}") }
       saves.push((moving, "Move"))

@@ -1,9 +1,7 @@
 import test_tabs { open_tab }
-import server/scenarios { TestClient, anonymous, checkpoint }
+import server/scenarios { Checkpoint, TestClient, anonymous, checkpoint }
 import ../share/team { main_team }
 import ./account { mailed_code, signed_in }
-import ./attendance
-import ./crew
 import ./main { play }
 import ./people
 import ./reset
@@ -14,8 +12,13 @@ import ./scenes { Scene, february, march, worked_trial }
 pub fn invited(name: Str, role: Role = :handler) -> (TestClient, Text) {
   (admin, since) = (signed_in("admin"), checkpoint())
   admin.send(Server.people.invite(name, "{name}@example.com", role))
-  anonymous().send(Server.reset.set_password(mailed_code(name, since), "a-password"))
-  (signed_in(name), id_of(admin, name))
+  (accept_invitation(name, since), id_of(admin, name))
+}
+
+// Chooses a password by the link that was mailed to them, and signs in.
+pub fn accept_invitation(mailbox: Str, since: Checkpoint) -> TestClient {
+  anonymous().send(Server.reset.set_password(mailed_code(mailbox, since), "a-password"))
+  signed_in(mailbox)
 }
 
 pub fn id_of(staff: TestClient, name: Str) -> Text {
@@ -33,9 +36,8 @@ test "an admin invites someone as a supervisor, demotes them, and disables them"
     office.type("Their email", "ann@example.com")
     office.type("Their role", "supervisor")
     office.click("Invite")
-    anonymous().send(Server.reset.set_password(mailed_code("ann", since), "a-password"))
 
-    ann = signed_in("ann")
+    ann = accept_invitation("ann", since)
     expect ann.send(Server.people.list()).size == 2
     office.click("Change ann@example.com")
     office.click("Make handler")
@@ -69,14 +71,8 @@ test "an admin can disable another, even the first, but not themselves" with sce
 // Di and Ed are on the crew, but haven't accepted their invitations. Di has worked on February 22.
 fn trial_with_invitees() -> Scene {
   scene = worked_trial()
-  for name in ["di", "ed"] {
-    scene.sue.send(Server.people.invite(name, "{name}@example.com", :handler))
-    scene.sue.send(Server.crew.add(scene.id, [id_of(scene.sue, name)]))
-  }
-
-  scene.sue.send(
-    Server.attendance.record(scene.id, february(22), :old, [id_of(scene.sue, "di")], true)
-  )
+  scene.work(scene.enlist("di", has_accepted: false), [22])
+  _ = scene.enlist("ed", has_accepted: false)
   scene
 }
 
@@ -90,8 +86,7 @@ test "once the ballot is open, inviting someone again sends a link and leaves th
     boss.send(Server.people.invite("ed", "di@example.com", :handler))
     expect scene.roll(main_team, february(22)) == "ann ✓, bo, cy ✓, di ✓, ed"
 
-    anonymous().send(Server.reset.set_password(mailed_code("di", since), "a-password"))
-    expect signed_in("di").send(Server.account.my_name()) == "di"
+    expect accept_invitation("di", since).send(Server.account.my_name()) == "di"
   })
 }
 

@@ -1,14 +1,14 @@
 // What the scenes share. Each begins on Monday, March 1, 2027, just after 09:00 UTC.
 import calls { Edit, ExportCall, Seen }
-import test_tabs { BrowserTab }
+import test_tabs { BrowserTab, role }
 import time { Date }
-import server/scenarios { TestClient }
+import server/scenarios { TestClient, anonymous, checkpoint }
 import ../share/note { Note }
 import ../share/pattern { Counts, Pattern }
 import ../share/team { TeamId, main_team }
 import ../share/terms { Name, Roster, Terms }
-import ./account { signed_in }
-import ./people { invited }
+import ./account { UserName, signed_in }
+import ./people { accept_invitation, id_of, invited }
 import ./placement { Placement }
 import ./trial { Day }
 import ./teams
@@ -141,10 +141,27 @@ pub fn Scene.roll(self, team: TeamId, date: Date) -> Text {
   shown.sorted().join(", ")
 }
 
+// Sue invites a handler, and puts them in a team. Their address is at example.com, and begins with
+// their name unless a `mailbox` is given. Until they've accepted, their client isn't signed in.
+pub fn Scene.enlist(
+  self,
+  name: Str,
+  mailbox: Str? = none,
+  team: TeamId = main_team,
+  has_accepted: Bool = true,
+) -> Member {
+  (login, since) = (mailbox else name, checkpoint())
+  valid_name = UserName.of(name) else panic("it isn't a name")
+  @sue.send(Server.people.invite(valid_name, "{login}@example.com", :handler))
+  client = if has_accepted { accept_invitation(login, since) } else { anonymous() }
+  id = id_of(@sue, login)
+  @sue.send(Server.crew.add(@id, [id], team))
+  Member { id, client }
+}
+
 // Puts a new handler on the crew, with just enough days to vote.
-pub fn Scene.add_qualified(self, name: Str) -> Member {
-  member = handler(name)
-  @sue.send(Server.crew.add(@id, [member.id]))
+pub fn Scene.add_qualified(self, name: Str, has_accepted: Bool = true) -> Member {
+  member = @enlist(name, has_accepted: has_accepted)
   @work(member, [22, 23, 26, 27])
   member
 }
@@ -176,6 +193,20 @@ pub fn answer<T: Owned>(caller: TestClient, call: ExportCall<T>) -> Text {
   }
 
   "accepted"
+}
+
+// The dialogs in which a supervisor picks handlers.
+pub table Picker | button: Str     | field: Str {
+  crew           | "Add handlers"  | "Handlers"
+  move           | "Move handlers" | "Handlers"
+  cover          | "Add cover"     | "Handler"
+}
+
+// Opens the dialog, types the first word of an option, and chooses it.
+pub fn pick_handler(tab: BrowserTab, picker: Picker, option: Str) {
+  tab.click(picker.button)
+  tab.type(picker.field, option.cut(' ').0.lower_ascii())
+  tab.click(role(:option, option))
 }
 
 // ## Two teams that swap

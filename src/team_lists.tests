@@ -1,25 +1,13 @@
 // The Teams screen shows everyone's whole name, on a phone and on a desktop.
 import test_tabs { css }
-import server/scenarios { anonymous, checkpoint }
-import ../share/team { TeamId, main_team }
+import server/scenarios
 import ../share/terms { Terms }
-import ./account { UserName, mailed_code }
-import ./crew
 import ./devices { Device, Typing, longest_word, shown }
 import ./main { play }
-import ./people { id_of }
-import ./reset
-import ./scenes { Scene, red, running_trial, swapped_trial, usual_terms }
+import ./scenes { red, running_trial, swapped_trial, usual_terms }
 import ./teams
 
 with scenarios, test_tabs
-
-// Invites a handler, whose address is `mailbox`@example.com, and puts them in a team.
-fn enlist(scene: Scene, name: Str, mailbox: Str, team: TeamId) {
-  valid_name = UserName.of(name) else panic("it isn't a name")
-  scene.sue.send(Server.people.invite(valid_name, "{mailbox}@example.com", :handler))
-  scene.sue.send(Server.crew.add(scene.id, [id_of(scene.sue, mailbox)], team))
-}
 
 test "a team of 12 is shown whole, to a supervisor and to a handler" {
   set_time_limit(10m)
@@ -32,7 +20,7 @@ test "a team of 12 is shown whole, to a supervisor and to a handler" {
     ]
 
     for i, name in reverse names {
-      if name.has(' ') { enlist(scene, name, "h{i}", main_team) }
+      if name.has(' ') { _ = scene.enlist(name, "h{i}", has_accepted: false) }
     }
 
     sue = device.open(scene, "sue", "/teams")
@@ -49,9 +37,12 @@ test "a team of 40 is shown whole, with a name of 100 letters and two that are t
   play(() => {
     (scene, _) = swapped_trial()
     (numbered, longest) = (List.filled_by(35, i => "Handler {10 + i}"), "W".repeat(100))
-    enlist(scene, longest, "longest", red)
-    for mailbox in ["sam1", "sam2"] { enlist(scene, "Sam Lee", mailbox, red) }
-    for i, name in numbered { enlist(scene, name, "h{i}", red) }
+    _ = scene.enlist(longest, "longest", red, has_accepted: false)
+    for mailbox in ["sam1", "sam2"] {
+      _ = scene.enlist("Sam Lee", mailbox, red, has_accepted: false)
+    }
+
+    for i, name in numbered { _ = scene.enlist(name, "h{i}", red, has_accepted: false) }
 
     (sue, ann) = (device.open(scene, "sue", "/teams"), device.open(scene, "ann", "/teams"))
     first = "ann, bo, {numbered.join(", ")}"
@@ -98,16 +89,15 @@ test "the Teams screen has room for the longest title, team's name and reader's 
 fn expect_whole_lists(device: Device, reader: Reader, drawn: Names) {
   play(() => {
     scene = running_trial(Terms { ..usual_terms, title: drawn.title.name("T") })
-    (eds_name, since) = (drawn.ed.text("Z", 100), checkpoint())
-    enlist(scene, eds_name, "ed", main_team)
-    anonymous().send(Server.reset.set_password(mailed_code("ed", since), "a-password"))
+    eds_name = drawn.ed.text("Z", 100)
+    _ = scene.enlist(eds_name, "ed")
 
     var expected: List<Text> = ["Main", "ann, bo, cy, {eds_name}"]
     for i, team in drawn.teams {
       team_name = team.name.name("{i}")
       id = scene.sue.send(Server.teams.add(scene.id, team_name))
       names = List.filled_by(team.handlers.size, n => team.handlers[n].text("{i}{10 + n}", 100))
-      for n, name in reverse names { enlist(scene, name, "h{i}-{n}", id) }
+      for n, name in reverse names { _ = scene.enlist(name, "h{i}-{n}", id, has_accepted: false) }
       expected.extend([team_name, if names.is_empty() { "Nobody" } else { names.join(", ") }])
     }
 

@@ -1,11 +1,11 @@
 import tasks
-import test_tabs { css, role }
+import test_tabs { css }
 import server/scenarios { TestClient }
 import ../share/team { main_team }
 import ./account { signed_in }
 import ./crew
 import ./main { play }
-import ./scenes { Scene, answer, handler, march, planned_trial, running_trial }
+import ./scenes { Scene, answer, handler, march, pick_handler, planned_trial, running_trial }
 import ./trials
 import ./people
 
@@ -134,9 +134,7 @@ test "a supervisor renames, adds, fills and removes teams, and the crew can see 
     tab.click("Add")
 
     tab.click("Crew")
-    tab.click("Add handlers")
-    tab.type("Handlers", "di")
-    tab.click(role(:option, "di (di@example.com)"))
+    pick_handler(tab, :crew, "di (di@example.com)")
     tab.click("Add")
     expect tab.count(css("tbody .name")) == 3
     tab.type("Team", "1")
