@@ -6,16 +6,17 @@ import server/scenarios { wait }
 import ../share/note { Note }
 import ./account { join_by_form, joined, sign_in_by_form, signed_in }
 import ./main { play }
-import ./scenes { Scene, february, saved_notes, swapped_trial, worked_trial }
+import ./scenes { Scene, february, saved_notes, worked_trial }
 
 with scenarios, test_tabs
 
 const remark = "My back hurts"
+const first_note = Note { tiredness: :spent, remark }
 
 // Ann has a note, and signs in to read it.
 fn reading_notes() -> (Scene, BrowserTab) {
   scene = worked_trial()
-  scene.note(scene.ann, february(22), Note { tiredness: :spent, remark })
+  scene.note(scene.ann, february(22), first_note)
   tab = open_tab("/trials/{scene.id}/notes")
   sign_in_by_form(tab, "ann", "a-password")
   expect tab.screen().contains(remark)
@@ -99,88 +100,8 @@ test "a tab that's in the background or offline hides its notes once it reaches 
 // ## A note that's open when its session ends
 
 const remark_field = "Anything to remember?"
-
-// Ann writes a note for February 22, or changes the one that she has saved, and walks away.
-fn leaving_a_note(is_saved: Bool) -> (Scene, BrowserTab) {
-  (scene, _) = swapped_trial()
-  if is_saved {
-    scene.note(scene.ann, february(22), Note { tiredness: :fine, remark: "A twinge" })
-  }
-
-  tab = open_tab("/trials/{scene.id}/notes")
-  sign_in_by_form(tab, "ann", "a-password")
-  tab.click(if is_saved { "Edit Monday, Feb 22" } else { "Add a note for Monday, Feb 22" })
-  tab.click(role(:radio, "Spent"))
-  tab.type(remark_field, remark)
-  expect shows_a_note(tab)
-  wait(31m)
-  expect tab.is_visible("Your session has ended.")
-  (scene, tab)
-}
-
-// `screen` leaves out a dialog that's under another, though the browser still draws it.
-fn shows_a_note(tab: BrowserTab) -> Bool { tab.is_visible(css("textarea, .choice, .note")) }
-
-test "Escape doesn't show an open note, print it or throw it away" {
-  set_time_limit(10m)
-  is_saved = each(false, true)
-  play(() => {
-    (scene, tab) = leaving_a_note(is_saved)
-    always(
-      () => not shows_a_note(tab),
-      () => {
-        for _ in 0..5 {
-          tab.set_printing(true)
-          tab.set_printing(false)
-          tab.press("escape")
-        }
-
-        tab.set_printing(true)
-        tab.set_printing(false)
-      },
-    )
-
-    sign_in_by_form(tab, "ann", "a-password")
-    expect tab.is_checked(role(:radio, "Spent")) and tab.value(remark_field) == remark
-    tab.click("Save")
-    expect saved_notes(signed_in("ann"), scene.id).values() == [Note { tiredness: :spent, remark }]
-  })
-}
-
-test "someone else who signs in over an open note sees none of it, and it isn't saved" {
-  set_time_limit(10m)
-  play(() => {
-    (scene, tab) = leaving_a_note(is_saved: false)
-    always(() => not shows_a_note(tab), () => sign_in_by_form(tab, "sue", "a-password"))
-    expect tab.is_visible("People") and not tab.screen().contains(remark)
-    expect tab.count(css("#notices *")) == 0 and saved_notes(signed_in("ann"), scene.id).is_empty()
-  })
-}
-
-test "a newcomer who joins over an open note sees none of it, and isn't told that it was there" {
-  set_time_limit(10m)
-  play(() => {
-    (scene, tab) = leaving_a_note(is_saved: false)
-    always(() => not shows_a_note(tab), () => join_by_form(tab, "ed"))
-    expect tab.is_visible("There's no such trial, or you aren't on its crew.")
-    expect tab.count(css("#notices *")) == 0 and saved_notes(signed_in("ann"), scene.id).is_empty()
-  })
-}
-
-test "Back doesn't lose a note when its session ends for a second time" {
-  set_time_limit(10m)
-  play(() => {
-    tab = page_left_at(:new_note)
-    for _ in 0..2 {
-      wait(31m)
-      tab.back()
-      sign_in_by_form(tab, "ann", "a-password")
-      expect tab.value(remark_field) == remark
-    }
-  })
-}
-
-// ## Whatever is open, and whatever is pressed
+const typed_remark = "A long night"
+const other_remark = "From my phone"
 
 type Place =
   | diary
@@ -191,29 +112,16 @@ type Place =
   | note_changed_elsewhere
   | quoted_typing
 
-// All that someone can do at the sign-in form, short of signing in or loading another page.
-type Meddling =
-  | escape
-  | tab_and_escape
-  | enter
-  | wrong_password
-  | joining
-  | back_and_forward
-  | switching_tabs
-  | going_offline
-  | printing
-
-const other_remark = "From my phone"
-
+// What Ann enters differs in every field from the note that she has saved.
 fn write_note(tab: BrowserTab, button: Str) {
   tab.click(button)
-  tab.click(role(:radio, "Spent"))
+  tab.click(role(:radio, "Drained"))
   tab.click("Slept badly")
-  tab.type(remark_field, remark)
+  tab.type(remark_field, typed_remark)
 }
 
 // Ann's page, as she walks away from it. Both Back and Forward lead to other screens.
-fn page_left_at(place: Place) -> BrowserTab {
+fn page_left_at(place: Place) -> (Scene, BrowserTab) {
   (scene, tab) = reading_notes()
   for section in [
     "Days",
@@ -245,8 +153,101 @@ fn page_left_at(place: Place) -> BrowserTab {
     }
   }
 
-  tab
+  (scene, tab)
 }
+
+fn wait_for_session_to_end(tab: BrowserTab) {
+  expect shows_a_note(tab)
+  wait(31m)
+  expect tab.is_visible("Your session has ended.")
+}
+
+// `screen` leaves out a dialog that's under another, though the browser still draws it.
+fn shows_a_note(tab: BrowserTab) -> Bool { tab.is_visible(css("textarea, .choice, .note")) }
+
+fn shows_a_remark(tab: BrowserTab) -> Bool {
+  [remark, typed_remark, other_remark].any(secret => tab.screen().contains(secret))
+}
+
+test "Escape doesn't show an open note, print it or throw it away" {
+  set_time_limit(10m)
+  place = each(Place.new_note, Place.saved_note)
+  play(() => {
+    (scene, tab) = page_left_at(place)
+    wait_for_session_to_end(tab)
+    always(
+      () => not shows_a_note(tab),
+      () => {
+        for _ in 0..5 {
+          tab.set_printing(true)
+          tab.set_printing(false)
+          tab.press("escape")
+        }
+
+        tab.set_printing(true)
+        tab.set_printing(false)
+      },
+    )
+
+    sign_in_by_form(tab, "ann", "a-password")
+    expect tab.is_checked(role(:radio, "Drained")) and tab.value(remark_field) == typed_remark
+    tab.click("Save")
+    typed = Note { tiredness: :drained, strains: [:sleep], remark: typed_remark }
+    expect saved_notes(signed_in("ann"), scene.id).values()
+      == if place is :saved_note { [typed] } else { [typed, first_note] }
+  })
+}
+
+test "someone else who signs in over an open note sees none of it, and it isn't saved" {
+  set_time_limit(10m)
+  play(() => {
+    (scene, tab) = page_left_at(:new_note)
+    wait_for_session_to_end(tab)
+    always(() => not shows_a_note(tab), () => sign_in_by_form(tab, "sue", "a-password"))
+    expect tab.is_visible("People") and not shows_a_remark(tab)
+    expect tab.count(css("#notices *")) == 0
+    expect saved_notes(signed_in("ann"), scene.id).values() == [first_note]
+  })
+}
+
+test "a newcomer who joins over an open note sees none of it, and isn't told that it was there" {
+  set_time_limit(10m)
+  play(() => {
+    (scene, tab) = page_left_at(:new_note)
+    wait_for_session_to_end(tab)
+    always(() => not shows_a_note(tab), () => join_by_form(tab, "ed"))
+    expect tab.is_visible("There's no such trial, or you aren't on its crew.")
+    expect tab.count(css("#notices *")) == 0
+    expect saved_notes(signed_in("ann"), scene.id).values() == [first_note]
+  })
+}
+
+test "Back doesn't lose a note when its session ends for a second time" {
+  set_time_limit(10m)
+  play(() => {
+    (_, tab) = page_left_at(:new_note)
+    for _ in 0..2 {
+      wait(31m)
+      tab.back()
+      sign_in_by_form(tab, "ann", "a-password")
+      expect tab.value(remark_field) == typed_remark
+    }
+  })
+}
+
+// ## Whatever is open, and whatever is pressed
+
+// All that someone can do at the sign-in form, short of signing in or loading another page.
+type Meddling =
+  | escape
+  | tab_and_escape
+  | enter
+  | wrong_password
+  | joining
+  | back_and_forward
+  | switching_tabs
+  | going_offline
+  | printing
 
 fn meddle(tab: BrowserTab, meddling: Meddling) {
   match meddling {
@@ -275,14 +276,14 @@ fn draws_only_sign_in(tab: BrowserTab) -> Bool {
   elsewhere = ":not(.sign-in-again, .sign-in-again *)"
   tab.texts(css("body {elsewhere}")).all(text => text.is_empty())
     and not tab.is_visible(css(":is(input, textarea, select, svg){elsewhere}"))
-    and not [remark, other_remark].any(secret => tab.screen().contains(secret))
+    and not shows_a_remark(tab)
 }
 
 test "a page whose session has ended draws only the sign-in form, and keeps a note's typing" {
   set_time_limit(10m)
   place = each(Place.all)
   play(() => {
-    tab = page_left_at(place)
+    (_, tab) = page_left_at(place)
     was_writing = tab.is_visible(role(:dialog, "Your note"))
     expect not draws_only_sign_in(tab)
     wait(31m)
@@ -297,8 +298,8 @@ test "a page whose session has ended draws only the sign-in form, and keeps a no
 
     sign_in_by_form(tab, "ann", "a-password")
     if was_writing {
-      expect tab.is_checked(role(:radio, "Spent")) and tab.is_checked("Slept badly")
-      expect tab.value(remark_field) == remark
+      expect tab.is_checked(role(:radio, "Drained")) and tab.is_checked("Slept badly")
+      expect tab.value(remark_field) == typed_remark
     }
   })
 }
