@@ -1,4 +1,3 @@
-import tasks
 import test_tabs { css }
 import server/scenarios { wait }
 import ../share/pattern { Counts }
@@ -12,8 +11,8 @@ import ./days
 import ./teams
 import ./trials
 import ./scenes {
-  Scene, answer, blue, february, handler, march, planned_trial, red, running_trial, swapped_trial,
-  usual_terms, worked_trial,
+  Scene, answer, blue, february, handler, march, planned_trial, race, red, running_trial,
+  swapped_trial, usual_terms, worked_trial,
 }
 
 with scenarios
@@ -64,11 +63,8 @@ test "west of UTC, a day can't be recorded just because it has begun in London" 
 test "ticks that are made at the same time are all kept" {
   play(() => {
     scene = running_trial()
-    ticks = [scene.ann, scene.bo, scene.cy].map(member => scene.tick(member, march(1)))
-    simulate(only: [], () => {
-      _ = tasks.map_index(ticks.size, i => scene.sue.post_call(ticks[i]))
-    })
-
+    ticks = [scene.ann, scene.bo, scene.cy].map(it => (scene.sue, scene.tick(it, march(1))))
+    expect race(ticks).all(it => it == "accepted")
     expect scene.roll(main_team, march(1)) == "ann ✓, bo ✓, cy ✓"
   })
 }

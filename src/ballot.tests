@@ -1,4 +1,3 @@
-import tasks
 import test_tabs { css }
 import tzdata
 import zone
@@ -9,7 +8,7 @@ import ./crew
 import ./days
 import ./main { play }
 import ./scenes {
-  answer, february, handler, march, running_trial, usual_terms, voting_trial, worked_trial,
+  answer, february, handler, march, race, running_trial, usual_terms, voting_trial, worked_trial,
 }
 import ./trials
 
@@ -55,8 +54,8 @@ test "if a deciding tick races the opening, only one of them is saved" {
   play(() => {
     scene = worked_trial()
     racing = [scene.opening(march(3)), scene.tick(scene.cy, february(27))]
-    replies = simulate(only: [], () => tasks.map_index(2, i => scene.sue.post_call(racing[i])))
-    expect replies.count(reply => reply.status() == 200) == 1
+    answers = race(racing.map(call => (scene.sue, call)))
+    expect answers.count(it => it == "accepted") == 1
     summary = scene.sue.send(Server.trials.one(scene.id))
     expect summary.qualified_count == if summary.stage is :running { 3 } else { 2 }
   })

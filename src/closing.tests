@@ -1,11 +1,10 @@
-import tasks
 import time
 import server/scenarios { kill, start, wait }
 import ../share/pattern { Counts, Pattern }
 import ../share/terms { Terms }
 import ./ballot
 import ./main { play }
-import ./scenes { Scene, answer, february, usual_terms, voting_trial, worked_trial }
+import ./scenes { Scene, answer, february, race, usual_terms, voting_trial, worked_trial }
 import ./trial { Stage }
 import ./trials
 
@@ -84,8 +83,8 @@ test "a change of vote that races the close is either counted or refused" with s
       (scene.bo.client, Server.ballot.vote(scene.id, :old)),
       (scene.sue, Server.closing.close_early(scene.id)),
     ]
-    replies = simulate(only: [], () => tasks.map_index(2, i => racing[i].0.post_call(racing[i].1)))
-    changed = if replies[0].status() == 200 { 1 } else { 0 }
+    answers = race(racing)
+    changed = if answers[0] == "accepted" { 1 } else { 0 }
     expect stage_of(scene) == :decided(Counts { old: changed, new: 2 - changed })
   })
 }

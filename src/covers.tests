@@ -1,6 +1,5 @@
 // Covering a shift for another team.
 import calls { Seen }
-import tasks
 import test_tabs { BrowserTab, css }
 import time { Date }
 import server/scenarios { becomes_true, kill, start, wait }
@@ -16,7 +15,7 @@ import ./main { play }
 import ./people { invited }
 import ./reports
 import ./scenes {
-  Member, Scene, answer, blue, february, handler, march, pick_handler, planned_trial, red,
+  Member, Scene, answer, blue, february, handler, march, pick_handler, planned_trial, race, red,
   running_trial, swapped_trial,
 }
 import ./teams
@@ -216,7 +215,7 @@ test "if a cover races a tick, a report, another cover or a change of plan, one 
         (scene.sue, Server.teams.remove(scene.id, green, Seen.of<Name>("Green"))),
       ][rival],
     ]
-    answers = simulate(only: [], () => tasks.map_index(2, i => answer(racing[i].0, racing[i].1)))
+    answers = race(racing)
     expect answers.count(it => it == "accepted") == 1
     shown = di.client.send(Server.days.list(scene.id)).filter(it => it.is_mine and it.date == date)
     expect shown.map(it => it.team.id == green) == [answers[0] == "accepted"]
@@ -464,8 +463,7 @@ test "a clear that races a cover comes wholly before or after it, and spares ano
       scene.covering(di, red, date),
       scene.tick(scene.cy, date, team: blue),
     ]
-    answers = simulate(only: [], () => tasks.map_index(3, i => answer(scene.sue, racing[i])))
-    expect answers.all(it => it == "accepted")
+    expect race(racing.map(call => (scene.sue, call))).all(it => it == "accepted")
     expect (scene.roll(red, date), scene.roll(blue, date)) is ("ann, bo", "cy ✓, di")
       | ("ann, bo, di ✓ covering", "cy ✓")
   })

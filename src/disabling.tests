@@ -1,6 +1,5 @@
 // Disabling an account that has earned a ballot.
 import calls { ExportCall }
-import tasks
 import test_tabs { css }
 import server/scenarios { TestClient, anonymous, becomes_true, checkpoint, kill, start }
 import ../share/pattern { Counts }
@@ -11,7 +10,7 @@ import ./main { play }
 import ./people
 import ./reset
 import ./roles { Role }
-import ./scenes { Member, Scene, answer, march, voting_trial, worked_trial }
+import ./scenes { Member, Scene, answer, march, race, voting_trial, worked_trial }
 import ./trials
 
 with scenarios
@@ -136,8 +135,8 @@ test "a voter who is disabled as the ballot opens is either spared or listed" {
   play(() => {
     scene = worked_trial()
     racing = [(scene.sue, scene.opening(march(3))), (signed_in("admin"), disabling(scene.bo))]
-    replies = simulate(only: [], () => tasks.map_index(2, i => racing[i].0.post_call(racing[i].1)))
-    expect replies[0].status() == 200
+    answers = race(racing)
+    expect answers[0] == "accepted"
     is_disabled = scene.sue.send(Server.people.list()).any(person => person.is_disabled)
     listed = scene.ann.client.send(Server.trials.one(scene.id)).disabled_voters
     expect listed.map(voter => voter.name).join(", ") == if is_disabled { "bo" } else { "" }

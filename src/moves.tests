@@ -1,6 +1,5 @@
 // Moving handlers between teams.
 import calls { Seen }
-import tasks
 import test_tabs { css }
 import time { Date }
 import server/scenarios { becomes_true, kill, start, wait }
@@ -11,7 +10,9 @@ import ./crew
 import ./days
 import ./main { play }
 import ./reports
-import ./scenes { Scene, answer, blue, february, handler, march, pick_handler, red, swapped_trial }
+import ./scenes {
+  Scene, answer, blue, february, handler, march, pick_handler, race, red, swapped_trial,
+}
 import ./teams
 import ./trials
 
@@ -208,7 +209,7 @@ test "if a move races a tick, a report or its team's removal, only one of them i
         (scene.sue, Server.teams.remove(scene.id, green, Seen.of<Name>("Green"))),
       ][rival],
     ]
-    answers = simulate(only: [], () => tasks.map_index(2, i => answer(racing[i].0, racing[i].1)))
+    answers = race(racing)
     expect answers.count(it => it == "accepted") == 1
     expect scene.roll(red, march(1)).contains("bo") == (answers[0] != "accepted")
   })

@@ -1,11 +1,12 @@
-import tasks
 import test_tabs { css }
 import server/scenarios { becomes_true }
 import ../share/team { main_team }
 import ./crew
 import ./days
 import ./main { play }
-import ./scenes { answer, february, handler, march, one_team, usual_terms, worked, worked_trial }
+import ./scenes {
+  answer, february, handler, march, one_team, race, usual_terms, worked, worked_trial,
+}
 import ./trials
 
 with scenarios
@@ -162,10 +163,10 @@ test "if a report races the removal of its day or its sender, only one of them i
     }
 
     racing = [(di.client, Server.reports.send(scene.id, march(1))), (scene.sue, removal)]
-    replies = simulate(only: [], () => tasks.map_index(2, i => racing[i].0.post_call(racing[i].1)))
-    expect replies.count(reply => reply.status() == 200) == 1
+    answers = race(racing)
+    expect answers.count(it => it == "accepted") == 1
     waiting = scene.sue.send(Server.reports.list(scene.id))
-    expect waiting.size == if replies[0].status() == 200 { 1 } else { 0 }
+    expect waiting.size == if answers[0] == "accepted" { 1 } else { 0 }
   })
 }
 

@@ -1,5 +1,6 @@
 // What the scenes share. Each begins on Monday, March 1, 2027, just after 09:00 UTC.
 import calls { Edit, ExportCall, Seen }
+import tasks
 import test_tabs { BrowserTab, role }
 import time { Date }
 import server/scenarios { TestClient, anonymous, checkpoint }
@@ -193,6 +194,12 @@ pub fn answer<T: Owned>(caller: TestClient, call: ExportCall<T>) -> Text {
   }
 
   "accepted"
+}
+
+// Makes the calls at the same time, and returns their answers. The scene is played again for other
+// orders in which they could run.
+pub fn race<T: Owned>(racing: [(TestClient, ExportCall<T>)]) -> List<Text> {
+  simulate(only: [], () => tasks.map_index(racing.size, i => answer(racing[i].0, racing[i].1)))
 }
 
 // The dialogs in which a supervisor picks handlers.

@@ -1,11 +1,10 @@
-import tasks
 import test_tabs { css }
 import server/scenarios { TestClient }
 import ../share/team { main_team }
 import ./account { signed_in }
 import ./crew
 import ./main { play }
-import ./scenes { Scene, answer, handler, march, pick_handler, planned_trial, running_trial }
+import ./scenes { Scene, answer, handler, march, pick_handler, planned_trial, race, running_trial }
 import ./trials
 import ./people
 
@@ -47,11 +46,12 @@ test "a trial has from 1 to 20 teams, even if two supervisors act at once" {
     }
 
     bosses = [scene.sue, admin]
-    answers = simulate(only: [], () => tasks.map_index(2, i => if is_adding {
-      answer(bosses[i], Server.teams.add(scene.id, "Extra {i}"))
+    answers = if is_adding {
+      race([0, 1].map(i => (bosses[i], Server.teams.add(scene.id, "Extra {i}"))))
     } else {
-      answer(bosses[i], Server.teams.remove(scene.id, i, Seen.of<Name>(["Main", "Team 1"][i])))
-    }))
+      names: List<Name> = ["Main", "Team 1"]
+      race([0, 1].map(i => (bosses[i], Server.teams.remove(scene.id, i, Seen.of(names[i])))))
+    }
 
     refusal = if is_adding {
       "A trial can have up to 20 teams."
