@@ -1,5 +1,5 @@
 import test_tabs { css }
-import server/scenarios { wait }
+import server/scenarios { becomes_true, wait }
 import ../share/pattern { Counts }
 import ../share/team { main_team }
 import ../share/terms { Terms }
@@ -8,11 +8,12 @@ import ./crew
 import ./main { play }
 import ./notes
 import ./days
+import ./open_dialogs { Arrival, expect_to_go_with_its_roll, half_taken_roll, shown_roll }
 import ./teams
 import ./trials
 import ./scenes {
-  Scene, answer, blue, february, handler, march, planned_trial, race, red, running_trial,
-  swapped_trial, usual_terms, worked_trial,
+  answer, blue, february, handler, march, planned_trial, race, red, running_trial, swapped_trial,
+  usual_terms, worked_trial,
 }
 
 with scenarios
@@ -94,9 +95,7 @@ test "a supervisor takes the roll, and a handler can only read it" with test_tab
     expect phone.texts(css(".roll .name")) == ["ann", "cy"] and phone.count(css(".roll input")) == 0
 
     tab.click("Previous day")
-    tab.click("Clear")
-    tab.click("Clear it")
-    expect scene.roll(main_team, march(1)) == "ann, bo, cy"
+    expect tab.is_visible("2 of 3 worked")
   })
 }
 
@@ -194,6 +193,32 @@ test "agreeing adds only those who were counted, whatever another supervisor has
   })
 }
 
+test "the question about ticking everyone goes when another roll comes, however it comes"
+    with test_tabs {
+  set_time_limit(10m)
+  expect_to_go_with_its_roll("Tick everyone", each(Arrival.all))
+}
+
+test "a slow \"Tick everyone\" doesn't ask over another roll, and still ticks an empty one"
+    with test_tabs {
+  (link, is_link_first, is_empty) = (each("Red", "Next day"), each(false, true), each(false, true))
+  play(() => {
+    (scene, tab) = half_taken_roll()
+    if is_empty { tab.click("cy worked") }
+    for button in if is_link_first { [link, "Tick everyone"] } else { ["Tick everyone", link] } {
+      tab.set_network(:late_reply(if button == link { 500ms } else { 1s }), only: "attendance/roll")
+      tab.click(button)
+    }
+
+    wait(5s)
+    expect shown_roll(tab) != ["Wednesday, Feb 24", "Blue"]
+    expect not tab.is_visible(css("dialog"))
+    on_the_day = scene.sue.send(Server.days.list(scene.id)).filter(day => day.date == february(24))
+    expect on_the_day.map(day => (day.team.id, day.worker_count))
+      == [(red, 0), (blue, if is_empty { 2 } else { 1 })]
+  })
+}
+
 // ## Teams
 
 test "each team has its own roll, and the crew can read them all" with test_tabs {
@@ -224,25 +249,52 @@ test "each team has its own roll, and the crew can read them all" with test_tabs
   })
 }
 
+test "ticking everyone touches one roll, and a page that's behind can't tick someone who left it"
+    with test_tabs {
+  play(() => {
+    ((scene, _), ed) = (swapped_trial(), handler("ed"))
+    tab = scene.open(scene.sue, "/days/2027-03-01?team={red}")
+    tab.click("Tick everyone")
+    expect scene.roll(red, march(1)) == "ann ✓, bo ✓" and scene.roll(blue, march(1)) == "cy, di"
+
+    // With the same pattern in both teams, only the team tells the two rolls apart.
+    if each(true, false) {
+      scene.sue.send(Server.days.plan(scene.id, :old, february(24), february(24)))
+    }
+
+    scene.sue.send(Server.crew.add(scene.id, [ed.id], red))
+    tab.visit("/trials/{scene.id}/days/2027-02-24?team={red}")
+    tab.set_network(:offline)
+    scene.sue.send(scene.moving([ed], blue, none))
+    wait(3s)
+    tab.click("ed worked")
+    tab.set_network(:ok)
+    expect becomes_true(
+      20s,
+      () => tab.has_text(css("body"), "That person is no longer on this roll."),
+    )
+    expect scene.days_worked(ed) == Counts {}
+  })
+}
+
 test "a roll's links follow a handler's own days, until they choose a team's" with test_tabs {
   play(() => {
     (scene, di) = swapped_trial()
     scene.sue.send(scene.covering(di, red, february(24)))
-    shown = css(".headline, .teams [aria-current]")
     phone = scene.open(di.client, "/days")
     phone.click(css("a.tile b", text: "Feb 23"))
-    expect phone.texts(shown) == ["Tuesday, Feb 23", "Blue"]
+    expect shown_roll(phone) == ["Tuesday, Feb 23", "Blue"]
     phone.click("Next day")
-    expect phone.texts(shown) == ["Wednesday, Feb 24", "Red"]
+    expect shown_roll(phone) == ["Wednesday, Feb 24", "Red"]
     phone.click("Next day")
-    expect phone.texts(shown) == ["Thursday, Feb 25", "Blue"]
+    expect shown_roll(phone) == ["Thursday, Feb 25", "Blue"]
     phone.click("All days")
     expect phone.value("Calendar") == "" and phone.texts(css(`option[value=""]`)) == ["My days"]
 
     phone.click(css("a.tile b", text: "Feb 23"))
     phone.click("Blue")
     phone.click("Next day")
-    expect phone.texts(shown) == ["Wednesday, Feb 24", "Blue"]
+    expect shown_roll(phone) == ["Wednesday, Feb 24", "Blue"]
     phone.click("All days")
     expect phone.value("Calendar") == "{blue}"
   })
@@ -275,30 +327,5 @@ test "prompts name each roll that's due and has no ticks, unless nobody is in it
     expect tab.count(css("a.tile")) == 3 and tab.count(css(".due")) == 0
     tab.click(css(".tile[aria-current]"))
     expect tab.is_visible("Nobody is in Green on this day.")
-  })
-}
-
-// ## Clear
-
-test "the question about clearing a roll is dropped when another team's roll comes" with test_tabs {
-  play(() => {
-    (scene, _) = swapped_trial()
-    tab = scene.open(scene.sue, "/days/2027-02-22?team={red}")
-    tab.set_network(:late_reply(1s), only: "attendance/roll")
-    tab.click("Blue")
-    tab.click("Clear")
-    expect tab.is_visible("Clear this day's roll?")
-    wait(2s)
-    expect tab.texts(css(".teams [aria-current], .roll .name")) == ["Blue", "cy", "di"]
-    expect not tab.is_visible(css("dialog")) and tab.is_visible("2 of 2 worked")
-    expect tab.screen().contains("This page changed before you could answer")
-    expect scene.roll(red, february(22)) == "ann ✓, bo ✓"
-    expect scene.sue.send(Server.trials.one(scene.id)).qualified_count == 2
-
-    tab.click("Clear")
-    tab.click("Clear it")
-    expect tab.is_visible("0 of 2 worked")
-    expect scene.days_worked(scene.cy) == Counts { old: 2, new: 1 }
-    expect scene.days_worked(scene.ann) == Counts { old: 2, new: 2 }
   })
 }

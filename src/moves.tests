@@ -2,7 +2,7 @@
 import calls { Seen }
 import test_tabs { css }
 import time { Date }
-import server/scenarios { becomes_true, kill, start, wait }
+import server/scenarios { kill, start }
 import ../share/note { Note }
 import ../share/pattern { Counts }
 import ../share/terms { Name }
@@ -10,9 +10,7 @@ import ./crew
 import ./days
 import ./main { play }
 import ./reports
-import ./scenes {
-  Scene, answer, blue, february, handler, march, pick_handler, race, red, swapped_trial,
-}
+import ./scenes { answer, blue, february, handler, march, pick_handler, race, red, swapped_trial }
 import ./teams
 import ./trials
 
@@ -144,39 +142,6 @@ test "notes are compared by their author's own days, whatever happens to those" 
     expect phone.texts(css(".average")) == ["4.0", "2.0"]
     expect phone.texts(css(".note b"))[0] == "1 · Fresh"
     expect phone.is_visible("This is no longer one of your trial days, so it isn't compared.")
-  })
-}
-
-test "a roll's buttons touch only that roll, and a page that's behind can't tick someone who left it"
-    with test_tabs {
-  play(() => {
-    ((scene, _), ed) = (swapped_trial(), handler("ed"))
-    tab = scene.open(scene.sue, "/days/2027-03-01?team={red}")
-    tab.click("Tick everyone")
-    expect scene.roll(red, march(1)) == "ann ✓, bo ✓" and scene.roll(blue, march(1)) == "cy, di"
-    tab.visit("/trials/{scene.id}/days/2027-02-22?team={red}")
-    tab.click("Clear")
-    tab.click("Clear it")
-    expect scene.roll(red, february(22)) == "ann, bo"
-    expect scene.roll(blue, february(22)) == "cy ✓, di ✓"
-
-    // With the same pattern in both teams, only the team tells the two rolls apart.
-    if each(true, false) {
-      scene.sue.send(Server.days.plan(scene.id, :old, february(24), february(24)))
-    }
-
-    scene.sue.send(Server.crew.add(scene.id, [ed.id], red))
-    tab.visit("/trials/{scene.id}/days/2027-02-24?team={red}")
-    tab.set_network(:offline)
-    scene.sue.send(scene.moving([ed], blue, none))
-    wait(3s)
-    tab.click("ed worked")
-    tab.set_network(:ok)
-    expect becomes_true(
-      20s,
-      () => tab.has_text(css("body"), "That person is no longer on this roll."),
-    )
-    expect scene.days_worked(ed) == Counts {}
   })
 }
 
