@@ -70,17 +70,6 @@ test "ticks that are made at the same time are all kept" {
   })
 }
 
-test "someone with a day on record stays on the crew" {
-  play(() => {
-    scene = running_trial()
-    scene.work(scene.ann, [22])
-    removal = Server.crew.remove(scene.id, scene.ann.id)
-    expect answer(scene.sue, removal) == "They have days on record, so they stay on the crew."
-    scene.sue.send(scene.tick(scene.ann, february(22), has_worked: false))
-    expect answer(scene.sue, removal) == "accepted"
-  })
-}
-
 test "a supervisor takes the roll, and a handler can only read it" with test_tabs {
   play(() => {
     scene = running_trial()

@@ -33,23 +33,6 @@ test "a cover leaves a later move as it was" with test_tabs {
   })
 }
 
-test "a note is compared under the covered team's pattern, until the cover ends" with test_tabs {
-  play(() => {
-    (scene, di) = swapped_trial()
-    scene.note(di, february(22), Note { tiredness: :drained })
-    scene.note(di, february(24), Note { tiredness: :fine })
-    scene.note(di, february(26), Note { tiredness: :fresh })
-    phone = scene.open(di.client, "/notes")
-    expect phone.texts(css(".average")) == ["1.0", "3.0"]
-    scene.sue.send(scene.covering(di, red, february(24)))
-    phone.reload()
-    expect phone.texts(css(".average")) == ["1.5", "4.0"]
-    scene.sue.send(scene.tick(di, february(24), has_worked: false))
-    phone.reload()
-    expect phone.texts(css(".average")) == ["1.0", "3.0"]
-  })
-}
-
 test "a handler can cover, and keep a note, on a date that their own team doesn't work" {
   play(() => {
     ((scene, _), date) = (swapped_trial(), february(25))

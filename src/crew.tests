@@ -3,7 +3,7 @@ import server/scenarios { becomes_true }
 import ./account { signed_in }
 import ./main { play }
 import ./people { id_of, invited }
-import ./scenes { answer, planned_trial, running_trial }
+import ./scenes { answer, february, planned_trial, running_trial }
 import ./trials
 
 with scenarios
@@ -23,6 +23,17 @@ test "a handler sees a trial once a supervisor adds them, and not after they're 
 
     office.click("Remove di")
     expect di.send(Server.crew.list(scene.id)) fails e and e.kind is :not_found
+  })
+}
+
+test "someone with a day on record stays on the crew" {
+  play(() => {
+    scene = running_trial()
+    scene.work(scene.ann, [22])
+    removal = Server.crew.remove(scene.id, scene.ann.id)
+    expect answer(scene.sue, removal) == "They have days on record, so they stay on the crew."
+    scene.sue.send(scene.tick(scene.ann, february(22), has_worked: false))
+    expect answer(scene.sue, removal) == "accepted"
   })
 }
 

@@ -2,10 +2,8 @@ import calls { Seen }
 import test_tabs { css }
 import server/scenarios { wait }
 import ../share/note { Note }
-import ../share/team { main_team }
 import ../share/terms { Name }
 import ./main { play }
-import ./people { invited }
 import ./reports
 import ./scenes { answer, blue, february, march, planned_trial, red, running_trial, swapped_trial }
 import ./teams
@@ -199,43 +197,5 @@ test "with one team, nobody is asked to choose, and a page that's behind plans j
     added = scene.sue.send(Server.teams.add(scene.id, "Blue"))
     wait(20s)
     expect scene.calendar(red).ends_with("9 old") and scene.calendar(added) == ""
-  })
-}
-
-// ## While another supervisor works
-
-test "the dates in an open \"Plan days\" stay as they were when someone else plans" with test_tabs {
-  play(() => {
-    ((scene, _), (tom, _)) = (swapped_trial(), invited("tom", :supervisor))
-    tab = scene.open(scene.sue, "/days")
-    tab.click("Plan days")
-    tab.type("First day", "2027-03-04")
-    tom.send(Server.days.plan(scene.id, :new, march(10), march(23), red))
-    wait(5s)
-    expect tab.texts(css(".day-count")) == ["4 days", "19 days"]
-    expect tab.value("Last day") == "2027-03-09"
-    tab.click("Save")
-    planned = List.filled_by(20, i => "{i + 4} {if i + 4 <= 9 { "old" } else { "new" }}")
-    expect scene.calendar(red).ends_with("1 new, 2 new, {planned.join(", ")}")
-
-    tab.click("Plan days")
-    expect tab.value("First day") == "2027-03-24" and tab.value("Last day") == "2027-03-30"
-  })
-}
-
-test "an open \"Plan days\" gets a list of teams when a second is added, with the first chosen"
-    with test_tabs {
-  play(() => {
-    (scene, (tom, _)) = (running_trial(), invited("tom", :supervisor))
-    before = scene.calendar(main_team)
-    tab = scene.open(scene.sue, "/days")
-    tab.click("Plan days")
-    expect not tab.is_visible(css("select[name=team]"))
-    green = tom.send(Server.teams.add(scene.id, "Green"))
-    wait(5s)
-    expect tab.is_visible(css("select[name=team]")) and tab.value("Team") == "{main_team}"
-    tab.click("Save")
-    expect scene.calendar(main_team) == "{before}, 3 old, 4 old, 5 old, 6 old, 7 old, 8 old, 9 old"
-    expect scene.calendar(green) == ""
   })
 }

@@ -1,13 +1,10 @@
 // Moving handlers between teams.
 import calls { Seen }
 import test_tabs { css }
-import time { Date }
 import server/scenarios { kill, start }
-import ../share/note { Note }
 import ../share/pattern { Counts }
 import ../share/terms { Name }
 import ./crew
-import ./days
 import ./main { play }
 import ./reports
 import ./scenes { answer, blue, february, handler, march, pick_handler, race, red, swapped_trial }
@@ -53,6 +50,17 @@ test "a handler who is moved keeps their record, and makes up a day with their n
   })
 }
 
+test "a move's date is still there after ticking and unticking \"From the start\"" with test_tabs {
+  play(() => {
+    (scene, _) = swapped_trial()
+    tab = scene.open(scene.sue, "/crew")
+    tab.click("Move handlers")
+    tab.type("First day in that team", "2027-03-08")
+    for _ in 0..2 { tab.click("From the start") }
+    expect tab.value("First day in that team") == "2027-03-08"
+  })
+}
+
 test "a move is refused whole if it would change a recorded day, and else replaces later moves" {
   play(() => {
     (scene, _) = swapped_trial()
@@ -77,87 +85,6 @@ test "a move is refused whole if it would change a recorded day, and else replac
     expect scene.sue.send(Server.crew.list(scene.id)) == before
     expect answer(scene.ann.client, scene.moving([scene.bo], blue, march(2)))
       == "Only a supervisor can do that."
-  })
-}
-
-test "an unanswered report holds its sender's team and that team's day, and no other"
-    with test_tabs {
-  play(() => {
-    ((scene, _), date) = (swapped_trial(), february(28))
-    scene.bo.client.send(Server.reports.send(scene.id, date))
-    office = scene.open(scene.sue)
-    expect answer(scene.sue, scene.moving([scene.bo], blue, date))
-      == "bo has reported 2027-02-28. Answer that before you change their team that day."
-    for team in [some(red), none] {
-      expect answer(scene.sue, Server.days.plan(scene.id, none, date, date, team))
-        .starts_with("A handler has reported 2027-02-28.")
-    }
-
-    scene.sue.send(Server.days.plan(scene.id, none, date, date, blue))
-    scene.sue.send(scene.moving([scene.bo], blue, march(1)))
-    office.reload()
-    expect office.texts(css(".report"))
-      == ["bo says they worked Sunday, Feb 28 in Red, on the new pattern."]
-    office.click("Add Sunday, Feb 28 for bo")
-    expect scene.days_worked(scene.bo) == Counts { old: 1, new: 3 }
-
-    scene.bo.client.send(Server.reports.send(scene.id, march(1)))
-    office.reload()
-    office.click("Add Monday, Mar 1 for bo")
-    expect scene.days_worked(scene.bo) == Counts { old: 2, new: 3 }
-  })
-}
-
-test "a declined report doesn't stop a move, and its date can't be reported again" {
-  play(() => {
-    ((scene, _), date) = (swapped_trial(), february(28))
-    scene.bo.client.send(Server.reports.send(scene.id, date))
-    scene.sue.send(Server.reports.decline(scene.id, date, scene.bo.id))
-    scene.sue.send(scene.moving([scene.bo], blue, date))
-    expect answer(scene.bo.client, Server.reports.send(scene.id, date))
-      == "You've already reported that day."
-  })
-}
-
-test "notes are compared by their author's own days, whatever happens to those" with test_tabs {
-  play(() => {
-    (scene, _) = swapped_trial()
-    for (member, easier) in [(scene.ann, "new"), (scene.cy, "old")] {
-      scene.note(member, february(22), Note { tiredness: :spent })
-      scene.note(member, february(26), Note { tiredness: :fine })
-      expect scene.open(member.client, "/notes")
-        .is_visible("You found the {easier} pattern less tiring")
-    }
-
-    scene.note(scene.bo, february(22), Note { tiredness: :drained })
-    scene.note(scene.bo, february(26), Note { tiredness: :fine })
-    scene.note(scene.bo, march(1), Note { tiredness: :fresh })
-    phone = scene.open(scene.bo.client, "/notes")
-    expect phone.texts(css(".average")) == ["4.0", "1.5"]
-    scene.sue.send(scene.moving([scene.bo], blue, march(1)))
-    phone.reload()
-    expect phone.texts(css(".average")) == ["2.5", "2.0"]
-    scene.sue.send(Server.days.plan(scene.id, none, march(1), march(1), blue))
-    phone.reload()
-    expect phone.texts(css(".average")) == ["4.0", "2.0"]
-    expect phone.texts(css(".note b"))[0] == "1 · Fresh"
-    expect phone.is_visible("This is no longer one of your trial days, so it isn't compared.")
-  })
-}
-
-test "a team isn't removed while somebody is in it on any date, past or future" {
-  play(() => {
-    (scene, di) = swapped_trial()
-    refusal = "Somebody is in that team on some date, so it can't be removed."
-    scene.sue.send(scene.moving([scene.cy, di], red, february(28)))
-    expect answer(scene.sue, Server.teams.remove(scene.id, blue, Seen.of<Name>("Blue"))) == refusal
-
-    green = scene.sue.send(Server.teams.add(scene.id, "Green"))
-    removal = Server.teams.remove(scene.id, green, Seen.of<Name>("Green"))
-    scene.sue.send(scene.moving([di], green, Date { year: 9999, month: 12, day: 31 }))
-    expect answer(scene.sue, removal) == refusal
-    scene.sue.send(scene.moving([di], red, march(9)))
-    expect answer(scene.sue, removal) == "accepted"
   })
 }
 

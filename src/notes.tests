@@ -6,7 +6,10 @@ import ./closing
 import ./crew
 import ./days
 import ./main { play }
-import ./scenes { answer, february, march, running_trial, saved_notes, usual_terms, voting_trial }
+import ./scenes {
+  answer, blue, february, march, red, running_trial, saved_notes, swapped_trial, usual_terms,
+  voting_trial,
+}
 import ./trials
 
 with scenarios
@@ -105,6 +108,49 @@ test "a handler's comparison has their own notes, each under its day's pattern" 
     expect tab.texts(css(".pattern-new .bar")) == ["1", "4"]
     expect tab.attribute(css(".bar", text: "4"), "style")?.contains("96px") == true
     expect tab.count(css(`.pattern-new .track > [style*="50%"]`)) == 1
+  })
+}
+
+test "notes are compared by their author's own days, whatever happens to those" with test_tabs {
+  play(() => {
+    (scene, _) = swapped_trial()
+    for (member, easier) in [(scene.ann, "new"), (scene.cy, "old")] {
+      scene.note(member, february(22), Note { tiredness: :spent })
+      scene.note(member, february(26), Note { tiredness: :fine })
+      expect scene.open(member.client, "/notes")
+        .is_visible("You found the {easier} pattern less tiring")
+    }
+
+    scene.note(scene.bo, february(22), Note { tiredness: :drained })
+    scene.note(scene.bo, february(26), Note { tiredness: :fine })
+    scene.note(scene.bo, march(1), Note { tiredness: :fresh })
+    phone = scene.open(scene.bo.client, "/notes")
+    expect phone.texts(css(".average")) == ["4.0", "1.5"]
+    scene.sue.send(scene.moving([scene.bo], blue, march(1)))
+    phone.reload()
+    expect phone.texts(css(".average")) == ["2.5", "2.0"]
+    scene.sue.send(Server.days.plan(scene.id, none, march(1), march(1), blue))
+    phone.reload()
+    expect phone.texts(css(".average")) == ["4.0", "2.0"]
+    expect phone.texts(css(".note b"))[0] == "1 · Fresh"
+    expect phone.is_visible("This is no longer one of your trial days, so it isn't compared.")
+  })
+}
+
+test "a note is compared under the covered team's pattern, until the cover ends" with test_tabs {
+  play(() => {
+    (scene, di) = swapped_trial()
+    scene.note(di, february(22), Note { tiredness: :drained })
+    scene.note(di, february(24), Note { tiredness: :fine })
+    scene.note(di, february(26), Note { tiredness: :fresh })
+    phone = scene.open(di.client, "/notes")
+    expect phone.texts(css(".average")) == ["1.0", "3.0"]
+    scene.sue.send(scene.covering(di, red, february(24)))
+    phone.reload()
+    expect phone.texts(css(".average")) == ["1.5", "4.0"]
+    scene.sue.send(scene.tick(di, february(24), has_worked: false))
+    phone.reload()
+    expect phone.texts(css(".average")) == ["1.0", "3.0"]
   })
 }
 

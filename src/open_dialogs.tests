@@ -65,6 +65,41 @@ pub fn expect_to_go_with_its_roll(button: Str, arrival: Arrival) {
 
 // ## Someone else works meanwhile
 
+test "the dates in an open \"Plan days\" stay as they were when someone else plans" {
+  play(() => {
+    ((scene, _), (tom, _)) = (swapped_trial(), invited("tom", :supervisor))
+    tab = scene.open(scene.sue, "/days")
+    tab.click("Plan days")
+    tab.type("First day", "2027-03-04")
+    tom.send(Server.days.plan(scene.id, :new, march(10), march(23), red))
+    wait(5s)
+    expect tab.texts(css(".day-count")) == ["4 days", "19 days"]
+    expect tab.value("Last day") == "2027-03-09"
+    tab.click("Save")
+    planned = List.filled_by(20, i => "{i + 4} {if i + 4 <= 9 { "old" } else { "new" }}")
+    expect scene.calendar(red).ends_with("1 new, 2 new, {planned.join(", ")}")
+
+    tab.click("Plan days")
+    expect tab.value("First day") == "2027-03-24" and tab.value("Last day") == "2027-03-30"
+  })
+}
+
+test "an open \"Plan days\" gets a list of teams when a second is added, with the first chosen" {
+  play(() => {
+    (scene, (tom, _)) = (running_trial(), invited("tom", :supervisor))
+    before = scene.calendar(main_team)
+    tab = scene.open(scene.sue, "/days")
+    tab.click("Plan days")
+    expect not tab.is_visible(css("select[name=team]"))
+    green = tom.send(Server.teams.add(scene.id, "Green"))
+    wait(5s)
+    expect tab.is_visible(css("select[name=team]")) and tab.value("Team") == "{main_team}"
+    tab.click("Save")
+    expect scene.calendar(main_team) == "{before}, 3 old, 4 old, 5 old, 6 old, 7 old, 8 old, 9 old"
+    expect scene.calendar(green) == ""
+  })
+}
+
 table Form | screen: Str | button: Str      | fields: List<Text> {
   plan     | "/days"     | "Plan days"      | ["First day", "Last day", "Pattern"]
   move     | "/crew"     | "Move handlers"  | ["First day in that team"]
@@ -157,17 +192,6 @@ fn expect_fields_to_stay(events: [Event]) {
 
 fn entries(tabs: [BrowserTab]) -> List<List<Text>> {
   List.filled_by(tabs.size, i => Form.all[i].fields.map(label => tabs[i].value(label)))
-}
-
-test "a move's date is still there after ticking and unticking \"From the start\"" {
-  play(() => {
-    (scene, _) = swapped_trial()
-    tab = scene.open(scene.sue, "/crew")
-    tab.click("Move handlers")
-    tab.type("First day in that team", "2027-03-08")
-    for _ in 0..2 { tab.click("From the start") }
-    expect tab.value("First day in that team") == "2027-03-08"
-  })
 }
 
 // ## A team that's removed under an open dialog

@@ -1,11 +1,13 @@
 import test_tabs { css }
 import server/scenarios { becomes_true }
+import ../share/pattern { Counts }
 import ../share/team { main_team }
 import ./crew
 import ./days
 import ./main { play }
 import ./scenes {
-  answer, february, handler, march, one_team, race, usual_terms, worked, worked_trial,
+  answer, blue, february, handler, march, one_team, race, red, swapped_trial, usual_terms, worked,
+  worked_trial,
 }
 import ./trials
 
@@ -148,6 +150,45 @@ test "a report doesn't stop a change of pattern, other removals, or calling off 
     scene.sue.send(Server.days.plan(scene.id, :old, march(1), march(1)))
     expect answer(scene.sue, scene.opening(march(3))) == unanswered
     scene.sue.send(Server.trials.call_off(scene.id))
+  })
+}
+
+test "an unanswered report holds its sender's team and that team's day, and no other"
+    with test_tabs {
+  play(() => {
+    ((scene, _), date) = (swapped_trial(), february(28))
+    scene.bo.client.send(Server.reports.send(scene.id, date))
+    office = scene.open(scene.sue)
+    expect answer(scene.sue, scene.moving([scene.bo], blue, date))
+      == "bo has reported 2027-02-28. Answer that before you change their team that day."
+    for team in [some(red), none] {
+      expect answer(scene.sue, Server.days.plan(scene.id, none, date, date, team))
+        .starts_with("A handler has reported 2027-02-28.")
+    }
+
+    scene.sue.send(Server.days.plan(scene.id, none, date, date, blue))
+    scene.sue.send(scene.moving([scene.bo], blue, march(1)))
+    office.reload()
+    expect office.texts(css(".report"))
+      == ["bo says they worked Sunday, Feb 28 in Red, on the new pattern."]
+    office.click("Add Sunday, Feb 28 for bo")
+    expect scene.days_worked(scene.bo) == Counts { old: 1, new: 3 }
+
+    scene.bo.client.send(Server.reports.send(scene.id, march(1)))
+    office.reload()
+    office.click("Add Monday, Mar 1 for bo")
+    expect scene.days_worked(scene.bo) == Counts { old: 2, new: 3 }
+  })
+}
+
+test "a declined report doesn't stop a move, and its date can't be reported again" {
+  play(() => {
+    ((scene, _), date) = (swapped_trial(), february(28))
+    scene.bo.client.send(Server.reports.send(scene.id, date))
+    scene.sue.send(Server.reports.decline(scene.id, date, scene.bo.id))
+    scene.sue.send(scene.moving([scene.bo], blue, date))
+    expect answer(scene.bo.client, Server.reports.send(scene.id, date))
+      == "You've already reported that day."
   })
 }
 

@@ -1,10 +1,14 @@
 import test_tabs { css }
+import time { Date }
 import server/scenarios { TestClient }
 import ../share/team { main_team }
 import ./account { signed_in }
 import ./crew
 import ./main { play }
-import ./scenes { Scene, answer, handler, march, pick_handler, planned_trial, race, running_trial }
+import ./scenes {
+  Scene, answer, blue, february, handler, march, pick_handler, planned_trial, race, red,
+  running_trial, swapped_trial,
+}
 import ./trials
 import ./people
 
@@ -64,6 +68,22 @@ test "a trial has from 1 to 20 teams, even if two supervisors act at once" {
   })
 }
 
+test "a team isn't removed while somebody is in it on any date, past or future" {
+  play(() => {
+    (scene, di) = swapped_trial()
+    refusal = "Somebody is in that team on some date, so it can't be removed."
+    scene.sue.send(scene.moving([scene.cy, di], red, february(28)))
+    expect answer(scene.sue, Server.teams.remove(scene.id, blue, Seen.of<Name>("Blue"))) == refusal
+
+    green = scene.sue.send(Server.teams.add(scene.id, "Green"))
+    removal = Server.teams.remove(scene.id, green, Seen.of<Name>("Green"))
+    scene.sue.send(scene.moving([di], green, Date { year: 9999, month: 12, day: 31 }))
+    expect answer(scene.sue, removal) == refusal
+    scene.sue.send(scene.moving([di], red, march(9)))
+    expect answer(scene.sue, removal) == "accepted"
+  })
+}
+
 test "a page that's behind can't use a team that has gone, or remove one that was renamed" {
   play(() => {
     (scene, di) = (running_trial(), handler("di"))
@@ -84,16 +104,16 @@ test "teams are changed only by those who may change the calendar, and lock when
   is_voting = each(true, false)
   play(() => {
     scene = running_trial()
-    blue = scene.sue.send(Server.teams.add(scene.id, "Blue"))
+    expect scene.sue.send(Server.teams.add(scene.id, "Blue")) == blue
     signed_in("admin").send(Server.people.set_role(scene.bo.id, :supervisor))
-    expect answers_to(scene.ann.client, scene.id, blue) == ["Only a supervisor can do that."]
-    expect answers_to(scene.bo.client, scene.id, blue)
+    expect answers_to(scene.ann.client, scene.id) == ["Only a supervisor can do that."]
+    expect answers_to(scene.bo.client, scene.id)
       == ["You're on this trial's crew, so another supervisor has to run it."]
     scene.work(scene.ann, [22, 23, 26, 27])
     scene.sue.send(
       if is_voting { scene.opening(march(3)) } else { Server.trials.call_off(scene.id) }
     )
-    expect answers_to(scene.sue, scene.id, blue) == [
+    expect answers_to(scene.sue, scene.id) == [
       if is_voting {
         "The ballot has opened, so this trial's record is locked."
       } else {
@@ -104,7 +124,7 @@ test "teams are changed only by those who may change the calendar, and lock when
 }
 
 // The different answers that someone gets as they try each change to the team Blue.
-fn answers_to(caller: TestClient, id: Text, blue: TeamId) -> List<Text> {
+fn answers_to(caller: TestClient, id: Text) -> List<Text> {
   Set.of([
     answer(caller, Server.teams.add(id, "Green")),
     answer(caller, Server.crew.move_to(id, [], blue, none)),
