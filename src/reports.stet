@@ -43,8 +43,10 @@ pub fn any_unanswered(db: State, id: Text, trial: Trial, matches: fn(Date, Text)
   }
 
   rows = db.reports.all().under(id).to_list()
-  rows.any((((_, date, handler_id), _)) => {
-    matches(date, handler_id) and is_unanswered(db, id, trial, date, handler_id)
+  rows.any((((_, date, handler_id), report)) => {
+    report is :sent
+      and matches(date, handler_id)
+      and record_lacks(db.days, id, trial, date, handler_id)
   })
 }
 
